@@ -1,0 +1,208 @@
+// Turns what was noted about one baby into the times that it was asleep, awake or unknown.
+//
+// Both parents' entries become marks on one line, and each mark is judged against the next.
+import ./clock { hour }
+import ./stretches { Span, Stretches, covers }
+
+// Two parents' times for the same moment may differ by this many minutes.
+pub const leeway = 20
+
+// Anything longer than these is taken to hide an entry that was forgotten.
+pub const longest_sleep = 14 * hour
+pub const longest_awake = 6 * hour
+
+// Within a minute a waking sorts first, so a sleep that starts as another ends carries it on.
+pub type Change = woke | fell_asleep
+
+// A mark is one end of "1-2pm", stands alone as in "woke 2pm", or is the known end of "1pm-?".
+pub type Source = range | single | open_range
+
+pub data Mark { at: Int, change: Change, source: Source, line: Int }
+
+pub type State = asleep | awake | unknown
+
+pub table Doubt    | description: Str {
+  waking_forgotten | "fell asleep, but no waking was noted"
+  start_forgotten  | "woke, but falling asleep wasn't noted"
+  nothing_noted    | "has no sleep noted for over 6 hours"
+}
+
+// A time that's unknown, and the line of the notes that it's best mended beside.
+pub data Gap { span: Span, doubt: Doubt, line: Int }
+
+pub type Lane {
+  pub readonly asleep: Stretches,
+  pub readonly awake: Stretches,
+  pub readonly gaps: List<Gap>,
+}
+
+// `whole` is the time that the chart covers.
+pub fn Lane.of(marks: [Mark], whole: Span) -> Lane {
+  sorted = marks.sorted_by(mark => (mark.at, Int(mark.change), Int(mark.source)))
+  Lane { asleep: sleeps(sorted), awake: waking_hours(sorted), gaps: gaps(sorted, whole) }
+}
+
+pub fn Lane.state(self, minute: Int) -> State {
+  if @asleep.around(minute) is not none { return :asleep }
+  if @awake.around(minute) is not none { :awake } else { :unknown }
+}
+
+// Whether two neighboring marks are one moment that was noted twice. Two ranges that begin or end
+// side by side must overlap, so they're the same sleep however far apart their ends are.
+fn are_twins(a: Mark, b: Mark) -> Bool {
+  a.change == b.change and (b.at - a.at <= leeway or (a.source == :range and b.source == :range))
+}
+
+fn is_sleep(a: Mark, b: Mark) -> Bool {
+  if a.change != :fell_asleep or b.change != :woke or b.at - a.at > longest_sleep { return false }
+
+  // An end that one parent didn't know can only be supplied by the other's whole range.
+  a.source == :range or b.source == :range or (a.source == :single and b.source == :single)
+}
+
+fn is_awake(a: Mark, b: Mark) -> Bool {
+  a.change == :woke and b.change == :fell_asleep and b.at - a.at <= longest_awake
+}
+
+spec fn is_in_order(marks: [Mark]) -> Bool {
+  every later in 0..marks.size {
+    every earlier in 0..later { marks[earlier].at <= marks[later].at }
+  }
+}
+
+fn sleeps(marks: [Mark]) -> Stretches {
+  proved require is_in_order(marks)
+
+  // A sleep with both of its ends noted is counted in full.
+  claim every i in 1..marks.size {
+    every minute in marks[i - 1].at..marks[i].at {
+      if is_sleep(marks[i - 1], marks[i]) { result.has(minute) }
+    }
+  }
+
+  // Nothing else is, but for the minutes between two notes of the same moment.
+  claim every i in 1..marks.size {
+    every minute in marks[i - 1].at..marks[i].at {
+      if result.has(minute) {
+        is_sleep(marks[i - 1], marks[i]) or are_twins(marks[i - 1], marks[i])
+      }
+    }
+  }
+
+  // No sleep is made up before the baby was noted falling asleep, or after it was last noted
+  // waking.
+  claim every minute: Int {
+    if result.has(minute) {
+      marks.any(mark => mark.change == :fell_asleep and mark.at <= minute)
+        and marks.any(mark => mark.change == :woke and minute < mark.at)
+    }
+  }
+
+  var spans = List<Span>()
+  for i in 1..marks.size {
+    invariant every span in spans { is_noted_sleep(span, marks) }
+    invariant every k in 1..min(i, marks.size) {
+      every minute in marks[k - 1].at..marks[k].at {
+        if is_sleep(marks[k - 1], marks[k]) { covers(spans, minute) }
+      }
+    }
+
+    if not is_sleep(marks[i - 1], marks[i]) { continue }
+    (from, to) = (marks[first_twin(marks, i - 1)].at, marks[last_twin(marks, i)].at)
+    if from < to { spans.push(Span { from, to }) }
+  }
+
+  Stretches.of(spans)
+}
+
+// Whether a span runs from a falling asleep to a waking, over nothing but sleep and twins.
+spec fn is_noted_sleep(span: Span, marks: [Mark]) -> Bool {
+  marks.any(mark => mark.change == :fell_asleep and mark.at == span.from)
+    and marks.any(mark => mark.change == :woke and mark.at == span.to)
+    and every i in 1..marks.size {
+      if marks[i - 1].at < span.to and span.from < marks[i].at {
+        is_sleep(marks[i - 1], marks[i]) or are_twins(marks[i - 1], marks[i])
+      }
+    }
+}
+
+fn first_twin(marks: [Mark], index: Size) -> Size {
+  require index < marks.size
+  claim result <= index and marks[result].change == marks[index].change
+  claim every i in result + 1..index + 1 { are_twins(marks[i - 1], marks[i]) }
+
+  var first = index
+  while first > 0 and are_twins(marks[first - 1], marks[first]) { first -= 1 }
+  first
+}
+
+fn last_twin(marks: [Mark], index: Size) -> Size {
+  require index < marks.size
+  claim index <= result < marks.size and marks[result].change == marks[index].change
+  claim every i in index + 1..result + 1 { are_twins(marks[i - 1], marks[i]) }
+
+  var last = index
+  while last + 1 < marks.size and are_twins(marks[last], marks[last + 1]) { last += 1 }
+  last
+}
+
+fn waking_hours(marks: [Mark]) -> Stretches {
+  proved require is_in_order(marks)
+
+  // A baby is only called awake between a waking and the sleep that soon follows it.
+  claim every i in 1..marks.size {
+    every minute in marks[i - 1].at..marks[i].at {
+      result.has(minute) == is_awake(marks[i - 1], marks[i])
+    }
+  }
+
+  var spans = List<Span>()
+  for i in 1..marks.size {
+    invariant every k in 1..marks.size {
+      every minute in marks[k - 1].at..marks[k].at {
+        covers(spans, minute) == (k < i and is_awake(marks[k - 1], marks[k]))
+      }
+    }
+
+    (a, b) = (marks[i - 1], marks[i])
+    if is_awake(a, b) and a.at < b.at { spans.push(Span { from: a.at, to: b.at }) }
+  }
+
+  Stretches.of(spans)
+}
+
+// The places where the notes show that something was left out.
+fn gaps(marks: [Mark], whole: Span) -> List<Gap> {
+  var found = List<Gap>()
+  for i, mark in marks {
+    if i == 0 {
+      if mark.change == :woke {
+        add_gap(edit found, whole.from, mark.at, :start_forgotten, mark)
+      }
+
+      continue
+    }
+
+    before = marks[i - 1]
+    if are_twins(before, mark) or is_sleep(before, mark) or is_awake(before, mark) { continue }
+    (doubt, culprit) = match (before.change, mark.change) {
+      (:fell_asleep, _) => (Doubt.waking_forgotten, before)
+      (:woke, :woke) => (Doubt.start_forgotten, mark)
+      (:woke, :fell_asleep) => (Doubt.nothing_noted, before)
+    }
+
+    add_gap(edit found, before.at, mark.at, doubt, culprit)
+  }
+
+  if marks.last() is some(last) and last.change == :fell_asleep {
+    add_gap(edit found, last.at, whole.to, :waking_forgotten, last)
+  }
+
+  found
+}
+
+fn add_gap(edit found: List<Gap>, from: Int, to: Int, doubt: Doubt, culprit: Mark) {
+  if from < to {
+    found.push(Gap { span: Span { from, to }, doubt, line: culprit.line })
+  }
+}

@@ -1,0 +1,108 @@
+const whole = Span { from: 0, to: 3000 }
+
+fn mark(change: Change, at: Int, source: Source = :single) -> Mark {
+  Mark { at, change, source, line: at }
+}
+
+fn nap(from: Int, to: Int) -> List<Mark> {
+  [mark(:fell_asleep, from, source: :range), mark(:woke, to, source: :range)]
+}
+
+fn pairs(stretches: Stretches) -> List<(Int, Int)> {
+  stretches.spans.map(span => (span.from, span.to))
+}
+
+fn asleep(marks: [Mark]) -> List<(Int, Int)> { pairs(Lane.of(marks, whole).asleep) }
+
+fn doubts(marks: [Mark]) -> List<(Int, Int, Doubt)> {
+  Lane.of(marks, whole).gaps.map(gap => (gap.span.from, gap.span.to, gap.doubt))
+}
+
+test "a baby is awake between sleeps, and unknown outside its notes" {
+  lane = Lane.of(nap(300, 400) + [mark(:fell_asleep, 100), mark(:woke, 200)], whole)
+  expect pairs(lane.asleep) == [(100, 200), (300, 400)]
+  expect pairs(lane.awake) == [(200, 300)]
+  expect [99, 100, 200, 400].map(at => lane.state(at)) == [:unknown, :asleep, :awake, :unknown]
+  expect lane.gaps.is_empty()
+}
+
+test "a nap that both parents noted is one nap, whichever way each wrote it" {
+  expect asleep(nap(100, 200) + nap(105, 195)) == [(100, 200)]
+  expect asleep(nap(100, 200) + nap(150, 260)) == [(100, 260)]
+  expect asleep(nap(100, 200) + [mark(:fell_asleep, 95), mark(:woke, 210)]) == [(95, 210)]
+  expect asleep(nap(100, 200) + [mark(:fell_asleep, 105, source: :open_range)]) == [(100, 200)]
+  twice = [mark(:fell_asleep, 100), mark(:fell_asleep, 120), mark(:woke, 200), mark(:woke, 205)]
+  expect asleep(twice) == [(100, 205)] and doubts(twice).is_empty()
+}
+
+test "a waking that one parent slept through still breaks the sleep" {
+  expect asleep(nap(100, 700) + nap(100, 300) + nap(330, 700)) == [(100, 300), (330, 700)]
+}
+
+test "a sleep that was written in two halves is one stretch" {
+  expect asleep(nap(1300, 1440) + nap(1440, 1600)) == [(1300, 1600)]
+}
+
+test "a forgotten waking makes the time until the next entry unknown" {
+  marks = [mark(:fell_asleep, 100), mark(:fell_asleep, 121), mark(:woke, 300)]
+  expect asleep(marks) == [(121, 300)]
+  expect doubts(marks) == [(100, 121, :waking_forgotten)]
+  expect Lane.of(marks, whole).state(110) == :unknown
+}
+
+test "a forgotten start makes the time since the last entry unknown" {
+  marks = nap(100, 200) + [mark(:woke, 400)]
+  expect asleep(marks) == [(100, 200)]
+  expect doubts(marks) == [(200, 400, :start_forgotten)]
+}
+
+test "an end that's marked as unknown isn't paired with a later waking" {
+  marks = [mark(:fell_asleep, 100, source: :open_range), mark(:woke, 400)]
+  expect asleep(marks).is_empty() and doubts(marks) == [(100, 400, :waking_forgotten)]
+}
+
+test "over 14 hours asleep, or 6 hours awake, means that something was forgotten" {
+  expect asleep([mark(:fell_asleep, 0), mark(:woke, 840)]) == [(0, 840)]
+  expect asleep([mark(:fell_asleep, 0), mark(:woke, 841)]).is_empty()
+  expect doubts(nap(0, 10) + nap(370, 400)).is_empty()
+  expect doubts(nap(0, 10) + nap(371, 400)) == [(10, 371, :nothing_noted)]
+}
+
+test "notes that begin or end partway through a sleep leave that sleep unknown" {
+  marks = [mark(:woke, 100), mark(:fell_asleep, 200)]
+  expect doubts(marks) == [(0, 100, :start_forgotten), (200, 3000, :waking_forgotten)]
+}
+
+type Quarter = Int where 0 <= it <= 100
+
+test "neither repeating entries nor reordering them changes a lane" (
+  entries: List<(Quarter, Change, Source)>,
+  repeated: u8,
+) {
+  marks = entries.map(((quarter, change, source)) => mark(change, quarter * 15, source: source))
+  again = marks.reversed() + marks[..min(Int(repeated), marks.size)]
+  expect Lane.of(again, whole) == Lane.of(marks, whole)
+}
+
+type Minutes = Int where 21 <= it <= 300
+
+test "forgetting one entry loses only its own sleep, which becomes unknown" (
+  lengths: List<(Minutes, Minutes)>,
+  choice: u8,
+) {
+  if lengths.is_empty() { return }
+  var marks = List<Mark>(), naps = List<(Int, Int)>(), now = 0
+  for (awake_for, asleep_for) in lengths {
+    (from, to) = (now + awake_for, now + awake_for + asleep_for)
+    marks.extend([mark(:fell_asleep, from), mark(:woke, to)])
+    naps.push((from, to))
+    now = to
+  }
+
+  forgotten = Int(choice) % marks.size
+  _ = marks.remove(forgotten)
+  (lost_from, lost_to) = naps.remove(forgotten / 2)
+  lane = Lane.of(marks, whole)
+  expect pairs(lane.asleep) == naps
+  expect every minute in lost_from..lost_to { lane.state(minute) == :unknown }
+}
