@@ -42,6 +42,8 @@ pub fn Lane.of(marks: [Mark], whole: Span) -> Lane {
   Lane { asleep: sleeps(sorted), awake: waking_hours(sorted), gaps: gaps(sorted, whole) }
 }
 
+pub fn Lane.known(self) -> Stretches { @asleep.union(@awake) }
+
 pub fn Lane.state(self, minute: Int) -> State {
   if @asleep.around(minute) is not none { return :asleep }
   if @awake.around(minute) is not none { :awake } else { :unknown }

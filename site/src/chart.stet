@@ -1,0 +1,82 @@
+// The three babies' lanes, and the fourth that says when they all slept.
+import ./clock { Days }
+import ./lane { Lane, State }
+import ./log { Baby, Entries, Log }
+import ./stretches { Span, Stretches }
+
+pub data Sleeper { name: Text, lane: Lane, feeds: List<Int> }
+
+pub type Chart {
+  pub readonly days: Days,
+  pub readonly babies: [Sleeper; 3],
+  pub readonly shared: Stretches,
+  // The minutes when each of the three is known to be either asleep or awake.
+  pub readonly known: Stretches,
+}
+  // Shared sleep is exactly the minutes when all three are recorded asleep.
+  claim every minute: Int {
+    @shared.has(minute)
+      == (@babies[0].lane.asleep.has(minute)
+        and @babies[1].lane.asleep.has(minute)
+        and @babies[2].lane.asleep.has(minute))
+  }
+  // One baby's missing entry is enough to make a minute unknown.
+  claim every minute: Int {
+    @known.has(minute)
+      == (is_known(@babies[0].lane, minute)
+        and is_known(@babies[1].lane, minute)
+        and is_known(@babies[2].lane, minute))
+  }
+
+spec fn is_known(lane: Lane, minute: Int) -> Bool {
+  lane.asleep.has(minute) or lane.awake.has(minute)
+}
+
+// Returns none if nothing has been noted.
+pub fn Chart.of(log: Log) -> Chart? {
+  times = log.babies.flat_map(baby => baby.marks.map(mark => mark.at) + baby.feeds)
+
+  // A waking at exactly 7 am ends a day, and doesn't start another.
+  (first, last) = (try times.min(), try times.max())
+  days = Days.between(clock.day_of(first), clock.day_of(max(first, last - 1)))
+  (a, b, c) =
+    (sleeper(log.babies[0], days), sleeper(log.babies[1], days), sleeper(log.babies[2], days))
+  shared = a.lane.asleep.intersection(b.lane.asleep).intersection(c.lane.asleep)
+  known = a.lane.known().intersection(b.lane.known()).intersection(c.lane.known())
+  Chart { days, babies: [a, b, c], shared, known }
+}
+
+fn sleeper(entries: Entries, days: Days) -> Sleeper {
+  Sleeper {
+    name: entries.name,
+    lane: Lane.of(entries.marks, days.span()),
+    feeds: distinct_feeds(entries.feeds),
+  }
+}
+
+// A feed that both parents noted is kept once, at the earlier time.
+fn distinct_feeds(feeds: [Int]) -> List<Int> {
+  var kept = List<Int>()
+  for at in feeds.sorted() {
+    if kept.last() is some(last) and at - last <= lane.leeway { continue }
+    kept.push(at)
+  }
+
+  kept
+}
+
+// What the fourth lane shows at a minute, where awake means that at least one baby is.
+pub fn Chart.state(self, minute: Int) -> State {
+  if @shared.around(minute) is not none { return :asleep }
+  if @known.around(minute) is not none { :awake } else { :unknown }
+}
+
+pub fn Chart.anyone_asleep(self) -> Stretches {
+  Stretches.of(@babies.flat_map(baby => baby.lane.asleep.spans))
+}
+
+// The minutes that may have been shared sleep, for all that the notes say.
+pub fn Chart.in_doubt(self) -> Stretches {
+  someone_awake = Stretches.of(@babies.flat_map(baby => baby.lane.awake.spans))
+  @known.union(someone_awake).gaps_in(@days.span())
+}
