@@ -1,0 +1,82 @@
+// Sums up any run of days, and says which way things are going.
+import ./chart { Chart }
+import ./clock { Days, hour }
+import ./nights { Night }
+import ./stretches { Stretches }
+import ./wakings { Waking }
+
+pub type Study {
+  pub readonly chart: Chart,
+  nights: List<Night>,
+  wakings: List<Waking>,
+  // The minutes when at least one baby is asleep and none is unknown.
+  someone_asleep: Stretches,
+}
+
+pub fn Study.of(take chart: Chart) -> Study {
+  Study {
+    nights: nights.nights_of(chart),
+    wakings: wakings.wakings_of(chart),
+    someone_asleep: chart.anyone_asleep().intersection(chart.known),
+    chart,
+  }
+}
+
+pub fn Study.nights_in(self, days: Days) -> List<Night> { @nights.filter(it => days.has(it.day)) }
+
+pub fn Study.wakings_in(self, days: Days) -> List<Waking> { wakings.during(@wakings, days.span()) }
+
+pub fn Study.typical_minutes(self, days: Days) -> Int? { nights.typical_minutes(@nights_in(days)) }
+
+// Of the time that any baby slept, the percentage when all three did.
+pub fn Study.in_step(self, days: Days) -> Int? {
+  anyone = @someone_asleep.minutes_in(days.span())
+  if anyone == 0 { return none }
+  (200 * @chart.shared.minutes_in(days.span()) + anyone) / (2 * anyone)
+}
+
+pub type Direction = up | level | down
+
+// A figure for the first week or so of some days, and for the last.
+pub data Trend { before: Int, after: Int, direction: Direction }
+
+// Changes that are smaller than these are called level.
+const noticeable_minutes = 30
+const noticeable_percent = 5
+
+pub fn Study.sleep_trend(self, days: Days) -> Trend? {
+  (early, late) = try ends(@nights_in(days).filter(it => it.is_certain).map(it => it.day))
+  trend(try @typical_minutes(early), try @typical_minutes(late), noticeable_minutes)
+}
+
+pub fn Study.step_trend(self, days: Days) -> Trend? {
+  (early, late) = try ends(@nights_in(days).map(it => it.day).filter(day => @is_well_noted(day)))
+  trend(try @in_step(early), try @in_step(late), noticeable_percent)
+}
+
+fn Study.is_well_noted(self, day: Int) -> Bool {
+  @chart.known.minutes_in(Days.between(day, day).span()) >= 8 * hour
+}
+
+// The first seven of these days and the last seven, or halves of them if there are too few.
+fn ends(days: [Int]) -> (Days, Days)? {
+  count = min(7, days.size / 2)
+  if count < 2 { return none }
+  (
+    Days.between(days[0], days[count - 1]),
+    Days.between(days[days.size - count], days[days.size - 1]),
+  )
+}
+
+fn trend(before: Int, after: Int, noticeable: Int) -> Trend {
+  if (after - before).abs() < noticeable { return Trend { before, after, direction: :level } }
+  Trend { before, after, direction: if after > before { :up } else { :down } }
+}
+
+// The chart's days in sevens, of which the last may be short.
+pub fn Study.weeks(self) -> List<Days> {
+  all = @chart.days
+  List.filled_by(all.count().ceil_div(7), week => {
+    Days.between(all.first + 7 * week, min(all.first + 7 * week + 6, all.last))
+  })
+}
