@@ -1,0 +1,119 @@
+// Reads the date that a line of notes may begin with.
+import time { Date }
+import ./pieces { Piece, word_at }
+
+pub const weekday_names: [Str; 7] = [
+  "Monday", "Tuesday", "Wednesday", "Thursday", "Friday", "Saturday", "Sunday",
+]
+
+// A date as it was written. In `numbers`, either of the two may be the month.
+pub type Written =
+  | calendar(day: Int, month: Int, year: Int?)
+  | numbers(first: Int, second: Int, year: Int?)
+  | weekday(Int)
+
+// Returns the date, and how many of the pieces it took.
+pub fn date_at_start(pieces: [Piece]) -> (Written, Int)? {
+  var at = pieces.find_where(piece => piece != :dash) else 0
+  weekday = position_in(weekday_names, word_at(pieces, at))
+  if weekday is not none {
+    at += if pieces.get(at + 1) == :comma { 2 } else { 1 }
+  }
+
+  rest = pieces[at..]
+  if (in_numbers(rest) else with_month_name(rest)) is some((written, size)) {
+    return (written, at + size)
+  }
+
+  (:weekday(try weekday), at)
+}
+
+fn in_numbers(pieces: [Piece]) -> (Written, Int)? {
+  if pieces is [:number(year), :dash, :number(month), :dash, :number(day), ..] and year.size == 4 {
+    return (:calendar(try day.to_int(), try month.to_int(), try year.to_int()), 5)
+  }
+
+  [:number(text), ..] = pieces else return none
+
+  // With one dot, as in 4.10, it's a time.
+  parts = text.replace(".", "/").split('/').list().filter_map(part => part.to_int())
+  match parts {
+    [year, month, day] if year > 999 => (:calendar(day, month, year), 1)
+    [first, second, year] =>
+      (:numbers(first, second, if year < 100 { 2000 + year } else { year }), 1)
+    [first, second] if text.has('/') => (:numbers(first, second, none), 1)
+    else => none
+  }
+}
+
+// Reads "4th Jan 2027" or "January 4, 2027". With a baby called May, "May 3-4pm" is no date.
+fn with_month_name(pieces: [Piece]) -> (Written, Int)? {
+  leading_month = position_in(time.month_names, word_at(pieces, 0))
+  var at = if leading_month is none { 0 } else { 1 }
+  day = try whole_number_at(pieces, at)
+  at += 1
+  if word_at(pieces, at) is "st" | "nd" | "rd" | "th" { at += 1 }
+  if leading_month is none {
+    if word_at(pieces, at) == "of" { at += 1 }
+    at += 1
+  }
+
+  month = try (leading_month else position_in(time.month_names, word_at(pieces, at - 1)))
+  if day > 31 or is_end_of_time(pieces[at..]) { return none }
+  year_at = if pieces.get(at) == :comma { at + 1 } else { at }
+  if whole_number_at(pieces, year_at) is some(year) and year > 999 {
+    return (:calendar(day, month, year), year_at + 1)
+  }
+
+  (:calendar(day, month, none), at)
+}
+
+fn is_end_of_time(pieces: [Piece]) -> Bool {
+  pieces is [:dash, :number(_) | :question, ..] or word_at(pieces, 0) is "am" | "pm" | "to"
+}
+
+fn whole_number_at(pieces: [Piece], at: Int) -> Int? {
+  if pieces.get(at) is some(:number(text)) { text.to_int() } else { none }
+}
+
+// Finds a name by three or more of its first letters, and counts from 1.
+fn position_in(names: [Str], word: Str) -> Int? {
+  if word.size < 3 { return none }
+  1 + try names.find_where(name => name.lower_ascii().starts_with(word))
+}
+
+// What's needed to fill in the parts of a date that were left out.
+pub data Calendar { today: Int, is_month_first: Bool }
+
+// The day's number, or none if there's no such date. `previous` is the date above it in the notes.
+pub fn Calendar.day_of(self, written: Written, previous: Int?) -> Int? {
+  match written {
+    :calendar(day, month, some(year)) => Date.of(year, month, day)?.day_number()
+    :calendar(day, month, none) => @nearest(day, month, previous)
+    :numbers(first, second, year) => {
+      (day, month) = if @is_month_first { (second, first) } else { (first, second) }
+      @day_of(:calendar(day, month, year), previous)
+    }
+    :weekday(weekday) => {
+      from = previous else (@today - 6)
+      from + (weekday - date_of(from).weekday()).floor_mod(7)
+    }
+  }
+}
+
+// With no year, a date is the one nearest to the date before it. The first is within the last year.
+fn Calendar.nearest(self, day: Int, month: Int, previous: Int?) -> Int? {
+  near = previous else (@today - 175)
+  year = date_of(near).year
+  [year - 1, year, year + 1]
+    .filter_map(it => Date.of(it, month, day)?.day_number())
+    .min_by(number => (number - near).abs())
+}
+
+// A date such as 13/1 shows which way round all of them are written.
+pub fn Written.shows_month_first(self) -> Bool? {
+  :numbers(first, second, _) = self else return none
+  if (first > 12) == (second > 12) { none } else { second > 12 }
+}
+
+pub fn date_of(day: Int) -> Date { Date.from_day_number(day) }

@@ -1,0 +1,78 @@
+// Cuts a line of notes into words, numbers and the few signs that matter.
+import unicode
+
+// A number keeps its inner signs, as in "7:30", "9.15" and "4/1/27".
+pub type Piece = word(Text) | number(Text) | dash | comma | colon | question
+
+// Leaves out whatever is in round brackets, or after a "#" that doesn't begin the line.
+pub fn pieces_of(line: Str) -> List<Piece> {
+  chars = without_comments(line)
+  var pieces = List<Piece>(), at = 0
+  while at < chars.size {
+    char = chars[at]
+    if char.is_digit() {
+      pieces.push(:number(take_run(chars, edit at, ":./", c => c.is_digit())))
+    } else if is_in_word(char) {
+      pieces.push(:word(take_run(chars, edit at, "'’.", is_in_word).replace(".", "")))
+    } else {
+      if sign(char) is some(piece) { pieces.push(piece) }
+      at += 1
+    }
+  }
+
+  pieces
+}
+
+fn without_comments(line: Str) -> List<Char> {
+  var kept = List<Char>(), depth = 0
+  for char in line.chars {
+    match char {
+      '#' if not kept.all(it => it.is_space() or it == '#') => break
+      '(' => depth += 1
+      ')' => depth = max(0, depth - 1)
+      else => if depth == 0 { kept.push(char) }
+    }
+  }
+
+  kept
+}
+
+// Accents and the vowel signs of many scripts are marks, and not letters.
+fn is_in_word(char: Char) -> Bool {
+  unicode.is_letter(char) or unicode.category(char).label.starts_with("M")
+}
+
+// Takes characters while they belong, along with any of `joiners` that comes between two of them.
+fn take_run(chars: [Char], edit at: Int, joiners: Str, belongs: fn(Char) -> Bool) -> Text {
+  var run = ""
+  while at < chars.size {
+    char = chars[at]
+    is_joined = at + 1 < chars.size and belongs(chars[at + 1])
+    if not (belongs(char) or (is_joined and joiners.contains("{char}"))) { break }
+    run.push_char(char)
+    at += 1
+  }
+
+  run
+}
+
+fn sign(char: Char) -> Piece? {
+  match char {
+    '-' | '–' | '—' | '−' | '→' => :dash
+    ',' | ';' | '|' => :comma
+    ':' => :colon
+    '?' => :question
+    '&' | '+' | '/' => :word("and")
+    else => none
+  }
+}
+
+// The word at a position, in lower case. It's empty if something else is there.
+pub fn word_at(pieces: [Piece], at: Int) -> Text {
+  if pieces.get(at) is some(:word(word)) { unicode.lower(word) } else { "" }
+}
+
+expect pieces_of("Zoë: 7.30p.m.–? (in the car), didn't # oops")
+  == [:word("Zoë"), :colon, :number("7.30"), :word("pm"), :dash, :question, :comma, :word("didn't")]
+
+expect pieces_of("## 4/1/27.") == [:number("4/1/27")]
