@@ -1,0 +1,126 @@
+// Reads times of day, ranges and lengths as people write them.
+import ./clock { hour }
+import ./pieces { Piece, word_at }
+
+// "7:30pm" is written with its half of the day, "19:30" and "07:30" are in 24 hours, and "7:30" is
+// bare, so it could be either.
+pub type Style = with_half | in_24_hours | bare
+
+// `minutes` counts from midnight.
+pub data Time { minutes: Int, style: Style }
+
+pub type When =
+  | at(Time)
+  | until(Time)
+  | between(Time, Time)
+  | lasting(Time, minutes: Int)
+  | end_unknown(Time)
+  | start_unknown(Time)
+
+pub data BadTime { text: Text }
+
+// Reads what begins at `at`, if it's a time, and moves past it.
+pub fn take_when(pieces: [Piece], edit at: Int) -> When? {
+  var next = at
+  if pieces.get(at) == :question and is_dash(pieces, at + 1) {
+    next += 2
+    end = try take_time(pieces, edit next)
+    at = next
+    return :start_unknown(end)
+  }
+
+  if word_at(pieces, at) is "until" | "till" | "til" {
+    next += 1
+    end = try take_time(pieces, edit next)
+    at = next
+    return :until(end)
+  }
+
+  start = try take_time(pieces, edit at)
+  take_end(start, pieces, edit at)
+}
+
+fn take_end(start: Time, pieces: [Piece], edit at: Int) -> When {
+  var next = at + 1
+  if is_dash(pieces, at) {
+    if take_time(pieces, edit next) is some(end) {
+      at = next
+      return :between(start, end)
+    }
+
+    if pieces.get(next) is none | some(:question | :comma) {
+      at += 1
+      return :end_unknown(start)
+    }
+  }
+
+  if word_at(pieces, at) != "for" { next = at }
+  minutes = take_length(pieces, edit next) else return :at(start)
+  at = next
+  :lasting(start, minutes)
+}
+
+fn is_dash(pieces: [Piece], at: Int) -> Bool {
+  pieces.get(at) == :dash or word_at(pieces, at) is "to" | "until" | "till" | "til"
+}
+
+fn take_time(pieces: [Piece], edit at: Int) -> Time? {
+  if word_at(pieces, at) is "noon" | "midday" | "midnight" {
+    at += 1
+    return Time {
+      minutes: if word_at(pieces, at - 1) == "midnight" { 0 } else { 12 * hour },
+      style: :with_half,
+    }
+  }
+
+  some(:number(text)) = pieces.get(at) else return none
+  suffix = word_at(pieces, at + 1)
+  if is_unit(suffix) { return none }
+  time = time_of(text, suffix) else fail BadTime { text }
+  at += if suffix is "am" | "pm" | "ish" { 2 } else { 1 }
+  time
+}
+
+fn time_of(text: Str, suffix: Str) -> Time? {
+  (hours_text, minutes_text) = hours_and_minutes(text)
+  (hours, minutes) = (try hours_text.to_int(), try minutes_text.to_int())
+  if hours_text.size > 2 or minutes_text.size != 2 or hours > 24 or minutes > 59 { return none }
+  if suffix is "am" | "pm" and 1 <= hours <= 12 {
+    half = if suffix == "pm" { 12 } else { 0 }
+    return Time { minutes: (hours % 12 + half) * hour + minutes, style: :with_half }
+  }
+
+  is_bare = 1 <= hours <= 12 and not hours_text.starts_with("0")
+  Time { minutes: hours % 24 * hour + minutes, style: if is_bare { :bare } else { :in_24_hours } }
+}
+
+// Takes "7", "7:30", "7.30" or "730" apart.
+fn hours_and_minutes(text: Str) -> (Text, Text) {
+  parts = text.replace(".", ":").split(':').list().map(part => "{part}")
+  if parts is [hours, minutes, ..] { return (hours, minutes) }
+  if text.size <= 2 { (text, "00") } else { (text[..text.size - 2], text[text.size - 2..]) }
+}
+
+table minutes_in(unit: Str) -> Int? {
+  "m" or "min" or "mins" or "minute" or "minutes" => 1
+  "h" or "hr" or "hrs" or "hour" or "hours" => 60
+  else                                      => none
+}
+
+pub fn is_unit(word: Str) -> Bool {
+  minutes_in(word) is not none or word is "ml" | "mls" | "oz" | "cc" | "g" | "x" | "times"
+}
+
+// Reads "45 min", "1.5h", "1h20" or "1h 20m".
+fn take_length(pieces: [Piece], edit at: Int) -> Int? {
+  some(:number(text)) = pieces.get(at) else return none
+  unit = try minutes_in(word_at(pieces, at + 1))
+  var minutes = ((try text.to_float()) * F64(unit)).round().to_int_clamped(0, 100 * hour)
+  at += 2
+  if unit == hour and pieces.get(at) is some(:number(more)) and more.size == 2 {
+    minutes += more.to_int() else 0
+    at += if minutes_in(word_at(pieces, at + 1)) == 1 { 2 } else { 1 }
+  }
+
+  minutes
+}
