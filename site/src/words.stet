@@ -1,0 +1,98 @@
+// What the words in a line of notes mean, and which of them are the babies' names.
+import unicode
+import ./pieces { Piece, word_at }
+import ./times
+
+pub type Meaning = sleep | nap | bed | night | wake | feed | everyone | negation | parent | filler
+
+// Takes a word in lower case.
+pub table meaning_of(word: Str) -> Meaning? {
+  "asleep" or "sleep" or "sleeps" or "slept" or "sleeping" or "down" or "zzz" => :sleep
+  "dozed" or "settled" or "resettled"         => :sleep
+  "nap" or "naps" or "napped" or "napping" or "catnap" => :nap
+  "bed" or "bedtime"                          => :bed
+  "night" or "overnight"                      => :night
+  "woke" or "wake" or "wakes" or "woken" or "waking" or "wakings" or "awake" or "up" => :wake
+  "crying" or "cried" or "ended"              => :wake
+  "fed" or "feed" or "feeds" or "feeding" or "bottle" or "bottles" or "nursed" or "bf" => :feed
+  "milk" or "formula" or "ate" or "dreamfeed" => :feed
+  "all" or "everyone" or "everybody" or "babies" or "triplets" => :everyone
+  "no" or "not" or "never" or "didn't" or "didnt" or "won't" or "wouldn't" => :negation
+  "couldn't" or "refused" or "skipped" or "tried" => :negation
+  "mum" or "mom" or "mummy" or "mommy" or "mama" or "dad" or "daddy" or "papa" => :parent
+  "nanny" or "gran" or "grandma" or "grandpa" or "mum's" or "mom's" or "dad's" => :parent
+  "a" or "an" or "and" or "the" or "at" or "to" or "from" or "for" or "in" or "then" => :filler
+  "back" or "again" or "went" or "fell" or "had" or "was" or "were" or "is" or "both" => :filler
+  "about" or "around" or "approx" or "ish" or "three" or "notes" or "finally" or "too" => :filler
+  "cot" or "crib" or "pram" or "stroller" or "car" or "sling" or "am" or "pm" => :filler
+  "noon" or "midday" or "midnight" or "until" or "till" or "til" => :filler
+  else                                        => none
+}
+
+pub fn key_of(word: Str) -> Text { unicode.lower(word).replace("’", "'") }
+
+// A lone capital A is a baby's initial.
+fn could_be_name(word: Str) -> Bool {
+  word == "A" or (meaning_of(key_of(word)) is none and not times.is_unit(key_of(word)))
+}
+
+// Leaves out a label such as "Dad:" that says who wrote the line. "Ada: 1-2pm" keeps its name.
+pub fn without_author(pieces: [Piece]) -> [Piece] {
+  [:word(first), :colon, ..] = pieces else return pieces
+  names_another = pieces.get(2) is some(:word(next))
+    and (could_be_name(next) or meaning_of(key_of(next)) == :everyone)
+  is_author = meaning_of(key_of(first)) == :parent or (could_be_name(first) and names_another)
+  if is_author { pieces[2..] } else { pieces }
+}
+
+// The names in a line such as "Babies: Ada, Ben and Cleo".
+pub fn declared_names(pieces: [Piece]) -> List<Text>? {
+  if word_at(pieces, 0) is not ("babies" | "names" | "triplets") { return none }
+  if pieces.get(1) != :colon or pieces.any(piece => piece is :number(_)) { return none }
+  names = pieces[2..].filter_map(piece => {
+    if piece is :word(word) and key_of(word) != "and" { some(word) } else { none }
+  })
+
+  if names.size == 3 { names } else { none }
+}
+
+// The three words that most often stand where a name would, in the order that they first do. There
+// are fewer if the notes don't have three.
+pub fn guess_names(lines: [List<Piece>]) -> List<Text> {
+  var seen = Map<Text, Candidate>()
+  for line in lines {
+    for name in names_in(without_author(line)) {
+      seen.get_or_insert(key_of(name), Candidate { name, order: seen.size }).count += 1
+    }
+  }
+
+  var likeliest = seen.values().sorted_by(it => (-it.count, it.order))
+  likeliest.truncate(3)
+  likeliest.sorted_by(it => it.order).map(it => it.name)
+}
+
+data Candidate { name: Text, order: Int, count: Int = 0 }
+
+// A name leads its line or its clause, or is listed after another name.
+fn names_in(pieces: [Piece]) -> List<Text> {
+  var names = List<Text>(), is_expected = true, follows_name = false
+  has_time = pieces.any(piece => piece is :number(_))
+  if not has_time {
+    return if pieces is [:word(word), :colon] and could_be_name(word) { [word] } else { [] }
+  }
+
+  for piece in pieces {
+    match piece {
+      :word(word) if could_be_name(word) => {
+        if is_expected { names.push(word) }
+        (follows_name, is_expected) = (is_expected, false)
+      }
+      :word(word) if key_of(word) == "and" => is_expected = is_expected or follows_name
+      :word(word) if meaning_of(key_of(word)) == :everyone => is_expected = false
+      :comma => is_expected = true
+      else => follows_name = false
+    }
+  }
+
+  names
+}
