@@ -6,6 +6,10 @@ pub const weekday_names: [Str; 7] = [
   "Monday", "Tuesday", "Wednesday", "Thursday", "Friday", "Saturday", "Sunday",
 ]
 
+// Any other year is a slip, and the days around it may be off the end of the calendar.
+const earliest_year = 1970
+const latest_year = 2999
+
 // A date as it was written. In `numbers`, either of the two may be the month.
 pub type Written =
   | calendar(day: Int, month: Int, year: Int?)
@@ -88,6 +92,7 @@ pub data Calendar { today: Int, is_month_first: Bool }
 // The day's number, or none if there's no such date. `previous` is the date above it in the notes.
 pub fn Calendar.day_of(self, written: Written, previous: Int?) -> Int? {
   match written {
+    :calendar(_, _, some(year)) if not (earliest_year <= year <= latest_year) => none
     :calendar(day, month, some(year)) => Date.of(year, month, day)?.day_number()
     :calendar(day, month, none) => @nearest(day, month, previous)
     :numbers(first, second, year) => {

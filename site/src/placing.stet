@@ -21,6 +21,12 @@ pub type Cursor { last: Last? = none, has_seen_24_hours: Bool = false }
 
 pub fn Cursor.new() -> Cursor { Cursor {} }
 
+// Where to begin for a baby with no entry yet, given the cursor after the date's first entry. That
+// baby's first is taken to be at about the same time of day.
+pub fn Cursor.for_sibling(self) -> Cursor {
+  Cursor { ..self, last: @last.map(last => Last { ..last, start: last.start - 2 * hour }) }
+}
+
 // Returns minutes from the start of the date, which are a day or more for the morning after.
 pub fn Cursor.place(edit self, time: Time, clue: Clue) -> Int {
   if time.style == :in_24_hours { @has_seen_24_hours = true }
@@ -59,12 +65,13 @@ pub fn Cursor.place_range(edit self, start: Time, end: Time, clue: Clue) -> Span
   )
 }
 
-// Moves a time to the next morning if it carries on from the evening's entries.
+// Moves a time to the next morning if it carries on from the entries above it.
 fn Cursor.on_date(self, minutes: Int, clue: Clue) -> Int {
   last = @last else return minutes
-  is_still_night = minutes < morning or (clue == :waking and minutes < noon)
+  is_small_hours = last.end >= noon and minutes < morning
+  is_late_waking = last.end >= early_evening and clue == :waking and minutes < noon
   follows_on = (minutes + day - last.end).abs() <= slack
-  if last.end >= early_evening and (is_still_night or follows_on) { minutes + day } else { minutes }
+  if is_small_hours or is_late_waking or follows_on { minutes + day } else { minutes }
 }
 
 fn Cursor.place_bare(self, minutes: Int, clue: Clue) -> Int {

@@ -23,7 +23,7 @@ pub table meaning_of(word: Str) -> Meaning? {
   "nanny" or "gran" or "grandma" or "grandpa" or "mum's" or "mom's" or "dad's" => :parent
   "a" or "an" or "and" or "the" or "at" or "to" or "from" or "for" or "in" or "then" => :filler
   "back" or "again" or "went" or "fell" or "had" or "was" or "were" or "is" or "both" => :filler
-  "about" or "around" or "approx" or "ish" or "three" or "notes" or "finally" or "too" => :filler
+  "baby" or "about" or "around" or "approx" or "ish" or "three" or "notes" or "finally" or "too" => :filler
   "cot" or "crib" or "pram" or "stroller" or "car" or "sling" or "am" or "pm" => :filler
   "noon" or "midday" or "midnight" or "until" or "till" or "til" => :filler
   else                                        => none

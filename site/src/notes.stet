@@ -1,0 +1,125 @@
+// Reads a whole page of rough notes. Each line is taken whole, or else is reported and left out.
+import ./dates { Calendar, Written }
+import ./facts { Fact }
+import ./log { Log }
+import ./phrases { Misread, Phrase, Words }
+import ./pieces { Piece }
+import ./placing { Cursor }
+import ./words
+
+// A mistyped year would otherwise stretch the chart over decades.
+const farthest_days = 731
+
+pub data Problem { key line: Int, text: Text, why: Misread }
+
+pub data Notes { names: List<Text>, facts: List<Fact>, problems: List<Problem> }
+
+// A baby who's never named gets a number.
+pub fn Notes.name_of(self, baby: Int) -> Text { @names.get(baby) else "Baby {baby + 1}" }
+
+pub fn Notes.log(self) -> Log {
+  facts.log_of([@name_of(0), @name_of(1), @name_of(2)], @facts)
+}
+
+// A line's pieces, parted from the date that it may begin with.
+data Dated { date: Written?, rest: List<Piece> }
+
+pub fn read(text: Str, calendar: Calendar) -> Notes {
+  texts = text.lines()
+  lines = texts.map(dated)
+  names = lines.filter_map(line => words.declared_names(line.rest)).first()
+    else words.guess_names(lines.map(line => line.rest))
+  var reader = Reader(lines.filter_map(line => line.date), names, calendar)
+  var problems = List<Problem>()
+  for index, line in lines {
+    reader.read_line(line, index + 1) catch why {
+      problems.push(Problem { line: index + 1, text: texts[index].trim(), why })
+    }
+  }
+
+  Notes { names, facts: reader.facts, problems }
+}
+
+fn dated(line: Str) -> Dated {
+  all = pieces.pieces_of(line)
+  (date, size) = dates.date_at_start(all) else return Dated { date: none, rest: all }
+  Dated { date, rest: all[size..] }
+}
+
+type Reader {
+  keys: List<Text>,
+  calendar: Calendar,
+  // This is none under a date that couldn't be read, so that its entries don't land on another.
+  date: Int?,
+  first_date: Int? = none,
+  last_date: Int? = none,
+  heading: Words = Words {},
+  cursors: [Cursor?; 3] = [none, none, none],
+  facts: List<Fact> = [],
+}
+
+// Notes that have no dates at all are taken to be today's.
+fn Reader.new(written: [Written], names: [Text], calendar: Calendar) -> Reader {
+  shown_order = written.filter_map(date => date.shows_month_first()).first()
+  Reader {
+    keys: names.map(name => words.key_of(name)),
+    calendar: Calendar { ..calendar, is_month_first: shown_order else calendar.is_month_first },
+    date: if written.is_empty() { calendar.today } else { none },
+  }
+}
+
+fn Reader.read_line(edit self, line: Dated, number: Int) {
+  if line.date is some(written) { @start_date(written) }
+  if words.declared_names(line.rest) is not none { return }
+  match phrases.read_line(line.rest, @keys, @heading) {
+    :entries(found) => @add_entries(found, number)
+    :timeless(said) => @read_heading(said, line)
+  }
+}
+
+fn Reader.start_date(edit self, written: Written) {
+  (@date, @cursors, @heading.verbs) = (none, [none, none, none], [])
+  date = @calendar.day_of(written, @last_date) else fail Misread.bad_date
+  first = @first_date else date
+  if (date - first).abs() > farthest_days { fail Misread.far_date }
+  (@date, @first_date, @last_date) = (date, first, date)
+}
+
+// A line with no time may be a heading such as "Ada:", "Feeds:" or "Dad's notes", or just a remark.
+fn Reader.read_heading(edit self, said: Words, line: Dated) {
+  has_action = phrases.has_action(said.verbs)
+  if said.babies.is_empty()
+      and has_action
+      and said.remarks.is_empty()
+      and not said.verbs.has(:negation) {
+    @heading.verbs = said.verbs
+  } else if not said.babies.is_empty() and said.is_only_names() {
+    @heading = Words { babies: said.babies }
+  } else if not said.babies.is_empty() and has_action {
+    fail Misread.no_time
+  } else if words.meaning_of(words.key_of(pieces.word_at(line.rest, 0))) == :parent {
+    // The other parent's account of the date starts again from its morning.
+    (@cursors, @heading) = ([none, none, none], Words {})
+  }
+}
+
+fn Reader.add_entries(edit self, found: [Phrase], line: Int) {
+  date = @date else fail Misread.no_date
+  var cursors = @cursors, added = List<Fact>()
+  for phrase in found {
+    for baby in phrase.babies {
+      var cursor = cursors[baby] else Cursor()
+      events = facts.events_of(phrase, date, edit cursor)
+      added.append(events.map(event => Fact { line, baby, event }))
+      cursors[baby] = cursor
+    }
+
+    start = cursors.filter_map(cursor => cursor).first()?.for_sibling()
+    for edit cursor in cursors {
+      if cursor is none { cursor = start }
+    }
+  }
+
+  @cursors = cursors
+  @facts.append(added)
+}

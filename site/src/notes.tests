@@ -1,0 +1,124 @@
+import ./chart { Chart }
+import ./stretches { Stretches }
+
+// Friday 8 January 2027.
+const calendar = Calendar { today: 20_826, is_month_first: false }
+
+fn shown(minute: Int) -> Text {
+  date = dates.date_of(minute / 1440)
+  "{date.day}/{date.month} {minute % 1440 / 60}:{(minute % 60).zero_pad(2)}"
+}
+
+fn shown_all(stretches: Stretches) -> List<Text> {
+  stretches.spans.map(span => "{shown(span.from)} to {shown(span.to)}")
+}
+
+fn chart_of(lines: [Str]) -> Chart {
+  notes = read(lines.join("\n"), calendar)
+  expect notes.problems.is_empty()
+  Chart.of(notes.log()) else panic("nothing was read")
+}
+
+fn sleeps(lines: [Str], baby: Int = 0) -> List<Text> {
+  shown_all(chart_of(lines).babies[baby].lane.asleep)
+}
+
+fn problems(lines: [Str]) -> List<(Int, Misread)> {
+  read(lines.join("\n"), calendar).problems.map(problem => (problem.line, problem.why))
+}
+
+test "a night that's written in three styles gives its shared sleep" {
+  chart = chart_of([
+    "Mon 4 Jan",
+    "Ada 19:30-02:10",
+    "Ben down 7:45pm",
+    "cleo 8pm-6am",
+    "1:15am Ben woke, fed 1:20 90ml",
+    "Ben back to sleep 1:40",
+    "Ada asleep 2:30 (finally)",
+    "Tue",
+    "Ada and Ben up 6:15",
+  ])
+
+  expect chart.babies.map(baby => baby.name) == ["Ada", "Ben", "cleo"]
+  expect shown_all(chart.shared)
+    == ["4/1 20:00 to 5/1 1:15", "5/1 1:40 to 5/1 2:10", "5/1 2:30 to 5/1 6:00"]
+  expect chart.babies[1].feeds.map(shown) == ["5/1 1:20"]
+}
+
+test "a sleep over midnight is one stretch, however it's written" {
+  lines: List<Str> = each(
+    ["4 Jan", "Ada 10pm-2am"],
+    ["4 Jan", "Ada asleep 10pm", "Ada woke 2"],
+    ["4 Jan", "Ada asleep 22:00", "5 Jan", "Ada slept until 2am"],
+    ["2027-01-04 Ada 22:00-24:00", "2027-01-05 Ada 00:00-02:00"],
+    ["4/1", "Ada:", "10pm for 4h"],
+  )
+
+  expect sleeps(lines) == ["4/1 22:00 to 5/1 2:00"]
+}
+
+test "both parents' accounts of a date are one account" {
+  lines = [
+    "4 Jan",
+    "Ada 9-10, 1-2:15, 7-6",
+    "Dad's notes",
+    "Ada 9:05-10",
+    "Ada nap 1",
+    "Ada woke 2:20",
+  ]
+  expect sleeps(lines)
+    == ["4/1 9:00 to 4/1 10:00", "4/1 13:00 to 4/1 14:20", "4/1 19:00 to 5/1 6:00"]
+}
+
+test "a waking can be noted inside a night" {
+  expect sleeps(["4 Jan", "Ada 7pm-6am", "Ada up 1-1:30"])
+    == ["4/1 19:00 to 5/1 1:00", "5/1 1:30 to 5/1 6:00"]
+}
+
+test "a baby's first time is near the date's first entry" {
+  expect sleeps(["4 Jan", "Ada 7:30pm-6am", "Ben 7:15-6"], baby: 1) == ["4/1 19:15 to 5/1 6:00"]
+  expect sleeps(["4 Jan", "Ada 9:30-10, 7-6", "Ben 8-10"], baby: 1) == ["4/1 8:00 to 4/1 10:00"]
+}
+
+test "a waking whose bedtime was forgotten doesn't break the night before" {
+  lines = ["3 Jan", "Ada 19:00-06:00", "4 Jan", "Ada 13:00-14:00", "Ada woke 02:30"]
+  expect sleeps(lines) == ["3/1 19:00 to 4/1 6:00", "4/1 13:00 to 4/1 14:00"]
+}
+
+test "ranges under a heading of feeds aren't sleeps" {
+  lines = ["4 Jan", "Feeds:", "Ada 1-1:20pm", "5 Jan", "Ada 1-2pm"]
+  expect sleeps(lines) == ["5/1 13:00 to 5/1 14:00"]
+}
+
+expect sleeps(["Ada 1-2pm"]) == ["8/1 13:00 to 8/1 14:00"]
+expect sleeps(["12/1/26", "Ada 1-2pm", "12/13/26"]) == ["1/12 13:00 to 1/12 14:00"]
+
+expect sleeps(["Babies: April, May, June", "4 Jan", "May 3-4pm"], baby: 1)
+  == ["4/1 15:00 to 4/1 16:00"]
+
+test "entries under a date that can't be read are left out" {
+  expect problems(["Ada 1-2pm", "31 Feb", "Ada 1-2pm", "4 Jan 2027", "5 Jan 2072", "Ada 1-2pm"])
+    == [(1, :no_date), (2, :bad_date), (3, :no_date), (5, :far_date), (6, :no_date)]
+}
+
+test "a line is left out whole if any of it can't be read" {
+  lines = ["4 Jan", "Ada 9-10, 14:00-13:00", "Ada slept well", "So tired"]
+  expect problems(lines) == [(2, :too_long), (3, :no_time)]
+  expect read(lines.join("\n"), calendar).facts.is_empty()
+}
+
+expect problems(["31/12/9999", "Mon", "Mon"]) == [(1, :bad_date)]
+
+const vocabulary: List<Text> = [
+  "Ada", "Ben", "all", "asleep", "woke", "nap", "fed", "Dad:", "7", "7:30", "19:45", "0", "24",
+  "930", "am", "pm", "-", "?", ",", "for", "until", "h", "min", "\n", "\n", "Jan", "Mon", "4/1",
+  "1/1/0000", "31/12/9999", "0000-01-01", "99999999999999999999", "(", "é",
+]
+
+test "no jumble of words makes the reader panic" (choices: List<u8>, noise: Text) {
+  text = choices.map(choice => vocabulary[Int(choice) % vocabulary.size]).join(" ") + noise
+  notes = read(text, calendar)
+  expect notes.problems.all(problem => not notes.facts.any(fact => fact.line == problem.line))
+  _ = Chart.of(notes.log())
+}
