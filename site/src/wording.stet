@@ -1,0 +1,43 @@
+// How times, dates and lengths are shown.
+import time
+import ./clock { Days, hour }
+import ./dates { date_of }
+import ./stretches { Span }
+
+// "19:05"
+pub fn time_of_day(minute: Int) -> Text {
+  since_midnight = minute.floor_mod(clock.day)
+  "{(since_midnight / hour).zero_pad(2)}:{(since_midnight % hour).zero_pad(2)}"
+}
+
+// "19:05–02:10"
+pub fn times(span: Span) -> Text { "{time_of_day(span.from)}–{time_of_day(span.to)}" }
+
+// "2h 05m", or "45m"
+pub fn length(minutes: Int) -> Text {
+  if minutes < hour { "{minutes}m" } else { "{minutes / hour}h {(minutes % hour).zero_pad(2)}m" }
+}
+
+// "4 Jan"
+pub fn date(day: Int) -> Text {
+  "{date_of(day).day} {time.month_names[date_of(day).month - 1].first_bytes(3)}"
+}
+
+// "Mon 4 Jan"
+pub fn full_date(day: Int) -> Text {
+  "{dates.weekday_names[date_of(day).weekday() - 1].first_bytes(3)} {date(day)}"
+}
+
+// "Tue 5 Jan 02:10", by the calendar and not by the chart's days.
+pub fn moment(minute: Int) -> Text {
+  "{full_date(minute.floor_div(clock.day))} {time_of_day(minute)}"
+}
+
+// "4 Jan – 10 Jan"
+pub fn dates_of(days: Days) -> Text {
+  if days.count() == 1 { full_date(days.first) } else { "{date(days.first)} – {date(days.last)}" }
+}
+
+expect length(45) == "45m" and length(125) == "2h 05m"
+expect moment(20_823 * 1440 + 130) == "Tue 5 Jan 02:10"
+expect dates_of(Days.between(20_822, 20_828)) == "4 Jan – 10 Jan"
