@@ -33,6 +33,12 @@ pub fn moment(minute: Int) -> Text {
   "{full_date(minute.floor_div(clock.day))} {time_of_day(minute)}"
 }
 
+// "Mon 4 Jan 19:05 to 02:10", which names the second date too if it's a day or more later.
+pub fn from_to(span: Span) -> Text {
+  end = if span.length() < clock.day { time_of_day(span.to) } else { moment(span.to) }
+  "{moment(span.from)} to {end}"
+}
+
 // "4 Jan – 10 Jan"
 pub fn dates_of(days: Days) -> Text {
   if days.count() == 1 { full_date(days.first) } else { "{date(days.first)} – {date(days.last)}" }

@@ -1,0 +1,16 @@
+text { fill: var(--muted-foreground); font-size: 11px }
+
+.track { fill: var(--track); fill-opacity: 0.75 }
+.asleep { fill: var(--lane) }
+.unknown { fill: url(#hatching) }
+.hatch-ground { fill: var(--panel) }
+.hatch { fill: var(--unknown) }
+.feed { fill: var(--foreground) }
+.name { fill: var(--lane); font-size: 14px; font-weight: 600 }
+.highlight { fill: none; stroke: white; stroke-width: 1.5; pointer-events: none }
+
+.axis line { stroke: var(--border) }
+.axis .midnight { stroke: var(--unknown) }
+.night { fill: #0b0e21 }
+.date { fill: var(--foreground); font-size: 13px; font-weight: 600 }
+.hour { text-anchor: middle }
