@@ -1,13 +1,58 @@
-// How the person is looking at the chart.
+// How the person is looking at the chart: as a strip or a stack, and how far in.
+import ./clock
 import ./nursery
 import ./viewport { Viewport }
 
-// This is none until they move the strip.
+pub table Layout | label: Str     | hint: Str {
+  strip          | "One strip"    | "Drag to move through time. Pinch or zoom out to stack the days."
+  stack          | "Stacked days" | "Each row is a day, from 7 am to 7 am. Click one, or zoom in, for a closer look."
+}
+
+const fold_milliseconds = 800.0
+
+// A pinch changes the layout once it has gone this many times past what the layout can show.
+const pinch_to_switch = 1.2
+
+// These are none until the person chooses a layout, or moves the strip.
+var chosen: Layout? = none
 var moved: Viewport? = none
 
-pub live viewport = @moved else Viewport.on_day(nursery.days.last, nursery.days)
+// How far a pinch has gone without anything to show for it.
+var strain = 1.0
 
-pub fn reset() { @moved = none }
+// A few days have no habits to show, so they open as a strip.
+pub live layout = @chosen else if nursery.days.count() >= 7 { Layout.stack } else { Layout.strip }
+pub live viewport = @moved else Viewport.around(nursery.days.span().to, nursery.days)
+
+// `progress` follows `goal` at a steady pace, and `fold` eases its start and its end.
+live goal = if @layout == :stack { 1.0 } else { 0.0 }
+var progress = @goal
+pub live fold = @progress * @progress * (3.0 - 2.0 * @progress)
+
+task animate_fold {
+  run while @progress != @goal
+
+  if Window.matches_media("(prefers-reduced-motion: reduce)") { @progress = @goal }
+  var last_frame = await Window.next_frame()
+  while @progress != @goal {
+    now = await Window.next_frame()
+    step = (now - last_frame) / fold_milliseconds
+    @progress = @goal.clamp(@progress - step, @progress + step)
+    last_frame = now
+  }
+}
+
+pub fn reset() {
+  (@chosen, @moved, @strain) = (none, none, 1.0)
+  @progress = @goal
+}
+
+pub fn set_layout(next: Layout) { (@chosen, @strain) = (next, 1.0) }
+
+pub fn go_to(minute: Int) {
+  @moved = Viewport.around(minute, nursery.days)
+  set_layout(:strip)
+}
 
 pub fn pan(distance: F64) {
   var next = @viewport
@@ -15,8 +60,18 @@ pub fn pan(distance: F64) {
   @moved = next
 }
 
-pub fn zoom(scale: F64, position: F64) {
+// `position` is how far across the strip the pinch is, and `day` is the stack's row under it.
+pub fn zoom(scale: F64, position: F64, day: Int) {
+  if @layout == :stack {
+    @strain = max(@strain * scale, 1.0)
+    if @strain >= pinch_to_switch { go_to(clock.night_of(day).from) }
+    return
+  }
+
   var next = @viewport
   next.zoom(scale, position, nursery.days)
+  unused_scale = scale * next.minutes / @viewport.minutes
   @moved = next
+  @strain = min(@strain * unused_scale, 1.0)
+  if @strain <= 1.0 / pinch_to_switch { set_layout(:stack) }
 }

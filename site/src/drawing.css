@@ -7,6 +7,7 @@ text { fill: var(--muted-foreground); font-size: 11px }
 .hatch { fill: var(--unknown) }
 .feed { fill: var(--foreground) }
 .name { fill: var(--lane); font-size: 14px; font-weight: 600 }
+.length { fill: var(--dusk); font-weight: 600; text-anchor: middle; dominant-baseline: central }
 .highlight { fill: none; stroke: white; stroke-width: 1.5; pointer-events: none }
 
 .axis line { stroke: var(--border) }
@@ -14,3 +15,5 @@ text { fill: var(--muted-foreground); font-size: 11px }
 .night { fill: #0b0e21 }
 .date { fill: var(--foreground); font-size: 13px; font-weight: 600 }
 .hour { text-anchor: middle }
+.row { text-anchor: end; dominant-baseline: middle }
+.axis .tick { stroke: var(--unknown) }

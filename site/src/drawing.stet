@@ -1,6 +1,6 @@
 // The shapes inside the chart's picture. Their colors are in drawing.css.
 import ./clock
-import ./frame { Box, Frame, height, top }
+import ./frame { Frame, gutter, height, lane_count, path_of, top }
 import ./nursery
 import ./readout
 import ./stretches { Span }
@@ -13,20 +13,41 @@ pub view Lane(frame: Frame, lane: Int) {
     nursery.study.chart.babies.get(lane)?.feeds.map(at => Span { from: at, to: at + 1 }) else []
 
   <g class="lane lane-{lane}">
-    track = frame.strip_box(lane, frame.days.span())
-    <rect class="track" y={track.y} width={frame.width} height={track.height}/>
-    <g class="unknown"><Bars boxes={frame.boxes(lane, @unknown.spans)}/></g>
-    <g class="asleep"><Bars boxes={frame.boxes(lane, @asleep.spans)}/></g>
-    for i, feed in frame.boxes(lane, @feeds) key i {
-      <circle class="feed" cx={feed.x} cy={feed.y + feed.height + 8.0} r="3"/>
+    <path class="track" d={path_of(frame.boxes(lane, [frame.days.span()]))}/>
+    <g class="unknown"><Bars frame={frame} lane={lane} spans={@unknown.spans}/></g>
+    <g class="asleep"><Bars frame={frame} lane={lane} spans={@asleep.spans}/></g>
+    if frame.fold == 0.0 {
+      <Lengths frame={frame} lane={lane} spans={@asleep.spans}/>
+      for i, feed in frame.boxes(lane, @feeds) key i {
+        <circle class="feed" cx={feed.x} cy={feed.y + feed.height + 8.0} r="3"/>
+      }
     }
-    <text class="name" x="2" y={track.y - 7.0}>{nursery.name_of(lane)}</text>
+    (x, y) = frame.label_at(lane)
+    <text class="name" x={x} y={y}>{nursery.name_of(lane)}</text>
   </g>
 }
 
-view Bars(boxes: [Box]) {
-  for i, box in boxes key i {
-    <rect x={box.x} y={box.y} width={box.width} height={box.height} rx="5"/>
+view Bars(frame: Frame, lane: Int, spans: [Span]) {
+  if frame.fold == 0.0 {
+    for i, box in frame.boxes(lane, spans) key i {
+      <rect x={box.x} y={box.y} width={box.width} height={box.height} rx="5"/>
+    }
+  } else {
+    <path d={path_of(frame.boxes(lane, spans))}/>
+  }
+}
+
+// Writes its length on each sleep in the strip that has room.
+view Lengths(frame: Frame, lane: Int, spans: [Span]) {
+  for span in spans.filter(it => frame.room_for(it) >= 50.0) key span.from {
+    box = frame.strip_box(lane, span)
+    <text
+      class="length"
+      x={max(box.x, 0.0) + frame.room_for(span) / 2.0}
+      y={box.y + box.height / 2.0}
+    >
+      {wording.length(span.length())}
+    </text>
   }
 }
 
@@ -35,7 +56,7 @@ pub view StripAxis(frame: Frame) {
   live days = frame.days_in_view()
   live dates = frame.dates_in_view()
 
-  <g class="axis">
+  <g class="axis" opacity={1.0 - frame.fold * 3.0}>
     for day in @days.first..=@days.last {
       night = clock.night_of(day)
       (from, to) = (frame.strip_x(night.from), frame.strip_x(night.to))
@@ -59,8 +80,31 @@ pub view StripAxis(frame: Frame) {
   </g>
 }
 
+// The dates down the side of the stack, and the hours over each of its columns.
+pub view StackAxis(frame: Frame) {
+  <g class="axis" opacity={frame.fold * 3.0 - 2.0}>
+    for day in frame.labeled_days() {
+      <text class="row" x={gutter - 7.0} y={frame.row_y(day) + max(frame.row_height() / 2.0, 5.0)}>
+        {wording.date(day)}
+      </text>
+    }
+    for lane in 0..lane_count {
+      column = frame.column(lane)
+      for hours in column_hours(column.width) {
+        x = column.x + column.width * F64(hours * clock.hour - clock.morning) / F64(clock.day)
+        <line class="tick" x1={x} x2={x} y1={top - 6.0} y2={top - 1.0}/>
+        <text class="hour" x={x} y={top - 11.0}>{wording.time_of_day(hours * clock.hour)}</text>
+      }
+    }
+  </g>
+}
+
+fn column_hours(width: F64) -> List<Int> {
+  if width >= 150.0 { [12, 18, 24] } else { [12, 24] }
+}
+
 pub view Highlight(frame: Frame, lane: Int, span: Span) {
-  <g class="highlight"><Bars boxes={frame.boxes(lane, [span])}/></g>
+  <g class="highlight"><Bars frame={frame} lane={lane} spans={[span]}/></g>
 }
 
 pub view Hatching() {

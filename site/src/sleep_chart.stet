@@ -1,7 +1,8 @@
 // The chart's card, and what the pointer and the keys do to it.
 import browser
 import extra/gestures { Motion }
-import ./camera
+import extra/zoomable/buttons
+import ./camera { Layout }
 import ./drawing
 import ./frame { Frame, Spot, height, lane_count }
 import ./nursery
@@ -11,7 +12,13 @@ var width = 800.0
 var pointers = gestures.Pointers.new()
 var pointed: Spot? = none
 
-live layout = Frame { width: @width, days: nursery.days, viewport: camera.viewport }
+live shown = Frame {
+  width: @width,
+  days: nursery.days,
+  viewport: camera.viewport,
+  fold: camera.fold,
+}
+
 live reading = @pointed.map(spot => readout.read_at(nursery.study.chart, spot)) else none
 
 fn follow_width(element: HTMLElement) {
@@ -21,20 +28,24 @@ fn follow_width(element: HTMLElement) {
 
 fn follow(motion: Motion) {
   @pointed = none
-  camera.pan(motion.dx / @width)
-  if motion.scale != 1.0 { camera.zoom(motion.scale, motion.x / @width) }
+  if camera.layout == :strip { camera.pan(motion.dx / @width) }
+  if motion.scale != 1.0 {
+    camera.zoom(motion.scale, motion.x / @width, @shown.day_at(motion.y))
+  }
 }
 
 fn move_pointer(event: PointerEvent) {
   if @pointers.move(event) is some(motion) {
     follow(motion)
   } else if @pointers.count() == 0 {
-    @pointed = @layout.spot_at(event.x, event.y)
+    @pointed = @shown.spot_at(event.x, event.y)
   }
 }
 
 fn lift_pointer(event: PointerEvent) {
-  if @pointers.lift(event) { @pointed = @layout.spot_at(event.x, event.y) }
+  if not @pointers.lift(event) { return }
+  @pointed = @shown.spot_at(event.x, event.y)
+  if camera.layout == :stack and @pointed is some(spot) { camera.go_to(spot.minute) }
 }
 
 // A plain turn of the wheel is left to scroll the page.
@@ -54,36 +65,72 @@ fn press_key(event: KeyEvent) {
 
 pub view SleepChart() {
   <section class="panel" aria-label="Sleep chart">
-    <div on.mount={follow_width(element)}>
-      <svg
-        id="chart"
-        viewBox="0 0 {@width} {height}"
-        role="img"
-        aria-label="The three babies' sleep, and when they all slept"
-        tabindex="0"
-        on.pointerdown={if event.button == 0 { @pointers.press(event) }}
-        on.pointermove={move_pointer(event)}
-        on.pointerup={lift_pointer(event)}
-        on.pointercancel={@pointers.cancel(event)}
-        on.pointerleave={if not event.touch { @pointed = none }}
-        on.wheel={turn_wheel(event)}
-        on.keydown={press_key(event)}
-      >
-        <defs><drawing.Hatching/></defs>
-        <drawing.StripAxis frame={@layout}/>
-        for lane in 0..lane_count { <drawing.Lane frame={@layout} lane={lane}/> }
-        if @reading is some(reading) {
-          <drawing.Highlight frame={@layout} lane={reading.lane} span={reading.span}/>
+    <header>
+      <div class="segmented" role="group" aria-label="Layout">
+        for layout in Layout.all {
+          <button
+            aria-pressed={camera.layout == layout}
+            on.click={
+              @pointed = none
+              camera.set_layout(layout)
+            }
+          >
+            {layout.label}
+          </button>
         }
-      </svg>
-    </div>
-    <p class="readout">
-      if @reading is some(reading) {
-        <strong class="lane-{reading.lane}">{reading.title}</strong>
-        " {reading.detail}"
-      } else {
-        "Drag to move through time, and pinch to zoom."
-      }
-    </p>
+      </div>
+      <Legend/>
+    </header>
+    <div on.mount={follow_width(element)}><Picture/></div>
+    <footer>
+      <p class="readout">
+        if @reading is some(reading) {
+          <strong class="lane-{reading.lane}">{reading.title}</strong>
+          " {reading.detail}"
+        } else {
+          {camera.layout.hint}
+        }
+      </p>
+      <buttons.Buttons
+        can_zoom_in={camera.layout == :stack or camera.viewport.can_zoom_in()}
+        can_zoom_out={camera.layout == :strip}
+        on.zoom={follow(Motion { x: @width / 2.0, y: height, scale: value })}
+      />
+    </footer>
   </section>
+}
+
+view Legend() {
+  <ul class="legend">
+    <li><span class="swatch sleep"></span>"Asleep"</li>
+    <li><span class="swatch"></span>"Awake"</li>
+    <li><span class="swatch hatched"></span>"Unknown"</li>
+    if camera.layout == :strip { <li><span class="swatch dot"></span>"Feed"</li> }
+  </ul>
+}
+
+view Picture() {
+  <svg
+    id="chart"
+    class={if camera.layout == :strip { "as-strip" } else { "as-stack" }}
+    viewBox="0 0 {@width} {height}"
+    role="img"
+    aria-label="The three babies' sleep, and when they all slept"
+    tabindex="0"
+    on.pointerdown={if event.button == 0 { @pointers.press(event) }}
+    on.pointermove={move_pointer(event)}
+    on.pointerup={lift_pointer(event)}
+    on.pointercancel={@pointers.cancel(event)}
+    on.pointerleave={if not event.touch { @pointed = none }}
+    on.wheel={turn_wheel(event)}
+    on.keydown={press_key(event)}
+  >
+    <defs><drawing.Hatching/></defs>
+    if @shown.fold < 1.0 { <drawing.StripAxis frame={@shown}/> }
+    if @shown.fold > 0.0 { <drawing.StackAxis frame={@shown}/> }
+    for lane in 0..lane_count { <drawing.Lane frame={@shown} lane={lane}/> }
+    if @reading is some(reading) {
+      <drawing.Highlight frame={@shown} lane={reading.lane} span={reading.span}/>
+    }
+  </svg>
 }

@@ -2,14 +2,13 @@
 import ./clock { Days }
 
 const narrowest = F64(6 * clock.hour)
-const widest = F64(4 * clock.day)
+const widest = F64(3 * clock.day)
 
 pub type Viewport { pub readonly middle: F64, pub readonly minutes: F64 }
 
-// Shows one of the days, with its night in the middle.
-pub fn Viewport.on_day(day: Int, days: Days) -> Viewport {
-  middle = F64(clock.start_of(day) + 15 * clock.hour)
-  Viewport { middle, minutes: F64(30 * clock.hour) }.kept_in(days)
+// Shows a day and a bit, around a minute.
+pub fn Viewport.around(minute: Int, days: Days) -> Viewport {
+  Viewport { middle: F64(minute), minutes: F64(30 * clock.hour) }.kept_in(days)
 }
 
 pub fn Viewport.start(self) -> F64 { @middle - @minutes / 2.0 }

@@ -4,7 +4,7 @@ type Percent = Int where 0 <= it <= 100
 type Move = pan(Percent) | zoom(Percent, Percent)
 
 test "zooming keeps the minute under the fingers there" {
-  var viewport = Viewport.on_day(5, days)
+  var viewport = Viewport.around(7000, days)
   before = viewport.minute_at(0.25)
   viewport.zoom(2.0, 0.25, days)
   expect viewport.minutes == 900.0 and viewport.minute_at(0.25) == before
@@ -12,7 +12,7 @@ test "zooming keeps the minute under the fingers there" {
 
 test "the strip can't be lost" (moves: List<Move>, last: Percent) {
   some_days = Days.between(0, last % 6)
-  var viewport = Viewport.on_day(0, some_days)
+  var viewport = Viewport.around(0, some_days)
   for move in moves {
     match move {
       :pan(distance) => viewport.pan(F64(distance - 50) / 10.0, some_days)
