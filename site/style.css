@@ -59,3 +59,4 @@ body {
 }
 
 .panel h2 { margin: 0; font-size: 1.2rem; font-weight: 500 }
+.panel hgroup p { margin: 0.1rem 0 0; color: var(--muted-foreground); font-size: 0.85rem }

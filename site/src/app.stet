@@ -1,6 +1,8 @@
 // The page, from top to bottom.
 import icons { Icon }
+import ./brush
 import ./camera
+import ./night_bars { NightBars }
 import ./nursery
 import ./samples { Sample }
 import ./sleep_chart { SleepChart }
@@ -10,6 +12,7 @@ view Page() {
     <Masthead/>
     <main>
       <SleepChart/>
+      <NightBars/>
     </main>
   </div>
 }
@@ -22,6 +25,7 @@ view Masthead() {
       value={nursery.sample}
       on.change={
         nursery.show_sample(value)
+        brush.clear()
         camera.reset()
       }
     >

@@ -1,11 +1,11 @@
 // How the person is looking at the chart: as a strip or a stack, and how far in.
-import ./clock
+import ./clock { Days }
 import ./nursery
 import ./viewport { Viewport }
 
 pub table Layout | label: Str     | hint: Str {
   strip          | "One strip"    | "Drag to move through time. Pinch or zoom out to stack the days."
-  stack          | "Stacked days" | "Each row is a day, from 7 am to 7 am. Click one, or zoom in, for a closer look."
+  stack          | "Stacked days" | "Each row is a day, from 7 am to 7 am. Pick one for a closer look."
 }
 
 const fold_milliseconds = 800.0
@@ -52,6 +52,13 @@ pub fn set_layout(next: Layout) { (@chosen, @strain) = (next, 1.0) }
 pub fn go_to(minute: Int) {
   @moved = Viewport.around(minute, nursery.days)
   set_layout(:strip)
+}
+
+// Brings the strip to these days, unless its middle is already among them.
+pub fn keep_in_view(days: Days) {
+  span = days.span()
+  if F64(span.from) <= @viewport.middle < F64(span.to) { return }
+  @moved = Viewport.around(clock.night_of(days.first).from, nursery.days)
 }
 
 pub fn pan(distance: F64) {

@@ -19,6 +19,18 @@ pub fn Days.has(self, number: Int) -> Bool { @first <= number <= @last }
 
 pub fn Days.span(self) -> Span { Span { from: start_of(@first), to: start_of(@last + 1) } }
 
+// The days that are in `other` too, if there are any.
+pub fn Days.within(self, other: Days) -> Days? {
+  (first, last) = (max(@first, other.first), min(@last, other.last))
+  if first <= last { Days { first, last } } else { none }
+}
+
+// Some of the days to label an axis with, at a round step of `least_step` days or more.
+pub fn Days.spaced(self, least_step: F64) -> List<Int> {
+  step = [1, 2, 7, 14, 28, 56, 112].first_where(days => F64(days) >= least_step) else 364
+  List.filled_by(@count().ceil_div(step), index => @first + index * step)
+}
+
 pub fn start_of(number: Int) -> Int { number * day + morning }
 
 // The chart's day that a minute is in. The small hours belong to the date before.

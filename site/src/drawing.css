@@ -8,6 +8,7 @@ text { fill: var(--muted-foreground); font-size: 11px }
 .feed { fill: var(--foreground) }
 .name { fill: var(--lane); font-size: 14px; font-weight: 600 }
 .length { fill: var(--dusk); font-weight: 600; text-anchor: middle; dominant-baseline: central }
+.veil { fill: var(--panel); fill-opacity: 0.68 }
 .highlight { fill: none; stroke: white; stroke-width: 1.5; pointer-events: none }
 
 .axis line { stroke: var(--border) }

@@ -1,9 +1,9 @@
 // The shapes inside the chart's picture. Their colors are in drawing.css.
-import ./clock
+import ./clock { Days }
 import ./frame { Frame, gutter, height, lane_count, path_of, top }
 import ./nursery
 import ./readout
-import ./stretches { Span }
+import ./stretches { Span, Stretches }
 import ./wording
 
 pub view Lane(frame: Frame, lane: Int) {
@@ -83,7 +83,7 @@ pub view StripAxis(frame: Frame) {
 // The dates down the side of the stack, and the hours over each of its columns.
 pub view StackAxis(frame: Frame) {
   <g class="axis" opacity={frame.fold * 3.0 - 2.0}>
-    for day in frame.labeled_days() {
+    for day in frame.days.spaced(18.0 / frame.row_height()) {
       <text class="row" x={gutter - 7.0} y={frame.row_y(day) + max(frame.row_height() / 2.0, 5.0)}>
         {wording.date(day)}
       </text>
@@ -101,6 +101,15 @@ pub view StackAxis(frame: Frame) {
 
 fn column_hours(width: F64) -> List<Int> {
   if width >= 150.0 { [12, 18, 24] } else { [12, 24] }
+}
+
+// Dims the days on either side of those that are brushed.
+pub view Veil(frame: Frame, brushed: Days) {
+  live outside = Stretches.of([brushed.span()]).gaps_in(frame.days.span())
+
+  for lane in 0..lane_count {
+    <path class="veil" d={path_of(frame.boxes(lane, @outside.spans))}/>
+  }
 }
 
 pub view Highlight(frame: Frame, lane: Int, span: Span) {

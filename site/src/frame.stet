@@ -145,12 +145,6 @@ fn Frame.spot_in_stack(self, x: F64, y: F64) -> Spot? {
   none
 }
 
-// The rows to label in the stack, which are far enough apart to read.
-pub fn Frame.labeled_days(self) -> List<Int> {
-  step = [1, 2, 7, 14, 28, 56].first_where(days => F64(days) * @row_height() >= 18.0) else 112
-  List.filled_by(@days.count().ceil_div(step), index => @days.first + index * step)
-}
-
 // The hours to label in the strip, which are far enough apart to read.
 pub fn Frame.hour_ticks(self) -> List<Int> {
   hour_width = F64(clock.hour) * @width / @viewport.minutes

@@ -1,10 +1,11 @@
 // The chart's card, and what the pointer and the keys do to it.
-import browser
 import extra/gestures { Motion }
 import extra/zoomable/buttons
+import ./brush
 import ./camera { Layout }
 import ./drawing
 import ./frame { Frame, Spot, height, lane_count }
+import ./measured { Measured }
 import ./nursery
 import ./readout
 
@@ -21,11 +22,6 @@ live shown = Frame {
 
 live reading = @pointed.map(spot => readout.read_at(nursery.study.chart, spot)) else none
 
-fn follow_width(element: HTMLElement) {
-  ResizeObserver(_ => @width = max(element.get_bounding_client_rect().width, 200.0))
-    .observe(element)
-}
-
 fn follow(motion: Motion) {
   @pointed = none
   if camera.layout == :strip { camera.pan(motion.dx / @width) }
@@ -34,8 +30,16 @@ fn follow(motion: Motion) {
   }
 }
 
+// In the stack a mouse brushes rows. A finger's drag there is left to scroll the page.
+fn press_pointer(event: PointerEvent) {
+  if event.button != 0 { return }
+  @pointers.press(event)
+  if @shown.fold == 1.0 and not event.touch { brush.begin(@shown.day_at(event.y)) }
+}
+
 fn move_pointer(event: PointerEvent) {
   if @pointers.move(event) is some(motion) {
+    brush.extend(@shown.day_at(event.y))
     follow(motion)
   } else if @pointers.count() == 0 {
     @pointed = @shown.spot_at(event.x, event.y)
@@ -43,6 +47,8 @@ fn move_pointer(event: PointerEvent) {
 }
 
 fn lift_pointer(event: PointerEvent) {
+  if brush.is_dragging { camera.keep_in_view(brush.days) }
+  brush.finish()
   if not @pointers.lift(event) { return }
   @pointed = @shown.spot_at(event.x, event.y)
   if camera.layout == :stack and @pointed is some(spot) { camera.go_to(spot.minute) }
@@ -54,6 +60,11 @@ fn turn_wheel(event: PointerEvent) {
   if motion.scale == 1.0 and motion.dx.abs() <= motion.dy.abs() { return }
   event.prevent_default()
   follow(motion)
+}
+
+// The zoom buttons have no place of their own, so they aim at the brushed days.
+fn middle_of_brush() -> F64 {
+  (@shown.row_y(brush.days.first) + @shown.row_y(brush.days.last + 1)) / 2.0
 }
 
 fn press_key(event: KeyEvent) {
@@ -81,7 +92,7 @@ pub view SleepChart() {
       </div>
       <Legend/>
     </header>
-    <div on.mount={follow_width(element)}><Picture/></div>
+    <Measured width={edit @width}><Picture/></Measured>
     <footer>
       <p class="readout">
         if @reading is some(reading) {
@@ -94,7 +105,7 @@ pub view SleepChart() {
       <buttons.Buttons
         can_zoom_in={camera.layout == :stack or camera.viewport.can_zoom_in()}
         can_zoom_out={camera.layout == :strip}
-        on.zoom={follow(Motion { x: @width / 2.0, y: height, scale: value })}
+        on.zoom={follow(Motion { x: @width / 2.0, y: middle_of_brush(), scale: value })}
       />
     </footer>
   </section>
@@ -117,10 +128,13 @@ view Picture() {
     role="img"
     aria-label="The three babies' sleep, and when they all slept"
     tabindex="0"
-    on.pointerdown={if event.button == 0 { @pointers.press(event) }}
+    on.pointerdown={press_pointer(event)}
     on.pointermove={move_pointer(event)}
     on.pointerup={lift_pointer(event)}
-    on.pointercancel={@pointers.cancel(event)}
+    on.pointercancel={
+      @pointers.cancel(event)
+      brush.cancel()
+    }
     on.pointerleave={if not event.touch { @pointed = none }}
     on.wheel={turn_wheel(event)}
     on.keydown={press_key(event)}
@@ -129,6 +143,7 @@ view Picture() {
     if @shown.fold < 1.0 { <drawing.StripAxis frame={@shown}/> }
     if @shown.fold > 0.0 { <drawing.StackAxis frame={@shown}/> }
     for lane in 0..lane_count { <drawing.Lane frame={@shown} lane={lane}/> }
+    <drawing.Veil frame={@shown} brushed={brush.days}/>
     if @reading is some(reading) {
       <drawing.Highlight frame={@shown} lane={reading.lane} span={reading.span}/>
     }

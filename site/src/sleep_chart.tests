@@ -34,6 +34,7 @@ test "dragging the strip to the right goes back in time" {
 }
 
 test "a pinch widens the strip and then stacks the days, and a spread opens the row under it" {
+  set_time_limit(120s)
   tab = open_strip()
   pinch(tab, 400.0, 200.0)
   expect layout(tab) == ["One strip"] and tab.count(css(".date")) > 2

@@ -2,6 +2,7 @@
 import time
 import ./clock { Days, hour }
 import ./dates { date_of }
+import ./nights { Night }
 import ./stretches { Span }
 
 // "19:05"
@@ -37,6 +38,15 @@ pub fn moment(minute: Int) -> Text {
 pub fn from_to(span: Span) -> Text {
   end = if span.length() < clock.day { time_of_day(span.to) } else { moment(span.to) }
   "{moment(span.from)} to {end}"
+}
+
+// A night's longest shared sleep, as in "at least 2h 05m".
+pub fn night(one: Night) -> Text {
+  if one.longest is none {
+    return if one.is_certain { "none" } else { "unknown" }
+  }
+
+  if one.is_certain { length(one.minutes()) } else { "at least {length(one.minutes())}" }
 }
 
 // "4 Jan – 10 Jan"
