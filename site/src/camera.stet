@@ -22,7 +22,9 @@ var strain = 1.0
 
 // A few days have no habits to show, so they open as a strip.
 pub live layout = @chosen else if nursery.days.count() >= 7 { Layout.stack } else { Layout.strip }
-pub live viewport = @moved else Viewport.around(nursery.days.span().to, nursery.days)
+
+pub live viewport =
+  @moved?.kept_in(nursery.days) else Viewport.around(nursery.days.span().to, nursery.days)
 
 // `progress` follows `goal` at a steady pace, and `fold` eases its start and its end.
 live goal = if @layout == :stack { 1.0 } else { 0.0 }

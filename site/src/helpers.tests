@@ -1,4 +1,5 @@
-// Builds charts for the rules' tests, without going through the reader of notes.
+// Builds charts for the tests of the rules, and opens the page for the tests of its views.
+import test_tabs { BrowserTab, open_tab }
 import ./chart { Chart }
 import ./lane { Mark }
 import ./log { Log }
@@ -20,4 +21,13 @@ pub fn log_of(sleeps: [List<(Int, Int)>; 3]) -> Log {
 
 pub fn chart_of(sleeps: [List<(Int, Int)>; 3]) -> Chart {
   Chart.of(log_of(sleeps)) else panic("the test has no sleeps")
+}
+
+// Opens the page, and draws these notes in it.
+pub fn open_with(notes: Str) -> BrowserTab {
+  tab = open_tab("/")
+  tab.click("Paste your notes")
+  tab.paste("Notes", notes)
+  tab.click("Draw the chart")
+  tab
 }

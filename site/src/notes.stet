@@ -33,7 +33,7 @@ pub fn read(text: Str, calendar: Calendar) -> Notes {
   var problems = List<Problem>()
   for index, line in lines {
     reader.read_line(line, index + 1) catch why {
-      problems.push(Problem { line: index + 1, text: texts[index].trim(), why })
+      problems.push(Problem { line: index + 1, text: texts[index], why })
     }
   }
 

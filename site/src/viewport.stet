@@ -31,7 +31,7 @@ pub fn Viewport.can_zoom_in(self) -> Bool { @minutes > narrowest }
 
 fn widest_for(days: Days) -> F64 { min(widest, F64(days.span().length())) }
 
-fn Viewport.kept_in(self, days: Days) -> Viewport {
+pub fn Viewport.kept_in(self, days: Days) -> Viewport {
   (whole, minutes) = (days.span(), min(@minutes, widest_for(days)))
   middle = max(min(@middle, F64(whole.to) - minutes / 2.0), F64(whole.from) + minutes / 2.0)
   Viewport { middle, minutes }

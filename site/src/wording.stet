@@ -2,6 +2,7 @@
 import time
 import ./clock { Days, hour }
 import ./dates { date_of }
+import ./facts { Event }
 import ./nights { Night }
 import ./stretches { Span }
 
@@ -47,6 +48,17 @@ pub fn night(one: Night) -> Text {
   }
 
   if one.is_certain { length(one.minutes()) } else { "at least {length(one.minutes())}" }
+}
+
+// "woke Tue 5 Jan 02:10"
+pub fn event(one: Event) -> Text {
+  match one {
+    :slept(span) => "slept {from_to(span)}"
+    :was_awake(span) => "was awake {from_to(span)}"
+    :changed(:woke, at, _) => "woke {moment(at)}"
+    :changed(:fell_asleep, at, _) => "fell asleep {moment(at)}"
+    :fed(at) => "fed {moment(at)}"
+  }
 }
 
 // "4 Jan – 10 Jan"

@@ -1,0 +1,176 @@
+// The dialog in which notes are pasted and mended.
+import locale
+import time
+import extra/code_view
+import widgets/dialog
+import widgets/tabs
+import widgets/toasts
+import ./facts { Fact }
+import ./guide
+import ./notes { Problem }
+import ./nursery { Saved }
+import ./switching
+import ./wording
+
+table Tab  | label: Str {
+  guide    | "How to write"
+  as_read  | "As read"
+  problems | "Not read"
+}
+
+pub var is_open = false
+
+// The draft outlasts the dialog, so that closing it by accident loses nothing. `base` is what was
+// saved when the draft began.
+var draft = ""
+var base = ""
+var today: time.Date? = none
+var help = Tab.guide
+
+live found = nursery.read(@draft, @today)
+
+live marks =
+  @found.problems.map(it => code_view.Mark { line: it.line, start: 0, end: it.text.size })
+
+pub fn open() {
+  if @draft == @base { restart_draft() }
+  (@today, @is_open) = (locale.local_date(Clock.now()), true)
+  @help = if @found.problems.is_empty() { :guide } else { :problems }
+}
+
+fn restart_draft() { (@draft, @base) = (nursery.saved.text, nursery.saved.text) }
+
+pub action open_at(line: Int) {
+  restart if running
+
+  if not @is_open { open() }
+  await next_draw()
+  lines = @draft.split('\n').list()
+  Window.place_caret("notes", lines[..min(line, lines.size)].join("\n"))
+  Window.focus("notes")
+}
+
+fn draw() {
+  switching.save_and_show(Saved { text: @draft, saved_on: @today })
+  (@base, @is_open) = (@draft, false)
+}
+
+action forget() {
+  overlap if running
+
+  forgotten = nursery.saved
+  switching.save_and_show(Saved {})
+  (@draft, @base, @is_open) = ("", "", false)
+  is_undone = await toasts.show_with_button("Your notes were removed from this browser.", "Undo")
+
+  // Notes that have been saved since then aren't overwritten.
+  if is_undone and nursery.saved.text.is_empty() { switching.save_and_show(forgotten) }
+}
+
+pub view Editor() {
+  <dialog.Dialog class="editor" aria-label="Your notes" on.close={@is_open = false}>
+    <hgroup>
+      <h2>"Your notes"</h2>
+      <p>"Rough is fine. They stay in this browser, and are never sent anywhere."</p>
+    </hgroup>
+    if @base != nursery.saved.text {
+      <p class="alert warning">
+        "The notes were changed in another tab, and drawing these would replace that change. "
+        <button class="link" on.click={restart_draft()}>"Use the other tab's notes"</button>
+      </p>
+    }
+    <div class="halves">
+      <code_view.CodeField
+        id="notes"
+        aria-label="Notes"
+        placeholder="Paste your notes here"
+        autofocus
+        marks={@marks}
+        value={edit @draft}
+      />
+      <div class="help"><Help/></div>
+    </div>
+    <footer>
+      <Summary/>
+      <Buttons/>
+    </footer>
+  </dialog.Dialog>
+}
+
+view Help() {
+  <tabs.Tabs id="help" aria-label="Help" items={Tab.all} selected={@help} on.select={@help = value}>
+    view label(tab) {
+      if tab == :problems { "{tab.label} ({@found.problems.size})" } else { {tab.label} }
+    }
+  </tabs.Tabs>
+  <tabs.Panel id="help" class="help-panel">
+    match @help {
+      :guide => <guide.Guide/>
+      :as_read => <AsRead facts={@found.facts}/>
+      :problems => <Problems problems={@found.problems}/>
+    }
+  </tabs.Panel>
+}
+
+view AsRead(facts: [Fact]) {
+  if facts.is_empty() {
+    <p class="muted">"Each entry will be listed here, as it was understood."</p>
+  }
+  <ul class="lines" id="as-read">
+    for i, fact in facts key i row_height 30 {
+      <li>
+        <LineLink line={fact.line}/>
+        <span>
+          <strong class="lane-{fact.baby}">{@found.name_of(fact.baby)}</strong>
+          " {wording.event(fact.event)}"
+        </span>
+      </li>
+    }
+  </ul>
+}
+
+view Problems(problems: [Problem]) {
+  if problems.is_empty() { <p class="muted">"No line has been left out."</p> }
+  <ul class="lines" id="problems">
+    for problem in problems row_height 52 {
+      <li>
+        <LineLink line={problem.line}/>
+        <span><code>{problem.text}</code>" " <small>{problem.why.explanation()}</small></span>
+      </li>
+    }
+  </ul>
+}
+
+view LineLink(line: Int) {
+  <button class="link" aria-label="Go to line {line}" on.click={open_at(line)}>"{line}"</button>
+}
+
+view Summary() {
+  <p id="summary" role="status">
+    if not @found.facts.is_empty() {
+      "{@found.facts.size.with_noun("entry", "entries")} for {locale.list([0, 1, 2].map(it => @found.name_of(it)))}. "
+    } else if not @draft.is_blank() {
+      "No sleeps or feeds were found yet. "
+    }
+    if not @found.problems.is_empty() {
+      <button class="link warning" on.click={@help = :problems}>
+        "{@found.problems.size.with_noun("line", "lines")} couldn't be read."
+      </button>
+    }
+  </p>
+}
+
+view Buttons() {
+  <div class="row">
+    if @draft.is_blank() {
+      <button class="ghost" on.click={@draft = guide.example}>"Try an example"</button>
+    }
+    if not nursery.saved.text.is_empty() {
+      <button class="ghost" on.click={forget()}>"Forget my notes"</button>
+    }
+    <button on.click={@is_open = false}>"Close"</button>
+    <button class="primary" disabled={@found.facts.is_empty()} on.click={draw()}>
+      "Draw the chart"
+    </button>
+  </div>
+}

@@ -1,0 +1,93 @@
+import test_tabs { BrowserTab, css, open_tab }
+import ./helpers { open_with }
+
+with test_tabs
+
+const one_night = "4 Jan\nZoë 7pm-6am\nYan 8pm-5am\nXia 9pm-4am"
+
+fn names(tab: BrowserTab) -> List<Text> { tab.texts(css(".lane .name"))[..3] }
+
+test "pasted notes are drawn, and are still there after a reload or a look at a sample" {
+  tab = open_with(one_night)
+  expect names(tab) == ["Zoë", "Yan", "Xia"]
+  tab.reload()
+  expect names(tab) == ["Zoë", "Yan", "Xia"]
+  tab.type("Notes to show", "Sample: A rough patch")
+  expect names(tab) == ["Noor", "Omar", "Pia"]
+  tab.type("Notes to show", "Your babies")
+  tab.click("Edit your notes")
+  expect tab.value("Notes") == one_night and names(tab) == ["Zoë", "Yan", "Xia"]
+}
+
+test "the dialog says how each line was read, and which weren't" {
+  tab = open_tab("/")
+  tab.click("Paste your notes")
+  expect tab.is_disabled("Draw the chart")
+  tab.paste("Notes", "4 Jan\nAda 7pm-2am, fed 2:05\nBen asleep 25:00\nCleo woke 3")
+  expect tab.texts(css("#summary"))
+    == ["3 entries for Ada, Ben, and Cleo. 1 line couldn't be read."]
+  tab.click("1 line couldn't be read.")
+  expect tab.texts(css("#problems li")) == ["3 Ben asleep 25:00 “25:00” isn't a time of day."]
+  tab.click("Go to line 3")
+  tab.press("x")
+  expect tab.value("Notes").lines()[2] == "Ben asleep 25:00x"
+  tab.click("As read")
+  expect tab.texts(css("#as-read li span")) == [
+    "Ada slept Mon 4 Jan 19:00 to 02:00",
+    "Ada fed Tue 5 Jan 02:05",
+    "Cleo woke Tue 5 Jan 03:00",
+  ]
+}
+
+test "the example and every style in the guide can be read" {
+  tab = open_tab("/")
+  tab.click("Paste your notes")
+  styles = tab.texts(css("dt code")).join("\n")
+  tab.click("Try an example")
+  expect tab.texts(css("#summary")) == ["32 entries for Ada, Ben, and Cleo."]
+  tab.press_in("Notes", "ctrl+a")
+  tab.paste("Notes", styles)
+  expect tab.texts(css("#summary")) == ["7 entries for Ada, Ben, and Cleo."]
+}
+
+test "closing the dialog keeps the draft, and doesn't draw it" {
+  tab = open_tab("/")
+  tab.click("Paste your notes")
+  tab.paste("Notes", one_night)
+  tab.click("Close")
+  expect names(tab) == ["Ada", "Ben", "Cleo"]
+  tab.click("Paste your notes")
+  expect tab.value("Notes") == one_night
+}
+
+test "forgetting the notes can be undone" {
+  tab = open_with(one_night)
+  tab.click("Edit your notes")
+  tab.click("Forget my notes")
+  expect names(tab) == ["Ada", "Ben", "Cleo"]
+  expect not (tab.stored(:local, "notes") else "").contains("Yan")
+  tab.click("Undo")
+  expect names(tab) == ["Zoë", "Yan", "Xia"]
+}
+
+test "a draft doesn't silently replace what another tab has saved" {
+  first = open_with(one_night)
+  first.click("Edit your notes")
+  expect not first.is_visible("Use the other tab's notes")
+  second = open_tab("/")
+  second.click("Edit your notes")
+  second.type("Notes", "Ivy, Leo, Milo 1-2pm")
+  second.click("Draw the chart")
+  expect names(first) == ["Ivy", "Leo", "Milo"]
+  first.click("Use the other tab's notes")
+  expect first.value("Notes") == "Ivy, Leo, Milo 1-2pm"
+}
+
+test "notes are still drawn when the browser has no room to keep them" {
+  tab = open_tab("/")
+  tab.set_storage_full(true)
+  tab.click("Paste your notes")
+  tab.paste("Notes", one_night)
+  tab.click("Draw the chart")
+  expect names(tab) == ["Zoë", "Yan", "Xia"]
+}

@@ -1,0 +1,41 @@
+// How to write the notes.
+
+pub const example = """
+  Mon 4 Jan
+  Ada nap 9:10-10:15
+  Ben and Cleo nap 9:30-10:20
+  all nap 1-2:30
+  Dad: Ben nap 1:05-2:30
+  all fed 6:30pm
+  Ada down 7pm, Ben 7:20, Cleo 7:45
+  Cleo woke 11:50, fed 11:55 120ml, asleep 12:20
+  Ben up 12-12:40am
+  Ada woke 3:30, asleep 3:50
+  all up 6:30
+
+  Tue
+  all nap 9:15-10:15
+  Ada nap 1-?
+  Ben and Cleo nap 1:10-2:45
+  all 7:15pm-6:10am
+  Cleo up 2:30-3am
+  """
+
+const styles: List<(Text, Text)> = [
+  ("Mon 4 Jan", "Put a date above each day. A night goes under the date that it began."),
+  ("Ada 7:30pm-2am", "A whole sleep. 19:30-02:00 and “7:30pm for 6h30” work too."),
+  ("Ben asleep 7pm, woke 1:15", "Or each end by itself, on one line or two."),
+  ("Ada and Cleo fed 2am", "Name several babies, or write “all”."),
+  ("Cleo up 1-1:30am", "A waking in the middle of a sleep."),
+  ("Ada nap 1-?", "An end that nobody remembers. That time is left unknown."),
+  ("Babies: Ada, Ben, Cleo", "This is only needed if the names are guessed wrongly."),
+]
+
+pub view Guide() {
+  <dl>
+    for (written, meaning) in styles key written {
+      <div><dt><code>{written}</code></dt><dd>{meaning}</dd></div>
+    }
+  </dl>
+  <p>"Paste in both parents' notes. A sleep that's in both counts once."</p>
+}
