@@ -13,7 +13,7 @@
   --unknown: #79809f;
 }
 
-:root, .dark {
+.dark {
   --background: #10142b;
   --card: #181d3a;
   --popover: #181d3a;
@@ -60,3 +60,13 @@ body {
 
 .panel h2 { margin: 0; font-size: 1.2rem; font-weight: 500 }
 .panel hgroup p { margin: 0.1rem 0 0; color: var(--muted-foreground); font-size: 0.85rem }
+
+.answer h1 { margin: 0; font-size: clamp(1.8rem, 4vw, 2.4rem); font-weight: 500; line-height: 1.15 }
+.answer p { margin: 0.3rem 0 0; color: var(--muted-foreground); font-size: 1rem }
+
+.board { display: grid; grid-template-columns: minmax(0, 1fr) 19.5rem; gap: 1rem }
+.board > .stack { --gap: 1rem }
+
+@media (max-width: 60rem) {
+  .board { grid-template-columns: minmax(0, 1fr) }
+}

@@ -2,22 +2,39 @@
 import icons { Icon }
 import widgets/toasts
 import ./editor
+import ./figures { Figures }
 import ./night_bars { NightBars }
 import ./nursery
 import ./samples { Sample }
 import ./sleep_chart { SleepChart }
 import ./switching
+import ./verdict
 
 view Page() {
   <div class="page dark">
     <Masthead/>
     <main>
-      <SleepChart/>
-      <NightBars/>
+      <Answer/>
+      <div class="board">
+        <div class="stack"><SleepChart/><NightBars/></div>
+        <Figures/>
+      </div>
     </main>
     if editor.is_open { <editor.Editor/> }
     <toasts.ToastList/>
   </div>
+}
+
+view Answer() {
+  live answer = verdict.verdict_on(nursery.study)
+
+  <hgroup class="answer">
+    <h1>{@answer.headline}</h1>
+    <p>
+      "{@answer.nights} {@answer.rhythms} "
+      if nursery.sample is not none { <span class="badge">"Made-up sample"</span> }
+    </p>
+  </hgroup>
 }
 
 view Masthead() {

@@ -23,8 +23,7 @@ var strain = 1.0
 // A few days have no habits to show, so they open as a strip.
 pub live layout = @chosen else if nursery.days.count() >= 7 { Layout.stack } else { Layout.strip }
 
-pub live viewport =
-  @moved?.kept_in(nursery.days) else Viewport.around(nursery.days.span().to, nursery.days)
+pub live viewport = @moved?.kept_in(nursery.days) else Viewport.opening(nursery.days)
 
 // `progress` follows `goal` at a steady pace, and `fold` eases its start and its end.
 live goal = if @layout == :stack { 1.0 } else { 0.0 }
@@ -34,11 +33,11 @@ pub live fold = @progress * @progress * (3.0 - 2.0 * @progress)
 task animate_fold {
   run while @progress != @goal
 
-  if Window.matches_media("(prefers-reduced-motion: reduce)") { @progress = @goal }
+  is_instant = Window.matches_media("(prefers-reduced-motion: reduce)")
   var last_frame = await Window.next_frame()
   while @progress != @goal {
     now = await Window.next_frame()
-    step = (now - last_frame) / fold_milliseconds
+    step = if is_instant { 1.0 } else { (now - last_frame) / fold_milliseconds }
     @progress = @goal.clamp(@progress - step, @progress + step)
     last_frame = now
   }

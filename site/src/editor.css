@@ -8,8 +8,8 @@
   --code-max-height: var(--pane);
 }
 
-.help { display: flex; flex-direction: column; height: var(--pane) }
-.help-panel { min-height: 0; overflow: auto }
+.help { display: grid; grid-template-rows: max-content minmax(0, 1fr); height: var(--pane) }
+.help-panel { padding-top: 0.6rem; overflow: auto }
 
 .lines { margin: 0; padding: 0; list-style: none; font-size: 0.875rem }
 .lines li { display: grid; grid-template-columns: 2.6rem minmax(0, 1fr); align-items: baseline; margin: 0; padding: 0.25rem 0 }

@@ -6,15 +6,15 @@ import ./clock { Days }
 import ./stretches { Span }
 import ./viewport { Viewport }
 
-pub const height = 432.0
+pub const height = 406.0
 pub const lane_count = 4
 pub const shared_lane = 3
 
 // The dates and the hours are above this.
 pub const top = 46.0
 
-const lane_pitch = 96.0
-const label_height = 26.0
+const lane_pitch = 90.0
+const label_height = 24.0
 const bar_height = 52.0
 
 // In the stack, the dates are to the left of this.

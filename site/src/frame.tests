@@ -9,7 +9,7 @@ const long_night = Span { from: 2760, to: 3360 }
 
 test "the strip draws a sleep as one box, over midnight and into the next day" {
   expect frame_at(0.0).boxes(1, [long_night])
-    == [Box { x: 630.0, y: 168.0, width: 300.0, height: 52.0 }]
+    == [Box { x: 630.0, y: 160.0, width: 300.0, height: 52.0 }]
   expect frame_at(0.0).boxes(1, [Span { from: 9000, to: 9100 }]).is_empty()
 }
 

@@ -13,4 +13,5 @@ line { stroke: var(--border) }
 .cap { fill: url(#hatching) }
 .outside { opacity: 0.3 }
 .brushed { fill: var(--moon); fill-opacity: 0.09 }
-.marker { fill: white }
+.marker { fill: var(--muted-foreground) }
+.day { text-anchor: middle }

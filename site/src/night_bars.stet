@@ -113,8 +113,8 @@ view Picture() {
     for hours in [@most_hours / 2, @most_hours] {
       <text class="scale" x={margin} y={y_of(hours * hour) + 12.0}>"{hours}h"</text>
     }
-    for day in nursery.days.spaced(56.0 / @pitch) if x_of(day) < @width - 40.0 {
-      <text x={x_of(day)} y={floor + 15.0}>{wording.date(day)}</text>
+    for day in nursery.days.spaced(56.0 / @pitch) {
+      <text class="day" x={x_of(day) + @pitch / 2.0} y={floor + 16.0}>{wording.date(day)}</text>
     }
     if camera.layout == :strip { <StripMarker/> }
   </svg>

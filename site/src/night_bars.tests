@@ -22,7 +22,7 @@ test "dragging over the bars brushes those nights, in either direction" {
 
 test "dragging down the stack brushes its rows, and stops at the last" {
   tab = open_tab("/")
-  tab.point_at(css("#chart"), 130.0, 72.0)
+  tab.point_at(css("#chart"), 130.0, 70.0)
   tab.pointer_down()
   tab.point_at(css("#chart"), 130.0, 470.0)
   tab.pointer_up()

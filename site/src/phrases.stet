@@ -155,18 +155,18 @@ pub fn has_action(verbs: [Meaning]) -> Bool {
 
 fn is_range(when: When) -> Bool { when is not :at(_) }
 
+fn babies_of(before: Words, after: Words, carried: Words) -> List<Baby> {
+  if not before.babies.is_empty() { return before.babies }
+  if not after.babies.is_empty() { return after.babies }
+  if before.remarks.first() is some(word) { fail Misread.stranger(word) }
+  if not carried.babies.is_empty() { return carried.babies }
+  if after.remarks.first() is some(word) { fail Misread.stranger(word) }
+  fail Misread.nobody
+}
+
 // `previous` is the time before this one in the line.
 fn phrase_of(before: Words, when: When, after: Words, carried: Words, previous: When?) -> Phrase {
-  var babies = if before.babies.is_empty() { after.babies } else { before.babies }
-  if babies.is_empty() {
-    if before.remarks.first() is some(word) { fail Misread.stranger(word) }
-    if carried.babies.is_empty() {
-      fail if after.remarks.first() is some(word) { Misread.stranger(word) } else { Misread.nobody }
-    }
-
-    babies = carried.babies
-  }
-
+  babies = babies_of(before, after, carried)
   var verbs = copy before.verbs
   if not has_action(verbs) {
     // "7pm-6am woke twice" isn't a night awake, and "6-6:30 bath" isn't a sleep.

@@ -1,5 +1,5 @@
 // Says in words what's at a spot of the chart.
-import ./chart { Chart }
+import ./chart { Chart, Sleeper }
 import ./frame { Spot }
 import ./lane { State }
 import ./stretches { Span, Stretches }
@@ -17,7 +17,7 @@ pub fn unknown_in(chart: Chart, lane: Int) -> Stretches {
 }
 
 pub fn read_at(chart: Chart, spot: Spot) -> Readout? {
-  baby = chart.babies.get(spot.lane)
+  baby: read Sleeper? = chart.babies.get(spot.lane)
   state = baby?.lane.state(spot.minute) else chart.state(spot.minute)
   (asleep, unknown) = (asleep_in(chart, spot.lane), unknown_in(chart, spot.lane))
   span = try match state {

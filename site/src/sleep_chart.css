@@ -5,7 +5,7 @@ header { display: flex; flex-wrap: wrap; align-items: center; justify-content: s
 .as-strip { cursor: grab }
 .as-stack { cursor: crosshair }
 
-footer { position: relative; display: flex; align-items: center; min-height: 2.6rem; padding-right: 7.5rem }
+footer { position: relative; display: flex; align-items: center; min-height: 3.2rem; margin-bottom: -0.8rem; padding-right: 7.5rem }
 
 .readout { margin: 0; color: var(--muted-foreground); font-size: 0.85rem }
 .readout strong { margin-right: 0.3em; color: var(--lane) }

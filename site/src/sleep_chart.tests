@@ -42,9 +42,9 @@ test "a pinch widens the strip and then stacks the days, and a spread opens the 
   expect layout(tab) == ["Stacked days"] and tab.count(css(".date")) == 0
   expect tab.texts(css("text.row"))[..2] == ["7 Sep", "14 Sep"]
 
-  // The fingers are 154 pixels down 112 rows that take 386, which is the 45th day.
+  // The fingers are 154 pixels down 112 rows that take 360, which is the 48th day.
   pinch(tab, 200.0, 250.0)
-  expect layout(tab) == ["One strip"] and tab.texts(css(".date"))[0] == "Wed 21 Oct"
+  expect layout(tab) == ["One strip"] and tab.texts(css(".date"))[0] == "Sat 24 Oct"
 }
 
 test "the buttons and the keys zoom too" {
@@ -60,7 +60,7 @@ test "the buttons and the keys zoom too" {
 test "a click on a row opens that day" {
   tab = open_tab("/")
   tab.set_frame_rate(5)
-  tab.point_at(css("#chart"), 130.0, 72.0)
+  tab.point_at(css("#chart"), 130.0, 70.0)
   tab.pointer_down()
   tab.pointer_up()
   wait(2s)

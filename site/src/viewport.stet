@@ -11,6 +11,13 @@ pub fn Viewport.around(minute: Int, days: Days) -> Viewport {
   Viewport { middle: F64(minute), minutes: F64(30 * clock.hour) }.kept_in(days)
 }
 
+// Shows all of a few days, or else the last of many.
+pub fn Viewport.opening(days: Days) -> Viewport {
+  latest = Viewport.around(days.span().to, days)
+  if F64(days.span().length()) > widest { return latest }
+  Viewport { ..latest, minutes: widest }.kept_in(days)
+}
+
 pub fn Viewport.start(self) -> F64 { @middle - @minutes / 2.0 }
 
 // Positions and distances are fractions of the strip's width.

@@ -20,6 +20,10 @@ pub fn length(minutes: Int) -> Text {
   if minutes < hour { "{minutes}m" } else { "{minutes / hour}h {(minutes % hour).zero_pad(2)}m" }
 }
 
+pub fn percent(share: Int?) -> Text {
+  if share is some(number) { "{number}%" } else { "–" }
+}
+
 // "4 Jan"
 pub fn date(day: Int) -> Text {
   "{date_of(day).day} {time.month_names[date_of(day).month - 1].first_bytes(3)}"

@@ -1,0 +1,76 @@
+import test_tabs { BrowserTab, css }
+import ./helpers { five_nights, open_with }
+
+with test_tabs
+
+fn figure(tab: BrowserTab, id: Str) -> List<Text> { tab.texts(css("#{id} dd")) }
+
+fn brush_nights(tab: BrowserTab, first: Int, last: Int) {
+  tab.click("All")
+  tab.type("First night", "{first}")
+  tab.type("Last night", "{last + 1}")
+}
+
+test "the figures for all five nights" {
+  tab = open_with(five_nights)
+  expect tab.texts(css("aside hgroup")) == ["4 Jan – 8 Jan All 5 nights"]
+
+  // The sure nights are 3, 4, 8 and 10 hours.
+  expect figure(tab, "typical") == ["6h 00m", "Median of 4 nights, with 1 too unsure to count"]
+  expect figure(tab, "best") == ["10h 00m", "Fri 8 Jan"]
+
+  // 9.5, 11, 4, 12.5 and 12 hours are shared, and 1h 50m of other known time has someone asleep.
+  expect figure(tab, "in-step") == ["96%", "of sleep is shared"]
+  expect tab.texts(css("#pairs .who")) == [
+    "Ada, then Ben", "Ada, then Cleo", "Ben, then Ada", "Ben, then Cleo", "Cleo, then Ada",
+    "Cleo, then Ben",
+  ]
+
+  expect tab.texts(css("#pairs small"))
+    == ["1 of 1", "0 of 1", "0 of 1", "1 of 1", "0 of 1", "1 of 1"]
+  expect tab.texts(css("#followed .figure")) == ["75%"]
+    and tab.has_text(css("#followed"), ": 3 of 4.")
+}
+
+test "the figures follow the brush" {
+  tab = open_with(five_nights)
+  brush_nights(tab, 0, 1)
+  expect tab.texts(css("aside hgroup")) == ["4 Jan – 5 Jan 2 nights"]
+  expect figure(tab, "typical") == ["3h 30m", "Median of 2 nights"]
+  expect figure(tab, "best") == ["4h 00m", "Tue 5 Jan"]
+  expect figure(tab, "in-step")[0] == "94%"
+  expect tab.has_text(css("#followed"), ": 2 of 2.")
+
+  brush_nights(tab, 2, 2)
+  expect figure(tab, "typical")[0] == "Unknown" and figure(tab, "best")[0] == "3h 00m"
+  expect tab.count(css("#followed .figure")) == 0
+}
+
+test "what counts as soon can be changed" {
+  tab = open_with(five_nights)
+  tab.type(css("aside select"), "5 minutes")
+  expect tab.texts(css("#pairs .share")) == ["0%", "0%", "0%", "0%", "0%", "100%"]
+  tab.type(css("aside select"), "30 minutes")
+  expect tab.texts(css("#pairs .share")) == ["100%", "100%", "0%", "100%", "0%", "100%"]
+}
+
+test "the headline compares the first nights with the last" {
+  tab = open_with(five_nights)
+  expect tab.texts(css("h1")) == ["Yes, it's getting better."]
+
+  // They go from 94% in step to 98%, which is too small a change to call.
+  expect tab.has_text(
+    css(".answer"),
+    "now 9h 00m, up from 3h 30m at the start. Their rhythms are about as close as they were.",
+  )
+  expect not tab.is_visible("Made-up sample")
+  tab.type("Notes to show", "Sample: A rough patch")
+  expect tab.texts(css("h1")) == ["It's harder than it was."] and tab.is_visible("Made-up sample")
+  expect tab.has_text(css(".answer"), "drifting apart")
+}
+
+test "notes with one baby's feed and nothing else claim nothing" {
+  tab = open_with("Ada fed 2pm")
+  expect tab.texts(css("h1")) == ["It's too early to tell."]
+  expect tab.texts(css("dd.figure")) == ["Unknown", "–", "–"]
+}
