@@ -67,6 +67,8 @@ body {
 .board { display: grid; grid-template-columns: minmax(0, 1fr) 19.5rem; gap: 1rem }
 .board > .stack { --gap: 1rem }
 
+.pair { display: grid; grid-template-columns: repeat(2, minmax(0, 1fr)); gap: 1rem }
+
 @media (max-width: 60rem) {
-  .board { grid-template-columns: minmax(0, 1fr) }
+  .board, .pair { grid-template-columns: minmax(0, 1fr) }
 }

@@ -5,6 +5,7 @@ import ./editor
 import ./figures { Figures }
 import ./night_bars { NightBars }
 import ./nursery
+import ./rhythms
 import ./samples { Sample }
 import ./sleep_chart { SleepChart }
 import ./switching
@@ -19,6 +20,7 @@ view Page() {
         <div class="stack"><SleepChart/><NightBars/></div>
         <Figures/>
       </div>
+      <div class="pair"><rhythms.InStep/><rhythms.UsualDay/></div>
     </main>
     if editor.is_open { <editor.Editor/> }
     <toasts.ToastList/>
