@@ -3,7 +3,9 @@ import icons { Icon }
 import widgets/toasts
 import ./editor
 import ./figures { Figures }
+import ./gap_list { GapList, UnreadNotice }
 import ./night_bars { NightBars }
+import ./night_table { NightTable }
 import ./nursery
 import ./rhythms
 import ./samples { Sample }
@@ -16,11 +18,13 @@ view Page() {
     <Masthead/>
     <main>
       <Answer/>
+      <UnreadNotice/>
       <div class="board">
         <div class="stack"><SleepChart/><NightBars/></div>
         <Figures/>
       </div>
       <div class="pair"><rhythms.InStep/><rhythms.UsualDay/></div>
+      <div class="pair"><NightTable/><GapList/></div>
     </main>
     if editor.is_open { <editor.Editor/> }
     <toasts.ToastList/>

@@ -55,6 +55,12 @@ pub fn go_to(minute: Int) {
   set_layout(:strip)
 }
 
+// The same from further down the page, where the chart may be out of sight.
+pub fn show(minute: Int) {
+  go_to(minute)
+  Window.scroll_into_view("chart")
+}
+
 // Brings the strip to these days, unless its middle is already among them.
 pub fn keep_in_view(days: Days) {
   span = days.span()

@@ -1,0 +1,29 @@
+import test_tabs { css }
+import ./helpers { five_nights, open_with }
+
+with test_tabs
+
+test "a forgotten entry is listed, and mending it restores the night" {
+  tab = open_with(five_nights)
+  expect tab.texts(css("#gaps li p"))
+    == ["Cleo fell asleep, but no waking was noted Wed 6 Jan 19:00 to 04:00"]
+  tab.click("Mend Cleo's gap from Wed 6 Jan 19:00")
+  for key in [",", "u", "p", "3"] { tab.press(key) }
+  tab.click("Draw the chart")
+  expect tab.is_visible("Nothing seems to be missing from these days.")
+  expect tab.texts(css("#night-table tbody strong"))[2] == "8h 00m"
+}
+
+test "only the brushed days' gaps are listed" {
+  tab = open_with(five_nights)
+  expect tab.texts(css("#gaps h2")) == ["Forgotten entries (1)"]
+  tab.type("First night", "3")
+  expect tab.texts(css("#gaps h2")) == ["Forgotten entries (0)"]
+}
+
+test "the page owns up to lines that it left out" {
+  tab = open_with("4 Jan\nAda 1-2pm\nAda bath 6-6:30")
+  expect tab.has_text(css("#unread"), "leaves out 1 line of your notes")
+  tab.click("See why")
+  expect tab.texts(css("#problems code")) == ["Ada bath 6-6:30"]
+}

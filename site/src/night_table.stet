@@ -1,0 +1,61 @@
+// The brushed nights, as a table.
+import fields
+import extra/data_table
+import ./brush
+import ./camera
+import ./clock
+import ./nights { Night }
+import ./nursery
+import ./wording
+
+// The table sorts by the numbers, and each cell words its own.
+pub data Row { day: Int, longest: Int, shared: Int, unknown: Int, length: Text, times: Text }
+pub Row is fields.Fields
+
+fn row_of(night: Night) -> Row {
+  Row {
+    day: night.day,
+    longest: night.minutes(),
+    shared: night.shared_minutes,
+    unknown: night.unknown_minutes,
+    length: wording.night(night),
+    times: night.longest.map(wording.times) else "",
+  }
+}
+
+pub view NightTable() {
+  live rows = nursery.study.nights_in(brush.days).map(row_of)
+  live columns = [
+    data_table.column("day", "Night"),
+    data_table.column("longest", "Longest", numeric: true),
+    data_table.column("times", "When", sortable: false),
+    data_table.column("shared", "In all", numeric: true),
+    data_table.column("unknown", "Unknown", numeric: true),
+  ]
+
+  live table =
+    data_table.table(@rows, row => "{row.day}", @columns, default_sort: "day", is_paged: false)
+
+  <section class="panel" id="night-table">
+    <hgroup>
+      <h2>"Night by night, {wording.dates_of(brush.days)}"</h2>
+      <p>"Shared sleep from 7 pm to 7 am. The longest stretch counts in full if it runs over."</p>
+    </hgroup>
+    <data_table.Table table={@table} label="Nights" cards={false} class="scrolling">
+      view cell(row, field) {
+        match field {
+          "day" => <button
+            class="link"
+            on.click={camera.show(clock.start_of(row.day) + 18 * clock.hour)}
+          >
+            {wording.full_date(row.day)}
+          </button>
+          "longest" => <strong>{row.length}</strong>
+          "times" => "{row.times}"
+          "shared" => "{wording.length(row.shared)}"
+          else => if row.unknown == 0 { "–" } else { "{wording.length(row.unknown)}" }
+        }
+      }
+    </data_table.Table>
+  </section>
+}

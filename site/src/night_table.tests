@@ -1,0 +1,34 @@
+import test_tabs { css, wait }
+import ./helpers { five_nights, open_with }
+
+with test_tabs
+
+test "each night has its longest shared sleep, in the table and in the bars" {
+  tab = open_with(five_nights)
+  expect tab.texts(css("#night-table tbody tr")) == [
+    "Mon 4 Jan 3h 00m 23:00–02:00 8h 30m –",
+    "Tue 5 Jan 4h 00m 19:00–23:00 10h 00m –",
+    "Wed 6 Jan at least 3h 00m 04:00–07:00 3h 00m 9h 00m",
+    "Thu 7 Jan 8h 00m 19:00–03:00 11h 30m –",
+    "Fri 8 Jan 10h 00m 19:00–05:00 11h 00m –",
+  ]
+
+  // The scale's 10 hours are 104 pixels.
+  expect tab.texts(css("#nights .scale")) == ["5h", "10h"]
+  expect tab.bounding_boxes(css(".slept")).map(box => (box.height / 10.4).round())
+    == [3.0, 4.0, 3.0, 8.0, 10.0]
+  expect tab.bounding_box(css(".cap")).x == tab.bounding_boxes(css(".slept"))[2].x
+  tab.hover(css(".cap"))
+  expect tab.texts(css("#night-readout")) == ["Wed 6 Jan: at least 3h 00m"]
+}
+
+test "the table follows the brush, sorts by length, and opens a night in the strip" {
+  tab = open_with(five_nights)
+  tab.type("First night", "1")
+  tab.click("Longest")
+  expect tab.texts(css("#night-table tbody button"))
+    == ["Wed 6 Jan", "Tue 5 Jan", "Thu 7 Jan", "Fri 8 Jan"]
+  tab.click(css("#night-table button", text: "Tue 5 Jan"))
+  wait(1s)
+  expect tab.texts(css(".date")) == ["Tue 5 Jan", "Wed 6 Jan"]
+}
