@@ -61,7 +61,8 @@ body {
 .panel h2 { margin: 0; font-size: 1.2rem; font-weight: 500 }
 .panel hgroup p { margin: 0.1rem 0 0; color: var(--muted-foreground); font-size: 0.85rem }
 .panel .scrolling { max-height: 22rem; margin: 0.7rem 0 0; overflow: auto }
-.panel .scrolling td { white-space: nowrap }
+.panel .scrolling tr { --row-background: var(--panel) }
+.panel .scrolling th { background: var(--panel) }
 
 .answer h1 { margin: 0; font-size: clamp(1.8rem, 4vw, 2.4rem); font-weight: 500; line-height: 1.15 }
 .answer p { margin: 0.3rem 0 0; color: var(--muted-foreground); font-size: 1rem }
@@ -70,7 +71,12 @@ body {
 .board > .stack { --gap: 1rem }
 
 .pair { display: grid; grid-template-columns: repeat(2, minmax(0, 1fr)); gap: 1rem }
+.pair.uneven { grid-template-columns: minmax(0, 3fr) minmax(0, 2fr) }
 
 @media (max-width: 60rem) {
-  .board, .pair { grid-template-columns: minmax(0, 1fr) }
+  .board, .pair, .pair.uneven { grid-template-columns: minmax(0, 1fr) }
+}
+
+@media (max-width: 36rem) {
+  .masthead select { order: 1; width: 100% }
 }

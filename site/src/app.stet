@@ -24,7 +24,7 @@ view Page() {
         <Figures/>
       </div>
       <div class="pair"><rhythms.InStep/><rhythms.UsualDay/></div>
-      <div class="pair"><NightTable/><GapList/></div>
+      <div class="pair uneven"><NightTable/><GapList/></div>
     </main>
     if editor.is_open { <editor.Editor/> }
     <toasts.ToastList/>

@@ -37,7 +37,7 @@ view SharedSleep() {
       <dd class="figure">{@typical.map(wording.length) else "Unknown"}</dd>
       <dd>
         "Median of {(@brushed_nights.size - @uncertain).with_noun("night", "nights")}"
-        if @uncertain > 0 { ", with {@uncertain} too unsure to count" }
+        if @uncertain > 0 { ", leaving out {@uncertain} unsure" }
       </dd>
     </div>
     <div id="best">

@@ -16,7 +16,7 @@ test "the figures for all five nights" {
   expect tab.texts(css("aside hgroup")) == ["4 Jan – 8 Jan All 5 nights"]
 
   // The sure nights are 3, 4, 8 and 10 hours.
-  expect figure(tab, "typical") == ["6h 00m", "Median of 4 nights, with 1 too unsure to count"]
+  expect figure(tab, "typical") == ["6h 00m", "Median of 4 nights, leaving out 1 unsure"]
   expect figure(tab, "best") == ["10h 00m", "Fri 8 Jan"]
 
   // 9.5, 11, 4, 12.5 and 12 hours are shared, and 1h 50m of other known time has someone asleep.

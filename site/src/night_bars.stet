@@ -61,7 +61,10 @@ pub view NightBars() {
           label="First week"
           days={Days.between(nursery.days.first, nursery.days.first + 6)}
         />
-        <Shortcut label="Last week" days={Days.between(nursery.days.last - 6, nursery.days.last)}/>
+        <Shortcut
+          label="Latest week"
+          days={Days.between(nursery.days.last - 6, nursery.days.last)}
+        />
         <Shortcut label="All" days={nursery.days}/>
       </div>
     </header>

@@ -42,7 +42,7 @@ test "a drag that's interrupted leaves the brush as it was" {
 
 test "the handles brush from the keyboard, and always hold at least one night" {
   tab = open_tab("/")
-  tab.click("Last week")
+  tab.click("Latest week")
   tab.press_in("First night", "left")
   expect tab.count(css(".bar.outside")) == 104
   tab.press_in("First night", "end")
