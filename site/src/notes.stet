@@ -91,7 +91,7 @@ fn Reader.read_heading(edit self, said: Words, line: Dated) {
   if said.babies.is_empty()
       and has_action
       and said.remarks.is_empty()
-      and not said.verbs.has(:negation) {
+      and not said.verbs.has(:hedge) {
     @heading.verbs = said.verbs
   } else if not said.babies.is_empty() and said.is_only_names() {
     @heading = Words { babies: said.babies }

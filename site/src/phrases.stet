@@ -112,12 +112,19 @@ fn groups_of(clause: [Token]) -> List<List<Token>> {
 
 fn split_at_time(group: [Token], names: [Text]) -> (Words, When?, Words) {
   var before = Words {}, when: When? = none, after = Words {}
-  for token in group {
+  for i, token in group {
     edit side = if when is none { before } else { after }
     match token {
       :word(word) => side.add_word(word, names)
       :when(time) => when = time
     }
+
+    // In "Ada and Bne", a baby would otherwise be dropped without a word.
+    is_listed = i > 0
+      and group[i - 1] == :word("and")
+      and not side.babies.is_empty()
+      and side.verbs.is_empty()
+    if is_listed and token is :word(word) and side.remarks.has(word) { fail Misread.stranger(word) }
   }
 
   (before, when, after)
@@ -180,7 +187,7 @@ fn phrase_of(before: Words, when: When, after: Words, carried: Words, previous: 
     if not has_action(verbs) and is_range(when) { verbs.push(:sleep) }
   }
 
-  is_muddled = verbs.has(:negation) or (verbs.has(:sleep) and verbs.has(:wake))
+  is_muddled = verbs.has(:hedge) or (verbs.has(:sleep) and verbs.has(:wake))
   if is_muddled or not has_action(verbs) { fail Misread.unclear }
   Phrase { babies: Set.of(babies).keys(), verbs, when }
 }

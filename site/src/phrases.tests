@@ -48,11 +48,14 @@ test "a line that may not be a sleep is refused" {
     "Ada 7pm-6am woke twice",
     "Ada woke and slept 2-4am",
     "Ada 7pm",
+    "Ada asleep at half 1",
   )
 
   expect read(line) fails Misread.unclear
 }
 
 expect read("Ada asleep 7pm, Bne asleep 7:30") fails Misread.stranger("Bne")
+expect read("Ada & Bne nap 5-5:30") fails Misread.stranger("Bne")
+expect read("Ada’s nap 4-4:30") == ["0 nap"]
 expect read("asleep 7pm") fails Misread.nobody
 expect read("Ada asleep 27:00") fails Misread.bad_time("27:00")

@@ -6,14 +6,14 @@ pub type Piece = word(Text) | number(Text) | dash | comma | colon | question
 
 // Leaves out whatever is in round brackets, or after a "#" that doesn't begin the line.
 pub fn pieces_of(line: Str) -> List<Piece> {
-  chars = without_comments(line)
+  chars = without_comments(without_list_number(line))
   var pieces = List<Piece>(), at = 0
   while at < chars.size {
     char = chars[at]
     if char.is_digit() {
       pieces.push(:number(take_run(chars, edit at, ":./", c => c.is_digit())))
     } else if is_in_word(char) {
-      pieces.push(:word(take_run(chars, edit at, "'’.", is_in_word).replace(".", "")))
+      pieces.push(:word(take_word(chars, edit at)))
     } else {
       if sign(char) is some(piece) { pieces.push(piece) }
       at += 1
@@ -21,6 +21,15 @@ pub fn pieces_of(line: Str) -> List<Piece> {
   }
 
   pieces
+}
+
+fn without_list_number(line: Str) -> Str {
+  (first, some(rest)) = line.trim().cut(' ') else return line
+  if first.ends_with(".") and first[..first.size - 1].parse_digits(10) is not none {
+    rest
+  } else {
+    line
+  }
 }
 
 fn without_comments(line: Str) -> List<Char> {
@@ -40,6 +49,17 @@ fn without_comments(line: Str) -> List<Char> {
 // Accents and the vowel signs of many scripts are marks, and not letters.
 fn is_in_word(char: Char) -> Bool {
   unicode.is_letter(char) or unicode.category(char).label.starts_with("M")
+}
+
+// A hyphen before a capital is part of a name such as Anne-Marie.
+fn take_word(chars: [Char], edit at: Int) -> Text {
+  var word = take_run(chars, edit at, "'’.", is_in_word).replace(".", "")
+  if chars[at..] is ['-', next, ..] and unicode.is_upper(next) {
+    at += 1
+    word.add("-" + take_run(chars, edit at, "'’", is_in_word))
+  }
+
+  word
 }
 
 // Takes characters while they belong, along with any of `joiners` that comes between two of them.
@@ -75,4 +95,5 @@ pub fn word_at(pieces: [Piece], at: Int) -> Text {
 expect pieces_of("Zoë: 7.30p.m.–? (in the car), didn't # oops")
   == [:word("Zoë"), :colon, :number("7.30"), :word("pm"), :dash, :question, :comma, :word("didn't")]
 
+expect pieces_of("12. Anne-Marie") == [:word("Anne-Marie")]
 expect pieces_of("## 4/1/27.") == [:number("4/1/27")]

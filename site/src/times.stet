@@ -36,6 +36,14 @@ pub fn take_when(pieces: [Piece], edit at: Int) -> When? {
     return :until(end)
   }
 
+  if take_length(pieces, edit next) is some(minutes) and word_at(pieces, next) is "from" | "at" {
+    next += 1
+    if take_time(pieces, edit next) is some(start) {
+      at = next
+      return :lasting(start, minutes)
+    }
+  }
+
   start = try take_time(pieces, edit at)
   take_end(start, pieces, edit at)
 }

@@ -27,6 +27,7 @@ test "a range may have a length, or an end that isn't known" {
   expect read(each("1-2pm", "1 – 2pm", "1 to 2pm", "1 till 2pm")) == :between(one, two)
   expect read(each("2pm for 90 min", "2pm 1.5h", "2pm for 1h30", "2pm 1 hr 30m"))
     == :lasting(two, 90)
+  expect read("90 min from 2pm") == :lasting(two, 90)
   expect read("2pm-?") == :end_unknown(two) and read("2pm -") == :end_unknown(two)
   expect read("?-2pm") == :start_unknown(two) and read("until 2pm") == :until(two)
 }

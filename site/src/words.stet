@@ -3,7 +3,8 @@ import unicode
 import ./pieces { Piece, word_at }
 import ./times
 
-pub type Meaning = sleep | nap | bed | night | wake | feed | everyone | negation | parent | filler
+// A hedge turns a phrase round, or moves its time, in a way that isn't understood.
+pub type Meaning = sleep | nap | bed | night | wake | feed | everyone | hedge | parent | filler
 
 // Takes a word in lower case.
 pub table meaning_of(word: Str) -> Meaning? {
@@ -13,23 +14,29 @@ pub table meaning_of(word: Str) -> Meaning? {
   "bed" or "bedtime"                          => :bed
   "night" or "overnight"                      => :night
   "woke" or "wake" or "wakes" or "woken" or "waking" or "wakings" or "awake" or "up" => :wake
-  "crying" or "cried" or "ended"              => :wake
+  "crying" or "cried" or "end" or "ended"     => :wake
   "fed" or "feed" or "feeds" or "feeding" or "bottle" or "bottles" or "nursed" or "bf" => :feed
   "milk" or "formula" or "ate" or "dreamfeed" => :feed
   "all" or "everyone" or "everybody" or "babies" or "triplets" => :everyone
-  "no" or "not" or "never" or "didn't" or "didnt" or "won't" or "wouldn't" => :negation
-  "couldn't" or "refused" or "skipped" or "tried" => :negation
+  "no" or "not" or "never" or "didn't" or "didnt" or "won't" or "wouldn't" => :hedge
+  "couldn't" or "refused" or "skipped" or "tried" => :hedge
+  "half" or "quarter" or "past"               => :hedge
   "mum" or "mom" or "mummy" or "mommy" or "mama" or "dad" or "daddy" or "papa" => :parent
-  "nanny" or "gran" or "grandma" or "grandpa" or "mum's" or "mom's" or "dad's" => :parent
+  "nanny" or "gran" or "grandma" or "grandpa" => :parent
   "a" or "an" or "and" or "the" or "at" or "to" or "from" or "for" or "in" or "then" => :filler
   "back" or "again" or "went" or "fell" or "had" or "was" or "were" or "is" or "both" => :filler
-  "baby" or "about" or "around" or "approx" or "ish" or "three" or "notes" or "finally" or "too" => :filler
+  "by" or "start" or "started" or "baby" or "about" or "around" or "approx" or "ish" or "three" or "notes" or "finally" or "too" => :filler
   "cot" or "crib" or "pram" or "stroller" or "car" or "sling" or "am" or "pm" => :filler
   "noon" or "midday" or "midnight" or "until" or "till" or "til" => :filler
   else                                        => none
 }
 
-pub fn key_of(word: Str) -> Text { unicode.lower(word).replace("’", "'") }
+pub fn key_of(word: Str) -> Text { unicode.lower(without_possessive(word)) }
+
+fn without_possessive(word: Str) -> Text {
+  plain = word.replace("’", "'")
+  plain.strip_suffix("'s") else plain
+}
 
 // A lone capital A is a baby's initial.
 fn could_be_name(word: Str) -> Bool {
@@ -62,7 +69,10 @@ pub fn guess_names(lines: [List<Piece>]) -> List<Text> {
   var seen = Map<Text, Candidate>()
   for line in lines {
     for name in names_in(without_author(line)) {
-      seen.get_or_insert(key_of(name), Candidate { name, order: seen.size }).count += 1
+      seen.get_or_insert(key_of(name), Candidate {
+        name: without_possessive(name),
+        order: seen.size,
+      }).count += 1
     }
   }
 
