@@ -55,6 +55,8 @@ type Reader {
   last_date: Int? = none,
   heading: Words = Words {},
   cursors: [Cursor?; 3] = [none, none, none],
+  // The cursor after the date's first entry, which a baby's own first entry is taken to be near.
+  date_start: Cursor? = none,
   facts: List<Fact> = [],
 }
 
@@ -78,12 +80,15 @@ fn Reader.read_line(edit self, line: Dated, number: Int) {
 }
 
 fn Reader.start_date(edit self, written: Written) {
-  (@date, @cursors, @heading.verbs) = (none, [none, none, none], [])
+  (@date, @heading.verbs) = (none, [])
+  @rewind()
   date = @calendar.day_of(written, @last_date) else fail Misread.bad_date
   first = @first_date else date
   if (date - first).abs() > farthest_days { fail Misread.far_date }
   (@date, @first_date, @last_date) = (date, first, date)
 }
+
+fn Reader.rewind(edit self) { (@cursors, @date_start) = ([none, none, none], none) }
 
 // A line with no time may be a heading such as "Ada:", "Feeds:" or "Dad's notes", or just a remark.
 fn Reader.read_heading(edit self, said: Words, line: Dated) {
@@ -99,27 +104,34 @@ fn Reader.read_heading(edit self, said: Words, line: Dated) {
     fail Misread.no_time
   } else if words.meaning_of(words.key_of(pieces.word_at(line.rest, 0))) == :parent {
     // The other parent's account of the date starts again from its morning.
-    (@cursors, @heading) = ([none, none, none], Words {})
+    @heading = Words {}
+    @rewind()
   }
 }
 
+// This works on a copy of the cursors, so that a line that fails partway leaves no trace.
 fn Reader.add_entries(edit self, found: [Phrase], line: Int) {
   date = @date else fail Misread.no_date
-  var cursors = @cursors, added = List<Fact>()
-  for phrase in found {
+  var cursors = @cursors, added = List<Fact>(), line_start: Cursor? = none
+  for index, phrase in found {
     for baby in phrase.babies {
-      var cursor = cursors[baby] else Cursor()
+      var cursor = cursors[baby] else @first_cursor()
+      is_new_to_line = index > 0 and not added.any(fact => fact.baby == baby)
+      if is_new_to_line and line_start is some(sibling) { cursor.move_near(sibling) }
       events = facts.events_of(phrase, date, edit cursor)
       added.append(events.map(event => Fact { line, baby, event }))
+      if line_start is none { line_start = copy cursor }
       cursors[baby] = cursor
-    }
-
-    start = cursors.filter_map(cursor => cursor).first()?.for_sibling()
-    for edit cursor in cursors {
-      if cursor is none { cursor = start }
     }
   }
 
+  if @date_start is none { @date_start = line_start }
   @cursors = cursors
   @facts.append(added)
+}
+
+fn Reader.first_cursor(self) -> Cursor {
+  var cursor = Cursor()
+  if @date_start is some(sibling) { cursor.move_near(sibling) }
+  cursor
 }

@@ -71,6 +71,22 @@ test "both parents' accounts of a date are one account" {
     == ["4/1 9:00 to 4/1 10:00", "4/1 13:00 to 4/1 14:20", "4/1 19:00 to 5/1 6:00"]
 }
 
+test "a second list under the same date isn't moved into the night" {
+  expect sleeps(["4 Jan", "Ada 02:00-05:00, 13:00-14:00", "Dad: Ada 02:05-05:00"])
+    == ["4/1 2:00 to 4/1 5:00", "4/1 13:00 to 4/1 14:00"]
+  expect sleeps(["4 Jan", "Ada 9-10, 1-2, 6-7", "Ada 9:05-10, 1:05-2"])
+    == ["4/1 9:00 to 4/1 10:00", "4/1 13:00 to 4/1 14:00", "4/1 18:00 to 4/1 19:00"]
+}
+
+test "a sleep that carries on from the last isn't taken for a repeat" {
+  expect sleeps(["4 Jan", "Ada 02:00-05:00, 19:00-01:30, 02:00-05:00"])[2] == "5/1 2:00 to 5/1 5:00"
+}
+
+test "the times in one line are near each other" {
+  lines = ["4 Jan", "Ben 8:30-9:30", "Ada down 7:30pm, Ben 8", "Ben woke 11"]
+  expect sleeps(lines, baby: 0) == ["4/1 8:30 to 4/1 9:30", "4/1 20:00 to 4/1 23:00"]
+}
+
 test "a waking can be noted inside a night" {
   expect sleeps(["4 Jan", "Ada 7pm-6am", "Ada up 1-1:30"])
     == ["4/1 19:00 to 5/1 1:00", "5/1 1:30 to 5/1 6:00"]

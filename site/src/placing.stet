@@ -2,6 +2,7 @@
 //
 // People write a night under the date that it began, and often leave out am and pm.
 import ./clock { day, hour, morning }
+import ./lane { leeway }
 import ./stretches { Span }
 import ./times { Time }
 
@@ -11,20 +12,24 @@ const early_evening = 17 * hour
 // Entries may be this far out of order, as when a second parent adds the same one.
 const slack = hour
 
+// A sleep that starts this soon after the last one is surely the next, and no repeat of another.
+const longest_pause = 90
+
 // What the words around a time say of it.
 pub type Clue = nap | bedtime | waking | nothing
 
 // A baby's last entry under the current date, in minutes from that date's first midnight.
 data Last { start: Int, end: Int, was_waking: Bool }
 
-pub type Cursor { last: Last? = none, has_seen_24_hours: Bool = false }
+// What has been written for one baby under the current date.
+pub type Cursor { last: Last? = none, has_seen_24_hours: Bool = false, ranges: List<Span> = [] }
 
 pub fn Cursor.new() -> Cursor { Cursor {} }
 
-// Where to begin for a baby with no entry yet, given the cursor after the date's first entry. That
-// baby's first is taken to be at about the same time of day.
-pub fn Cursor.for_sibling(self) -> Cursor {
-  Cursor { ..self, last: @last.map(last => Last { ..last, start: last.start - 2 * hour }) }
+// Takes this baby's next time to be near a sibling's last one, as in "Ada down 7:30pm, Ben 7:15".
+pub fn Cursor.move_near(edit self, sibling: Cursor) {
+  @last = sibling.last.map(last => Last { ..last, start: last.start - 2 * hour })
+  @has_seen_24_hours = @has_seen_24_hours or sibling.has_seen_24_hours
 }
 
 // Returns minutes from the start of the date, which are a day or more for the morning after.
@@ -43,9 +48,31 @@ pub fn Cursor.place(edit self, time: Time, clue: Clue) -> Int {
 pub fn Cursor.place_length(edit self, start: Time, minutes: Int, clue: Clue) -> Span {
   require minutes > 0
 
-  from = @place(start, clue)
-  @last = Last { start: from, end: from + minutes, was_waking: false }
-  Span { from, to: from + minutes }
+  last_end = @last?.end
+  var from = @place(start, clue)
+  carries_on = last_end is some(end) and 0 <= from - end <= longest_pause
+  if not carries_on { from = @repeated(from, minutes, start) else from }
+  span = Span { from, to: from + minutes }
+  @last = Last { start: span.from, end: span.to, was_waking: false }
+  @ranges.push(span)
+  span
+}
+
+// A second parent's list goes over the date again. So if a range could be one that's already under
+// the date, it is, and this returns where it then starts.
+fn Cursor.repeated(self, from: Int, minutes: Int, start: Time) -> Int? {
+  for earlier in @ranges {
+    var shifts: List<Int> = if start.style == :bare { [0, -noon, noon] } else { [0] }
+
+    // Only the date's own small hours can have been taken for the next morning's.
+    if earlier.from < morning { shifts.push(-day) }
+    for shift in shifts {
+      at = from + shift
+      if max((earlier.from - at).abs(), (earlier.to - at - minutes).abs()) <= leeway { return at }
+    }
+  }
+
+  none
 }
 
 // A range always runs forward, over midnight if it has to.

@@ -40,6 +40,10 @@ test "a second parent's daytime entries stay on their date" {
   expect plain(["9-10", "1:30-3", "1:25-3:05"])[2] == "13:25-15:05"
 }
 
+test "tomorrow's early nap isn't a repeat of today's" {
+  expect plain(["07:04-09:13", "19:00-05:00", "06:54-09:13"])[2] == "30:54-33:13"
+}
+
 test "times with no am or pm are taken in order through the day" {
   expect plain(["9:30-10:45", "1-2:30", "7:30-11", "11:30-3", "3:20-6"])
     == ["9:30-10:45", "13:00-14:30", "19:30-23:00", "23:30-27:00", "27:20-30:00"]
