@@ -91,6 +91,13 @@ fn sleeps(marks: [Mark]) -> Stretches {
     }
   }
 
+  // Whatever those two rules say, a forgotten entry never turns into sleep, and nor does a waking.
+  claim every i in 1..marks.size {
+    every minute in marks[i - 1].at..marks[i].at {
+      if rules_out_sleep(marks[i - 1], marks[i]) { not result.has(minute) }
+    }
+  }
+
   // No sleep is made up before the baby was noted falling asleep, or after it was last noted
   // waking.
   claim every minute: Int {
@@ -115,6 +122,12 @@ fn sleeps(marks: [Mark]) -> Stretches {
   }
 
   Stretches.of(spans)
+}
+
+spec fn rules_out_sleep(a: Mark, b: Mark) -> Bool {
+  is_repeated = a.change == b.change and b.at - a.at > 20
+  (is_repeated and (a.source != :range or b.source != :range))
+    or (a.change == :woke and b.change == :fell_asleep)
 }
 
 // Whether a span runs from a falling asleep to a waking, over nothing but sleep and twins.

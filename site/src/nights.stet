@@ -15,6 +15,11 @@ pub data Night {
 pub fn Night.minutes(self) -> Int { @longest?.length() else 0 }
 
 pub fn nights_of(chart: Chart) -> List<Night> {
+  claim result.size == chart.days.count()
+  claim every i, night in result {
+    night.day == chart.days.first + i and night.longest == longest_of(chart.shared.spans, night.day)
+  }
+
   in_doubt = chart.in_doubt()
   var nights = List<Night>()
   for day in chart.days.first..=chart.days.last {
