@@ -18,3 +18,7 @@ text { fill: var(--muted-foreground); font-size: 11px }
 .hour { text-anchor: middle }
 .row { text-anchor: end; dominant-baseline: middle }
 .axis .tick { stroke: var(--unknown) }
+
+@media (max-width: 36rem) {
+  .name { font-size: 12px }
+}

@@ -1,4 +1,5 @@
 // The dialog in which notes are pasted and mended.
+import browser
 import locale
 import time
 import extra/code_view
@@ -27,13 +28,21 @@ var base = ""
 var today: time.Date? = none
 var help = Tab.guide
 
+// The line that the person asked to go to, which is marked until they type.
+var sought: Int? = none
+
 live found = nursery.read(@draft, @today)
 
-live marks =
-  @found.problems.map(it => code_view.Mark { line: it.line, start: 0, end: it.text.size })
+live marks = marks_on(@found.problems.map(it => it.line) + [@sought].filter_map(it => it))
+
+fn marks_on(numbers: [Int]) -> List<code_view.Mark> {
+  lines = @draft.lines()
+  numbers.filter_map(line => code_view.Mark { line, start: 0, end: (try lines.get(line - 1)).size })
+}
 
 pub fn open() {
   if @draft == @base { restart_draft() }
+  @sought = none
   (@today, @is_open) = (locale.local_date(Clock.now()), true)
   @help = if @found.problems.is_empty() { :guide } else { :problems }
 }
@@ -44,10 +53,26 @@ pub action open_at(line: Int) {
   restart if running
 
   if not @is_open { open() }
+  @sought = line
   await next_draw()
   lines = @draft.split('\n').list()
   Window.place_caret("notes", lines[..min(line, lines.size)].join("\n"))
   Window.focus("notes")
+  scroll_notes((F64(line) - 0.5) / F64(lines.size))
+}
+
+// Placing the caret doesn't scroll to it. `share` is how far down the notes to put in the middle.
+fn scroll_notes(share: F64) {
+  var box = document.get_element_by_id("notes")
+  while box is some(inner)
+      and inner.scroll_height <= inner.client_height + 1
+      and inner.tag_name != "DIALOG" {
+    box = inner.parent_element
+  }
+
+  if box is some(scroller) {
+    scroller.scroll_top = share * F64(scroller.scroll_height) - F64(scroller.client_height) / 2.0
+  }
 }
 
 fn draw() {
@@ -87,6 +112,7 @@ pub view Editor() {
         autofocus
         marks={@marks}
         value={edit @draft}
+        on.input={@sought = none}
       />
       <div class="help"><Help/></div>
     </div>

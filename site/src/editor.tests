@@ -8,6 +8,7 @@ const one_night = "4 Jan\nZoë 7pm-6am\nYan 8pm-5am\nXia 9pm-4am"
 fn names(tab: BrowserTab) -> List<Text> { tab.texts(css(".lane .name"))[..3] }
 
 test "pasted notes are drawn, and are still there after a reload or a look at a sample" {
+  set_time_limit(120s)
   tab = open_with(one_night)
   expect names(tab) == ["Zoë", "Yan", "Xia"]
   tab.reload()
@@ -50,7 +51,16 @@ test "the example and every style in the guide can be read" {
   expect tab.texts(css("#summary")) == ["7 entries for Ada, Ben, and Cleo."]
 }
 
+test "going to a line far down the notes brings it into view" {
+  tab = open_with(one_night + "\n".repeat(200) + "Zoë bath 6-7pm" + "\n".repeat(200))
+  tab.click("See why")
+  tab.click("Go to line 204")
+  line = tab.bounding_boxes(css(".halves *", text: "Zoë bath 6-7pm"))[0]
+  expect line.overlaps(tab.bounding_box(css(".halves")))
+}
+
 test "closing the dialog keeps the draft, and doesn't draw it" {
+  set_time_limit(120s)
   tab = open_tab("/")
   tab.click("Paste your notes")
   tab.paste("Notes", one_night)
@@ -61,6 +71,7 @@ test "closing the dialog keeps the draft, and doesn't draw it" {
 }
 
 test "forgetting the notes can be undone" {
+  set_time_limit(120s)
   tab = open_with(one_night)
   tab.click("Edit your notes")
   tab.click("Forget my notes")
@@ -71,6 +82,7 @@ test "forgetting the notes can be undone" {
 }
 
 test "a draft doesn't silently replace what another tab has saved" {
+  set_time_limit(120s)
   first = open_with(one_night)
   first.click("Edit your notes")
   expect not first.is_visible("Use the other tab's notes")

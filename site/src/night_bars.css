@@ -5,7 +5,7 @@ hgroup { flex: 1 1 19rem }
 #nights { display: block; width: 100%; overflow: visible; touch-action: pan-y; user-select: none; cursor: col-resize }
 
 text { fill: var(--muted-foreground); font-size: 11px }
-.scale { paint-order: stroke; stroke: var(--panel); stroke-width: 4px; fill: var(--foreground) }
+.scale { text-anchor: end; dominant-baseline: middle }
 line { stroke: var(--border) }
 
 .slept { fill: var(--moon) }

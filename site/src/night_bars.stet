@@ -111,11 +111,9 @@ view Picture() {
     }
     for hours in [@most_hours / 2, @most_hours] {
       <line x1={margin} x2={@width - margin} y1={y_of(hours * hour)} y2={y_of(hours * hour)}/>
+      <text class="scale" x={margin - 4.0} y={y_of(hours * hour)}>"{hours}h"</text>
     }
     for night in @all_nights { <Bar night={night}/> }
-    for hours in [@most_hours / 2, @most_hours] {
-      <text class="scale" x={margin} y={y_of(hours * hour) + 12.0}>"{hours}h"</text>
-    }
     for day in nursery.days.spaced(56.0 / @pitch) {
       <text class="day" x={x_of(day) + @pitch / 2.0} y={floor + 16.0}>{wording.date(day)}</text>
     }

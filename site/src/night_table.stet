@@ -27,8 +27,8 @@ pub view NightTable() {
   live rows = nursery.study.nights_in(brush.days).map(row_of)
   live columns = [
     data_table.column("day", "Night", width: 120),
-    data_table.column("longest", "Longest", width: 150, numeric: true),
-    data_table.column("times", "When", sortable: false, width: 130),
+    data_table.column("longest", "Longest", width: 140, numeric: true),
+    data_table.column("times", "When", sortable: false, width: 165),
     data_table.column("shared", "In all", width: 100, numeric: true),
     data_table.column("unknown", "Unknown", width: 115, numeric: true),
   ]

@@ -57,6 +57,16 @@ test "the buttons and the keys zoom too" {
   expect layout(tab) == ["One strip"]
 }
 
+// The test's browser can't hold Ctrl during a turn of the wheel, so a trackpad's pinch isn't tried.
+test "the wheel moves the strip sideways, and otherwise scrolls the page" {
+  tab = open_strip()
+  tab.scroll_by(css("#chart"), -600.0, 0.0)
+  expect tab.texts(css(".date")) == ["Sat 26 Dec", "Sun 27 Dec"]
+  top = tab.bounding_box(css("#chart")).y
+  tab.scroll_by(css("#chart"), 0.0, 100.0)
+  expect tab.bounding_box(css("#chart")).y == top - 100.0
+}
+
 test "a click on a row opens that day" {
   tab = open_tab("/")
   tab.set_frame_rate(5)
