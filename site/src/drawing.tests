@@ -6,7 +6,7 @@ with test_tabs
 // Ben's nap is noted twice, Ada's night crosses midnight, and Cleo's second waking is forgotten.
 const one_day = """
   4 Jan 2027
-  Ada 09:00-11:00, 20:00-03:00
+  Ada 09:00-11:00, 15:00-16:00, 20:00-03:00
   Ben 10:00-12:00, 16:00-17:00, 21:00-07:00
   Dad: Ben nap 10:10-12
   Cleo 07:00-11:30, asleep 15:00, 22:00-05:00
@@ -33,11 +33,11 @@ fn boxes_in(tab: BrowserTab, selector: Str) -> List<List<F64>> {
 
 test "the strip draws each sleep once and unbroken, and hatches what's unknown" {
   tab = open_with(one_day)
-  expect hours_of(tab, ".lane-0 .asleep rect") == [(2.0, 4.0), (13.0, 20.0)]
+  expect hours_of(tab, ".lane-0 .asleep rect") == [(2.0, 4.0), (8.0, 9.0), (13.0, 20.0)]
   expect hours_of(tab, ".lane-1 .asleep rect") == [(3.0, 5.0), (9.0, 10.0), (14.0, 24.0)]
   expect hours_of(tab, ".lane-2 .unknown rect") == [(8.0, 15.0), (22.0, 24.0)]
   expect hours_of(tab, ".lane-3 .asleep rect") == [(3.0, 4.0), (15.0, 20.0)]
-  expect hours_of(tab, ".lane-3 .unknown rect") == [(0.0, 3.0), (4.0, 15.0), (20.0, 24.0)]
+  expect hours_of(tab, ".lane-3 .unknown rect") == [(0.0, 3.0), (8.0, 15.0), (20.0, 24.0)]
   expect hours_of(tab, ".lane-0 .feed") == [(5.0, 5.0)]
   expect tab.texts(css(".lane-3 .length")) == ["5h 00m"]
 }

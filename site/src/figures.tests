@@ -52,6 +52,9 @@ test "what counts as soon can be changed" {
   expect tab.texts(css("#pairs .share")) == ["0%", "0%", "0%", "0%", "0%", "100%"]
   tab.type(css("aside select"), "30 minutes")
   expect tab.texts(css("#pairs .share")) == ["100%", "100%", "0%", "100%", "0%", "100%"]
+  full = tab.bounding_boxes(css(".meter"))[0].width
+  expect tab.bounding_boxes(css("#pairs li:first-child .meter span")).map(box => box.width)
+    == [full]
 }
 
 test "the headline compares the first nights with the last" {

@@ -14,6 +14,13 @@ test "a forgotten entry is listed, and mending it restores the night" {
   expect tab.texts(css("#night-table tbody strong"))[2] == "8h 00m"
 }
 
+test "a gap can be shown in the strip" {
+  tab = open_with(five_nights)
+  tab.click("Show Cleo's gap from Wed 6 Jan 19:00")
+  expect tab.texts(css(".date")) == ["Wed 6 Jan", "Thu 7 Jan"]
+  expect tab.count(css(".lane-2 .unknown rect")) == 1
+}
+
 test "only the brushed days' gaps are listed" {
   tab = open_with(five_nights)
   expect tab.texts(css("#gaps h2")) == ["Forgotten entries (1)"]

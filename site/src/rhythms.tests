@@ -17,6 +17,10 @@ test "each week has its own figure, and a week with no notes has none" {
     "4 Jan\nall 9-10, 13:00-14:00\nAda 11:00-12:00\n18 Jan\nall 9-10, 14:00-15:00\nBen 11:00-13:00"
   )
   expect tab.texts(css(".week text")) == ["67%", "50%"]
+
+  // The scale runs from 168 pixels for 0% up to 22 for 100%.
+  expect tab.attribute(css(".week:last-of-type circle"), "cy") == "95"
+  expect (tab.attribute(css("#weeks .curve"), "d") else "").ends_with(" 95.0")
   expect not (tab.attribute(css("#weeks .curve"), "d") else "L").contains("L")
 }
 
