@@ -1,5 +1,7 @@
 import ./chart { Chart }
+import ./nights
 import ./stretches { Stretches }
+import ./wording
 
 // Friday 8 January 2027.
 const calendar = Calendar { today: 20_826, is_month_first: false }
@@ -137,4 +139,35 @@ test "no jumble of words makes the reader panic" (choices: List<u8>, noise: Text
   notes = read(text, calendar)
   expect notes.problems.all(problem => not notes.facts.any(fact => fact.line == problem.line))
   _ = Chart.of(notes.log())
+}
+
+// Puts the lines under Monday 4 January, for Ada, Ben and Cleo.
+fn on_monday(lines: [Str]) -> List<Str> { ["Babies: Ada, Ben, Cleo", "Mon 4 Jan 2027"] + lines }
+
+// Each night's longest shared sleep, as the table of nights gives it.
+fn longest_sleeps(lines: [Str]) -> List<Text> {
+  nights.nights_of(chart_of(lines)).map(night => {
+    "{wording.date(night.day)} {wording.night(night)} {night.longest.map(wording.times) else ""}"
+  })
+}
+
+test "a night shift belongs to the night that begins on its date, whoever's notes are first" {
+  evenings: List<Str> = ["all asleep 7pm", "Tue 5 Jan", "all asleep 7pm"]
+  shifts: List<Str> = [
+    "Ben up 1-1:30am", "all up 6am", "Tue 5 Jan", "Cleo up 3-3:30am", "all up 6am",
+  ]
+  lines = each(evenings + ["Mon 4 Jan"] + shifts, shifts + ["Mon 4 Jan"] + evenings)
+  expect longest_sleeps(on_monday(lines))
+    == ["4 Jan 6h 00m 19:00–01:00", "5 Jan 8h 00m 19:00–03:00"]
+}
+
+test "a parent's heading can start a night shift" {
+  lines = on_monday(["all asleep 7pm", "all up 6am", "Dad's notes", "Ben up 1-1:30am"])
+  expect shown_all(chart_of(lines).babies[1].lane.awake) == ["5/1 1:00 to 5/1 1:30"]
+  expect longest_sleeps(lines) == ["4 Jan 6h 00m 19:00–01:00"]
+}
+
+test "a date that's kept by the calendar has no night shift" {
+  expect sleeps(on_monday(["Ada 2-5am, 1-2pm", "Mon 4 Jan", "Ada asleep 2:05am, woke 5am"]))
+    == ["4/1 2:00 to 4/1 5:00", "4/1 13:00 to 4/1 14:00"]
 }
