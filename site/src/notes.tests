@@ -1,4 +1,5 @@
 import ./chart { Chart }
+import ./log
 import ./nights
 import ./stretches { Stretches }
 import ./wording
@@ -170,4 +171,81 @@ test "a parent's heading can start a night shift" {
 test "a date that's kept by the calendar has no night shift" {
   expect sleeps(on_monday(["Ada 2-5am, 1-2pm", "Mon 4 Jan", "Ada asleep 2:05am, woke 5am"]))
     == ["4/1 2:00 to 4/1 5:00", "4/1 13:00 to 4/1 14:00"]
+}
+
+type SmallHour = Int where 0 <= it <= 6 * 60
+type Pause = Int where 1 <= it <= 90
+
+// A night from 19:00. One baby is awake for a while in it, and all sleep on until the morning.
+data Drawn { baby: log.Baby, wakes_at: SmallHour, awake_for: Pause, sleeps_on_for: Pause }
+
+type Pasting = one_after_the_other | date_by_date | under_headings
+
+const baby_names: [Str; 3] = ["Ada", "Ben", "Cleo"]
+const monday = 20_822
+
+fn range_text(from: Int, to: Int) -> Text {
+  "{wording.time_of_day(from)}-{wording.time_of_day(to)}"
+}
+
+fn pairs(stretches: Stretches) -> List<(Int, Int)> {
+  stretches.spans.map(span => (span.from, span.to))
+}
+
+test "nights that two parents shared read back as they were slept, however they're pasted" (
+  drawn: List<Drawn>,
+  pasting: Pasting,
+  is_shift_first: Bool,
+) {
+  if drawn.is_empty() { return }
+  var first = "", second = "", slept = List.filled(3, List<(Int, Int)>())
+  for number, night in drawn {
+    (date, midnight) = (dates.date_of(monday + number), (monday + number + 1) * 1440)
+    (bedtime, woke) = (midnight - 300, midnight + night.wakes_at)
+    settled = woke + night.awake_for
+    morning = settled + night.sleeps_on_for
+    for baby in 0..3 {
+      if baby == night.baby {
+        slept[baby].extend([(bedtime, woke), (settled, morning)])
+      } else {
+        slept[baby].push((bedtime, morning))
+      }
+    }
+
+    evening = "all asleep 7pm\n"
+    shift = "{baby_names[night.baby]} up {range_text(woke, settled)}\n"
+      + "all up {wording.time_of_day(morning)}\n"
+    (above, below) = if is_shift_first { (shift, evening) } else { (evening, shift) }
+    first.add("{date}\n{above}")
+    match pasting {
+      :one_after_the_other => second.add("{date}\n{below}")
+      :date_by_date => first.add("{date}\n{below}")
+      :under_headings => first.add("Dad's notes\n{below}")
+    }
+  }
+
+  chart = chart_of(on_monday([first, second]))
+  expect chart.babies.map(baby => pairs(baby.lane.asleep)) == slept
+}
+
+// One list's feeds, each on the hour.
+type Hour = Int where 0 <= it <= 23
+type Hours = List<Hour> where 1 <= it.size <= 3
+
+test "a list moves to the next morning just when it's a night shift" (lists: List<(Bool, Hours)>) {
+  var text = "", expected = List<Int>()
+  for (is_tuesday, hours) in lists {
+    same_date = lists.filter(other => other.0 == is_tuesday).map(other => other.1)
+    is_shift = hours.any(it => it < 7) and hours.all(it => it < 12)
+    has_evening = same_date.any(other => other.any(it => it >= 12))
+    is_by_calendar = same_date.any(other => other.any(it => it < 5) and other.any(it => it >= 12))
+    date = monday + Int(is_tuesday) + Int(is_shift and has_evening and not is_by_calendar)
+    text.add(if is_tuesday { "5 Jan\n" } else { "4 Jan\n" })
+    for hour in hours.sorted() {
+      text.add("Ada fed {hour.zero_pad(2)}:00\n")
+      expected.push(date * 1440 + hour * 60)
+    }
+  }
+
+  expect read(text, calendar).log().babies[0].feeds == expected
 }
