@@ -32,6 +32,10 @@ It's written in Stet, whose pages are experimental. It has only been tried in Ch
 
 **The same nap counts once.** Ranges that overlap are one sleep, from the earlier start to the later end. So are wakings, fallings asleep or feeds within 20 minutes of each other. A waking that only one parent noted still breaks the sleep. A feed never does, since it may be a dream feed.
 
+**A night shift belongs to the night that begins on its date,** whoever's notes are pasted first. A date has another list when it's written again, or when a parent's heading such as "Dad's notes" starts one. A list is a night shift if its first entry is before 7 am and it has nothing from noon on. If its date has another list with anything from noon on, the whole night shift moves to the next morning. It stays put if a list of that date runs from before 5 am to noon or later, since that date is kept by the calendar. So does a date's only list.
+
+The limit is that the notes can't always settle which morning is meant. A second list that really is the date's own early morning moves too, unless another list shows that the date is kept by the calendar. That includes notes with the date on every line, where each line is a list. A night shift whose evening nobody noted stays a day early. The "As read" tab shows where each entry went.
+
 The brief left these open:
 
 | | |

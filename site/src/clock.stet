@@ -6,6 +6,7 @@ import ./stretches { Span }
 pub const hour = 60
 pub const day = 24 * hour
 pub const morning = 7 * hour
+pub const noon = 12 * hour
 pub const evening = 19 * hour
 
 // A run of the chart's days, by their numbers. Both ends are included.

@@ -49,14 +49,27 @@ fn clue_for(change: Change, phrase: Phrase) -> Clue {
 
 fn stretch(on_date: Span, midnight: Int, is_awake: Bool) -> Event {
   if on_date.length() > lane.longest_sleep { fail Misread.too_long }
-  span = Span { from: midnight + on_date.from, to: midnight + on_date.to }
+  span = on_date.later_by(midnight)
   if is_awake { :was_awake(span) } else { :slept(span) }
 }
 
-fn Event.start(self) -> Int {
+pub fn Event.start(self) -> Int {
   match self {
     :slept(span) | :was_awake(span) => span.from
     :changed(_, at, _) | :fed(at) => at
+  }
+}
+
+pub fn Event.end(self) -> Int {
+  if self is :slept(span) | :was_awake(span) { span.to } else { @start() }
+}
+
+pub fn Event.later_by(self, minutes: Int) -> Event {
+  match self {
+    :slept(span) => :slept(span.later_by(minutes))
+    :was_awake(span) => :was_awake(span.later_by(minutes))
+    :changed(change, at, source) => :changed(change, at + minutes, source)
+    :fed(at) => :fed(at + minutes)
   }
 }
 

@@ -5,6 +5,7 @@ import ./log { Log }
 import ./phrases { Misread, Phrase, Words }
 import ./pieces { Piece }
 import ./placing { Cursor }
+import ./shifts { DateList }
 import ./words
 
 // A mistyped year would otherwise stretch the chart over decades.
@@ -37,7 +38,7 @@ pub fn read(text: Str, calendar: Calendar) -> Notes {
     }
   }
 
-  Notes { names, facts: reader.facts, problems }
+  Notes { names, facts: shifts.place(reader.lists), problems }
 }
 
 fn dated(line: Str) -> Dated {
@@ -55,9 +56,9 @@ type Reader {
   last_date: Int? = none,
   heading: Words = Words {},
   cursors: [Cursor?; 3] = [none, none, none],
-  // The cursor after the date's first entry, which a baby's own first entry is taken to be near.
-  date_start: Cursor? = none,
-  facts: List<Fact> = [],
+  // The cursor after the list's first entry, which a baby's own first entry is taken to be near.
+  list_start: Cursor? = none,
+  lists: List<DateList> = [],
 }
 
 // Notes that have no dates at all are taken to be today's.
@@ -88,7 +89,7 @@ fn Reader.start_date(edit self, written: Written) {
   (@date, @first_date, @last_date) = (date, first, date)
 }
 
-fn Reader.rewind(edit self) { (@cursors, @date_start) = ([none, none, none], none) }
+fn Reader.rewind(edit self) { (@cursors, @list_start) = ([none, none, none], none) }
 
 // A line with no time may be a heading such as "Ada:", "Feeds:" or "Dad's notes", or just a remark.
 fn Reader.read_heading(edit self, said: Words, line: Dated) {
@@ -125,13 +126,17 @@ fn Reader.add_entries(edit self, found: [Phrase], line: Int) {
     }
   }
 
-  if @date_start is none { @date_start = line_start }
+  if @list_start is none {
+    @list_start = line_start
+    @lists.push(DateList { date, facts: [] })
+  }
+
   @cursors = cursors
-  @facts.append(added)
+  @lists[@lists.size - 1].facts.append(added)
 }
 
 fn Reader.first_cursor(self) -> Cursor {
   var cursor = Cursor()
-  if @date_start is some(sibling) { cursor.move_near(sibling) }
+  if @list_start is some(sibling) { cursor.move_near(sibling) }
   cursor
 }

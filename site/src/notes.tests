@@ -249,3 +249,10 @@ test "a list moves to the next morning just when it's a night shift" (lists: Lis
 
   expect read(text, calendar).log().babies[0].feeds == expected
 }
+
+test "a night shift moves whole, and a range that runs to noon isn't one" {
+  evening = on_monday(["Ada asleep 7pm", "Dad's notes"])
+  expect sleeps(evening + ["Ada woke 6:59am, nap 11-11:59am"])
+    == ["4/1 19:00 to 5/1 6:59", "5/1 11:00 to 5/1 11:59"]
+  expect sleeps(evening + ["Ada woke 6:59am, nap 11am-12pm"]) == ["4/1 11:00 to 4/1 12:00"]
+}

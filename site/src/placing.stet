@@ -1,12 +1,11 @@
 // Decides which minute a written time means, from the entries that came before it.
 //
 // People write a night under the date that it began, and often leave out am and pm.
-import ./clock { day, hour, morning }
+import ./clock { day, hour, morning, noon }
 import ./lane { leeway }
 import ./stretches { Span }
 import ./times { Time }
 
-const noon = 12 * hour
 const early_evening = 17 * hour
 
 // Entries may be this far out of order, as when a second parent adds the same one.

@@ -9,6 +9,10 @@ pub fn Span.length(self) -> Int { @to - @from }
 
 pub fn Span.has(self, minute: Int) -> Bool { @from <= minute < @to }
 
+pub fn Span.later_by(self, minutes: Int) -> Span {
+  Span { from: @from + minutes, to: @to + minutes }
+}
+
 // How many minutes the two have in common.
 pub fn Span.overlap(self, other: Span) -> Int {
   max(0, min(@to, other.to) - max(@from, other.from))
