@@ -256,3 +256,32 @@ test "a night shift moves whole, and a range that runs to noon isn't one" {
     == ["4/1 19:00 to 5/1 6:59", "5/1 11:00 to 5/1 11:59"]
   expect sleeps(evening + ["Ada woke 6:59am, nap 11am-12pm"]) == ["4/1 11:00 to 4/1 12:00"]
 }
+
+test "a baby who's left out of all gets no entry" {
+  line: Str = each(
+    "all but Cleo nap 1-2:30pm",
+    "everyone except Cleo nap 1-2:30pm",
+    "all napped apart from Cleo 1-2:30pm",
+    "all nap 1-2:30pm except Cleo",
+    "all nap 1-2:30pm, not Cleo",
+  )
+
+  chart = chart_of(on_monday([line]))
+  expect chart.babies.map(baby => shown_all(baby.lane.asleep))
+    == [["4/1 13:00 to 4/1 14:30"], ["4/1 13:00 to 4/1 14:30"], []]
+  expect chart.shared.spans.is_empty()
+  expect read(on_monday([line]).join("\n"), calendar).facts.map(fact => fact.baby) == [0, 1]
+}
+
+test "a baby who's left out of a waking sleeps on" {
+  lines = on_monday(["all 7pm-6am", "all but Ben up 2-2:30am"])
+  expect sleeps(lines, baby: 1) == ["4/1 19:00 to 5/1 6:00"]
+  expect chart_of(lines).babies.map(baby => shown_all(baby.lane.awake))
+    == [["5/1 2:00 to 5/1 2:30"], [], ["5/1 2:00 to 5/1 2:30"]]
+  expect longest_sleeps(lines) == ["4 Jan 7h 00m 19:00–02:00"]
+}
+
+test "a line that has all, and a name with no time, isn't read" {
+  notes = read(on_monday(["all nap 1-2:30pm (Cleo awake)"]).join("\n"), calendar)
+  expect notes.facts.is_empty() and notes.problems.map(problem => problem.line) == [3]
+}
