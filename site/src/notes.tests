@@ -285,3 +285,70 @@ test "a line that has all, and a name with no time, isn't read" {
   notes = read(on_monday(["all nap 1-2:30pm (Cleo awake)"]).join("\n"), calendar)
   expect notes.facts.is_empty() and notes.problems.map(problem => problem.line) == [3]
 }
+
+// A line's entries, each as its baby and what's said. It's none if the line is listed as not read.
+fn entries(lines: [Str]) -> List<Text>? {
+  notes = read(on_monday(lines).join("\n"), calendar)
+  if not notes.problems.is_empty() { return none }
+  notes.facts.map(fact => "{notes.name_of(fact.baby)} {wording.event(fact.event)}")
+}
+
+const words_for_all: [Str; 6] = ["all", "Everyone", "everybody", "babies", "triplets", "all three"]
+
+const exceptions: [Str; 6] = ["but", "except", "except for", "apart from", "not", "but not"]
+
+const doings: [(Str, Str); 6] = [
+  ("nap", "1-2:30pm"), ("", "19:00-06:00"), ("asleep", "7pm"), ("up", "2-2:30am"), ("woke", "6am"),
+  ("fed", "2am"),
+]
+
+type Sixth = Int where 0 <= it < 6
+type Setting = bare | commas | brackets
+
+// Writes an entry for all, in one of three orders, with `extra` after any of its three parts.
+data Layout { all: Sixth, doing: Sixth, order: log.Baby, extra_after: log.Baby, setting: Setting }
+
+fn Layout.line(self, who: Str, extra: Str) -> Text {
+  (verb, time) = doings[@doing]
+  var parts: List<Text> = match @order {
+    0 => [who, verb, time]
+    1 => [who, time, verb]
+    else => [time, who, verb]
+  }
+
+  if not extra.is_empty() {
+    parts[max(@extra_after, if @order == 2 { 1 } else { 0 })] += match @setting {
+      :bare => " {extra}"
+      :commas => ", {extra},"
+      :brackets => " ({extra})"
+    }
+  }
+
+  parts.join(" ")
+}
+
+test "leaving babies out of all is the same as naming the others" (
+  layout: Layout,
+  exception: Sixth,
+  first: log.Baby,
+  second: log.Baby,
+) {
+  // In "all 2-2:30am but Ben up" the verb could be Ben's, and after a comma it's an aside.
+  if layout.order == 1 and layout.extra_after == 1 and layout.setting != :brackets { return }
+  left_out = Set.of([first, second]).keys().map(baby => baby_names[baby])
+  others = baby_names.filter(name => not left_out.has(name))
+  line = layout.line(words_for_all[layout.all], "{exceptions[exception]} {left_out.join(" and ")}")
+  expect entries([line]) is not none
+  expect entries([line]) == entries([layout.line(others.join(" and "), "")])
+}
+
+const mentions: [Str; 6] = ["", "awake", "still up", "didn't", "was out with Dad", "skipped it"]
+
+test "all with a name in any other way is listed as not read" (
+  layout: Layout,
+  baby: log.Baby,
+  mention: Sixth,
+) {
+  line = layout.line(words_for_all[layout.all], "{baby_names[baby]} {mentions[mention]}")
+  expect entries([line]) is none
+}
