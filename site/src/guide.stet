@@ -25,7 +25,7 @@ const styles: List<(Text, Text)> = [
   ("Mon 4 Jan", "Put a date above each day. A night goes under the date that it began."),
   ("Ada 7:30pm-2am", "A whole sleep. 19:30-02:00 and “7:30pm for 6h30” work too."),
   ("Ben asleep 7pm, woke 1:15", "Or each end by itself, on one line or two."),
-  ("Ada and Cleo fed 2am", "Name several babies, or write “all”."),
+  ("Ada and Cleo fed 2am", "Name several babies, or write “all” or “all but Ben”."),
   ("Cleo up 1-1:30am", "A waking in the middle of a sleep."),
   ("Ada nap 1-?", "An end that nobody remembers. That time is left unknown."),
   ("Babies: Ada, Ben, Cleo", "This is only needed if the names are guessed wrongly."),

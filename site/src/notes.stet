@@ -27,13 +27,13 @@ data Dated { date: Written?, rest: List<Piece> }
 
 pub fn read(text: Str, calendar: Calendar) -> Notes {
   texts = text.lines()
-  lines = texts.map(dated)
+  lines = texts.map(line => dated(pieces.pieces_of(line)))
   names = lines.filter_map(line => words.declared_names(line.rest)).first()
     else words.guess_names(lines.map(line => line.rest))
   var reader = Reader(lines.filter_map(line => line.date), names, calendar)
   var problems = List<Problem>()
   for index, line in lines {
-    reader.read_line(line, index + 1) catch why {
+    reader.read_line(line, texts[index], index + 1) catch why {
       problems.push(Problem { line: index + 1, text: texts[index], why })
     }
   }
@@ -41,8 +41,7 @@ pub fn read(text: Str, calendar: Calendar) -> Notes {
   Notes { names, facts: shifts.place(reader.lists), problems }
 }
 
-fn dated(line: Str) -> Dated {
-  all = pieces.pieces_of(line)
+fn dated(all: [Piece]) -> Dated {
   (date, size) = dates.date_at_start(all) else return Dated { date: none, rest: all }
   Dated { date, rest: all[size..] }
 }
@@ -71,13 +70,25 @@ fn Reader.new(written: [Written], names: [Text], calendar: Calendar) -> Reader {
   }
 }
 
-fn Reader.read_line(edit self, line: Dated, number: Int) {
+fn Reader.read_line(edit self, line: Dated, text: Str, number: Int) {
   if line.date is some(written) { @start_date(written) }
   if words.declared_names(line.rest) is not none { return }
-  match phrases.read_line(line.rest, @keys, @heading) {
+  var meant = phrases.read_line(line.rest, @keys, @heading)
+
+  // Beside "all", a comment such as "(not Cleo)" or "(Cleo awake)" changes who is meant.
+  if meant.is_about_all() and (text.has('(') or text.has('#')) {
+    fuller = pieces.pieces_keeping(text, comment => comment.any(piece => @is_name(piece)))
+    meant = phrases.read_line(dated(fuller).rest, @keys, @heading)
+  }
+
+  match meant {
     :entries(found) => @add_entries(found, number)
     :timeless(said) => @read_heading(said, line)
   }
+}
+
+fn Reader.is_name(self, piece: Piece) -> Bool {
+  piece is :word(word) and @keys.has(words.key_of(word))
 }
 
 fn Reader.start_date(edit self, written: Written) {
@@ -100,7 +111,7 @@ fn Reader.read_heading(edit self, said: Words, line: Dated) {
       and not said.verbs.has(:hedge) {
     @heading.verbs = said.verbs
   } else if not said.babies.is_empty() and said.is_only_names() {
-    @heading = Words { babies: said.babies }
+    @heading = Words { babies: said.babies, is_all: said.is_all }
   } else if not said.babies.is_empty() and has_action {
     fail Misread.no_time
   } else if words.meaning_of(words.key_of(pieces.word_at(line.rest, 0))) == :parent {

@@ -132,7 +132,8 @@ expect problems(["31/12/9999", "Mon", "Mon"]) == [(1, :bad_date)]
 const vocabulary: List<Text> = [
   "Ada", "Ben", "all", "asleep", "woke", "nap", "fed", "Dad:", "7", "7:30", "19:45", "0", "24",
   "930", "am", "pm", "-", "?", ",", "for", "until", "h", "min", "\n", "\n", "Jan", "Mon", "4/1",
-  "1/1/0000", "31/12/9999", "0000-01-01", "99999999999999999999", "(", "é",
+  "1/1/0000", "31/12/9999", "0000-01-01", "99999999999999999999", "(", "é", ")", "#", "but",
+  "except", "not", "and", "Cleo",
 ]
 
 test "no jumble of words makes the reader panic" (choices: List<u8>, noise: Text) {
@@ -264,6 +265,7 @@ test "a baby who's left out of all gets no entry" {
     "all napped apart from Cleo 1-2:30pm",
     "all nap 1-2:30pm except Cleo",
     "all nap 1-2:30pm, not Cleo",
+    "1-2:30pm all three, but Cleo, asleep",
   )
 
   chart = chart_of(on_monday([line]))
@@ -351,4 +353,31 @@ test "all with a name in any other way is listed as not read" (
 ) {
   line = layout.line(words_for_all[layout.all], "{baby_names[baby]} {mentions[mention]}")
   expect entries([line]) is none
+}
+
+test "a comment that names a baby is only read beside all" {
+  expect entries(["all nap 1-2pm # not Cleo"]) == entries(["Ada and Ben nap 1-2pm"])
+  expect entries(["all down 7pm (Cleo 7:30), up 6am"])
+    == entries(["all down 7pm, Cleo 7:30, all up 6am"])
+  expect entries(["all down 7pm (not Cleo) up 6am"]) == entries(["Ada and Ben down 7pm, up 6am"])
+  expect entries(["all nap 1-2pm (not long, 2 in the car)"]) == entries(["all nap 1-2pm"])
+  expect entries(["Ada nap 1-2pm (Ben woke 3pm)"]) == entries(["Ada nap 1-2pm"])
+  expect entries([each("all nap 1-2pm # Cleo awake", "all down 7pm (Cleo) up 6am")]) is none
+}
+
+test "a heading can be the all, and can leave a baby out" {
+  lines: List<Str> = each(
+    ["All but Cleo:", "nap 1-2pm"],
+    ["All:", "nap 1-2pm except Cleo"],
+    ["All:", "1-2pm (not Cleo)"],
+  )
+
+  expect entries(lines) == entries(["Ada and Ben nap 1-2pm"])
+  expect entries(["All:", each("nap 1-2pm (Cleo awake)", "Naps except Cleo:")]) is none
+}
+
+test "with a baby called A, the word a isn't a name beside all" {
+  line: Str = each("all had a nap 1-2pm except B", "all but b nap 1-2pm (a good one)")
+  notes = read("Babies: A, B, C\n{line}", calendar)
+  expect notes.facts.map(fact => fact.baby) == [0, 2]
 }

@@ -1,6 +1,7 @@
 // Splits a line into phrases, each of which says who did what and when.
 //
 // A line that could mean two things is refused. A guess could add sleep that never happened.
+import ./exceptions
 import ./log { Baby }
 import ./pieces { Piece, word_at }
 import ./times { When }
@@ -12,6 +13,8 @@ pub type Misread =
   | nobody
   | stranger(Text)
   | unclear
+  | all_and_name
+  | unclear_exception
   | too_long
   | bad_date
   | far_date
@@ -24,6 +27,8 @@ pub fn Misread.explanation(self) -> Text {
     :nobody => "It doesn't say which baby."
     :stranger(word) => "“{word}” isn't one of the three babies."
     :unclear => "It isn't clear whether this is a sleep, a waking or a feed."
+    :all_and_name => "It says “all”, and also names a baby who has no time of their own."
+    :unclear_exception => "It isn't clear who is left out, or of what."
     :too_long => "That would last over 14 hours, or no time at all."
     :bad_date => "There's no such date."
     :far_date => "That's over two years from the first date in the notes."
@@ -32,58 +37,250 @@ pub fn Misread.explanation(self) -> Text {
 }
 
 // The words around one time. A heading such as "Ada:" or "Feeds:" has words and no time.
-pub data Words { babies: List<Baby> = [], verbs: List<Meaning> = [], remarks: List<Text> = [] }
+pub data Words {
+  babies: List<Baby> = [],
+  verbs: List<Meaning> = [],
+  remarks: List<Text> = [],
+  // Whether the babies come from a word such as "all", from their names, or from both.
+  is_all: Bool = false,
+  has_name: Bool = false,
+  left_out: List<Baby> = [],
+}
 
-pub data Phrase { babies: List<Baby>, verbs: List<Meaning>, when: When }
+pub data Phrase { babies: List<Baby>, verbs: List<Meaning>, when: When, is_all: Bool }
 
 pub type Line = entries(List<Phrase>) | timeless(Words)
 
-type Token = word(Text) | when(When)
+pub fn Line.is_about_all(self) -> Bool {
+  match self {
+    :entries(phrases) => phrases.any(phrase => phrase.is_all)
+    :timeless(said) => said.is_all
+  }
+}
+
+// An exception is set off by brackets or commas, or else the words after it may be about its
+// babies.
+type Token = word(Text) | when(When) | exception(List<Baby>, is_set_off: Bool) | bracket
 
 // `names` are the babies' keys, and `heading` supplies whatever the line leaves out.
 pub fn read_line(pieces: [Piece], names: [Text], heading: Words) -> Line {
   is_by_baby = names.has(word_at(pieces, 0))
-  clauses = clauses_of(if is_by_baby { pieces } else { words.without_author(pieces) })
-  var phrases = List<Phrase>(), carried = heading, pending = Words {}
-  for clause in clauses {
-    for group in groups_of(clause) {
-      (before, when, after) = split_at_time(group, names)
-      pending.add(before)
-      if when is some(time) {
-        phrases.push(phrase_of(pending, time, after, carried, phrases.last()?.when))
-        last = phrases[phrases.size - 1]
-        (carried, pending) = (Words { babies: last.babies, verbs: last.verbs }, Words {})
-      } else if not phrases.is_empty() and not pending.is_only_names() {
-        // An aside such as "Ben still asleep" notes nothing, but the line may go on about Ben.
-        if not pending.babies.is_empty() { carried = Words { babies: pending.babies } }
-        pending = Words {}
-      }
+  written = if is_by_baby { pieces } else { words.without_author(pieces) }
+  var reading = Reading { carried: heading }
+  for clause in clauses_of(written, names, heading.is_all) {
+    if clause is [:bracket] {
+      reading.pass_bracket()
+    } else {
+      for group in groups_of(clause) { reading.add(group, names) }
     }
   }
 
-  if phrases.is_empty() { :timeless(pending) } else { :entries(phrases) }
+  reading.finish()
 }
 
-fn clauses_of(pieces: [Piece]) -> List<List<Token>> {
-  var clauses: List<List<Token>> = [[]], at = 0
-  while at < pieces.size {
-    when = if is_amount(pieces, at) {
-      none
-    } else {
-      times.take_when(pieces, edit at) catch e { fail Misread.bad_time(e.text) }
-    }
+// A line, as far as it has been read.
+type Reading {
+  phrases: List<Phrase> = [],
+  // Who and what the next phrase is about, unless it says otherwise.
+  carried: Words,
+  // The words that are waiting for a time.
+  pending: Words = Words {},
+  // Inside a comment, what the line goes on about after it.
+  outside: Words? = none,
+  says_all: Bool = false,
+  has_untimed_name: Bool = false,
+}
 
-    if when is some(time) {
-      clauses[clauses.size - 1].push(:when(time))
+fn Reading.add(edit self, group: [Token], names: [Text]) {
+  (before, when, after) = split_at_time(group, names)
+  @says_all = @says_all or before.is_all or after.is_all
+  exception = if @pending.is_all { none } else { leading_exception(group) }
+  @pending.add(before)
+
+  // In "all down 7pm except Cleo 7:30", Cleo is left out of the first time and has the second.
+  if exception is some((babies, is_set_off)) {
+    @leave_out(babies)
+    @pending.left_out.retain(baby => not babies.has(baby))
+    if when is not none and not is_set_off and @pending.babies.is_empty() {
+      @pending.babies = babies
+    }
+  }
+
+  if when is some(time) {
+    @add_phrase(time, after)
+  } else if not @phrases.is_empty() and not @pending.is_only_names() {
+    @end_aside()
+  }
+}
+
+fn Reading.add_phrase(edit self, when: When, after: Words) {
+  phrase = phrase_of(@pending, when, after, @carried, @phrases.last()?.when)
+  is_name_unused = if @pending.babies.is_empty() {
+    after.is_all and after.has_name
+  } else {
+    (@pending.is_all and @pending.has_name) or after.has_name
+  }
+
+  @has_untimed_name = @has_untimed_name or is_name_unused
+  @carried = Words { babies: phrase.babies, verbs: phrase.verbs, is_all: phrase.is_all }
+  @phrases.push(phrase)
+  @leave_out(@pending.left_out + after.left_out)
+  @pending = Words {}
+}
+
+// An aside such as "Ben still asleep" notes nothing, but the line may go on about Ben.
+fn Reading.end_aside(edit self) {
+  aside = replace(edit @pending, Words {})
+  @has_untimed_name = @has_untimed_name or aside.has_name
+
+  // "Ada woke 2am, all but Ada slept on" takes nothing from an entry further back.
+  if not aside.is_all or @phrases.last()?.is_all == true { @leave_out(aside.left_out) }
+  if not aside.babies.is_empty() {
+    @carried = Words { babies: without(aside.babies, aside.left_out), is_all: aside.is_all }
+  }
+}
+
+fn Reading.pass_bracket(edit self) {
+  if @outside.take() is some(outside) {
+    @has_untimed_name = @has_untimed_name or @pending.has_name
+    @carried = outside
+  } else {
+    @outside = copy @carried
+  }
+}
+
+// Takes these babies out of the latest entry for all, and out of whatever carries on from it.
+fn Reading.leave_out(edit self, babies: [Baby]) {
+  if babies.is_empty() { return }
+  index = @phrases.find_last_where(phrase => phrase.is_all) else fail Misread.unclear_exception
+  @phrases[index].babies = without(@phrases[index].babies, babies)
+  if @carried.is_all { @carried.babies = without(@carried.babies, babies) }
+}
+
+fn without(babies: [Baby], left_out: [Baby]) -> List<Baby> {
+  rest = babies.filter(baby => not left_out.has(baby))
+  if rest.is_empty() and not left_out.is_empty() { fail Misread.unclear_exception }
+  rest
+}
+
+fn Reading.finish(edit self) -> Line {
+  if not @phrases.is_empty() { @end_aside() }
+  is_about_all = @says_all or @phrases.any(phrase => phrase.is_all)
+  if is_about_all and (@has_untimed_name or @pending.has_name) { fail Misread.all_and_name }
+  if not @phrases.is_empty() { return :entries(@phrases) }
+  :timeless(Words { ..@pending, babies: without(@pending.babies, @pending.left_out), left_out: [] })
+}
+
+// An exception that comes before the group's time, and before any "all" or verb of that time's.
+fn leading_exception(group: [Token]) -> (List<Baby>, Bool)? {
+  for token in group {
+    if token is :exception(babies, is_set_off) { return (babies, is_set_off) }
+    if token is :when(_) or token.is_action() or token.meaning() == :everyone { break }
+  }
+
+  none
+}
+
+fn Token.meaning(self) -> Meaning? {
+  if self is :word(word) { words.meaning_of(words.key_of(word)) } else { none }
+}
+
+fn Token.is_action(self) -> Bool { @meaning() is some(meaning) and has_action([meaning]) }
+
+// Who the words so far are about. "But Cleo" only leaves her out when it's all.
+type Subject = nobody | named | all | all_with_time
+
+// A comment's brackets are each a clause by themselves.
+fn clauses_of(pieces: [Piece], names: [Text], is_under_all: Bool) -> List<List<Token>> {
+  var clauses: List<List<Token>> = [[]], at = 0
+  var subject: Subject = if is_under_all { :all } else { :nobody }, outside: Subject? = none
+  while at < pieces.size {
+    last = clauses.size - 1
+    if take_token(pieces, edit at, names, subject, clauses[last]) is some(token) {
+      if token is :when(_) and subject == :all { subject = :all_with_time }
+      clauses[last].push(token)
       continue
     }
 
-    if pieces[at] is :word(word) { clauses[clauses.size - 1].push(:word(word)) }
-    if pieces[at] == :comma { clauses.push([]) }
+    match pieces[at] {
+      :word(word) => {
+        is_name = word != "a" and exceptions.baby_at(pieces, at, names) is not none
+        if is_name {
+          subject = :named
+        } else if words.meaning_at(pieces, at) == :everyone {
+          subject = :all
+        }
+
+        // In "all nap 1-2, a good one", the "a" isn't baby A.
+        is_article = word == "a"
+          and subject is :all | :all_with_time
+          and pieces.get(at + 1) is some(:word(next))
+          and words.could_be_name(next)
+        if not is_article { clauses[last].push(:word(word)) }
+      }
+      :comma => clauses.push([])
+      :bracket => {
+        if outside.take() is some(resumed) { subject = resumed } else { outside = subject }
+        clauses.extend([[:bracket], []])
+      }
+      else => {}
+    }
+
     at += 1
   }
 
   clauses
+}
+
+// Reads a time or an exception, if one begins at `at`, and moves past it.
+fn take_token(
+  pieces: [Piece],
+  edit at: Int,
+  names: [Text],
+  subject: Subject,
+  clause: [Token],
+) -> Token? {
+  if subject is :all | :all_with_time {
+    has_time = subject == :all_with_time
+    if take_set_off(pieces, edit at, names, has_time, clause) is some(babies) {
+      return :exception(babies, true)
+    }
+
+    if exceptions.take_exception(pieces, edit at, names, has_time) is some(babies) {
+      return :exception(babies, false)
+    }
+  } else if subject == :nobody and word_at(pieces, at) != "but" {
+    // "Kids except Cleo nap 1-2" mustn't be read as Cleo's nap.
+    if exceptions.take_exception(pieces, edit at, names, false) is not none {
+      fail Misread.unclear_exception
+    }
+  }
+
+  if is_amount(pieces, at) { return none }
+  :when(try (times.take_when(pieces, edit at) catch e { fail Misread.bad_time(e.text) }))
+}
+
+// Reads an exception along with the brackets or commas that set it off, as they don't end the
+// clause.
+fn take_set_off(
+  pieces: [Piece],
+  edit at: Int,
+  names: [Text],
+  has_time: Bool,
+  clause: [Token],
+) -> List<Baby>? {
+  sign = pieces[at]
+  if sign is not (:bracket | :comma) { return none }
+
+  // After a whole entry, a comma ends the clause as usual.
+  is_whole =
+    has_time or (clause.first() is some(:when(_)) and clause.any(token => token.is_action()))
+  if sign == :comma and is_whole { return none }
+  var next = at + 1
+  babies = try exceptions.take_exception(pieces, edit next, names, has_time)
+  if pieces.get(next) != sign { return none }
+  at = next + 1
+  babies
 }
 
 // In "fed 2am 120", the 120 is milliliters.
@@ -112,12 +309,23 @@ fn groups_of(clause: [Token]) -> List<List<Token>> {
 
 fn split_at_time(group: [Token], names: [Text]) -> (Words, When?, Words) {
   var before = Words {}, when: When? = none, after = Words {}
+
+  // In "all 7pm-6am but Cleo woke", a verb that follows the exception may be Cleo's alone.
+  var is_in_doubt = false
   for i, token in group {
     edit side = if when is none { before } else { after }
     match token {
       :word(word) => side.add_word(word, names)
       :when(time) => when = time
+      :exception(babies, is_set_off) => {
+        side.left_out.extend(babies)
+        is_in_doubt =
+          not is_set_off and (has_action(side.verbs) or (when is not none and not side.is_all))
+      }
+      :bracket => {}
     }
+
+    if is_in_doubt and token.is_action() { side.verbs.push(:hedge) }
 
     // In "Ada and Bne", a baby would otherwise be dropped without a word.
     is_listed = i > 0
@@ -137,11 +345,13 @@ fn Words.add_word(edit self, word: Str, names: [Text]) {
   is_article = word == "a" and not @babies.is_empty()
   if not is_article and names.find(key) is some(index) and Baby.of(index) is some(baby) {
     @babies.push(baby)
+    @has_name = true
     return
   }
 
   match words.meaning_of(key) {
-    some(:everyone) => @babies.extend([0, 1, 2])
+    some(:everyone) => (@babies, @is_all) = ([0, 1, 2], true)
+    some(:exception) => @remarks.push(word)
     some(:filler) => {}
     some(meaning) => @verbs.push(meaning)
     none => if not times.is_unit(key) { @remarks.push(word) }
@@ -152,6 +362,8 @@ fn Words.add(edit self, more: Words) {
   @babies.extend(more.babies)
   @verbs.extend(more.verbs)
   @remarks.extend(more.remarks)
+  @left_out.extend(more.left_out)
+  (@is_all, @has_name) = (@is_all or more.is_all, @has_name or more.has_name)
 }
 
 pub fn Words.is_only_names(self) -> Bool { @verbs.is_empty() and @remarks.is_empty() }
@@ -162,18 +374,19 @@ pub fn has_action(verbs: [Meaning]) -> Bool {
 
 fn is_range(when: When) -> Bool { when is not :at(_) }
 
-fn babies_of(before: Words, after: Words, carried: Words) -> List<Baby> {
-  if not before.babies.is_empty() { return before.babies }
-  if not after.babies.is_empty() { return after.babies }
+// The words that say who a phrase is about.
+fn subject_of(before: Words, after: Words, carried: Words) -> read Words {
+  if not before.babies.is_empty() { return before }
+  if not after.babies.is_empty() { return after }
   if before.remarks.first() is some(word) { fail Misread.stranger(word) }
-  if not carried.babies.is_empty() { return carried.babies }
+  if not carried.babies.is_empty() { return carried }
   if after.remarks.first() is some(word) { fail Misread.stranger(word) }
   fail Misread.nobody
 }
 
 // `previous` is the time before this one in the line.
 fn phrase_of(before: Words, when: When, after: Words, carried: Words, previous: When?) -> Phrase {
-  babies = babies_of(before, after, carried)
+  subject = subject_of(before, after, carried)
   var verbs = copy before.verbs
   if not has_action(verbs) {
     // "7pm-6am woke twice" isn't a night awake, and "6-6:30 bath" isn't a sleep.
@@ -189,5 +402,5 @@ fn phrase_of(before: Words, when: When, after: Words, carried: Words, previous: 
 
   is_muddled = verbs.has(:hedge) or (verbs.has(:sleep) and verbs.has(:wake))
   if is_muddled or not has_action(verbs) { fail Misread.unclear }
-  Phrase { babies: Set.of(babies).keys(), verbs, when }
+  Phrase { babies: Set.of(subject.babies).keys(), verbs, when, is_all: subject.is_all }
 }

@@ -39,6 +39,54 @@ test "a heading supplies what a line leaves out" {
   expect read("Ada 1-1:20pm", heading: Words { verbs: [:feed] }) == ["0 feed"]
 }
 
+test "an exception belongs to the entry that it's written beside" {
+  expect read("all down 7pm, up 6am except Cleo") == ["012 sleep", "01 wake"]
+  expect read("all but Cleo down 7pm, up 6am") == ["01 sleep", "01 wake"]
+  expect read("all down 7pm, except Cleo, up 6am") == ["01 sleep", "01 wake"]
+  expect read("all fed 6pm, down except Cleo 7pm") == ["012 feed", "01 sleep"]
+  expect read("all down 7pm not Cleo all up 6am") == ["01 sleep", "012 wake"]
+  expect read("all nap 1-2pm, slept well except Cleo") == ["01 nap"]
+  expect read("all down 7pm, Ada woke 2am, all but Ada slept on") == ["012 sleep", "0 wake"]
+}
+
+test "an exception can list two babies" {
+  line = each(
+    "all but Ben, Cleo nap 1-2",
+    "all nap 1-2 except Ben, Cleo",
+    "all nap 1-2, not Ben or Cleo",
+  )
+  expect read(line) == ["0 nap"]
+  expect read("all nap 1-2 except Ben, Cleo fed 3") == ["02 nap", "2 feed"]
+}
+
+test "a name beside all can have a time of its own" {
+  expect read("all down 7pm, Cleo 7:30") == ["012 sleep", "2 sleep"]
+  line = each("all down 7pm except Cleo 7:30", "all down 7pm, but Cleo asleep 7:30")
+  expect read(line) == ["01 sleep", "2 sleep"]
+}
+
+test "but is just a word where it leaves nobody out of all" {
+  expect read("Ada down 7pm but Ben down 7:30") == ["0 sleep", "1 sleep"]
+  line = each("all down 7pm but fussy", "all down 7pm, not easily", "all down 7pm but I wasn't")
+  expect read(line) == ["012 sleep"]
+}
+
+test "an exception that can't be followed is refused" {
+  expect read(
+    each("all but Cloe nap 1-2", "all nap 1-2, not Cloe", "all nap 1-2 except Ben and Cloe")
+  ) fails Misread.stranger("Cloe")
+  expect read("all but one nap 1-2") fails Misread.stranger("one")
+  expect read(
+    each("all but Ada, Ben and Cleo nap 1-2", "kids except Cleo nap 1-2", "not Cleo")
+  ) fails Misread.unclear_exception
+  expect read(
+    each("all 7pm-6am but Cleo woke", "2am all fed except Cleo who was asleep")
+  ) fails Misread.unclear
+  expect read(
+    each("Cleo slept all night 7pm-6am", "all nap 1-2, Cleo awake, fed 3")
+  ) fails Misread.all_and_name
+}
+
 test "a line that may not be a sleep is refused" {
   line = each(
     "Ada bath 6-6:30pm",

@@ -4,7 +4,18 @@ import ./pieces { Piece, word_at }
 import ./times
 
 // A hedge turns a phrase round, or moves its time, in a way that isn't understood.
-pub type Meaning = sleep | nap | bed | night | wake | feed | everyone | hedge | parent | filler
+pub type Meaning =
+  | sleep
+  | nap
+  | bed
+  | night
+  | wake
+  | feed
+  | everyone
+  | exception
+  | hedge
+  | parent
+  | filler
 
 // Takes a word in lower case.
 pub table meaning_of(word: Str) -> Meaning? {
@@ -18,6 +29,7 @@ pub table meaning_of(word: Str) -> Meaning? {
   "fed" or "feed" or "feeds" or "feeding" or "bottle" or "bottles" or "nursed" or "bf" => :feed
   "milk" or "formula" or "ate" or "dreamfeed" => :feed
   "all" or "everyone" or "everybody" or "babies" or "triplets" => :everyone
+  "but" or "except" or "apart"                => :exception
   "no" or "not" or "never" or "didn't" or "didnt" or "won't" or "wouldn't" => :hedge
   "couldn't" or "refused" or "skipped" or "tried" => :hedge
   "half" or "quarter" or "past"               => :hedge
@@ -31,6 +43,8 @@ pub table meaning_of(word: Str) -> Meaning? {
   else                                        => none
 }
 
+pub fn meaning_at(pieces: [Piece], at: Int) -> Meaning? { meaning_of(key_of(word_at(pieces, at))) }
+
 pub fn key_of(word: Str) -> Text { unicode.lower(without_possessive(word)) }
 
 fn without_possessive(word: Str) -> Text {
@@ -39,8 +53,13 @@ fn without_possessive(word: Str) -> Text {
 }
 
 // A lone capital A is a baby's initial.
-fn could_be_name(word: Str) -> Bool {
+pub fn could_be_name(word: Str) -> Bool {
   word == "A" or (meaning_of(key_of(word)) is none and not times.is_unit(key_of(word)))
+}
+
+// As a name is written, and "I" or "OK" isn't.
+pub fn is_capitalized(word: Str) -> Bool {
+  word.chars.list() is [first, second, ..] and unicode.is_upper(first) and unicode.is_lower(second)
 }
 
 // Leaves out a label such as "Dad:" that says who wrote the line. "Ada: 1-2pm" keeps its name.
@@ -83,9 +102,10 @@ pub fn guess_names(lines: [List<Piece>]) -> List<Text> {
 
 data Candidate { name: Text, order: Int, count: Int = 0 }
 
-// A name leads its line or its clause, or is listed after another name.
+// A name leads its line or its clause, is listed after another name, or is left out of "all".
 fn names_in(pieces: [Piece]) -> List<Text> {
   var names = List<Text>(), is_expected = true, follows_name = false
+  var says_all = false, is_excepted = false
   has_time = pieces.any(piece => piece is :number(_))
   if not has_time {
     return if pieces is [:word(word), :colon] and could_be_name(word) { [word] } else { [] }
@@ -94,11 +114,15 @@ fn names_in(pieces: [Piece]) -> List<Text> {
   for piece in pieces {
     match piece {
       :word(word) if could_be_name(word) => {
-        if is_expected { names.push(word) }
-        (follows_name, is_expected) = (is_expected, false)
+        follows_name = is_expected or (is_excepted and is_capitalized(word))
+        if follows_name { names.push(word) }
+        (is_expected, is_excepted) = (false, false)
       }
       :word(word) if key_of(word) == "and" => is_expected = is_expected or follows_name
-      :word(word) if meaning_of(key_of(word)) == :everyone => is_expected = false
+      :word(word) if meaning_of(key_of(word)) == :everyone =>
+        (says_all, is_expected) = (true, false)
+      :word(word) if meaning_of(key_of(word)) == :exception =>
+        (is_excepted, follows_name) = (says_all, false)
       :comma => is_expected = true
       else => follows_name = false
     }

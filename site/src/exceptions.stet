@@ -1,0 +1,61 @@
+// Reads the words that leave a baby out of "all", such as "but Cleo" or "apart from Ada and Ben".
+import ./log { Baby }
+import ./phrases { Misread }
+import ./pieces { Piece, word_at }
+import ./words
+
+// Reads what begins at `at`, if it's an exception, and moves past it. `has_time` says whether the
+// entry for all has had its time.
+pub fn take_exception(pieces: [Piece], edit at: Int, names: [Text], has_time: Bool) -> List<Baby>? {
+  var next = try end_of_opening(pieces, at)
+  first = baby_at(pieces, next, names) else {
+    // "all down 7pm but fussy" leaves nobody out, but "all but Cloe" has a slip in it.
+    is_after_all = words.meaning_at(pieces, at - 1) == :everyone
+    needs_name = word_at(pieces, at) is "except" | "apart"
+      or (is_after_all and word_at(pieces, at) == "but")
+    if pieces.get(next) is some(:word(word))
+        and words.could_be_name(word)
+        and (needs_name or words.is_capitalized(word)) {
+      fail Misread.stranger(word)
+    }
+
+    return none
+  }
+
+  var babies: List<Baby> = [first]
+  at = next + 1
+  loop {
+    is_joined = word_at(pieces, at) is "and" | "or" | "nor"
+
+    // In "all nap 1-2 except Ben, Cleo fed 3", the comma ends the exception.
+    is_listed = pieces.get(at) == :comma
+      and (not has_time or pieces.get(at + 2) is none | some(:comma | :bracket))
+    next = if is_joined or is_listed { at + 1 } else { at }
+    baby = baby_at(pieces, next, names) else {
+      if is_joined and pieces.get(next) is some(:word(word)) and words.could_be_name(word) {
+        fail Misread.stranger(word)
+      }
+
+      return babies
+    }
+
+    babies.push(baby)
+    at = next + 1
+  }
+}
+
+// Where a name would come, if the words at `at` could open an exception.
+fn end_of_opening(pieces: [Piece], at: Int) -> Int? {
+  if word_at(pieces, at) != "not" and words.meaning_at(pieces, at) != :exception { return none }
+  var next = at + 1
+  while word_at(pieces, next) is "not" | "for" | "from" | "baby" or pieces.get(next) == :colon {
+    next += 1
+  }
+
+  next
+}
+
+pub fn baby_at(pieces: [Piece], at: Int, names: [Text]) -> Baby? {
+  some(:word(word)) = pieces.get(at) else return none
+  Baby.of(try names.find(words.key_of(word)))
+}

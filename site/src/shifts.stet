@@ -1,0 +1,40 @@
+// Moves a night shift to the morning that it means.
+//
+// Read by itself, a list of small hours is on its own date. Only the date's other lists can show
+// that it goes on from that date's evening.
+import ./clock { day, hour, morning, noon }
+import ./facts { Fact }
+
+// A list that runs from before this into the afternoon isn't keeping each night under one date.
+const dawn = 5 * hour
+
+// The entries from a date, or from a heading such as "Dad's notes", down to the next of either.
+pub data DateList { date: Int, facts: List<Fact> }
+
+fn DateList.starts_before(self, time: Int, fact: Fact) -> Bool {
+  fact.event.start() < @date * day + time
+}
+
+fn DateList.reaches_noon(self) -> Bool {
+  @facts.any(fact => fact.event.end() >= @date * day + noon)
+}
+
+fn DateList.is_night_shift(self) -> Bool {
+  @facts.first() is some(first) and @starts_before(morning, first) and not @reaches_noon()
+}
+
+fn DateList.is_by_calendar(self) -> Bool {
+  @facts.any(fact => @starts_before(dawn, fact)) and @reaches_noon()
+}
+
+// The facts of all the lists, in the order that they were written.
+pub fn place(lists: [DateList]) -> List<Fact> {
+  reaching_noon = Set.of(lists.filter(list => list.reaches_noon()).map(list => list.date))
+  by_calendar = Set.of(lists.filter(list => list.is_by_calendar()).map(list => list.date))
+  lists.flat_map(list => {
+    is_next_morning =
+      list.is_night_shift() and reaching_noon.has(list.date) and not by_calendar.has(list.date)
+    delay = if is_next_morning { day } else { 0 }
+    list.facts.map(fact => Fact { ..fact, event: fact.event.later_by(delay) })
+  })
+}
