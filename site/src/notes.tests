@@ -381,3 +381,29 @@ test "with a baby called A, the word a isn't a name beside all" {
   notes = read("Babies: A, B, C\n{line}", calendar)
   expect notes.facts.map(fact => fact.baby) == [0, 2]
 }
+
+test "two accounts of a waking that touch are one waking" {
+  accounts: List<Str> = each(
+    ["Cleo up 1-1:15am", "Dad: Cleo up 1:15-1:30am"],
+    ["Cleo woke 1am, asleep 1:15am", "Dad: Cleo woke 1:15am, asleep 1:30am"],
+  )
+
+  lines = on_monday(["all 7pm-6am"] + accounts)
+  expect sleeps(lines, baby: 2) == ["4/1 19:00 to 5/1 1:00", "5/1 1:30 to 5/1 6:00"]
+  expect shown_all(chart_of(lines).babies[2].lane.awake) == ["5/1 1:00 to 5/1 1:30"]
+  expect longest_sleeps(lines) == ["4 Jan 6h 00m 19:00–01:00"]
+}
+
+test "two wakings that overlap run from the earlier start to the later end" {
+  lines = on_monday(["all 7pm-6am", "Cleo up 1-1:30am", "Dad: Cleo up 1:05-1:35am"])
+  expect shown_all(chart_of(lines).babies[2].lane.awake) == ["5/1 1:00 to 5/1 1:35"]
+  expect longest_sleeps(lines) == ["4 Jan 6h 00m 19:00–01:00"]
+}
+
+test "a waking with no am or pm stays in its night" {
+  night = on_monday(["Ada nap 1-1:30", "Ada 7pm-6am", "Ada up 1-1:30"])
+  expect sleeps(night)
+    == ["4/1 13:00 to 4/1 13:30", "4/1 19:00 to 5/1 1:00", "5/1 1:30 to 5/1 6:00"]
+  expect sleeps(night + ["Dad: Ada up 12:55-1:20"])
+    == ["4/1 13:00 to 4/1 13:30", "4/1 19:00 to 5/1 0:55", "5/1 1:30 to 5/1 6:00"]
+}
