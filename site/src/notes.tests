@@ -1,7 +1,8 @@
 import ./chart { Chart }
+import ./lane
 import ./log
 import ./nights
-import ./stretches { Stretches }
+import ./stretches { Span, Stretches }
 import ./wording
 
 // Friday 8 January 2027.
@@ -406,4 +407,81 @@ test "a waking with no am or pm stays in its night" {
     == ["4/1 13:00 to 4/1 13:30", "4/1 19:00 to 5/1 1:00", "5/1 1:30 to 5/1 6:00"]
   expect sleeps(night + ["Dad: Ada up 12:55-1:20"])
     == ["4/1 13:00 to 4/1 13:30", "4/1 19:00 to 5/1 0:55", "5/1 1:30 to 5/1 6:00"]
+}
+
+// Times in a night from 19:00 to 06:00, in fives of minutes so that they often meet.
+const seven_pm = monday * 1440 + 19 * 60
+const late = seven_pm + 4 * 60 + 40
+const six_am = seven_pm + 11 * 60
+type Fives = Int where 1 <= it <= 9
+
+type Telling = as_range | with_length | by_its_ends | between_sleeps
+
+// One parent's line for a waking of Ada's in that night.
+fn account(telling: Telling, from: Int, to: Int) -> Text {
+  (woke, settled) = (wording.time_of_day(from), wording.time_of_day(to))
+  match telling {
+    :as_range => "Ada up {woke}-{settled}"
+    :with_length => "Ada awake {woke} for {to - from} min"
+    :by_its_ends => "Ada woke {woke}, asleep {settled}"
+    :between_sleeps => "Ada 19:00-{woke}, {settled}-06:00"
+  }
+}
+
+fn lane_of_night(accounts: [Text]) -> lane.Lane {
+  chart_of(on_monday(["Ada 19:00-06:00", accounts.join("\n")])).babies[0].lane
+}
+
+test "a baby is awake for just the minutes of the wakings that have a length" (
+  wakings: List<(Bool, Fives, Fives)>,
+) {
+  var accounts = List<Text>(), awake = Set<Int>()
+  for (is_range, start, length) in wakings {
+    (from, to) = (late + 5 * start, late + 5 * (start + length))
+    accounts.push(account(if is_range { :as_range } else { :with_length }, from, to))
+    for minute in from..to { awake.add(minute) }
+  }
+
+  night = lane_of_night(accounts)
+  expect night.gaps.is_empty()
+  expect every minute in seven_pm..six_am {
+    night.state(minute) == if awake.has(minute) { :awake } else { :asleep }
+  }
+}
+
+type Relay = List<(Telling, Fives)> where 1 <= it.size <= 4
+
+test "accounts that each begin as the last ends are one waking, however they're written" (
+  relay: Relay,
+  is_reversed: Bool,
+) {
+  var accounts = List<Text>(), settled = late
+  for (telling, length) in relay {
+    accounts.push(account(telling, settled, settled + 5 * length))
+    settled += 5 * length
+  }
+
+  if is_reversed { accounts.reverse() }
+  night = lane_of_night(accounts)
+  expect pairs(night.asleep) == [(seven_pm, late), (settled, six_am)]
+  expect pairs(night.awake) == [(late, settled)] and night.gaps.is_empty()
+}
+
+test "every waking breaks the sleep, whatever else was noted" (
+  wakings: List<(Telling, Fives, Fives)>,
+  strays: List<(Bool, Fives)>,
+) {
+  spans = wakings.map(((_, start, length)) => { (late + 5 * start, late + 5 * (start + length)) })
+
+  var accounts = List.filled_by(spans.size, i => account(wakings[i].0, spans[i].0, spans[i].1))
+  for (is_waking, time) in strays {
+    verb = if is_waking { "woke" } else { "asleep" }
+    accounts.push("Ada {verb} {wording.time_of_day(late + 5 * time)}")
+  }
+
+  night = lane_of_night(accounts)
+  for i, (from, to) in spans {
+    slept = night.asleep.minutes_in(Span { from, to })
+    expect if wakings[i].0 is :as_range | :with_length { slept == 0 } else { slept < to - from }
+  }
 }
