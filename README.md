@@ -30,7 +30,9 @@ It's written in Stet, whose pages are experimental. It has only been tried in Ch
 
 **A sleep that crosses midnight is one stretch,** even if it was written in two halves. The stack's rows run from 7 am to 7 am, so that nights aren't cut there either.
 
-**The same nap counts once.** Ranges that overlap are one sleep, from the earlier start to the later end. So are wakings, fallings asleep or feeds within 20 minutes of each other. A waking that only one parent noted still breaks the sleep. A feed never does, since it may be a dream feed.
+**The same nap counts once.** Ranges that overlap are one sleep, from the earlier start to the later end. So are wakings, fallings asleep or feeds within 20 minutes of each other.
+
+**A waking that either parent noted breaks the sleep.** A feed never does, since it may be a dream feed. No minute of a waking that's written as a range or with a length is sleep, and two of those that overlap or touch are one, from the earlier start to the later end. However they're written, two accounts of which one ends just as the other begins are one waking. Where accounts that are written by their ends overlap, as `woke 1, asleep 1:30` might, only the minutes that they have in common are known to be awake. A waking and a falling asleep in the same minute, with nothing else near, are where the two halves of a sleep meet.
 
 **A night shift belongs to the night that begins on its date,** whoever's notes are pasted first. A date has another list when it's written again, or when a parent's heading such as "Dad's notes" starts one. A list is a night shift if its first entry is before 7 am and it has nothing from noon on. If its date has another list with anything from noon on, the whole night shift moves to the next morning. It stays put if a list of that date runs from before 5 am to noon or later, since that date is kept by the calendar. So does a date's only list.
 

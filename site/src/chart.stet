@@ -34,7 +34,11 @@ spec fn is_known(lane: Lane, minute: Int) -> Bool {
 
 // Returns none if nothing has been noted.
 pub fn Chart.of(log: Log) -> Chart? {
-  times = log.babies.flat_map(baby => baby.marks.map(mark => mark.at) + baby.feeds)
+  times = log.babies.flat_map(baby => {
+    baby.marks.map(mark => mark.at)
+      + baby.wakings.flat_map(it => [it.start.at, it.end.at])
+      + baby.feeds
+  })
 
   // A waking at exactly 7 am ends a day, and doesn't start another.
   (first, last) = (try times.min(), try times.max())
@@ -49,7 +53,7 @@ pub fn Chart.of(log: Log) -> Chart? {
 fn sleeper(entries: Entries, days: Days) -> Sleeper {
   Sleeper {
     name: entries.name,
-    lane: Lane.of(entries.marks, days.span()),
+    lane: Lane.of(entries.marks, days.span(), wakings: entries.wakings),
     feeds: distinct_feeds(entries.feeds),
   }
 }

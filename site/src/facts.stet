@@ -1,4 +1,5 @@
 // Turns a phrase into facts about one baby, each at a definite minute.
+import ./accounts { WholeWaking }
 import ./clock
 import ./lane { Change, Mark, Source }
 import ./log { Baby, Log }
@@ -83,10 +84,10 @@ pub fn log_of(names: [Text; 3], facts: [Fact]) -> Log {
         entries.marks.push(Mark { at: span.from, change: :fell_asleep, source: :range, line })
         entries.marks.push(Mark { at: span.to, change: :woke, source: :range, line })
       }
-      :was_awake(span) => {
-        entries.marks.push(Mark { at: span.from, change: :woke, source: :single, line })
-        entries.marks.push(Mark { at: span.to, change: :fell_asleep, source: :single, line })
-      }
+      :was_awake(span) => entries.wakings.push(WholeWaking {
+        start: Mark { at: span.from, change: :woke, source: :single, line },
+        end: Mark { at: span.to, change: :fell_asleep, source: :single, line },
+      })
       :changed(change, at, source) => entries.marks.push(Mark { at, change, source, line })
       :fed(at) => entries.feeds.push(at)
     }

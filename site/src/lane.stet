@@ -1,6 +1,7 @@
 // Turns what was noted about one baby into the times that it was asleep, awake or unknown.
 //
 // Both parents' entries become marks on one line, and each mark is judged against the next.
+import ./accounts { WholeWaking }
 import ./clock { hour }
 import ./stretches { Span, Stretches, covers }
 
@@ -37,8 +38,8 @@ pub type Lane {
 }
 
 // `whole` is the time that the chart covers.
-pub fn Lane.of(marks: [Mark], whole: Span) -> Lane {
-  sorted = marks.sorted_by(mark => (mark.at, Int(mark.change), Int(mark.source)))
+pub fn Lane.of(marks: [Mark], whole: Span, wakings: [WholeWaking] = []) -> Lane {
+  sorted = accounts.join(marks, wakings)
   Lane { asleep: sleeps(sorted), awake: waking_hours(sorted), gaps: gaps(sorted, whole) }
 }
 
@@ -72,7 +73,7 @@ spec fn is_in_order(marks: [Mark]) -> Bool {
   }
 }
 
-fn sleeps(marks: [Mark]) -> Stretches {
+pub fn sleeps(marks: [Mark]) -> Stretches {
   proved require is_in_order(marks)
 
   // A sleep with both of its ends noted is counted in full.

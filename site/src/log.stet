@@ -1,11 +1,12 @@
 // What the notes say about the three babies, before anything is concluded from it.
+import ./accounts { WholeWaking }
 import ./lane { Mark }
 
 pub const baby_count = 3
 
 pub type Baby = Int where 0 <= it < baby_count
 
-pub data Entries { name: Text, marks: List<Mark> = [], feeds: List<Int> = [] }
+pub data Entries { name: Text, marks: List<Mark> = [], wakings: List<WholeWaking> = [], feeds: List<Int> = [] }
 
 pub data Log { babies: [Entries; 3] }
 

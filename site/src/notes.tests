@@ -409,6 +409,48 @@ test "a waking with no am or pm stays in its night" {
     == ["4/1 13:00 to 4/1 13:30", "4/1 19:00 to 5/1 0:55", "5/1 1:30 to 5/1 6:00"]
 }
 
+test "the parts of a sleep still join when both parents noted some of it" {
+  parts: List<Str> = each(
+    ["Ada 10pm-12am", "Ada 12-4am", "Dad: Ada 10:05-11:55pm"],
+    ["Ada 10pm-12am, 12-4am", "Dad: Ada 12:05-4am"],
+    ["Ada 10pm-12am, 12-4am", "Dad: Ada asleep 12:05am, woke 4am"],
+    ["Ada 10pm-12am, 2-4am", "Dad: Ada 12-2am"],
+    ["Ada asleep 10pm, woke 12am", "Dad: Ada asleep 12am, woke 4am"],
+  )
+
+  expect sleeps(on_monday(parts)) == ["4/1 22:00 to 5/1 4:00"]
+}
+
+test "a waking at either end of a sleep isn't sleep" {
+  lines = on_monday(["Ada nap 3-4pm, 7pm-6am", "Ada up 7-7:10pm, 5:50-6am", "Tue", "Ada nap 9-10"])
+  expect sleeps(lines)[1] == "4/1 19:10 to 5/1 5:50"
+  expect chart_of(lines).babies[0].lane.gaps.is_empty()
+}
+
+test "a waking whose ends are on lines of their own isn't lost to the other's account" {
+  waking: List<Str> = ["Ada 7pm-6am", "Ada woke 1am", "Ada asleep 1:15am"]
+  expect sleeps(on_monday(waking + [each("Dad: Ada woke 1:15am", "Dad: Ada asleep 1am")]))
+    == ["4/1 19:00 to 5/1 1:00", "5/1 1:15 to 5/1 6:00"]
+  expect sleeps(on_monday(waking + ["Dad: Ada woke 1:15am", "Dad: Ada asleep 2am"]))
+    == ["4/1 19:00 to 5/1 1:00", "5/1 2:00 to 5/1 6:00"]
+}
+
+test "a waking between two ranges isn't lost to a range that ends just as it does" {
+  expect sleeps(on_monday(["Ada 7pm-1am, 2-6am", each("Dad: Ada 7pm-2am", "Dad: Ada 1-6am")]))
+    == ["4/1 19:00 to 5/1 1:00", "5/1 2:00 to 5/1 6:00"]
+}
+
+test "a line's waking isn't lost among other lines' ends" {
+  others: List<Str> = ["Ada asleep 1am", "Ada woke 1:05am, asleep 1:05am", "Ada up 1:10-1:15am"]
+  expect sleeps(on_monday(["Ada 7pm-6am", "Ada woke 1am, asleep 1:10am"] + others))
+    == ["4/1 19:00 to 5/1 1:00", "5/1 1:15 to 5/1 6:00"]
+}
+
+test "ends that nobody knew aren't taken for a waking where they meet" {
+  lines = on_monday(["Ada 1-2pm", "Ada ?-4pm", "Ada 4pm-?", "Ada 7pm-6am"])
+  expect chart_of(lines).babies[0].lane.awake.spans.is_empty()
+}
+
 // Times in a night from 19:00 to 06:00, in fives of minutes so that they often meet.
 const seven_pm = monday * 1440 + 19 * 60
 const late = seven_pm + 4 * 60 + 40
@@ -481,6 +523,11 @@ test "every waking breaks the sleep, whatever else was noted" (
 
   night = lane_of_night(accounts)
   for i, (from, to) in spans {
+    // A long gap between two ranges isn't a waking if other lines have the baby asleep for just it.
+    is_filled = (strays.any(it => not it.0 and late + 5 * it.1 == from)
+        or spans.any(other => other.1 == from))
+      and (strays.any(it => it.0 and late + 5 * it.1 == to) or spans.any(other => other.0 == to))
+    if wakings[i].0 == :between_sleeps and to - from > 20 and is_filled { continue }
     slept = night.asleep.minutes_in(Span { from, to })
     expect if wakings[i].0 is :as_range | :with_length { slept == 0 } else { slept < to - from }
   }

@@ -21,7 +21,13 @@ pub type Clue = nap | bedtime | waking | nothing
 data Last { start: Int, end: Int, was_waking: Bool }
 
 // What has been written for one baby under the current date.
-pub type Cursor { last: Last? = none, has_seen_24_hours: Bool = false, ranges: List<Span> = [] }
+pub type Cursor {
+  last: Last? = none,
+  has_seen_24_hours: Bool = false,
+  // The ranges so far. A waking can only repeat a waking, so those are kept apart.
+  ranges: List<Span> = [],
+  wakings: List<Span> = [],
+}
 
 pub fn Cursor.new() -> Cursor { Cursor {} }
 
@@ -47,20 +53,33 @@ pub fn Cursor.place(edit self, time: Time, clue: Clue) -> Int {
 pub fn Cursor.place_length(edit self, start: Time, minutes: Int, clue: Clue) -> Span {
   require minutes > 0
 
+  is_waking = clue == :waking
   last_end = @last?.end
   var from = @place(start, clue)
   carries_on = last_end is some(end) and 0 <= from - end <= longest_pause
-  if not carries_on { from = @repeated(from, minutes, start) else from }
+  if not carries_on {
+    from = repeated(if is_waking { @wakings } else { @ranges }, from, minutes, start) else from
+  }
+
+  // A second account of the waking just above may begin a little before it.
+  if is_waking
+      and start.style == :bare
+      and @wakings.last() is some(above)
+      and last_end == above.to {
+    at = above.to - (above.to - from).floor_mod(noon)
+    if at + minutes >= above.from { from = at }
+  }
+
   span = Span { from, to: from + minutes }
   @last = Last { start: span.from, end: span.to, was_waking: false }
-  @ranges.push(span)
+  if is_waking { @wakings.push(span) } else { @ranges.push(span) }
   span
 }
 
 // A second parent's list goes over the date again. So if a range could be one that's already under
 // the date, it is, and this returns where it then starts.
-fn Cursor.repeated(self, from: Int, minutes: Int, start: Time) -> Int? {
-  for earlier in @ranges {
+fn repeated(ranges: [Span], from: Int, minutes: Int, start: Time) -> Int? {
+  for earlier in ranges {
     var shifts: List<Int> = if start.style == :bare { [0, -noon, noon] } else { [0] }
 
     // Only the date's own small hours can have been taken for the next morning's.

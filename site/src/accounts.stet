@@ -1,0 +1,81 @@
+// Joins the parents' accounts of a waking, so that the rules for joining sleeps can't wear it away.
+import ./lane { Mark, leeway, longest_awake }
+import ./stretches { Span, Stretches }
+
+// A waking whose two ends are known to belong together, as in "up 1-1:30am".
+pub data WholeWaking { start: Mark, end: Mark }
+  where start.at < end.at and start.change != :fell_asleep and end.change == :fell_asleep
+
+pub fn WholeWaking.span(self) -> Span { Span { from: @start.at, to: @end.at } }
+
+// All the marks in order, less those that fall within a waking.
+pub fn join(marks: [Mark], wakings: [WholeWaking]) -> List<Mark> {
+  all = (marks + wakings.map(waking => waking.start) + wakings.map(waking => waking.end))
+    .sorted_by(mark => (mark.at, Int(mark.change), Int(mark.source)))
+  awake = Stretches.of((wakings + hidden_wakings(all)).map(waking => waking.span()))
+  all.filter(mark => not is_within(mark, awake))
+}
+
+// A baby doesn't fall asleep in a minute that it's awake for, or wake just after one.
+fn is_within(mark: Mark, awake: Stretches) -> Bool {
+  awake.around(if mark.change == :fell_asleep { mark.at } else { mark.at - 1 }) is not none
+}
+
+// A minute with both a waking and a falling asleep. It's usually where two halves of a sleep meet,
+// but it may be where a waking meets another entry, and is hidden.
+fn is_seam(minute: [Mark]) -> Bool {
+  minute.any(mark => mark.change == :woke) and minute.any(mark => mark.change == :fell_asleep)
+}
+
+fn hidden_wakings(marks: [Mark]) -> List<WholeWaking> {
+  minutes = marks.chunks_by(mark => mark.at)
+  seams = Set.of(minutes.filter(is_seam).map(minute => minute[0].at))
+  if seams.is_empty() { return [] }
+  (beside_seams(minutes) + lost_from_lines(marks, seams))
+    .filter(waking => waking.span().length() <= longest_awake)
+}
+
+fn beside_seams(minutes: [[Mark]]) -> List<WholeWaking> {
+  var found = List<WholeWaking>(), awake_since: Mark? = none
+  for i in 1..minutes.size {
+    (here, next) = (minutes[i - 1], minutes[i])
+    woke = here.first_where(mark => mark.change != :fell_asleep)
+    if not is_seam(here) { awake_since = woke }
+    if is_seam(here) and here.any(mark => mark.source == :open_range) { awake_since = none }
+    if is_seam(here) == is_seam(next) { continue }
+    end = next.first_where(mark => mark.change == :fell_asleep) else continue
+
+    // With only seams from a waking to a falling asleep, each account ends as another begins.
+    if is_seam(here) and awake_since is some(start) { found.push(WholeWaking { start, end }) }
+
+    // One end of a short waking may be noted twice. But ranges that meet are still two halves,
+    // unless somebody wrote that the baby woke.
+    is_said = here.any(mark => mark.source != :range)
+      or (is_seam(next) and next.any(mark => mark.source != :range))
+    if is_said and woke is some(start) and end.at - start.at <= leeway {
+      found.push(WholeWaking { start, end })
+    }
+  }
+
+  found
+}
+
+// The wakings that have both their ends in one line, and would still be counted as sleep.
+fn lost_from_lines(marks: [Mark], seams: Set<Int>) -> List<WholeWaking> {
+  asleep = lane.sleeps(marks)
+  var found = List<WholeWaking>()
+  for _, line in marks.group_by(mark => mark.line) {
+    for i in 1..line.size {
+      (start, end) = (line[i - 1], line[i])
+      if start.change == :fell_asleep or end.change != :fell_asleep or start.at == end.at { continue }
+
+      // A long gap between two ranges may just be the part of a sleep that the other parent noted.
+      is_filled = start.source == :range and end.at - start.at > leeway and seams.has(start.at) and seams.has(end.at)
+      if not is_filled and asleep.around(start.at) is some(sleep) and end.at <= sleep.to {
+        found.push(WholeWaking { start, end })
+      }
+    }
+  }
+
+  found
+}
