@@ -532,3 +532,24 @@ test "every waking breaks the sleep, whatever else was noted" (
     expect if wakings[i].0 is :as_range | :with_length { slept == 0 } else { slept < to - from }
   }
 }
+
+test "still asleep isn't falling asleep" {
+  lines = on_monday(["all asleep 7pm", "Cleo still asleep 3am", "all up 6am"])
+  expect longest_sleeps(lines) == ["4 Jan 11h 00m 19:00–06:00"]
+  expect chart_of(lines).babies.all(baby => baby.lane.gaps.is_empty())
+}
+
+test "still awake isn't waking" {
+  chart = chart_of(on_monday([
+    "all down 7pm",
+    "Cleo still awake 8pm",
+    "Cleo asleep 8:30pm",
+    "all up 6am",
+  ]))
+  cleo = chart.babies[2].lane
+  expect shown_all(cleo.asleep) == ["4/1 20:30 to 5/1 6:00"]
+  expect shown_all(cleo.awake) == ["4/1 20:00 to 4/1 20:30"]
+  expect cleo.gaps.map(gap => (shown(gap.span.from), shown(gap.span.to)))
+    == [("4/1 19:00", "4/1 20:00")]
+  expect nights.nights_of(chart).map(night => night.shared_minutes) == [9 * 60 + 30]
+}
