@@ -553,3 +553,72 @@ test "still awake isn't waking" {
     == [("4/1 19:00", "4/1 20:00")]
   expect nights.nights_of(chart).map(night => night.shared_minutes) == [9 * 60 + 30]
 }
+
+// Ada's night from 19:00, as lines that each note one end of a sleep, and the times of those ends.
+fn noted_night(lengths: [Fives]) -> (List<Text>, List<Int>) {
+  var times: List<Int> = [seven_pm]
+  for length in lengths[..min(lengths.size, 12)] { times.push(times[times.size - 1] + 5 * length) }
+  lines = List.filled_by(times.size, i => {
+    "Ada {if i % 2 == 0 { "asleep" } else { "woke" }} {wording.time_of_day(times[i])}"
+  })
+
+  (lines, times)
+}
+
+// Ada's lane, with a look in on her after the line at `index`.
+fn lane_with(lines: [Text], index: Int, look: Str) -> lane.Lane {
+  text = (lines[..index + 1] + ["{look}"] + lines[index + 1..]).join("\n")
+  chart_of(on_monday([text])).babies[0].lane
+}
+
+const ways_to_look: [Str; 6] = [
+  "Ada still ? #",
+  "# Ada still ?",
+  "Ada # still ?",
+  "Dad: Ada was still ? at #",
+  "Ada ? still #",
+  "Ada fed #, still ? #",
+]
+
+fn look(way: Sixth, state: Str, at: Int) -> Text {
+  ways_to_look[way].replace("?", state).replace("#", wording.time_of_day(at))
+}
+
+test "still asleep changes nothing, wherever it's noted" (
+  lengths: List<Fives>,
+  choice: u8,
+  delay: u8,
+  way: Sixth,
+) {
+  (lines, times) = noted_night(lengths)
+  index = Int(choice) % times.size
+  at = times[index] + Int(delay) % ((times.get(index + 1) else (times[index] + 60)) - times[index])
+  state = each("asleep", "sleeping", "fast asleep")
+  expect lane_with(lines, index, look(way, state, at)) == lane_with(lines, index, "")
+}
+
+test "still awake never adds sleep, and leaves the time since going to sleep unknown" (
+  lengths: List<Fives>,
+  choice: u8,
+  delay: u8,
+  way: Sixth,
+) {
+  (lines, times) = noted_night(lengths)
+  index = Int(choice) % times.size
+  (from, to) = (times[index], times.get(index + 1) else (times[index] + 60))
+  at = from + Int(delay) % (to - from)
+  before = lane_with(lines, index, "")
+  after = lane_with(lines, index, look(way, each("awake", "up"), at))
+  expect every minute in seven_pm..six_am {
+    after.state(minute)
+      == if not (from <= minute < to) {
+        before.state(minute)
+      } else if index % 2 == 0 {
+        :unknown
+      } else if minute < at {
+        :awake
+      } else {
+        before.state(minute)
+      }
+  }
+}
