@@ -18,7 +18,11 @@ pub fn join(marks: [Mark], wakings: [WholeWaking]) -> List<Mark> {
 
 // A baby doesn't fall asleep in a minute that it's awake for, or wake just after one.
 fn is_within(mark: Mark, awake: Stretches) -> Bool {
-  awake.around(if mark.change == :fell_asleep { mark.at } else { mark.at - 1 }) is not none
+  match mark.change {
+    :fell_asleep => awake.around(mark.at) is not none
+    :woke => awake.around(mark.at - 1) is not none
+    :still_awake => false
+  }
 }
 
 // A minute with both a waking and a falling asleep. It's usually where two halves of a sleep meet,

@@ -7,7 +7,7 @@ import ./phrases { Misread, Phrase }
 import ./placing { Clue, Cursor }
 import ./stretches { Span }
 
-pub type Event = slept(Span) | was_awake(Span) | changed(Change, at: Int, Source) | fed(at: Int)
+pub type Event = slept(Span) | was_awake(Span, opening: Change) | changed(Change, at: Int, Source) | still_asleep(at: Int) | fed(at: Int)
 
 pub data Fact { line: Int, baby: Baby, event: Event }
 
@@ -16,8 +16,9 @@ pub fn events_of(phrase: Phrase, date: Int, edit cursor: Cursor) -> List<Event> 
   midnight = date * clock.day
   is_wake = phrase.verbs.has(:wake)
   is_sleep = not is_wake and phrase.verbs.any(verb => verb is :sleep | :nap | :bed)
+  is_still = phrase.verbs.has(:still)
   (opening, closing): (Change, Change) = if is_wake {
-    (:woke, :fell_asleep)
+    (if is_still { :still_awake } else { :woke }, :fell_asleep)
   } else {
     (:fell_asleep, :woke)
   }
@@ -28,48 +29,60 @@ pub fn events_of(phrase: Phrase, date: Int, edit cursor: Cursor) -> List<Event> 
     :until(time) => :changed(closing, midnight + cursor.place(time, end_clue), :single)
     :end_unknown(time) => :changed(opening, midnight + cursor.place(time, start_clue), :open_range)
     :start_unknown(time) => :changed(closing, midnight + cursor.place(time, end_clue), :open_range)
-    :between(start, end) => stretch(cursor.place_range(start, end, start_clue), midnight, is_wake)
+    :between(start, end) => stretch(cursor.place_range(start, end, start_clue), midnight, opening)
     :lasting(start, minutes) => {
       if minutes <= 0 { fail Misread.too_long }
-      stretch(cursor.place_length(start, minutes, start_clue), midnight, is_wake)
+      stretch(cursor.place_length(start, minutes, start_clue), midnight, opening)
     }
   }
 
   var events = List<Event>()
-  if is_wake or is_sleep { events.push(event) }
+  if is_still and event is :changed(:fell_asleep, at, _) and is_wake {
+    // "Still awake until 9pm" has the baby awake in the minute before.
+    events.push(:changed(:still_awake, at - 1, :single))
+  }
+
+  if is_still and is_sleep {
+    events.push(:still_asleep(event.start()))
+  } else if is_wake or is_sleep {
+    events.push(event)
+  }
+
   if phrase.verbs.has(:feed) { events.push(:fed(event.start())) }
   events
 }
 
 fn clue_for(change: Change, phrase: Phrase) -> Clue {
   if phrase.verbs.has(:nap) { return :nap }
-  if change == :woke { return :waking }
+  if change != :fell_asleep { return :waking }
+  if phrase.verbs.has(:still) and not phrase.verbs.has(:wake) { return :still_asleep }
   is_bedtime = phrase.verbs.has(:bed) or (phrase.verbs.has(:night) and not phrase.verbs.has(:feed))
   if is_bedtime { :bedtime } else { :nothing }
 }
 
-fn stretch(on_date: Span, midnight: Int, is_awake: Bool) -> Event {
+fn stretch(on_date: Span, midnight: Int, opening: Change) -> Event {
   if on_date.length() > lane.longest_sleep { fail Misread.too_long }
   span = on_date.later_by(midnight)
-  if is_awake { :was_awake(span) } else { :slept(span) }
+  if opening == :fell_asleep { :slept(span) } else { :was_awake(span, opening) }
 }
 
 pub fn Event.start(self) -> Int {
   match self {
-    :slept(span) | :was_awake(span) => span.from
-    :changed(_, at, _) | :fed(at) => at
+    :slept(span) | :was_awake(span, _) => span.from
+    :changed(_, at, _) | :still_asleep(at) | :fed(at) => at
   }
 }
 
 pub fn Event.end(self) -> Int {
-  if self is :slept(span) | :was_awake(span) { span.to } else { @start() }
+  if self is :slept(span) | :was_awake(span, _) { span.to } else { @start() }
 }
 
 pub fn Event.later_by(self, minutes: Int) -> Event {
   match self {
     :slept(span) => :slept(span.later_by(minutes))
-    :was_awake(span) => :was_awake(span.later_by(minutes))
+    :was_awake(span, opening) => :was_awake(span.later_by(minutes), opening)
     :changed(change, at, source) => :changed(change, at + minutes, source)
+    :still_asleep(at) => :still_asleep(at + minutes)
     :fed(at) => :fed(at + minutes)
   }
 }
@@ -84,11 +97,12 @@ pub fn log_of(names: [Text; 3], facts: [Fact]) -> Log {
         entries.marks.push(Mark { at: span.from, change: :fell_asleep, source: :range, line })
         entries.marks.push(Mark { at: span.to, change: :woke, source: :range, line })
       }
-      :was_awake(span) => entries.wakings.push(WholeWaking {
-        start: Mark { at: span.from, change: :woke, source: :single, line },
+      :was_awake(span, opening) => entries.wakings.push(WholeWaking {
+        start: Mark { at: span.from, change: opening, source: :single, line },
         end: Mark { at: span.to, change: :fell_asleep, source: :single, line },
       })
       :changed(change, at, source) => entries.marks.push(Mark { at, change, source, line })
+      :still_asleep(_) => {}
       :fed(at) => entries.feeds.push(at)
     }
   }

@@ -12,8 +12,9 @@ pub const leeway = 20
 pub const longest_sleep = 14 * hour
 pub const longest_awake = 6 * hour
 
-// Within a minute a waking sorts first, so a sleep that starts as another ends carries it on.
-pub type Change = woke | fell_asleep
+// Within a minute a waking sorts first, so a sleep that starts as another ends carries it on. Being
+// still awake sorts last, so no sleep goes on from that minute.
+pub type Change = woke | fell_asleep | still_awake
 
 // A mark is one end of "1-2pm", stands alone as in "woke 2pm", or is the known end of "1pm-?".
 pub type Source = range | single | open_range
@@ -25,6 +26,7 @@ pub type State = asleep | awake | unknown
 pub table Doubt    | description: Str {
   waking_forgotten | "fell asleep, but no waking was noted"
   start_forgotten  | "woke, but falling asleep wasn't noted"
+  never_settled    | "went down, but was later still awake"
   nothing_noted    | "has no sleep noted for over 6 hours"
 }
 
@@ -64,7 +66,7 @@ fn is_sleep(a: Mark, b: Mark) -> Bool {
 }
 
 fn is_awake(a: Mark, b: Mark) -> Bool {
-  a.change == :woke and b.change == :fell_asleep and b.at - a.at <= longest_awake
+  a.change != :fell_asleep and b.change != :woke and b.at - a.at <= longest_awake
 }
 
 spec fn is_in_order(marks: [Mark]) -> Bool {
@@ -129,6 +131,8 @@ spec fn rules_out_sleep(a: Mark, b: Mark) -> Bool {
   is_repeated = a.change == b.change and b.at - a.at > 20
   (is_repeated and (a.source != :range or b.source != :range))
     or (a.change == :woke and b.change == :fell_asleep)
+    or a.change == :still_awake
+    or b.change == :still_awake
 }
 
 // Whether a span runs from a falling asleep to a waking, over nothing but sleep and twins.
@@ -165,7 +169,8 @@ fn last_twin(marks: [Mark], index: Size) -> Size {
 fn waking_hours(marks: [Mark]) -> Stretches {
   proved require is_in_order(marks)
 
-  // A baby is only called awake between a waking and the sleep that soon follows it.
+  // A baby is only called awake from a note that it's awake, to a sleep or a "still awake" soon
+  // after.
   claim every i in 1..marks.size {
     every minute in marks[i - 1].at..marks[i].at {
       result.has(minute) == is_awake(marks[i - 1], marks[i])
@@ -202,9 +207,10 @@ fn gaps(marks: [Mark], whole: Span) -> List<Gap> {
     before = marks[i - 1]
     if are_twins(before, mark) or is_sleep(before, mark) or is_awake(before, mark) { continue }
     (doubt, culprit) = match (before.change, mark.change) {
+      (:fell_asleep, :still_awake) => (Doubt.never_settled, before)
       (:fell_asleep, _) => (Doubt.waking_forgotten, before)
-      (:woke, :woke) => (Doubt.start_forgotten, mark)
-      (:woke, :fell_asleep) => (Doubt.nothing_noted, before)
+      (_, :woke) => (Doubt.start_forgotten, mark)
+      else => (Doubt.nothing_noted, before)
     }
 
     add_gap(edit found, before.at, mark.at, doubt, culprit)

@@ -108,7 +108,7 @@ fn Reader.read_heading(edit self, said: Words, line: Dated) {
   if said.babies.is_empty()
       and has_action
       and said.remarks.is_empty()
-      and not said.verbs.has(:hedge) {
+      and not said.verbs.any(verb => verb is :hedge | :still) {
     @heading.verbs = said.verbs
   } else if not said.babies.is_empty() and said.is_only_names() {
     @heading = Words { babies: said.babies, is_all: said.is_all }

@@ -622,3 +622,34 @@ test "still awake never adds sleep, and leaves the time since going to sleep unk
       }
   }
 }
+
+test "still awake can have a range or an end" {
+  (line, settled): (Str, Str) = each(
+    ("Ada still awake 8-8:30pm", "20:30"),
+    ("Ada still up 8pm for 30 min", "20:30"),
+    ("Ada still awake until 7:15pm", "19:15"),
+  )
+
+  expect sleeps(on_monday(["Ada down 7pm", line, "Ada up 6am"])) == ["4/1 {settled} to 5/1 6:00"]
+}
+
+test "still is only about a state" {
+  expect entries(["Ada still woke 2am", "Ada still went down 7pm", "Ada still hungry fed 8pm"])
+    == entries(["Ada woke 2am", "Ada down 7pm", "Ada fed 8pm"])
+  expect entries(["Still awake!", "Ada 1-2pm"]) == entries(["Ada 1-2pm"])
+}
+
+test "a line that goes on to say still awake isn't a sleep" {
+  expect entries(["Ada in bed 8pm still awake"]) == ["Ada was still awake Mon 4 Jan 20:00"]
+  expect entries([each("Ada down 7pm still awake", "Ada down 7pm, still awake")]) is none
+  expect entries(["Ada down 7pm, Ben still awake"]) == entries(["Ada down 7pm"])
+}
+
+test "still asleep keeps the entries below it in their night" {
+  expect sleeps(on_monday(["Ada down 7pm", "Ada still asleep 7:30am", "Ada up 8am"]))
+    == ["4/1 19:00 to 5/1 8:00"]
+  expect sleeps(on_monday(["Ada down 7pm", "Ada still asleep 7:30", "Ada up 7"]))
+    == ["4/1 19:00 to 5/1 7:00"]
+  expect sleeps(on_monday(["Ada down 7pm", "Dad's notes", "Ada still asleep 3am", "Ada up 7:30am"]))
+    == ["4/1 19:00 to 5/1 7:30"]
+}

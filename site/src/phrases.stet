@@ -133,6 +133,11 @@ fn Reading.end_aside(edit self) {
   aside = replace(edit @pending, Words {})
   @has_untimed_name = @has_untimed_name or aside.has_name
 
+  // "Cleo down 7pm, still awake" isn't a sleep.
+  is_after_sleep =
+    @carried.verbs.any(verb => verb is :sleep | :nap | :bed) and not @carried.verbs.has(:wake)
+  if is_after_sleep and aside.says_still_awake() { fail Misread.unclear }
+
   // "Ada woke 2am, all but Ada slept on" takes nothing from an entry further back.
   if not aside.is_all or @phrases.last()?.is_all == true { @leave_out(aside.left_out) }
   if not aside.babies.is_empty() {
@@ -181,9 +186,11 @@ fn leading_exception(group: [Token]) -> (List<Baby>, Bool)? {
   none
 }
 
-fn Token.meaning(self) -> Meaning? {
-  if self is :word(word) { words.meaning_of(words.key_of(word)) } else { none }
+fn Token.key(self) -> Text {
+  if self is :word(word) { words.key_of(word) } else { "" }
 }
+
+fn Token.meaning(self) -> Meaning? { words.meaning_of(@key()) }
 
 fn Token.is_action(self) -> Bool { @meaning() is some(meaning) and has_action([meaning]) }
 
@@ -315,6 +322,7 @@ fn split_at_time(group: [Token], names: [Text]) -> (Words, When?, Words) {
   for i, token in group {
     edit side = if when is none { before } else { after }
     match token {
+      :word(_) if is_still(group, i) => side.verbs.push(:still)
       :word(word) => side.add_word(word, names)
       :when(time) => when = time
       :exception(babies, is_set_off) => {
@@ -338,6 +346,18 @@ fn split_at_time(group: [Token], names: [Text]) -> (Words, When?, Words) {
   (before, when, after)
 }
 
+// Whether this is the "still" of "still asleep", "still wide awake" or "asleep still", and not that
+// of "still woke" or "still hungry".
+fn is_still(group: [Token], at: Int) -> Bool {
+  if group[at].meaning() != :still { return false }
+  next = group[at + 1..]
+      .map(token => token.key())
+      .first_where(word => word is not ("fast" | "sound" | "wide" | "all" | "both" | "in"))
+    else ""
+  state = if next.is_empty() and at > 0 { group[at - 1].key() } else { next }
+  state is "asleep" | "sleeping" | "napping" | "down" | "bed" | "awake" | "up" | "crying"
+}
+
 fn Words.add_word(edit self, word: Str, names: [Text]) {
   key = words.key_of(word)
 
@@ -351,7 +371,7 @@ fn Words.add_word(edit self, word: Str, names: [Text]) {
 
   match words.meaning_of(key) {
     some(:everyone) => (@babies, @is_all) = ([0, 1, 2], true)
-    some(:exception) => @remarks.push(word)
+    some(:exception | :still) => @remarks.push(word)
     some(:filler) => {}
     some(meaning) => @verbs.push(meaning)
     none => if not times.is_unit(key) { @remarks.push(word) }
@@ -367,6 +387,11 @@ fn Words.add(edit self, more: Words) {
 }
 
 pub fn Words.is_only_names(self) -> Bool { @verbs.is_empty() and @remarks.is_empty() }
+
+// Whether these words say so of whoever the line is already about.
+fn Words.says_still_awake(self) -> Bool {
+  @babies.is_empty() and @verbs.has(:still) and @verbs.has(:wake)
+}
 
 pub fn has_action(verbs: [Meaning]) -> Bool {
   verbs.any(verb => verb is :sleep | :nap | :bed | :wake | :feed)
@@ -391,6 +416,8 @@ fn phrase_of(before: Words, when: When, after: Words, carried: Words, previous: 
   if not has_action(verbs) {
     // "7pm-6am woke twice" isn't a night awake, and "6-6:30 bath" isn't a sleep.
     if is_range(when) and not after.remarks.is_empty() { fail Misread.unclear }
+    verbs.extend(after.verbs)
+  } else if after.says_still_awake() and not verbs.has(:wake) {
     verbs.extend(after.verbs)
   }
 

@@ -15,7 +15,7 @@ const slack = hour
 const longest_pause = 90
 
 // What the words around a time say of it.
-pub type Clue = nap | bedtime | waking | nothing
+pub type Clue = nap | bedtime | waking | still_asleep | nothing
 
 // A baby's last entry under the current date, in minutes from that date's first midnight.
 data Last { start: Int, end: Int, was_waking: Bool }
@@ -114,7 +114,7 @@ pub fn Cursor.place_range(edit self, start: Time, end: Time, clue: Clue) -> Span
 fn Cursor.on_date(self, minutes: Int, clue: Clue) -> Int {
   last = @last else return minutes
   is_small_hours = last.end >= noon and minutes < morning
-  is_late_waking = last.end >= early_evening and clue == :waking and minutes < noon
+  is_late_waking = last.end >= early_evening and clue is :waking | :still_asleep and minutes < noon
   follows_on = (minutes + day - last.end).abs() <= slack
   if is_small_hours or is_late_waking or follows_on { minutes + day } else { minutes }
 }
@@ -130,7 +130,7 @@ fn Cursor.place_bare(self, minutes: Int, clue: Clue) -> Int {
   if @has_seen_24_hours { return @on_date(minutes, clue) }
 
   // Otherwise it's the first such time after the last entry. A baby can't wake before it slept.
-  earliest = if clue == :waking and not last.was_waking {
+  earliest = if clue is :waking | :still_asleep and not last.was_waking {
     last.start + 1
   } else {
     last.start - slack

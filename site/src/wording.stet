@@ -58,9 +58,12 @@ pub fn night(one: Night) -> Text {
 pub fn event(one: Event) -> Text {
   match one {
     :slept(span) => "slept {from_to(span)}"
-    :was_awake(span) => "was awake {from_to(span)}"
+    :was_awake(span, :still_awake) => "was still awake {from_to(span)}"
+    :was_awake(span, _) => "was awake {from_to(span)}"
     :changed(:woke, at, _) => "woke {moment(at)}"
     :changed(:fell_asleep, at, _) => "fell asleep {moment(at)}"
+    :changed(:still_awake, at, _) => "was still awake {moment(at)}"
+    :still_asleep(at) => "was still asleep {moment(at)}"
     :fed(at) => "fed {moment(at)}"
   }
 }

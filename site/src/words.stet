@@ -11,6 +11,7 @@ pub type Meaning =
   | night
   | wake
   | feed
+  | still
   | everyone
   | exception
   | hedge
@@ -28,6 +29,7 @@ pub table meaning_of(word: Str) -> Meaning? {
   "crying" or "cried" or "end" or "ended"     => :wake
   "fed" or "feed" or "feeds" or "feeding" or "bottle" or "bottles" or "nursed" or "bf" => :feed
   "milk" or "formula" or "ate" or "dreamfeed" => :feed
+  "still"                                     => :still
   "all" or "everyone" or "everybody" or "babies" or "triplets" => :everyone
   "but" or "except" or "apart"                => :exception
   "no" or "not" or "never" or "didn't" or "didnt" or "won't" or "wouldn't" => :hedge
@@ -38,6 +40,7 @@ pub table meaning_of(word: Str) -> Meaning? {
   "a" or "an" or "and" or "the" or "at" or "to" or "from" or "for" or "in" or "then" => :filler
   "back" or "again" or "went" or "fell" or "had" or "was" or "were" or "is" or "both" => :filler
   "by" or "start" or "started" or "baby" or "about" or "around" or "approx" or "ish" or "three" or "notes" or "finally" or "too" => :filler
+  "fast" or "sound" or "wide"                 => :filler
   "cot" or "crib" or "pram" or "stroller" or "car" or "sling" or "am" or "pm" => :filler
   "noon" or "midday" or "midnight" or "until" or "till" or "til" => :filler
   else                                        => none
