@@ -61,11 +61,12 @@ These are proved, for every input that doesn't overflow a 64-bit number:
 
 - The fourth lane's sleep is exactly the minutes when all three lanes are asleep, and its known time is exactly the minutes when all three are known (chart.stet).
 - No lane holds a minute of sleep twice, and minutes of sleep that follow each other are always one stretch, midnight or not (stretches.stet).
-- Given a baby's entries in time order, no sleep is counted from a waking to the next falling asleep. None is counted between two neighboring entries of the same kind that are over 20 minutes apart, unless both are ends of whole ranges. There's none before the first falling asleep or after the last waking. A sleep whose two ends pair up is counted in full (lane.stet).
+- No minute of a waking that was read as a range or with a length is sleep, whatever else was noted. Nor is the minute of a "still awake" (lane.stet, accounts.stet).
+- Given a baby's entries in time order, less those that fall within a waking, no sleep is counted from a waking to the next falling asleep, or on either side of a "still awake". None is counted between two neighboring entries of the same kind that are over 20 minutes apart, unless both are ends of whole ranges. There's none before the first falling asleep or after the last waking. A sleep whose two ends pair up is counted in full (lane.stet).
 - Every night is listed, its longest sleep is the longest shared stretch that belongs to it, and no stretch belongs to two nights (nights.stet).
 - A sibling's time until waking is the true distance to the end of its recorded sleep, and a tally never has more followed wakings than chances (wakings.stet).
 
-The rest is only tested: reading the notes and placing their times, which entries pair up, that repeating or reordering a baby's entries changes nothing, which nights are unsure, the counts, medians and trends, and all that the page draws and does. Page tests read the figures, the table and the drawings back, and compare them with answers worked out by hand. Each sample is written out as notes, and has to read back as the sleeps that it came from. A trackpad's pinch isn't tested, since the test's browser can't send one. A pinch with two fingers is.
+The rest is only tested: reading the notes and placing their times, including night shifts, "all but" and "still", which entries pair up or are dropped, that a waking written in any other way breaks the sleep, that accounts which touch are one waking, that repeating or reordering a baby's entries changes nothing, which nights are unsure, the counts, medians and trends, and all that the page draws and does. Page tests read the figures, the table and the drawings back, and compare them with answers worked out by hand. Each sample is written out as notes, and has to read back as the sleeps that it came from. A trackpad's pinch isn't tested, since the test's browser can't send one. A pinch with two fingers is.
 
 ## The code
 
@@ -73,8 +74,8 @@ It's all in site/src.
 
 | | |
 |-|-|
-| Reading notes | pieces, dates, times, words, phrases, placing, facts, notes |
-| The rules | stretches, clock, lane, log, chart, nights, wakings, habits, study |
+| Reading notes | pieces, dates, times, words, exceptions, phrases, placing, facts, shifts, notes |
+| The rules | stretches, clock, accounts, lane, log, chart, nights, wakings, habits, study |
 | Geometry and words | viewport, frame, readout, verdict, wording |
 | State | nursery, camera, brush, switching |
 | Views | app, sleep_chart, drawing, night_bars, figures, rhythms, night_table, gap_list, editor, guide, measured |

@@ -1,5 +1,5 @@
 // Joins the parents' accounts of a waking, so that the rules for joining sleeps can't wear it away.
-import ./lane { Mark, leeway, longest_awake }
+import ./lane { Mark, is_in_order, leeway, longest_awake }
 import ./stretches { Span, Stretches }
 
 // A waking whose two ends are known to belong together, as in "up 1-1:30am".
@@ -10,10 +10,60 @@ pub fn WholeWaking.span(self) -> Span { Span { from: @start.at, to: @end.at } }
 
 // All the marks in order, less those that fall within a waking.
 pub fn join(marks: [Mark], wakings: [WholeWaking]) -> List<Mark> {
-  all = (marks + wakings.map(waking => waking.start) + wakings.map(waking => waking.end))
-    .sorted_by(mark => (mark.at, Int(mark.change), Int(mark.source)))
-  awake = Stretches.of((wakings + hidden_wakings(all)).map(waking => waking.span()))
-  all.filter(mark => not is_within(mark, awake))
+  claim is_in_order(result)
+  claim every waking in wakings {
+    every minute in waking.start.at..waking.end.at { is_held_awake(result, minute) }
+  }
+
+  claim every mark in marks {
+    if mark.change == :still_awake {
+      every i in 1..result.size {
+        if result[i - 1].at <= mark.at < result[i].at { result[i - 1].change == :still_awake }
+      }
+    }
+  }
+
+  all = (marks + wakings.map(waking => waking.start) + wakings.map(waking => waking.end)).sorted_by(
+    mark => (mark.at, Int(mark.change), Int(mark.source))
+  )
+  outside(all, wakings + hidden_wakings(all))
+}
+
+// Whether the mark before a minute isn't a falling asleep, and the one after it isn't a waking.
+spec fn is_held_awake(marks: [Mark], minute: Int) -> Bool {
+  every i in 1..marks.size {
+    if marks[i - 1].at <= minute < marks[i].at {
+      marks[i - 1].change != :fell_asleep and marks[i].change != :woke
+    }
+  }
+}
+
+spec fn has_ends(marks: [Mark], wakings: [WholeWaking]) -> Bool {
+  every waking in wakings { marks.has(waking.start) and marks.has(waking.end) }
+}
+
+fn outside(marks: [Mark], wakings: [WholeWaking]) -> List<Mark> {
+  proved require is_in_order(marks) and has_ends(marks, wakings)
+  claim every waking in wakings {
+    every minute in waking.start.at..waking.end.at { is_held_awake(result, minute) }
+  }
+
+  awake = Stretches.of(wakings.map(waking => waking.span()))
+  kept = marks.filter(mark => not is_within(mark, awake))
+  prove every minute: Int {
+    if awake.has(minute) { is_held_awake(kept, minute) }
+  } by {
+    if awake.around(minute) is some(stretch) {
+      prove awake.has(stretch.from) and not awake.has(stretch.from - 1)
+      prove awake.has(stretch.to - 1) and not awake.has(stretch.to)
+      prove wakings.any(waking => waking.start.at == stretch.from)
+      prove wakings.any(waking => waking.end.at == stretch.to)
+      prove kept.any(mark => mark.at == stretch.from)
+      prove kept.any(mark => mark.at == stretch.to)
+    }
+  }
+
+  kept
 }
 
 // A baby doesn't fall asleep in a minute that it's awake for, or wake just after one.
@@ -32,16 +82,26 @@ fn is_seam(minute: [Mark]) -> Bool {
 }
 
 fn hidden_wakings(marks: [Mark]) -> List<WholeWaking> {
+  proved require is_in_order(marks)
+  claim has_ends(marks, result)
+
   minutes = marks.chunks_by(mark => mark.at)
   seams = Set.of(minutes.filter(is_seam).map(minute => minute[0].at))
   if seams.is_empty() { return [] }
-  (beside_seams(minutes) + lost_from_lines(marks, seams))
-    .filter(waking => waking.span().length() <= longest_awake)
+  (beside_seams(marks) + lost_from_lines(marks, seams)).filter(
+    waking => waking.span().length() <= longest_awake
+  )
 }
 
-fn beside_seams(minutes: [[Mark]]) -> List<WholeWaking> {
+fn beside_seams(marks: [Mark]) -> List<WholeWaking> {
+  claim has_ends(marks, result)
+
+  minutes = marks.chunks_by(mark => mark.at)
   var found = List<WholeWaking>(), awake_since: Mark? = none
   for i in 1..minutes.size {
+    invariant has_ends(marks, found)
+    invariant if awake_since is some(start) { marks.has(start) }
+
     (here, next) = (minutes[i - 1], minutes[i])
     woke = here.first_where(mark => mark.change != :fell_asleep)
     if not is_seam(here) { awake_since = woke }
@@ -66,15 +126,23 @@ fn beside_seams(minutes: [[Mark]]) -> List<WholeWaking> {
 
 // The wakings that have both their ends in one line, and would still be counted as sleep.
 fn lost_from_lines(marks: [Mark], seams: Set<Int>) -> List<WholeWaking> {
+  proved require is_in_order(marks)
+  claim has_ends(marks, result)
+
   asleep = lane.sleeps(marks)
   var found = List<WholeWaking>()
   for _, line in marks.group_by(mark => mark.line) {
     for i in 1..line.size {
       (start, end) = (line[i - 1], line[i])
-      if start.change == :fell_asleep or end.change != :fell_asleep or start.at == end.at { continue }
+      if start.change == :fell_asleep or end.change != :fell_asleep or start.at == end.at {
+        continue
+      }
 
       // A long gap between two ranges may just be the part of a sleep that the other parent noted.
-      is_filled = start.source == :range and end.at - start.at > leeway and seams.has(start.at) and seams.has(end.at)
+      is_filled = start.source == :range
+        and end.at - start.at > leeway
+        and seams.has(start.at)
+        and seams.has(end.at)
       if not is_filled and asleep.around(start.at) is some(sleep) and end.at <= sleep.to {
         found.push(WholeWaking { start, end })
       }

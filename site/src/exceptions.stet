@@ -11,8 +11,8 @@ pub fn take_exception(pieces: [Piece], edit at: Int, names: [Text], has_time: Bo
   first = baby_at(pieces, next, names) else {
     // "all down 7pm but fussy" leaves nobody out, but "all but Cloe" has a slip in it.
     is_after_all = words.meaning_at(pieces, at - 1) == :everyone
-    needs_name = word_at(pieces, at) is "except" | "apart"
-      or (is_after_all and word_at(pieces, at) == "but")
+    needs_name =
+      word_at(pieces, at) is "except" | "apart" or (is_after_all and word_at(pieces, at) == "but")
     if pieces.get(next) is some(:word(word))
         and words.could_be_name(word)
         and (needs_name or words.is_capitalized(word)) {

@@ -7,7 +7,12 @@ import ./phrases { Misread, Phrase }
 import ./placing { Clue, Cursor }
 import ./stretches { Span }
 
-pub type Event = slept(Span) | was_awake(Span, opening: Change) | changed(Change, at: Int, Source) | still_asleep(at: Int) | fed(at: Int)
+pub type Event =
+  | slept(Span)
+  | was_awake(Span, opening: Change)
+  | changed(Change, at: Int, Source)
+  | still_asleep(at: Int)
+  | fed(at: Int)
 
 pub data Fact { line: Int, baby: Baby, event: Event }
 

@@ -41,6 +41,16 @@ pub type Lane {
 
 // `whole` is the time that the chart covers.
 pub fn Lane.of(marks: [Mark], whole: Span, wakings: [WholeWaking] = []) -> Lane {
+  // No minute of a waking that was written whole is sleep, whatever else was noted.
+  claim every waking in wakings {
+    every minute in waking.start.at..waking.end.at { not result.asleep.has(minute) }
+  }
+
+  // Nor is a minute in which the baby was noted as still awake.
+  claim every mark in marks {
+    if mark.change == :still_awake { not result.asleep.has(mark.at) }
+  }
+
   sorted = accounts.join(marks, wakings)
   Lane { asleep: sleeps(sorted), awake: waking_hours(sorted), gaps: gaps(sorted, whole) }
 }
@@ -55,6 +65,7 @@ pub fn Lane.state(self, minute: Int) -> State {
 // Whether two neighboring marks are one moment that was noted twice. Two ranges that begin or end
 // side by side must overlap, so they're the same sleep however far apart their ends are.
 fn are_twins(a: Mark, b: Mark) -> Bool {
+  if a.change == :still_awake { return false }
   a.change == b.change and (b.at - a.at <= leeway or (a.source == :range and b.source == :range))
 }
 
@@ -69,7 +80,7 @@ fn is_awake(a: Mark, b: Mark) -> Bool {
   a.change != :fell_asleep and b.change != :woke and b.at - a.at <= longest_awake
 }
 
-spec fn is_in_order(marks: [Mark]) -> Bool {
+pub spec fn is_in_order(marks: [Mark]) -> Bool {
   every later in 0..marks.size {
     every earlier in 0..later { marks[earlier].at <= marks[later].at }
   }
@@ -110,6 +121,13 @@ pub fn sleeps(marks: [Mark]) -> Stretches {
     }
   }
 
+  // Every minute of sleep lies between two neighbors, so those rules cover them all.
+  claim every minute: Int {
+    if result.has(minute) {
+      any i in 1..marks.size { marks[i - 1].at <= minute < marks[i].at }
+    }
+  }
+
   var spans = List<Span>()
   for i in 1..marks.size {
     invariant every span in spans { is_noted_sleep(span, marks) }
@@ -124,7 +142,25 @@ pub fn sleeps(marks: [Mark]) -> Stretches {
     if from < to { spans.push(Span { from, to }) }
   }
 
-  Stretches.of(spans)
+  asleep = Stretches.of(spans)
+  prove every minute: Int {
+    if asleep.has(minute) {
+      any i in 1..marks.size { marks[i - 1].at <= minute < marks[i].at }
+    }
+  } by {
+    has_neighbors(marks, minute)
+  }
+
+  asleep
+}
+
+proof fn has_neighbors(marks: [Mark], minute: Int) {
+  require is_in_order(marks)
+  claim if marks.any(mark => mark.at <= minute) and marks.any(mark => minute < mark.at) {
+    any i in 1..marks.size { marks[i - 1].at <= minute < marks[i].at }
+  }
+
+  if marks.size > 1 { has_neighbors(marks[..marks.size - 1], minute) }
 }
 
 spec fn rules_out_sleep(a: Mark, b: Mark) -> Bool {

@@ -6,7 +6,12 @@ pub const baby_count = 3
 
 pub type Baby = Int where 0 <= it < baby_count
 
-pub data Entries { name: Text, marks: List<Mark> = [], wakings: List<WholeWaking> = [], feeds: List<Int> = [] }
+pub data Entries {
+  name: Text,
+  marks: List<Mark> = [],
+  wakings: List<WholeWaking> = [],
+  feeds: List<Int> = [],
+}
 
 pub data Log { babies: [Entries; 3] }
 

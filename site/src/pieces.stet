@@ -50,13 +50,19 @@ fn without_comments(line: Str, is_kept: fn([Char]) -> Bool) -> List<Char> {
     }
 
     if depth == 0 and not is_after_hash and not comment.is_empty() {
-      if is_kept(comment) { kept.extend(['('] + comment + [')']) }
+      if is_kept(comment) { add_bracketed(edit kept, comment) }
       comment.clear()
     }
   }
 
-  if not comment.is_empty() and is_kept(comment) { kept.extend(['('] + comment + [')']) }
+  if not comment.is_empty() and is_kept(comment) { add_bracketed(edit kept, comment) }
   kept
+}
+
+fn add_bracketed(edit chars: List<Char>, comment: [Char]) {
+  chars.push('(')
+  chars.extend(comment)
+  chars.push(')')
 }
 
 // Accents and the vowel signs of many scripts are marks, and not letters.
