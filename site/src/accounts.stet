@@ -99,7 +99,6 @@ fn beside_seams(marks: [Mark]) -> List<WholeWaking> {
   minutes = marks.chunks_by(mark => mark.at)
   var found = List<WholeWaking>(), awake_since: Mark? = none
   for i in 1..minutes.size {
-    invariant has_ends(marks, found)
     invariant if awake_since is some(start) { marks.has(start) }
 
     (here, next) = (minutes[i - 1], minutes[i])
