@@ -38,7 +38,7 @@ It's written in Stet, whose pages are experimental. It has only been tried in Ch
 
 The limit is that the notes can't always settle which morning is meant. A second list that really is the date's own early morning moves too, unless another list shows that the date is kept by the calendar. That includes notes with the date on every line, where each line is a list. A night shift whose evening nobody noted stays a day early. The "As read" tab shows where each entry went.
 
-**"All but Cleo" says nothing about Cleo.** After "all", or a word that means it, "but", "except", "except for", "apart from" and "not" leave out the one or two babies named next. They can come before the time or after it, in a heading, or in brackets. In a line of several entries, they go with the one that they're beside and those that carry on from it. A baby who's left out can have a time of her own, as in `all down 7pm except Cleo 7:30`. If a line has "all" and any other name with no time of its own, it's listed under "Not read". So is one whose exception is misspelled, or has no "all". Brackets, and whatever follows a `#`, are skipped unless they name a baby in a line about all.
+**"All but Cleo" says nothing about Cleo.** After "all", or a word that means it, "but", "except", "except for", "apart from" and "not" leave out the one or two babies named next. They can come before the time or after it, in a heading, or in brackets. In a line of several entries, they go with the one that they're beside and those that carry on from it. A baby who's left out can have a time of her own, as in `all down 7pm except Cleo 7:30`. If a line has "all" and any other name with no time of its own, it's listed under "Not read", unless it names all three, as in `Ada, Ben and Cleo all asleep 7pm`. So is one whose exception is misspelled, or has no "all". Brackets, and whatever follows a `#`, are skipped unless they name a baby in a line about all.
 
 **"Still asleep" starts no sleep and ends none,** whatever time or range it has. So does "still sleeping". **"Still awake" or "still up" means that the baby is awake then.** If she was last noted going to sleep, even in that same minute, the time since then is unknown, and is listed with the forgotten entries. If she was last noted waking, she has been awake since.
 

@@ -2,7 +2,7 @@
 //
 // A line that could mean two things is refused. A guess could add sleep that never happened.
 import ./exceptions
-import ./log { Baby }
+import ./log { Baby, baby_count }
 import ./pieces { Piece, word_at }
 import ./times { When }
 import ./words { Meaning }
@@ -41,9 +41,9 @@ pub data Words {
   babies: List<Baby> = [],
   verbs: List<Meaning> = [],
   remarks: List<Text> = [],
-  // Whether the babies come from a word such as "all", from their names, or from both.
+  // The babies may come from a word such as "all", from their names, or from both.
   is_all: Bool = false,
-  has_name: Bool = false,
+  named: List<Baby> = [],
   left_out: List<Baby> = [],
 }
 
@@ -94,6 +94,10 @@ type Reading {
 fn Reading.add(edit self, group: [Token], names: [Text]) {
   (before, when, after) = split_at_time(group, names)
   @says_all = @says_all or before.is_all or after.is_all
+
+  // In "Ben still asleep, Cleo woke 3am", the time is Cleo's alone.
+  is_handed_over = when is not none and not (before.babies.is_empty() or @pending.babies.is_empty())
+  if is_handed_over and @pending.verbs.has(:still) { @end_aside() }
   exception = if @pending.is_all { none } else { leading_exception(group) }
   @pending.add(before)
 
@@ -101,8 +105,8 @@ fn Reading.add(edit self, group: [Token], names: [Text]) {
   if exception is some((babies, is_set_off)) {
     @leave_out(babies)
     @pending.left_out.retain(baby => not babies.has(baby))
-    if when is not none and not is_set_off and @pending.babies.is_empty() {
-      @pending.babies = babies
+    if not is_set_off and @pending.babies.is_empty() {
+      if when is none { @pending = Words {} } else { @pending.babies = babies }
     }
   }
 
@@ -116,9 +120,9 @@ fn Reading.add(edit self, group: [Token], names: [Text]) {
 fn Reading.add_phrase(edit self, when: When, after: Words) {
   phrase = phrase_of(@pending, when, after, @carried, @phrases.last()?.when)
   is_name_unused = if @pending.babies.is_empty() {
-    after.is_all and after.has_name
+    after.is_all_and_some()
   } else {
-    (@pending.is_all and @pending.has_name) or after.has_name
+    @pending.is_all_and_some() or after.has_name()
   }
 
   @has_untimed_name = @has_untimed_name or is_name_unused
@@ -131,7 +135,7 @@ fn Reading.add_phrase(edit self, when: When, after: Words) {
 // An aside such as "Ben still asleep" notes nothing, but the line may go on about Ben.
 fn Reading.end_aside(edit self) {
   aside = replace(edit @pending, Words {})
-  @has_untimed_name = @has_untimed_name or aside.has_name
+  @has_untimed_name = @has_untimed_name or aside.has_name()
 
   // "Cleo down 7pm, still awake" isn't a sleep.
   is_after_sleep =
@@ -147,7 +151,7 @@ fn Reading.end_aside(edit self) {
 
 fn Reading.pass_bracket(edit self) {
   if @outside.take() is some(outside) {
-    @has_untimed_name = @has_untimed_name or @pending.has_name
+    @has_untimed_name = @has_untimed_name or @pending.has_name()
     @carried = outside
   } else {
     @outside = copy @carried
@@ -171,7 +175,7 @@ fn without(babies: [Baby], left_out: [Baby]) -> List<Baby> {
 fn Reading.finish(edit self) -> Line {
   if not @phrases.is_empty() { @end_aside() }
   is_about_all = @says_all or @phrases.any(phrase => phrase.is_all)
-  if is_about_all and (@has_untimed_name or @pending.has_name) { fail Misread.all_and_name }
+  if is_about_all and (@has_untimed_name or @pending.has_name()) { fail Misread.all_and_name }
   if not @phrases.is_empty() { return :entries(@phrases) }
   :timeless(Words { ..@pending, babies: without(@pending.babies, @pending.left_out), left_out: [] })
 }
@@ -365,7 +369,7 @@ fn Words.add_word(edit self, word: Str, names: [Text]) {
   is_article = word == "a" and not @babies.is_empty()
   if not is_article and names.find(key) is some(index) and Baby.of(index) is some(baby) {
     @babies.push(baby)
-    @has_name = true
+    @named.push(baby)
     return
   }
 
@@ -383,14 +387,20 @@ fn Words.add(edit self, more: Words) {
   @verbs.extend(more.verbs)
   @remarks.extend(more.remarks)
   @left_out.extend(more.left_out)
-  (@is_all, @has_name) = (@is_all or more.is_all, @has_name or more.has_name)
+  @named.extend(more.named)
+  @is_all = @is_all or more.is_all
 }
+
+fn Words.has_name(self) -> Bool { not @named.is_empty() }
+
+// "Ada and Ben all nap" leaves a doubt, and "Ada, Ben and Cleo all nap" doesn't.
+fn Words.is_all_and_some(self) -> Bool { @is_all and 0 < Set.of(@named).size < baby_count }
 
 pub fn Words.is_only_names(self) -> Bool { @verbs.is_empty() and @remarks.is_empty() }
 
 // Whether these words say so of whoever the line is already about.
 fn Words.says_still_awake(self) -> Bool {
-  @babies.is_empty() and @verbs.has(:still) and @verbs.has(:wake)
+  @babies.is_empty() and @left_out.is_empty() and @verbs.has(:still) and @verbs.has(:wake)
 }
 
 pub fn has_action(verbs: [Meaning]) -> Bool {

@@ -65,6 +65,19 @@ test "a name beside all can have a time of its own" {
   expect read(line) == ["01 sleep", "2 sleep"]
 }
 
+test "still is about the baby that it's written beside" {
+  expect read("Cleo still awake, Ben woke 3am") == ["1 wake"]
+  expect read("Ben still asleep, Cleo asleep 3am") == ["2 sleep"]
+  expect read("Ben still asleep, fed 3am") == ["1 still+sleep+feed"]
+  line = each("all asleep 7pm but Cleo still awake", "all asleep 7pm, but Cleo still awake")
+  expect read(line) == ["01 sleep"]
+}
+
+test "all can come with all three names" {
+  expect read("Ada, Ben and Cleo all asleep 7pm") == ["012 sleep"]
+  expect read("Ada and Ben all asleep 7pm") fails Misread.all_and_name
+}
+
 test "but is just a word where it leaves nobody out of all" {
   expect read("Ada down 7pm but Ben down 7:30") == ["0 sleep", "1 sleep"]
   line = each("all down 7pm but fussy", "all down 7pm, not easily", "all down 7pm but I wasn't")
