@@ -74,7 +74,7 @@ It's all in site/src.
 
 | | |
 |-|-|
-| Reading notes | pieces, dates, times, words, exceptions, phrases, placing, facts, shifts, notes |
+| Reading notes | pieces, dates, times, words, exceptions, clauses, phrases, placing, facts, shifts, notes |
 | The rules | stretches, clock, accounts, lane, log, chart, nights, wakings, habits, study |
 | Geometry and words | viewport, frame, readout, verdict, wording |
 | State | nursery, camera, brush, switching |

@@ -1,7 +1,7 @@
 // Splits a line into phrases, each of which says who did what and when.
 //
 // A line that could mean two things is refused. A guess could add sleep that never happened.
-import ./exceptions
+import ./clauses { Token, clauses_of, groups_of, is_still, leading_exception }
 import ./log { Baby, baby_count }
 import ./pieces { Piece, word_at }
 import ./times { When }
@@ -57,10 +57,6 @@ pub fn Line.is_about_all(self) -> Bool {
     :timeless(said) => said.is_all
   }
 }
-
-// An exception is set off by brackets or commas, or else the words after it may be about its
-// babies.
-type Token = word(Text) | when(When) | exception(List<Baby>, is_set_off: Bool) | bracket
 
 // `names` are the babies' keys, and `heading` supplies whatever the line leaves out.
 pub fn read_line(pieces: [Piece], names: [Text], heading: Words) -> Line {
@@ -180,144 +176,6 @@ fn Reading.finish(edit self) -> Line {
   :timeless(Words { ..@pending, babies: without(@pending.babies, @pending.left_out), left_out: [] })
 }
 
-// An exception that comes before the group's time, and before any "all" or verb of that time's.
-fn leading_exception(group: [Token]) -> (List<Baby>, Bool)? {
-  for token in group {
-    if token is :exception(babies, is_set_off) { return (babies, is_set_off) }
-    if token is :when(_) or token.is_action() or token.meaning() == :everyone { break }
-  }
-
-  none
-}
-
-fn Token.key(self) -> Text {
-  if self is :word(word) { words.key_of(word) } else { "" }
-}
-
-fn Token.meaning(self) -> Meaning? { words.meaning_of(@key()) }
-
-fn Token.is_action(self) -> Bool { @meaning() is some(meaning) and has_action([meaning]) }
-
-// Who the words so far are about. "But Cleo" only leaves her out when it's all.
-type Subject = nobody | named | all | all_with_time
-
-// A comment's brackets are each a clause by themselves.
-fn clauses_of(pieces: [Piece], names: [Text], is_under_all: Bool) -> List<List<Token>> {
-  var clauses: List<List<Token>> = [[]], at = 0
-  var subject: Subject = if is_under_all { :all } else { :nobody }, outside: Subject? = none
-  while at < pieces.size {
-    last = clauses.size - 1
-    if take_token(pieces, edit at, names, subject, clauses[last]) is some(token) {
-      if token is :when(_) and subject == :all { subject = :all_with_time }
-      clauses[last].push(token)
-      continue
-    }
-
-    match pieces[at] {
-      :word(word) => {
-        is_name = word != "a" and exceptions.baby_at(pieces, at, names) is not none
-        if is_name {
-          subject = :named
-        } else if words.meaning_at(pieces, at) == :everyone {
-          subject = :all
-        }
-
-        // In "all nap 1-2, a good one", the "a" isn't baby A.
-        is_article = word == "a"
-          and subject is :all | :all_with_time
-          and pieces.get(at + 1) is some(:word(next))
-          and words.could_be_name(next)
-        if not is_article { clauses[last].push(:word(word)) }
-      }
-      :comma => clauses.push([])
-      :bracket => {
-        if outside.take() is some(resumed) { subject = resumed } else { outside = subject }
-        clauses.extend([[:bracket], []])
-      }
-      else => {}
-    }
-
-    at += 1
-  }
-
-  clauses
-}
-
-// Reads a time or an exception, if one begins at `at`, and moves past it.
-fn take_token(
-  pieces: [Piece],
-  edit at: Int,
-  names: [Text],
-  subject: Subject,
-  clause: [Token],
-) -> Token? {
-  if subject is :all | :all_with_time {
-    has_time = subject == :all_with_time
-    if take_set_off(pieces, edit at, names, has_time, clause) is some(babies) {
-      return :exception(babies, true)
-    }
-
-    if exceptions.take_exception(pieces, edit at, names, has_time) is some(babies) {
-      return :exception(babies, false)
-    }
-  } else if subject == :nobody and word_at(pieces, at) != "but" {
-    // "Kids except Cleo nap 1-2" mustn't be read as Cleo's nap.
-    if exceptions.take_exception(pieces, edit at, names, false) is not none {
-      fail Misread.unclear_exception
-    }
-  }
-
-  if is_amount(pieces, at) { return none }
-  :when(try (times.take_when(pieces, edit at) catch e { fail Misread.bad_time(e.text) }))
-}
-
-// Reads an exception along with the brackets or commas that set it off, as they don't end the
-// clause.
-fn take_set_off(
-  pieces: [Piece],
-  edit at: Int,
-  names: [Text],
-  has_time: Bool,
-  clause: [Token],
-) -> List<Baby>? {
-  sign = pieces[at]
-  if sign is not (:bracket | :comma) { return none }
-
-  // After a whole entry, a comma ends the clause as usual.
-  is_whole =
-    has_time or (clause.first() is some(:when(_)) and clause.any(token => token.is_action()))
-  if sign == :comma and is_whole { return none }
-  var next = at + 1
-  babies = try exceptions.take_exception(pieces, edit next, names, has_time)
-  if pieces.get(next) != sign { return none }
-  at = next + 1
-  babies
-}
-
-// In "fed 2am 120", the 120 is milliliters.
-fn is_amount(pieces: [Piece], at: Int) -> Bool {
-  :number(text) = pieces[at] else return false
-  text.size <= 3
-    and (text.to_int() else 0) > 24
-    and word_at(pieces, at + 1) is not ("am" | "pm")
-    and pieces[..at].any(it => it is :word(word) and words.meaning_of(words.key_of(word)) == :feed)
-}
-
-// Gives each time its own words. They follow it in "7pm asleep 2am woke", and otherwise lead it.
-fn groups_of(clause: [Token]) -> List<List<Token>> {
-  is_time_first = clause.first() is some(:when(_))
-  last_time = clause.find_last_where(token => token is :when(_))
-  var groups: List<List<Token>> = [[]]
-  for i, token in clause {
-    is_time = token is :when(_)
-    if is_time and is_time_first and i > 0 { groups.push([]) }
-    groups[groups.size - 1].push(token)
-    if is_time and not is_time_first and last_time != i { groups.push([]) }
-  }
-
-  groups
-}
-
 fn split_at_time(group: [Token], names: [Text]) -> (Words, When?, Words) {
   var before = Words {}, when: When? = none, after = Words {}
 
@@ -348,18 +206,6 @@ fn split_at_time(group: [Token], names: [Text]) -> (Words, When?, Words) {
   }
 
   (before, when, after)
-}
-
-// Whether this is the "still" of "still asleep", "still wide awake" or "asleep still", and not that
-// of "still woke" or "still hungry".
-fn is_still(group: [Token], at: Int) -> Bool {
-  if group[at].meaning() != :still { return false }
-  next = group[at + 1..]
-      .map(token => token.key())
-      .first_where(word => word is not ("fast" | "sound" | "wide" | "all" | "both" | "in"))
-    else ""
-  state = if next.is_empty() and at > 0 { group[at - 1].key() } else { next }
-  state is "asleep" | "sleeping" | "napping" | "down" | "bed" | "awake" | "up" | "crying"
 }
 
 fn Words.add_word(edit self, word: Str, names: [Text]) {
