@@ -195,7 +195,11 @@ view Buttons() {
       <button class="ghost" on.click={forget()}>"Forget my notes"</button>
     }
     <button on.click={@is_open = false}>"Close"</button>
-    <button class="primary" disabled={@found.facts.is_empty()} on.click={draw()}>
+    <button
+      class="primary"
+      disabled={@found.facts.all(fact => fact.event is :still_asleep(_))}
+      on.click={draw()}
+    >
       "Draw the chart"
     </button>
   </div>

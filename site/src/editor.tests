@@ -103,3 +103,42 @@ test "notes are still drawn when the browser has no room to keep them" {
   tab.click("Draw the chart")
   expect names(tab) == ["Zoë", "Yan", "Xia"]
 }
+
+test "a look in, an exception and a night shift are shown as they were read" {
+  set_time_limit(120s)
+  tab = open_tab("/")
+  tab.click("Paste your notes")
+  tab.paste("Notes", "Babies: Ada, Ben, Cleo\nMon 4 Jan 2027\nAda still asleep 11pm")
+  expect tab.is_disabled("Draw the chart")
+  tab.press_in("Notes", "ctrl+a")
+  tab.paste(
+    "Notes",
+    """
+      Babies: Ada, Ben, Cleo
+      Mon 4 Jan 2027
+      all nap 1-2:30pm (Cleo awake)
+      all down 7pm
+      Cleo still awake 8pm, asleep 8:30
+      Dad's notes
+      all but Ada and Cleo up 1-1:15am, 1:15-1:30am
+      Ada still asleep 3am
+      all up 6:15am
+      """,
+  )
+  tab.click("1 line couldn't be read.")
+  expect tab.texts(css("#problems small"))
+    == ["It says “all”, and also names a baby who has no time of their own."]
+  tab.click("As read")
+  expect tab.texts(css("#as-read li span"))[3..8] == [
+    "Cleo was still awake Mon 4 Jan 20:00",
+    "Cleo fell asleep Mon 4 Jan 20:30",
+    "Ben was awake Tue 5 Jan 01:00 to 01:15",
+    "Ben was awake Tue 5 Jan 01:15 to 01:30",
+    "Ada was still asleep Tue 5 Jan 03:00",
+  ]
+
+  tab.click("Draw the chart")
+  expect tab.texts(css("#night-table tbody tr")) == ["Mon 4 Jan 4h 45m 01:30–06:15 9h 15m 1h 45m"]
+  expect tab.texts(css("#gaps li p"))
+    == ["Cleo went down, but was later still awake Mon 4 Jan 19:00 to 20:00"]
+}
