@@ -6,15 +6,25 @@ import ./pieces { Piece, word_at }
 import ./times { When }
 import ./words { Meaning }
 
-// An exception is set off by brackets or commas, or else the words after it may be about its
-// babies.
-pub type Token = word(Text) | when(When) | exception(List<Baby>, is_set_off: Bool) | bracket
+// A word is looked up once, since that's the slow part of reading a line.
+pub data Word { text: Text, key: Text, meaning: Meaning? }
 
-fn Token.key(self) -> Text {
-  if self is :word(word) { words.key_of(word) } else { "" }
+fn Word.new(text: Str) -> Word {
+  key = words.key_of(text)
+  Word { text, meaning: words.meaning_of(key), key }
 }
 
-fn Token.meaning(self) -> Meaning? { words.meaning_of(@key()) }
+// An exception is set off by brackets or commas, or else the words after it may be about its
+// babies.
+pub type Token = word(Word) | when(When) | exception(List<Baby>, is_set_off: Bool) | bracket
+
+fn Token.key(self) -> Str {
+  if self is :word(word) { word.key } else { "" }
+}
+
+fn Token.meaning(self) -> Meaning? {
+  if self is :word(word) { word.meaning } else { none }
+}
 
 pub fn Token.is_action(self) -> Bool { @meaning() is some(meaning) and has_action([meaning]) }
 
@@ -27,23 +37,28 @@ pub fn clauses_of(pieces: [Piece], names: [Text], is_under_all: Bool) -> List<Li
   var subject: Subject = if is_under_all { :all } else { :nobody }, outside: Subject? = none
   while at < pieces.size {
     last = clauses.size - 1
-    if take_token(pieces, edit at, names, subject, clauses[last]) is some(token) {
-      if token is :when(_) and subject == :all { subject = :all_with_time }
-      clauses[last].push(token)
+    if take_exception(pieces, edit at, names, subject, clauses[last]) is some(exception) {
+      clauses[last].push(exception)
+      continue
+    }
+
+    if take_when(pieces, edit at) is some(when) {
+      if subject == :all { subject = :all_with_time }
+      clauses[last].push(:when(when))
       continue
     }
 
     match pieces[at] {
-      :word(word) => {
-        is_name = word != "a" and exceptions.baby_at(pieces, at, names) is not none
-        if is_name {
+      :word(text) => {
+        word = Word(text)
+        if text != "a" and names.has(word.key) {
           subject = :named
-        } else if words.meaning_at(pieces, at) == :everyone {
+        } else if word.meaning == :everyone {
           subject = :all
         }
 
         // In "all nap 1-2, a good one", the "a" isn't baby A.
-        is_article = word == "a"
+        is_article = text == "a"
           and subject is :all | :all_with_time
           and pieces.get(at + 1) is some(:word(next))
           and words.could_be_name(next)
@@ -63,8 +78,8 @@ pub fn clauses_of(pieces: [Piece], names: [Text], is_under_all: Bool) -> List<Li
   clauses
 }
 
-// Reads a time or an exception, if one begins at `at`, and moves past it.
-fn take_token(
+// Reads an exception, if one begins at `at`, and moves past it.
+fn take_exception(
   pieces: [Piece],
   edit at: Int,
   names: [Text],
@@ -80,15 +95,19 @@ fn take_token(
     if exceptions.take_exception(pieces, edit at, names, has_time) is some(babies) {
       return :exception(babies, false)
     }
-  } else if subject == :nobody and word_at(pieces, at) != "but" {
+  } else if subject == :nobody and word_at(pieces, at) is "except" | "apart" | "not" {
     // "Kids except Cleo nap 1-2" mustn't be read as Cleo's nap.
     if exceptions.take_exception(pieces, edit at, names, false) is not none {
       fail Misread.unclear_exception
     }
   }
 
+  none
+}
+
+fn take_when(pieces: [Piece], edit at: Int) -> When? {
   if is_amount(pieces, at) { return none }
-  :when(try (times.take_when(pieces, edit at) catch e { fail Misread.bad_time(e.text) }))
+  times.take_when(pieces, edit at) catch e { fail Misread.bad_time(e.text) }
 }
 
 // Reads an exception along with the brackets or commas that set it off, as they don't end the

@@ -127,7 +127,7 @@ test "a look in, an exception and a night shift are shown as they were read" {
   )
   tab.click("1 line couldn't be read.")
   expect tab.texts(css("#problems small"))
-    == ["It says “all”, and also names a baby who has no time of their own."]
+    == ["It says “all”, and names a baby with no time of their own."]
   tab.click("As read")
   expect tab.texts(css("#as-read li span"))[3..8] == [
     "Cleo was still awake Mon 4 Jan 20:00",

@@ -10,7 +10,7 @@ pub fn take_exception(pieces: [Piece], edit at: Int, names: [Text], has_time: Bo
   var next = try end_of_opening(pieces, at)
   first = baby_at(pieces, next, names) else {
     // "all down 7pm but fussy" leaves nobody out, but "all but Cloe" has a slip in it.
-    is_after_all = words.meaning_at(pieces, at - 1) == :everyone
+    is_after_all = words.meaning_of(word_at(pieces, at - 1)) == :everyone
     needs_name =
       word_at(pieces, at) is "except" | "apart" or (is_after_all and word_at(pieces, at) == "but")
     if pieces.get(next) is some(:word(word))
@@ -46,7 +46,7 @@ pub fn take_exception(pieces: [Piece], edit at: Int, names: [Text], has_time: Bo
 
 // Where a name would come, if the words at `at` could open an exception.
 fn end_of_opening(pieces: [Piece], at: Int) -> Int? {
-  if word_at(pieces, at) != "not" and words.meaning_at(pieces, at) != :exception { return none }
+  if word_at(pieces, at) is not ("but" | "except" | "apart" | "not") { return none }
   var next = at + 1
   while word_at(pieces, next) is "not" | "for" | "from" | "baby" or pieces.get(next) == :colon {
     next += 1
@@ -55,7 +55,7 @@ fn end_of_opening(pieces: [Piece], at: Int) -> Int? {
   next
 }
 
-pub fn baby_at(pieces: [Piece], at: Int, names: [Text]) -> Baby? {
+fn baby_at(pieces: [Piece], at: Int, names: [Text]) -> Baby? {
   some(:word(word)) = pieces.get(at) else return none
   Baby.of(try names.find(words.key_of(word)))
 }

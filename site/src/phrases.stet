@@ -1,7 +1,7 @@
 // Splits a line into phrases, each of which says who did what and when.
 //
 // A line that could mean two things is refused. A guess could add sleep that never happened.
-import ./clauses { Token, clauses_of, groups_of, is_still, leading_exception }
+import ./clauses { Token, Word, clauses_of, groups_of, is_still, leading_exception }
 import ./log { Baby, baby_count }
 import ./pieces { Piece, word_at }
 import ./times { When }
@@ -27,7 +27,7 @@ pub fn Misread.explanation(self) -> Text {
     :nobody => "It doesn't say which baby."
     :stranger(word) => "“{word}” isn't one of the three babies."
     :unclear => "It isn't clear whether this is a sleep, a waking or a feed."
-    :all_and_name => "It says “all”, and also names a baby who has no time of their own."
+    :all_and_name => "It says “all”, and names a baby with no time of their own."
     :unclear_exception => "It isn't clear who is left out, or of what."
     :too_long => "That would last over 14 hours, or no time at all."
     :bad_date => "There's no such date."
@@ -199,32 +199,33 @@ fn split_at_time(group: [Token], names: [Text]) -> (Words, When?, Words) {
 
     // In "Ada and Bne", a baby would otherwise be dropped without a word.
     is_listed = i > 0
-      and group[i - 1] == :word("and")
+      and group[i - 1] is :word(previous)
+      and previous.text == "and"
       and not side.babies.is_empty()
       and side.verbs.is_empty()
-    if is_listed and token is :word(word) and side.remarks.has(word) { fail Misread.stranger(word) }
+    if is_listed and token is :word(word) and side.remarks.has(word.text) {
+      fail Misread.stranger(word.text)
+    }
   }
 
   (before, when, after)
 }
 
-fn Words.add_word(edit self, word: Str, names: [Text]) {
-  key = words.key_of(word)
-
+fn Words.add_word(edit self, word: Word, names: [Text]) {
   // In "B had a nap", the "a" isn't baby A.
-  is_article = word == "a" and not @babies.is_empty()
-  if not is_article and names.find(key) is some(index) and Baby.of(index) is some(baby) {
+  is_article = word.text == "a" and not @babies.is_empty()
+  if not is_article and names.find(word.key) is some(index) and Baby.of(index) is some(baby) {
     @babies.push(baby)
     @named.push(baby)
     return
   }
 
-  match words.meaning_of(key) {
+  match word.meaning {
     some(:everyone) => (@babies, @is_all) = ([0, 1, 2], true)
-    some(:exception | :still) => @remarks.push(word)
+    some(:exception | :still) => @remarks.push(word.text)
     some(:filler) => {}
     some(meaning) => @verbs.push(meaning)
-    none => if not times.is_unit(key) { @remarks.push(word) }
+    none => if not times.is_unit(word.key) { @remarks.push(word.text) }
   }
 }
 

@@ -28,13 +28,21 @@ fn DateList.is_by_calendar(self) -> Bool {
 }
 
 // The facts of all the lists, in the order that they were written.
-pub fn place(lists: [DateList]) -> List<Fact> {
-  reaching_noon = Set.of(lists.filter(list => list.reaches_noon()).map(list => list.date))
-  by_calendar = Set.of(lists.filter(list => list.is_by_calendar()).map(list => list.date))
-  lists.flat_map(list => {
-    is_next_morning =
-      list.is_night_shift() and reaching_noon.has(list.date) and not by_calendar.has(list.date)
-    delay = if is_next_morning { day } else { 0 }
-    list.facts.map(fact => Fact { ..fact, event: fact.event.later_by(delay) })
-  })
+pub fn place(take lists: List<DateList>) -> List<Fact> {
+  var reaching_noon = Set<Int>(), by_calendar = Set<Int>()
+  for list in lists {
+    if list.reaches_noon() { reaching_noon.add(list.date) }
+    if list.is_by_calendar() { by_calendar.add(list.date) }
+  }
+
+  var placed = List<Fact>()
+  for list in take lists {
+    if list.is_night_shift() and reaching_noon.has(list.date) and not by_calendar.has(list.date) {
+      placed.append(list.facts.map(fact => Fact { ..fact, event: fact.event.later_by(day) }))
+    } else {
+      placed.append(take list.facts)
+    }
+  }
+
+  placed
 }

@@ -46,8 +46,6 @@ pub table meaning_of(word: Str) -> Meaning? {
   else                                        => none
 }
 
-pub fn meaning_at(pieces: [Piece], at: Int) -> Meaning? { meaning_of(key_of(word_at(pieces, at))) }
-
 pub fn key_of(word: Str) -> Text { unicode.lower(without_possessive(word)) }
 
 fn without_possessive(word: Str) -> Text {
@@ -122,10 +120,11 @@ fn names_in(pieces: [Piece]) -> List<Text> {
         (is_expected, is_excepted) = (false, false)
       }
       :word(word) if key_of(word) == "and" => is_expected = is_expected or follows_name
-      :word(word) if meaning_of(key_of(word)) == :everyone =>
-        (says_all, is_expected) = (true, false)
-      :word(word) if meaning_of(key_of(word)) == :exception =>
-        (is_excepted, follows_name) = (says_all, false)
+      :word(word) => match meaning_of(key_of(word)) {
+        some(:everyone) => (says_all, is_expected) = (true, false)
+        some(:exception) => (is_excepted, follows_name) = (says_all, false)
+        else => follows_name = false
+      }
       :comma => is_expected = true
       else => follows_name = false
     }
