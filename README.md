@@ -38,9 +38,9 @@ It's written in Stet, whose pages are experimental. It has only been tried in Ch
 
 The limit is that the notes can't always settle which morning is meant. A second list that really is the date's own early morning moves too, unless another list shows that the date is kept by the calendar. That includes notes with the date on every line, where each line is a list. A night shift whose evening nobody noted stays a day early. The "As read" tab shows where each entry went.
 
-**"All but Cleo" says nothing about Cleo.** After "all", or a word that means it, "but", "except", "except for", "apart from" and "not" leave out the one or two babies named next. They can come before the time or after it, in a heading, or in brackets. In a line of several entries, they go with the one that they're beside and those that carry on from it. A baby who's left out can have a time of her own, as in `all down 7pm except Cleo 7:30`. If a line has "all" and any other name with no time of its own, it's listed under "Not read", unless it names all three, as in `Ada, Ben and Cleo all asleep 7pm`. So is one whose exception is misspelled, or has no "all". Brackets, and whatever follows a `#`, are skipped unless they name a baby in a line about all.
+**"All but Cleo" says nothing about Cleo.** After "all", or a word that means it, "but", "except", "except for", "apart from" and "not" leave out the one or two babies named next. They can come before the time or after it, in a heading, or in brackets. In a line of several entries, they go with the one that they're beside and those that carry on from it. A baby who's left out can have a time of her own, as in `all down 7pm except Cleo 7:30`. If a line has "all" and any other name with no time of its own, it's listed under "Not read", as is a line whose exception is misspelled or has no "all". Naming all three, as in `Ada, Ben and Cleo all asleep 7pm`, is fine. Brackets, and whatever follows a `#`, are skipped unless they name a baby in a line about all. So are most remarks after a whole entry, and `Cleo nap 1-2pm, didn't sleep` is still read as a nap.
 
-**"Still asleep" starts no sleep and ends none,** whatever time or range it has. So does "still sleeping". **"Still awake" or "still up" means that the baby is awake then.** If she was last noted going to sleep, even in that same minute, the time since then is unknown, and is listed with the forgotten entries. If she was last noted waking, she has been awake since.
+**"Still asleep" starts no sleep and ends none,** whatever time or range it has. So does "still sleeping". **"Still awake" or "still up" means that the baby is awake then.** If she was last noted going to sleep, even in that same minute, the time since then is unknown, and is listed with the forgotten entries. If she was last noted waking, she has been awake since, for up to 6 hours.
 
 The brief left these open:
 
@@ -61,7 +61,7 @@ These are proved, for every input that doesn't overflow a 64-bit number:
 
 - The fourth lane's sleep is exactly the minutes when all three lanes are asleep, and its known time is exactly the minutes when all three are known (chart.stet).
 - No lane holds a minute of sleep twice, and minutes of sleep that follow each other are always one stretch, midnight or not (stretches.stet).
-- No minute of a waking that was read as a range or with a length is sleep, whatever else was noted. Nor is the minute of a "still awake" (lane.stet, accounts.stet).
+- No minute of a waking that a lane is given as a range is sleep, whatever else was noted. Nor is the minute of a "still awake" (lane.stet, accounts.stet). Getting those from the notes to the lane is only tested.
 - Given a baby's entries in time order, less those that fall within a waking, no sleep is counted from a waking to the next falling asleep, or on either side of a "still awake". None is counted between two neighboring entries of the same kind that are over 20 minutes apart, unless both are ends of whole ranges. There's none before the first falling asleep or after the last waking. A sleep whose two ends pair up is counted in full (lane.stet).
 - Every night is listed, its longest sleep is the longest shared stretch that belongs to it, and no stretch belongs to two nights (nights.stet).
 - A sibling's time until waking is the true distance to the end of its recorded sleep, and a tally never has more followed wakings than chances (wakings.stet).
