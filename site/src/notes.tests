@@ -653,3 +653,45 @@ test "still asleep keeps the entries below it in their night" {
   expect sleeps(on_monday(["Ada down 7pm", "Dad's notes", "Ada still asleep 3am", "Ada up 7:30am"]))
     == ["4/1 19:00 to 5/1 7:30"]
 }
+
+test "notes with a date on every line are kept by the calendar" {
+  lines: List<Str> = [
+    "2027-01-04 19:00 all asleep", "2027-01-05 01:00 Ben woke", "2027-01-05 01:30 Ben asleep",
+    "2027-01-05 06:00 all woke", "2027-01-05 19:00 all asleep", "2027-01-06 06:00 all woke",
+  ]
+  expect longest_sleeps(["Babies: Ada, Ben, Cleo"] + each(lines, lines.reversed()))
+    == ["4 Jan 6h 00m 19:00–01:00", "5 Jan 11h 00m 19:00–06:00"]
+}
+
+test "the halves of a sleep join when each has its date beside it" {
+  expect longest_sleeps([
+    "Babies: Ada, Ben, Cleo",
+    "Mon 4 Jan 2027 all 7pm-12am",
+    "Tue 5 Jan all 12am-6am",
+    "Tue 5 Jan all nap 1-2pm",
+  ])[0] == "4 Jan 11h 00m 19:00–06:00"
+}
+
+test "an evening that's beside its date still has its night" {
+  lines: List<Str> = each(
+    ["Mon 4 Jan 2027: all down 7pm, Ben up 1-1:30am, all up 6am"],
+    ["2027-01-04 19:00 all asleep", "Ben up 1-1:30am", "all up 6am"],
+    ["2027-01-04 19:00 all asleep", "Mon 4 Jan 2027", "Ben up 1-1:30am", "all up 6am"],
+    ["2027-01-04 19:00 all asleep", "Dad's notes", "Ben up 1-1:30am", "all up 6am"],
+  )
+
+  expect longest_sleeps(["Babies: Ada, Ben, Cleo"] + lines) == ["4 Jan 6h 00m 19:00–01:00"]
+}
+
+// When Ada is fed at 2 am, below this line and above Monday's evening.
+fn feed_below(date_line: Str) -> Text {
+  lines = on_monday([date_line, "Ada fed 2am", "4 Jan", "Ben down 7pm"])
+  shown(read(lines.join("\n"), calendar).log().babies[0].feeds[0])
+}
+
+test "an entry beside a date keeps its list in place even if it isn't read, and a title doesn't" {
+  expect feed_below(each("4 Jan Ben woke 1am", "4 Jan Bne woke 1am", "4 Jan Ben 1am")) == "4/1 2:00"
+  expect feed_below(
+    each("4 Jan Dad's notes", "4 Jan Ada:", "4 Jan week 12", "4 Jan Ada slept well")
+  ) == "5/1 2:00"
+}
