@@ -234,15 +234,18 @@ test "nights that two parents shared read back as they were slept, however they'
 type Hour = Int where 0 <= it <= 23
 type Hours = List<Hour> where 1 <= it.size <= 3
 
-test "a list moves to the next morning just when it's a night shift" (lists: List<(Bool, Hours)>) {
+test "a list moves to the next morning just when it's a night shift" (
+  lists: List<(Bool, Hours, Bool)>,
+) {
   var text = "", expected = List<Int>()
-  for (is_tuesday, hours) in lists {
+  for (is_tuesday, hours, is_below_date) in lists {
     same_date = lists.filter(other => other.0 == is_tuesday).map(other => other.1)
-    is_shift = hours.any(it => it < 7) and hours.all(it => it < 12)
+    is_shift = is_below_date and hours.any(it => it < 7) and hours.all(it => it < 12)
     has_evening = same_date.any(other => other.any(it => it >= 12))
     is_by_calendar = same_date.any(other => other.any(it => it < 5) and other.any(it => it >= 12))
     date = monday + Int(is_tuesday) + Int(is_shift and has_evening and not is_by_calendar)
-    text.add(if is_tuesday { "5 Jan\n" } else { "4 Jan\n" })
+    text.add(if is_tuesday { "5 Jan" } else { "4 Jan" })
+    text.add(if is_below_date { "\n" } else { " " })
     for hour in hours.sorted() {
       text.add("Ada fed {hour.zero_pad(2)}:00\n")
       expected.push(date * 1440 + hour * 60)
@@ -694,4 +697,54 @@ test "an entry beside a date keeps its list in place even if it isn't read, and 
   expect feed_below(
     each("4 Jan Dad's notes", "4 Jan Ada:", "4 Jan week 12", "4 Jan Ada slept well")
   ) == "5/1 2:00"
+}
+
+// A sleep that begins a while after the baby's last one. Its lines are pasted in order of `places`.
+data Logged {
+  baby: log.Baby,
+  awake_for: Fives,
+  asleep_for: Fives,
+  is_range: Bool,
+  places: (u8, u8),
+}
+
+fn dated_line(minute: Int, is_in_words: Bool, entry: Str) -> Text {
+  day = minute / 1440
+  if is_in_words {
+    "{wording.full_date(day)} 2027: {entry}"
+  } else {
+    "{dates.date_of(day)} {entry}"
+  }
+}
+
+fn clock_time(minute: Int, has_half: Bool) -> Text {
+  if not has_half { return wording.time_of_day(minute) }
+  hour = minute % 1440 / 60
+  "{(hour + 11) % 12 + 1}:{(minute % 60).zero_pad(2)}{if hour < 12 { "am" } else { "pm" }}"
+}
+
+test "a log with a date on every line reads back as it was slept, in any order" (
+  logged: List<Logged>,
+  is_in_words: Bool,
+  has_half: Bool,
+) {
+  if logged.is_empty() { return }
+  var lines = List<(u8, Text)>(), slept = List.filled(3, List<(Int, Int)>())
+  for sleep in logged {
+    from = (slept[sleep.baby].last()?.1 else monday * 1440) + 35 * sleep.awake_for
+    to = from + 85 * sleep.asleep_for
+    slept[sleep.baby].push((from, to))
+    (name, start, end) =
+      (baby_names[sleep.baby], clock_time(from, has_half), clock_time(to, has_half))
+    if sleep.is_range {
+      lines.push((sleep.places.0, dated_line(from, is_in_words, "{name} {start}-{end}")))
+    } else {
+      lines.push((sleep.places.0, dated_line(from, is_in_words, "{start} {name} asleep")))
+      lines.push((sleep.places.1, dated_line(to, is_in_words, "{name} woke {end}")))
+    }
+  }
+
+  pasted = lines.sorted_by(line => line.0).map(line => line.1).join("\n")
+  chart = chart_of(["Babies: Ada, Ben, Cleo", pasted])
+  expect chart.babies.map(baby => pairs(baby.lane.asleep)) == slept
 }
