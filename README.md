@@ -34,9 +34,11 @@ It's written in Stet, whose pages are experimental. It has only been tried in Ch
 
 **A waking that either parent noted breaks the sleep.** A feed never does, since it may be a dream feed. No minute of a waking that's written as a range or with a length is sleep, and two of those that overlap or touch are one, from the earlier start to the later end. However they're written, two accounts of which one ends just as the other begins are one waking. Where accounts that are written by their ends overlap, as `woke 1, asleep 1:30` might, only the minutes that they have in common are known to be awake. A waking and a falling asleep in the same minute, with nothing else near, are where the two halves of a sleep meet.
 
-**A night shift belongs to the night that begins on its date,** whoever's notes are pasted first. A date has another list when it's written again, or when a parent's heading such as "Dad's notes" starts one. A list is a night shift if its first entry is before 7 am and it has nothing from noon on. If its date has another list with anything from noon on, the whole night shift moves to the next morning. It stays put if a list of that date runs from before 5 am to noon or later, since that date is kept by the calendar. So does a date's only list.
+**A date that shares its line with an entry is the calendar's,** as in `2027-01-05 01:00 Ben woke`. The list that it starts never moves, so notes with a full date and one entry on every line can be pasted in any order, if they span no more than two years. Within a list, small hours that follow an evening are still the next morning's. An entry that's under "Not read" counts too, if it has a number and either a baby's name or a word for a sleep, a waking or a feed.
 
-The limit is that the notes can't always settle which morning is meant. A second list that really is the date's own early morning moves too, unless another list shows that the date is kept by the calendar. That includes notes with the date on every line, where each line is a list. A night shift whose evening nobody noted stays a day early. The "As read" tab shows where each entry went.
+**A night shift belongs to the night that begins on its date,** whoever's notes are pasted first. A date has another list when it's written again, with or without an entry beside it, or when a parent's heading such as "Dad's notes" starts one. A list is a night shift if it starts below its date, its first entry is before 7 am, and it has nothing from noon on. If its date has another list with anything from noon on, the whole night shift moves to the next morning. It stays put if a list of that date runs from before 5 am to noon or later, since that date is kept by the calendar. So does a date's only list.
+
+The limit is that the notes can't always settle which morning is meant. A night shift has to be written below its date, and not beside it, or it's drawn a day early. A second list that really is the date's own early morning moves too, unless another list shows that the date is kept by the calendar. A night shift whose evening nobody noted stays a day early. The "As read" tab shows where each entry went.
 
 **"All but Cleo" says nothing about Cleo.** After "all", or a word that means it, "but", "except", "except for", "apart from" and "not" leave out the one or two babies named next. They can come before the time or after it, in a heading, or in brackets. In a line of several entries, they go with the one that they're beside and those that carry on from it. A baby who's left out can have a time of her own, as in `all down 7pm except Cleo 7:30`. If a line has "all" and any other name with no time of its own, it's listed under "Not read", as is a line whose exception is misspelled or has no "all". Naming all three, as in `Ada, Ben and Cleo all asleep 7pm`, is fine. Brackets, and whatever follows a `#`, are skipped unless they name a baby in a line about all. So are most remarks after a whole entry, and `Cleo nap 1-2pm, didn't sleep` is still read as a nap.
 
@@ -63,6 +65,7 @@ These are proved, for every input that doesn't overflow a 64-bit number:
 - No lane holds a minute of sleep twice, and minutes of sleep that follow each other are always one stretch, midnight or not (stretches.stet).
 - No minute of a waking that a lane is given as a range is sleep, whatever else was noted. Nor is the minute of a "still awake" (lane.stet, accounts.stet). Getting those from the notes to the lane is only tested.
 - Given a baby's entries in time order, less those that fall within a waking, no sleep is counted from a waking to the next falling asleep, or on either side of a "still awake". None is counted between two neighboring entries of the same kind that are over 20 minutes apart, unless both are ends of whole ranges. There's none before the first falling asleep or after the last waking. A sleep whose two ends pair up is counted in full (lane.stet).
+- The step that moves night shifts leaves every entry of a list that starts beside its date where it was (shifts.stet). Telling which lists those are is only tested.
 - Every night is listed, its longest sleep is the longest shared stretch that belongs to it, and no stretch belongs to two nights (nights.stet).
 - A sibling's time until waking is the true distance to the end of its recorded sleep, and a tally never has more followed wakings than chances (wakings.stet).
 

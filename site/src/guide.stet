@@ -37,5 +37,8 @@ pub view Guide() {
       <div><dt><code>{written}</code></dt><dd>{meaning}</dd></div>
     }
   </dl>
+  <p>
+    "A date on the same line as an entry is the calendar's, so write a night shift below its date, and not beside it."
+  </p>
   <p>"Paste in both parents' notes. A sleep that's in both counts once."</p>
 }

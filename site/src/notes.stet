@@ -34,6 +34,10 @@ pub fn read(text: Str, calendar: Calendar) -> Notes {
   var problems = List<Problem>()
   for index, line in lines {
     reader.read_line(line, texts[index], index + 1) catch why {
+      if line.date is not none and reader.looks_like_entry(line.rest) {
+        reader.is_beside_date = true
+      }
+
       problems.push(Problem { line: index + 1, text: texts[index], why })
     }
   }
@@ -57,6 +61,8 @@ type Reader {
   cursors: [Cursor?; 3] = [none, none, none],
   // The cursor after the list's first entry, which a baby's own first entry is taken to be near.
   list_start: Cursor? = none,
+  // Whether the list began with an entry on its date's own line.
+  is_beside_date: Bool = false,
   lists: List<DateList> = [],
 }
 
@@ -82,13 +88,28 @@ fn Reader.read_line(edit self, line: Dated, text: Str, number: Int) {
   }
 
   match meant {
-    :entries(found) => @add_entries(found, number)
+    :entries(found) => {
+      if line.date is not none { @is_beside_date = true }
+      @add_entries(found, number)
+    }
     :timeless(said) => @read_heading(said, line)
   }
 }
 
 fn Reader.is_name(self, piece: Piece) -> Bool {
   piece is :word(word) and @keys.has(words.key_of(word))
+}
+
+// An entry that can't be read still shows how its date was meant. A title such as "week 12"
+// doesn't.
+fn Reader.looks_like_entry(self, rest: [Piece]) -> Bool {
+  rest.any(piece => piece is :number(_)) and rest.any(piece => @is_name(piece) or is_action(piece))
+}
+
+fn is_action(piece: Piece) -> Bool {
+  piece is :word(word)
+    and words.meaning_of(words.key_of(word)) is some(meaning)
+    and phrases.has_action([meaning])
 }
 
 fn Reader.start_date(edit self, written: Written) {
@@ -100,7 +121,9 @@ fn Reader.start_date(edit self, written: Written) {
   (@date, @first_date, @last_date) = (date, first, date)
 }
 
-fn Reader.rewind(edit self) { (@cursors, @list_start) = ([none, none, none], none) }
+fn Reader.rewind(edit self) {
+  (@cursors, @list_start, @is_beside_date) = ([none, none, none], none, false)
+}
 
 // A line with no time may be a heading such as "Ada:", "Feeds:" or "Dad's notes", or just a remark.
 fn Reader.read_heading(edit self, said: Words, line: Dated) {
@@ -139,7 +162,7 @@ fn Reader.add_entries(edit self, found: [Phrase], line: Int) {
 
   if @list_start is none {
     @list_start = line_start
-    @lists.push(DateList { date, facts: [] })
+    @lists.push(DateList { date, is_beside_date: @is_beside_date, facts: [] })
   }
 
   @cursors = cursors

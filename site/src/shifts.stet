@@ -9,7 +9,8 @@ import ./facts { Fact }
 const dawn = 5 * hour
 
 // The entries from a date, or from a heading such as "Dad's notes", down to the next of either.
-pub data DateList { date: Int, facts: List<Fact> }
+// A date that shares its line with an entry is the calendar's.
+pub data DateList { date: Int, is_beside_date: Bool, facts: List<Fact> }
 
 fn DateList.starts_before(self, time: Int, fact: Fact) -> Bool {
   fact.event.start() < @date * day + time
@@ -20,7 +21,7 @@ fn DateList.reaches_noon(self) -> Bool {
 }
 
 fn DateList.is_night_shift(self) -> Bool {
-  @facts.first() is some(first) and @starts_before(morning, first) and not @reaches_noon()
+  not @is_beside_date and @facts.first() is some(first) and @starts_before(morning, first) and not @reaches_noon()
 }
 
 fn DateList.is_by_calendar(self) -> Bool {
@@ -29,6 +30,11 @@ fn DateList.is_by_calendar(self) -> Bool {
 
 // The facts of all the lists, in the order that they were written.
 pub fn place(take lists: List<DateList>) -> List<Fact> {
+  // A list that starts beside its date never moves, whatever the other lists are.
+  claim every list in old lists {
+    if list.is_beside_date { every fact in list.facts { result.has(fact) } }
+  }
+
   var reaching_noon = Set<Int>(), by_calendar = Set<Int>()
   for list in lists {
     if list.reaches_noon() { reaching_noon.add(list.date) }
