@@ -748,3 +748,51 @@ test "a log with a date on every line reads back as it was slept, in any order" 
   chart = chart_of(["Babies: Ada, Ben, Cleo", pasted])
   expect chart.babies.map(baby => pairs(baby.lane.asleep)) == slept
 }
+
+test "a baby who's excepted for a waking has the rest of the sleep" {
+  lines = on_monday([
+    each(
+      "all 7pm-6am but Cleo up 2-2:30am",
+      "all slept 7pm-6am except Cleo woke 2am, asleep 2:30am",
+      "all slept 7pm-6am, except Cleo who woke 2-2:30am",
+      "all slept 7pm-6am except Cleo, who woke 2-2:30am",
+      "all slept 7pm-6am except Cleo, Cleo up 2-2:30am",
+      "all 7pm for 11h (but Cleo up 2 for 30 min)",
+      "19:00-06:00 all asleep but Cleo up 02:00-02:30",
+    ),
+  ])
+
+  expect sleeps(lines, baby: 2) == ["4/1 19:00 to 5/1 2:00", "5/1 2:30 to 5/1 6:00"]
+  expect longest_sleeps(lines) == ["4 Jan 7h 00m 19:00–02:00"]
+}
+
+expect sleeps(on_monday(["all nap 1-2:30pm except Cleo woke 1:45pm"]), baby: 2)
+  == ["4/1 13:00 to 4/1 13:45"]
+
+test "each exception to a sleep is judged by itself" {
+  expect entries(["all 7pm-6am but Ben up 1-1:30am, not Cleo"])
+    == entries(["Ada and Ben 7pm-6am", "Ben up 1-1:30am"])
+  expect entries(["all 7pm-6am except Ben and Cleo, Ben up 1-1:30am, Cleo up 6:30am"])
+    == entries(["Ada and Ben 7pm-6am, Ben up 1-1:30am, Cleo up 6:30am"])
+  expect entries(["all nap 1-2pm but Ben woke 1:30, all 7pm-6am but Cleo up 2-2:30"])
+    == entries(["all nap 1-2pm", "Ben woke 1:30", "all 7pm-6am", "Cleo up 2-2:30"])
+}
+
+test "any other exception leaves the baby without the sleep" {
+  line: Str = each(
+    "all nap 1-2:30pm except Cleo awake 1-2:30pm",
+    "all 7pm-6am but Cleo still awake 8pm",
+    "all but Cleo 7pm-6am, Cleo up 2-2:30am",
+    "all 7pm-6am but Cleo up until 8pm",
+    "all 7pm-6am but Cleo fed 1am, up 2-2:30am",
+    "all down 7pm but Cleo up 2-2:30am",
+    "all nap 1-2pm but Cleo refused, Cleo crying 1:30pm",
+    "all nap 1-2pm, but Cleo refused, Cleo crying 1:30pm",
+    "all nap 1-2pm except Cleo, woke 1:30pm",
+    "all nap 1-2pm except Cleo, all up 1:30pm",
+  )
+
+  expect sleeps(on_monday([line]), baby: 2).is_empty()
+}
+
+expect entries(["7pm-6am all asleep but Cleo up 6:30am"]) is none
