@@ -796,3 +796,58 @@ test "any other exception leaves the baby without the sleep" {
 }
 
 expect entries(["7pm-6am all asleep but Cleo up 6:30am"]) is none
+
+// Sleeps for all, each as its start and its length in quarters of an hour.
+const whole_sleeps: [(Int, Int); 6] = [
+  (19 * 60, 44),
+  (22 * 60, 40),
+  (30, 20),
+  (9 * 60, 3),
+  (13 * 60, 6),
+  (17 * 60, 2),
+]
+
+// What an excepted baby's own entry may say, and whether it begins with a waking.
+const own_entries: [(Str, Bool)] = [
+  ("up <->", true), ("who woke <, asleep >", true), ("awake < for 10 min", true), ("woke <", true),
+  ("crying <-?", true), ("woke and fed <", true), ("still awake <", false), ("still up <->", false),
+  ("up until <", false), ("up ?-<", false), ("fed <, up >", false), ("asleep <", false),
+  ("slept <->", false),
+]
+
+test "an exception costs a baby the sleep unless she woke within it" (
+  sleep: Sixth,
+  quarter: u8,
+  exception: Sixth,
+  first: log.Baby,
+  second: log.Baby,
+  has_comma: Bool,
+  has_half: Bool,
+) {
+  (from, quarters) = whole_sleeps[sleep]
+  to = from + 15 * quarters
+  for woke in [
+    from - 15,
+    from,
+    from + 1,
+    from + 15 * (Int(quarter) % quarters),
+    to - 1,
+    to,
+    to + 15,
+  ] {
+    (entry, is_waking) = own_entries[(Int(quarter) + woke) % own_entries.size]
+    excepted = Set.of([first, second]).keys().map(baby => baby_names[baby])
+    others = baby_names.filter(name => not excepted.has(name)).join(" and ")
+    range = "{clock_time(from, has_half)}-{clock_time(to, true)}"
+    own = "{excepted.join(" and ")} "
+      + entry.replace("<", clock_time(woke, has_half)).replace(">", clock_time(woke + 10, has_half))
+    found =
+      entries(["all slept {range}{if has_comma { "," } else { "" }} {exceptions[exception]} {own}"])
+    expect found is not none
+    if is_waking and from < woke < to {
+      expect found == entries(["all slept {range}", own])
+    } else {
+      expect found == entries(["{others} slept {range}, {own}"])
+    }
+  }
+}
