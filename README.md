@@ -40,7 +40,9 @@ It's written in Stet, whose pages are experimental. It has only been tried in Ch
 
 The limit is that the notes can't always settle which morning is meant. A night shift has to be written below its date, and not beside it, or it's drawn a day early. A second list that really is the date's own early morning moves too, unless another list shows that the date is kept by the calendar. A night shift whose evening nobody noted stays a day early. The "As read" tab shows where each entry went.
 
-**"All but Cleo" says nothing about Cleo.** After "all", or a word that means it, "but", "except", "except for", "apart from" and "not" leave out the one or two babies named next. They can come before the time or after it, in a heading, or in brackets. In a line of several entries, they go with the one that they're beside and those that carry on from it. A baby who's left out can have a time of her own, as in `all down 7pm except Cleo 7:30`. If a line has "all" and any other name with no time of its own, it's listed under "Not read", as is a line whose exception is misspelled or has no "all". Naming all three, as in `Ada, Ben and Cleo all asleep 7pm`, is fine. Brackets, and whatever follows a `#`, are skipped unless they name a baby in a line about all. So are most remarks after a whole entry, and `Cleo nap 1-2pm, didn't sleep` is still read as a nap.
+**"All but Cleo" says nothing about Cleo,** unless she woke within the sleep, as below. After "all", or a word that means it, "but", "except", "except for", "apart from" and "not" leave out the one or two babies named next. They can come before the time or after it, in a heading, or in brackets. In a line of several entries, they go with the one that they're beside and those that carry on from it. A baby who's left out can have a time of her own, as in `all down 7pm except Cleo 7:30`. If a line has "all" and any other name with no time of its own, it's listed under "Not read", as is a line whose exception is misspelled or has no "all". Naming all three, as in `Ada, Ben and Cleo all asleep 7pm`, is fine. Brackets, and whatever follows a `#`, are skipped unless they name a baby in a line about all. So are most remarks after a whole entry, and `Cleo nap 1-2pm, didn't sleep` is still read as a nap.
+
+**"All slept, but Cleo woke" gives Cleo the sleep too.** `all 7pm-6am but Cleo up 2-2:30am` is read as if `Cleo up 2-2:30am` were the next line. For that, the sleep has to be a range or have a length, and the exception has to follow it. The baby's own entry has to come next, and begin with a waking that starts after the sleep does and before it ends. "Still awake" and "up until" aren't wakings. It's the same for two babies.
 
 **"Still asleep" starts no sleep and ends none,** whatever time or range it has. So does "still sleeping". **"Still awake" or "still up" means that the baby is awake then.** If she was last noted going to sleep, even in that same minute, the time since then is unknown, and is listed with the forgotten entries. If she was last noted waking, she has been awake since, for up to 6 hours.
 
@@ -77,7 +79,7 @@ It's all in site/src.
 
 | | |
 |-|-|
-| Reading notes | pieces, dates, times, words, exceptions, clauses, phrases, placing, facts, shifts, notes |
+| Reading notes | pieces, dates, times, words, exceptions, clauses, phrases, placing, facts, wakers, shifts, notes |
 | The rules | stretches, clock, accounts, lane, log, chart, nights, wakings, habits, study |
 | Geometry and words | viewport, frame, readout, verdict, wording |
 | State | nursery, camera, brush, switching |

@@ -44,6 +44,31 @@ pub fn take_exception(pieces: [Piece], edit at: Int, names: [Text], has_time: Bo
   }
 }
 
+// Whether words such as "but Cleo" begin at `at`.
+pub fn begins_at(pieces: [Piece], at: Int, names: [Text]) -> Bool {
+  end_of_opening(pieces, at) is some(next) and baby_at(pieces, next, names) is not none
+}
+
+// The ways to punctuate a line that has an exception after a time: as it's written, and with each
+// such exception starting a clause. In "7pm-6am all asleep but Cleo up 2am" or "all 7pm-6am but
+// Cleo, who woke 2am", only the second gives Cleo an entry of her own.
+pub fn punctuations(pieces: [Piece], names: [Text]) -> List<List<Piece>> {
+  var ways = List<List<Piece>>()
+  time = pieces.find_where(piece => piece is :number(_)) else return ways
+  for at in time..pieces.size {
+    if not begins_at(pieces, at, names) { continue }
+    if ways.is_empty() { ways.push(pieces) }
+    var way = pieces[..at] + [:comma]
+    for next in at..pieces.size {
+      if pieces[next] != :comma or word_at(pieces, next + 1) != "who" { way.push(pieces[next]) }
+    }
+
+    ways.push(way)
+  }
+
+  ways
+}
+
 // Where a name would come, if the words at `at` could open an exception.
 fn end_of_opening(pieces: [Piece], at: Int) -> Int? {
   if word_at(pieces, at) is not ("but" | "except" | "apart" | "not") { return none }

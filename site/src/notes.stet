@@ -1,11 +1,13 @@
 // Reads a whole page of rough notes. Each line is taken whole, or else is reported and left out.
 import ./dates { Calendar, Written }
+import ./exceptions
 import ./facts { Fact }
 import ./log { Log }
-import ./phrases { Misread, Phrase, Words }
+import ./phrases { Line, Misread, Phrase, Words }
 import ./pieces { Piece }
 import ./placing { Cursor }
 import ./shifts { DateList }
+import ./wakers
 import ./words
 
 // A mistyped year would otherwise stretch the chart over decades.
@@ -79,12 +81,12 @@ fn Reader.new(written: [Written], names: [Text], calendar: Calendar) -> Reader {
 fn Reader.read_line(edit self, line: Dated, text: Str, number: Int) {
   if line.date is some(written) { @start_date(written) }
   if words.declared_names(line.rest) is not none { return }
-  var meant = phrases.read_line(line.rest, @keys, @heading)
+  var meant = @meaning_of(line.rest)
 
   // Beside "all", a comment such as "(not Cleo)" or "(Cleo awake)" changes who is meant.
   if meant.is_about_all() and (text.has('(') or text.has('#')) {
     fuller = pieces.pieces_keeping(text, comment => comment.any(piece => @is_name(piece)))
-    meant = phrases.read_line(dated(fuller).rest, @keys, @heading)
+    meant = @meaning_of(dated(fuller).rest)
   }
 
   match meant {
@@ -94,6 +96,21 @@ fn Reader.read_line(edit self, line: Dated, text: Str, number: Int) {
     }
     :timeless(said) => @read_heading(said, line)
   }
+}
+
+// Another punctuation is only taken if it shows that a baby woke within a sleep for all.
+fn Reader.meaning_of(self, written: [Piece]) -> Line {
+  for way in exceptions.punctuations(written, @keys) {
+    kept = @with_wakers(way) catch _ { none }
+    if kept is some(found) { return :entries(found) }
+  }
+
+  phrases.read_line(written, @keys, @heading)
+}
+
+fn Reader.with_wakers(self, written: [Piece]) -> List<Phrase>? {
+  :entries(found) = phrases.read_line(written, @keys, @heading) else return none
+  wakers.put_back(found, tried => @place(tried).facts)
 }
 
 fn Reader.is_name(self, piece: Piece) -> Bool {
@@ -144,9 +161,11 @@ fn Reader.read_heading(edit self, said: Words, line: Dated) {
   }
 }
 
+// A line's facts, the cursors after it, and the cursor after its first entry.
+data Placed { facts: List<Fact>, cursors: [Cursor?; 3], start: Cursor? }
+
 // This works on a copy of the cursors, so that a line that fails partway leaves no trace.
-fn Reader.add_entries(edit self, found: [Phrase], line: Int) {
-  date = @date else fail Misread.no_date
+fn Reader.place(self, found: [Phrase], date: Int = 0, line: Int = 0) -> Placed {
   var cursors = @cursors, added = List<Fact>(), line_start: Cursor? = none
   for index, phrase in found {
     for baby in phrase.babies {
@@ -160,8 +179,14 @@ fn Reader.add_entries(edit self, found: [Phrase], line: Int) {
     }
   }
 
+  Placed { facts: added, cursors, start: line_start }
+}
+
+fn Reader.add_entries(edit self, found: [Phrase], line: Int) {
+  date = @date else fail Misread.no_date
+  Placed { facts: added, cursors, start } = take @place(found, date: date, line: line)
   if @list_start is none {
-    @list_start = line_start
+    @list_start = start
     @lists.push(DateList { date, is_beside_date: @is_beside_date, facts: [] })
   }
 

@@ -301,7 +301,7 @@ fn entries(lines: [Str]) -> List<Text>? {
 
 const words_for_all: [Str; 6] = ["all", "Everyone", "everybody", "babies", "triplets", "all three"]
 
-const exceptions: [Str; 6] = ["but", "except", "except for", "apart from", "not", "but not"]
+const excepting: [Str; 6] = ["but", "except", "except for", "apart from", "not", "but not"]
 
 const doings: [(Str, Str); 6] = [
   ("nap", "1-2:30pm"), ("", "19:00-06:00"), ("asleep", "7pm"), ("up", "2-2:30am"), ("woke", "6am"),
@@ -343,7 +343,7 @@ test "leaving babies out of all is the same as naming the others" (
   if layout.order == 1 and layout.extra_after == 1 and layout.setting != :brackets { return }
   left_out = Set.of([first, second]).keys().map(baby => baby_names[baby])
   others = baby_names.filter(name => not left_out.has(name))
-  line = layout.line(words_for_all[layout.all], "{exceptions[exception]} {left_out.join(" and ")}")
+  line = layout.line(words_for_all[layout.all], "{excepting[exception]} {left_out.join(" and ")}")
   expect entries([line]) is not none
   expect entries([line]) == entries([layout.line(others.join(" and "), "")])
 }
@@ -842,7 +842,7 @@ test "an exception costs a baby the sleep unless she woke within it" (
     own = "{excepted.join(" and ")} "
       + entry.replace("<", clock_time(woke, has_half)).replace(">", clock_time(woke + 10, has_half))
     found =
-      entries(["all slept {range}{if has_comma { "," } else { "" }} {exceptions[exception]} {own}"])
+      entries(["all slept {range}{if has_comma { "," } else { "" }} {excepting[exception]} {own}"])
     expect found is not none
     if is_waking and from < woke < to {
       expect found == entries(["all slept {range}", own])

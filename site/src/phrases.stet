@@ -47,7 +47,28 @@ pub data Words {
   left_out: List<Baby> = [],
 }
 
-pub data Phrase { babies: List<Baby>, verbs: List<Meaning>, when: When, is_all: Bool }
+pub data Phrase {
+  babies: List<Baby>,
+  verbs: List<Meaning>,
+  when: When,
+  is_all: Bool,
+  // Those of its babies who were left out of an entry for all, just before this one of their own.
+  excepted: List<Baby> = [],
+}
+
+fn Phrase.is_sleep(self) -> Bool {
+  @verbs.any(verb => verb is :sleep | :nap | :bed)
+    and not @verbs.any(verb => verb is :wake | :still)
+}
+
+pub fn Phrase.is_whole_sleep(self) -> Bool {
+  @is_sleep() and @when is :between(_, _) | :lasting(_, _)
+}
+
+// "Still awake 8pm" and "up until 8pm" don't say that the baby had been asleep.
+pub fn Phrase.begins_with_waking(self) -> Bool {
+  @verbs.has(:wake) and not @verbs.has(:still) and @when is not (:until(_) | :start_unknown(_))
+}
 
 pub type Line = entries(List<Phrase>) | timeless(Words)
 
@@ -83,6 +104,8 @@ type Reading {
   pending: Words = Words {},
   // Inside a comment, what the line goes on about after it.
   outside: Words? = none,
+  // The babies who have been left out of the latest entry for all, with nothing else said of them.
+  just_excepted: List<Baby> = [],
   says_all: Bool = false,
   has_untimed_name: Bool = false,
 }
@@ -100,6 +123,7 @@ fn Reading.add(edit self, group: [Token], names: [Text]) {
   // In "all down 7pm except Cleo 7:30", Cleo is left out of the first time and has the second.
   if exception is some((babies, is_set_off)) {
     @leave_out(babies)
+    if when is not none or before.is_only_names() { @just_excepted.extend(babies) }
     @pending.left_out.retain(baby => not babies.has(baby))
     if not is_set_off and @pending.babies.is_empty() {
       if when is none { @pending = Words {} } else { @pending.babies = babies }
@@ -114,7 +138,10 @@ fn Reading.add(edit self, group: [Token], names: [Text]) {
 }
 
 fn Reading.add_phrase(edit self, when: When, after: Words) {
-  phrase = phrase_of(@pending, when, after, @carried, @phrases.last()?.when)
+  var phrase = phrase_of(@pending, when, after, @carried, @phrases.last()?.when)
+  if phrase.is_all { @just_excepted.clear() }
+  phrase.excepted = phrase.babies.filter(baby => @just_excepted.has(baby))
+  @just_excepted.retain(baby => not phrase.babies.has(baby))
   is_name_unused = if @pending.babies.is_empty() {
     after.is_all_and_some()
   } else {
@@ -131,6 +158,7 @@ fn Reading.add_phrase(edit self, when: When, after: Words) {
 // An aside such as "Ben still asleep" notes nothing, but the line may go on about Ben.
 fn Reading.end_aside(edit self) {
   aside = replace(edit @pending, Words {})
+  @just_excepted.clear()
   @has_untimed_name = @has_untimed_name or aside.has_name()
 
   // "Cleo down 7pm, still awake" isn't a sleep.
