@@ -851,3 +851,61 @@ test "an exception costs a baby the sleep unless she woke within it" (
     }
   }
 }
+
+test "a nap that didn't happen isn't counted" {
+  line: Str = each(
+    "Cleo nap 1-2pm, didn't sleep",
+    "Cleo nap 1-2pm (no sleep)",
+    "Cleo nap 1-2pm - refused",
+    "Cleo down 1pm but wouldn't settle",
+  )
+
+  notes = read(on_monday(["Ada and Ben nap 1-2pm", line]).join("\n"), calendar)
+  expect notes.problems.map(problem => problem.line) == [4]
+  expect notes.facts.map(fact => fact.baby) == [0, 1]
+  expect Chart.of(notes.log())?.shared.spans == []
+}
+
+test "a remark that doesn't deny the sleep leaves its line alone" {
+  lines = on_monday([
+    "Ada nap 1-2pm, refused bottle",
+    "Ada 7pm-6am, didn't wake",
+    "Ben 7pm-6am, didn't sleep well",
+    "Cleo down 7pm, woke 2am, wouldn't settle, asleep 3:30am, woke 6am",
+  ])
+
+  expect sleeps(lines)[0] == "4/1 13:00 to 4/1 14:00"
+  expect longest_sleeps(lines) == ["4 Jan 7h 00m 19:00–02:00"]
+}
+
+test "a denial is heard among other remarks and entries" {
+  line: Str = each(
+    "Cleo nap 1-2pm in the cot, Didn’t sleep!",
+    "Cleo nap 1-2pm (cot), didnt sleep - teething",
+    "Cleo nap 1-2pm (no sleep, teething)",
+    "Cleo nap 1-2pm, no nap, fed 2:30pm",
+    "Ada nap 1-2pm (failed) Ben nap 2-3pm",
+    "Cleo woke 2am (wouldn't settle) down 3am (refused)",
+    "all nap 1-2pm, nobody slept but Cleo",
+    "all nap 1-2pm (Cleo 1:30-2pm) # failed",
+    "4 Jan 13:00 Cleo down failed",
+  )
+
+  expect entries([line]) is none
+}
+
+test "a denial of something else isn't one of the sleep" {
+  line: Str = each(
+    "Ada nap 1-2pm bottle refused",
+    "Ada nap 1-2pm bottle, refused",
+    "Ada nap 1-2pm, bottle - refused",
+    "Ada nap 1-2pm, Ben didn't sleep",
+    "Ada nap 1-2pm Ben didn't sleep",
+    "Ada nap 1-2pm (Ben nap 1-2pm, refused)",
+    "Ada nap 1-2pm then wouldn't settle",
+    "all nap 1-2pm except Ben and Cleo - refused",
+    "all nap 1-2pm (not Ben or Cleo) (no sleep)",
+  )
+
+  expect entries([line]) == entries(["Ada nap 1-2pm"])
+}
