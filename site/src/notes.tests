@@ -909,3 +909,49 @@ test "a denial of something else isn't one of the sleep" {
 
   expect entries([line]) == entries(["Ada nap 1-2pm"])
 }
+
+const denying: [Str] = [
+  "didn't sleep", "did not sleep", "didn't nap", "did not nap", "wouldn't sleep", "would not sleep",
+  "wouldn't settle", "would not settle", "never slept", "nobody slept", "no sleep", "no nap",
+  "refused", "failed",
+]
+
+const set_off_by: [Str; 6] = [", ?", " - ?", " but ?", " (?)", " ?", " # ?"]
+
+type Noted = whole_sleep | falling_asleep | other
+
+const before_remarks: [(Str, Noted)] = [
+  ("nap 1-2pm", :whole_sleep),
+  ("slept 19:00-06:00", :whole_sleep),
+  ("nap 1pm for 45 min", :whole_sleep),
+  ("down 1pm", :falling_asleep),
+  ("bed 7", :falling_asleep),
+  ("nap 1pm-?", :falling_asleep),
+  ("woke 2am, asleep 3am", :falling_asleep),
+  ("down 7pm, woke 2am", :other),
+  ("up 2-3am", :other),
+  ("up until 9pm", :other),
+  ("slept until 2am", :other),
+  ("still asleep 3am", :other),
+  ("nap 1-2pm, fed 2:30pm", :other),
+]
+
+test "a line is left out just when a remark denies its sleep" (
+  entry: u8,
+  denial: u8,
+  is_for_all: Bool,
+  says_more: Bool,
+  goes_on: Bool,
+) {
+  (said, noted) = before_remarks[Int(entry) % before_remarks.size]
+  start = "{if is_for_all { "all" } else { "Cleo" }} {said}"
+  remark = denying[Int(denial) % denying.size] + if says_more { " today" } else { "" }
+  for setting in set_off_by {
+    end = if goes_on and not setting.has('#') { ", Ada fed 4pm" } else { "" }
+    is_denied =
+      not says_more and (noted == :whole_sleep or (noted == :falling_asleep and end.is_empty()))
+    found = entries([start + setting.replace("?", remark) + end])
+    expect (found is none) == is_denied
+    expect is_denied or found == entries([start + end])
+  }
+}
