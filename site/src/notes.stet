@@ -1,5 +1,6 @@
 // Reads a whole page of rough notes. Each line is taken whole, or else is reported and left out.
 import ./dates { Calendar, Written }
+import ./denials
 import ./exceptions
 import ./facts { Fact }
 import ./log { Log }
@@ -52,6 +53,13 @@ fn dated(all: [Piece]) -> Dated {
   Dated { date, rest: all[size..] }
 }
 
+fn has_comment(text: Str) -> Bool { text.has('(') or text.has('#') }
+
+// What follows a line's date, along with the comments that `is_kept` picks.
+fn with_comments(text: Str, is_kept: fn([Piece]) -> Bool) -> List<Piece> {
+  dated(pieces.pieces_keeping(text, is_kept)).rest
+}
+
 type Reader {
   keys: List<Text>,
   calendar: Calendar,
@@ -84,14 +92,14 @@ fn Reader.read_line(edit self, line: Dated, text: Str, number: Int) {
   var meant = @meaning_of(line.rest)
 
   // Beside "all", a comment such as "(not Cleo)" or "(Cleo awake)" changes who is meant.
-  if meant.is_about_all() and (text.has('(') or text.has('#')) {
-    fuller = pieces.pieces_keeping(text, comment => comment.any(piece => @is_name(piece)))
-    meant = @meaning_of(dated(fuller).rest)
+  if meant.is_about_all() and has_comment(text) {
+    meant = @meaning_of(with_comments(text, comment => @has_name(comment)))
   }
 
   match meant {
     :entries(found) => {
       if line.date is not none { @is_beside_date = true }
+      if @is_denied(found, line, text) { fail Misread.denied }
       @add_entries(found, number)
     }
     :timeless(said) => @read_heading(said, line)
@@ -113,14 +121,27 @@ fn Reader.with_wakers(self, written: [Piece]) -> List<Phrase>? {
   wakers.put_back(found, tried => @place(tried).facts)
 }
 
-fn Reader.is_name(self, piece: Piece) -> Bool {
-  piece is :word(word) and @keys.has(words.key_of(word))
+// A denial may be in a comment, which is otherwise skipped.
+fn Reader.is_denied(self, found: [Phrase], line: Dated, text: Str) -> Bool {
+  if not found.any(phrase => phrase.is_whole_sleep() or phrase.is_falling_asleep()) { return false }
+  is_about_all = found.any(phrase => phrase.is_all)
+  written = if has_comment(text) {
+    with_comments(text, it => denials.opens_with_denial(it) or (is_about_all and @has_name(it)))
+  } else {
+    line.rest
+  }
+
+  denials.denies_sleep(written, found, start => @meaning_of(start))
+}
+
+fn Reader.has_name(self, written: [Piece]) -> Bool {
+  written.any(piece => piece is :word(word) and @keys.has(words.key_of(word)))
 }
 
 // An entry that can't be read still shows how its date was meant. A title such as "week 12"
 // doesn't.
 fn Reader.looks_like_entry(self, rest: [Piece]) -> Bool {
-  rest.any(piece => piece is :number(_)) and rest.any(piece => @is_name(piece) or is_action(piece))
+  rest.any(piece => piece is :number(_)) and (@has_name(rest) or rest.any(is_action))
 }
 
 fn is_action(piece: Piece) -> Bool {

@@ -889,6 +889,7 @@ test "a denial is heard among other remarks and entries" {
     "all nap 1-2pm, nobody slept but Cleo",
     "all nap 1-2pm (Cleo 1:30-2pm) # failed",
     "4 Jan 13:00 Cleo down failed",
+    "Cleo down noon (wouldn't settle, 3 tries)",
   )
 
   expect entries([line]) is none

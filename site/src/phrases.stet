@@ -15,6 +15,7 @@ pub type Misread =
   | unclear
   | all_and_name
   | unclear_exception
+  | denied
   | too_long
   | bad_date
   | far_date
@@ -29,6 +30,7 @@ pub fn Misread.explanation(self) -> Text {
     :unclear => "It isn't clear whether this is a sleep, a waking or a feed."
     :all_and_name => "It says “all”, and names a baby with no time of their own."
     :unclear_exception => "It isn't clear who is left out, or of what."
+    :denied => "It says that the sleep didn't happen."
     :too_long => "That would last over 14 hours, or no time at all."
     :bad_date => "There's no such date."
     :far_date => "That's over two years from the first date in the notes."
@@ -54,6 +56,8 @@ pub data Phrase {
   is_all: Bool,
   // Those of its babies who were left out of an entry for all, just before this one of their own.
   excepted: List<Baby> = [],
+  // Whether words that aren't its own come after it, and before the next.
+  has_remark: Bool = false,
 }
 
 fn Phrase.is_sleep(self) -> Bool {
@@ -64,6 +68,8 @@ fn Phrase.is_sleep(self) -> Bool {
 pub fn Phrase.is_whole_sleep(self) -> Bool {
   @is_sleep() and @when is :between(_, _) | :lasting(_, _)
 }
+
+pub fn Phrase.is_falling_asleep(self) -> Bool { @is_sleep() and @when is :at(_) | :end_unknown(_) }
 
 // "Still awake 8pm" and "up until 8pm" don't say that the baby had been asleep.
 pub fn Phrase.begins_with_waking(self) -> Bool {
@@ -113,6 +119,9 @@ type Reading {
 fn Reading.add(edit self, group: [Token], names: [Text]) {
   (before, when, after) = split_at_time(group, names)
   @says_all = @says_all or before.is_all or after.is_all
+  if when is none and not group.is_empty() and not @phrases.is_empty() {
+    @phrases[@phrases.size - 1].has_remark = true
+  }
 
   // In "Ben still asleep, Cleo woke 3am", the time is Cleo's alone.
   is_handed_over = when is not none and not (before.babies.is_empty() or @pending.babies.is_empty())
@@ -314,5 +323,8 @@ fn phrase_of(before: Words, when: When, after: Words, carried: Words, previous: 
 
   is_muddled = verbs.has(:hedge) or (verbs.has(:sleep) and verbs.has(:wake))
   if is_muddled or not has_action(verbs) { fail Misread.unclear }
-  Phrase { babies: Set.of(subject.babies).keys(), verbs, when, is_all: subject.is_all }
+  has_remark = not (after.remarks.is_empty() and after.left_out.is_empty())
+    or not (before.babies.is_empty() or after.babies.is_empty())
+    or (has_action(before.verbs) and not after.verbs.is_empty())
+  Phrase { babies: Set.of(subject.babies).keys(), verbs, when, is_all: subject.is_all, has_remark }
 }

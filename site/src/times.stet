@@ -115,8 +115,10 @@ table minutes_in(unit: Str) -> Int? {
   else                                      => none
 }
 
+pub fn is_volume(unit: Str) -> Bool { unit is "ml" | "mls" | "oz" }
+
 pub fn is_unit(word: Str) -> Bool {
-  minutes_in(word) is not none or word is "ml" | "mls" | "oz" | "cc" | "g" | "x" | "times"
+  minutes_in(word) is not none or is_volume(word) or word is "cc" | "g" | "x" | "times"
 }
 
 // Reads "45 min", "1.5h", "1h20" or "1h 20m".

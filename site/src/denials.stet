@@ -1,0 +1,65 @@
+// Finds a remark that takes back the sleep before it, as in "Cleo nap 1-2pm, didn't sleep".
+import ./phrases { Line, Phrase }
+import ./pieces { Piece, word_at }
+import ./times
+import ./words
+
+// The wordings are matched whole, since "didn't sleep well" and "refused bottle" deny no sleep.
+table is_denial(remark: Str) -> Bool {
+  "didn't sleep" or "didnt sleep" or "did not sleep" => true
+  "didn't nap" or "didnt nap" or "did not nap" => true
+  "wouldn't sleep" or "wouldnt sleep" or "would not sleep" => true
+  "wouldn't settle" or "wouldnt settle" or "would not settle" => true
+  "never slept" or "nobody slept" or "no sleep" or "no nap" or "refused" or "failed" => true
+  else => false
+}
+
+// `found` is the line's entries, and `read` reads the start of the line.
+pub fn denies_sleep<E>(pieces: [Piece], found: [Phrase], read: fn([Piece]) -> Line fails E) -> Bool {
+  for at in 1..pieces.size {
+    if not begins_at(pieces, at) { continue }
+    end = end_of_entry(pieces, at) else continue
+    :entries(before) = (read(pieces[..end]) catch _ { continue }) else continue
+    entry = before[before.size - 1]
+    is_last = before.size == found.size
+    if not entry.has_remark and (entry.is_whole_sleep() or (is_last and entry.is_falling_asleep())) {
+      return true
+    }
+  }
+
+  false
+}
+
+pub fn opens_with_denial(comment: [Piece]) -> Bool {
+  var at = 0
+  while at < comment.size and sets_off(comment, at) { at += 1 }
+  begins_at(comment, at)
+}
+
+fn sets_off(pieces: [Piece], at: Int) -> Bool {
+  pieces[at] is :comma | :dash | :bracket or word_at(pieces, at) == "but"
+}
+
+fn begins_at(pieces: [Piece], at: Int) -> Bool {
+  if pieces.get(at) is not some(:word(_)) { return false }
+  var remark = List<Text>()
+  for next in at..pieces.size {
+    if sets_off(pieces, next) { break }
+    if pieces[next] is :number(_) or remark.size > 3 { return false }
+    if pieces[next] is :word(word) { remark.push(words.key_of(word)) }
+  }
+
+  is_denial(remark.join(" "))
+}
+
+// Where the entry before a denial would end. It's none if the denial only ends a longer remark, as
+// it does in "then wouldn't settle" and "90ml refused".
+fn end_of_entry(pieces: [Piece], denial: Int) -> Int? {
+  var end = denial
+  while end > 0 and sets_off(pieces, end - 1) { end -= 1 }
+  last = word_at(pieces, end - 1)
+  is_joined = end == denial
+    and words.meaning_of(last) == :filler
+    and last is not ("am" | "pm" | "ish" | "noon" | "midday" | "midnight")
+  if is_joined or times.is_volume(last) { none } else { end }
+}
