@@ -956,3 +956,65 @@ test "a line is left out just when a remark denies its sleep" (
     expect is_denied or found == entries([start + end])
   }
 }
+
+test "a feed of all can give each baby's amount" {
+  lines = on_monday([
+    "all fed 6pm, Ada 90ml, Ben 120ml, Cleo 100ml",
+    "all fed 2am (Ada 90, Ben 120)",
+    "all fed 5am (Cleo refused)",
+  ])
+
+  expect problems(lines) == [(5, :all_and_name)]
+  babies = read(lines.join("\n"), calendar).log().babies
+  expect babies.all(baby => baby.feeds.map(shown) == ["4/1 18:00", "5/1 2:00"])
+}
+
+test "an amount doesn't lend its baby to the next entry" {
+  expect entries(["all fed 6pm, Ada 90ml, Ben down 7pm"]) == entries(["all fed 6pm, Ben down 7pm"])
+  expect entries(["all fed 6pm Ada 90ml Ben down 7pm"]) == entries(["all fed 6pm, Ben down 7pm"])
+  expect entries(["all fed 6pm, Ada 90ml, not Cleo"]) == entries(["Ada and Ben fed 6pm"])
+  expect entries(["all fed and down 7pm - Ada 90ml", "all up 6am"])
+    == entries(["all fed and down 7pm", "all up 6am"])
+  expect entries(["All:", "Feeds:", "6pm (Ada 90)"]) == entries(["all fed 6pm"])
+  expect entries(["all fed 6pm, down 7pm, Ada 90ml"]) == entries(["all fed 6pm, down 7pm"])
+}
+
+test "a name with an amount can still have a time of its own" {
+  own: Str = each(
+    ", Cleo 6:30 100ml",
+    ", Cleo 100ml at 6:30",
+    ", 6:30 Cleo 100ml",
+    " (Cleo 6:30)",
+    " (Cleo 6.30)",
+    " (Cleo 1830)",
+  )
+
+  expect entries(["all fed 6pm{own}"]) == entries(["all fed 6pm, Cleo fed 6:30pm"])
+  expect entries(["all fed 6pm Ada 90ml Ben 120ml down 7pm"])
+    == entries(["all fed 6pm, Ada and Ben down 7pm"])
+  expect entries(["all fed 6pm except Cleo 60ml"]) == entries(["Ada and Ben fed 6pm"])
+}
+
+test "a number is still a time where it can't be an amount" {
+  expect entries([each("all fed 6pm, Cleo 7", "all fed 6pm (Cleo at 7)", "all fed 6pm # Cleo 7")])
+    == entries(["all fed 6pm, Cleo fed 7pm"])
+  expect entries(["all fed 6pm, down 7pm (Cleo 8)"])
+    == entries(["all fed 6pm, down 7pm, Cleo down 8pm"])
+}
+
+test "any other name after all is still refused" {
+  line: Str = each(
+    "all fed 6pm, Ada 90",
+    "all fed 6pm # Ada 90",
+    "all fed 6pm, Ada 90ml, Ben",
+    "all fed 6pm, Ada 90ml and Ben",
+    "all fed 6pm, Ada fussy Ben 90ml",
+    "all fed 6pm (Ada 90, Cleo refused)",
+    "all fed 6pm, Ada refused 90ml",
+    "all fed 6pm, Ada 20 min",
+    "all fed 6pm, down 7pm, Ada 90ml still awake",
+    "all nap 1-2pm, Ada 90ml",
+  )
+
+  expect problems(on_monday([line])) == [(3, :all_and_name)]
+}
