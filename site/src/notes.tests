@@ -1018,3 +1018,51 @@ test "any other name after all is still refused" {
 
   expect problems(on_monday([line])) == [(3, :all_and_name)]
 }
+
+const feeds_of_all: [Str; 6] = [
+  "all fed 6pm", "18:00 everyone fed", "all but Ben fed 2am", "all up 2am, fed 2:10",
+  "all bottles 6-6:30pm", "triplets fed 2am, 5am",
+]
+
+// The last two are only amounts in brackets.
+const amounts_written: [Str] = [
+  "? #ml", "?: # ml", "? took #.5oz", "? - # oz formula", "? (#ml)", "? (#)", "? and Ada #ml",
+  "? #", "?: #.5",
+]
+
+const after_amounts: [Str; 6] = [
+  "", ", down 7pm", ", Ben down 7pm", " all down 7pm", ", Cleo 6:30pm 90ml", ", all hungry",
+]
+
+type Servings = List<(log.Baby, u8, u8)> where 1 <= it.size <= 3
+
+test "amounts after a feed of all change nothing, and any other name is refused" (
+  feed: Sixth,
+  servings: Servings,
+  setting: Setting,
+  after: Sixth,
+) {
+  // In "all up 2am, fed 2:10 Ada 90ml", the feed is Ada's own.
+  if setting == :bare and feeds_of_all[feed].has(',') { return }
+  ways = if setting == :brackets { amounts_written.size } else { amounts_written.size - 2 }
+  var remarks = servings.map(((baby, way, number)) => {
+    amounts_written[Int(way) % ways].replace("?", baby_names[baby]).replace("#", "{number}")
+  })
+
+  (start, end) = (feeds_of_all[feed], after_amounts[after])
+  for is_refused in [false, true] {
+    if is_refused { remarks.push("Cleo asleep") }
+    listed = match setting {
+      :bare => " {remarks.join(" ")}"
+      :commas => ", {remarks.join(", ")}"
+      :brackets => " ({remarks.join(", ")})"
+    }
+
+    if is_refused {
+      expect entries([start + listed]) is none
+    } else {
+      expect entries([start + end]) is not none
+      expect entries([start + listed + end]) == entries([start + end])
+    }
+  }
+}
