@@ -40,11 +40,13 @@ It's written in Stet, whose pages are experimental. It has only been tried in Ch
 
 The limit is that the notes can't always settle which morning is meant. A night shift has to be written below its date, and not beside it, or it's drawn a day early. A second list that really is the date's own early morning moves too, unless another list shows that the date is kept by the calendar. A night shift whose evening nobody noted stays a day early. The "As read" tab shows where each entry went.
 
-**"All but Cleo" says nothing about Cleo,** unless she woke within the sleep, as below. After "all", or a word that means it, "but", "except", "except for", "apart from" and "not" leave out the one or two babies named next. They can come before the time or after it, in a heading, or in brackets. In a line of several entries, they go with the one that they're beside and those that carry on from it. A baby who's left out can have a time of her own, as in `all down 7pm except Cleo 7:30`. If a line has "all" and any other name with no time of its own, it's listed under "Not read", as is a line whose exception is misspelled or has no "all". Naming all three, as in `Ada, Ben and Cleo all asleep 7pm`, is fine. Brackets, and whatever follows a `#`, are skipped unless they name a baby in a line about all. So are most remarks after a whole entry, unless they deny a sleep.
+**"All but Cleo" says nothing about Cleo,** unless she woke within the sleep, as below. After "all", or a word that means it, "but", "except", "except for", "apart from" and "not" leave out the one or two babies named next. They can come before the time or after it, in a heading, or in brackets. In a line of several entries, they go with the one that they're beside and those that carry on from it. A baby who's left out can have a time of her own, as in `all down 7pm except Cleo 7:30`. If a line has "all" and any other name with no time of its own, or amount as below, it's listed under "Not read", as is a line whose exception is misspelled or has no "all". Naming all three, as in `Ada, Ben and Cleo all asleep 7pm`, is fine. Brackets, and whatever follows a `#`, are skipped unless they name a baby in a line about all. So are most remarks after a whole entry, unless they deny a sleep.
 
 **"All slept, but Cleo woke" gives Cleo the sleep too.** `all 7pm-6am but Cleo up 2-2:30am` is read as if `Cleo up 2-2:30am` were the next line. For that, the sleep has to be a range or have a length, and the exception has to follow it. The baby's own entry has to come next, and begin with a waking that starts after the sleep does and before it ends. "Still awake" and "up until" aren't wakings. It's the same for two babies.
 
 **A sleep that a remark denies isn't counted.** The remark has to be just one of "didn't sleep", "didn't nap", "wouldn't sleep", "wouldn't settle" (also with "did not" or "would not", or with no apostrophe), "never slept", "nobody slept", "no sleep", "no nap", "refused" and "failed". It may be set off by a comma, a dash, "but", brackets or `#`, or by nothing. If it comes straight after a sleep that's a range or has a length, or straight after a falling asleep that's the line's last entry, the line is listed under "Not read". Other wordings are missed, so `Cleo nap 1-2pm, stayed awake` is still read as a nap. A denial is also missed after another remark, or after a waking, as in `Cleo down 1pm, up 2pm, didn't sleep`.
+
+**After a feed of "all", a name with an amount is skipped,** as in `all fed 6pm, Ada 90ml, Ben 4oz` or `all fed 2am (Ada 90, Ben 120)`. The rest of the line is read as if it weren't there. An amount has ml or oz, or is a plain number in brackets straight after the feed. So `(Cleo 7)` is an amount there, while `(Cleo 7pm)`, `(Cleo 6.30)`, `(Cleo 1830)` and `(Cleo at 7)` are times. `Cleo 100ml at 6:30` is still Cleo's own feed, and `all fed 6pm except Cleo 60ml` still leaves her out.
 
 **"Still asleep" starts no sleep and ends none,** whatever time or range it has. So does "still sleeping". **"Still awake" or "still up" means that the baby is awake then.** If she was last noted going to sleep, even in that same minute, the time since then is unknown, and is listed with the forgotten entries. If she was last noted waking, she has been awake since, for up to 6 hours.
 
@@ -81,7 +83,7 @@ It's all in site/src.
 
 | | |
 |-|-|
-| Reading notes | pieces, dates, times, words, exceptions, clauses, phrases, denials, placing, facts, wakers, shifts, notes |
+| Reading notes | pieces, dates, times, words, exceptions, amounts, clauses, phrases, denials, placing, facts, wakers, shifts, notes |
 | The rules | stretches, clock, accounts, lane, log, chart, nights, wakings, habits, study |
 | Geometry and words | viewport, frame, readout, verdict, wording |
 | State | nursery, camera, brush, switching |

@@ -65,7 +65,7 @@ pub fn clauses_of(pieces: [Piece], names: [Text], is_under_all: Bool) -> List<Li
         if not is_article { clauses[last].push(:word(word)) }
       }
       :comma => clauses.push([])
-      :bracket => {
+      :bracket | :hash => {
         if outside.take() is some(resumed) { subject = resumed } else { outside = subject }
         clauses.extend([[:bracket], []])
       }
@@ -120,7 +120,7 @@ fn take_set_off(
   clause: [Token],
 ) -> List<Baby>? {
   sign = pieces[at]
-  if sign is not (:bracket | :comma) { return none }
+  if sign is not (:bracket | :hash | :comma) { return none }
 
   // After a whole entry, a comma ends the clause as usual.
   is_whole =

@@ -37,7 +37,7 @@ pub fn opens_with_denial(comment: [Piece]) -> Bool {
 }
 
 fn sets_off(pieces: [Piece], at: Int) -> Bool {
-  pieces[at] is :comma | :dash | :bracket or word_at(pieces, at) == "but"
+  pieces[at] is :comma | :dash | :bracket | :hash or word_at(pieces, at) == "but"
 }
 
 fn begins_at(pieces: [Piece], at: Int) -> Bool {

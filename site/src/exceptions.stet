@@ -29,7 +29,7 @@ pub fn take_exception(pieces: [Piece], edit at: Int, names: [Text], has_time: Bo
 
     // In "all nap 1-2 except Ben, Cleo fed 3", the comma ends the exception.
     is_listed = pieces.get(at) == :comma
-      and (not has_time or pieces.get(at + 2) is none | some(:comma | :bracket))
+      and (not has_time or pieces.get(at + 2) is none | some(:comma | :bracket | :hash))
     next = if is_joined or is_listed { at + 1 } else { at }
     baby = baby_at(pieces, next, names) else {
       if is_joined and pieces.get(next) is some(:word(word)) and words.could_be_name(word) {

@@ -1,4 +1,5 @@
 // Reads a whole page of rough notes. Each line is taken whole, or else is reported and left out.
+import ./amounts
 import ./dates { Calendar, Written }
 import ./denials
 import ./exceptions
@@ -55,11 +56,6 @@ fn dated(all: [Piece]) -> Dated {
 
 fn has_comment(text: Str) -> Bool { text.has('(') or text.has('#') }
 
-// What follows a line's date, along with the comments that `is_kept` picks.
-fn with_comments(text: Str, is_kept: fn([Piece]) -> Bool) -> List<Piece> {
-  dated(pieces.pieces_keeping(text, is_kept)).rest
-}
-
 type Reader {
   keys: List<Text>,
   calendar: Calendar,
@@ -89,11 +85,11 @@ fn Reader.new(written: [Written], names: [Text], calendar: Calendar) -> Reader {
 fn Reader.read_line(edit self, line: Dated, text: Str, number: Int) {
   if line.date is some(written) { @start_date(written) }
   if words.declared_names(line.rest) is not none { return }
-  var meant = @meaning_of(line.rest)
+  var meant = @meaning_of(@pieces_of(line, text, _ => false))
 
   // Beside "all", a comment such as "(not Cleo)" or "(Cleo awake)" changes who is meant.
   if meant.is_about_all() and has_comment(text) {
-    meant = @meaning_of(with_comments(text, comment => @has_name(comment)))
+    meant = @meaning_of(@pieces_of(line, text, comment => @has_name(comment)))
   }
 
   match meant {
@@ -104,6 +100,17 @@ fn Reader.read_line(edit self, line: Dated, text: Str, number: Int) {
     }
     :timeless(said) => @read_heading(said, line)
   }
+}
+
+// What follows a line's date, with the comments that `is_kept` picks and without each baby's
+// amount.
+fn Reader.pieces_of(self, line: Dated, text: Str, is_kept: fn([Piece]) -> Bool) -> List<Piece> {
+  if not has_comment(text) {
+    return amounts.skip(line.rest, @keys, start => @meaning_of(start))
+  }
+
+  fuller = pieces.pieces_keeping(text, comment => amounts.is_amount(comment) or is_kept(comment))
+  dated(amounts.skip(fuller, @keys, start => @meaning_of(dated(start).rest))).rest
 }
 
 // Another punctuation is only taken if it shows that a baby woke within a sleep for all.
@@ -125,12 +132,8 @@ fn Reader.with_wakers(self, written: [Piece]) -> List<Phrase>? {
 fn Reader.is_denied(self, found: [Phrase], line: Dated, text: Str) -> Bool {
   if not found.any(phrase => phrase.is_whole_sleep() or phrase.is_falling_asleep()) { return false }
   is_about_all = found.any(phrase => phrase.is_all)
-  written = if has_comment(text) {
-    with_comments(text, it => denials.opens_with_denial(it) or (is_about_all and @has_name(it)))
-  } else {
-    line.rest
-  }
-
+  written =
+    @pieces_of(line, text, it => denials.opens_with_denial(it) or (is_about_all and @has_name(it)))
   denials.denies_sleep(written, found, start => @meaning_of(start))
 }
 

@@ -134,7 +134,7 @@ const vocabulary: List<Text> = [
   "Ada", "Ben", "all", "asleep", "woke", "nap", "fed", "Dad:", "7", "7:30", "19:45", "0", "24",
   "930", "am", "pm", "-", "?", ",", "for", "until", "h", "min", "\n", "\n", "Jan", "Mon", "4/1",
   "1/1/0000", "31/12/9999", "0000-01-01", "99999999999999999999", "(", "é", ")", "#", "but",
-  "except", "not", "and", "Cleo",
+  "except", "not", "and", "Cleo", "90", "ml", "who", "refused", "no",
 ]
 
 test "no jumble of words makes the reader panic" (choices: List<u8>, noise: Text) {
@@ -969,9 +969,21 @@ test "a feed of all can give each baby's amount" {
   expect babies.all(baby => baby.feeds.map(shown) == ["4/1 18:00", "5/1 2:00"])
 }
 
+test "amounts can come first, or be compared" {
+  line: Str = each(
+    "all fed 6pm, 90ml Ada, 4oz for Ben and Cleo",
+    "all fed 6pm, Ada 90ml, but Cleo only 30ml",
+    "all fed 6pm, Ada 90ml but",
+  )
+  expect entries([line]) == entries(["all fed 6pm"])
+}
+
 test "an amount doesn't lend its baby to the next entry" {
   expect entries(["all fed 6pm, Ada 90ml, Ben down 7pm"]) == entries(["all fed 6pm, Ben down 7pm"])
   expect entries(["all fed 6pm Ada 90ml Ben down 7pm"]) == entries(["all fed 6pm, Ben down 7pm"])
+  expect entries([
+    each("all fed 6pm Ada 90ml all down 7pm", "18:00 all fed, Ada 90ml all down 7pm"),
+  ]) == entries(["all fed 6pm, all down 7pm"])
   expect entries(["all fed 6pm, Ada 90ml, not Cleo"]) == entries(["Ada and Ben fed 6pm"])
   expect entries(["all fed and down 7pm - Ada 90ml", "all up 6am"])
     == entries(["all fed and down 7pm", "all up 6am"])
@@ -1031,7 +1043,12 @@ const amounts_written: [Str] = [
 ]
 
 const after_amounts: [Str; 6] = [
-  "", ", down 7pm", ", Ben down 7pm", " all down 7pm", ", Cleo 6:30pm 90ml", ", all hungry",
+  "",
+  ", down 7pm",
+  ", Ben down 7pm",
+  ", all down 7pm",
+  ", Cleo fed 6:30pm 90ml",
+  ", all hungry",
 ]
 
 type Servings = List<(log.Baby, u8, u8)> where 1 <= it.size <= 3

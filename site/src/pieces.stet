@@ -2,13 +2,13 @@
 import unicode
 
 // A number keeps its inner signs, as in "7:30", "9.15" and "4/1/27".
-pub type Piece = word(Text) | number(Text) | dash | comma | colon | question | bracket
+pub type Piece = word(Text) | number(Text) | dash | comma | colon | question | bracket | hash
 
 // Leaves out comments, which are whatever is in round brackets, or after a "#" that doesn't begin
 // the line.
 pub fn pieces_of(line: Str) -> List<Piece> { pieces_keeping(line, _ => false) }
 
-// Keeps the comments that `is_kept` picks, each with a bracket at either end.
+// Keeps the comments that `is_kept` picks, each with a bracket or a hash at either end.
 pub fn pieces_keeping(line: Str, is_kept: fn([Piece]) -> Bool) -> List<Piece> {
   cut(without_comments(without_list_number(line), comment => is_kept(cut(comment))))
 }
@@ -43,26 +43,26 @@ fn without_comments(line: Str, is_kept: fn([Char]) -> Bool) -> List<Char> {
   var kept = List<Char>(), comment = List<Char>(), depth = 0, is_after_hash = false
   for char in line.chars {
     match char {
-      '#' if not kept.all(it => it.is_space() or it == '#') => is_after_hash = true
+      '#' => if not kept.all(it => it.is_space()) { is_after_hash = true }
       '(' => depth += 1
       ')' => depth = max(0, depth - 1)
       else => if depth == 0 and not is_after_hash { kept.push(char) } else { comment.push(char) }
     }
 
     if depth == 0 and not is_after_hash and not comment.is_empty() {
-      if is_kept(comment) { add_bracketed(edit kept, comment) }
+      if is_kept(comment) { add_comment(edit kept, comment, '(') }
       comment.clear()
     }
   }
 
-  if not comment.is_empty() and is_kept(comment) { add_bracketed(edit kept, comment) }
+  if not comment.is_empty() and is_kept(comment) { add_comment(edit kept, comment, if is_after_hash { '#' } else { '(' }) }
   kept
 }
 
-fn add_bracketed(edit chars: List<Char>, comment: [Char]) {
-  chars.push('(')
+fn add_comment(edit chars: List<Char>, comment: [Char], sign: Char) {
+  chars.push(sign)
   chars.extend(comment)
-  chars.push(')')
+  chars.push(sign)
 }
 
 // Accents and the vowel signs of many scripts are marks, and not letters.
@@ -101,7 +101,8 @@ fn sign(char: Char) -> Piece? {
     ',' | ';' | '|' => :comma
     ':' => :colon
     '?' => :question
-    '(' | ')' => :bracket
+    '(' => :bracket
+    '#' => :hash
     '&' | '+' | '/' => :word("and")
     else => none
   }
@@ -116,7 +117,7 @@ expect pieces_of("Zoë: 7.30p.m.–? (in the car), didn't # oops")
   == [:word("Zoë"), :colon, :number("7.30"), :word("pm"), :dash, :question, :comma, :word("didn't")]
 
 expect pieces_keeping("up (a) (2) # 3", comment => comment is [:number(_)])
-  == [:word("up"), :bracket, :number("2"), :bracket, :bracket, :number("3"), :bracket]
+  == [:word("up"), :bracket, :number("2"), :bracket, :hash, :number("3"), :hash]
 
 expect pieces_of("12. Anne-Marie") == [:word("Anne-Marie")]
 expect pieces_of("## 4/1/27.") == [:number("4/1/27")]

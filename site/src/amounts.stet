@@ -1,0 +1,120 @@
+// Skips what each baby drank, as in "all fed 6pm, Ada 90ml, Ben 120ml".
+import ./exceptions
+import ./phrases { Line }
+import ./pieces { Piece, word_at }
+import ./times
+import ./words
+
+// Whether a comment may be the amount of the name before it, as in "Ada (90)".
+pub fn is_amount(comment: [Piece]) -> Bool {
+  comment is [:number(_)] or (comment is [:number(_), _] and times.is_volume(word_at(comment, 1)))
+}
+
+// Takes out each name with an amount that comes after a feed of all, and any comment that's only an
+// amount. `read` reads the start of the line.
+pub fn skip<E>(pieces: [Piece], names: [Text], read: fn([Piece]) -> Line fails E) -> List<Piece> {
+  var kept = List<Piece>(), at = 0, is_in_brackets = false, has_skipped = false
+  while at < pieces.size {
+    // "Ada 90ml but Cleo 30ml" leaves nobody out.
+    from = if has_skipped and word_at(pieces, at) == "but" { at + 1 } else { at }
+    if end_of_remark(pieces, from, names, is_in_brackets) is some(end)
+        and is_skipped(pieces[from..end], kept, read) {
+      // A dash that's left hanging would make "7pm" into "7pm-?".
+      if kept.last() == :dash { _ = kept.pop() }
+      (at, has_skipped) = (end, true)
+    } else if not is_in_brackets and end_of_comment(pieces, at) is some(end) {
+      at = end
+    } else {
+      if pieces[at] == :bracket { is_in_brackets = not is_in_brackets }
+      kept.push(pieces[at])
+      at += 1
+    }
+  }
+
+  kept
+}
+
+fn is_skipped<E>(remark: [Piece], before: [Piece], read: fn([Piece]) -> Line fails E) -> Bool {
+  :entries(found) = (read(before) catch _ { return false }) else return false
+
+  // In "all fed 6pm, down 7pm (Cleo 8)", the 8 is a time.
+  for_all = found.filter(phrase => phrase.is_all)
+  has_unit = any at in 0..remark.size { times.is_volume(word_at(remark, at)) }
+  feed = for_all.find_last_where(phrase => phrase.verbs.has(:feed)) else return false
+  if not has_unit and feed != for_all.size - 1 { return false }
+
+  // The name has a use already in "6:30 Cleo 100ml" and "except Cleo 60ml", which read with it.
+  if ends_clause(before[before.size - 1]) { return true }
+  _ = read(before + remark[..1]) catch _ { return true }
+  false
+}
+
+fn ends_clause(piece: Piece) -> Bool { piece is :comma | :bracket | :hash }
+
+// Where the names with amounts that begin at `from` end, if any do.
+fn end_of_remark(pieces: [Piece], from: Int, names: [Text], is_in_brackets: Bool) -> Int? {
+  if from == 0 or from == pieces.size { return none }
+  if not is_name(pieces[from], names) and not ends_clause(pieces[from - 1]) { return none }
+  var end: Int? = none, at = from, has_name = false, has_amount = false
+  while at < pieces.size {
+    if end_of_amount(pieces, at, names, is_in_brackets) is some(next) {
+      (at, has_amount) = (next, true)
+      continue
+    }
+
+    meaning = words.meaning_of(word_at(pieces, at))
+    if ends_clause(pieces[at]) or meaning == :everyone or exceptions.begins_at(pieces, at, names) { break }
+    if is_name(pieces[at], names) {
+      is_joined = has_name and word_at(pieces, at - 1) == "and" and is_name(pieces[at - 2], names)
+      if has_name and not is_joined {
+        if not has_amount { return end }
+        (end, has_amount) = (at, false)
+      }
+
+      has_name = true
+    } else if at == from or meaning is some(:sleep | :nap | :bed | :wake | :hedge) or is_time(pieces, at) {
+      // What follows an amount, as in "Ada 90ml Ben 120ml down 7pm", may be said of all those names.
+      return if has_amount { none } else { end }
+    }
+
+    at += 1
+  }
+
+  if has_name and has_amount { at } else { end }
+}
+
+fn end_of_amount(pieces: [Piece], at: Int, names: [Text], is_in_brackets: Bool) -> Int? {
+  :number(text) = pieces[at] else {
+    end = try end_of_comment(pieces, at)
+    is_marked = pieces[at] == :bracket or times.is_volume(word_at(pieces, at + 2))
+    return if is_marked and not is_in_brackets { end } else { none }
+  }
+
+  unit = word_at(pieces, at + 1)
+  if times.is_volume(unit) { return at + 2 }
+
+  // "6:30", "6.30", "1830", "7pm" and "at 7" are times.
+  (whole, decimals) = text.cut('.')
+  number = try whole.to_int()
+  var next = at
+  _ = times.take_when(pieces, edit next) catch _ { none }
+  is_plain = whole.size <= 3 and decimals?.size != 2 and next <= at + 1 and not times.is_unit(unit)
+  follows_name = pieces[at - 1] is :colon | :dash or is_name(pieces[at - 1], names)
+  if is_in_brackets and is_plain and (follows_name or number > 24) { at + 1 } else { none }
+}
+
+// The end of a comment that's only an amount, if one begins at `at`.
+fn end_of_comment(pieces: [Piece], at: Int) -> Int? {
+  if pieces[at] is not (:bracket | :hash) { return none }
+  size = try pieces[at + 1..].find(pieces[at])
+  if is_amount(pieces[at + 1..at + 1 + size]) { at + size + 2 } else { none }
+}
+
+fn is_name(piece: Piece, names: [Text]) -> Bool {
+  piece is :word(word) and names.has(words.key_of(word))
+}
+
+fn is_time(pieces: [Piece], at: Int) -> Bool {
+  var next = at
+  (times.take_when(pieces, edit next) catch _ { return true }) is not none
+}
