@@ -783,6 +783,7 @@ test "any other exception leaves the baby without the sleep" {
     "all nap 1-2:30pm except Cleo awake 1-2:30pm",
     "all 7pm-6am but Cleo still awake 8pm",
     "all but Cleo 7pm-6am, Cleo up 2-2:30am",
+    "all but Cleo 7pm-6am, but Cleo up 2-2:30am",
     "all 7pm-6am but Cleo up until 8pm",
     "all 7pm-6am but Cleo fed 1am, up 2-2:30am",
     "all down 7pm but Cleo up 2-2:30am",
