@@ -13,6 +13,7 @@ pub fn is_amount(comment: [Piece]) -> Bool {
 // Takes out each name with an amount that comes after a feed of all, and any comment that's only an
 // amount. `read` reads the start of the line.
 pub fn skip<E>(pieces: [Piece], names: [Text], read: fn([Piece]) -> Line fails E) -> List<Piece> {
+  if not may_have_amount(pieces) { return pieces }
   var kept = List<Piece>(), at = 0, is_in_brackets = false, has_skipped = false
   while at < pieces.size {
     // "Ada 90ml but Cleo 30ml" leaves nobody out.
@@ -32,6 +33,14 @@ pub fn skip<E>(pieces: [Piece], names: [Text], read: fn([Piece]) -> Line fails E
   }
 
   kept
+}
+
+// A quick look, since most lines have none.
+fn may_have_amount(pieces: [Piece]) -> Bool {
+  pieces.any(
+    piece => piece is :bracket | :hash
+      or (piece is :word(word) and word.size <= 3 and times.is_volume(word.lower_ascii()))
+  )
 }
 
 fn is_skipped<E>(remark: [Piece], before: [Piece], read: fn([Piece]) -> Line fails E) -> Bool {
@@ -63,7 +72,10 @@ fn end_of_remark(pieces: [Piece], from: Int, names: [Text], is_in_brackets: Bool
     }
 
     meaning = words.meaning_of(word_at(pieces, at))
-    if ends_clause(pieces[at]) or meaning == :everyone or exceptions.begins_at(pieces, at, names) { break }
+    if ends_clause(pieces[at]) or meaning == :everyone or exceptions.begins_at(pieces, at, names) {
+      break
+    }
+
     if is_name(pieces[at], names) {
       is_joined = has_name and word_at(pieces, at - 1) == "and" and is_name(pieces[at - 2], names)
       if has_name and not is_joined {
@@ -72,8 +84,11 @@ fn end_of_remark(pieces: [Piece], from: Int, names: [Text], is_in_brackets: Bool
       }
 
       has_name = true
-    } else if at == from or meaning is some(:sleep | :nap | :bed | :wake | :hedge) or is_time(pieces, at) {
-      // What follows an amount, as in "Ada 90ml Ben 120ml down 7pm", may be said of all those names.
+    } else if at == from
+        or meaning is some(:sleep | :nap | :bed | :wake | :hedge)
+        or is_time(pieces, at) {
+      // What follows an amount, as in "Ada 90ml Ben 120ml down 7pm", may be said of all those
+      // names.
       return if has_amount { none } else { end }
     }
 

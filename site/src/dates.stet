@@ -83,7 +83,7 @@ fn whole_number_at(pieces: [Piece], at: Int) -> Int? {
 // Finds a name by three or more of its first letters, and counts from 1.
 fn position_in(names: [Str], word: Str) -> Int? {
   if word.size < 3 { return none }
-  1 + try names.find_where(name => name.lower_ascii().starts_with(word))
+  1 + try names.find_where(name => name.first_bytes(word.size).equals_no_case_ascii(word))
 }
 
 // What's needed to fill in the parts of a date that were left out.

@@ -5,29 +5,38 @@ import ./times
 import ./words
 
 // The wordings are matched whole, since "didn't sleep well" and "refused bottle" deny no sleep.
-table is_denial(remark: Str) -> Bool {
-  "didn't sleep" or "didnt sleep" or "did not sleep" => true
-  "didn't nap" or "didnt nap" or "did not nap" => true
-  "wouldn't sleep" or "wouldnt sleep" or "would not sleep" => true
-  "wouldn't settle" or "wouldnt settle" or "would not settle" => true
-  "never slept" or "nobody slept" or "no sleep" or "no nap" or "refused" or "failed" => true
-  else => false
-}
+const wordings: [Str] = [
+  "didn't sleep", "didnt sleep", "did not sleep", "didn't nap", "didnt nap", "did not nap",
+  "wouldn't sleep", "wouldnt sleep", "would not sleep", "wouldn't settle", "wouldnt settle",
+  "would not settle", "never slept", "nobody slept", "no sleep", "no nap", "refused", "failed",
+]
+
+// Most words can be passed over by their first letter.
+const initials = ascii_set_where(c => wordings.any(it => it[0] == c or it.upper_ascii()[0] == c))
 
 // `found` is the line's entries, and `read` reads the start of the line.
-pub fn denies_sleep<E>(pieces: [Piece], found: [Phrase], read: fn([Piece]) -> Line fails E) -> Bool {
+pub fn denies_sleep<E>(
+  pieces: [Piece],
+  found: [Phrase],
+  read: fn([Piece]) -> Line fails E,
+) -> Bool {
   for at in 1..pieces.size {
     if not begins_at(pieces, at) { continue }
     end = end_of_entry(pieces, at) else continue
     :entries(before) = (read(pieces[..end]) catch _ { continue }) else continue
     entry = before[before.size - 1]
     is_last = before.size == found.size
-    if not entry.has_remark and (entry.is_whole_sleep() or (is_last and entry.is_falling_asleep())) {
+    if not entry.has_remark
+        and (entry.is_whole_sleep() or (is_last and entry.is_falling_asleep())) {
       return true
     }
   }
 
   false
+}
+
+pub fn has_denial(pieces: [Piece]) -> Bool {
+  any at in 0..pieces.size { begins_at(pieces, at) }
 }
 
 pub fn opens_with_denial(comment: [Piece]) -> Bool {
@@ -41,7 +50,8 @@ fn sets_off(pieces: [Piece], at: Int) -> Bool {
 }
 
 fn begins_at(pieces: [Piece], at: Int) -> Bool {
-  if pieces.get(at) is not some(:word(_)) { return false }
+  some(:word(first)) = pieces.get(at) else return false
+  if not initials.has(first[0]) { return false }
   var remark = List<Text>()
   for next in at..pieces.size {
     if sets_off(pieces, next) { break }
@@ -49,7 +59,7 @@ fn begins_at(pieces: [Piece], at: Int) -> Bool {
     if pieces[next] is :word(word) { remark.push(words.key_of(word)) }
   }
 
-  is_denial(remark.join(" "))
+  wordings.has(remark.join(" "))
 }
 
 // Where the entry before a denial would end. It's none if the denial only ends a longer remark, as

@@ -26,12 +26,12 @@ pub fn Notes.log(self) -> Log {
   facts.log_of([@name_of(0), @name_of(1), @name_of(2)], @facts)
 }
 
-// A line's pieces, parted from the date that it may begin with.
-data Dated { date: Written?, rest: List<Piece> }
+// A line's pieces, parted from the date that it may begin with and from its comments.
+data Dated { date: Written?, rest: List<Piece>, comments: List<List<Piece>> }
 
 pub fn read(text: Str, calendar: Calendar) -> Notes {
   texts = text.lines()
-  lines = texts.map(line => dated(pieces.pieces_of(line)))
+  lines = texts.map(dated)
   names = lines.filter_map(line => words.declared_names(line.rest)).first()
     else words.guess_names(lines.map(line => line.rest))
   var reader = Reader(lines.filter_map(line => line.date), names, calendar)
@@ -49,12 +49,13 @@ pub fn read(text: Str, calendar: Calendar) -> Notes {
   Notes { names, facts: shifts.place(reader.lists), problems }
 }
 
-fn dated(all: [Piece]) -> Dated {
-  (date, size) = dates.date_at_start(all) else return Dated { date: none, rest: all }
-  Dated { date, rest: all[size..] }
+fn dated(text: Str) -> Dated {
+  (all, comments) = pieces.pieces_and_comments(text)
+  (date, size) = dates.date_at_start(all) else return Dated { date: none, rest: all, comments }
+  Dated { date, rest: all[size..], comments }
 }
 
-fn has_comment(text: Str) -> Bool { text.has('(') or text.has('#') }
+fn after_date(all: [Piece]) -> [Piece] { all[(dates.date_at_start(all)?.1 else 0)..] }
 
 type Reader {
   keys: List<Text>,
@@ -88,7 +89,7 @@ fn Reader.read_line(edit self, line: Dated, text: Str, number: Int) {
   var meant = @meaning_of(@pieces_of(line, text, _ => false))
 
   // Beside "all", a comment such as "(not Cleo)" or "(Cleo awake)" changes who is meant.
-  if meant.is_about_all() and has_comment(text) {
+  if meant.is_about_all() and line.comments.any(comment => @has_name(comment)) {
     meant = @meaning_of(@pieces_of(line, text, comment => @has_name(comment)))
   }
 
@@ -105,12 +106,12 @@ fn Reader.read_line(edit self, line: Dated, text: Str, number: Int) {
 // What follows a line's date, with the comments that `is_kept` picks and without each baby's
 // amount.
 fn Reader.pieces_of(self, line: Dated, text: Str, is_kept: fn([Piece]) -> Bool) -> List<Piece> {
-  if not has_comment(text) {
+  if not line.comments.any(comment => amounts.is_amount(comment) or is_kept(comment)) {
     return amounts.skip(line.rest, @keys, start => @meaning_of(start))
   }
 
   fuller = pieces.pieces_keeping(text, comment => amounts.is_amount(comment) or is_kept(comment))
-  dated(amounts.skip(fuller, @keys, start => @meaning_of(dated(start).rest))).rest
+  after_date(amounts.skip(fuller, @keys, start => @meaning_of(after_date(start))))
 }
 
 // Another punctuation is only taken if it shows that a baby woke within a sleep for all.
@@ -130,7 +131,7 @@ fn Reader.with_wakers(self, written: [Piece]) -> List<Phrase>? {
 
 // A denial may be in a comment, which is otherwise skipped.
 fn Reader.is_denied(self, found: [Phrase], line: Dated, text: Str) -> Bool {
-  if not found.any(phrase => phrase.is_whole_sleep() or phrase.is_falling_asleep()) { return false }
+  if not (denials.has_denial(line.rest) or line.comments.any(denials.has_denial)) { return false }
   is_about_all = found.any(phrase => phrase.is_all)
   written =
     @pieces_of(line, text, it => denials.opens_with_denial(it) or (is_about_all and @has_name(it)))

@@ -131,7 +131,8 @@ fn Reading.add(edit self, group: [Token], names: [Text]) {
 
   // In "all down 7pm except Cleo 7:30", Cleo is left out of the first time and has the second.
   if exception is some((babies, is_set_off)) {
-    if (when is not none or before.is_only_names()) and @phrases.last_where(phrase => phrase.is_all) is some(entry) {
+    if (when is not none or before.is_only_names())
+        and @phrases.last_where(phrase => phrase.is_all) is some(entry) {
       @just_excepted.extend(babies.filter(baby => entry.babies.has(baby)))
     }
 

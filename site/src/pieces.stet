@@ -8,6 +8,17 @@ pub type Piece = word(Text) | number(Text) | dash | comma | colon | question | b
 // the line.
 pub fn pieces_of(line: Str) -> List<Piece> { pieces_keeping(line, _ => false) }
 
+// As `pieces_of`, along with each comment that it leaves out.
+pub fn pieces_and_comments(line: Str) -> (List<Piece>, List<List<Piece>>) {
+  var comments = List<List<Piece>>()
+  pieces = pieces_keeping(line, comment => {
+    comments.push(comment)
+    false
+  })
+
+  (pieces, comments)
+}
+
 // Keeps the comments that `is_kept` picks, each with a bracket or a hash at either end.
 pub fn pieces_keeping(line: Str, is_kept: fn([Piece]) -> Bool) -> List<Piece> {
   cut(without_comments(without_list_number(line), comment => is_kept(cut(comment))))
@@ -55,7 +66,10 @@ fn without_comments(line: Str, is_kept: fn([Char]) -> Bool) -> List<Char> {
     }
   }
 
-  if not comment.is_empty() and is_kept(comment) { add_comment(edit kept, comment, if is_after_hash { '#' } else { '(' }) }
+  if not comment.is_empty() and is_kept(comment) {
+    add_comment(edit kept, comment, if is_after_hash { '#' } else { '(' })
+  }
+
   kept
 }
 

@@ -21,7 +21,10 @@ fn DateList.reaches_noon(self) -> Bool {
 }
 
 fn DateList.is_night_shift(self) -> Bool {
-  not @is_beside_date and @facts.first() is some(first) and @starts_before(morning, first) and not @reaches_noon()
+  not @is_beside_date
+    and @facts.first() is some(first)
+    and @starts_before(morning, first)
+    and not @reaches_noon()
 }
 
 fn DateList.is_by_calendar(self) -> Bool {
@@ -32,7 +35,9 @@ fn DateList.is_by_calendar(self) -> Bool {
 pub fn place(take lists: List<DateList>) -> List<Fact> {
   // A list that starts beside its date never moves, whatever the other lists are.
   claim every list in old lists {
-    if list.is_beside_date { every fact in list.facts { result.has(fact) } }
+    if list.is_beside_date {
+      every fact in list.facts { result.has(fact) }
+    }
   }
 
   var reaching_noon = Set<Int>(), by_calendar = Set<Int>()

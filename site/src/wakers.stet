@@ -13,9 +13,12 @@ pub fn put_back<E>(found: [Phrase], facts_of: fn([Phrase]) -> List<Fact> fails E
     if not found[for_all].is_whole_sleep() { continue }
     for baby in own.excepted {
       var tried = copy kept
-      tried[for_all].babies = (tried[for_all].babies + [baby]).sorted()
-      hers = facts_of(tried[..index + 1]).filter(fact => fact.baby == baby and fact.event is not :fed(_))
-      if hers is [.., sleep, waking] and sleep.event.start() < waking.event.start() < sleep.event.end() {
+      tried[for_all].babies.push(baby)
+      tried[for_all].babies.sort()
+      hers =
+        facts_of(tried[..index + 1]).filter(fact => fact.baby == baby and fact.event is not :fed(_))
+      if hers is [.., sleep, waking]
+          and sleep.event.start() < waking.event.start() < sleep.event.end() {
         kept = tried
       }
     }

@@ -46,7 +46,11 @@ pub table meaning_of(word: Str) -> Meaning? {
   else                                        => none
 }
 
-pub fn key_of(word: Str) -> Text { unicode.lower(without_possessive(word)) }
+pub fn key_of(word: Str) -> Text {
+  // Most words have no apostrophe or accent, and are much quicker to do.
+  is_plain = word.bytes.all(byte => byte is 'a'..='z' | 'A'..='Z')
+  if is_plain { word.lower_ascii() } else { unicode.lower(without_possessive(word)) }
+}
 
 fn without_possessive(word: Str) -> Text {
   plain = word.replace("’", "'")
