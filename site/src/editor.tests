@@ -142,3 +142,40 @@ test "a look in, an exception and a night shift are shown as they were read" {
   expect tab.texts(css("#gaps li p"))
     == ["Cleo went down, but was later still awake Mon 4 Jan 19:00 to 20:00"]
 }
+
+test "dated lines, a waking after but, a denial and amounts are shown as they were read" {
+  set_time_limit(120s)
+  tab = open_tab("/")
+  tab.click("Paste your notes")
+  expect tab.screen().contains("A date beside an entry is the calendar's")
+  tab.paste(
+    "Notes",
+    """
+      Babies: Ada, Ben, Cleo
+      2027-01-05 01:00 Ben woke
+      2027-01-05 01:20 Ben asleep
+      2027-01-05 Cleo nap 1-2pm, didn't sleep
+      2027-01-05 all fed 6pm, Ada 90ml, Ben 120ml
+      2027-01-04 all 7pm-6am but Cleo up 2-2:30am
+      """,
+  )
+  tab.click("1 line couldn't be read.")
+  expect tab.texts(css("#problems li"))
+    == ["4 2027-01-05 Cleo nap 1-2pm, didn't sleep It says that the sleep didn't happen."]
+  tab.click("As read")
+  expect tab.texts(css("#as-read li span")) == [
+    "Ben woke Tue 5 Jan 01:00",
+    "Ben fell asleep Tue 5 Jan 01:20",
+    "Ada fed Tue 5 Jan 18:00",
+    "Ben fed Tue 5 Jan 18:00",
+    "Cleo fed Tue 5 Jan 18:00",
+    "Ada slept Mon 4 Jan 19:00 to 06:00",
+    "Ben slept Mon 4 Jan 19:00 to 06:00",
+    "Cleo slept Mon 4 Jan 19:00 to 06:00",
+    "Cleo was awake Tue 5 Jan 02:00 to 02:30",
+  ]
+
+  tab.click("Draw the chart")
+  expect tab.texts(css("#night-table tbody tr"))
+    .any(row => row.starts_with("Mon 4 Jan 6h 00m 19:00–01:00 10h 10m"))
+}

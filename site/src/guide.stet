@@ -22,7 +22,11 @@ pub const example = """
   """
 
 const styles: List<(Text, Text)> = [
-  ("Mon 4 Jan", "Put a date above each day. A night goes under the date that it began."),
+  (
+    "Mon 4 Jan",
+    "Put a date above each day. A night goes under the date that it began. "
+      + "A date beside an entry is the calendar's, so write a night shift below it.",
+  ),
   ("Ada 7:30pm-2am", "A whole sleep. 19:30-02:00 and “7:30pm for 6h30” work too."),
   ("Ben asleep 7pm, woke 1:15", "Or each end by itself, on one line or two."),
   ("Ada and Cleo fed 2am", "Name several babies, or write “all” or “all but Ben”."),
@@ -37,8 +41,5 @@ pub view Guide() {
       <div><dt><code>{written}</code></dt><dd>{meaning}</dd></div>
     }
   </dl>
-  <p>
-    "A date on the same line as an entry is the calendar's, so write a night shift below its date, and not beside it."
-  </p>
   <p>"Paste in both parents' notes. A sleep that's in both counts once."</p>
 }

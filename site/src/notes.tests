@@ -1084,3 +1084,14 @@ test "amounts after a feed of all change nothing, and any other name is refused"
     }
   }
 }
+
+test "the wakings that README.md gives as limits don't break the sleep" {
+  lines: List<Str> = each(
+    ["Ada 7pm-6am", "Ada woke 1am, asleep 1am"],
+    ["Ada 7pm-1am", "Ada 2-6am", "Dad: Ada 7pm-2am"],
+    ["Ada 7pm-1am", "Ada 2-6am", "Dad: Ada 1-6am"],
+    ["Ada 7pm-1am, 2-6am", "Dad: Ada 1-2am"],
+  )
+
+  expect sleeps(on_monday(lines)) == ["4/1 19:00 to 5/1 6:00"]
+}
