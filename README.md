@@ -34,13 +34,15 @@ It's written in Stet, whose pages are experimental. It has only been tried in Ch
 
 **A waking that either parent noted breaks the sleep.** A feed never does, since it may be a dream feed. No minute of a waking that's written as a range or with a length is sleep, and two of those that overlap or touch are one, from the earlier start to the later end. However they're written, two accounts of which one ends just as the other begins are one waking. Where accounts that are written by their ends overlap, as `woke 1, asleep 1:30` might, only the minutes that they have in common are known to be awake. A waking and a falling asleep in the same minute, with nothing else near, are where the two halves of a sleep meet.
 
+There are two limits. A waking of no length, such as `woke 1am, asleep 1am`, doesn't break a sleep. Nor does a gap between one parent's ranges that the other's range meets exactly: `7pm-1am` and `2-6am` on separate lines are one sleep if the other parent wrote `7pm-2am` or `1-6am`. Writing the waking as `up 1-2am` always breaks it.
+
 **A date that shares its line with an entry is the calendar's,** as in `2027-01-05 01:00 Ben woke`. The list that it starts never moves, so notes with a full date and one entry on every line can be pasted in any order, if they span no more than two years. Within a list, small hours that follow an evening are still the next morning's. An entry that's under "Not read" counts too, if it has a number and either a baby's name or a word for a sleep, a waking or a feed.
 
 **A night shift belongs to the night that begins on its date,** whoever's notes are pasted first. A date has another list when it's written again, with or without an entry beside it, or when a parent's heading such as "Dad's notes" starts one. A list is a night shift if it starts below its date, its first entry is before 7 am, and it has nothing from noon on. If its date has another list with anything from noon on, the whole night shift moves to the next morning. It stays put if a list of that date runs from before 5 am to noon or later, since that date is kept by the calendar. So does a date's only list.
 
 The limit is that the notes can't always settle which morning is meant. A night shift has to be written below its date, and not beside it, or it's drawn a day early. A second list that really is the date's own early morning moves too, unless another list shows that the date is kept by the calendar. A night shift whose evening nobody noted stays a day early. The "As read" tab shows where each entry went.
 
-**"All but Cleo" says nothing about Cleo,** unless she woke within the sleep, as below. After "all", or a word that means it, "but", "except", "except for", "apart from" and "not" leave out the one or two babies named next. They can come before the time or after it, in a heading, or in brackets. In a line of several entries, they go with the one that they're beside and those that carry on from it. A baby who's left out can have a time of her own, as in `all down 7pm except Cleo 7:30`. If a line has "all" and any other name with no time of its own, or amount as below, it's listed under "Not read", as is a line whose exception is misspelled or has no "all". Naming all three, as in `Ada, Ben and Cleo all asleep 7pm`, is fine. Brackets, and whatever follows a `#`, are skipped unless they name a baby in a line about all. So are most remarks after a whole entry, unless they deny a sleep.
+**"All but Cleo" says nothing about Cleo,** unless she woke within the sleep, as below. After "all", or a word that means it, "but", "except", "except for", "apart from" and "not" leave out the one or two babies named next. They can come before the time or after it, in a heading, or in brackets. In a line of several entries, they go with the one that they're beside and those that carry on from it. A baby who's left out can have a time of her own, as in `all down 7pm except Cleo 7:30`. If a line has "all" and any other name with no time of its own, apart from a feed's amounts, it's listed under "Not read", as is a line whose exception is misspelled or has no "all". Naming all three, as in `Ada, Ben and Cleo all asleep 7pm`, is fine. Brackets, and whatever follows a `#`, are skipped unless they name a baby in a line about all. So are most remarks after a whole entry, unless they deny a sleep.
 
 **"All slept, but Cleo woke" gives Cleo the sleep too.** `all 7pm-6am but Cleo up 2-2:30am` is read as if `Cleo up 2-2:30am` were the next line. For that, the sleep has to be a range or have a length, and the exception has to follow it. The baby's own entry has to come next, and begin with a waking that starts after the sleep does and before it ends. "Still awake" and "up until" aren't wakings. It's the same for two babies.
 
@@ -75,7 +77,7 @@ These are proved, for every input that doesn't overflow a 64-bit number:
 - Every night is listed, its longest sleep is the longest shared stretch that belongs to it, and no stretch belongs to two nights (nights.stet).
 - A sibling's time until waking is the true distance to the end of its recorded sleep, and a tally never has more followed wakings than chances (wakings.stet).
 
-The rest is only tested: reading the notes and placing their times, including night shifts, "all but" and "still", which entries pair up or are dropped, that a waking written in any other way breaks the sleep, that accounts which touch are one waking, that repeating or reordering a baby's entries changes nothing, which nights are unsure, the counts, medians and trends, and all that the page draws and does. Page tests read the figures, the table and the drawings back, and compare them with answers worked out by hand. Each sample is written out as notes, and has to read back as the sleeps that it came from. A trackpad's pinch isn't tested, since the test's browser can't send one. A pinch with two fingers is.
+The rest is only tested: reading the notes and placing their times, including night shifts, "all but", denials, amounts and "still", that dated lines can come in any order, which entries pair up or are dropped, that a waking written in any other way breaks the sleep, that accounts which touch are one waking, that repeating or reordering a baby's entries changes nothing, which nights are unsure, the counts, medians and trends, and all that the page draws and does. Page tests read the figures, the table and the drawings back, and compare them with answers worked out by hand. Each sample is written out as notes, and has to read back as the sleeps that it came from. A trackpad's pinch isn't tested, since the test's browser can't send one. A pinch with two fingers is.
 
 ## The code
 
