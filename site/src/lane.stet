@@ -69,11 +69,17 @@ fn are_twins(a: Mark, b: Mark) -> Bool {
   a.change == b.change and (b.at - a.at <= leeway or (a.source == :range and b.source == :range))
 }
 
-fn is_sleep(a: Mark, b: Mark) -> Bool {
-  if a.change != :fell_asleep or b.change != :woke or b.at - a.at > longest_sleep { return false }
+// Whether the mark at `index` ends a sleep that the one before it begins.
+fn is_sleep(marks: [Mark], index: Size) -> Bool {
+  require 1 <= index < marks.size
 
-  // An end that one parent didn't know can only be supplied by the other's whole range.
-  a.source == :range or b.source == :range or (a.source == :single and b.source == :single)
+  (a, b) = (marks[index - 1], marks[index])
+  if a.change != :fell_asleep or b.change != :woke or b.at - a.at > longest_sleep { return false }
+  if a.source == :range or b.source == :range { return true }
+
+  // An end that one parent didn't know can only be supplied by the other's account of both ends.
+  marks[first_twin(marks, index - 1)..index].any(mark => mark.source != :open_range)
+    and marks[index..last_twin(marks, index) + 1].any(mark => mark.source != :open_range)
 }
 
 fn is_awake(a: Mark, b: Mark) -> Bool {
@@ -92,16 +98,14 @@ pub fn sleeps(marks: [Mark]) -> Stretches {
   // A sleep with both of its ends noted is counted in full.
   claim every i in 1..marks.size {
     every minute in marks[i - 1].at..marks[i].at {
-      if is_sleep(marks[i - 1], marks[i]) { result.has(minute) }
+      if is_sleep(marks, i) { result.has(minute) }
     }
   }
 
   // Nothing else is, but for the minutes between two notes of the same moment.
   claim every i in 1..marks.size {
     every minute in marks[i - 1].at..marks[i].at {
-      if result.has(minute) {
-        is_sleep(marks[i - 1], marks[i]) or are_twins(marks[i - 1], marks[i])
-      }
+      if result.has(minute) { is_sleep(marks, i) or are_twins(marks[i - 1], marks[i]) }
     }
   }
 
@@ -133,11 +137,11 @@ pub fn sleeps(marks: [Mark]) -> Stretches {
     invariant every span in spans { is_noted_sleep(span, marks) }
     invariant every k in 1..min(i, marks.size) {
       every minute in marks[k - 1].at..marks[k].at {
-        if is_sleep(marks[k - 1], marks[k]) { covers(spans, minute) }
+        if is_sleep(marks, k) { covers(spans, minute) }
       }
     }
 
-    if not is_sleep(marks[i - 1], marks[i]) { continue }
+    if not is_sleep(marks, i) { continue }
     (from, to) = (marks[first_twin(marks, i - 1)].at, marks[last_twin(marks, i)].at)
     if from < to { spans.push(Span { from, to }) }
   }
@@ -177,7 +181,7 @@ spec fn is_noted_sleep(span: Span, marks: [Mark]) -> Bool {
     and marks.any(mark => mark.change == :woke and mark.at == span.to)
     and every i in 1..marks.size {
       if marks[i - 1].at < span.to and span.from < marks[i].at {
-        is_sleep(marks[i - 1], marks[i]) or are_twins(marks[i - 1], marks[i])
+        is_sleep(marks, i) or are_twins(marks[i - 1], marks[i])
       }
     }
 }
@@ -241,7 +245,7 @@ fn gaps(marks: [Mark], whole: Span) -> List<Gap> {
     }
 
     before = marks[i - 1]
-    if are_twins(before, mark) or is_sleep(before, mark) or is_awake(before, mark) { continue }
+    if are_twins(before, mark) or is_sleep(marks, i) or is_awake(before, mark) { continue }
     (doubt, culprit) = match (before.change, mark.change) {
       (:fell_asleep, :still_awake) => (Doubt.never_settled, before)
       (:fell_asleep, _) => (Doubt.waking_forgotten, before)

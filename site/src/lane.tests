@@ -61,6 +61,34 @@ test "an end that's marked as unknown isn't paired with a later waking" {
   expect asleep(marks).is_empty() and doubts(marks) == [(100, 400, :waking_forgotten)]
 }
 
+type Offset = Int where -20 <= it <= 20
+
+test "an account with an unknown end takes nothing from the other parent's nap" (
+  start: Offset?,
+  end: Offset?,
+  is_range: Bool,
+) {
+  var marks = if is_range { nap(100, 200) } else { [mark(:fell_asleep, 100), mark(:woke, 200)] }
+  if start is some(offset) {
+    marks.push(mark(:fell_asleep, 100 + offset, source: :open_range))
+  }
+
+  if end is some(offset) { marks.push(mark(:woke, 200 + offset, source: :open_range)) }
+  expect asleep(marks) == [(100 + min(0, start else 0), 200 + max(0, end else 0))]
+  expect doubts(marks).is_empty()
+}
+
+test "an unknown end stays unknown unless the other parent noted the same falling asleep" {
+  others: List<Mark> = each(
+    [mark(:fell_asleep, 79)],
+    [mark(:fell_asleep, 95, source: :open_range)],
+    [mark(:fell_asleep, 90), mark(:woke, 95)],
+  )
+
+  marks = others + [mark(:fell_asleep, 100, source: :open_range), mark(:woke, 400)]
+  expect doubts(marks).last() == (100, 400, :waking_forgotten)
+}
+
 test "over 14 hours asleep, or 6 hours awake, means that something was forgotten" {
   expect asleep([mark(:fell_asleep, 0), mark(:woke, 840)]) == [(0, 840)]
   expect asleep([mark(:fell_asleep, 0), mark(:woke, 841)]).is_empty()

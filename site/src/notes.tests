@@ -75,6 +75,11 @@ test "both parents' accounts of a date are one account" {
     == ["4/1 9:00 to 4/1 10:00", "4/1 13:00 to 4/1 14:20", "4/1 19:00 to 5/1 6:00"]
 }
 
+test "a nap isn't lost to the other parent's account with an unknown end" {
+  other = each("Dad: Ada 1pm-?", "Dad: Ada 1:05pm-?", "Dad: Ada ?-1:55pm")
+  expect sleeps(["4 Jan", "Ada down 1pm, up 2pm", other]) == ["4/1 13:00 to 4/1 14:00"]
+}
+
 test "a second list under the same date isn't moved into the night" {
   expect sleeps(["4 Jan", "Ada 02:00-05:00, 13:00-14:00", "Dad: Ada 02:05-05:00"])
     == ["4/1 2:00 to 4/1 5:00", "4/1 13:00 to 4/1 14:00"]
