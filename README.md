@@ -57,7 +57,7 @@ The brief left these open:
 | | |
 |-|-|
 | A night | 7 pm to 7 am. A stretch belongs to the night that its middle is in, and counts in full. |
-| An unsure night | A longer stretch could be hiding in its unknown time. It says "at least", and is left out of the typical night, which is the median. |
+| An unsure night | A longer stretch could be hiding in its unknown time, where no baby is known to be awake or to wake. That includes the time after the notes end. It says "at least", and is left out of the typical night, which is the median. |
 | Followed | A sibling who was asleep woke 1 to 15 minutes later, or within the 5, 10 or 30 that you choose. A waking isn't counted against a sibling who's unknown, and is then left out of the overall figure. |
 | In step | Of the known minutes when any baby slept, the share when all three did. |
 | Better, converging | The last seven usable days against the first seven, or halves of at least four. A change of under 30 minutes, or 5 points, is level. |

@@ -79,8 +79,13 @@ pub fn Chart.anyone_asleep(self) -> Stretches {
   Stretches.of(@babies.flat_map(baby => baby.lane.asleep.spans))
 }
 
-// The minutes that may have been shared sleep, for all that the notes say.
+// The minutes that may have been shared sleep, for all that the notes say. They go on past the
+// chart's end, since the last night's sleep can.
 pub fn Chart.in_doubt(self) -> Stretches {
-  someone_awake = Stretches.of(@babies.flat_map(baby => baby.lane.awake.spans))
-  @known.union(someone_awake).gaps_in(@days.span())
+  someone_awake = Stretches.of(@babies.flat_map(baby => {
+    baby.lane.awake.spans
+      + baby.lane.asleep.spans.map(sleep => Span { from: sleep.to, to: sleep.to + 1 })
+  }))
+
+  @known.union(someone_awake).gaps_in(Days.between(@days.first, @days.last + 1).span())
 }

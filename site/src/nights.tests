@@ -1,4 +1,4 @@
-import ./helpers { at, chart_of }
+import ./helpers { at, chart_of, log_of }
 
 fn nights_if_all_sleep(sleeps: List<(Int, Int)>) -> List<Night> {
   nights_of(chart_of([sleeps, sleeps, sleeps]))
@@ -38,6 +38,20 @@ test "a night is uncertain only if a longer sleep could be hiding in it" {
   expect short_gap[0].minutes() == 360 and short_gap[0].is_certain
   long_gap = nights_of(chart_of([whole_night, whole_night, [(at(19), at(24, 59))]]))
   expect long_gap[0].minutes() == 359 and not long_gap[0].is_certain
+}
+
+test "a longer sleep may hide in the last night, and run past the end of the chart" {
+  var log = log_of([[(at(19), at(25))], [(at(19), at(25))], [(at(19), at(25))]])
+  if each(false, true) { log.babies[0].feeds.push(at(42)) }
+  night = nights_of(Chart.of(log) else panic("there are sleeps"))[0]
+  expect night.minutes() == 360 and not night.is_certain
+}
+
+test "no sleep hides across a waking, even if nothing is noted after it" {
+  var log = log_of([[(at(19), at(30))], [(at(19), at(31))], [(at(19), at(25))]])
+  if each(false, true) { log.babies[0].feeds.push(at(42)) }
+  night = nights_of(Chart.of(log) else panic("there are sleeps"))[0]
+  expect night.minutes() == 360 and night.is_certain
 }
 
 test "a night with no notes isn't a night with no sleep" {
