@@ -79,9 +79,28 @@ pub fn Chart.anyone_asleep(self) -> Stretches {
   Stretches.of(@babies.flat_map(baby => baby.lane.asleep.spans))
 }
 
+// Whether some baby is unknown at a minute, and none is known to be awake or to wake then.
+pub spec fn Chart.may_be_shared(self, minute: Int) -> Bool {
+  not @known.has(minute) and every baby in @babies {
+    not baby.lane.awake.has(minute) and every sleep in baby.lane.asleep.spans { sleep.to != minute }
+  }
+}
+
+// Whether these are just the minutes that may be shared, from the chart's start to a day past its
+// end.
+pub spec fn Chart.is_all_doubt(self, doubt: Stretches) -> Bool {
+  every minute: Int {
+    doubt.has(minute)
+      == (@may_be_shared(minute)
+        and 24 * 60 * @days.first <= minute - 7 * 60 < 24 * 60 * (@days.last + 2))
+  }
+}
+
 // The minutes that may have been shared sleep, for all that the notes say. They go on past the
 // chart's end, since the last night's sleep can.
 pub fn Chart.in_doubt(self) -> Stretches {
+  claim @is_all_doubt(result)
+
   someone_awake = Stretches.of(@babies.flat_map(baby => {
     baby.lane.awake.spans
       + baby.lane.asleep.spans.map(sleep => Span { from: sleep.to, to: sleep.to + 1 })

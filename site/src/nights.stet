@@ -1,7 +1,9 @@
 // The longest shared sleep of each night.
 import ./chart { Chart }
 import ./clock
-import ./stretches { Span }
+import ./stretches { Span, Stretches }
+
+part proofs/nights
 
 pub data Night {
   key day: Int,
@@ -12,30 +14,35 @@ pub data Night {
   unknown_minutes: Int,
 }
 
-pub fn Night.minutes(self) -> Int { @longest?.length() else 0 }
+pub fn Night.minutes(self) -> Int {
+  claim result == length_of(@longest)
+
+  @longest?.length() else 0
+}
 
 pub fn nights_of(chart: Chart) -> List<Night> {
-  claim result.size == chart.days.count()
-  claim every i, night in result {
-    night.day == chart.days.first + i and night.longest == longest_of(chart.shared.spans, night.day)
-  }
+  claim are_nights_of(chart, result)
 
   in_doubt = chart.in_doubt()
-  var nights = List<Night>()
-  for day in chart.days.first..=chart.days.last {
-    hours = clock.night_of(day)
-    longest = longest_of(chart.shared.spans, day)
-    minutes = longest?.length() else 0
-    nights.push(Night {
-      day,
-      longest,
-      is_certain: in_doubt.spans.all(span => room_in(span, hours) <= minutes),
-      shared_minutes: chart.shared.minutes_in(hours),
-      unknown_minutes: hours.length() - chart.known.minutes_in(hours),
-    })
-  }
+  List.filled_by(chart.days.count(), i => night_on(chart, chart.days.first + i, in_doubt))
+}
 
-  nights
+fn night_on(chart: Chart, day: Int, in_doubt: Stretches) -> Night {
+  proved require chart.days.first <= day <= chart.days.last and chart.is_all_doubt(in_doubt)
+  claim result.day == day and has_longest(chart.shared.spans, day, result.longest)
+  claim is_judged_rightly(chart, result) and has_totals(chart, result)
+
+  hours = clock.night_of(day)
+  longest = longest_of(chart.shared.spans, day)
+  minutes = longest?.length() else 0
+  proof room_decides(chart, in_doubt, day, minutes)
+  Night {
+    day,
+    longest,
+    is_certain: in_doubt.spans.all(span => room_in(span, hours) <= minutes),
+    shared_minutes: chart.shared.minutes_in(hours),
+    unknown_minutes: hours.length() - chart.known.minutes_in(hours),
+  }
 }
 
 // A stretch belongs to the night that its middle is in, and counts in full.
@@ -45,7 +52,7 @@ fn is_of_night(span: Span, day: Int) -> Bool {
 }
 
 pub proof fn no_stretch_is_of_two_nights(span: Span, day: Int, other_day: Int) {
-  claim if is_of_night(span, day) and is_of_night(span, other_day) { day == other_day }
+  claim if belongs_to(span, day) and belongs_to(span, other_day) { day == other_day }
 }
 
 fn longest_of(shared: [Span], day: Int) -> Span? {
@@ -65,13 +72,121 @@ fn room_in(gap: Span, hours: Span) -> Int { min(gap.length(), 2 * gap.overlap(ho
 // The median of the nights' longest sleeps. Uncertain nights are left out, since they would drag
 // it down.
 pub fn typical_minutes(nights: [Night]) -> Int? {
-  claim (result is none) == not nights.any(night => night.is_certain)
+  claim is_typical(nights, result)
 
   lengths = nights.filter(night => night.is_certain).map(night => night.minutes()).sorted()
   if lengths.is_empty() { return none }
+  proof middle_is_median(sure_lengths(nights), lengths)
   (lengths[(lengths.size - 1) / 2] + lengths[lengths.size / 2]) / 2
 }
 
 pub fn best(nights: [Night]) -> Night? {
+  claim (result is none) == nights.all(night => night.longest is none)
+  claim if result is some(found) {
+    nights.has(found)
+      and every night in nights { length_of(night.longest) <= length_of(found.longest) }
+  }
+
   nights.filter(night => night.longest is not none).max_by(night => night.minutes())
+}
+
+// The rest says what the claims mean. It writes its numbers out, so that it shares no slip with the
+// code above.
+
+// Every day of the chart has its night, in order.
+pub spec fn are_nights_of(chart: Chart, nights: [Night]) -> Bool {
+  nights.size == chart.days.last - chart.days.first + 1 and every i, night in nights {
+    night.day == chart.days.first + i
+      and has_longest(chart.shared.spans, night.day, night.longest)
+      and is_judged_rightly(chart, night)
+      and has_totals(chart, night)
+  }
+}
+
+// A stretch belongs to the night that its middle is in, from 7 pm to 7 am.
+spec fn belongs_to(span: Span, day: Int) -> Bool {
+  2 * 60 * (24 * day + 19) <= span.from + span.to < 2 * 60 * (24 * day + 31)
+}
+
+spec fn has_longest(shared: [Span], day: Int, longest: Span?) -> Bool {
+  (if longest is some(span) { shared.has(span) and belongs_to(span, day) })
+    and every span in shared {
+      if belongs_to(span, day) { span.to - span.from <= length_of(longest) }
+    }
+}
+
+spec fn length_of(longest: Span?) -> Int {
+  if longest is some(span) { span.to - span.from } else { 0 }
+}
+
+spec fn has_totals(chart: Chart, night: Night) -> Bool {
+  (from, to) = (60 * (24 * night.day + 19), 60 * (24 * night.day + 31))
+  night.shared_minutes == chart.shared.count_in(from, to)
+    and night.unknown_minutes == 12 * 60 - chart.known.count_in(from, to)
+}
+
+// A sure night can't be hiding a longer stretch, of up to a day. An unsure one has room for a
+// longer stretch that's at least half within it.
+spec fn is_judged_rightly(chart: Chart, night: Night) -> Bool {
+  minutes = length_of(night.longest)
+  if night.is_certain {
+    hides_at_most(chart, night.day, minutes)
+  } else {
+    can_hide_over(chart, night.day, minutes)
+  }
+}
+
+spec fn hides_at_most(chart: Chart, day: Int, minutes: Int) -> Bool {
+  opaque
+  every hidden: Span {
+    if belongs_to(hidden, day)
+        and hidden.to - hidden.from <= 24 * 60
+        and could_hide(chart, hidden) {
+      hidden.to - hidden.from <= minutes
+    }
+  }
+}
+
+spec fn can_hide_over(chart: Chart, day: Int, minutes: Int) -> Bool {
+  opaque
+  any hidden: Span {
+    is_half_in(hidden, day) and could_hide(chart, hidden) and hidden.to - hidden.from > minutes
+  }
+}
+
+spec fn could_hide(chart: Chart, hidden: Span) -> Bool {
+  every minute in hidden.from..hidden.to { chart.may_be_shared(minute) }
+}
+
+spec fn is_half_in(span: Span, day: Int) -> Bool {
+  2 * (min(span.to, 60 * (24 * day + 31)) - max(span.from, 60 * (24 * day + 19)))
+    >= span.to - span.from
+}
+
+// The median of the sure nights: halfway between the two middle lengths, rounded down.
+pub spec fn is_typical(nights: [Night], typical: Int?) -> Bool {
+  if typical is some(minutes) {
+    is_median(sure_lengths(nights), minutes)
+  } else {
+    not nights.any(night => night.is_certain)
+  }
+}
+
+spec fn sure_lengths(nights: [Night]) -> [Int] {
+  nights.filter(night => night.is_certain).map(night => length_of(night.longest))
+}
+
+spec fn is_median(lengths: [Int], minutes: Int) -> Bool {
+  any low in lengths {
+    any high in lengths {
+      is_ranked(lengths, low, (lengths.size - 1) / 2)
+        and is_ranked(lengths, high, lengths.size / 2)
+        and minutes == (low + high) / 2
+    }
+  }
+}
+
+// Whether a length can have just `rank` others before it, when they're put in order.
+spec fn is_ranked(lengths: [Int], length: Int, rank: Int) -> Bool {
+  lengths.count(other => other < length) <= rank < lengths.count(other => other <= length)
 }

@@ -2,6 +2,8 @@
 //
 // Minutes are numbered along one line that knows nothing of days, so midnight can't cut a stretch.
 
+part proofs/stretches
+
 // The minutes from `from` up to, but not including, `to`.
 pub data Span { from: Int, to: Int } where from < to
 
@@ -97,4 +99,25 @@ pub fn Stretches.around(self, minute: Int) -> Span? {
   if span.has(minute) { span } else { none }
 }
 
-pub fn Stretches.minutes_in(self, window: Span) -> Int { @spans.sum(span => span.overlap(window)) }
+pub spec fn Stretches.count_in(self, from: Int, to: Int) -> Int {
+  range_list(from, to).count(minute => @has(minute))
+}
+
+pub fn Stretches.minutes_in(self, window: Span) -> Int {
+  claim result == @count_in(window.from, window.to)
+
+  proof overlaps_add_up(@spans, window.from, window.to)
+  @spans.sum(span => span.overlap(window))
+}
+
+// Minutes that follow each other are in one stretch, midnight or not.
+pub proof fn holds_whole(stretches: Stretches, part: Span) {
+  require every minute in part.from..part.to { stretches.has(minute) }
+  claim any span in stretches.spans { span.from <= part.from and part.to <= span.to }
+
+  prove stretches.has(part.from)
+
+  if stretches.spans.first_where(span => span.has(part.from)) is some(span) {
+    prove not stretches.has(span.to)
+  }
+}
