@@ -18,7 +18,11 @@ pub fn Days.count(self) -> Int { @last - @first + 1 }
 
 pub fn Days.has(self, number: Int) -> Bool { @first <= number <= @last }
 
-pub fn Days.span(self) -> Span { Span { from: start_of(@first), to: start_of(@last + 1) } }
+pub fn Days.span(self) -> Span {
+  claim result.from == 60 * (24 * @first + 7) and result.to == 60 * (24 * @last + 31)
+
+  Span { from: start_of(@first), to: start_of(@last + 1) }
+}
 
 // The days that are in `other` too, if there are any.
 pub fn Days.within(self, other: Days) -> Days? {

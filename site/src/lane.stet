@@ -58,6 +58,9 @@ pub fn Lane.of(marks: [Mark], whole: Span, wakings: [WholeWaking] = []) -> Lane 
 pub fn Lane.known(self) -> Stretches { @asleep.union(@awake) }
 
 pub fn Lane.state(self, minute: Int) -> State {
+  claim (result == :asleep) == @asleep.has(minute)
+  claim (result == :unknown) == not (@asleep.has(minute) or @awake.has(minute))
+
   if @asleep.around(minute) is not none { return :asleep }
   if @awake.around(minute) is not none { :awake } else { :unknown }
 }

@@ -100,7 +100,7 @@ pub fn Stretches.around(self, minute: Int) -> Span? {
 }
 
 pub spec fn Stretches.count_in(self, from: Int, to: Int) -> Int {
-  range_list(from, to).count(minute => @has(minute))
+  range_list(from, to).count(minute => any span in @spans { span.from <= minute < span.to })
 }
 
 pub fn Stretches.minutes_in(self, window: Span) -> Int {

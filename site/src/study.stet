@@ -12,8 +12,15 @@ pub type Study {
   // The minutes when at least one baby is asleep and none is unknown.
   someone_asleep: Stretches,
 }
+  // What's worked out in advance is always this chart's.
+  claim nights.are_nights_of(@chart, @nights) and wakings.are_wakings_of(@chart, @wakings)
+  claim every minute: Int {
+    @someone_asleep.has(minute) == is_someone_asleep(@chart, minute)
+  }
 
 pub fn Study.of(take chart: Chart) -> Study {
+  claim identical(result.chart, old chart)
+
   Study {
     nights: nights.nights_of(chart),
     wakings: wakings.wakings_of(chart),
@@ -22,17 +29,40 @@ pub fn Study.of(take chart: Chart) -> Study {
   }
 }
 
-pub fn Study.nights_in(self, days: Days) -> List<Night> { @nights.filter(it => days.has(it.day)) }
+pub fn Study.nights_in(self, days: Days) -> List<Night> {
+  claim result == @nights.filter(night => days.first <= night.day <= days.last)
 
-pub fn Study.wakings_in(self, days: Days) -> List<Waking> { wakings.during(@wakings, days.span()) }
+  @nights.filter(it => days.has(it.day))
+}
 
-pub fn Study.typical_minutes(self, days: Days) -> Int? { nights.typical_minutes(@nights_in(days)) }
+pub fn Study.wakings_in(self, days: Days) -> List<Waking> {
+  claim wakings.are_wakings_in(@chart, days.span(), result)
+
+  wakings.during(@wakings, days.span())
+}
+
+pub fn Study.typical_minutes(self, days: Days) -> Int? {
+  claim nights.is_typical(@nights_in(days), result)
+
+  nights.typical_minutes(@nights_in(days))
+}
 
 // Of the time that any baby slept, the percentage when all three did.
 pub fn Study.in_step(self, days: Days) -> Int? {
+  spec window = days.span()
+  claim wakings.is_percent(
+    result,
+    @chart.shared.count_in(window.from, window.to),
+    @someone_asleep.count_in(window.from, window.to),
+  )
+
   anyone = @someone_asleep.minutes_in(days.span())
   if anyone == 0 { return none }
   (200 * @chart.shared.minutes_in(days.span()) + anyone) / (2 * anyone)
+}
+
+spec fn is_someone_asleep(chart: Chart, minute: Int) -> Bool {
+  chart.known.has(minute) and any baby in chart.babies { baby.lane.asleep.has(minute) }
 }
 
 pub type Direction = up | level | down

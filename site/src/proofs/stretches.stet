@@ -15,7 +15,7 @@ proof fn overlaps_add_up(spans: [Span], from: Int, to: Int) {
   require are_apart(spans) and Int.min_value() <= from <= to <= Int.max_value()
   decreases to - from
   claim spans.sum(span => overlap_of(span, from, to))
-    == range_list(from, to).count(minute => covers(spans, minute))
+    == range_list(from, to).count(minute => any span in spans { span.from <= minute < span.to })
 
   if from < to {
     overlaps_add_up(spans, from, to - 1)
