@@ -5,6 +5,8 @@ import ./nights { Night }
 import ./stretches { Stretches }
 import ./wakings { Waking }
 
+part proofs/study
+
 pub type Study {
   pub readonly chart: Chart,
   nights: List<Night>,
@@ -75,13 +77,46 @@ const noticeable_minutes = 30
 const noticeable_percent = 5
 
 pub fn Study.sleep_trend(self, days: Days) -> Trend? {
+  spec sure = @nights_in(days).filter(night => night.is_certain)
+  spec count = min(7, sure.size / 2)
+  claim (result is none) == (sure.size < 4)
+  claim if result is some(found) {
+    nights.is_typical(sure[..count], found.before)
+      and nights.is_typical(sure[sure.size - count..], found.after)
+      and has_direction(found, 30)
+  }
+
   (early, late) = try ends(@nights_in(days).filter(it => it.is_certain).map(it => it.day))
+  proof a_run_of_sure_nights(@nights, days, 0, count, early)
+  proof a_run_of_sure_nights(@nights, days, sure.size - count, sure.size, late)
   trend(try @typical_minutes(early), try @typical_minutes(late), noticeable_minutes)
 }
 
 pub fn Study.step_trend(self, days: Days) -> Trend? {
+  spec usable = @nights_in(days).map(night => night.day).filter(day => {
+    @chart.known.count_in(60 * (24 * day + 7), 60 * (24 * day + 31)) >= 8 * 60
+  })
+
+  spec count = min(7, usable.size / 2)
+  claim if usable.size < 4 {
+    result is none
+  } else {
+    before = @in_step(Days.between(usable[0], usable[count - 1]))
+    after = @in_step(Days.between(usable[usable.size - count], usable[usable.size - 1]))
+    if result is some(found) {
+      before == found.before and after == found.after and has_direction(found, 5)
+    } else {
+      before is none or after is none
+    }
+  }
+
   (early, late) = try ends(@nights_in(days).map(it => it.day).filter(day => @is_well_noted(day)))
   trend(try @in_step(early), try @in_step(late), noticeable_percent)
+}
+
+spec fn has_direction(found: Trend, noticeable: Int) -> Bool {
+  (found.direction == :up) == (found.after >= found.before + noticeable)
+    and (found.direction == :down) == (found.after <= found.before - noticeable)
 }
 
 fn Study.is_well_noted(self, day: Int) -> Bool {

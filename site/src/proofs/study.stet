@@ -1,0 +1,39 @@
+// Lemmas for the claims in study.stet.
+part of study
+
+spec fn are_by_day(all: [Night]) -> Bool {
+  every later in 0..all.size {
+    every earlier in 0..later { all[earlier].day < all[later].day }
+  }
+}
+
+// The days from one sure night to another have no other sure nights than those between them.
+proof fn a_run_of_sure_nights(all: [Night], days: Days, from: Int, to: Int, run: Days) {
+  spec sure =
+    all.filter(night => days.first <= night.day <= days.last).filter(night => night.is_certain)
+
+  require are_by_day(all) and 0 <= from < to <= sure.size
+  require run == Days.between(sure[from].day, sure[to - 1].day)
+
+  claim all.filter(night => run.first <= night.day <= run.last).filter(night => night.is_certain)
+    == sure[from..to].filter(night => night.is_certain)
+
+  prove are_by_day(sure)
+  fewer_days(all, days, run)
+  prove sure == sure[..from] + sure[from..to] + sure[to..]
+  prove sure[..from].filter(night => run.first <= night.day <= run.last) == []
+  prove sure[to..].filter(night => run.first <= night.day <= run.last) == []
+  prove sure[from..to].filter(night => run.first <= night.day <= run.last) == sure[from..to]
+  prove sure.filter(night => run.first <= night.day <= run.last) == sure[from..to]
+}
+
+proof fn fewer_days(all: [Night], days: Days, run: Days) {
+  require days.first <= run.first and run.last <= days.last
+  claim all.filter(night => run.first <= night.day <= run.last).filter(night => night.is_certain)
+    == all
+      .filter(night => days.first <= night.day <= days.last)
+      .filter(night => night.is_certain)
+      .filter(night => run.first <= night.day <= run.last)
+
+  if all.size > 0 { fewer_days(all[..all.size - 1], days, run) }
+}
