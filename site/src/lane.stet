@@ -3,6 +3,7 @@
 // Both parents' entries become marks on one line, and each mark is judged against the next.
 import ./accounts { WholeWaking }
 import ./clock { hour }
+import ./pairing { rank }
 import ./stretches { Span, Stretches, covers }
 
 // Two parents' times for the same moment may differ by this many minutes.
@@ -38,6 +39,16 @@ pub type Lane {
   pub readonly awake: Stretches,
   pub readonly gaps: List<Gap>,
 }
+  // No minute is both asleep and awake.
+  claim every minute: Int { not (@asleep.has(minute) and @awake.has(minute)) }
+  // The time of a listed forgotten entry is neither.
+  claim every minute: Int {
+    if is_listed(@gaps, minute) { not @asleep.has(minute) and not @awake.has(minute) }
+  }
+
+pub spec fn is_listed(gaps: [Gap], minute: Int) -> Bool {
+  any gap in gaps { gap.span.has(minute) }
+}
 
 // `whole` is the time that the chart covers.
 pub fn Lane.of(marks: [Mark], whole: Span, wakings: [WholeWaking] = []) -> Lane {
@@ -52,6 +63,10 @@ pub fn Lane.of(marks: [Mark], whole: Span, wakings: [WholeWaking] = []) -> Lane 
   }
 
   sorted = accounts.join(marks, wakings)
+  prove every minute: Int { pairing.has_one_state(sorted, whole, minute) } by {
+    pairing.states_are_apart(sorted, whole, minute)
+  }
+
   Lane { asleep: sleeps(sorted), awake: waking_hours(sorted), gaps: gaps(sorted, whole) }
 }
 
@@ -75,6 +90,9 @@ fn are_twins(a: Mark, b: Mark) -> Bool {
 // Whether the mark at `index` ends a sleep that the one before it begins.
 fn is_sleep(marks: [Mark], index: Size) -> Bool {
   require 1 <= index < marks.size
+  claim if is_in_order(marks) {
+    result == pairing.are_paired(marks, marks[index - 1], marks[index])
+  }
 
   (a, b) = (marks[index - 1], marks[index])
   if a.change != :fell_asleep or b.change != :woke or b.at - a.at > longest_sleep { return false }
@@ -91,12 +109,16 @@ fn is_awake(a: Mark, b: Mark) -> Bool {
 
 pub spec fn is_in_order(marks: [Mark]) -> Bool {
   every later in 0..marks.size {
-    every earlier in 0..later { marks[earlier].at <= marks[later].at }
+    every earlier in 0..later {
+      marks[earlier].at <= marks[later].at and rank(marks[earlier]) <= rank(marks[later])
+    }
   }
 }
 
 pub fn sleeps(marks: [Mark]) -> Stretches {
   proved require is_in_order(marks)
+
+  claim every minute: Int { result.has(minute) == pairing.is_asleep(marks, minute) }
 
   // A sleep with both of its ends noted is counted in full.
   claim every i in 1..marks.size {
@@ -138,6 +160,12 @@ pub fn sleeps(marks: [Mark]) -> Stretches {
   var spans = List<Span>()
   for i in 1..marks.size {
     invariant every span in spans { is_noted_sleep(span, marks) }
+    invariant every minute: Int {
+      covers(spans, minute) == any k in 1..min(i, marks.size) {
+        pairing.is_in_sleep(marks, marks[k - 1], marks[k], minute)
+      }
+    }
+
     invariant every k in 1..min(i, marks.size) {
       every minute in marks[k - 1].at..marks[k].at {
         if is_sleep(marks, k) { covers(spans, minute) }
@@ -146,10 +174,15 @@ pub fn sleeps(marks: [Mark]) -> Stretches {
 
     if not is_sleep(marks, i) { continue }
     (from, to) = (marks[first_twin(marks, i - 1)].at, marks[last_twin(marks, i)].at)
+    prove every minute: Int {
+      pairing.is_in_sleep(marks, marks[i - 1], marks[i], minute) == (from <= minute < to)
+    }
+
     if from < to { spans.push(Span { from, to }) }
   }
 
   asleep = Stretches.of(spans)
+  proof pairing.asleep_by_index(marks)
   prove every minute: Int {
     if asleep.has(minute) {
       any i in 1..marks.size { marks[i - 1].at <= minute < marks[i].at }
@@ -193,9 +226,16 @@ fn first_twin(marks: [Mark], index: Size) -> Size {
   require index < marks.size
   claim result <= index and marks[result].change == marks[index].change
   claim every i in result + 1..index + 1 { are_twins(marks[i - 1], marks[i]) }
+  claim if is_in_order(marks) and marks[index].change != :still_awake {
+    every mark in marks {
+      pairing.is_one_moment(marks, mark, marks[index])
+        == (rank(marks[result]) <= rank(mark) <= rank(marks[index]))
+    }
+  }
 
   var first = index
   while first > 0 and are_twins(marks[first - 1], marks[first]) { first -= 1 }
+  proof pairing.moment_starts(marks, first, index)
   first
 }
 
@@ -203,14 +243,23 @@ fn last_twin(marks: [Mark], index: Size) -> Size {
   require index < marks.size
   claim index <= result < marks.size and marks[result].change == marks[index].change
   claim every i in index + 1..result + 1 { are_twins(marks[i - 1], marks[i]) }
+  claim if is_in_order(marks) and marks[index].change != :still_awake {
+    every mark in marks {
+      pairing.is_one_moment(marks, marks[index], mark)
+        == (rank(marks[index]) <= rank(mark) <= rank(marks[result]))
+    }
+  }
 
   var last = index
   while last + 1 < marks.size and are_twins(marks[last], marks[last + 1]) { last += 1 }
+  proof pairing.moment_ends(marks, index, last)
   last
 }
 
 fn waking_hours(marks: [Mark]) -> Stretches {
   proved require is_in_order(marks)
+
+  claim every minute: Int { result.has(minute) == pairing.is_awake(marks, minute) }
 
   // A baby is only called awake from a note that it's awake, to a sleep or a "still awake" soon
   // after.
@@ -222,6 +271,12 @@ fn waking_hours(marks: [Mark]) -> Stretches {
 
   var spans = List<Span>()
   for i in 1..marks.size {
+    invariant every minute: Int {
+      covers(spans, minute) == any k in 1..min(i, marks.size) {
+        marks[k - 1].at <= minute < marks[k].at and pairing.stays_awake(marks[k - 1], marks[k])
+      }
+    }
+
     invariant every k in 1..marks.size {
       every minute in marks[k - 1].at..marks[k].at {
         covers(spans, minute) == (k < i and is_awake(marks[k - 1], marks[k]))
@@ -232,13 +287,26 @@ fn waking_hours(marks: [Mark]) -> Stretches {
     if is_awake(a, b) and a.at < b.at { spans.push(Span { from: a.at, to: b.at }) }
   }
 
+  proof pairing.awake_by_index(marks)
   Stretches.of(spans)
 }
 
 // The places where the notes show that something was left out.
 fn gaps(marks: [Mark], whole: Span) -> List<Gap> {
+  proved require is_in_order(marks)
+  claim every minute: Int {
+    is_listed(result, minute) == pairing.is_forgotten(marks, whole, minute)
+  }
+
+  proof pairing.forgotten_by_index(marks, whole)
   var found = List<Gap>()
   for i, mark in marks {
+    invariant every minute: Int {
+      is_listed(found, minute)
+        == ((i > 0 and pairing.is_before_all(marks, whole, minute))
+          or pairing.lacks_entry_before(marks, i, minute))
+    }
+
     if i == 0 {
       if mark.change == :woke {
         add_gap(edit found, whole.from, mark.at, :start_forgotten, mark)
@@ -267,6 +335,10 @@ fn gaps(marks: [Mark], whole: Span) -> List<Gap> {
 }
 
 fn add_gap(edit found: List<Gap>, from: Int, to: Int, doubt: Doubt, culprit: Mark) {
+  claim every minute: Int {
+    is_listed(found, minute) == (is_listed(old found, minute) or from <= minute < to)
+  }
+
   if from < to {
     found.push(Gap { span: Span { from, to }, doubt, line: culprit.line })
   }

@@ -1,0 +1,114 @@
+// Says which minutes a baby's marks make asleep, awake or forgotten, for lane.stet to be proved
+// against. It asks only which marks there are, and never where or how often a list has them.
+//
+// It shares no code or constant with lane.stet, so that one slip can't change both.
+import ./lane { Mark }
+import ./stretches { Span }
+
+part proofs/pairing
+
+// Marks go by time. Within a minute they go by their change, and then by their source.
+pub spec fn rank(mark: Mark) -> Int { 9 * mark.at + 3 * Int(mark.change) + Int(mark.source) }
+
+pub spec fn are_neighbors(marks: [Mark], a: Mark, b: Mark) -> Bool {
+  rank(a) < rank(b) and every mark in marks { rank(mark) <= rank(a) or rank(b) <= rank(mark) }
+}
+
+// Whether two neighbors are one falling asleep, or one waking, that was noted twice.
+pub spec fn are_twins(a: Mark, b: Mark) -> Bool {
+  a.change == b.change
+    and a.change != :still_awake
+    and (b.at - a.at <= 20 or (a.source == :range and b.source == :range))
+}
+
+// Whether there are only twins from one mark to another.
+pub spec fn is_one_moment(marks: [Mark], first: Mark, last: Mark) -> Bool {
+  rank(first) <= rank(last) and first.change == last.change and every a in marks {
+    every b in marks {
+      if rank(first) <= rank(a) and rank(b) <= rank(last) and are_neighbors(marks, a, b) {
+        are_twins(a, b)
+      }
+    }
+  }
+}
+
+// A falling asleep and the waking next to it, within 14 hours. Unless one of them is the end of a
+// range, each has to have been noted without a "?" for its other end.
+pub spec fn are_paired(marks: [Mark], a: Mark, b: Mark) -> Bool {
+  are_neighbors(marks, a, b)
+    and a.change == :fell_asleep
+    and b.change == :woke
+    and b.at - a.at <= 14 * 60
+    and (a.source == :range or b.source == :range or are_plain(marks, a, b))
+}
+
+pub spec fn are_plain(marks: [Mark], a: Mark, b: Mark) -> Bool {
+  (any first in marks {
+    first.source != :open_range and is_one_moment(marks, first, a)
+  }) and any last in marks { last.source != :open_range and is_one_moment(marks, b, last) }
+}
+
+// A sleep runs from the first note of its start to the last note of its end.
+pub spec fn is_in_sleep(marks: [Mark], a: Mark, b: Mark, minute: Int) -> Bool {
+  are_paired(marks, a, b)
+    and (any first in marks { first.at <= minute and is_one_moment(marks, first, a) })
+    and any last in marks { minute < last.at and is_one_moment(marks, b, last) }
+}
+
+pub spec fn is_asleep(marks: [Mark], minute: Int) -> Bool {
+  any a in marks {
+    any b in marks { is_in_sleep(marks, a, b, minute) }
+  }
+}
+
+pub spec fn stays_awake(a: Mark, b: Mark) -> Bool {
+  a.change != :fell_asleep and b.change != :woke and b.at - a.at <= 6 * 60
+}
+
+pub spec fn is_awake(marks: [Mark], minute: Int) -> Bool {
+  any a in marks {
+    any b in marks {
+      are_neighbors(marks, a, b) and a.at <= minute < b.at and stays_awake(a, b)
+    }
+  }
+}
+
+// Between neighbors that aren't twins, a sleep or a time awake, an entry was forgotten. So was one
+// before notes that begin with a waking, and after notes that end with a falling asleep.
+pub spec fn is_forgotten(marks: [Mark], whole: Span, minute: Int) -> Bool {
+  is_before_all(marks, whole, minute) or is_after_all(marks, whole, minute) or any a in marks {
+    any b in marks { a.at <= minute < b.at and lacks_entry(marks, a, b) }
+  }
+}
+
+pub spec fn lacks_entry(marks: [Mark], a: Mark, b: Mark) -> Bool {
+  are_neighbors(marks, a, b)
+    and not (are_twins(a, b) or are_paired(marks, a, b) or stays_awake(a, b))
+}
+
+pub spec fn is_before_all(marks: [Mark], whole: Span, minute: Int) -> Bool {
+  any first in marks {
+    first.change == :woke
+      and whole.from <= minute < first.at
+      and every mark in marks { rank(first) <= rank(mark) }
+  }
+}
+
+pub spec fn is_after_all(marks: [Mark], whole: Span, minute: Int) -> Bool {
+  any last in marks {
+    last.change == :fell_asleep
+      and last.at <= minute < whole.to
+      and every mark in marks { rank(mark) <= rank(last) }
+  }
+}
+
+// Whether the first marks have nothing that the second lack, on whatever line.
+pub spec fn are_among(marks: [Mark], others: [Mark]) -> Bool {
+  every mark in marks {
+    any other in others { rank(other) == rank(mark) }
+  }
+}
+
+pub spec fn are_alike(marks: [Mark], others: [Mark]) -> Bool {
+  are_among(marks, others) and are_among(others, marks)
+}
