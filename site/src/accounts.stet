@@ -1,4 +1,5 @@
 // Joins the parents' accounts of a waking, so that the rules for joining sleeps can't wear it away.
+import ./joining
 import ./lane { Mark, is_in_order, leeway, longest_awake }
 import ./stretches { Span, Stretches }
 
@@ -84,24 +85,76 @@ fn is_seam(minute: [Mark]) -> Bool {
 fn hidden_wakings(marks: [Mark]) -> List<WholeWaking> {
   proved require is_in_order(marks)
   claim has_ends(marks, result)
+  claim every minute: Int {
+    joining.is_written(result, minute) == joining.is_in_hidden(marks, minute)
+  }
 
   minutes = marks.chunks_by(mark => mark.at)
+  proof joining.chunks_are_minutes(marks)
   seams = Set.of(minutes.filter(is_seam).map(minute => minute[0].at))
+  prove every run in minutes { is_seam(run) == joining.is_seam(marks, run[0].at) }
+  prove every at: Int { seams.has(at) == joining.is_seam(marks, at) }
+  proof joining.hidden_at_seams(marks)
   if seams.is_empty() { return [] }
   (beside_seams(marks) + lost_from_lines(marks, seams)).filter(
     waking => waking.span().length() <= longest_awake
   )
 }
 
+spec fn has_waking(wakings: [WholeWaking], from: Int, to: Int) -> Bool {
+  any waking in wakings { waking.start.at == from and waking.end.at == to }
+}
+
 fn beside_seams(marks: [Mark]) -> List<WholeWaking> {
+  proved require is_in_order(marks)
   claim has_ends(marks, result)
+  claim every waking in result { joining.is_beside_seam(marks, waking.start, waking.end) }
+  claim every start in marks {
+    every end in marks {
+      if joining.is_beside_seam(marks, start, end) { has_waking(result, start.at, end.at) }
+    }
+  }
 
   minutes = marks.chunks_by(mark => mark.at)
+  proof joining.chunks_are_minutes(marks)
   var found = List<WholeWaking>(), awake_since: Mark? = none
   for i in 1..minutes.size {
     invariant if awake_since is some(start) { marks.has(start) }
+    invariant if i <= minutes.size and awake_since is some(start) {
+      start.change != :fell_asleep
+        and start.at < minutes[i - 1][0].at
+        and joining.leads_to(marks, start.at, minutes[i - 1][0].at)
+    }
+
+    invariant if i <= minutes.size {
+      every mark in marks {
+        if mark.change != :fell_asleep
+            and mark.at < minutes[i - 1][0].at
+            and joining.leads_to(marks, mark.at, minutes[i - 1][0].at) {
+          awake_since is some(start) and start.at == mark.at
+        }
+      }
+    }
+
+    invariant every waking in found { joining.is_beside_seam(marks, waking.start, waking.end) }
+    invariant if i <= minutes.size {
+      every start in marks {
+        every end in marks {
+          if end.at <= minutes[i - 1][0].at and joining.is_beside_seam(marks, start, end) {
+            has_waking(found, start.at, end.at)
+          }
+        }
+      }
+    }
 
     (here, next) = (minutes[i - 1], minutes[i])
+    prove every mark in marks {
+      (mark.at == here[0].at) == here.has(mark) and (mark.at == next[0].at) == next.has(mark)
+    }
+
+    prove every mark in marks { not (here[0].at < mark.at < next[0].at) }
+    prove is_seam(here) == joining.is_seam(marks, here[0].at)
+      and is_seam(next) == joining.is_seam(marks, next[0].at)
     woke = here.first_where(mark => mark.change != :fell_asleep)
     if not is_seam(here) { awake_since = woke }
     if is_seam(here) and here.any(mark => mark.source == :open_range) { awake_since = none }
@@ -126,12 +179,42 @@ fn beside_seams(marks: [Mark]) -> List<WholeWaking> {
 // The wakings that have both their ends in one line, and would still be counted as sleep.
 fn lost_from_lines(marks: [Mark], seams: Set<Int>) -> List<WholeWaking> {
   proved require is_in_order(marks)
+    and every at: Int { seams.has(at) == joining.is_seam(marks, at) }
   claim has_ends(marks, result)
+  claim every waking in result { joining.is_lost_from_line(marks, waking.start, waking.end) }
+  claim every start in marks {
+    every end in marks {
+      if joining.is_lost_from_line(marks, start, end) { has_waking(result, start.at, end.at) }
+    }
+  }
 
   asleep = lane.sleeps(marks)
   var found = List<WholeWaking>()
-  for _, line in marks.group_by(mark => mark.line) {
+  lines = marks.group_by(mark => mark.line)
+  for number, line in lines {
+    invariant has_ends(marks, found)
+    invariant every waking in found { joining.is_lost_from_line(marks, waking.start, waking.end) }
+    invariant every start in marks {
+      every end in marks {
+        if not _rest.has(start.line) and joining.is_lost_from_line(marks, start, end) {
+          has_waking(found, start.at, end.at)
+        }
+      }
+    }
+
+    spec earlier = found
+    prove identical(line, marks.filter(mark => mark.line == number))
+    proof joining.told_by_index(marks, line, number)
     for i in 1..line.size {
+      invariant has_ends(marks, found)
+      invariant every waking in found { joining.is_lost_from_line(marks, waking.start, waking.end) }
+      invariant every waking in earlier { found.has(waking) }
+      invariant every k in 1..min(i, line.size) {
+        if joining.is_lost_from_line(marks, line[k - 1], line[k]) {
+          has_waking(found, line[k - 1].at, line[k].at)
+        }
+      }
+
       (start, end) = (line[i - 1], line[i])
       if start.change == :fell_asleep or end.change != :fell_asleep or start.at == end.at {
         continue
@@ -142,6 +225,7 @@ fn lost_from_lines(marks: [Mark], seams: Set<Int>) -> List<WholeWaking> {
         and end.at - start.at > leeway
         and seams.has(start.at)
         and seams.has(end.at)
+      proof joining.is_one_sleep(marks, asleep, start.at, end.at)
       if not is_filled and asleep.around(start.at) is some(sleep) and end.at <= sleep.to {
         found.push(WholeWaking { start, end })
       }
