@@ -12,6 +12,10 @@ pub fn WholeWaking.span(self) -> Span { Span { from: @start.at, to: @end.at } }
 // All the marks in order, less those that fall within a waking.
 pub fn join(marks: [Mark], wakings: [WholeWaking]) -> List<Mark> {
   claim is_in_order(result)
+  claim every mark: Mark {
+    result.has(mark) == joining.kept_marks(marks, wakings).has(mark)
+  }
+
   claim every waking in wakings {
     every minute in waking.start.at..waking.end.at { is_held_awake(result, minute) }
   }
@@ -24,10 +28,22 @@ pub fn join(marks: [Mark], wakings: [WholeWaking]) -> List<Mark> {
     }
   }
 
-  all = (marks + wakings.map(waking => waking.start) + wakings.map(waking => waking.end)).sorted_by(
-    mark => (mark.at, Int(mark.change), Int(mark.source))
-  )
-  outside(all, wakings + hidden_wakings(all))
+  all = in_order(marks + wakings.map(waking => waking.start) + wakings.map(waking => waking.end))
+  proof joining.reordering_says_no_more(all, joining.all_marks(marks, wakings))
+  proof joining.same_hidden(all, joining.all_marks(marks, wakings))
+  joined = wakings + hidden_wakings(all)
+  prove every minute: Int {
+    joining.is_written(joined, minute)
+      == joining.is_in_waking(joining.all_marks(marks, wakings), wakings, minute)
+  }
+
+  outside(all, joined)
+}
+
+fn in_order(marks: [Mark]) -> List<Mark> {
+  claim is_in_order(result) and every mark: Mark { result.has(mark) == marks.has(mark) }
+
+  marks.sorted_by(mark => (mark.at, Int(mark.change), Int(mark.source)))
 }
 
 // Whether the mark before a minute isn't a falling asleep, and the one after it isn't a waking.
@@ -45,6 +61,14 @@ spec fn has_ends(marks: [Mark], wakings: [WholeWaking]) -> Bool {
 
 fn outside(marks: [Mark], wakings: [WholeWaking]) -> List<Mark> {
   proved require is_in_order(marks) and has_ends(marks, wakings)
+  claim is_in_order(result)
+  claim every mark: Mark {
+    result.has(mark)
+      == (marks.has(mark)
+        and not (mark.change == :fell_asleep and joining.is_written(wakings, mark.at))
+        and not (mark.change == :woke and joining.is_written(wakings, mark.at - 1)))
+  }
+
   claim every waking in wakings {
     every minute in waking.start.at..waking.end.at { is_held_awake(result, minute) }
   }

@@ -1,5 +1,6 @@
 // The three babies' lanes, and the fourth that says when they all slept.
 import ./clock { Days }
+import ./joining
 import ./lane { Lane, State }
 import ./log { Baby, Entries, Log }
 import ./stretches { Span, Stretches }
@@ -32,13 +33,36 @@ spec fn is_known(lane: Lane, minute: Int) -> Bool {
   lane.asleep.has(minute) or lane.awake.has(minute)
 }
 
+// Whether each baby's name and lane come from its own entries alone, and the days take them all in.
+pub spec fn Chart.shows(self, log: Log) -> Bool {
+  every baby in 0..3 {
+    entries = log.babies[baby]
+    @babies[baby].name == entries.name
+      and @babies[baby].lane.follows(entries.marks, entries.wakings, @days.span())
+      and are_once_each(@babies[baby].feeds, entries.feeds)
+      and every mark in joining.all_marks(entries.marks, entries.wakings) {
+        @days.span().from <= mark.at <= @days.span().to
+      }
+  }
+}
+
 // Returns none if nothing has been noted.
 pub fn Chart.of(log: Log) -> Chart? {
+  claim (result is none) == every entries in log.babies {
+    entries.marks.is_empty() and entries.wakings.is_empty() and entries.feeds.is_empty()
+  }
+
+  claim if result is some(chart) { chart.shows(log) }
+
   times = log.babies.flat_map(baby => {
     baby.marks.map(mark => mark.at)
       + baby.wakings.flat_map(it => [it.start.at, it.end.at])
       + baby.feeds
   })
+
+  prove every entries in log.babies {
+    every mark in joining.all_marks(entries.marks, entries.wakings) { times.has(mark.at) }
+  }
 
   // A waking at exactly 7 am ends a day, and doesn't start another.
   (first, last) = (try times.min(), try times.max())
@@ -51,6 +75,10 @@ pub fn Chart.of(log: Log) -> Chart? {
 }
 
 fn sleeper(entries: Entries, days: Days) -> Sleeper {
+  claim result.name == entries.name
+    and result.lane.follows(entries.marks, entries.wakings, days.span())
+  claim are_once_each(result.feeds, entries.feeds)
+
   Sleeper {
     name: entries.name,
     lane: Lane.of(entries.marks, days.span(), wakings: entries.wakings),
@@ -58,10 +86,24 @@ fn sleeper(entries: Entries, days: Days) -> Sleeper {
   }
 }
 
+// The kept feeds were all noted, and are over 20 minutes apart. Each of the rest is soon after one.
+spec fn are_once_each(kept: [Int], feeds: [Int]) -> Bool {
+  (every at in kept { feeds.has(at) })
+    and (every i in 1..kept.size { kept[i] - kept[i - 1] > 20 })
+    and every at in feeds {
+      any first in kept { first <= at <= first + 20 }
+    }
+}
+
 // A feed that both parents noted is kept once, at the earlier time.
 fn distinct_feeds(feeds: [Int]) -> List<Int> {
+  claim are_once_each(result, feeds)
+
   var kept = List<Int>()
-  for at in feeds.sorted() {
+  sorted = feeds.sorted()
+  for i, at in sorted {
+    invariant are_once_each(kept, sorted[..i])
+
     if kept.last() is some(last) and at - last <= lane.leeway { continue }
     kept.push(at)
   }
@@ -71,6 +113,9 @@ fn distinct_feeds(feeds: [Int]) -> List<Int> {
 
 // What the fourth lane shows at a minute, where awake means that at least one baby is.
 pub fn Chart.state(self, minute: Int) -> State {
+  claim (result == :asleep) == every baby in @babies { baby.lane.asleep.has(minute) }
+  claim (result == :unknown) == any baby in @babies { not is_known(baby.lane, minute) }
+
   if @shared.around(minute) is not none { return :asleep }
   if @known.around(minute) is not none { :awake } else { :unknown }
 }

@@ -98,3 +98,20 @@ pub spec fn is_told_by_a_line(marks: [Mark], start: Mark, end: Mark) -> Bool {
 pub spec fn is_slept_through(marks: [Mark], from: Int, to: Int) -> Bool {
   every minute in from..to { pairing.is_asleep(marks, minute) }
 }
+
+// Whether the first marks have no mark, and no waking within a line, that the second lack.
+pub spec fn say_no_more(marks: [Mark], others: [Mark]) -> Bool {
+  pairing.are_among(marks, others) and every start in marks {
+    every end in marks {
+      if is_told_by_a_line(marks, start, end) { is_told_in(others, start, end) }
+    }
+  }
+}
+
+pub spec fn is_told_in(marks: [Mark], start: Mark, end: Mark) -> Bool {
+  any a in marks {
+    any b in marks {
+      rank(a) == rank(start) and rank(b) == rank(end) and is_told_by_a_line(marks, a, b)
+    }
+  }
+}

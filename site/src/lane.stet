@@ -3,6 +3,7 @@
 // Both parents' entries become marks on one line, and each mark is judged against the next.
 import ./accounts { WholeWaking }
 import ./clock { hour }
+import ./joining
 import ./pairing { rank }
 import ./stretches { Span, Stretches, covers }
 
@@ -50,8 +51,20 @@ pub spec fn is_listed(gaps: [Gap], minute: Int) -> Bool {
   any gap in gaps { gap.span.has(minute) }
 }
 
+// Whether a lane has just the sleep, the time awake and the forgotten entries that these say.
+pub spec fn Lane.follows(self, marks: [Mark], wakings: [WholeWaking], whole: Span) -> Bool {
+  kept = joining.kept_marks(marks, wakings)
+  every minute: Int {
+    @asleep.has(minute) == pairing.is_asleep(kept, minute)
+      and @awake.has(minute) == pairing.is_awake(kept, minute)
+      and is_listed(@gaps, minute) == pairing.is_forgotten(kept, whole, minute)
+  }
+}
+
 // `whole` is the time that the chart covers.
 pub fn Lane.of(marks: [Mark], whole: Span, wakings: [WholeWaking] = []) -> Lane {
+  claim result.follows(marks, wakings, whole)
+
   // No minute of a waking that was written whole is sleep, whatever else was noted.
   claim every waking in wakings {
     every minute in waking.start.at..waking.end.at { not result.asleep.has(minute) }
@@ -63,6 +76,7 @@ pub fn Lane.of(marks: [Mark], whole: Span, wakings: [WholeWaking] = []) -> Lane 
   }
 
   sorted = accounts.join(marks, wakings)
+  proof pairing.alike_agree(sorted, joining.kept_marks(marks, wakings), whole)
   prove every minute: Int { pairing.has_one_state(sorted, whole, minute) } by {
     pairing.states_are_apart(sorted, whole, minute)
   }

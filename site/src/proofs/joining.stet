@@ -95,3 +95,42 @@ proof fn sleep_goes_through_a_seam(marks: [Mark], start: Mark, end: Mark) {
     pairing.sleep_between(marks, start, end, start.at)
   }
 }
+
+pub proof fn same_hidden(marks: [Mark], others: [Mark]) {
+  require say_no_more(marks, others) and say_no_more(others, marks)
+  claim every minute: Int { is_in_hidden(marks, minute) == is_in_hidden(others, minute) } by {
+    if is_in_hidden(marks, minute) { still_hidden(marks, others, minute) }
+    if is_in_hidden(others, minute) { still_hidden(others, marks, minute) }
+  }
+}
+
+proof fn still_hidden(marks: [Mark], others: [Mark], minute: Int) {
+  require say_no_more(marks, others)
+    and pairing.are_among(others, marks)
+    and is_in_hidden(marks, minute)
+  claim is_in_hidden(others, minute)
+
+  prove every at: Int { is_seam(marks, at) == is_seam(others, at) }
+  prove every at: Int {
+    if pairing.is_asleep(marks, at) { pairing.is_asleep(others, at) }
+  } by {
+    pairing.alike_asleep(marks, others, at)
+  }
+
+  prove every start in marks {
+    every end in marks {
+      if start.at <= minute < end.at
+          and end.at - start.at <= 6 * 60
+          and is_beside_seam(marks, start, end) {
+        is_in_hidden(others, minute)
+      }
+    }
+  } by {
+    prove is_beside_seam(others, pairing.like(start, others), pairing.like(end, others))
+  }
+}
+
+pub proof fn reordering_says_no_more(marks: [Mark], others: [Mark]) {
+  require every mark: Mark { marks.has(mark) == others.has(mark) }
+  claim say_no_more(marks, others) and say_no_more(others, marks)
+}

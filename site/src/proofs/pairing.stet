@@ -257,3 +257,61 @@ pub proof fn states_are_apart(marks: [Mark], whole: Span, minute: Int) {
     }
   }
 }
+
+pub spec fn agree_at(marks: [Mark], others: [Mark], whole: Span, minute: Int) -> Bool {
+  is_asleep(marks, minute) == is_asleep(others, minute)
+    and is_awake(marks, minute) == is_awake(others, minute)
+    and is_forgotten(marks, whole, minute) == is_forgotten(others, whole, minute)
+}
+
+pub proof fn alike_agree(marks: [Mark], others: [Mark], whole: Span) {
+  require are_alike(marks, others)
+  claim every minute: Int { agree_at(marks, others, whole, minute) } by {
+    if is_asleep(marks, minute) { alike_asleep(marks, others, minute) }
+    if is_asleep(others, minute) { alike_asleep(others, marks, minute) }
+    if is_awake(marks, minute) { alike_awake(marks, others, minute) }
+    if is_awake(others, minute) { alike_awake(others, marks, minute) }
+    if is_forgotten(marks, whole, minute) { alike_forgotten(marks, others, whole, minute) }
+    if is_forgotten(others, whole, minute) { alike_forgotten(others, marks, whole, minute) }
+  }
+}
+
+pub spec fn like(mark: Mark, others: [Mark]) -> Mark {
+  claim if any other in others { rank(other) == rank(mark) } { others.has(result) }
+  claim result.at == mark.at and result.change == mark.change and result.source == mark.source
+
+  others.first_where(other => rank(other) == rank(mark)) else mark
+}
+
+pub proof fn alike_asleep(marks: [Mark], others: [Mark], minute: Int) {
+  require are_alike(marks, others) and is_asleep(marks, minute)
+  claim is_asleep(others, minute)
+
+  prove every a in marks {
+    every b in marks {
+      if is_in_sleep(marks, a, b, minute) { is_asleep(others, minute) }
+    }
+  } by {
+    alike_sleep(marks, others, a, b, like(a, others), like(b, others), minute)
+  }
+}
+
+proof fn alike_awake(marks: [Mark], others: [Mark], minute: Int) {
+  require are_alike(marks, others) and is_awake(marks, minute)
+  claim is_awake(others, minute)
+}
+
+proof fn alike_forgotten(marks: [Mark], others: [Mark], whole: Span, minute: Int) {
+  require are_alike(marks, others) and is_forgotten(marks, whole, minute)
+  claim is_forgotten(others, whole, minute)
+
+  prove every a in marks {
+    every b in marks {
+      if a.at <= minute < b.at and lacks_entry(marks, a, b) { is_forgotten(others, whole, minute) }
+    }
+  } by {
+    (a2, b2) = (like(a, others), like(b, others))
+    if are_paired(others, a2, b2) { alike_pair(others, marks, a2, b2, a, b) }
+    prove lacks_entry(others, a2, b2)
+  }
+}
