@@ -2,7 +2,7 @@
 import ./accounts { WholeWaking }
 import ./clock
 import ./lane { Change, Mark, Source }
-import ./log { Baby, Log }
+import ./log { Baby, Entries, Log }
 import ./phrases { Misread, Phrase }
 import ./placing { Clue, Cursor }
 import ./stretches { Span }
@@ -93,8 +93,17 @@ pub fn Event.later_by(self, minutes: Int) -> Event {
 }
 
 pub fn log_of(names: [Text; 3], facts: [Fact]) -> Log {
+  // Each baby gets its own name and all of its own facts, and no other's.
+  claim every baby in 0..3 {
+    has_just(result.babies[baby], baby, facts) and result.babies[baby].name == names[baby]
+  }
+
   var log = Log(names)
-  for fact in facts {
+  for i, fact in facts {
+    invariant every baby in 0..3 {
+      has_just(log.babies[baby], baby, facts[..i]) and log.babies[baby].name == names[baby]
+    }
+
     edit entries = log.babies[fact.baby]
     line = fact.line
     match fact.event {
@@ -113,4 +122,34 @@ pub fn log_of(names: [Text; 3], facts: [Fact]) -> Log {
   }
 
   log
+}
+
+spec fn has_just(entries: Entries, baby: Int, facts: [Fact]) -> Bool {
+  own = facts.filter(fact => fact.baby == baby)
+  entries.marks == own.flat_map(marks_of)
+    and entries.wakings == own.flat_map(wakings_of)
+    and entries.feeds == own.flat_map(feeds_of)
+}
+
+spec fn marks_of(fact: Fact) -> [Mark] {
+  line = fact.line
+  match fact.event {
+    :slept(span) => [
+      Mark { at: span.from, change: :fell_asleep, source: :range, line },
+      Mark { at: span.to, change: :woke, source: :range, line },
+    ]
+    :changed(change, at, source) => [Mark { at, change, source, line }]
+    else => []
+  }
+}
+
+spec fn wakings_of(fact: Fact) -> [WholeWaking] {
+  :was_awake(span, opening) = fact.event else return []
+  if opening == :fell_asleep { return [] }
+  start = Mark { at: span.from, change: opening, source: :single, line: fact.line }
+  [WholeWaking { start, end: Mark { ..start, at: span.to, change: :fell_asleep } }]
+}
+
+spec fn feeds_of(fact: Fact) -> [Int] {
+  if fact.event is :fed(at) { [at] } else { [] }
 }

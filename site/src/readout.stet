@@ -9,11 +9,32 @@ pub data Readout { lane: Int, span: Span, title: Text, detail: Text }
 
 // The stretches that one of the four lanes draws as sleep.
 pub fn asleep_in(chart: Chart, lane: Int) -> Stretches {
+  claim every minute: Int {
+    result.has(minute) == (state_in(chart, lane, minute) == :asleep)
+  }
+
   chart.babies.get(lane)?.lane.asleep else chart.shared
 }
 
+// The stretches that it hatches.
 pub fn unknown_in(chart: Chart, lane: Int) -> Stretches {
+  claim every minute: Int {
+    result.has(minute)
+      == (chart.days.span().has(minute) and state_in(chart, lane, minute) == :unknown)
+  }
+
   (chart.babies.get(lane)?.lane.known() else chart.known).gaps_in(chart.days.span())
+}
+
+// A baby's lane shows that baby, and the fourth shows all three.
+spec fn state_in(chart: Chart, lane: Int, minute: Int) -> State {
+  shown = if 0 <= lane < 3 { chart.babies[lane..lane + 1] } else { chart.babies[..] }
+  if every baby in shown { baby.lane.asleep.has(minute) } { return :asleep }
+  if every baby in shown { baby.lane.asleep.has(minute) or baby.lane.awake.has(minute) } {
+    :awake
+  } else {
+    :unknown
+  }
 }
 
 pub fn read_at(chart: Chart, spot: Spot) -> Readout? {
