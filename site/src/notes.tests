@@ -409,6 +409,12 @@ test "two wakings that overlap run from the earlier start to the later end" {
   expect longest_sleeps(lines) == ["4 Jan 6h 00m 19:00–01:00"]
 }
 
+test "a sleep runs to the last of a waking's notes, if each is within 20 minutes of the one before" {
+  (second, end): (Str, Str) = each(("1:15am", "1:15"), ("1:20am", "1:20"), ("1:21am", "1:00"))
+  lines = on_monday(["Ada down 7pm", "Ada woke 1am", "Ada woke {second}", "Ada asleep 1:30am"])
+  expect sleeps(lines) == ["4/1 19:00 to 5/1 {end}"]
+}
+
 test "a waking with no am or pm stays in its night" {
   night = on_monday(["Ada nap 1-1:30", "Ada 7pm-6am", "Ada up 1-1:30"])
   expect sleeps(night)

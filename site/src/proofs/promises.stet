@@ -1,0 +1,176 @@
+// Lemmas for promises.stet, on what dropping marks can and can't change.
+part of promises
+
+spec fn are_around(marks: [Mark], a: Mark, b: Mark, minute: Int) -> Bool {
+  a.at <= minute < b.at and are_neighbors(marks, a, b)
+}
+
+proof fn neighbors_exist(marks: [Mark], before: Mark, after: Mark, minute: Int) {
+  require marks.has(before) and marks.has(after) and before.at <= minute < after.at
+  decreases rank(after) - rank(before)
+  claim any a in marks {
+    any b in marks { are_around(marks, a, b, minute) }
+  }
+
+  if marks.first_where(mark => rank(before) < rank(mark) < rank(after)) is some(mark) {
+    if mark.at <= minute {
+      neighbors_exist(marks, mark, after, minute)
+    } else {
+      neighbors_exist(marks, before, mark, minute)
+    }
+  } else {
+    prove are_around(marks, before, after, minute)
+  }
+}
+
+proof fn sleep_has_neighbors(marks: [Mark], minute: Int) {
+  require pairing.is_asleep(marks, minute)
+  claim any a in marks {
+    any b in marks { are_around(marks, a, b, minute) and may_be_sleep(a, b) }
+  }
+
+  if marks.first_where(mark => mark.at <= minute) is some(before)
+      and marks.first_where(mark => minute < mark.at) is some(after) {
+    neighbors_exist(marks, before, after, minute)
+    prove every a in marks {
+      every b in marks {
+        if are_around(marks, a, b, minute) { may_be_sleep(a, b) }
+      }
+    } by {
+      pairing.sleep_between(marks, a, b, minute)
+    }
+  }
+}
+
+spec fn may_be_sleep(a: Mark, b: Mark) -> Bool {
+  pairing.are_twins(a, b)
+    or (a.change == :fell_asleep and b.change == :woke and b.at - a.at <= 14 * 60)
+}
+
+// Whether a minute is in a waking. It hides how they're found, which these lemmas don't need.
+spec fn is_up(marks: [Mark], wakings: [WholeWaking], minute: Int) -> Bool {
+  opaque
+  joining.is_in_waking(all_marks(marks, wakings), wakings, minute)
+}
+
+proof fn what_is_kept(marks: [Mark], wakings: [WholeWaking]) {
+  claim every mark: Mark {
+    kept_marks(marks, wakings).has(mark)
+      == (all_marks(marks, wakings).has(mark)
+        and not (mark.change == :fell_asleep and is_up(marks, wakings, mark.at))
+        and not (mark.change == :woke and is_up(marks, wakings, mark.at - 1)))
+  }
+}
+
+proof fn waking_has_ends(marks: [Mark], wakings: [WholeWaking], minute: Int) {
+  spec all = all_marks(marks, wakings)
+  claim if is_up(marks, wakings, minute) {
+    any start in all {
+      any end in all {
+        joining.could_be_waking(start, end)
+          and start.at <= minute < end.at
+          and every other in start.at..end.at { is_up(marks, wakings, other) }
+      }
+    }
+  }
+}
+
+// Where a run of waking minutes begins, a mark is kept.
+proof fn start_is_kept(marks: [Mark], wakings: [WholeWaking], from: Int, to: Int) {
+  require from < to and not is_up(marks, wakings, from) and is_up(marks, wakings, to)
+  decreases to - from
+  claim any mark in kept_marks(marks, wakings) { from < mark.at <= to }
+
+  if is_up(marks, wakings, to - 1) { start_is_kept(marks, wakings, from, to - 1) }
+  what_is_kept(marks, wakings)
+  waking_has_ends(marks, wakings, to)
+}
+
+proof fn end_is_kept(marks: [Mark], wakings: [WholeWaking], from: Int, to: Int) {
+  require from < to and is_up(marks, wakings, from) and not is_up(marks, wakings, to)
+  decreases to - from
+  claim any mark in kept_marks(marks, wakings) { from < mark.at <= to }
+
+  if is_up(marks, wakings, from + 1) { end_is_kept(marks, wakings, from + 1, to) }
+  what_is_kept(marks, wakings)
+  waking_has_ends(marks, wakings, from)
+}
+
+proof fn no_waking_is_slept(marks: [Mark], wakings: [WholeWaking], a: Mark, b: Mark, minute: Int) {
+  spec kept = kept_marks(marks, wakings)
+
+  require kept.has(a) and kept.has(b) and are_around(kept, a, b, minute) and may_be_sleep(a, b)
+
+  claim not is_up(marks, wakings, minute)
+
+  what_is_kept(marks, wakings)
+  if not is_up(marks, wakings, minute) { return }
+  if a.change == :fell_asleep {
+    start_is_kept(marks, wakings, a.at, minute)
+  } else {
+    end_is_kept(marks, wakings, minute, b.at - 1)
+  }
+}
+
+// Outside a waking, a minute keeps its neighbors, unless a "still awake" drops a falling asleep.
+proof fn neighbors_are_kept(marks: [Mark], wakings: [WholeWaking], a: Mark, b: Mark, minute: Int) {
+  spec all = all_marks(marks, wakings)
+  spec kept = kept_marks(marks, wakings)
+
+  require all.has(a)
+    and all.has(b)
+    and are_around(all, a, b, minute)
+    and not is_up(marks, wakings, minute)
+
+  claim kept.has(a) and any next in kept {
+    are_around(kept, a, next, minute)
+      and (rank(next) == rank(b)
+        or (next.at == b.at and b.change == :fell_asleep and next.change == :still_awake))
+  }
+
+  what_is_kept(marks, wakings)
+  waking_has_ends(marks, wakings, a.at)
+  waking_has_ends(marks, wakings, a.at - 1)
+  prove kept.has(a)
+  waking_has_ends(marks, wakings, b.at - 1)
+  prove not is_up(marks, wakings, b.at - 1)
+  if kept.has(b) { return }
+  waking_has_ends(marks, wakings, b.at)
+  prove any still in kept { still.at == b.at }
+  if kept.first_where(mark => mark.at == b.at) is some(still) {
+    neighbors_exist(kept, a, still, minute)
+  }
+}
+
+// A minute of sleep lies between two notes that allow it, whatever was dropped.
+proof fn sleep_is_noted(marks: [Mark], wakings: [WholeWaking], minute: Int) {
+  spec all = all_marks(marks, wakings)
+  spec kept = kept_marks(marks, wakings)
+
+  require pairing.is_asleep(kept, minute)
+
+  claim any a in all {
+    any b in all { are_around(all, a, b, minute) and may_be_sleep(a, b) }
+  }
+
+  sleep_has_neighbors(kept, minute)
+  prove every first in kept {
+    every last in kept {
+      if are_around(kept, first, last, minute) and may_be_sleep(first, last) {
+        any a in all {
+          any b in all { are_around(all, a, b, minute) and may_be_sleep(a, b) }
+        }
+      }
+    }
+  } by {
+    no_waking_is_slept(marks, wakings, first, last, minute)
+    neighbors_exist(all, first, last, minute)
+    prove every a in all {
+      every b in all {
+        if are_around(all, a, b, minute) { may_be_sleep(a, b) }
+      }
+    } by {
+      neighbors_are_kept(marks, wakings, a, b, minute)
+    }
+  }
+}
