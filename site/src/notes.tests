@@ -80,6 +80,38 @@ test "a nap isn't lost to the other parent's account with an unknown end" {
   expect sleeps(["4 Jan", "Ada down 1pm, up 2pm", other]) == ["4/1 13:00 to 4/1 14:00"]
 }
 
+type Slip = Int where -20 <= it <= 20
+type NapTelling = as_range | with_length | by_its_ends | on_two_lines | without_end | without_start
+
+// One parent's account of a nap of Ada's, and the ends of it that it gives.
+fn nap_account(telling: NapTelling, from: Int, to: Int) -> (Text, Int?, Int?) {
+  (down, up) = (wording.time_of_day(from), wording.time_of_day(to))
+  match telling {
+    :as_range => ("Ada nap {down}-{up}", from, to)
+    :with_length => ("Ada nap {down} for {to - from} min", from, to)
+    :by_its_ends => ("Ada down {down}, up {up}", from, to)
+    :on_two_lines => ("Ada asleep {down}\nAda woke {up}", from, to)
+    :without_end => ("Ada {down}-?", from, none)
+    :without_start => ("Ada ?-{up}", none, to)
+  }
+}
+
+test "a nap that both parents wrote is one stretch, however each wrote it" (
+  start_slip: Slip,
+  end_slip: Slip,
+  is_dad_first: Bool,
+  dads_way: NapTelling,
+) {
+  (from, to) = (monday * 1440 + 14 * 60, monday * 1440 + 15 * 60)
+  mums_way = each(NapTelling.as_range, :with_length, :by_its_ends, :on_two_lines)
+  mum = nap_account(mums_way, from, to).0
+  (dad, dads_from, dads_to) = nap_account(dads_way, from + start_slip, to + end_slip)
+  (first, second) = if is_dad_first { (dad, mum) } else { (mum, dad) }
+  ada = chart_of(on_monday([first, "Mon 4 Jan 2027", second])).babies[0].lane
+  expect pairs(ada.asleep) == [(min(from, dads_from else from), max(to, dads_to else to))]
+  expect ada.gaps.is_empty()
+}
+
 test "a second list under the same date isn't moved into the night" {
   expect sleeps(["4 Jan", "Ada 02:00-05:00, 13:00-14:00", "Dad: Ada 02:05-05:00"])
     == ["4/1 2:00 to 4/1 5:00", "4/1 13:00 to 4/1 14:00"]

@@ -4,7 +4,7 @@
 // and speak of the entries as they were noted, before any is dropped.
 import ./accounts { WholeWaking }
 import ./joining { all_marks, is_seam, is_written, kept_marks }
-import ./lane { Lane, Mark, is_listed }
+import ./lane { Change, Lane, Mark, is_listed }
 import ./pairing { are_neighbors, rank }
 import ./stretches { Span }
 
@@ -101,4 +101,111 @@ pub proof fn a_forgotten_entry_makes_time_unknown(
     prove not joining.is_in_hidden(all, minute)
     neighbors_are_kept(marks, wakings, a, b, minute)
   }
+}
+
+// Whether a sleep's four marks are all that's noted in it, no waking is written over it, and the
+// notes on either side aren't more notes of its ends.
+spec fn stands_alone(marks: [Mark], wakings: [WholeWaking], four: [Mark; 4]) -> Bool {
+  all = all_marks(marks, wakings)
+  (start, end) = (four[0], four[3])
+  all.has(four[0])
+    and all.has(four[1])
+    and all.has(four[2])
+    and all.has(four[3])
+    and (every mark in all {
+      if start.at <= mark.at <= end.at {
+        any own in four { rank(own) == rank(mark) }
+      }
+    })
+    and is_set_apart(marks, wakings, start, end)
+}
+
+spec fn is_set_apart(marks: [Mark], wakings: [WholeWaking], start: Mark, end: Mark) -> Bool {
+  all = all_marks(marks, wakings)
+  (every waking in wakings { waking.end.at <= start.at or end.at <= waking.start.at })
+    and (every mark in all {
+      if are_neighbors(all, mark, start) { not pairing.are_twins(mark, start) }
+    })
+    and every mark in all {
+      if are_neighbors(all, end, mark) { not pairing.are_twins(end, mark) }
+    }
+}
+
+// Two notes of one end of a nap: both from ranges, or within 20 minutes and not both with a "?".
+spec fn agree(a: Mark, b: Mark, change: Change) -> Bool {
+  a.change == change
+    and b.change == change
+    and rank(a) <= rank(b)
+    and ((a.source == :range and b.source == :range)
+      or (b.at - a.at <= 20 and (a.source != :open_range or b.source != :open_range)))
+}
+
+// The same nap from both parents is one stretch, from the earlier start to the later end. Where
+// each end's two marks are the same, this says that one account of a nap is counted in full.
+pub proof fn two_accounts_of_a_nap_are_one_stretch(
+  lane: Lane,
+  marks: [Mark],
+  wakings: [WholeWaking],
+  whole: Span,
+  start: Mark,
+  later_start: Mark,
+  earlier_end: Mark,
+  end: Mark,
+) {
+  require lane.follows(marks, wakings, whole)
+  require agree(start, later_start, :fell_asleep) and agree(earlier_end, end, :woke)
+  require 0 < earlier_end.at - later_start.at <= 14 * 60
+  require stands_alone(marks, wakings, [start, later_start, earlier_end, end])
+  claim lane.asleep.spans.has(Span { from: start.at, to: end.at })
+
+  kept = kept_marks(marks, wakings)
+  is_undisturbed(marks, wakings, start, end)
+  prove kept.has(start) and kept.has(later_start) and kept.has(earlier_end) and kept.has(end)
+  prove pairing.is_one_moment(kept, start, later_start)
+    and pairing.is_one_moment(kept, later_start, later_start)
+  prove pairing.is_one_moment(kept, earlier_end, end)
+    and pairing.is_one_moment(kept, earlier_end, earlier_end)
+  prove pairing.are_paired(kept, later_start, earlier_end)
+  prove every minute in start.at..end.at {
+    pairing.is_in_sleep(kept, later_start, earlier_end, minute)
+  }
+
+  is_a_stretch(lane, marks, wakings, whole, start, end)
+}
+
+// A sleep that's written as two ranges that meet, at midnight or at any other time, is one stretch.
+pub proof fn two_halves_are_one_stretch(
+  lane: Lane,
+  marks: [Mark],
+  wakings: [WholeWaking],
+  whole: Span,
+  start: Mark,
+  pause: Mark,
+  resumption: Mark,
+  end: Mark,
+) {
+  require lane.follows(marks, wakings, whole)
+  require is_range(start, pause) and pause.at == resumption.at and is_range(resumption, end)
+  require stands_alone(marks, wakings, [start, pause, resumption, end])
+  claim lane.asleep.spans.has(Span { from: start.at, to: end.at })
+
+  kept = kept_marks(marks, wakings)
+  is_undisturbed(marks, wakings, start, end)
+  prove kept.has(start) and kept.has(pause) and kept.has(resumption) and kept.has(end)
+  prove pairing.is_one_moment(kept, start, start) and pairing.is_one_moment(kept, pause, pause)
+  prove pairing.is_one_moment(kept, resumption, resumption)
+    and pairing.is_one_moment(kept, end, end)
+  prove pairing.are_paired(kept, start, pause)
+  prove pairing.are_paired(kept, resumption, end)
+  prove every minute in start.at..pause.at { pairing.is_in_sleep(kept, start, pause, minute) }
+  prove every minute in pause.at..end.at { pairing.is_in_sleep(kept, resumption, end, minute) }
+  is_a_stretch(lane, marks, wakings, whole, start, end)
+}
+
+spec fn is_range(start: Mark, end: Mark) -> Bool {
+  start.change == :fell_asleep
+    and end.change == :woke
+    and start.source == :range
+    and end.source == :range
+    and 0 < end.at - start.at <= 14 * 60
 }

@@ -174,3 +174,65 @@ proof fn sleep_is_noted(marks: [Mark], wakings: [WholeWaking], minute: Int) {
     }
   }
 }
+
+// Whether two marks are the first and the last of a sleep with no waking inside it.
+spec fn are_outer_ends(marks: [Mark], wakings: [WholeWaking], start: Mark, end: Mark) -> Bool {
+  all = all_marks(marks, wakings)
+  all.has(start)
+    and all.has(end)
+    and start.at < end.at
+    and is_set_apart(marks, wakings, start, end)
+    and (every mark in all {
+      if mark.at == start.at { mark.change == :fell_asleep and rank(start) <= rank(mark) }
+    })
+    and (every mark in all {
+      if mark.at == end.at { mark.change == :woke and rank(mark) <= rank(end) }
+    })
+    and every a in all {
+      every b in all {
+        if start.at <= a.at and b.at <= end.at { not joining.could_be_waking(a, b) }
+      }
+    }
+}
+
+proof fn is_undisturbed(marks: [Mark], wakings: [WholeWaking], start: Mark, end: Mark) {
+  spec all = all_marks(marks, wakings)
+
+  require are_outer_ends(marks, wakings, start, end)
+
+  claim every mark in kept_marks(marks, wakings) { all.has(mark) }
+  claim every mark in all {
+    if start.at <= mark.at <= end.at { kept_marks(marks, wakings).has(mark) }
+  }
+
+  if pairing.is_asleep(all, start.at - 1) { sleep_has_neighbors(all, start.at - 1) }
+  if pairing.is_asleep(all, end.at) { sleep_has_neighbors(all, end.at) }
+  prove not pairing.is_asleep(all, start.at - 1) and not pairing.is_asleep(all, end.at)
+  prove not is_seam(all, start.at) and not is_seam(all, end.at)
+  prove every minute in start.at..end.at { not joining.is_in_hidden(all, minute) }
+  prove every minute in start.at..end.at { not is_up(marks, wakings, minute) }
+  what_is_kept(marks, wakings)
+}
+
+proof fn is_a_stretch(
+  lane: Lane,
+  marks: [Mark],
+  wakings: [WholeWaking],
+  whole: Span,
+  start: Mark,
+  end: Mark,
+) {
+  spec kept = kept_marks(marks, wakings)
+
+  require lane.follows(marks, wakings, whole) and are_outer_ends(marks, wakings, start, end)
+  require every minute in start.at..end.at { pairing.is_asleep(kept, minute) }
+
+  claim lane.asleep.spans.has(Span { from: start.at, to: end.at })
+
+  if pairing.is_asleep(kept, start.at - 1) { sleep_is_noted(marks, wakings, start.at - 1) }
+  if pairing.is_asleep(kept, end.at) { sleep_is_noted(marks, wakings, end.at) }
+  prove not pairing.is_asleep(kept, start.at - 1) and not pairing.is_asleep(kept, end.at)
+  stretches.holds_whole(lane.asleep, Span { from: start.at, to: end.at })
+  prove start.at == Int.min_value() or not lane.asleep.has(start.at - 1)
+  prove not lane.asleep.has(end.at)
+}
