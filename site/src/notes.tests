@@ -579,6 +579,25 @@ test "every waking breaks the sleep, whatever else was noted" (
   }
 }
 
+fn picture(ada: lane.Lane) -> List<List<(Int, Int)>> {
+  [pairs(ada.asleep), pairs(ada.awake), ada.gaps.map(gap => (gap.span.from, gap.span.to))]
+}
+
+type Tellings = List<(Telling, Fives, Fives)> where it.size <= 10
+type Repeats = List<u8> where it.size <= 10
+
+test "a night's lines can be repeated or reordered, even where their ends meet" (
+  wakings: Tellings,
+  repeats: Repeats,
+) {
+  accounts = wakings.map(((telling, start, length)) => {
+    account(telling, late + 5 * start, late + 5 * (start + length))
+  })
+
+  again = repeats.filter_map(index => accounts.get(Int(index) % (accounts.size + 1)))
+  expect picture(lane_of_night(accounts.reversed() + again)) == picture(lane_of_night(accounts))
+}
+
 test "still asleep isn't falling asleep" {
   lines = on_monday(["all asleep 7pm", "Cleo still asleep 3am", "all up 6am"])
   expect longest_sleeps(lines) == ["4 Jan 11h 00m 19:00–06:00"]

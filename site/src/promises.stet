@@ -209,3 +209,85 @@ spec fn is_range(start: Mark, end: Mark) -> Bool {
     and end.source == :range
     and 0 < end.at - start.at <= 14 * 60
 }
+
+// Pasting a line again, or pasting lines in another order, changes no minute of a lane.
+pub proof fn repeating_or_reordering_lines_changes_nothing(
+  lane: Lane,
+  marks: [Mark],
+  wakings: [WholeWaking],
+  other_lane: Lane,
+  other_marks: [Mark],
+  other_wakings: [WholeWaking],
+  whole: Span,
+) {
+  spec all = all_marks(marks, wakings)
+  spec others = all_marks(other_marks, other_wakings)
+
+  require lane.follows(marks, wakings, whole)
+    and other_lane.follows(other_marks, other_wakings, whole)
+  require are_lines_among(all, others) and are_lines_among(others, all)
+  require are_wakings_among(wakings, other_wakings) and are_wakings_among(other_wakings, wakings)
+
+  claim look_the_same(lane, other_lane)
+
+  same_lines_say_no_more(all, others)
+  same_lines_say_no_more(others, all)
+  same_entries_look_the_same(lane, marks, wakings, other_lane, other_marks, other_wakings, whole)
+}
+
+// Nor does taking one sleep, or one end of a sleep, and writing it again on a line of its own.
+pub proof fn repeating_an_entry_changes_nothing(
+  lane: Lane,
+  marks: [Mark],
+  wakings: [WholeWaking],
+  other_lane: Lane,
+  again: [Mark],
+  line: Int,
+  whole: Span,
+) {
+  spec all = all_marks(marks, wakings)
+
+  require lane.follows(marks, wakings, whole) and other_lane.follows(marks + again, wakings, whole)
+  require again.size == 1 or (again.size == 2 and is_range(again[0], again[1]))
+  require pairing.are_among(again, all)
+  require again.all(mark => mark.line == line) and all.all(mark => mark.line != line)
+
+  claim look_the_same(lane, other_lane)
+
+  others = all_marks(marks + again, wakings)
+  prove every mark: Mark { others.has(mark) == (all.has(mark) or again.has(mark)) }
+  prove every a in again {
+    every b in again { not joining.could_be_waking(a, b) }
+  }
+
+  prove joining.say_no_more(all, others)
+  prove joining.say_no_more(others, all)
+  same_entries_look_the_same(lane, marks, wakings, other_lane, marks + again, wakings, whole)
+}
+
+spec fn look_the_same(lane: Lane, other: Lane) -> Bool {
+  every minute: Int {
+    lane.asleep.has(minute) == other.asleep.has(minute)
+      and lane.awake.has(minute) == other.awake.has(minute)
+      and is_listed(lane.gaps, minute) == is_listed(other.gaps, minute)
+  }
+}
+
+// Whether each line of the first marks is also one of the second, under whatever number.
+spec fn are_lines_among(marks: [Mark], others: [Mark]) -> Bool {
+  every mark in marks {
+    any other in others {
+      pairing.are_alike(on_line(marks, mark.line), on_line(others, other.line))
+    }
+  }
+}
+
+spec fn on_line(marks: [Mark], line: Int) -> [Mark] { marks.filter(mark => mark.line == line) }
+
+spec fn are_wakings_among(wakings: [WholeWaking], others: [WholeWaking]) -> Bool {
+  every waking in wakings {
+    any other in others {
+      other.start.at == waking.start.at and other.end.at == waking.end.at
+    }
+  }
+}

@@ -236,3 +236,96 @@ proof fn is_a_stretch(
   prove start.at == Int.min_value() or not lane.asleep.has(start.at - 1)
   prove not lane.asleep.has(end.at)
 }
+
+proof fn same_lines_say_no_more(marks: [Mark], others: [Mark]) {
+  require are_lines_among(marks, others)
+  claim joining.say_no_more(marks, others)
+
+  prove every mark in marks {
+    any other in others { rank(other) == rank(mark) }
+  } by {
+    prove on_line(marks, mark.line).has(mark)
+  }
+
+  prove every start in marks {
+    every end in marks {
+      if joining.is_told_by_a_line(marks, start, end) { joining.is_told_in(others, start, end) }
+    }
+  } by {
+    prove every other in others {
+      if pairing.are_alike(on_line(marks, start.line), on_line(others, other.line)) {
+        joining.is_told_in(others, start, end)
+      }
+    } by {
+      told_again(marks, others, start, end, other.line)
+    }
+  }
+}
+
+proof fn told_again(marks: [Mark], others: [Mark], start: Mark, end: Mark, line: Int) {
+  spec own = on_line(marks, start.line)
+  spec again = on_line(others, line)
+
+  require marks.has(start) and marks.has(end) and joining.is_told_by_a_line(marks, start, end)
+  require pairing.are_alike(own, again)
+
+  claim joining.is_told_in(others, start, end)
+
+  prove own.has(start) and own.has(end)
+  prove are_neighbors(again, start, end)
+  prove every mark in others {
+    if mark.line == line { again.has(mark) }
+  }
+
+  prove joining.is_told_by_a_line(others, pairing.like(start, again), pairing.like(end, again))
+}
+
+proof fn same_entries_look_the_same(
+  lane: Lane,
+  marks: [Mark],
+  wakings: [WholeWaking],
+  other_lane: Lane,
+  other_marks: [Mark],
+  other_wakings: [WholeWaking],
+  whole: Span,
+) {
+  spec all = all_marks(marks, wakings)
+  spec others = all_marks(other_marks, other_wakings)
+
+  require lane.follows(marks, wakings, whole)
+    and other_lane.follows(other_marks, other_wakings, whole)
+  require joining.say_no_more(all, others) and joining.say_no_more(others, all)
+  require are_wakings_among(wakings, other_wakings) and are_wakings_among(other_wakings, wakings)
+
+  claim look_the_same(lane, other_lane)
+
+  joining.same_hidden(all, others)
+  keeps_as_much(marks, wakings, other_marks, other_wakings)
+  keeps_as_much(other_marks, other_wakings, marks, wakings)
+  pairing.alike_agree(kept_marks(marks, wakings), kept_marks(other_marks, other_wakings), whole)
+}
+
+proof fn keeps_as_much(
+  marks: [Mark],
+  wakings: [WholeWaking],
+  other_marks: [Mark],
+  other_wakings: [WholeWaking],
+) {
+  spec all = all_marks(marks, wakings)
+  spec others = all_marks(other_marks, other_wakings)
+
+  require pairing.are_among(all, others) and are_wakings_among(other_wakings, wakings)
+  require every minute: Int {
+    joining.is_in_hidden(all, minute) == joining.is_in_hidden(others, minute)
+  }
+
+  claim every mark in kept_marks(marks, wakings) {
+    any other in kept_marks(other_marks, other_wakings) { rank(other) == rank(mark) }
+  } by {
+    what_is_kept(marks, wakings)
+    what_is_kept(other_marks, other_wakings)
+    prove if is_up(other_marks, other_wakings, mark.at) { is_up(marks, wakings, mark.at) }
+    prove if is_up(other_marks, other_wakings, mark.at - 1) { is_up(marks, wakings, mark.at - 1) }
+    prove kept_marks(other_marks, other_wakings).has(pairing.like(mark, others))
+  }
+}
