@@ -249,6 +249,8 @@ fn first_twin(marks: [Mark], index: Size) -> Size {
 
   var first = index
   while first > 0 and are_twins(marks[first - 1], marks[first]) { first -= 1 }
+
+  // The twins in the list are just the marks of that moment.
   proof pairing.moment_starts(marks, first, index)
   first
 }
@@ -288,12 +290,6 @@ fn waking_hours(marks: [Mark]) -> Stretches {
     invariant every minute: Int {
       covers(spans, minute) == any k in 1..min(i, marks.size) {
         marks[k - 1].at <= minute < marks[k].at and pairing.stays_awake(marks[k - 1], marks[k])
-      }
-    }
-
-    invariant every k in 1..marks.size {
-      every minute in marks[k - 1].at..marks[k].at {
-        covers(spans, minute) == (k < i and is_awake(marks[k - 1], marks[k]))
       }
     }
 

@@ -231,7 +231,7 @@ pub proof fn repeating_or_reordering_lines_changes_nothing(
   claim look_the_same(lane, other_lane)
 
   same_lines_say_no_more(all, others)
-  same_lines_say_no_more(others, all)
+  same_lines_say_no_more(others, all)  // And the other way round.
   same_entries_look_the_same(lane, marks, wakings, other_lane, other_marks, other_wakings, whole)
 }
 

@@ -115,8 +115,6 @@ pub proof fn holds_whole(stretches: Stretches, part: Span) {
   require every minute in part.from..part.to { stretches.has(minute) }
   claim any span in stretches.spans { span.from <= part.from and part.to <= span.to }
 
-  prove stretches.has(part.from)
-
   if stretches.spans.first_where(span => span.has(part.from)) is some(span) {
     prove not stretches.has(span.to)
   }

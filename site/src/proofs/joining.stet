@@ -53,8 +53,6 @@ pub proof fn is_one_sleep(marks: [Mark], asleep: Stretches, from: Int, to: Int) 
   require from < to and every minute: Int { asleep.has(minute) == pairing.is_asleep(marks, minute) }
   claim every sleep in asleep.spans {
     if sleep.has(from) { is_slept_through(marks, from, to) == (to <= sleep.to) }
-  } by {
-    prove not asleep.has(sleep.to)
   }
 
   claim if is_slept_through(marks, from, to) { asleep.has(from) }
@@ -92,6 +90,7 @@ proof fn sleep_goes_through_a_seam(marks: [Mark], start: Mark, end: Mark) {
       sleep_goes_through_a_seam(marks, mark, end)
     }
   } else if start.at < end.at {
+    // Neighbors in different minutes would have no sleep between them.
     pairing.sleep_between(marks, start, end, start.at)
   }
 }
@@ -100,6 +99,8 @@ pub proof fn same_hidden(marks: [Mark], others: [Mark]) {
   require say_no_more(marks, others) and say_no_more(others, marks)
   claim every minute: Int { is_in_hidden(marks, minute) == is_in_hidden(others, minute) } by {
     if is_in_hidden(marks, minute) { still_hidden(marks, others, minute) }
+
+    // And the other way round.
     if is_in_hidden(others, minute) { still_hidden(others, marks, minute) }
   }
 }

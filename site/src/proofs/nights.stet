@@ -45,8 +45,4 @@ proof fn place_is_rank(lengths: [Int], sorted: [Int], place: Int) {
     and sorted.sorted((a, b) => a < b)
     and 0 <= place < sorted.size
   claim lengths.has(sorted[place]) and is_ranked(lengths, sorted[place], place)
-
-  prove sorted[place..].count(other => other < sorted[place]) == 0
-  prove sorted[..place + 1].count(other => other <= sorted[place]) == place + 1
-  prove is_ranked(sorted, sorted[place], place)
 }

@@ -57,7 +57,6 @@ pub proof fn alike_sleep(
   require is_in_sleep(marks, a, b, minute)
   claim is_in_sleep(others, a2, b2, minute)
 
-  alike_pair(marks, others, a, b, a2, b2)
   alike_moments(marks, others, a, a2)
   alike_moments(marks, others, b, b2)
 }
@@ -110,7 +109,6 @@ pub proof fn moment_starts(marks: [Mark], first: Int, last: Int) {
 
   if not lane.is_in_order(marks) or marks[last].change == :still_awake { return }
   twins_are_one_moment(marks, first, last)
-  prove first == 0 or are_neighbors(marks, marks[first - 1], marks[first])
 }
 
 pub proof fn moment_ends(marks: [Mark], first: Int, last: Int) {
@@ -126,7 +124,6 @@ pub proof fn moment_ends(marks: [Mark], first: Int, last: Int) {
 
   if not lane.is_in_order(marks) or marks[first].change == :still_awake { return }
   twins_are_one_moment(marks, first, last)
-  prove last + 1 == marks.size or are_neighbors(marks, marks[last], marks[last + 1])
 }
 
 pub proof fn asleep_by_index(marks: [Mark]) {
@@ -142,7 +139,6 @@ pub proof fn asleep_by_index(marks: [Mark]) {
         }
       }
     } by {
-      neighbors_adjoin(marks, a, b)
       alike_sleep(
         marks,
         marks,
@@ -161,18 +157,6 @@ pub proof fn awake_by_index(marks: [Mark]) {
   claim every minute: Int {
     is_awake(marks, minute) == any i in 1..marks.size {
       marks[i - 1].at <= minute < marks[i].at and stays_awake(marks[i - 1], marks[i])
-    }
-  } by {
-    prove every a in marks {
-      every b in marks {
-        if are_neighbors(marks, a, b) and a.at <= minute < b.at and stays_awake(a, b) {
-          any i in 1..marks.size {
-            marks[i - 1].at <= minute < marks[i].at and stays_awake(marks[i - 1], marks[i])
-          }
-        }
-      }
-    } by {
-      neighbors_adjoin(marks, a, b)
     }
   }
 }
@@ -212,10 +196,8 @@ pub proof fn forgotten_by_index(marks: [Mark], whole: Span) {
         }
       }
     } by {
-      neighbors_adjoin(marks, a, b)
       (a2, b2) = (marks[step_to(marks, b) - 1], marks[step_to(marks, b)])
       if are_paired(marks, a2, b2) { alike_pair(marks, marks, a2, b2, a, b) }
-      prove lacks_entry(marks, a2, b2)
     }
   }
 }
@@ -252,8 +234,6 @@ pub proof fn states_are_apart(marks: [Mark], whole: Span, minute: Int) {
           are_paired(marks, a, b) or are_twins(a, b)
         }
       }
-    } by {
-      sleep_between(marks, a, b, minute)
     }
   }
 }
@@ -267,6 +247,7 @@ pub spec fn agree_at(marks: [Mark], others: [Mark], whole: Span, minute: Int) ->
 pub proof fn alike_agree(marks: [Mark], others: [Mark], whole: Span) {
   require are_alike(marks, others)
   claim every minute: Int { agree_at(marks, others, whole, minute) } by {
+    // Each state carries over from one list to the other, and back.
     if is_asleep(marks, minute) { alike_asleep(marks, others, minute) }
     if is_asleep(others, minute) { alike_asleep(others, marks, minute) }
     if is_awake(marks, minute) { alike_awake(marks, others, minute) }

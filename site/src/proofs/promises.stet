@@ -18,8 +18,6 @@ proof fn neighbors_exist(marks: [Mark], before: Mark, after: Mark, minute: Int) 
     } else {
       neighbors_exist(marks, before, mark, minute)
     }
-  } else {
-    prove are_around(marks, before, after, minute)
   }
 }
 
@@ -32,13 +30,6 @@ proof fn sleep_has_neighbors(marks: [Mark], minute: Int) {
   if marks.first_where(mark => mark.at <= minute) is some(before)
       and marks.first_where(mark => minute < mark.at) is some(after) {
     neighbors_exist(marks, before, after, minute)
-    prove every a in marks {
-      every b in marks {
-        if are_around(marks, a, b, minute) { may_be_sleep(a, b) }
-      }
-    } by {
-      pairing.sleep_between(marks, a, b, minute)
-    }
   }
 }
 
@@ -82,7 +73,6 @@ proof fn start_is_kept(marks: [Mark], wakings: [WholeWaking], from: Int, to: Int
   claim any mark in kept_marks(marks, wakings) { from < mark.at <= to }
 
   if is_up(marks, wakings, to - 1) { start_is_kept(marks, wakings, from, to - 1) }
-  what_is_kept(marks, wakings)
   waking_has_ends(marks, wakings, to)
 }
 
@@ -92,7 +82,6 @@ proof fn end_is_kept(marks: [Mark], wakings: [WholeWaking], from: Int, to: Int) 
   claim any mark in kept_marks(marks, wakings) { from < mark.at <= to }
 
   if is_up(marks, wakings, from + 1) { end_is_kept(marks, wakings, from + 1, to) }
-  what_is_kept(marks, wakings)
   waking_has_ends(marks, wakings, from)
 }
 
@@ -103,7 +92,6 @@ proof fn no_waking_is_slept(marks: [Mark], wakings: [WholeWaking], a: Mark, b: M
 
   claim not is_up(marks, wakings, minute)
 
-  what_is_kept(marks, wakings)
   if not is_up(marks, wakings, minute) { return }
   if a.change == :fell_asleep {
     start_is_kept(marks, wakings, a.at, minute)
@@ -207,11 +195,7 @@ proof fn is_undisturbed(marks: [Mark], wakings: [WholeWaking], start: Mark, end:
 
   if pairing.is_asleep(all, start.at - 1) { sleep_has_neighbors(all, start.at - 1) }
   if pairing.is_asleep(all, end.at) { sleep_has_neighbors(all, end.at) }
-  prove not pairing.is_asleep(all, start.at - 1) and not pairing.is_asleep(all, end.at)
-  prove not is_seam(all, start.at) and not is_seam(all, end.at)
   prove every minute in start.at..end.at { not joining.is_in_hidden(all, minute) }
-  prove every minute in start.at..end.at { not is_up(marks, wakings, minute) }
-  what_is_kept(marks, wakings)
 }
 
 proof fn is_a_stretch(
@@ -233,19 +217,11 @@ proof fn is_a_stretch(
   if pairing.is_asleep(kept, end.at) { sleep_is_noted(marks, wakings, end.at) }
   prove not pairing.is_asleep(kept, start.at - 1) and not pairing.is_asleep(kept, end.at)
   stretches.holds_whole(lane.asleep, Span { from: start.at, to: end.at })
-  prove start.at == Int.min_value() or not lane.asleep.has(start.at - 1)
-  prove not lane.asleep.has(end.at)
 }
 
 proof fn same_lines_say_no_more(marks: [Mark], others: [Mark]) {
   require are_lines_among(marks, others)
   claim joining.say_no_more(marks, others)
-
-  prove every mark in marks {
-    any other in others { rank(other) == rank(mark) }
-  } by {
-    prove on_line(marks, mark.line).has(mark)
-  }
 
   prove every start in marks {
     every end in marks {
@@ -271,11 +247,7 @@ proof fn told_again(marks: [Mark], others: [Mark], start: Mark, end: Mark, line:
 
   claim joining.is_told_in(others, start, end)
 
-  prove own.has(start) and own.has(end)
   prove are_neighbors(again, start, end)
-  prove every mark in others {
-    if mark.line == line { again.has(mark) }
-  }
 
   prove joining.is_told_by_a_line(others, pairing.like(start, again), pairing.like(end, again))
 }
@@ -301,7 +273,7 @@ proof fn same_entries_look_the_same(
 
   joining.same_hidden(all, others)
   keeps_as_much(marks, wakings, other_marks, other_wakings)
-  keeps_as_much(other_marks, other_wakings, marks, wakings)
+  keeps_as_much(other_marks, other_wakings, marks, wakings)  // And the other way round.
   pairing.alike_agree(kept_marks(marks, wakings), kept_marks(other_marks, other_wakings), whole)
 }
 
@@ -322,8 +294,6 @@ proof fn keeps_as_much(
   claim every mark in kept_marks(marks, wakings) {
     any other in kept_marks(other_marks, other_wakings) { rank(other) == rank(mark) }
   } by {
-    what_is_kept(marks, wakings)
-    what_is_kept(other_marks, other_wakings)
     prove if is_up(other_marks, other_wakings, mark.at) { is_up(marks, wakings, mark.at) }
     prove if is_up(other_marks, other_wakings, mark.at - 1) { is_up(marks, wakings, mark.at - 1) }
     prove kept_marks(other_marks, other_wakings).has(pairing.like(mark, others))
