@@ -3,6 +3,8 @@ import ./joining
 import ./lane { Mark, is_in_order, leeway, longest_awake }
 import ./stretches { Span, Stretches }
 
+part proofs/accounts
+
 // A waking whose two ends are known to belong together, as in "up 1-1:30am".
 pub data WholeWaking { start: Mark, end: Mark }
   where start.at < end.at and start.change != :fell_asleep and end.change == :fell_asleep
@@ -125,10 +127,6 @@ fn hidden_wakings(marks: [Mark]) -> List<WholeWaking> {
   )
 }
 
-spec fn has_waking(wakings: [WholeWaking], from: Int, to: Int) -> Bool {
-  any waking in wakings { waking.start.at == from and waking.end.at == to }
-}
-
 fn beside_seams(marks: [Mark]) -> List<WholeWaking> {
   proved require is_in_order(marks)
   claim has_ends(marks, result)
@@ -144,41 +142,19 @@ fn beside_seams(marks: [Mark]) -> List<WholeWaking> {
   var found = List<WholeWaking>(), awake_since: Mark? = none
   for i in 1..minutes.size {
     invariant if awake_since is some(start) { marks.has(start) }
-    invariant if i <= minutes.size and awake_since is some(start) {
-      start.change != :fell_asleep
-        and start.at < minutes[i - 1][0].at
-        and joining.leads_to(marks, start.at, minutes[i - 1][0].at)
-    }
-
-    invariant if i <= minutes.size {
-      every mark in marks {
-        if mark.change != :fell_asleep
-            and mark.at < minutes[i - 1][0].at
-            and joining.leads_to(marks, mark.at, minutes[i - 1][0].at) {
-          awake_since is some(start) and start.at == mark.at
-        }
-      }
-    }
-
     invariant every waking in found { joining.is_beside_seam(marks, waking.start, waking.end) }
-    invariant if i <= minutes.size {
-      every start in marks {
-        every end in marks {
-          if end.at <= minutes[i - 1][0].at and joining.is_beside_seam(marks, start, end) {
-            has_waking(found, start.at, end.at)
-          }
-        }
-      }
+    invariant if i <= minutes.size and awake_since is some(start) {
+      is_waking_before(marks, start, minutes[i - 1][0].at)
     }
+
+    invariant if i <= minutes.size {
+      is_only_waking_before(marks, awake_since, minutes[i - 1][0].at)
+    }
+
+    invariant if i <= minutes.size { has_all_by(marks, found, minutes[i - 1][0].at) }
 
     (here, next) = (minutes[i - 1], minutes[i])
-    prove every mark in marks {
-      (mark.at == here[0].at) == here.has(mark) and (mark.at == next[0].at) == next.has(mark)
-    }
-
-    prove every mark in marks { not (here[0].at < mark.at < next[0].at) }
-    prove is_seam(here) == joining.is_seam(marks, here[0].at)
-      and is_seam(next) == joining.is_seam(marks, next[0].at)
+    proof minutes_adjoin(marks, minutes, i)
     woke = here.first_where(mark => mark.change != :fell_asleep)
     if not is_seam(here) { awake_since = woke }
     if is_seam(here) and here.any(mark => mark.source == :open_range) { awake_since = none }
@@ -206,11 +182,7 @@ fn lost_from_lines(marks: [Mark], seams: Set<Int>) -> List<WholeWaking> {
     and every at: Int { seams.has(at) == joining.is_seam(marks, at) }
   claim has_ends(marks, result)
   claim every waking in result { joining.is_lost_from_line(marks, waking.start, waking.end) }
-  claim every start in marks {
-    every end in marks {
-      if joining.is_lost_from_line(marks, start, end) { has_waking(result, start.at, end.at) }
-    }
-  }
+  claim every start in marks { has_all_from(marks, result, start) }
 
   asleep = lane.sleeps(marks)
   var found = List<WholeWaking>()
@@ -219,11 +191,7 @@ fn lost_from_lines(marks: [Mark], seams: Set<Int>) -> List<WholeWaking> {
     invariant has_ends(marks, found)
     invariant every waking in found { joining.is_lost_from_line(marks, waking.start, waking.end) }
     invariant every start in marks {
-      every end in marks {
-        if not _rest.has(start.line) and joining.is_lost_from_line(marks, start, end) {
-          has_waking(found, start.at, end.at)
-        }
-      }
+      if not _rest.has(start.line) { has_all_from(marks, found, start) }
     }
 
     spec earlier = found
