@@ -83,6 +83,16 @@ pub fn Event.end(self) -> Int {
 }
 
 pub fn Event.later_by(self, minutes: Int) -> Event {
+  // Moving an entry changes its times, and nothing else about it.
+  claim result.start() == @start() + minutes and result.end() == @end() + minutes
+  claim match (self, result) {
+    (:slept(_), :slept(_)) | (:still_asleep(_), :still_asleep(_)) | (:fed(_), :fed(_)) => true
+    (:was_awake(_, opening), :was_awake(_, moved)) => moved == opening
+    (:changed(change, _, source), :changed(moved, _, moved_source)) =>
+      moved == change and moved_source == source
+    else => false
+  }
+
   match self {
     :slept(span) => :slept(span.later_by(minutes))
     :was_awake(span, opening) => :was_awake(span.later_by(minutes), opening)

@@ -101,6 +101,23 @@ test "notes that begin or end partway through a sleep leave that sleep unknown" 
   expect doubts(marks) == [(0, 100, :start_forgotten), (200, 3000, :waking_forgotten)]
 }
 
+test "each forgotten entry says what's missing, and points to the line to mend" {
+  marks = [
+    mark(:woke, 50), mark(:fell_asleep, 100), mark(:fell_asleep, 200), mark(:still_awake, 250),
+    mark(:fell_asleep, 700), mark(:woke, 800), mark(:woke, 900), mark(:fell_asleep, 1000),
+  ]
+
+  expect Lane.of(marks, whole).gaps.map(gap => (gap.span.from, gap.span.to, gap.doubt, gap.line))
+    == [
+      (0, 50, :start_forgotten, 50),
+      (100, 200, :waking_forgotten, 100),
+      (200, 250, :never_settled, 200),
+      (250, 700, :nothing_noted, 250),
+      (800, 900, :start_forgotten, 900),
+      (1000, 3000, :waking_forgotten, 1000),
+    ]
+}
+
 type Quarter = Int where 0 <= it <= 100
 
 test "neither repeating entries nor reordering them changes a lane" (

@@ -159,6 +159,61 @@ test "entries under a date that can't be read are left out" {
     == [(1, :no_date), (2, :bad_date), (3, :no_date), (5, :far_date), (6, :no_date)]
 }
 
+test "a date may be two years from the first, on either side, and no more" {
+  expect problems(["4 Jan 2027", "4 Jan 2029", "5 Jan 2029", "3 Jan 2025", "2 Jan 2025"])
+    == [(3, :far_date), (5, :far_date)]
+}
+
+test "a date that could be either way round is read in the browser's order" {
+  (is_month_first, expected) = each((false, "4/1 13:00"), (true, "1/4 13:00"))
+  notes = read("4/1/27\nAda 1-2pm", Calendar { ..calendar, is_month_first })
+  expect notes.facts.map(fact => shown(fact.event.start())) == [expected]
+}
+
+test "a range may last 14 hours, and no longer" {
+  expect sleeps(["4 Jan", "Ada 18:00-08:00"]) == ["4/1 18:00 to 5/1 8:00"]
+  expect problems(["4 Jan", "Ada 18:00-08:01"]) == [(2, :too_long)]
+}
+
+test "the time after or before a question mark is unknown, and never a sleep" {
+  lines: List<Str> = each(
+    ["Ada nap 1pm-?", "Ada woke 5pm"],
+    ["Ada asleep 1pm", "Ada ?-5pm"],
+    ["Ada nap 1pm-?", "Ada ?-5pm"],
+  )
+
+  ada = chart_of(on_monday(lines)).babies[0].lane
+  expect ada.asleep.spans.is_empty() and ada.awake.spans.is_empty()
+  expect ada.gaps.map(gap => (shown(gap.span.from), shown(gap.span.to)))
+    == [("4/1 13:00", "4/1 17:00")]
+}
+
+test "a feed that has a range is at its start, and doesn't break a sleep" {
+  ada = chart_of(on_monday(["Ada 7pm-6am", "Ada fed 11-11:20pm"])).babies[0]
+  expect ada.feeds.map(shown) == ["4/1 23:00"]
+  expect shown_all(ada.lane.asleep) == ["4/1 19:00 to 5/1 6:00"]
+}
+
+test "7 am below an evening is that date's own, and 6:59 is the next morning's" {
+  (time, expected) = each(("7am", "4/1 7:00"), ("6:59am", "5/1 6:59"))
+  expect chart_of(on_monday(["Ada 7pm-11pm", "Ada fed {time}"])).babies[0].feeds.map(shown)
+    == [expected]
+}
+
+test "a second list repeats a range if each end is within 20 minutes of it" {
+  expect sleeps(on_monday(["Ada 9-10, 6-7", "Ada 9:20-10:20"]))
+    == ["4/1 9:00 to 4/1 10:20", "4/1 18:00 to 4/1 19:00"]
+  expect sleeps(on_monday(["Ada 9-10, 6-7", "Ada 9:21-10:20"]))
+    == ["4/1 9:00 to 4/1 10:00", "4/1 18:00 to 4/1 19:00", "4/1 21:21 to 4/1 22:20"]
+}
+
+test "a list whose waking runs to noon isn't a night shift" {
+  (end, expected) = each(("11:59am", "5/1 6:30"), ("12pm", "4/1 6:30"))
+  notes =
+    read(on_monday(["Ada 7pm-11pm", "Dad's notes", "Ben up 6:30am-{end}"]).join("\n"), calendar)
+  expect shown(notes.facts[1].event.start()) == expected
+}
+
 test "a line is left out whole if any of it can't be read" {
   lines = ["4 Jan", "Ada 9-10, 14:00-13:00", "Ada slept well", "So tired"]
   expect problems(lines) == [(2, :too_long), (3, :no_time)]
