@@ -1,5 +1,5 @@
-import test_tabs { BrowserTab, css, open_tab }
-import ./helpers { open_with }
+import test_tabs { BrowserTab, css, open_blank_tab, open_tab, wait }
+import ./helpers { open_with, paste_in }
 
 with test_tabs
 
@@ -18,6 +18,25 @@ test "pasted notes are drawn, and are still there after a reload or a look at a 
   tab.type("Notes to show", "Your babies")
   tab.click("Edit your notes")
   expect tab.value("Notes") == one_night and names(tab) == ["Zoë", "Yan", "Xia"]
+}
+
+test "notes with no date stay on the day that they were saved" {
+  set_time_limit(120s)
+  tab = open_with("all 7pm-6am")
+  expect tab.texts(css("#brushed-dates")) == ["Mon 1 Mar"]
+  wait(48h)
+  tab.reload()
+  expect tab.texts(css("#brushed-dates")) == ["Mon 1 Mar"]
+}
+
+test "a date in numbers is read in the order of the browser's language" {
+  set_time_limit(120s)
+  (language, date) = each(("en-GB", "Mon 4 Jan"), ("en-US", "Thu 1 Apr"))
+  tab = open_blank_tab()
+  tab.set_language(language)
+  tab.visit("/")
+  paste_in(tab, "4/1/27\nall 7pm-6am")
+  expect tab.texts(css("#brushed-dates")) == [date]
 }
 
 test "the dialog says how each line was read, and which weren't" {

@@ -40,6 +40,8 @@ test "the figures follow the brush" {
   expect figure(tab, "best") == ["4h 00m", "Tue 5 Jan"]
   expect figure(tab, "in-step")[0] == "94%"
   expect tab.has_text(css("#followed"), ": 2 of 2.")
+  expect tab.texts(css("#pairs small"))
+    == ["1 of 1", "0 of 1", "0 of 0", "1 of 1", "0 of 0", "0 of 0"]
 
   brush_nights(tab, 2, 2)
   expect figure(tab, "typical")[0] == "Unknown" and figure(tab, "best")[0] == "3h 00m"
@@ -48,7 +50,9 @@ test "the figures follow the brush" {
 
 test "what counts as soon can be changed" {
   tab = open_with(five_nights)
+  expect tab.value(css("aside select")) == "15"
   tab.type(css("aside select"), "5 minutes")
+  expect tab.has_text(css("#followed"), ": 1 of 4.")
   expect tab.texts(css("#pairs .share")) == ["0%", "0%", "0%", "0%", "0%", "100%"]
   tab.type(css("aside select"), "30 minutes")
   expect tab.texts(css("#pairs .share")) == ["100%", "100%", "0%", "100%", "0%", "100%"]

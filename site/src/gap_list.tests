@@ -28,6 +28,27 @@ test "only the brushed days' gaps are listed" {
   expect tab.texts(css("#gaps h2")) == ["Forgotten entries (0)"]
 }
 
+test "every baby's gaps are listed in time order, with one that began before the brushed days" {
+  tab = open_with("""
+    4 Jan 2027
+    all 13:00-14:00
+    Cleo 15:00-?
+    Ada 19:00-?
+    Ben 19:00-06:00
+    5 Jan 2027
+    all 09:00-10:00
+    Ben woke 12:00
+    """)
+  listed: List<Text> = [
+    "Cleo fell asleep, but no waking was noted Mon 4 Jan 15:00 to 09:00",
+    "Ada fell asleep, but no waking was noted Mon 4 Jan 19:00 to 09:00",
+    "Ben woke, but falling asleep wasn't noted Tue 5 Jan 10:00 to 12:00",
+  ]
+  expect tab.texts(css("#gaps li p")) == listed
+  tab.type("First night", "1")
+  expect tab.texts(css("#gaps li p")) == listed
+}
+
 test "the page owns up to lines that it left out" {
   tab = open_with("4 Jan\nAda 1-2pm\nAda bath 6-6:30")
   expect tab.has_text(css("#unread"), "leaves out 1 line of your notes")

@@ -26,10 +26,14 @@ pub fn chart_of(sleeps: [List<(Int, Int)>; 3]) -> Chart {
 // Opens the page, and draws these notes in it.
 pub fn open_with(notes: Str) -> BrowserTab {
   tab = open_tab("/")
+  paste_in(tab, notes)
+  tab
+}
+
+pub fn paste_in(tab: BrowserTab, notes: Str) {
   tab.click("Paste your notes")
   tab.paste("Notes", notes)
   tab.click("Draw the chart")
-  tab
 }
 
 // Five nights, whose figures the page's tests have worked out by hand.

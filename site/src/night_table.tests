@@ -32,3 +32,17 @@ test "the table follows the brush, sorts by length, and opens a night in the str
   wait(1s)
   expect tab.texts(css(".date")) == ["Tue 5 Jan", "Wed 6 Jan"]
 }
+
+test "a night with no shared sleep isn't one with no notes, and the last night may be unsure" {
+  tab = open_with("""
+    4 Jan 2027
+    Ada 19:00-01:00
+    Ben 14:00-19:00, 01:00-08:00
+    5 Jan 2027
+    Ada 07:00-08:00
+    6 Jan 2027
+    all 19:00-23:30, 00:00-02:00
+    all asleep 02:30
+    """)
+  expect tab.texts(css("#night-table tbody strong")) == ["none", "unknown", "at least 4h 30m"]
+}

@@ -76,3 +76,6 @@ pub fn dates_of(days: Days) -> Text {
 expect length(45) == "45m" and length(125) == "2h 05m"
 expect moment(20_823 * 1440 + 130) == "Tue 5 Jan 02:10"
 expect dates_of(Days.between(20_822, 20_828)) == "4 Jan – 10 Jan"
+
+expect from_to(Span { from: 20_823 * 1440, to: 20_824 * 1440 })
+  == "Tue 5 Jan 00:00 to Wed 6 Jan 00:00"
