@@ -30,6 +30,7 @@ test "only the brushed days' gaps are listed" {
 
 test "every baby's gaps are listed in time order, with one that began before the brushed days" {
   tab = open_with("""
+    Babies: Ada, Ben, Cleo
     4 Jan 2027
     all 13:00-14:00
     Cleo 15:00-?
