@@ -26,11 +26,11 @@ It's written in Stet, whose pages are experimental. It has only been tried in Ch
 
 **Shared sleep** is only the minutes when all three are recorded asleep.
 
-**A forgotten entry makes time unknown,** which is neither asleep nor awake, and is drawn hatched. That's the time between two fallings asleep or two wakings, after `1pm-?` or before `?-2pm`, and outside a baby's notes. It's also any sleep of over 14 hours, and over 6 hours with no sleep. The fourth lane is unknown whenever any baby is. A whole nap that's missing from a shorter gap can't be noticed, and shows as awake.
+**A forgotten entry makes time unknown,** which is neither asleep nor awake, and is drawn hatched. That's the time between two fallings asleep or two wakings, after `1pm-?` or before `?-2pm`, and outside a baby's notes. It's also over 14 hours from a falling asleep to the next waking with nothing noted between, and over 6 hours with no sleep. A single range of over 14 hours is listed under "Not read", but ranges that join may add up to more. The fourth lane is unknown whenever any baby is. A whole nap that's missing from a shorter gap can't be noticed, and shows as awake.
 
 **A sleep that crosses midnight is one stretch,** even if it was written in two halves. The stack's rows run from 7 am to 7 am, so that nights aren't cut there either.
 
-**The same nap counts once.** Ranges that overlap are one sleep, from the earlier start to the later end. So are wakings, fallings asleep or feeds within 20 minutes of each other. An end that one parent didn't know, as in `1pm-?`, is supplied by the other's account of both ends, such as `1-2pm` or `down 1pm, up 2pm`.
+**The same nap counts once.** Ranges that overlap are one sleep, from the earlier start to the later end. So are wakings, fallings asleep or feeds within 20 minutes of each other. An end that one parent didn't know, as in `1pm-?`, is supplied by the other's account of both ends, such as `1-2pm` or `down 1pm, up 2pm`. A waking that's noted twice ends the sleep at its later note, so `woke 1am` and `woke 1:15am` have the baby asleep until 01:15. The limit is that a lone `asleep 1pm` between the starts of `1-3pm` and `2-3pm` looks like a forgotten waking, and makes the first hour unknown.
 
 **A waking that either parent noted breaks the sleep.** A feed never does, since it may be a dream feed. No minute of a waking that's written as a range or with a length is sleep, and two of those that overlap or touch are one, from the earlier start to the later end. However they're written, two accounts of which one ends just as the other begins are one waking. Where accounts that are written by their ends overlap, as `woke 1, asleep 1:30` might, only the minutes that they have in common are known to be awake. A waking and a falling asleep in the same minute, with nothing else near, are where the two halves of a sleep meet.
 
@@ -57,7 +57,7 @@ The brief left these open:
 | | |
 |-|-|
 | A night | 7 pm to 7 am. A stretch belongs to the night that its middle is in, and counts in full. |
-| An unsure night | A longer stretch could be hiding in its unknown time, where no baby is known to be awake or to wake. That includes the time after the notes end. It says "at least", and is left out of the typical night, which is the median. |
+| An unsure night | A longer stretch could be hiding in its unknown time, where no baby is known to be awake or to wake. That includes the time after the notes end. A recorded stretch is taken to end where it does, so `7pm-12am` isn't lengthened by `12am-?`. It says "at least", and is left out of the typical night, which is the median. |
 | Followed | A sibling who was asleep woke 1 to 15 minutes later, or within the 5, 10 or 30 that you choose. A waking isn't counted against a sibling who's unknown, and is then left out of the overall figure. |
 | In step | Of the known minutes when any baby slept, the share when all three did. |
 | Better, converging | The last seven usable days against the first seven, or halves of at least four. A change of under 30 minutes, or 5 points, is level. |
@@ -65,19 +65,51 @@ The brief left these open:
 | Times | With no am or pm, they're taken in order through the day. Small hours that are written below an afternoon or an evening are the next morning's. They're clock times, so a sleep over a change of the clocks is an hour out. |
 | Dates | 4/1 is read in the browser's order, unless a date such as 13/1 settles it. Notes with no dates are today's. A date over two years from the first is refused. |
 
+## Open questions
+
+- Should a night be unsure when half of a sleep has an unknown end? `all 7pm-12am`, `all 12am-?` and `all 2:30-6am` make a sure night of 5 hours, though the first sleep may have gone on until nearly 02:30.
+- Should a waking that's noted twice end the sleep at its earlier note? It ends at the later, so that a nap runs to its later end, and a chain of wakings 20 minutes apart is all counted as sleep.
+
 ## What's proved, and what's tested
 
-These are proved, for every input that doesn't overflow a 64-bit number:
+The proofs start from the entries as the "As read" tab lists them, and stop at the values that the page is given to draw. They hold for every input that doesn't overflow a 64-bit number.
 
-- The fourth lane's sleep is exactly the minutes when all three lanes are asleep, and its known time is exactly the minutes when all three are known (chart.stet).
+**From the entries to the lanes**
+
+- Each baby's lane and feeds come from all of that baby's entries, and from no other's (facts.stet, chart.stet).
+- A lane's sleep, its time awake and its listed forgotten time are exactly the minutes that pairing.stet and joining.stet say, which includes which entries are dropped (lane.stet, accounts.stet). Those two files restate the rules above, and take their finer points from the code. So this catches a slip in the code, and the next list is what checks the rules.
+- No minute is both asleep and awake, and a listed forgotten entry is unknown time (lane.stet).
 - No lane holds a minute of sleep twice, and minutes of sleep that follow each other are always one stretch, midnight or not (stretches.stet).
-- No minute of a waking that a lane is given as a range is sleep, whatever else was noted. Nor is the minute of a "still awake" (lane.stet, accounts.stet). Getting those from the notes to the lane is only tested.
-- Given a baby's entries in time order, less those that fall within a waking, no sleep is counted from a waking to the next falling asleep, or on either side of a "still awake". None is counted between two neighboring entries of the same kind that are over 20 minutes apart, unless both are ends of whole ranges. There's none before the first falling asleep or after the last waking. A sleep whose two ends pair up is counted in full (lane.stet).
-- The step that moves night shifts leaves every entry of a list that starts beside its date where it was (shifts.stet). Telling which lists those are is only tested.
-- Every night is listed, its longest sleep is the longest shared stretch that belongs to it, and no stretch belongs to two nights (nights.stet).
-- A sibling's time until waking is the true distance to the end of its recorded sleep, and a tally never has more followed wakings than chances (wakings.stet).
+- The fourth lane's sleep is exactly the minutes when all three lanes are asleep, and its known time is exactly the minutes when all three are known (chart.stet). Each lane is given just its sleep to draw, and just its unknown time to hatch (readout.stet).
+- The feeds that are kept were noted, and are over 20 minutes apart. Every other is within 20 minutes after one of them (chart.stet).
 
-The rest is only tested: reading the notes and placing their times, including night shifts, "all but", denials, amounts and "still", that dated lines can come in any order, which entries pair up or are dropped, that a waking written in any other way breaks the sleep, that accounts which touch are one waking, that repeating or reordering a baby's entries changes nothing, which nights are unsure, the counts, medians and trends, and all that the page draws and does. Page tests read the figures, the table and the drawings back, and compare them with answers worked out by hand. Each sample is written out as notes, and has to read back as the sleeps that it came from. A trackpad's pinch isn't tested, since the test's browser can't send one. A pinch with two fingers is.
+**What a lane never gets wrong** (promises.stet, and lane.stet for the first)
+
+- No minute of a waking that's written as a range or with a length is sleep, whatever else was noted. Nor is the minute of a "still awake".
+- There's no sleep before the first falling asleep, or after the last waking.
+- From a waking to the next falling asleep, a minute is only sleep if the next note is another waking, which comes within 20 minutes or is the end of a range.
+- There's no sleep between two neighboring fallings asleep, or wakings, that are over 20 minutes apart, unless both are ends of ranges. There's none between other neighbors that show a forgotten entry: over 14 hours asleep, over 6 hours awake, or a "still awake" after a falling asleep or before a waking. That time is unknown and listed, unless a waking is written over it, or one of the two is in a minute that has both a waking and a falling asleep.
+- A nap that both parents entered is one stretch, from the earlier start to the later end, and one that a single parent entered is counted in full. The accounts have to overlap, by no more than 14 hours, and be two ranges or agree within 20 minutes at each end. Two ranges that meet are one stretch too. Both are proved only where nothing else is noted in the sleep, no waking is written over it, and there's no third note of its start or its end.
+- Repeating a line, reordering lines, or writing a sleep or one of its ends again on a new line changes no minute of a lane, provided that the entries are read at the same times.
+
+**The figures**
+
+- Every night is listed, its longest sleep is the longest shared stretch that belongs to it, and no stretch belongs to two nights. Its shared and unknown minutes are the true counts (nights.stet).
+- A sure night has no room in its unknown time for a longer stretch, of up to a day. An unsure one has room for a longer stretch that's at least half within it (nights.stet).
+- The typical night is the median of the sure nights, rounded down, and no night is longer than the best (nights.stet).
+- The counts of followed wakings, for each pair and overall, are the counts that the lanes give by the rule in the table, and each percentage is the nearest (wakings.stet).
+- For any run of days, the nights and wakings are just those days', and "in step" is the share that the table gives. The trends compare the first and last usable days as it says, and are level just when the change is under 30 minutes or 5 points (study.stet).
+
+**Reading the notes** has only two proofs. The step that moves night shifts leaves every entry of a list that starts beside its date where it was (shifts.stet), and moving an entry changes nothing but its times (facts.stet). Telling which lists those are is only tested.
+
+**The rest is only tested:**
+
+- Reading the notes and placing their times, including night shifts, "all but", denials, amounts and "still", and that dated lines can come in any order.
+- That a waking which is written by its ends, or as a gap between ranges, breaks the sleep, and that accounts which touch are one waking. The code is proved to follow joining.stet there, but only tests say that this is enough.
+- Which reason and line a forgotten entry is listed with, that the chart has no more days than it needs, the usual day, and how the days are cut into weeks.
+- All that the page words, draws and does, including that it passes the brushed days to each figure. Page tests read the figures, the table and the drawings back, and compare them with answers worked out by hand. A trackpad's pinch isn't tested, since the test's browser can't send one. A pinch with two fingers is.
+
+Each sample is written out as notes, and has to read back as the sleeps that it came from. Overflow, indexes and a stretch's starting before it ends are checked at run time, wherever the compiler can't rule them out.
 
 ## The code
 
@@ -87,6 +119,7 @@ It's all in site/src.
 |-|-|
 | Reading notes | pieces, dates, times, words, exceptions, amounts, clauses, phrases, denials, placing, facts, wakers, shifts, notes |
 | The rules | stretches, clock, accounts, lane, log, chart, nights, wakings, habits, study |
+| What's proved of them | pairing, joining, promises, and the lemmas in proofs/ |
 | Geometry and words | viewport, frame, readout, verdict, wording |
 | State | nursery, camera, brush, switching |
 | Views | app, sleep_chart, drawing, night_bars, figures, rhythms, night_table, gap_list, editor, guide, measured |

@@ -1212,3 +1212,18 @@ test "the wakings that README.md gives as limits don't break the sleep" {
 
   expect sleeps(on_monday(lines)) == ["4/1 19:00 to 5/1 6:00"]
 }
+
+test "ranges that join may run to over 14 hours" {
+  expect sleeps(on_monday(["Ada 7pm-6am", "Dad: Ada 11pm-11am"])) == ["4/1 19:00 to 5/1 11:00"]
+}
+
+test "a lone falling asleep between two ranges' starts leaves the time to the second unknown" {
+  lines = on_monday(["Ada 1-3pm", "Dad: Ada 2-3pm", "Ada asleep 1pm"])
+  expect sleeps(lines) == ["4/1 14:00 to 4/1 15:00"]
+  expect chart_of(lines).babies[0].lane.gaps.map(gap => shown(gap.span.from)) == ["4/1 13:00"]
+}
+
+test "a half with an unknown end isn't added to the half before, in judging whether a night is sure" {
+  lines = on_monday(["all 7pm-12am", "all 12am-?", "all 2:30-6am"])
+  expect longest_sleeps(lines) == ["4 Jan 5h 00m 19:00–00:00"]
+}
