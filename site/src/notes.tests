@@ -1227,3 +1227,12 @@ test "a half with an unknown end isn't added to the half before, in judging whet
   lines = on_monday(["all 7pm-12am", "all 12am-?", "all 2:30-6am"])
   expect longest_sleeps(lines) == ["4 Jan 5h 00m 19:00–00:00"]
 }
+
+test "a waking with an unknown end keeps the sleep before it, and leaves the time after it unknown" {
+  night = each("Ada down 7pm", "Ada 7pm-2am")
+  ada = chart_of(on_monday([night, "Ada up 2am-?", "Ada 6-7am"])).babies[0].lane
+  expect shown_all(ada.asleep) == ["4/1 19:00 to 5/1 2:00", "5/1 6:00 to 5/1 7:00"]
+  expect ada.awake.spans.is_empty()
+  expect ada.gaps.map(gap => (shown(gap.span.from), shown(gap.span.to)))
+    == [("5/1 2:00", "5/1 6:00")]
+}
