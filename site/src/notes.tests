@@ -1236,3 +1236,45 @@ test "a waking with an unknown end keeps the sleep before it, and leaves the tim
   expect ada.gaps.map(gap => (shown(gap.span.from), shown(gap.span.to)))
     == [("5/1 2:00", "5/1 6:00")]
 }
+
+test "a question mark makes just its own part of a night unknown, unless the other parent knew it" (
+  lengths: (Fives, Fives),
+  is_waking: Bool,
+  is_end_unknown: Bool,
+  has_ranges: Bool,
+  dads_way: Telling?,
+  slip: Slip,
+) {
+  // Ada's night has two wakings, and a sleep between them.
+  woke = late + 30 + 5 * lengths.0
+  (settled, woke_again) = (woke + 45, woke + 90 + 5 * lengths.1)
+  ends = [seven_pm, woke, settled, woke_again, woke_again + 45, six_am]
+  (from, to) = if is_waking { (woke, settled) } else { (settled, woke_again) }
+  known = wording.time_of_day(if is_end_unknown { from } else { to })
+  range = if is_end_unknown { "{known}-?" } else { "?-{known}" }
+  var lines = List<Text>()
+  for i in 1..ends.size {
+    (start, end) = (wording.time_of_day(ends[i - 1]), wording.time_of_day(ends[i]))
+    if ends[i] == to {
+      lines.push("Ada {if is_waking { "up" } else { "slept" }} {range}")
+    } else if i % 2 == 1 and has_ranges {
+      lines.push("Ada {start}-{end}")
+    } else if i % 2 == 1 {
+      if start != known { lines.push("Ada asleep {start}") }
+      if end != known { lines.push("Ada woke {end}") }
+    }
+  }
+
+  is_supplied = is_waking and dads_way is some(:as_range | :with_length | :by_its_ends)
+  if is_supplied and dads_way is some(way) { lines.push(account(way, from + slip, to)) }
+  ada = chart_of(on_monday([lines.join("\n")])).babies[0].lane
+  unknown = ada.known().gaps_in(Span { from: seven_pm, to: six_am })
+  if is_supplied {
+    expect unknown.spans.is_empty() and ada.gaps.is_empty()
+  } else if is_waking {
+    expect pairs(unknown) == [(from, to)] and ada.gaps.map(gap => gap.span) == unknown.spans
+  } else {
+    // The waking on the sleep's unknown side has lost an end too.
+    expect pairs(unknown) == [if is_end_unknown { (from, ends[4]) } else { (woke, to) }]
+  }
+}
