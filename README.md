@@ -26,7 +26,7 @@ It's written in Stet, whose pages are experimental. It has only been tried in Ch
 
 **Shared sleep** is only the minutes when all three are recorded asleep.
 
-**A forgotten entry makes time unknown,** which is neither asleep nor awake, and is drawn hatched. That's the time between two fallings asleep or two wakings, after `1pm-?` or before `?-2pm`, and outside a baby's notes. It's also over 14 hours from a falling asleep to the next waking with nothing noted between, and over 6 hours with no sleep. A single range of over 14 hours is listed under "Not read", but ranges that join may add up to more. The fourth lane is unknown whenever any baby is. A whole nap that's missing from a shorter gap can't be noticed, and shows as awake.
+**A forgotten entry makes time unknown,** which is neither asleep nor awake, and is drawn hatched. That's the time between two fallings asleep or two wakings, after `1pm-?` or before `?-2pm`, and outside a baby's notes. It's also over 14 hours from a falling asleep to the next waking with nothing noted between, and over 6 hours with no sleep. A single range of over 14 hours is listed under "Not read", but ranges that join may add up to more. The fourth lane is unknown whenever any baby is. The time after `up 1am-?`, or before `up ?-2am`, is unknown too, unless that end was also noted with no `?`, as a time by itself or in another waking. A whole nap that's missing from a shorter gap can't be noticed, and shows as awake.
 
 **A sleep that crosses midnight is one stretch,** even if it was written in two halves. The stack's rows run from 7 am to 7 am, so that nights aren't cut there either.
 
@@ -89,6 +89,7 @@ The proofs start from the entries as the "As read" tab lists them, and stop at t
 - There's no sleep before the first falling asleep, or after the last waking.
 - From a waking to the next falling asleep, a minute is only sleep if the next note is another waking, which comes within 20 minutes or is the end of a range.
 - There's no sleep between two neighboring fallings asleep, or wakings, that are over 20 minutes apart, unless both are ends of ranges. There's none between other neighbors that show a forgotten entry: over 14 hours asleep, over 6 hours awake, or a "still awake" after a falling asleep or before a waking. That time is unknown and listed, unless a waking is written over it, or one of the two is in a minute that has both a waking and a falling asleep.
+- The time from a waking to a neighboring falling asleep is unknown and listed if either is the known end of a waking with a `?`, and wasn't also noted plainly within 20 minutes. The same exceptions apply, and so does a "still awake" in the minute of the falling asleep.
 - A nap that both parents entered is one stretch, from the earlier start to the later end, and one that a single parent entered is counted in full. The accounts have to overlap, by no more than 14 hours, and be two ranges or agree within 20 minutes at each end. Two ranges that meet are one stretch too. Both are proved only where nothing else is noted in the sleep, no waking is written over it, and there's no third note of its start or its end.
 - Repeating a line, reordering lines, or writing a sleep or one of its ends again on a new line changes no minute of a lane, provided that the entries are read at the same times.
 

@@ -29,11 +29,12 @@ pub fn events_of(phrase: Phrase, date: Int, edit cursor: Cursor) -> List<Event> 
   }
 
   (start_clue, end_clue) = (clue_for(opening, phrase), clue_for(closing, phrase))
+  open: Source = if is_wake { :open_waking } else { :open_range }
   event: Event = match phrase.when {
     :at(time) => :changed(opening, midnight + cursor.place(time, start_clue), :single)
     :until(time) => :changed(closing, midnight + cursor.place(time, end_clue), :single)
-    :end_unknown(time) => :changed(opening, midnight + cursor.place(time, start_clue), :open_range)
-    :start_unknown(time) => :changed(closing, midnight + cursor.place(time, end_clue), :open_range)
+    :end_unknown(time) => :changed(opening, midnight + cursor.place(time, start_clue), open)
+    :start_unknown(time) => :changed(closing, midnight + cursor.place(time, end_clue), open)
     :between(start, end) => stretch(cursor.place_range(start, end, start_clue), midnight, opening)
     :lasting(start, minutes) => {
       if minutes <= 0 { fail Misread.too_long }

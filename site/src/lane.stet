@@ -18,8 +18,9 @@ pub const longest_awake = 6 * hour
 // still awake sorts last, so no sleep goes on from that minute.
 pub type Change = woke | fell_asleep | still_awake
 
-// A mark is one end of "1-2pm", stands alone as in "woke 2pm", or is the known end of "1pm-?".
-pub type Source = range | single | open_range
+// A mark is one end of "1-2pm", or stands alone as in "woke 2pm". Or it's the known end of a sleep
+// such as "1pm-?", or of a waking such as "up 1am-?".
+pub type Source = range | single | open_range | open_waking
 
 pub data Mark { at: Int, change: Change, source: Source, line: Int }
 
@@ -29,6 +30,7 @@ pub table Doubt    | description: Str {
   waking_forgotten | "fell asleep, but no waking was noted"
   start_forgotten  | "woke, but falling asleep wasn't noted"
   never_settled    | "went down, but was later still awake"
+  waking_left_open | "was awake, but nobody knew for how long"
   nothing_noted    | "has no sleep noted for over 6 hours"
 }
 
@@ -117,8 +119,34 @@ fn is_sleep(marks: [Mark], index: Size) -> Bool {
     and marks[index..last_twin(marks, index) + 1].any(mark => mark.source != :open_range)
 }
 
-fn is_awake(a: Mark, b: Mark) -> Bool {
-  a.change != :fell_asleep and b.change != :woke and b.at - a.at <= longest_awake
+fn is_awake(marks: [Mark], open: [Mark], a: Mark, b: Mark) -> Bool {
+  proved require are_open_wakings(marks, open)
+  claim result == pairing.stays_awake(marks, a, b)
+
+  a.change != :fell_asleep
+    and b.change != :woke
+    and b.at - a.at <= longest_awake
+    and not (is_left_open(marks, open, a) or is_left_open(marks, open, b))
+}
+
+// Whether a mark is the known end of a waking such as "up 1am-?", which nobody noted plainly too.
+// `open` has those ends, which are few, so that most marks need no search.
+fn is_left_open(marks: [Mark], open: [Mark], mark: Mark) -> Bool {
+  proved require are_open_wakings(marks, open)
+  claim result == pairing.is_left_open(marks, mark)
+
+  open.any(other => is_near(other, mark))
+    and not marks.any(other => other.source == :single and is_near(other, mark))
+}
+
+fn is_near(a: Mark, b: Mark) -> Bool { a.change == b.change and (a.at - b.at).abs() <= leeway }
+
+fn open_wakings(marks: [Mark]) -> List<Mark> { marks.filter(mark => mark.source == :open_waking) }
+
+spec fn are_open_wakings(marks: [Mark], open: [Mark]) -> Bool {
+  every mark: Mark {
+    open.has(mark) == (marks.has(mark) and mark.source == :open_waking)
+  }
 }
 
 pub spec fn is_in_order(marks: [Mark]) -> Bool {
@@ -281,20 +309,22 @@ fn waking_hours(marks: [Mark]) -> Stretches {
   // after.
   claim every i in 1..marks.size {
     every minute in marks[i - 1].at..marks[i].at {
-      result.has(minute) == is_awake(marks[i - 1], marks[i])
+      result.has(minute) == pairing.stays_awake(marks, marks[i - 1], marks[i])
     }
   }
 
+  open = open_wakings(marks)
   var spans = List<Span>()
   for i in 1..marks.size {
     invariant every minute: Int {
       covers(spans, minute) == any k in 1..min(i, marks.size) {
-        marks[k - 1].at <= minute < marks[k].at and pairing.stays_awake(marks[k - 1], marks[k])
+        marks[k - 1].at <= minute < marks[k].at
+          and pairing.stays_awake(marks, marks[k - 1], marks[k])
       }
     }
 
     (a, b) = (marks[i - 1], marks[i])
-    if is_awake(a, b) and a.at < b.at { spans.push(Span { from: a.at, to: b.at }) }
+    if is_awake(marks, open, a, b) and a.at < b.at { spans.push(Span { from: a.at, to: b.at }) }
   }
 
   proof pairing.awake_by_index(marks)
@@ -309,6 +339,7 @@ fn gaps(marks: [Mark], whole: Span) -> List<Gap> {
   }
 
   proof pairing.forgotten_by_index(marks, whole)
+  open = open_wakings(marks)
   var found = List<Gap>()
   for i, mark in marks {
     invariant every minute: Int {
@@ -326,11 +357,16 @@ fn gaps(marks: [Mark], whole: Span) -> List<Gap> {
     }
 
     before = marks[i - 1]
-    if are_twins(before, mark) or is_sleep(marks, i) or is_awake(before, mark) { continue }
+    if are_twins(before, mark) or is_sleep(marks, i) or is_awake(marks, open, before, mark) {
+      continue
+    }
+
     (doubt, culprit) = match (before.change, mark.change) {
       (:fell_asleep, :still_awake) => (Doubt.never_settled, before)
       (:fell_asleep, _) => (Doubt.waking_forgotten, before)
       (_, :woke) => (Doubt.start_forgotten, mark)
+      _ if is_left_open(marks, open, before) => (Doubt.waking_left_open, before)
+      _ if is_left_open(marks, open, mark) => (Doubt.waking_left_open, mark)
       else => (Doubt.nothing_noted, before)
     }
 

@@ -2,13 +2,13 @@
 // against. It asks only which marks there are, and never where or how often a list has them.
 //
 // It shares no code or constant with lane.stet, so that one slip can't change both.
-import ./lane { Mark }
+import ./lane { Mark, Source }
 import ./stretches { Span }
 
 part proofs/pairing
 
 // Marks go by time. Within a minute they go by their change, and then by their source.
-pub spec fn rank(mark: Mark) -> Int { 9 * mark.at + 3 * Int(mark.change) + Int(mark.source) }
+pub spec fn rank(mark: Mark) -> Int { 12 * mark.at + 4 * Int(mark.change) + Int(mark.source) }
 
 pub spec fn are_neighbors(marks: [Mark], a: Mark, b: Mark) -> Bool {
   rank(a) < rank(b) and every mark in marks { rank(mark) <= rank(a) or rank(b) <= rank(mark) }
@@ -61,14 +61,28 @@ pub spec fn is_asleep(marks: [Mark], minute: Int) -> Bool {
   }
 }
 
-pub spec fn stays_awake(a: Mark, b: Mark) -> Bool {
-  a.change != :fell_asleep and b.change != :woke and b.at - a.at <= 6 * 60
+pub spec fn stays_awake(marks: [Mark], a: Mark, b: Mark) -> Bool {
+  a.change != :fell_asleep
+    and b.change != :woke
+    and b.at - a.at <= 6 * 60
+    and not (is_left_open(marks, a) or is_left_open(marks, b))
+}
+
+// One end of a waking whose other end was written as "?", unless it was noted plainly as well.
+pub spec fn is_left_open(marks: [Mark], mark: Mark) -> Bool {
+  is_noted_as(marks, mark, :open_waking) and not is_noted_as(marks, mark, :single)
+}
+
+pub spec fn is_noted_as(marks: [Mark], mark: Mark, source: Source) -> Bool {
+  any other in marks {
+    other.source == source and other.change == mark.change and -20 <= other.at - mark.at <= 20
+  }
 }
 
 pub spec fn is_awake(marks: [Mark], minute: Int) -> Bool {
   any a in marks {
     any b in marks {
-      are_neighbors(marks, a, b) and a.at <= minute < b.at and stays_awake(a, b)
+      are_neighbors(marks, a, b) and a.at <= minute < b.at and stays_awake(marks, a, b)
     }
   }
 }
@@ -83,7 +97,7 @@ pub spec fn is_forgotten(marks: [Mark], whole: Span, minute: Int) -> Bool {
 
 pub spec fn lacks_entry(marks: [Mark], a: Mark, b: Mark) -> Bool {
   are_neighbors(marks, a, b)
-    and not (are_twins(a, b) or are_paired(marks, a, b) or stays_awake(a, b))
+    and not (are_twins(a, b) or are_paired(marks, a, b) or stays_awake(marks, a, b))
 }
 
 pub spec fn is_before_all(marks: [Mark], whole: Span, minute: Int) -> Bool {

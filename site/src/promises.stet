@@ -103,6 +103,40 @@ pub proof fn a_forgotten_entry_makes_time_unknown(
   }
 }
 
+// After "up 1am-?" a baby is never shown as awake, unless somebody noted the waking plainly too.
+// The same goes for the time before "up ?-1am".
+pub proof fn a_waking_with_an_unknown_end_is_not_shown_awake(
+  lane: Lane,
+  marks: [Mark],
+  wakings: [WholeWaking],
+  whole: Span,
+  a: Mark,
+  b: Mark,
+  minute: Int,
+) {
+  spec all = all_marks(marks, wakings)
+
+  require lane.follows(marks, wakings, whole) and all.has(a) and all.has(b)
+  require are_around(all, a, b, minute) and not is_written(wakings, minute)
+  require not (is_seam(all, a.at) or is_seam(all, b.at))
+  require any end in [a, b] {
+    end.source == :open_waking and not pairing.is_noted_as(all, end, :single)
+  }
+  require a.change == :woke and b.change == :fell_asleep
+  require every mark in all { mark.at != b.at or mark.change != :still_awake }
+
+  claim is_listed(lane.gaps, minute) and lane.state(minute) == :unknown
+
+  if pairing.is_asleep(all, minute) { pairing.sleep_between(all, a, b, minute) }
+  prove not joining.is_in_hidden(all, minute)
+  neighbors_are_kept(marks, wakings, a, b, minute)
+  kept = kept_marks(marks, wakings)
+  next = pairing.like(b, kept)
+  prove kept.has(next) and are_around(kept, a, next, minute)
+  prove pairing.is_left_open(kept, a) or pairing.is_left_open(kept, next)
+  prove pairing.lacks_entry(kept, a, next)
+}
+
 // Whether a sleep's four marks are all that's noted in it, no waking is written over it, and the
 // notes on either side aren't more notes of its ends.
 spec fn stands_alone(marks: [Mark], wakings: [WholeWaking], four: [Mark; 4]) -> Bool {

@@ -156,7 +156,7 @@ pub proof fn awake_by_index(marks: [Mark]) {
   require lane.is_in_order(marks)
   claim every minute: Int {
     is_awake(marks, minute) == any i in 1..marks.size {
-      marks[i - 1].at <= minute < marks[i].at and stays_awake(marks[i - 1], marks[i])
+      marks[i - 1].at <= minute < marks[i].at and stays_awake(marks, marks[i - 1], marks[i])
     }
   }
 }
@@ -277,6 +277,11 @@ pub proof fn alike_asleep(marks: [Mark], others: [Mark], minute: Int) {
   }
 }
 
+proof fn alike_open(marks: [Mark], others: [Mark], mark: Mark, mark2: Mark) {
+  require are_alike(marks, others) and rank(mark) == rank(mark2)
+  claim is_left_open(marks, mark) == is_left_open(others, mark2)
+}
+
 proof fn alike_awake(marks: [Mark], others: [Mark], minute: Int) {
   require are_alike(marks, others) and is_awake(marks, minute)
   claim is_awake(others, minute)
@@ -293,6 +298,8 @@ proof fn alike_forgotten(marks: [Mark], others: [Mark], whole: Span, minute: Int
   } by {
     (a2, b2) = (like(a, others), like(b, others))
     if are_paired(others, a2, b2) { alike_pair(others, marks, a2, b2, a, b) }
+    alike_open(marks, others, a, a2)
+    alike_open(marks, others, b, b2)
     prove lacks_entry(others, a2, b2)
   }
 }
