@@ -3,6 +3,7 @@ import ./lane
 import ./log
 import ./nights
 import ./stretches { Span, Stretches }
+import ./wakings
 import ./wording
 
 // Friday 8 January 2027.
@@ -1223,9 +1224,14 @@ test "a lone falling asleep between two ranges' starts leaves the time to the se
   expect chart_of(lines).babies[0].lane.gaps.map(gap => shown(gap.span.from)) == ["4/1 13:00"]
 }
 
-test "a half with an unknown end isn't added to the half before, in judging whether a night is sure" {
+test "a night is unsure if its longest sleep has a half with an unknown end" {
   lines = on_monday(["all 7pm-12am", "all 12am-?", "all 2:30-6am"])
-  expect longest_sleeps(lines) == ["4 Jan 5h 00m 19:00–00:00"]
+  expect longest_sleeps(lines) == ["4 Jan at least 5h 00m 19:00–00:00"]
+}
+
+test "a half with an unknown end doesn't begin with a waking" {
+  lines = on_monday(["Ada 7pm-12am", "Ada 12am-?", "Ben 7pm-12:10am", "Cleo 7pm-6am"])
+  expect wakings.tally_pair(wakings.wakings_of(chart_of(lines)), 0, 1, 15).chances == 0
 }
 
 test "a waking with an unknown end keeps the sleep before it, and leaves the time after it unknown" {
