@@ -1284,3 +1284,37 @@ test "a question mark makes just its own part of a night unknown, unless the oth
     expect pairs(unknown) == [if is_end_unknown { (from, ends[4]) } else { (woke, to) }]
   }
 }
+
+test "a sleep whose other half is lost is no more sure, and has no more wakings, than the notes say" (
+  baby: log.Baby,
+  before_midnight: Fives,
+  lost_for: Fives,
+  is_end_lost: Bool,
+  is_one_sleep: Bool,
+) {
+  // One baby's longest sleep has a known half and a lost one, or else a short waking parts them.
+  seam = seven_pm + 6 * 60 - 5 * before_midnight
+  pause = if is_one_sleep { 0 } else { 25 }
+  lost = 25 + 5 * lost_for
+  (first, second) = if is_end_lost {
+    (
+      "19:00-{wording.time_of_day(seam)}, {wording.time_of_day(seam + pause)}-?",
+      "{wording.time_of_day(seam + pause + lost)}-04:00",
+    )
+  } else {
+    (
+      "21:00-{wording.time_of_day(seam - pause - lost)}, ?-{wording.time_of_day(seam - pause)}",
+      "{wording.time_of_day(seam)}-07:00",
+    )
+  }
+
+  others = baby_names.filter(name => name != baby_names[baby]).join(" and ")
+  chart = chart_of(on_monday([
+    "{others} 19:00-07:00",
+    "{baby_names[baby]} slept {first}, slept {second}",
+  ]))
+
+  expect nights.nights_of(chart)[0].is_certain == not is_one_sleep
+  woke = wakings.wakings_of(chart).filter(waking => waking.baby == baby).map(waking => waking.at)
+  expect woke.has(seam) == (is_end_lost and not is_one_sleep)
+}
