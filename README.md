@@ -57,8 +57,8 @@ The brief left these open:
 | | |
 |-|-|
 | A night | 7 pm to 7 am. A stretch belongs to the night that its middle is in, and counts in full. |
-| An unsure night | A longer stretch could be hiding in its unknown time, where no baby is known to be awake or to wake. That includes the time after the notes end. A recorded stretch is taken to end where it does, so `7pm-12am` isn't lengthened by `12am-?`. It says "at least", and is left out of the typical night, which is the median. |
-| Followed | A sibling who was asleep woke 1 to 15 minutes later, or within the 5, 10 or 30 that you choose. A waking isn't counted against a sibling who's unknown, and is then left out of the overall figure. |
+| An unsure night | A longer stretch could be hiding in its unknown time, where no baby is known to be awake or to wake. That includes the time after the notes end. A recorded stretch may be part of the longer one if it meets a half with an unknown end, as `7pm-12am` meets `12am-?`. It says "at least", and is left out of the typical night, which is the median. |
+| Followed | A sibling who was asleep woke 1 to 15 minutes later, or within the 5, 10 or 30 that you choose. A waking isn't counted against a sibling who's unknown, and is then left out of the overall figure. Nobody wakes where two halves of a sleep meet, even if one is unknown. |
 | In step | Of the known minutes when any baby slept, the share when all three did. |
 | Better, converging | The last seven usable days against the first seven, or halves of at least four. A change of under 30 minutes, or 5 points, is level. |
 | Pinching out | Zooming out. |
@@ -67,7 +67,6 @@ The brief left these open:
 
 ## Open questions
 
-- Should a night be unsure when half of a sleep has an unknown end? `all 7pm-12am`, `all 12am-?` and `all 2:30-6am` make a sure night of 5 hours, though the first sleep may have gone on until nearly 02:30.
 - Should a waking that's noted twice end the sleep at its earlier note? It ends at the later, so that a nap runs to its later end, and a chain of wakings 20 minutes apart is all counted as sleep.
 
 ## What's proved, and what's tested
@@ -96,7 +95,7 @@ The proofs start from the entries as the "As read" tab lists them, and stop at t
 **The figures**
 
 - Every night is listed, its longest sleep is the longest shared stretch that belongs to it, and no stretch belongs to two nights. Its shared and unknown minutes are the true counts (nights.stet).
-- A sure night has no room in its unknown time for a longer stretch, of up to a day. An unsure one has room for a longer stretch that's at least half within it (nights.stet).
+- A sure night has no room for a longer stretch, of up to a day, in its unknown time and the stretches that may have gone on through it. An unsure one has room for a longer stretch that's at least half within it (nights.stet).
 - The typical night is the median of the sure nights, rounded down, and no night is longer than the best (nights.stet).
 - The counts of followed wakings, for each pair and overall, are the counts that the lanes give by the rule in the table, and each percentage is the nearest (wakings.stet).
 - For any run of days, the nights and wakings are just those days', and "in step" is the share that the table gives. The trends compare the first and last usable days as it says, and are level just when the change is under 30 minutes or 5 points (study.stet).

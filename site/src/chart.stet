@@ -125,10 +125,25 @@ pub fn Chart.anyone_asleep(self) -> Stretches {
 }
 
 // Whether some baby is unknown at a minute, and none is known to be awake or to wake then.
-pub spec fn Chart.may_be_shared(self, minute: Int) -> Bool {
+spec fn Chart.is_open(self, minute: Int) -> Bool {
   not @known.has(minute) and every baby in @babies {
-    not baby.lane.awake.has(minute) and every sleep in baby.lane.asleep.spans { sleep.to != minute }
+    not baby.lane.awake.has(minute) and not baby.lane.wakes_at(minute)
   }
+}
+
+// Whether a shared stretch runs into such a minute, or out of one with nobody falling asleep.
+spec fn Chart.may_be_longer(self, stretch: Span) -> Bool {
+  @is_open(stretch.to) or any before: Int {
+    before == stretch.from - 1 and @is_open(before) and every baby in @babies {
+      baby.lane.asleep.has(before) or baby.lane.joints.has(stretch.from)
+    }
+  }
+}
+
+// Whether a minute may be in a shared stretch whose length isn't known.
+pub spec fn Chart.may_be_shared(self, minute: Int) -> Bool {
+  @is_open(minute)
+    or any stretch in @shared.spans { stretch.has(minute) and @may_be_longer(stretch) }
 }
 
 // Whether these are just the minutes that may be shared, from the chart's start to a day past its
@@ -141,15 +156,49 @@ pub spec fn Chart.is_all_doubt(self, doubt: Stretches) -> Bool {
   }
 }
 
-// The minutes that may have been shared sleep, for all that the notes say. They go on past the
-// chart's end, since the last night's sleep can.
+// The minutes that may have been shared sleep, for all that the notes say, and the shared stretches
+// that may have gone on through them. They run past the chart's end, since the last night's sleep
+// can.
 pub fn Chart.in_doubt(self) -> Stretches {
   claim @is_all_doubt(result)
 
+  settled = @settled()
+  whole = Days.between(@days.first, @days.last + 1).span()
+  settled.intersection(@unfinished(settled).gaps_in(whole)).gaps_in(whole)
+}
+
+// The shared stretches that may have been longer.
+fn Chart.unfinished(self, settled: Stretches) -> Stretches {
+  proved require every minute: Int { settled.has(minute) == not @is_open(minute) }
+  claim every minute: Int {
+    result.has(minute)
+      == any stretch in @shared.spans { stretch.has(minute) and @may_be_longer(stretch) }
+  }
+
+  var found = List<Span>()
+  for i, stretch in @shared.spans {
+    invariant every span: Span {
+      found.has(span) == (@shared.spans[..i].has(span) and @may_be_longer(span))
+    }
+
+    before = stretch.from - 1
+    carries_on =
+      @babies.all(baby => baby.lane.state(before) == :asleep or baby.lane.joints.has(stretch.from))
+    if settled.around(stretch.to) is none or (carries_on and settled.around(before) is none) {
+      found.push(stretch)
+    }
+  }
+
+  Stretches.of(found)
+}
+
+// The minutes that are known either to be shared sleep, or not to be.
+fn Chart.settled(self) -> Stretches {
+  claim every minute: Int { result.has(minute) == not @is_open(minute) }
+
   someone_awake = Stretches.of(@babies.flat_map(baby => {
-    baby.lane.awake.spans
-      + baby.lane.asleep.spans.map(sleep => Span { from: sleep.to, to: sleep.to + 1 })
+    baby.lane.awake.spans + baby.lane.wakings().map(at => Span { from: at, to: at + 1 })
   }))
 
-  @known.union(someone_awake).gaps_in(Days.between(@days.first, @days.last + 1).span())
+  @known.union(someone_awake)
 }

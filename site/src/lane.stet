@@ -41,6 +41,9 @@ pub type Lane {
   pub readonly asleep: Stretches,
   pub readonly awake: Stretches,
   pub readonly gaps: List<Gap>,
+  // The minutes at which two halves of a sleep meet. If one half is unknown, the other's stretch
+  // stops there, though the sleep didn't.
+  pub readonly joints: Set<Int>,
 }
   // No minute is both asleep and awake.
   claim every minute: Int { not (@asleep.has(minute) and @awake.has(minute)) }
@@ -60,6 +63,7 @@ pub spec fn Lane.follows(self, marks: [Mark], wakings: [WholeWaking], whole: Spa
     @asleep.has(minute) == pairing.is_asleep(kept, minute)
       and @awake.has(minute) == pairing.is_awake(kept, minute)
       and is_listed(@gaps, minute) == pairing.is_forgotten(kept, whole, minute)
+      and @joints.has(minute) == pairing.is_joint(kept, minute)
   }
 }
 
@@ -83,7 +87,23 @@ pub fn Lane.of(marks: [Mark], whole: Span, wakings: [WholeWaking] = []) -> Lane 
     pairing.states_are_apart(sorted, whole, minute)
   }
 
-  Lane { asleep: sleeps(sorted), awake: waking_hours(sorted), gaps: gaps(sorted, whole) }
+  Lane {
+    asleep: sleeps(sorted),
+    awake: waking_hours(sorted),
+    gaps: gaps(sorted, whole),
+    joints: joints(sorted),
+  }
+}
+
+// The minutes at which a sleep ended in a waking.
+pub fn Lane.wakings(self) -> List<Int> {
+  claim every minute: Int { result.has(minute) == @wakes_at(minute) }
+
+  @asleep.spans.map(sleep => sleep.to).filter(at => not @joints.has(at))
+}
+
+pub spec fn Lane.wakes_at(self, minute: Int) -> Bool {
+  not @joints.has(minute) and any sleep in @asleep.spans { sleep.to == minute }
 }
 
 pub fn Lane.known(self) -> Stretches { @asleep.union(@awake) }
@@ -298,6 +318,17 @@ fn last_twin(marks: [Mark], index: Size) -> Size {
   while last + 1 < marks.size and are_twins(marks[last], marks[last + 1]) { last += 1 }
   proof pairing.moment_ends(marks, index, last)
   last
+}
+
+fn joints(marks: [Mark]) -> Set<Int> {
+  claim every minute: Int { result.has(minute) == pairing.is_joint(marks, minute) }
+
+  (woke, still_awake) = (Set.of(times_of(marks, :woke)), Set.of(times_of(marks, :still_awake)))
+  Set.of(times_of(marks, :fell_asleep).filter(at => woke.has(at) and not still_awake.has(at)))
+}
+
+fn times_of(marks: [Mark], change: Change) -> List<Int> {
+  marks.filter(mark => mark.change == change).map(mark => mark.at)
 }
 
 fn waking_hours(marks: [Mark]) -> Stretches {

@@ -116,6 +116,13 @@ pub spec fn is_after_all(marks: [Mark], whole: Span, minute: Int) -> Bool {
   }
 }
 
+// Two halves of a sleep meet at a minute that has a waking and a falling asleep, and nothing else.
+pub spec fn is_joint(marks: [Mark], minute: Int) -> Bool {
+  (any mark in marks { mark.at == minute and mark.change == :woke })
+    and (any mark in marks { mark.at == minute and mark.change == :fell_asleep })
+    and not any mark in marks { mark.at == minute and mark.change == :still_awake }
+}
+
 // Whether the first marks have nothing that the second lack, on whatever line.
 pub spec fn are_among(marks: [Mark], others: [Mark]) -> Bool {
   every mark in marks {

@@ -122,6 +122,7 @@ pub proof fn a_waking_with_an_unknown_end_is_not_shown_awake(
   require any end in [a, b] {
     end.source == :open_waking and not pairing.is_noted_as(all, end, :single)
   }
+
   require a.change == :woke and b.change == :fell_asleep
   require every mark in all { mark.at != b.at or mark.change != :still_awake }
 

@@ -6,8 +6,8 @@ import ./stretches { Span }
 
 part proofs/wakings
 
-// What a sibling was doing when a baby woke.
-pub type Sibling = sleeps_on(minutes: Int) | awake | unknown
+// What a sibling was doing when a baby woke. A sleep may run into unknown time with no waking.
+pub type Sibling = sleeps_on(minutes: Int, then_wakes: Bool) | awake | unknown
 
 // The end of a recorded sleep. In `siblings`, the baby itself is awake.
 pub data Waking { at: Int, baby: Baby, siblings: [Sibling; 3] }
@@ -31,7 +31,7 @@ fn wakings_by(chart: Chart, baby: Baby) -> List<Waking> {
   claim result.map(waking => waking.at) == ends_of(chart, baby)
   claim every waking in result { waking.baby == baby and has_siblings(chart, waking) }
 
-  chart.babies[baby].lane.asleep.spans.map(sleep => waking_at(chart, baby, sleep.to))
+  chart.babies[baby].lane.wakings().map(at => waking_at(chart, baby, at))
 }
 
 fn waking_at(chart: Chart, baby: Baby, at: Int) -> Waking {
@@ -47,22 +47,29 @@ fn waking_at(chart: Chart, baby: Baby, at: Int) -> Waking {
 
 // Of two babies who wake in the same minute, neither follows the other.
 fn sibling_at(lane: Lane, minute: Int) -> Sibling {
-  claim (result is :sleeps_on(_)) == lane.asleep.has(minute)
-  claim if result is :sleeps_on(minutes) {
+  claim (result is :sleeps_on(_, _)) == lane.asleep.has(minute)
+  claim if result is :sleeps_on(minutes, then_wakes) {
     minutes > 0
+      and then_wakes == not lane.joints.has(minute + minutes)
       and not lane.asleep.has(minute + minutes)
       and every later in minute..minute + minutes { lane.asleep.has(later) }
   }
 
   claim (result == :unknown) == is_unknown(lane, minute)
 
-  if lane.asleep.around(minute) is some(sleep) { return :sleeps_on(sleep.to - minute) }
-  if lane.state(minute) == :awake or lane.state(minute - 1) == :asleep { :awake } else { :unknown }
+  if lane.asleep.around(minute) is some(sleep) {
+    return :sleeps_on(sleep.to - minute, not lane.joints.has(sleep.to))
+  }
+
+  is_waking = lane.state(minute - 1) == :asleep and not lane.joints.has(minute)
+  if lane.state(minute) == :awake or is_waking { :awake } else { :unknown }
 }
 
-fn Sibling.is_asleep(self) -> Bool { self is :sleeps_on(_) }
+fn Sibling.is_asleep(self) -> Bool { self is :sleeps_on(_, _) }
 
-fn Sibling.wakes_within(self, soon: Int) -> Bool { self is :sleeps_on(minutes) and minutes <= soon }
+fn Sibling.wakes_within(self, soon: Int) -> Bool {
+  self is :sleeps_on(minutes, then_wakes) and then_wakes and minutes <= soon
+}
 
 pub fn during(wakings: [Waking], window: Span) -> List<Waking> {
   claim every chart: Chart {
@@ -170,7 +177,7 @@ pub spec fn is_percent(percent: Int?, part: Int, whole: Int) -> Bool {
   whole > 0 and (2 * number - 1) * whole <= 200 * part < (2 * number + 1) * whole
 }
 
-// There's one waking for the end of each sleep.
+// There's one waking for the end of each sleep, unless it ends where its unknown half begins.
 pub spec fn are_wakings_of(chart: Chart, wakings: [Waking]) -> Bool {
   (every baby in 0..3 { times_of(wakings, baby) == ends_of(chart, baby) })
     and every waking in wakings { has_siblings(chart, waking) }
@@ -187,15 +194,18 @@ spec fn times_of(wakings: [Waking], baby: Baby) -> [Int] {
 }
 
 spec fn ends_of(chart: Chart, baby: Baby) -> [Int] {
-  chart.babies[baby].lane.asleep.spans.map(sleep => sleep.to)
+  lane = chart.babies[baby].lane
+  lane.asleep.spans.map(sleep => sleep.to).filter(at => not lane.joints.has(at))
 }
 
 spec fn has_siblings(chart: Chart, waking: Waking) -> Bool {
   every other in 0..3 {
     lane = chart.babies[other].lane
     match waking.siblings[other] {
-      :sleeps_on(minutes) => other != waking.baby and any sleep in lane.asleep.spans {
-        sleep.has(waking.at) and sleep.to == waking.at + minutes
+      :sleeps_on(minutes, then_wakes) => other != waking.baby and any sleep in lane.asleep.spans {
+        sleep.has(waking.at)
+          and sleep.to == waking.at + minutes
+          and then_wakes == not lane.joints.has(sleep.to)
       }
       :awake =>
         other == waking.baby or not (lane.asleep.has(waking.at) or is_unknown(lane, waking.at))
@@ -206,14 +216,14 @@ spec fn has_siblings(chart: Chart, waking: Waking) -> Bool {
 
 // A sibling who wakes in that very minute isn't unknown, even if nothing is noted after it.
 spec fn is_unknown(lane: Lane, minute: Int) -> Bool {
-  not (lane.asleep.has(minute)
-    or lane.awake.has(minute)
-    or lane.asleep.spans.any(sleep => sleep.to == minute))
+  not (lane.asleep.has(minute) or lane.awake.has(minute) or lane.wakes_at(minute))
 }
 
 // Whether a sibling who's asleep at a minute wakes from 1 to `soon` minutes later.
 spec fn follows(lane: Lane, minute: Int, soon: Int) -> Bool {
-  lane.asleep.spans.any(sleep => sleep.from <= minute < sleep.to <= minute + soon)
+  lane.asleep.spans.any(
+    sleep => sleep.from <= minute < sleep.to <= minute + soon and not lane.joints.has(sleep.to)
+  )
 }
 
 // The ends of those of a baby's sleeps whose last minute is in the window.
