@@ -1318,3 +1318,8 @@ test "a sleep whose other half is lost is no more sure, and has no more wakings,
   woke = wakings.wakings_of(chart).filter(waking => waking.baby == baby).map(waking => waking.at)
   expect woke.has(seam) == (is_end_lost and not is_one_sleep)
 }
+
+test "a sleep that's denied before its time isn't counted" {
+  line: Str = each("Ada can't sleep 1-2am", "Ada wasn’t asleep 7pm", "Ada missed nap 1-2pm")
+  expect problems(on_monday([line])) == [(3, :unclear)]
+}
