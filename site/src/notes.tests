@@ -1323,3 +1323,20 @@ test "a sleep that's denied before its time isn't counted" {
   line: Str = each("Ada can't sleep 1-2am", "Ada wasn’t asleep 7pm", "Ada missed nap 1-2pm")
   expect problems(on_monday([line])) == [(3, :unclear)]
 }
+
+const auxiliaries: [Str] = [
+  "is", "was", "are", "were", "do", "does", "did", "has", "have", "had", "ca", "could", "wo",
+  "would",
+]
+
+test "no negative before a time makes a sleep, a waking or a feed" (
+  doing: Sixth,
+  is_for_all: Bool,
+) {
+  (verb, time) = doings[doing]
+  negatives = auxiliaries.flat_map(it => ["{it}n't", "{it}n’t", "{it}nt", "{it} not"])
+    + ["cannot", "missed", "failed", "fought", "fighting", "refuses", "refusing", "trying to"]
+  for negative in negatives {
+    expect entries(["{if is_for_all { "all" } else { "Ada" }} {negative} {verb} {time}"]) is none
+  }
+}
