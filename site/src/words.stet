@@ -32,8 +32,11 @@ pub table meaning_of(word: Str) -> Meaning? {
   "still"                                     => :still
   "all" or "everyone" or "everybody" or "babies" or "triplets" => :everyone
   "but" or "except" or "apart"                => :exception
-  "no" or "not" or "never" or "didn't" or "didnt" or "won't" or "wouldn't" => :hedge
-  "couldn't" or "refused" or "skipped" or "tried" => :hedge
+  "no" or "not" or "never" or "cannot" or "cant" or "couldnt" or "wont" or "wouldnt" => :hedge
+  "isnt" or "wasnt" or "arent" or "werent" or "dont" or "doesnt" or "didnt" => :hedge
+  "hasnt" or "havent" or "hadnt"              => :hedge
+  "refused" or "refuses" or "refusing" or "skipped" or "missed" or "failed" => :hedge
+  "tried" or "trying" or "fought" or "fighting" => :hedge
   "half" or "quarter" or "past"               => :hedge
   "mum" or "mom" or "mummy" or "mommy" or "mama" or "dad" or "daddy" or "papa" => :parent
   "nanny" or "gran" or "grandma" or "grandpa" => :parent
@@ -43,7 +46,7 @@ pub table meaning_of(word: Str) -> Meaning? {
   "fast" or "sound" or "wide"                 => :filler
   "cot" or "crib" or "pram" or "stroller" or "car" or "sling" or "am" or "pm" => :filler
   "noon" or "midday" or "midnight" or "until" or "till" or "til" => :filler
-  else                                        => none
+  else                                        => if word.ends_with("n't") { some(Meaning.hedge) } else { none }
 }
 
 pub fn key_of(word: Str) -> Text {
