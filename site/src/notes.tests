@@ -1340,3 +1340,13 @@ test "no negative before a time makes a sleep, a waking or a feed" (
     expect entries(["{if is_for_all { "all" } else { "Ada" }} {negative} {verb} {time}"]) is none
   }
 }
+
+test "a baby who's only remarked on doesn't get a sibling's sleep" {
+  line: Str = each(
+    "Ada out with Dad, Ben and Cleo nap 1-2pm",
+    "Ben and Cleo except Ada nap 1-2pm",
+    "Ada fine, Ben woke 3am",
+  )
+
+  expect entries([line]) is none
+}
