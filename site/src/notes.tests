@@ -1350,3 +1350,34 @@ test "a baby who's only remarked on doesn't get a sibling's sleep" {
 
   expect entries([line]) is none
 }
+
+const joining_names: [Str; 6] = [" and ", ", ", " & ", " + ", " ", ", and baby "]
+
+const parting_names: [Str] = [
+  " fussy, ", " awake, ", " fed, ", " in the car, ", " with Dad, ", " without ", " but ", " fine ",
+  ", Bne, ",
+]
+
+test "two names share an entry just when they're a list" (
+  doing: Sixth,
+  first: log.Baby,
+  is_time_first: Bool,
+  joint: Sixth,
+  remark: u8,
+) {
+  (verb, time) = doings[doing]
+  (one, other) = (baby_names[first], baby_names[(first + 1) % 3])
+  if is_time_first and joining_names[joint].has(',') { return }
+  for (between, is_list) in [
+    (joining_names[joint], true),
+    (parting_names[Int(remark) % parting_names.size], false),
+  ] {
+    who = "{one}{between}{other}"
+    found = entries([if is_time_first { "{time} {who} {verb}" } else { "{who} {verb} {time}" }])
+    if is_list {
+      expect found == entries(["{one} {verb} {time}", "{other} {verb} {time}"])
+    } else if verb != "fed" and not (is_time_first and between.has(',')) {
+      expect found is none
+    }
+  }
+}
