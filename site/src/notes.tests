@@ -1376,8 +1376,10 @@ test "two names share an entry just when they're a list" (
     found = entries([if is_time_first { "{time} {who} {verb}" } else { "{who} {verb} {time}" }])
     if is_list {
       expect found == entries(["{one} {verb} {time}", "{other} {verb} {time}"])
-    } else if verb != "fed" and not (is_time_first and between.has(',')) {
+    } else if not (is_time_first and between.has(',')) {
       expect found is none
     }
   }
 }
+
+expect entries(["Ada with Ben nap 1-2pm"]) == entries(["Ada and Ben nap 1-2pm"])

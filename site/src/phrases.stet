@@ -14,6 +14,7 @@ pub type Misread =
   | stranger(Text)
   | unclear
   | all_and_name
+  | untimed_name
   | unclear_exception
   | denied
   | too_long
@@ -29,6 +30,7 @@ pub fn Misread.explanation(self) -> Text {
     :stranger(word) => "“{word}” isn't one of the three babies."
     :unclear => "It isn't clear whether this is a sleep, a waking or a feed."
     :all_and_name => "It says “all”, and names a baby with no time of their own."
+    :untimed_name => "It names a baby with no time of their own."
     :unclear_exception => "It isn't clear who is left out, or of what."
     :denied => "It says that the sleep didn't happen."
     :too_long => "That would last over 14 hours, or no time at all."
@@ -47,6 +49,8 @@ pub data Words {
   is_all: Bool = false,
   named: List<Baby> = [],
   left_out: List<Baby> = [],
+  // Every word's key, in order. A baby's name is none.
+  keys: List<Text?> = [],
 }
 
 pub data Phrase {
@@ -258,9 +262,11 @@ fn Words.add_word(edit self, word: Word, names: [Text]) {
   if not is_article and names.find(word.key) is some(index) and Baby.of(index) is some(baby) {
     @babies.push(baby)
     @named.push(baby)
+    @keys.push(none)
     return
   }
 
+  @keys.push(word.key)
   match word.meaning {
     some(:everyone) => (@babies, @is_all) = ([0, 1, 2], true)
     some(:exception | :still) => @remarks.push(word.text)
@@ -276,6 +282,7 @@ fn Words.add(edit self, more: Words) {
   @remarks.extend(more.remarks)
   @left_out.extend(more.left_out)
   @named.extend(more.named)
+  @keys.extend(more.keys)
   @is_all = @is_all or more.is_all
 }
 
@@ -283,6 +290,13 @@ fn Words.has_name(self) -> Bool { not @named.is_empty() }
 
 // "Ada and Ben all nap" leaves a doubt, and "Ada, Ben and Cleo all nap" doesn't.
 fn Words.is_all_and_some(self) -> Bool { @is_all and 0 < Set.of(@named).size < baby_count }
+
+// In "Ada fussy, Ben and Cleo nap", the names aren't a list.
+fn Words.has_parted_names(self) -> Bool {
+  first = @keys.find(none) else return false
+  last = @keys.find_last_where(key => key is none) else first
+  @keys[first..last].any(key => key is some(word) and not words.may_join_names(word))
+}
 
 pub fn Words.is_only_names(self) -> Bool { @verbs.is_empty() and @remarks.is_empty() }
 
@@ -327,6 +341,7 @@ fn phrase_of(before: Words, when: When, after: Words, carried: Words, previous: 
 
   is_muddled = verbs.has(:hedge) or (verbs.has(:sleep) and verbs.has(:wake))
   if is_muddled or not has_action(verbs) { fail Misread.unclear }
+  if subject.has_parted_names() { fail Misread.untimed_name }
   has_remark = not (after.remarks.is_empty() and after.left_out.is_empty())
     or not (before.babies.is_empty() or after.babies.is_empty())
     or (has_action(before.verbs) and not after.verbs.is_empty())

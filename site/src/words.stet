@@ -65,6 +65,11 @@ pub fn could_be_name(word: Str) -> Bool {
   word == "A" or (meaning_of(key_of(word)) is none and not times.is_unit(key_of(word)))
 }
 
+// Whether a word can come between two names in a list. A unit is what's left of an amount.
+pub fn may_join_names(key: Str) -> Bool {
+  key is "and" | "with" | "plus" | "baby" | "then" or times.is_unit(key)
+}
+
 // As a name is written, and "I" or "OK" isn't.
 pub fn is_capitalized(word: Str) -> Bool {
   word.chars.list() is [first, second, ..] and unicode.is_upper(first) and unicode.is_lower(second)
