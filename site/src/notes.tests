@@ -1383,3 +1383,8 @@ test "two names share an entry just when they're a list" (
 }
 
 expect entries(["Ada with Ben nap 1-2pm"]) == entries(["Ada and Ben nap 1-2pm"])
+
+test "a sibling who's added after the time isn't dropped without a word" {
+  line: Str = each("Ada woke 2am, Ben too", "nap 1-2pm Ada, Ben, Cleo", "2am Ada woke, Ben woke")
+  expect problems(on_monday([line])) == [(3, :untimed_name)]
+}
