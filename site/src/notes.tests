@@ -1388,3 +1388,29 @@ test "a sibling who's added after the time isn't dropped without a word" {
   line: Str = each("Ada woke 2am, Ben too", "nap 1-2pm Ada, Ben, Cleo", "2am Ada woke, Ben woke")
   expect problems(on_monday([line])) == [(3, :untimed_name)]
 }
+
+// In each, "?" is the sibling and "#" is the entry's verb.
+const saying_the_same: [Str] = [
+  ", ?", ", ? too", " and ? too", ", and ? as well", ", so did ?", " with ?", ", ? also", ", ? #",
+  " ? too", ", same for ?", ", ? # too",
+]
+
+const saying_otherwise: [Str] = [", ? fussy", ", ? still asleep", ", ? didn't", ", ? out with Dad"]
+
+test "a line is left out just when it says its entry of a sibling with no time" (
+  doing: Sixth,
+  first: log.Baby,
+  goes_on: Bool,
+) {
+  (verb, time) = doings[doing]
+  (entry, sibling) = ("{baby_names[first]} {verb} {time}", baby_names[(first + 1) % 3])
+  for remark in saying_the_same {
+    // A name by itself goes with the entry after it.
+    end = if goes_on and remark.contains("too") { ", fed 6:30am" } else { "" }
+    expect entries([entry + remark.replace("?", sibling).replace("#", verb) + end]) is none
+  }
+
+  for remark in saying_otherwise {
+    expect entries([entry + remark.replace("?", sibling)]) == entries([entry])
+  }
+}
