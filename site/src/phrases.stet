@@ -118,6 +118,8 @@ type Reading {
   just_excepted: List<Baby> = [],
   says_all: Bool = false,
   has_untimed_name: Bool = false,
+  // Whether such a name's baby did what an entry says, and would be left without it.
+  has_lost_name: Bool = false,
 }
 
 fn Reading.add(edit self, group: [Token], names: [Text]) {
@@ -149,7 +151,7 @@ fn Reading.add(edit self, group: [Token], names: [Text]) {
 
   if when is some(time) {
     @add_phrase(time, after)
-  } else if not @phrases.is_empty() and not @pending.is_only_names() {
+  } else if not @phrases.is_empty() and (not @pending.is_only_names() or @pending.says("too")) {
     @end_aside()
   }
 }
@@ -166,6 +168,7 @@ fn Reading.add_phrase(edit self, when: When, after: Words) {
   }
 
   @has_untimed_name = @has_untimed_name or is_name_unused
+  @has_lost_name = @has_lost_name or after.adds_baby_to(phrase)
   @carried = Words { babies: phrase.babies, verbs: phrase.verbs, is_all: phrase.is_all }
   @phrases.push(phrase)
   @leave_out(@pending.left_out + after.left_out)
@@ -177,6 +180,7 @@ fn Reading.end_aside(edit self) {
   aside = replace(edit @pending, Words {})
   @just_excepted.clear()
   @has_untimed_name = @has_untimed_name or aside.has_name()
+  if @phrases.last() is some(entry) and aside.adds_baby_to(entry) { @has_lost_name = true }
 
   // "Cleo down 7pm, still awake" isn't a sleep.
   is_after_sleep =
@@ -217,6 +221,7 @@ fn Reading.finish(edit self) -> Line {
   if not @phrases.is_empty() { @end_aside() }
   is_about_all = @says_all or @phrases.any(phrase => phrase.is_all)
   if is_about_all and (@has_untimed_name or @pending.has_name()) { fail Misread.all_and_name }
+  if @has_lost_name { fail Misread.untimed_name }
   if not @phrases.is_empty() { return :entries(@phrases) }
   :timeless(Words { ..@pending, babies: without(@pending.babies, @pending.left_out), left_out: [] })
 }
@@ -290,6 +295,25 @@ fn Words.has_name(self) -> Bool { not @named.is_empty() }
 
 // "Ada and Ben all nap" leaves a doubt, and "Ada, Ben and Cleo all nap" doesn't.
 fn Words.is_all_and_some(self) -> Bool { @is_all and 0 < Set.of(@named).size < baby_count }
+
+fn Words.says(self, key: Str) -> Bool { @keys.any(it => it is some(word) and word == key) }
+
+// Whether these words say that another baby did the same, as "Ben too" does. A waking with no time
+// is as good as that, unless the entry is a sleep.
+fn Words.adds_baby_to(self, entry: Phrase) -> Bool {
+  if @named.all(baby => entry.babies.has(baby)) { return false }
+  if @verbs.any(verb => verb is :hedge | :still) { return false }
+  if @verbs.is_empty() {
+    return @remarks.all(word => words.says_the_same(words.key_of(word)))
+  }
+
+  @verbs.any(verb => match verb {
+    :sleep | :nap | :bed => entry.is_sleep()
+    :wake => not entry.is_sleep()
+    :feed => entry.verbs.has(:feed)
+    else => false
+  })
+}
 
 // In "Ada fussy, Ben and Cleo nap", the names aren't a list.
 fn Words.has_parted_names(self) -> Bool {

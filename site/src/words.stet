@@ -70,6 +70,11 @@ pub fn may_join_names(key: Str) -> Bool {
   key is "and" | "with" | "plus" | "baby" | "then" or times.is_unit(key)
 }
 
+// Whether a word beside a name can mean that this baby did the same, as in "so did Ben".
+pub fn says_the_same(key: Str) -> Bool {
+  key is "also" | "as" | "well" | "so" | "did" | "same" | "ditto" | "with" | "plus"
+}
+
 // As a name is written, and "I" or "OK" isn't.
 pub fn is_capitalized(word: Str) -> Bool {
   word.chars.list() is [first, second, ..] and unicode.is_upper(first) and unicode.is_lower(second)
