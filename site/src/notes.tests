@@ -1414,3 +1414,7 @@ test "a line is left out just when it says its entry of a sibling with no time" 
     expect entries([entry + remark.replace("?", sibling)]) == entries([entry])
   }
 }
+
+test "a night that's said to have wakings isn't one unbroken sleep" {
+  expect entries([each("all 7pm-6am, woke twice", "Ada slept 7pm-6am up 3 times")]) is none
+}
