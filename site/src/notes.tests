@@ -1418,3 +1418,35 @@ test "a line is left out just when it says its entry of a sibling with no time" 
 test "a night that's said to have wakings isn't one unbroken sleep" {
   expect entries([each("all 7pm-6am, woke twice", "Ada slept 7pm-6am up 3 times")]) is none
 }
+
+const sleeps_told: [Str; 6] = [
+  "Ada 7pm-6am", "all slept 19:00-06:00", "Ada nap 1pm for 2h", "Ada down 7pm, up 6am",
+  "all but Ben 7pm-6am", "Ada and Ben bed 7-6",
+]
+
+const counting_wakings: [Str] = [
+  "woke twice",
+  "only woke once",
+  "up 3 times",
+  "woke 2x",
+  "woke a few times",
+  "several wakings",
+  "woke up twice for a feed",
+]
+
+const counting_none: [Str] = [
+  "didn't wake once", "no wakings", "woke 0 times", "fed twice", "woke happy",
+]
+
+test "a line is left out just when it counts wakings that have no time" (sleep: Sixth) {
+  start = sleeps_told[sleep]
+  for setting in [", ?", ", but ?"] {
+    for remark in counting_wakings {
+      expect entries([start + setting.replace("?", remark)]) is none
+    }
+
+    for remark in counting_none {
+      expect entries([start + setting.replace("?", remark)]) == entries([start])
+    }
+  }
+}
