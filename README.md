@@ -50,6 +50,8 @@ The limit is that the notes can't always settle which morning is meant. A night 
 
 **A sleep that a remark denies isn't counted.** The remark has to be just one of "didn't sleep", "didn't nap", "wouldn't sleep", "wouldn't settle" (also with "did not" or "would not", or with no apostrophe), "never slept", "nobody slept", "no sleep", "no nap", "refused" and "failed". It may be set off by a comma, a dash, "but", brackets or `#`, or by nothing. If it comes straight after a sleep that's a range or has a length, or straight after a falling asleep that's the line's last entry, the line is listed under "Not read". Other wordings are missed, so `Cleo nap 1-2pm, stayed awake` is still read as a nap. A denial is also missed after another remark, or after a waking, as in `Cleo down 1pm, up 2pm, didn't sleep`. Before an entry's time, any negative such as "can't" or "wasnt" gets the line listed, and so do "missed", "failed", "skipped", "refused", "tried" and "fought".
 
+**Wakings that are only counted** get their line listed under "Not read", as in `all 7pm-6am, woke twice`. A waking with no time and no count, as in `woke happy` or `woke for a feed`, is skipped as a remark.
+
 **After a feed of "all", a name with an amount is skipped,** as in `all fed 6pm, Ada 90ml, Ben 4oz` or `all fed 2am (Ada 90, Ben 120)`. The rest of the line is read as if it weren't there. An amount has ml or oz, or is a plain number in brackets straight after the feed. So `(Cleo 7)` is an amount there, while `(Cleo 7pm)`, `(Cleo 6.30)`, `(Cleo 1830)` and `(Cleo at 7)` are times. `Cleo 100ml at 6:30` is still Cleo's own feed, and `all fed 6pm except Cleo 60ml` still leaves her out.
 
 **"Still asleep" starts no sleep and ends none,** whatever time or range it has. So does "still sleeping". **"Still awake" or "still up" means that the baby is awake then.** If she was last noted going to sleep, even in that same minute, the time since then is unknown, and is listed with the forgotten entries. If she was last noted waking, she has been awake since, for up to 6 hours.

@@ -64,6 +64,8 @@ pub fn clauses_of(pieces: [Piece], names: [Text], is_under_all: Bool) -> List<Li
           and words.could_be_name(next)
         if not is_article { clauses[last].push(:word(word)) }
       }
+      // This isn't a time, so it's a count, as in "woke 0 times".
+      :number("0") => clauses[last].push(:word(Word("no")))
       :comma => clauses.push([])
       :bracket | :hash => {
         if outside.take() is some(resumed) { subject = resumed } else { outside = subject }

@@ -15,6 +15,7 @@ pub type Misread =
   | unclear
   | all_and_name
   | untimed_name
+  | untimed_waking
   | unclear_exception
   | denied
   | too_long
@@ -31,6 +32,7 @@ pub fn Misread.explanation(self) -> Text {
     :unclear => "It isn't clear whether this is a sleep, a waking or a feed."
     :all_and_name => "It says “all”, and names a baby with no time of their own."
     :untimed_name => "It names a baby with no time of their own."
+    :untimed_waking => "It counts wakings, but doesn't say when they were."
     :unclear_exception => "It isn't clear who is left out, or of what."
     :denied => "It says that the sleep didn't happen."
     :too_long => "That would last over 14 hours, or no time at all."
@@ -171,6 +173,7 @@ fn Reading.add_phrase(edit self, when: When, after: Words) {
   @has_lost_name = @has_lost_name or after.adds_baby_to(phrase)
   @carried = Words { babies: phrase.babies, verbs: phrase.verbs, is_all: phrase.is_all }
   @phrases.push(phrase)
+  @refuse_counted_wakings(after)
   @leave_out(@pending.left_out + after.left_out)
   @pending = Words {}
 }
@@ -182,6 +185,8 @@ fn Reading.end_aside(edit self) {
   @has_untimed_name = @has_untimed_name or aside.has_name()
   if @phrases.last() is some(entry) and aside.adds_baby_to(entry) { @has_lost_name = true }
 
+  @refuse_counted_wakings(aside)
+
   // "Cleo down 7pm, still awake" isn't a sleep.
   is_after_sleep =
     @carried.verbs.any(verb => verb is :sleep | :nap | :bed) and not @carried.verbs.has(:wake)
@@ -191,6 +196,16 @@ fn Reading.end_aside(edit self) {
   if not aside.is_all or @phrases.last()?.is_all == true { @leave_out(aside.left_out) }
   if not aside.babies.is_empty() {
     @carried = Words { babies: without(aside.babies, aside.left_out), is_all: aside.is_all }
+  }
+}
+
+// "7pm-6am, woke twice" isn't one sleep, though "fed 6pm, spat up twice" is a feed.
+fn Reading.refuse_counted_wakings(self, remark: Words) {
+  if remark.verbs.has(:wake)
+      and not remark.verbs.has(:hedge)
+      and remark.keys.any(key => key is some(word) and words.is_counting(word))
+      and @phrases.any(phrase => phrase.is_sleep() or phrase.verbs.has(:wake)) {
+    fail Misread.untimed_waking
   }
 }
 
