@@ -1450,3 +1450,10 @@ test "a line is left out just when it counts wakings that have no time" (sleep: 
     }
   }
 }
+
+test "a nap's number isn't a time" {
+  lines: List<Str> =
+    each(["Ada:", "Nap 1: 9-10", "Nap 2: 12:30-2"], ["1) Ada nap 9-10", "2) Ada nap 12:30-2"])
+
+  expect sleeps(on_monday(lines)) == ["4/1 9:00 to 4/1 10:00", "4/1 12:30 to 4/1 14:00"]
+}
