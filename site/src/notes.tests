@@ -1457,3 +1457,24 @@ test "a nap's number isn't a time" {
 
   expect sleeps(on_monday(lines)) == ["4/1 9:00 to 4/1 10:00", "4/1 12:30 to 4/1 14:00"]
 }
+
+type Count = Int where 1 <= it <= 9
+
+test "a number that counts or labels entries is never a time" (count: Count, sleep: Sixth) {
+  nap = "Ada nap 9:15-10:30"
+  for labeled in ["#) Ada nap ?", "#. Ada nap ?", "Ada nap #: ?", "Ada nap # ?", "Nap #: Ada ?"] {
+    expect entries([labeled.replace("#", "{count}").replace("?", "9:15-10:30")]) == entries([nap])
+  }
+
+  start = sleeps_told[sleep]
+  for counted in ["fed x#", "# feeds", "# bottles", "# naps"] {
+    expect entries(["{start}, {counted.replace("#", "{count}")}"]) == entries([start])
+  }
+
+  for counted in ["woke x#", "# wakings", "# wakes", "# wake ups"] {
+    expect problems(on_monday(["{start}, {counted.replace("#", "{count}")}"]))
+      == [(3, :untimed_waking)]
+  }
+
+  expect entries(["Ada nap {count} 45 min"]) == entries(["Ada nap {count} for 45 min"])
+}
