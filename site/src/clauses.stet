@@ -108,7 +108,7 @@ fn take_exception(
 }
 
 fn take_when(pieces: [Piece], edit at: Int) -> When? {
-  if is_amount(pieces, at) { return none }
+  if is_amount(pieces, at) or is_count(pieces, at) { return none }
   times.take_when(pieces, edit at) catch e { fail Misread.bad_time(e.text) }
 }
 
@@ -142,6 +142,19 @@ fn is_amount(pieces: [Piece], at: Int) -> Bool {
     and (text.to_int() else 0) > 24
     and word_at(pieces, at + 1) is not ("am" | "pm")
     and pieces[..at].any(it => it is :word(word) and words.meaning_of(words.key_of(word)) == :feed)
+}
+
+// The 2 of "woke x2", "2 feeds" or "nap 2: 1-2:30".
+fn is_count(pieces: [Piece], at: Int) -> Bool {
+  :number(text) = pieces[at] else return false
+  if text.size > 1 { return false }
+  before = word_at(pieces, at - 1)
+  is_counted = word_at(pieces, at + 1) is "naps" | "feeds" | "bottles" | "wakings" | "wakes"
+  if before == "x" or is_counted or word_at(pieces, at + 2) == "ups" { return true }
+  var next = at + 1
+  before is "nap" | "feed"
+    and (pieces.get(next) == :colon
+      or (times.take_when(pieces, edit next) catch _ { none }) is some(:between(_, _)))
 }
 
 // Gives each time its own words. They follow it in "7pm asleep 2am woke", and otherwise lead it.

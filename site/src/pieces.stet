@@ -43,11 +43,8 @@ fn cut(chars: [Char]) -> List<Piece> {
 
 fn without_list_number(line: Str) -> Str {
   (first, some(rest)) = line.trim().cut(' ') else return line
-  if first.ends_with(".") and first[..first.size - 1].parse_digits(10) is not none {
-    rest
-  } else {
-    line
-  }
+  number = first.strip_suffix(".") else first.strip_suffix(")") else return line
+  if number.parse_digits(10) is not none { rest } else { line }
 }
 
 fn without_comments(line: Str, is_kept: fn([Char]) -> Bool) -> List<Char> {

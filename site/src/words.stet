@@ -75,7 +75,7 @@ pub fn says_the_same(key: Str) -> Bool {
   key is "also" | "as" | "well" | "so" | "did" | "same" | "ditto" | "with" | "plus"
 }
 
-pub fn is_counting(key: Str) -> Bool { key is "once" | "twice" | "times" | "x" | "wakings" }
+pub fn is_counting(key: Str) -> Bool { key is "once" | "twice" | "times" | "x" | "wakings" | "wakes" | "ups" }
 
 // As a name is written, and "I" or "OK" isn't.
 pub fn is_capitalized(word: Str) -> Bool {
