@@ -1478,3 +1478,8 @@ test "a number that counts or labels entries is never a time" (count: Count, sle
 
   expect entries(["Ada nap {count} 45 min"]) == entries(["Ada nap {count} for 45 min"])
 }
+
+test "a waking in brackets breaks the sleep" {
+  line: Str = each("all 7pm-6am (up 2-3am)", "all down 7pm :( woke 2am, asleep 3am, up 6am")
+  expect longest_sleeps(on_monday([line])) == ["4 Jan 7h 00m 19:00–02:00"]
+}
