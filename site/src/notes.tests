@@ -1483,3 +1483,27 @@ test "a waking in brackets breaks the sleep" {
   line: Str = each("all 7pm-6am (up 2-3am)", "all down 7pm :( woke 2am, asleep 3am, up 6am")
   expect longest_sleeps(on_monday([line])) == ["4 Jan 7h 00m 19:00–02:00"]
 }
+
+const timed_wakings: [Str; 6] = [
+  "up 2-2:30am", "woke 2am, asleep 2:30am", "awake 02:00 for 30 min", "Ada up 2-2:30am",
+  "crying 2am-?", "woke twice",
+]
+
+const not_wakings: [Str; 6] = [
+  "woke happy", "up for 20 min", "2 in the car", "fed 2am", "Ben nap 1-2pm", "didn't wake once",
+]
+
+test "a waking is read the same in a comment, and other comments are skipped" (
+  sleep: Sixth,
+  remark: Sixth,
+) {
+  start = sleeps_told[sleep]
+  for setting in [" (?)", " # ?", " (?", " :( ?", " :-( ?"] {
+    expect entries([start + setting.replace("?", timed_wakings[remark])])
+      == entries(["{start}, {timed_wakings[remark]}"])
+  }
+
+  if start.starts_with("all") and not_wakings[remark].contains("Ben") { return }
+  expect entries(["{start} ({not_wakings[remark]})"]) == entries([start])
+  expect entries(["{start} :( fed 2am"]) == entries(["{start} fed 2am"])
+}
