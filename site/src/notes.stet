@@ -9,6 +9,7 @@ import ./phrases { Line, Misread, Phrase, Words }
 import ./pieces { Piece }
 import ./placing { Cursor }
 import ./shifts { DateList }
+import ./times
 import ./wakers
 import ./words
 
@@ -86,11 +87,12 @@ fn Reader.new(written: [Written], names: [Text], calendar: Calendar) -> Reader {
 fn Reader.read_line(edit self, line: Dated, text: Str, number: Int) {
   if line.date is some(written) { @start_date(written) }
   if words.declared_names(line.rest) is not none { return }
-  var meant = @meaning_of(@pieces_of(line, text, _ => false))
+  var meant = @meaning_of(@pieces_of(line, text, notes_waking))
 
   // Beside "all", a comment such as "(not Cleo)" or "(Cleo awake)" changes who is meant.
   if meant.is_about_all() and line.comments.any(comment => @has_name(comment)) {
-    meant = @meaning_of(@pieces_of(line, text, comment => @has_name(comment)))
+    meant =
+      @meaning_of(@pieces_of(line, text, comment => notes_waking(comment) or @has_name(comment)))
   }
 
   match meant {
@@ -133,9 +135,22 @@ fn Reader.with_wakers(self, written: [Piece]) -> List<Phrase>? {
 fn Reader.is_denied(self, found: [Phrase], line: Dated, text: Str) -> Bool {
   if not (denials.has_denial(line.rest) or line.comments.any(denials.has_denial)) { return false }
   is_about_all = found.any(phrase => phrase.is_all)
-  written =
-    @pieces_of(line, text, it => denials.opens_with_denial(it) or (is_about_all and @has_name(it)))
+  written = @pieces_of(
+    line,
+    text,
+    it => notes_waking(it) or denials.opens_with_denial(it) or (is_about_all and @has_name(it)),
+  )
   denials.denies_sleep(written, found, start => @meaning_of(start))
+}
+
+// A comment that times a waking or counts some is read, since the sleep around it wasn't unbroken.
+fn notes_waking(comment: [Piece]) -> Bool {
+  keys =
+    comment.filter_map(piece => if piece is :word(word) { some(words.key_of(word)) } else { none })
+  keys.filter_map(key => words.meaning_of(key)).first_where(it => it is :wake | :hedge) == :wake
+    and (keys.any(key => words.is_counting(key)) or any at in 0..comment.size {
+      comment[at] is :number(_) and not times.is_unit(pieces.word_at(comment, at + 1))
+    })
 }
 
 fn Reader.has_name(self, written: [Piece]) -> Bool {

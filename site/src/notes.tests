@@ -452,13 +452,14 @@ test "all with a name in any other way is listed as not read" (
   expect entries([line]) is none
 }
 
-test "a comment that names a baby is only read beside all" {
+test "a comment that names a baby is only read beside all, or if it's a waking" {
   expect entries(["all nap 1-2pm # not Cleo"]) == entries(["Ada and Ben nap 1-2pm"])
   expect entries(["all down 7pm (Cleo 7:30), up 6am"])
     == entries(["all down 7pm, Cleo 7:30, all up 6am"])
   expect entries(["all down 7pm (not Cleo) up 6am"]) == entries(["Ada and Ben down 7pm, up 6am"])
   expect entries(["all nap 1-2pm (not long, 2 in the car)"]) == entries(["all nap 1-2pm"])
-  expect entries(["Ada nap 1-2pm (Ben woke 3pm)"]) == entries(["Ada nap 1-2pm"])
+  expect entries(["Ada nap 1-2pm (Ben down 3pm)"]) == entries(["Ada nap 1-2pm"])
+  expect entries(["Ada nap 1-2pm (Ben woke 3pm)"]) == entries(["Ada nap 1-2pm", "Ben woke 3pm"])
   expect entries([each("all nap 1-2pm # Cleo awake", "all down 7pm (Cleo) up 6am")]) is none
 }
 
@@ -1507,3 +1508,5 @@ test "a waking is read the same in a comment, and other comments are skipped" (
   expect entries(["{start} ({not_wakings[remark]})"]) == entries([start])
   expect entries(["{start} :( fed 2am"]) == entries(["{start} fed 2am"])
 }
+
+expect entries(["Ada 7pm-6am (didn't wake till 6)"]) == entries(["Ada 7pm-6am"])

@@ -21,7 +21,9 @@ pub fn pieces_and_comments(line: Str) -> (List<Piece>, List<List<Piece>>) {
 
 // Keeps the comments that `is_kept` picks, each with a bracket or a hash at either end.
 pub fn pieces_keeping(line: Str, is_kept: fn([Piece]) -> Bool) -> List<Piece> {
-  cut(without_comments(without_list_number(line), comment => is_kept(cut(comment))))
+  // A sad face opens no bracket.
+  plain = without_list_number(line).replace(":-(", " ").replace(":( ", " ").replace(":(,", ",")
+  cut(without_comments(plain, comment => is_kept(cut(comment))))
 }
 
 fn cut(chars: [Char]) -> List<Piece> {
