@@ -1510,3 +1510,8 @@ test "a waking is read the same in a comment, and other comments are skipped" (
 }
 
 expect entries(["Ada 7pm-6am (didn't wake till 6)"]) == entries(["Ada 7pm-6am"])
+
+test "a baby who's noted awake again in the same line hasn't slept in between" {
+  lines = on_monday(["Ada down 7pm", "Ada woke 1am, crying 1:15, awake 1:30, asleep 2, up 6"])
+  expect sleeps(lines) == ["4/1 19:00 to 5/1 1:00", "5/1 2:00 to 5/1 6:00"]
+}
