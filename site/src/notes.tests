@@ -1515,3 +1515,25 @@ test "a baby who's noted awake again in the same line hasn't slept in between" {
   lines = on_monday(["Ada down 7pm", "Ada woke 1am, crying 1:15, awake 1:30, asleep 2, up 6"])
   expect sleeps(lines) == ["4/1 19:00 to 5/1 1:00", "5/1 2:00 to 5/1 6:00"]
 }
+
+type Steps = List<(Fives, log.Baby)> where 1 <= it.size <= 4
+
+test "a line that goes on noting a waking has the baby awake from its first note" (
+  steps: Steps,
+  is_for_all: Bool,
+  ends_in_range: Bool,
+) {
+  var line = "{if is_for_all { "all" } else { "Ada" }} woke {wording.time_of_day(late)}", at = late
+  for (step, verb) in steps {
+    if verb == 0 { line.add(", fed {wording.time_of_day(at + 1)}") }
+    at += 2 + 2 * step
+    line.add(", {["up", "crying", "awake"][verb]} {wording.time_of_day(at)}")
+  }
+
+  line.add("{if ends_in_range { "-" } else { ", asleep " }}{wording.time_of_day(at + 30)}")
+  night = lane_of_night([line])
+  expect pairs(night.asleep) == [(seven_pm, late), (at + 30, six_am)]
+  expect pairs(night.awake) == [(late, at + 30)]
+}
+
+expect sleeps(on_monday(["all down 7pm", "all woke 6am, Ada 6:15"])) == ["4/1 19:00 to 5/1 6:15"]
