@@ -30,7 +30,7 @@ It's written in Stet, whose pages are experimental. It has only been tried in Ch
 
 **A sleep that crosses midnight is one stretch,** even if it was written in two halves. The stack's rows run from 7 am to 7 am, so that nights aren't cut there either.
 
-**The same nap counts once.** Ranges that overlap are one sleep, from the earlier start to the later end. So are wakings, fallings asleep or feeds within 20 minutes of each other. An end that one parent didn't know, as in `1pm-?`, is supplied by the other's account of both ends, such as `1-2pm` or `down 1pm, up 2pm`. A waking that's noted twice ends the sleep at its later note, so `woke 1am` and `woke 1:15am` have the baby asleep until 01:15. The limit is that a lone `asleep 1pm` between the starts of `1-3pm` and `2-3pm` looks like a forgotten waking, and makes the first hour unknown.
+**The same nap counts once.** Ranges that overlap are one sleep, from the earlier start to the later end. So are wakings, fallings asleep or feeds within 20 minutes of each other. An end that one parent didn't know, as in `1pm-?`, is supplied by the other's account of both ends, such as `1-2pm` or `down 1pm, up 2pm`. A waking that's noted twice ends the sleep at its later note, so `woke 1am` and `woke 1:15am` on two lines have the baby asleep until 01:15. In one line, as in `woke 1am, crying 1:15`, the second means "still awake". The limit is that a lone `asleep 1pm` between the starts of `1-3pm` and `2-3pm` looks like a forgotten waking, and makes the first hour unknown.
 
 **A waking that either parent noted breaks the sleep.** A feed never does, since it may be a dream feed. No minute of a waking that's written as a range or with a length is sleep, and two of those that overlap or touch are one, from the earlier start to the later end. However they're written, two accounts of which one ends just as the other begins are one waking. Where accounts that are written by their ends overlap, as `woke 1, asleep 1:30` might, only the minutes that they have in common are known to be awake. A waking and a falling asleep in the same minute, with nothing else near, are where the two halves of a sleep meet.
 
@@ -71,7 +71,7 @@ The brief left these open:
 
 ## Open questions
 
-- Should a waking that's noted twice end the sleep at its earlier note? It ends at the later, so that a nap runs to its later end, and a chain of wakings 20 minutes apart is all counted as sleep.
+- Should a waking that's noted on several lines end the sleep at its first note? It ends at the last, so that a nap runs to its later end. But `Ada woke 1am`, `Ada crying 1:15` and `Ada crying 1:30` then count half an hour of crying as sleep.
 
 ## What's proved, and what's tested
 

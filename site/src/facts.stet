@@ -58,6 +58,17 @@ pub fn events_of(phrase: Phrase, date: Int, edit cursor: Cursor) -> List<Event> 
   events
 }
 
+// One line doesn't note a waking twice, so in "woke 1am, crying 1:15" the baby is still awake.
+pub fn Event.following(self, before: Event) -> Event {
+  :changed(:woke | :still_awake, since, :single) = before else return self
+  if not (0 < @start() - since <= lane.leeway) { return self }
+  match self {
+    :changed(:woke, at, source) if source != :open_range => :changed(:still_awake, at, source)
+    :was_awake(span, _) => :was_awake(span, :still_awake)
+    else => self
+  }
+}
+
 fn clue_for(change: Change, phrase: Phrase) -> Clue {
   if phrase.verbs.has(:nap) { return :nap }
   if change != :fell_asleep { return :waking }

@@ -212,7 +212,14 @@ fn Reader.place(self, found: [Phrase], date: Int = 0, line: Int = 0) -> Placed {
       var cursor = cursors[baby] else @first_cursor()
       is_new_to_line = index > 0 and not added.any(fact => fact.baby == baby)
       if is_new_to_line and line_start is some(sibling) { cursor.move_near(sibling) }
-      events = facts.events_of(phrase, date, edit cursor)
+      var events = facts.events_of(phrase, date, edit cursor)
+
+      // In "all woke 6am, Ada 6:15", the second time takes the place of the first.
+      if found[..index].all(it => it.babies == phrase.babies or not it.babies.has(baby))
+          and added.last_where(it => it.baby == baby and it.event is not :fed(_)) is some(before) {
+        events = events.map(event => event.following(before.event))
+      }
+
       added.append(events.map(event => Fact { line, baby, event }))
       if line_start is none { line_start = copy cursor }
       cursors[baby] = cursor
