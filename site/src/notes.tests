@@ -1537,3 +1537,7 @@ test "a line that goes on noting a waking has the baby awake from its first note
 }
 
 expect sleeps(on_monday(["all down 7pm", "all woke 6am, Ada 6:15"])) == ["4/1 19:00 to 5/1 6:15"]
+
+test "a nap isn't guessed to last all night" {
+  expect entries([each("all nap 12:30-02:00", "all nap 13:00-2:30", "all nap 2:30-2:15")]) is none
+}
