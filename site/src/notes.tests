@@ -1541,3 +1541,32 @@ expect sleeps(on_monday(["all down 7pm", "all woke 6am, Ada 6:15"])) == ["4/1 19
 test "a nap isn't guessed to last all night" {
   expect entries([each("all nap 12:30-02:00", "all nap 13:00-2:30", "all nap 2:30-2:15")]) is none
 }
+
+type NapStart = Int where 8 * 60 <= it <= 17 * 60
+
+test "a nap is never read as longer than it was, however each end is written" (
+  from: NapStart,
+  length: Fives,
+) {
+  styles = [from, from + 20 * length].map(at => {
+    on_dial = (at / 60 + 11) % 12 + 1
+    minutes = (at % 60).zero_pad(2)
+    [
+      clock_time(at, true),
+      clock_time(at, false),
+      "{on_dial}:{minutes}",
+      "{on_dial.zero_pad(2)}:{minutes}",
+    ]
+  })
+
+  for start in styles[0] {
+    for end in styles[1] {
+      notes = read(on_monday(["Ada nap {start}-{end}"]).join("\n"), calendar)
+      expect notes.facts.all(fact => fact.event.end() - fact.event.start() == 20 * length)
+    }
+  }
+
+  for style in 0..3 {
+    expect entries(["Ada nap {styles[0][style]}-{styles[1][style]}"]) is not none
+  }
+}
