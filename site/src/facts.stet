@@ -7,6 +7,8 @@ import ./phrases { Misread, Phrase }
 import ./placing { Clue, Cursor }
 import ./stretches { Span }
 
+const longest_nap = 8 * clock.hour
+
 pub type Event =
   | slept(Span)
   | was_awake(Span, opening: Change)
@@ -40,6 +42,14 @@ pub fn events_of(phrase: Phrase, date: Int, edit cursor: Cursor) -> List<Event> 
       if minutes <= 0 { fail Misread.too_long }
       stretch(cursor.place_length(start, minutes, start_clue), midnight, opening)
     }
+  }
+
+  // "nap 12:30-02:00" ends at 2 pm, or has a slip in it. Under "Naps:", "7pm-6am" is still a night.
+  if phrase.verbs.has(:nap)
+      and phrase.when is :between(start, end)
+      and not (start.style == :with_half and end.style == :with_half)
+      and event.end() - event.start() > longest_nap {
+    fail Misread.long_nap
   }
 
   var events = List<Event>()

@@ -19,6 +19,7 @@ pub type Misread =
   | unclear_exception
   | denied
   | too_long
+  | long_nap
   | bad_date
   | far_date
   | no_date
@@ -36,6 +37,7 @@ pub fn Misread.explanation(self) -> Text {
     :unclear_exception => "It isn't clear who is left out, or of what."
     :denied => "It says that the sleep didn't happen."
     :too_long => "That would last over 14 hours, or no time at all."
+    :long_nap => "That nap would last over 8 hours. Try am or pm on both times."
     :bad_date => "There's no such date."
     :far_date => "That's over two years from the first date in the notes."
     :no_date => "There's no date above it that could be read."
