@@ -1570,3 +1570,16 @@ test "a nap is never read as longer than it was, however each end is written" (
     expect entries(["Ada nap {styles[0][style]}-{styles[1][style]}"]) is not none
   }
 }
+
+test "a line is read under the heading that it's written under" {
+  (lines, meant): (List<Str>, List<Str>) = each(
+    (["Ada:", "1-2pm", "Ben today:", "3-4pm"], ["Ada 1-2pm", "Ben 3-4pm"]),
+    (["Wakings:", "Ada:", "1-1:30am"], ["Ada up 1-1:30am"]),
+    (["Naps:", "all 1-2", "Night:", "all 7-6"], ["all 1-2pm", "all 7pm-6am"]),
+    (["Crying again", "all 7pm-6am"], ["all 7pm-6am"]),
+  )
+
+  expect entries(lines) == entries(meant)
+}
+
+expect problems(on_monday(["Ada:", "1-2pm", "Bne:", "3-4pm"])) == [(6, :nobody)]
