@@ -1583,3 +1583,51 @@ test "a line is read under the heading that it's written under" {
 }
 
 expect problems(on_monday(["Ada:", "1-2pm", "Bne:", "3-4pm"])) == [(6, :nobody)]
+
+const baby_headings: [Str; 6] = ["?:", "?", "? today:", "?'s day", "Baby ?:", "? (teething):"]
+const verb_headings: [(Str, Str); 3] = [("Sleeps", "slept"), ("Wakings", "up"), ("Feeds", "fed")]
+
+const passing_remarks: [Str; 6] = [
+  "", "Crying again", "Back to sleep", "Ben in the pram", "So tired", "Up at last",
+]
+
+type Nesting = babies_first | verbs_first | together
+
+test "entries under headings read as if each had its baby and its verb, however they nest" (
+  nesting: Nesting,
+  style: Sixth,
+  remark: Sixth,
+  has_colon: Bool,
+  verb_order: log.Baby,
+) {
+  var lines = List<Text>(), meant = List<Text>()
+  colon = if has_colon { ":" } else { "" }
+  for outer in 0..3 {
+    for inner in 0..3 {
+      (baby, verb) = if nesting == :verbs_first { (inner, outer) } else { (outer, inner) }
+      (plural, said) = verb_headings[(verb + verb_order) % 3]
+      (of_baby, of_verb) = (baby_headings[style].replace("?", baby_names[baby]), "{plural}{colon}")
+      match nesting {
+        :babies_first =>
+          lines.extend(if inner == 0 { [of_baby, of_verb].list() } else { [of_verb] })
+        :verbs_first => lines.extend(if inner == 0 { [of_verb, of_baby].list() } else { [of_baby] })
+        :together => lines.push("{baby_names[baby]}'s {of_verb}")
+      }
+
+      range = "{13 + verb}:00-{13 + verb}:30"
+      lines.extend([passing_remarks[remark], range])
+      meant.push("{baby_names[baby]} {said} {range}")
+    }
+  }
+
+  expect entries([lines.join("\n")]) == entries([meant.join("\n")])
+}
+
+test "a part of the day ends a heading of verbs, unless it comes straight under one" {
+  part = each("Night:", "Daytime:", "Evening", "Afternoon:")
+  expect entries(["Feeds:", "Ada 1-1:20pm", part, "Ada 7-8pm"])
+    == entries(["Ada fed 1pm", "Ada 7-8pm"])
+  expect entries(["Ada:", "Feeds:", "Morning:", "9-9:20am", part, "7-7:20pm"])
+    == entries(["Ada fed 9am, 7pm"])
+  expect entries(["Ada:", "Wakings:", "Ben:", part, "7-8pm"]) == entries(["Ben 7-8pm"])
+}
