@@ -42,6 +42,8 @@ There are two limits. A waking of no length, such as `woke 1am, asleep 1am`, doe
 
 The limit is that the notes can't always settle which morning is meant. A night shift has to be written below its date, and not beside it, or it's drawn a day early. A second list that really is the date's own early morning moves too, unless another list shows that the date is kept by the calendar. A night shift whose evening nobody noted stays a day early. The "As read" tab shows where each entry went.
 
+**A heading** such as `Ada:`, `Feeds:` or `Ben's naps` supplies what the lines below leave out. A baby's name or a part of the day ends a heading of verbs, unless such headings began straight under it. One unknown word, as in `Bne:`, ends a baby's heading. With no colon, a line such as "Crying again" is a remark.
+
 **"All but Cleo" says nothing about Cleo,** unless she woke within the sleep, as below. After "all", or a word that means it, "but", "except", "except for", "apart from" and "not" leave out the one or two babies named next. They can come before the time or after it, in a heading, or in brackets. In a line of several entries, they go with the one that they're beside and those that carry on from it. A baby who's left out can have a time of her own, as in `all down 7pm except Cleo 7:30`. If a line has "all" and any other name with no time of its own, apart from a feed's amounts, it's listed under "Not read", as is a line whose exception is misspelled or has no "all". Naming all three, as in `Ada, Ben and Cleo all asleep 7pm`, is fine. Brackets, and whatever follows a `#`, are skipped unless they time or count a waking, or name a baby in a line about all. So are most remarks after a whole entry, unless they deny a sleep.
 
 **Names share an entry only if they're a list.** With other words between them, as in `Ada fussy, Ben and Cleo nap 1-2`, the line is listed under "Not read". So give each baby a name of one word. A line is listed too if it says the same of a sibling and gives no time, as in `Ada woke 2am, Ben too` or `nap 1-2 Ada, Ben`.
@@ -121,7 +123,7 @@ It's all in site/src.
 
 | | |
 |-|-|
-| Reading notes | pieces, dates, times, words, exceptions, amounts, clauses, phrases, denials, placing, facts, wakers, shifts, notes |
+| Reading notes | pieces, dates, times, words, exceptions, amounts, clauses, phrases, denials, placing, facts, wakers, shifts, headings, notes |
 | The rules | stretches, clock, accounts, lane, log, chart, nights, wakings, habits, study |
 | What's proved of them | pairing, joining, promises, and the lemmas in proofs/ |
 | Geometry and words | viewport, frame, readout, verdict, wording |

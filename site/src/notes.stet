@@ -4,6 +4,7 @@ import ./dates { Calendar, Written }
 import ./denials
 import ./exceptions
 import ./facts { Fact }
+import ./headings { Heading }
 import ./log { Log }
 import ./phrases { Line, Misread, Phrase, Words }
 import ./pieces { Piece }
@@ -65,7 +66,7 @@ type Reader {
   date: Int?,
   first_date: Int? = none,
   last_date: Int? = none,
-  heading: Words = Words {},
+  heading: Heading = Heading(),
   cursors: [Cursor?; 3] = [none, none, none],
   // The cursor after the list's first entry, which a baby's own first entry is taken to be near.
   list_start: Cursor? = none,
@@ -123,11 +124,11 @@ fn Reader.meaning_of(self, written: [Piece]) -> Line {
     if kept is some(found) { return :entries(found) }
   }
 
-  phrases.read_line(written, @keys, @heading)
+  phrases.read_line(written, @keys, @heading.words)
 }
 
 fn Reader.with_wakers(self, written: [Piece]) -> List<Phrase>? {
-  :entries(found) = phrases.read_line(written, @keys, @heading) else return none
+  :entries(found) = phrases.read_line(written, @keys, @heading.words) else return none
   wakers.put_back(found, tried => @place(tried).facts)
 }
 
@@ -170,7 +171,8 @@ fn is_action(piece: Piece) -> Bool {
 }
 
 fn Reader.start_date(edit self, written: Written) {
-  (@date, @heading.verbs) = (none, [])
+  @date = none
+  @heading.start_date()
   @rewind()
   date = @calendar.day_of(written, @last_date) else fail Misread.bad_date
   first = @first_date else date
@@ -184,20 +186,14 @@ fn Reader.rewind(edit self) {
 
 // A line with no time may be a heading such as "Ada:", "Feeds:" or "Dad's notes", or just a remark.
 fn Reader.read_heading(edit self, said: Words, line: Dated) {
-  has_action = phrases.has_action(said.verbs)
-  if said.babies.is_empty()
-      and has_action
-      and said.remarks.is_empty()
-      and not said.verbs.any(verb => verb is :hedge | :still) {
-    @heading.verbs = said.verbs
-  } else if not said.babies.is_empty() and said.is_only_names() {
-    @heading = Words { babies: said.babies, is_all: said.is_all }
-  } else if not said.babies.is_empty() and has_action {
-    fail Misread.no_time
-  } else if words.meaning_of(words.key_of(pieces.word_at(line.rest, 0))) == :parent {
+  is_by_parent = words.meaning_of(words.key_of(pieces.word_at(line.rest, 0))) == :parent
+  is_of_verbs = phrases.has_action(said.verbs) and said.remarks.is_empty()
+  if is_by_parent and said.babies.is_empty() and not is_of_verbs {
     // The other parent's account of the date starts again from its morning.
-    @heading = Words {}
+    @heading = Heading()
     @rewind()
+  } else {
+    @heading.read(said, line.rest.last() == :colon)
   }
 }
 
@@ -238,6 +234,7 @@ fn Reader.add_entries(edit self, found: [Phrase], line: Int) {
   }
 
   @cursors = cursors
+  @heading.pass_entry()
   @lists[@lists.size - 1].facts.append(added)
 }
 

@@ -1,0 +1,58 @@
+// Keeps track of headings such as "Ada:" and "Feeds:", which supply what the lines below leave out.
+import ./phrases { Misread, Words, has_action }
+import ./words
+
+pub type Heading {
+  pub readonly words: Words = Words {},
+  // Whether a heading of verbs has had nothing under it yet.
+  is_waiting: Bool = false,
+  // Under "Feeds:", a heading such as "Ada:" or "Morning:" only ends it if it wasn't the first thing
+  // there.
+  spans_babies: Bool = false,
+  spans_day: Bool = false,
+}
+
+pub fn Heading.new() -> Heading { Heading {} }
+
+pub fn Heading.start_date(edit self) { (@words.verbs, @is_waiting) = ([], false) }
+
+pub fn Heading.pass_entry(edit self) { @is_waiting = false }
+
+// Takes a line that has no time, which may be a heading or just a remark.
+pub fn Heading.read(edit self, said: Words, ends_in_colon: Bool) {
+  keys = said.keys.filter_map(key => key)
+  unknown = said.remarks.filter(word => not is_part_of_day(words.key_of(word)))
+  is_heading = not said.verbs.any(verb => verb is :hedge | :still)
+    and (ends_in_colon or (unknown.is_empty() and not keys.any(key => makes_sentence(key))))
+  (has_babies, has_verbs) = (not said.babies.is_empty(), has_action(said.verbs))
+  if has_babies and has_verbs {
+    // "Ben woke" is an entry, and "Ben's naps" isn't.
+    if not (is_heading and (ends_in_colon or keys.any(key => is_plural(key)))) { fail Misread.no_time }
+    (@words, @is_waiting) = (Words { babies: said.babies, verbs: said.verbs, is_all: said.is_all }, false)
+  } else if not is_heading {
+    return
+  } else if has_verbs {
+    (@words.verbs, @is_waiting, @spans_day) = (said.verbs, true, false)
+  } else if has_babies {
+    if @is_waiting and @words.babies.is_empty() { @spans_babies = true }
+    if not @spans_babies { @words.verbs.clear() }
+    (@words.babies, @words.is_all, @is_waiting) = (said.babies, said.is_all, false)
+  } else if keys.any(key => is_part_of_day(key)) {
+    if @is_waiting { @spans_day = true }
+    if not @spans_day { @words.verbs.clear() }
+  } else if unknown is [word] and words.is_capitalized(word) {
+    // It may be a name with a slip in it, so what's under it isn't the last baby's.
+    (@words.babies, @words.is_all) = ([], false)
+  }
+}
+
+fn is_part_of_day(key: Str) -> Bool {
+  key is "day" | "daytime" | "today" | "morning" | "afternoon" | "evening" | "night" | "overnight"
+}
+
+fn is_plural(key: Str) -> Bool { key is "naps" | "sleeps" | "wakings" | "feeds" | "bottles" }
+
+// As "again" does in "Crying again", and "and" doesn't in "Ada and Ben".
+fn makes_sentence(key: Str) -> Bool {
+  words.meaning_of(key) == :filler and key is not ("and" | "the" | "baby" | "three" | "notes" | "for")
+}
