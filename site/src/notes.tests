@@ -1631,3 +1631,11 @@ test "a part of the day ends a heading of verbs, unless it comes straight under 
     == entries(["Ada fed 9am, 7pm"])
   expect entries(["Ada:", "Wakings:", "Ben:", part, "7-8pm"]) == entries(["Ben 7-8pm"])
 }
+
+test "a day whose date can't be read isn't drawn on the day before" {
+  date = each("05-01-2027", "Dad's notes 5 Jan", "5 Janaury")
+  notes = read(on_monday(["Ada nap 1-2", date, "Ada nap 3-4"]).join("\n"), calendar)
+  expect notes.facts.size == 1 and notes.problems.map(problem => problem.line) == [4, 5]
+}
+
+expect sleeps(on_monday(["Weds", "Ada nap 3-4"])) == ["6/1 15:00 to 6/1 16:00"]
