@@ -1639,3 +1639,38 @@ test "a day whose date can't be read isn't drawn on the day before" {
 }
 
 expect sleeps(on_monday(["Weds", "Ada nap 3-4"])) == ["6/1 15:00 to 6/1 16:00"]
+
+type DayOfMonth = Int where 5 <= it <= 28
+
+const date_styles: [Str] = [
+  "# Jan", "Jan #th", "#/1/27", "#-01-2027", "#-1-27", "#-Jan", "#-Jan-2027", "#th", "# Janaury",
+  "Day #", "Tusday # Jan",
+]
+
+const date_labels: [Str; 6] = ["", "Date: ", "Dad's notes ", "Mum: ", "Night of ", "Week 3 - "]
+
+const not_dates: [Str; 6] = [
+  "temp 38.5", "bath 6pm", "gave 1/2 dose", "2nd tooth!", "jabs on Friday", "Ben's jabs 12 Jan",
+]
+
+test "an entry under any way of writing a date is on that date, or is listed" (
+  day: DayOfMonth,
+  style: u8,
+  label: Sixth,
+  remark: Sixth,
+) {
+  written = date_styles[Int(style) % date_styles.size].replace("#", "{day}")
+  lines = on_monday([
+    "Ada fed 9am",
+    not_dates[remark],
+    "Ada fed 1pm",
+    date_labels[label] + written,
+    "Ada fed 3pm",
+  ])
+  notes = read(lines.join("\n"), calendar)
+  is_listed = notes.problems.any(problem => problem.line == 7)
+  expect notes.facts[1..].map(fact => shown(fact.event.start())).join(", ")
+    == if is_listed { "4/1 13:00" } else { "4/1 13:00, {day}/1 15:00" }
+}
+
+expect read(on_monday(["Day 42", "Ada fed 1pm"]).join("\n"), calendar).facts.size == 1
