@@ -19,7 +19,8 @@ pub type Written =
 // Returns the date, and how many of the pieces it took.
 pub fn date_at_start(pieces: [Piece]) -> (Written, Int)? {
   var at = pieces.find_where(piece => piece != :dash) else 0
-  weekday = position_in(weekday_names, word_at(pieces, at))
+  word = word_at(pieces, at)
+  weekday = position_in(weekday_names, if word == "weds" { "wed" } else { word })
   if weekday is not none {
     at += if pieces.get(at + 1) == :comma { 2 } else { 1 }
   }
@@ -31,6 +32,28 @@ pub fn date_at_start(pieces: [Piece]) -> (Written, Int)? {
 
   (:weekday(try weekday), at)
 }
+
+// Whether a line ends in something that's probably a date, though it doesn't begin with one that
+// can be read.
+pub fn ends_in_date(line: [Piece]) -> Bool {
+  pieces = line.filter(piece => piece is not (:colon | :dash))
+  any at in max(0, pieces.size - 5)..pieces.size { is_like_date(pieces[at..]) }
+    or line is [.., :number(_), :dash, :number(_), :dash, :number(_)]
+}
+
+fn is_like_date(pieces: [Piece]) -> Bool {
+  if date_at_start(pieces) is some((written, size)) {
+    return size == pieces.size and written is not :weekday(_)
+  }
+
+  word = word_at(pieces, 1)
+  is_month = pieces.get(1) is some(:word(written))
+    and time.month_names.any(name => written.starts_with(name.first_bytes(3)))
+  (pieces is [:number(_), _] and (is_month or is_ordinal(word)))
+    or (pieces is [_, :number(_)] and word_at(pieces, 0) == "day")
+}
+
+fn is_ordinal(ending: Str) -> Bool { ending is "st" | "nd" | "rd" | "th" }
 
 fn in_numbers(pieces: [Piece]) -> (Written, Int)? {
   if pieces is [:number(year), :dash, :number(month), :dash, :number(day), ..] and year.size == 4 {
@@ -56,7 +79,7 @@ fn with_month_name(pieces: [Piece]) -> (Written, Int)? {
   var at = if leading_month is none { 0 } else { 1 }
   day = try whole_number_at(pieces, at)
   at += 1
-  if word_at(pieces, at) is "st" | "nd" | "rd" | "th" { at += 1 }
+  if is_ordinal(word_at(pieces, at)) { at += 1 }
   if leading_month is none {
     if word_at(pieces, at) == "of" { at += 1 }
     at += 1

@@ -86,7 +86,13 @@ fn Reader.new(written: [Written], names: [Text], calendar: Calendar) -> Reader {
 }
 
 fn Reader.read_line(edit self, line: Dated, text: Str, number: Int) {
-  if line.date is some(written) { @start_date(written) }
+  if line.date is some(written) {
+    @start_date(written)
+  } else if @may_start_date(line.rest) {
+    @date = none
+    fail Misread.unclear_date
+  }
+
   if words.declared_names(line.rest) is not none { return }
   var meant = @meaning_of(@pieces_of(line, text, notes_waking))
 
@@ -162,6 +168,12 @@ fn Reader.has_name(self, written: [Piece]) -> Bool {
 // doesn't.
 fn Reader.looks_like_entry(self, rest: [Piece]) -> Bool {
   rest.any(piece => piece is :number(_)) and (@has_name(rest) or rest.any(is_action))
+}
+
+// Straight under a date, a line such as "Day 42" is that date's title.
+fn Reader.may_start_date(self, rest: [Piece]) -> Bool {
+  is_title = @last_date is not none and @date == @last_date and @lists.last()?.date != @date
+  dates.ends_in_date(rest) and not is_title and not @looks_like_entry(rest)
 }
 
 fn is_action(piece: Piece) -> Bool {
