@@ -1674,3 +1674,8 @@ test "an entry under any way of writing a date is on that date, or is listed" (
 }
 
 expect read(on_monday(["Day 42", "Ada fed 1pm"]).join("\n"), calendar).facts.size == 1
+
+test "a remark that starts like a date doesn't move the entries below it" {
+  remark = each("Sat with Ada for ages", "1/2 bottle left")
+  expect sleeps(on_monday([remark, "all 7pm-6am"])) == ["4/1 19:00 to 5/1 6:00"]
+}
