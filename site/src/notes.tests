@@ -1679,3 +1679,37 @@ test "a remark that starts like a date doesn't move the entries below it" {
   remark = each("Sat with Ada for ages", "1/2 bottle left")
   expect sleeps(on_monday([remark, "all 7pm-6am"])) == ["4/1 19:00 to 5/1 6:00"]
 }
+
+const starting_like_dates: [Str] = [
+  "Sat with Ben for an hour", "sat up with Cleo", "Sat in the garden", "Sat down with a tea",
+  "Sun in their eyes", "1/2 bottle left", "3/4 of a feed", "1/2 an hour of quiet", "1/2 oz more",
+  "Monday was better", "Thursday is jabs", "Sun will help",
+]
+
+test "an entry under a remark is on its own date, or is listed" (day: DayOfMonth) {
+  date = monday + day - 4
+  for remark in starting_like_dates {
+    // The day's own name, or the next day's, may well be its heading.
+    named = dates.weekday_names[dates.date_of(date + 1).weekday() - 1]
+    if remark.words().list()[1] is "was" | "is" | "will"
+        and named.starts_with(remark.first_bytes(3)) {
+      continue
+    }
+
+    notes = read("Babies: Ada, Ben, Cleo\n{day} Jan 2027\n{remark}\nAda fed 3pm", calendar)
+    is_listed = notes.problems.any(problem => problem.line == 4)
+    expect is_listed or notes.facts.map(fact => fact.event.start()) == [date * 1440 + 15 * 60]
+  }
+}
+
+test "a date can have a title or an entry beside it" {
+  (line, expected) = each(
+    ("Tuesday was rough", "5/1"),
+    ("Fri rough day", "8/1"),
+    ("Sat Ben up 2am", "9/1"),
+    ("1/2 Ben fed 2am", "1/2"),
+    ("1/2 a long day", "1/2"),
+  )
+
+  expect sleeps(on_monday([line, "Ada 3-4pm"]), baby: 0) == ["{expected} 15:00 to {expected} 16:00"]
+}
