@@ -1,6 +1,7 @@
 // Reads the date that a line of notes may begin with.
 import time { Date }
 import ./pieces { Piece, word_at }
+import ./times
 
 pub const weekday_names: [Str; 7] = [
   "Monday", "Tuesday", "Wednesday", "Thursday", "Friday", "Saturday", "Sunday",
@@ -20,6 +21,7 @@ pub type Written =
 pub fn date_at_start(pieces: [Piece]) -> (Written, Int)? {
   var at = pieces.find_where(piece => piece != :dash) else 0
   word = word_at(pieces, at)
+  if is_remark(pieces[at..]) { return none }
   weekday = position_in(weekday_names, if word == "weds" { "wed" } else { word })
   if weekday is not none {
     at += if pieces.get(at + 1) == :comma { 2 } else { 1 }
@@ -31,6 +33,17 @@ pub fn date_at_start(pieces: [Piece]) -> (Written, Int)? {
   }
 
   (:weekday(try weekday), at)
+}
+
+// "Sat up with Ben" and "1/2 bottle left" only start like dates.
+fn is_remark(pieces: [Piece]) -> Bool {
+  next = word_at(pieces, 1)
+  if pieces is [:number("1/2" | "1/3" | "2/3" | "1/4" | "3/4"), ..] {
+    return next is "of" | "an" | "bottle" | "feed" or times.is_unit(next)
+  }
+
+  word_at(pieces, 0) is "sat" | "sun"
+    and word_at(pieces, if next is "up" | "down" { 2 } else { 1 }) is "with" | "in" | "on" | "by"
 }
 
 // Whether a line ends in something that's probably a date, though it doesn't begin with one that

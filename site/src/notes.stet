@@ -87,7 +87,7 @@ fn Reader.new(written: [Written], names: [Text], calendar: Calendar) -> Reader {
 
 fn Reader.read_line(edit self, line: Dated, text: Str, number: Int) {
   if line.date is some(written) {
-    @start_date(written)
+    @start_date(written, line.rest)
   } else if @may_start_date(line.rest) {
     @date = none
     fail Misread.unclear_date
@@ -182,11 +182,15 @@ fn is_action(piece: Piece) -> Bool {
     and phrases.has_action([meaning])
 }
 
-fn Reader.start_date(edit self, written: Written) {
+fn Reader.start_date(edit self, written: Written, rest: [Piece]) {
   @date = none
   @heading.start_date()
   @rewind()
   date = @calendar.day_of(written, @last_date) else fail Misread.bad_date
+
+  // "Tuesday was rough" is only a heading if that day comes next.
+  is_sentence = written is :weekday(_) and pieces.word_at(rest, 0) is "was" | "is" | "will"
+  if is_sentence and date - (@last_date else date) > 1 { fail Misread.unclear_date }
   first = @first_date else date
   if (date - first).abs() > farthest_days { fail Misread.far_date }
   (@date, @first_date, @last_date) = (date, first, date)

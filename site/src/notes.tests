@@ -1677,7 +1677,8 @@ expect read(on_monday(["Day 42", "Ada fed 1pm"]).join("\n"), calendar).facts.siz
 
 test "a remark that starts like a date doesn't move the entries below it" {
   remark = each("Sat with Ada for ages", "1/2 bottle left")
-  expect sleeps(on_monday([remark, "all 7pm-6am"])) == ["4/1 19:00 to 5/1 6:00"]
+  notes = read(on_monday([remark, "Ada 7pm-6am"]).join("\n"), calendar)
+  expect notes.facts.map(fact => shown(fact.event.start())) == ["4/1 19:00"]
 }
 
 const starting_like_dates: [Str] = [

@@ -40,7 +40,7 @@ pub fn Misread.explanation(self) -> Text {
     :too_long => "That would last over 14 hours, or no time at all."
     :long_nap => "That nap would last over 8 hours. Try am or pm on both times."
     :bad_date => "There's no such date."
-    :unclear_date => "If this is a date, start the line with it, as in “Mon 4 Jan”."
+    :unclear_date => "Write a date as “Mon 4 Jan”, and a remark in brackets."
     :far_date => "That's over two years from the first date in the notes."
     :no_date => "There's no date above it that could be read."
   }
