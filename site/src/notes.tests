@@ -1714,3 +1714,12 @@ test "a date can have a title or an entry beside it" {
 
   expect sleeps(on_monday([line, "Ada 3-4pm"]), baby: 0) == ["{expected} 15:00 to {expected} 16:00"]
 }
+
+test "the second parent's notes go back to the days that the first's began on" {
+  lines: List<Str> = each(
+    ["Mon", "Ada nap 1-2", "Tue", "Dad's notes", "Mon", "Ada nap 1-2"],
+    ["1 Jun", "Ada nap 1-2", "1 Oct", "5 Jan", "1 Jun", "Ada nap 1-2"],
+  )
+
+  expect sleeps(lines).size == 1
+}
