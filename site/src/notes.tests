@@ -1723,3 +1723,42 @@ test "the second parent's notes go back to the days that the first's began on" {
 
   expect sleeps(lines).size == 1
 }
+
+type DaysNoted = Int where 1 <= it <= 350
+
+test "both parents' notes of the same days land on the same days, however they're dated" (
+  days: DaysNoted,
+  has_only_weekdays: Bool,
+  pasting: Pasting,
+  is_mum_named: Bool,
+) {
+  // Weekdays by themselves can't say that the days have started again.
+  if has_only_weekdays and pasting == :one_after_the_other { return }
+  (count, step) = if has_only_weekdays { (1 + days % 20, 1) } else { (days, 5) }
+  var mums = "", dads = ""
+  for back in 0..count by step {
+    written = wording.full_date(calendar.today - count + back + 1)
+    day = "{if has_only_weekdays { written[..3] } else { written[4..] }}\nAda nap 1-2\n"
+    is_named = is_mum_named and (back == 0 or pasting == :date_by_date)
+    mums.add("{if is_named { "Mum's notes\n" } else { "" }}{day}")
+    if pasting == :date_by_date { mums.add("Dad's notes\n{day}") } else { dads.add(day) }
+  }
+
+  naps = chart_of([
+    mums,
+    if pasting == :under_headings { "Dad's notes" } else { "" },
+    dads,
+  ]).babies[0].lane.asleep.spans
+  expect naps.size == count.ceil_div(step)
+  expect every i in 1..naps.size { naps[i].from - naps[i - 1].from == step * 1440 }
+}
+
+test "a parent who takes over the notes carries on from the last day" {
+  week = ["Mon", "Tue", "Wed", "Thu", "Fri", "Sat", "Sun"].map(day => "{day}\nAda nap 1-2")
+  expect sleeps([(week + week[..3]).join("\n"), "Dad's notes", week[3..].join("\n")]).size == 14
+}
+
+test "a slip in one date's month doesn't move the dates below it" {
+  lines = ["3 Jan", "Ada nap 1-2", each("4 Mar", "4 Jun"), "5 Jan", "Ada nap 1-2"]
+  expect chart_of(lines).days.count() == 3
+}
