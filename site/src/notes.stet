@@ -66,6 +66,9 @@ type Reader {
   date: Int?,
   first_date: Int? = none,
   last_date: Int? = none,
+  // The parent whose heading has just been passed, and those whose headings have had a date next.
+  new_parent: Text? = none,
+  dating_parents: Set<Text> = Set(),
   heading: Heading = Heading(),
   cursors: [Cursor?; 3] = [none, none, none],
   // The cursor after the list's first entry, which a baby's own first entry is taken to be near.
@@ -186,7 +189,7 @@ fn Reader.start_date(edit self, written: Written, rest: [Piece]) {
   @date = none
   @heading.start_date()
   @rewind()
-  date = @calendar.day_of(written, @last_date) else fail Misread.bad_date
+  date = @day_of(written) else fail Misread.bad_date
 
   // "Tuesday was rough" is only a heading if that day comes next.
   is_sentence = written is :weekday(_) and pieces.word_at(rest, 0) is "was" | "is" | "will"
@@ -196,17 +199,38 @@ fn Reader.start_date(edit self, written: Written, rest: [Piece]) {
   (@date, @first_date, @last_date) = (date, first, date)
 }
 
+// A date that leaves something out is read from the one above it, unless a second parent's notes
+// are starting again from the first.
+fn Reader.day_of(edit self, written: Written) -> Int? {
+  var is_new_parent = false
+  if @new_parent.take() is some(parent) {
+    is_new_parent = not @dating_parents.has(parent)
+    @dating_parents.add(parent)
+  }
+
+  next = try @calendar.day_of(written, @last_date)
+  (some(first), some(last)) = (@first_date, @last_date) else return next
+  again = @calendar.day_of(written, first) else return next
+  starts_again = if written is :weekday(_) {
+    is_new_parent and (again == first or next > last + 1)
+  } else {
+    last <= @calendar.today and next > @calendar.today + 7 and (again - first).abs() < next - last
+  }
+
+  if starts_again { again } else { next }
+}
+
 fn Reader.rewind(edit self) {
   (@cursors, @list_start, @is_beside_date) = ([none, none, none], none, false)
 }
 
 // A line with no time may be a heading such as "Ada:", "Feeds:" or "Dad's notes", or just a remark.
 fn Reader.read_heading(edit self, said: Words, line: Dated) {
-  is_by_parent = words.meaning_of(words.key_of(pieces.word_at(line.rest, 0))) == :parent
+  first_word = words.key_of(pieces.word_at(line.rest, 0))
   is_of_verbs = phrases.has_action(said.verbs) and said.remarks.is_empty()
-  if is_by_parent and said.babies.is_empty() and not is_of_verbs {
+  if words.meaning_of(first_word) == :parent and said.babies.is_empty() and not is_of_verbs {
     // The other parent's account of the date starts again from its morning.
-    @heading = Heading()
+    (@heading, @new_parent) = (Heading(), first_word)
     @rewind()
   } else {
     @heading.read(said, line.rest.last() == :colon)
@@ -249,7 +273,7 @@ fn Reader.add_entries(edit self, found: [Phrase], line: Int) {
     @lists.push(DateList { date, is_beside_date: @is_beside_date, facts: [] })
   }
 
-  @cursors = cursors
+  (@cursors, @new_parent) = (cursors, none)
   @heading.pass_entry()
   @lists[@lists.size - 1].facts.append(added)
 }
