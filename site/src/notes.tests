@@ -1762,3 +1762,12 @@ test "a slip in one date's month doesn't move the dates below it" {
   lines = ["3 Jan", "Ada nap 1-2", each("4 Mar", "4 Jun"), "5 Jan", "Ada nap 1-2"]
   expect chart_of(lines).days.count() == 3
 }
+
+test "a remark doesn't take a baby's place" {
+  lines: List<Str> = each(
+    ["Ada, Ben and Cleo nap 1-2", "Triplets: very fussy today"],
+    ["Ada up 1-2am, hungry", "Ben up 3-4am, hungry", "Cleo up 4-5am"],
+  )
+
+  expect chart_of(lines).babies.map(baby => baby.name) == ["Ada", "Ben", "Cleo"]
+}
