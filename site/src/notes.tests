@@ -1771,3 +1771,20 @@ test "a remark doesn't take a baby's place" {
 
   expect chart_of(lines).babies.map(baby => baby.name) == ["Ada", "Ben", "Cleo"]
 }
+
+const common_remarks: [Str; 6] = [
+  "Ada up 1-2am, hungry", "all 7pm-6am, good night", "Ben woke 2am, teething, asleep 3am",
+  "Triplets: very fussy today", "Babies: tired and so cross", "all nap 1-2pm, easy, lovely",
+]
+
+test "no remarks change who the babies are, however often they come" (
+  remarks: List<Sixth>,
+  is_lower_case: Bool,
+) {
+  names = baby_names.map(name => if is_lower_case { name.lower_ascii() } else { "{name}" })
+  lines = names.map(name => "{name} nap 9-10") + remarks.map(it => "{common_remarks[it]}")
+  notes = read(lines.join("\n"), calendar)
+  expect notes.names == names and notes.problems.is_empty()
+}
+
+expect read("babies: cleo, ben, ada\nada nap 1-2", calendar).names == ["cleo", "ben", "ada"]
