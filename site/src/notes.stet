@@ -34,8 +34,7 @@ data Dated { date: Written?, rest: List<Piece>, comments: List<List<Piece>> }
 pub fn read(text: Str, calendar: Calendar) -> Notes {
   texts = text.lines()
   lines = texts.map(dated)
-  names = lines.filter_map(line => words.declared_names(line.rest)).first()
-    else words.guess_names(lines.map(line => line.rest))
+  names = words.names_of(lines.map(line => line.rest))
   var reader = Reader(lines.filter_map(line => line.date), names, calendar)
   var problems = List<Problem>()
   for index, line in lines {

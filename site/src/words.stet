@@ -75,7 +75,9 @@ pub fn says_the_same(key: Str) -> Bool {
   key is "also" | "as" | "well" | "so" | "did" | "same" | "ditto" | "with" | "plus"
 }
 
-pub fn is_counting(key: Str) -> Bool { key is "once" | "twice" | "times" | "x" | "wakings" | "wakes" | "ups" }
+pub fn is_counting(key: Str) -> Bool {
+  key is "once" | "twice" | "times" | "x" | "wakings" | "wakes" | "ups"
+}
 
 // As a name is written, and "I" or "OK" isn't.
 pub fn is_capitalized(word: Str) -> Bool {
@@ -102,9 +104,26 @@ pub fn declared_names(pieces: [Piece]) -> List<Text>? {
   if names.size == 3 { names } else { none }
 }
 
+// The declared names, or else the guessed ones. "Triplets: very fussy today" declares nothing,
+// since those words have no capitals and are never used as names.
+pub fn names_of(lines: [List<Piece>]) -> List<Text> {
+  for line in lines {
+    names = declared_names(line) else continue
+    keys = names.map(name => key_of(name))
+    if not names.any(name => is_lower_case(name))
+        or lines.any(other => names_in(other).any(name => keys.has(key_of(name)))) {
+      return names
+    }
+  }
+
+  guess_names(lines)
+}
+
+fn is_lower_case(word: Str) -> Bool { word.chars.list() is [first, ..] and unicode.is_lower(first) }
+
 // The three words that most often stand where a name would, in the order that they first do. There
 // are fewer if the notes don't have three.
-pub fn guess_names(lines: [List<Piece>]) -> List<Text> {
+fn guess_names(lines: [List<Piece>]) -> List<Text> {
   var seen = Map<Text, Candidate>()
   for line in lines {
     for name in names_in(without_author(line)) {
@@ -131,7 +150,7 @@ fn names_in(pieces: [Piece]) -> List<Text> {
     return if pieces is [:word(word), :colon] and could_be_name(word) { [word] } else { [] }
   }
 
-  for piece in pieces {
+  for at, piece in pieces {
     match piece {
       :word(word) if could_be_name(word) => {
         follows_name = is_expected or (is_excepted and is_capitalized(word))
@@ -144,10 +163,20 @@ fn names_in(pieces: [Piece]) -> List<Text> {
         some(:exception) => (is_excepted, follows_name) = (says_all, false)
         else => follows_name = false
       }
-      :comma => is_expected = true
+      :comma => is_expected = not is_remark(pieces, at)
       else => follows_name = false
     }
   }
 
   names
+}
+
+// Whether what follows a comma is like the "hungry" of "Ada up 1-2am, hungry".
+fn is_remark(pieces: [Piece], comma: Int) -> Bool {
+  rest = pieces[comma + 1..]
+  clause = rest[..rest.find(:comma) else rest.size]
+  clause is [:word(word), ..]
+    and is_lower_case(word)
+    and not clause.any(piece => piece is :number(_))
+    and pieces[..comma].any(piece => piece is :number(_))
 }
