@@ -1,4 +1,5 @@
 import ./chart { Chart }
+import ./guide
 import ./lane
 import ./log
 import ./nights
@@ -1788,3 +1789,9 @@ test "no remarks change who the babies are, however often they come" (
 }
 
 expect read("babies: cleo, ben, ada\nada nap 1-2", calendar).names == ["cleo", "ben", "ada"]
+
+test "the page's example is read as two days in a row, whatever year it is" {
+  today = calendar.today + 365 * each(0..7)
+  chart = Chart.of(read(guide.example, Calendar { ..calendar, today }).log())
+  expect chart?.days.count() == 2
+}
