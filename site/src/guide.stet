@@ -1,7 +1,7 @@
 // How to write the notes.
 
 pub const example = """
-  Mon 4 Jan
+  Mon 4 Jan 2027
   Ada nap 9:10-10:15
   Ben and Cleo nap 9:30-10:20
   all nap 1-2:30
