@@ -44,7 +44,7 @@ test "the figures follow the brush" {
     == ["1 of 1", "0 of 1", "0 of 0", "1 of 1", "0 of 0", "0 of 0"]
 
   brush_nights(tab, 2, 2)
-  expect figure(tab, "typical")[0] == "Unknown" and figure(tab, "best")[0] == "3h 00m"
+  expect figure(tab, "typical")[0] == "Unknown" and figure(tab, "best")[0] == "at least 3h 00m"
   expect tab.count(css("#followed .figure")) == 0
 }
 
