@@ -43,7 +43,7 @@ view SharedSleep() {
     <div id="best">
       <dt>"Best night"</dt>
       if @best is some(night) {
-        <dd class="figure">{wording.length(night.minutes())}</dd>
+        <dd class="figure">{wording.night(night)}</dd>
         <dd>{wording.full_date(night.day)}</dd>
       } else {
         <dd class="figure">"–"</dd>
