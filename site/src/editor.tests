@@ -198,3 +198,13 @@ test "dated lines, a waking after but, a denial and amounts are shown as they we
   expect tab.texts(css("#night-table tbody tr"))
     .any(row => row.starts_with("Mon 4 Jan 6h 00m 19:00–01:00 10h 10m"))
 }
+
+test "notes that haven't been drawn yet are still there after a reload" {
+  set_time_limit(120s)
+  tab = open_tab("/")
+  tab.click("Paste your notes")
+  tab.paste("Notes", one_night)
+  tab.reload()
+  tab.click("Paste your notes")
+  expect tab.value("Notes") == one_night
+}
