@@ -208,3 +208,32 @@ test "notes that haven't been drawn yet are still there after a reload" {
   tab.click("Paste your notes")
   expect tab.value("Notes") == one_night
 }
+
+type Leaving = closing | reloading | closing_the_tab | forgetting_and_undoing
+
+test "an edit that hasn't been drawn comes back, however the dialog was left" {
+  set_time_limit(240s)
+  edited = "{one_night}\nZoë up 1-2am"
+  var tab = open_with(one_night)
+  tab.click("Edit your notes")
+  tab.type("Notes", edited)
+  for leaving in Leaving.all {
+    match leaving {
+      :closing => tab.click("Close")
+      :reloading => tab.reload()
+      :closing_the_tab => {
+        tab.close()
+        tab = open_tab("/")
+      }
+      :forgetting_and_undoing => {
+        tab.click("Forget my notes")
+        expect not (tab.stored(:local, "draft") else "").contains("Zoë")
+        tab.click("Undo")
+      }
+    }
+
+    expect tab.texts(css("#best .figure")) == ["7h 00m"]
+    tab.click("Edit your notes")
+    expect tab.value("Notes") == edited
+  }
+}
