@@ -1,6 +1,8 @@
 // The dialog in which notes are pasted and mended.
 import browser
+import json { Json }
 import locale
+import storage
 import time
 import extra/code_view
 import widgets/dialog
@@ -25,6 +27,13 @@ pub var is_open = false
 // saved when the draft began.
 var draft = ""
 var base = ""
+
+// It outlasts the page too. Each tab edits its own, and the one that changed last is kept.
+data Draft { text: Text = "", base: Text = "" }
+Draft is Json
+
+live kept = storage.slot("draft", Draft {})
+
 var today: time.Date? = none
 var help = Tab.guide
 
@@ -41,13 +50,19 @@ fn marks_on(numbers: [Int]) -> List<code_view.Mark> {
 }
 
 pub fn open() {
-  if @draft == @base { restart_draft() }
+  if @draft == @base { (@draft, @base) = (@kept.value.text, @kept.value.base) }
+  if @draft == @base { (@draft, @base) = (nursery.saved.text, nursery.saved.text) }
   @sought = none
   (@today, @is_open) = (locale.local_date(Clock.now()), true)
   @help = if @found.problems.is_empty() { :guide } else { :problems }
 }
 
-fn restart_draft() { (@draft, @base) = (nursery.saved.text, nursery.saved.text) }
+fn set_draft(text: Str, start: Str) {
+  (@draft, @base, @sought) = (text, start, none)
+  @kept.set(if text == start { Draft {} } else { Draft { text, base: start } })
+}
+
+fn restart_draft() { set_draft(nursery.saved.text, nursery.saved.text) }
 
 pub action open_at(line: Int) {
   restart if running
@@ -77,19 +92,23 @@ fn scroll_notes(share: F64) {
 
 fn draw() {
   switching.save_and_show(Saved { text: @draft, saved_on: @today })
-  (@base, @is_open) = (@draft, false)
+  restart_draft()
+  @is_open = false
 }
 
 action forget() {
   overlap if running
 
-  forgotten = nursery.saved
+  (forgotten, unfinished) = (nursery.saved, Draft { text: @draft, base: @base })
   switching.save_and_show(Saved {})
-  (@draft, @base, @is_open) = ("", "", false)
+  restart_draft()
+  @is_open = false
   is_undone = await toasts.show_with_button("Your notes were removed from this browser.", "Undo")
 
-  // Notes that have been saved since then aren't overwritten.
-  if is_undone and nursery.saved.text.is_empty() { switching.save_and_show(forgotten) }
+  // Notes that have been saved or typed since then aren't overwritten.
+  if not is_undone or not nursery.saved.text.is_empty() { return }
+  switching.save_and_show(forgotten)
+  if @draft.is_empty() { set_draft(unfinished.text, unfinished.base) }
 }
 
 pub view Editor() {
@@ -112,7 +131,7 @@ pub view Editor() {
         autofocus
         marks={@marks}
         value={edit @draft}
-        on.input={@sought = none}
+        on.input={set_draft(@draft, @base)}
       />
       <div class="help"><Help/></div>
     </div>
@@ -192,6 +211,9 @@ view Buttons() {
       <button class="ghost" on.click={@draft = guide.example}>"Try an example"</button>
     }
     if not nursery.saved.text.is_empty() {
+      if @draft != @base {
+        <button class="ghost" on.click={restart_draft()}>"Discard changes"</button>
+      }
       <button class="ghost" on.click={forget()}>"Forget my notes"</button>
     }
     <button on.click={@is_open = false}>"Close"</button>

@@ -237,3 +237,17 @@ test "an edit that hasn't been drawn comes back, however the dialog was left" {
     expect tab.value("Notes") == edited
   }
 }
+
+test "an edit can be discarded for good, and one that's drawn leaves no draft" {
+  set_time_limit(120s)
+  tab = open_with(one_night)
+  expect not (tab.stored(:local, "draft") else "").contains("Zoë")
+  tab.click("Edit your notes")
+  tab.type("Notes", "Zoë")
+  expect (tab.stored(:local, "draft") else "").contains("Zoë")
+  tab.click("Discard changes")
+  expect tab.value("Notes") == one_night
+  tab.reload()
+  tab.click("Edit your notes")
+  expect tab.value("Notes") == one_night
+}
