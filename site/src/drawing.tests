@@ -68,3 +68,31 @@ test "the stack puts each day in a row of its own, and dims those that aren't br
   tab.type("First night", "1")
   expect boxes_in(tab, ".veil:last-of-type") == [track]
 }
+
+test "the keys can read every stretch that a pointer can" {
+  set_time_limit(120s)
+  tab = open_with(one_day)
+  tab.press_in(css("#chart"), "down")
+  expect tab.texts(css(".readout")) == ["Ada awake for 4h 00m Mon 4 Jan 16:00 to 20:00"]
+  tab.press("right")
+  expect tab.texts(css(".readout")) == ["Ada asleep for 7h 00m Mon 4 Jan 20:00 to 03:00"]
+  for _ in 0..4 { tab.press("down") }
+  tab.press("right")
+  expect tab.texts(css(".readout")) == ["All three asleep for 5h 00m Mon 4 Jan 22:00 to 03:00"]
+  expect hours_of(tab, ".highlight rect") == [(15.0, 20.0)]
+  tab.press("up")
+  tab.press("left")
+  expect tab.texts(css(".readout")) == ["Cleo unknown for 7h 00m Mon 4 Jan 15:00 to 22:00"]
+  tab.press("escape")
+  expect tab.count(css(".highlight")) == 0
+}
+
+test "the strip follows the stretch that the keys are reading, and stops at the last" {
+  set_time_limit(120s)
+  tab = open_with("4 Jan 2027\nall 1-2pm\n9 Jan\nall 1-2pm")
+  expect not tab.texts(css(".date")).has("Mon 4 Jan")
+  tab.press_in(css("#chart"), "down")
+  for _ in 0..6 { tab.press("left") }
+  expect tab.texts(css(".readout")) == ["Baby 1 unknown for 6h 00m Mon 4 Jan 07:00 to 13:00"]
+  expect tab.texts(css(".date"))[0] == "Mon 4 Jan"
+}
