@@ -4,7 +4,7 @@ import ./nursery
 import ./viewport { Viewport }
 
 pub table Layout | label: Str     | hint: Str {
-  strip          | "One strip"    | "Drag to move through time. Pinch or zoom out to stack the days."
+  strip          | "One strip"    | "Drag to move through time, or press ↓ to read a lane. Pinch or zoom out to stack the days."
   stack          | "Stacked days" | "Each row is a day, from 7 am to 7 am. Pick one for a closer look."
 }
 
@@ -66,6 +66,12 @@ pub fn keep_in_view(days: Days) {
   span = days.span()
   if F64(span.from) <= @viewport.middle < F64(span.to) { return }
   @moved = Viewport.around(clock.night_of(days.first).from, nursery.days)
+}
+
+// Moves the strip, at the same zoom, if this minute is off either end of it.
+pub fn bring_into_view(minute: Int) {
+  distance = (@viewport.middle - F64(minute)) / @viewport.minutes
+  if distance.abs() >= 0.5 { pan(distance) }
 }
 
 pub fn pan(distance: F64) {

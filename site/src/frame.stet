@@ -114,7 +114,7 @@ pub fn Frame.dates_in_view(self) -> Days {
   Days.between(@minute_at(0.0).floor_div(clock.day), (@minute_at(@width) - 1).floor_div(clock.day))
 }
 
-fn Frame.minute_at(self, x: F64) -> Int {
+pub fn Frame.minute_at(self, x: F64) -> Int {
   whole = @days.span()
   @viewport.minute_at(x / @width).floor().to_int_clamped(whole.from, whole.to)
 }

@@ -13,6 +13,9 @@ var width = 800.0
 var pointers = gestures.Pointers.new()
 var pointed: Spot? = none
 
+// Whether the keys chose that spot. Left and right then go from stretch to stretch.
+var is_stepping = false
+
 live shown = Frame {
   width: @width,
   days: nursery.days,
@@ -42,7 +45,7 @@ fn move_pointer(event: PointerEvent) {
     brush.extend(@shown.day_at(event.y))
     follow(motion)
   } else if @pointers.count() == 0 {
-    @pointed = @shown.spot_at(event.x, event.y)
+    (@pointed, @is_stepping) = (@shown.spot_at(event.x, event.y), false)
   }
 }
 
@@ -68,10 +71,29 @@ fn middle_of_brush() -> F64 {
 }
 
 fn press_key(event: KeyEvent) {
+  if event.key == "Escape" { @pointed = none }
   motion = gestures.key(event, @width, height) else return
-  if motion.dy != 0.0 { return }
+  if motion.dy != 0.0 and camera.layout == :stack { return }
   event.prevent_default()
-  follow(motion)
+  if motion.dy != 0.0 {
+    step_to_lane(if event.key == "ArrowUp" { -1 } else { 1 })
+  } else if motion.dx != 0.0 and @is_stepping and @reading is some(reading) {
+    minute = if event.key == "ArrowLeft" { reading.span.from - 1 } else { reading.span.to }
+    if nursery.days.span().has(minute) { step_to(Spot { lane: reading.lane, minute }) }
+  } else {
+    follow(motion)
+  }
+}
+
+// The first press starts at the top lane, in the middle of the strip.
+fn step_to_lane(step: Int) {
+  start = @pointed else Spot { lane: -1, minute: @shown.minute_at(@width / 2.0) }
+  step_to(Spot { ..start, lane: (start.lane + step).clamp(0, lane_count - 1) })
+}
+
+fn step_to(spot: Spot) {
+  (@pointed, @is_stepping) = (spot, true)
+  camera.bring_into_view(spot.minute)
 }
 
 pub view SleepChart() {
