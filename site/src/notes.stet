@@ -153,13 +153,16 @@ fn Reader.is_denied(self, found: [Phrase], line: Dated, text: Str) -> Bool {
 }
 
 // A comment that times a waking or counts some is read, since the sleep around it wasn't unbroken.
+// "Dad up at 5", "didn't wake till 6" and "cried for 10" do neither.
 fn notes_waking(comment: [Piece]) -> Bool {
-  keys =
-    comment.filter_map(piece => if piece is :word(word) { some(words.key_of(word)) } else { none })
-  keys.filter_map(key => words.meaning_of(key)).first_where(it => it is :wake | :hedge) == :wake
-    and (keys.any(key => words.is_counting(key)) or any at in 0..comment.size {
-      comment[at] is :number(_) and not times.is_unit(pieces.word_at(comment, at + 1))
-    })
+  keys = List.filled_by(comment.size, at => words.key_of(pieces.word_at(comment, at)))
+  meanings = keys.filter_map(key => words.meaning_of(key))
+  if meanings.first_where(it => it is :wake | :hedge | :parent) != :wake { return false }
+  keys.any(key => words.is_counting(key)) or any at in 0..comment.size {
+    comment[at] is :number(_)
+      and pieces.word_at(comment, at - 1) is not ("for" | "after")
+      and not times.is_unit(pieces.word_at(comment, at + 1))
+  }
 }
 
 fn Reader.has_name(self, written: [Piece]) -> Bool {

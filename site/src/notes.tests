@@ -1510,7 +1510,10 @@ test "a waking is read the same in a comment, and other comments are skipped" (
   expect entries(["{start} :( fed 2am"]) == entries(["{start} fed 2am"])
 }
 
-expect entries(["Ada 7pm-6am (didn't wake till 6)"]) == entries(["Ada 7pm-6am"])
+test "a comment that only sounds like a baby's timed waking is skipped" {
+  comment = each("didn't wake till 6", "Dad up at 5", "cried for 10", "woke after 40")
+  expect entries(["Ada 7pm-6am ({comment})"]) == entries(["Ada 7pm-6am"])
+}
 
 test "a baby who's noted awake again in the same line hasn't slept in between" {
   lines = on_monday(["Ada down 7pm", "Ada woke 1am, crying 1:15, awake 1:30, asleep 2, up 6"])
