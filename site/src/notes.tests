@@ -1798,3 +1798,10 @@ test "the page's example is read as two days in a row, whatever year it is" {
   chart = Chart.of(read(guide.example, Calendar { ..calendar, today }).log())
   expect chart?.days.count() == 2
 }
+
+test "a line with a count or an amount isn't a heading" {
+  line = each("6 feeds", "2 wakings", "woke 2x", "fed 90ml")
+  lines = on_monday([line, "Ada 7pm-6am"])
+  expect problems(lines) == [(3, :no_time)]
+  expect read(lines.join("\n"), calendar).facts.map(fact => fact.event is :slept(_)) == [true]
+}
