@@ -1,13 +1,14 @@
 // Keeps track of headings such as "Ada:" and "Feeds:", which supply what the lines below leave out.
 import ./phrases { Misread, Words, has_action }
+import ./pieces { Piece }
 import ./words
 
 pub type Heading {
   pub readonly words: Words = Words {},
   // Whether a heading of verbs has had nothing under it yet.
   is_waiting: Bool = false,
-  // Under "Feeds:", a heading such as "Ada:" or "Morning:" only ends it if it wasn't the first thing
-  // there.
+  // Whether "Ada:", or "Morning:", came straight under a heading of verbs. Others like it are then
+  // within that heading, and don't end it.
   spans_babies: Bool = false,
   spans_day: Bool = false,
 }
@@ -19,16 +20,23 @@ pub fn Heading.start_date(edit self) { (@words.verbs, @is_waiting) = ([], false)
 pub fn Heading.pass_entry(edit self) { @is_waiting = false }
 
 // Takes a line that has no time, which may be a heading or just a remark.
-pub fn Heading.read(edit self, said: Words, ends_in_colon: Bool) {
+pub fn Heading.read(edit self, said: Words, line: [Piece]) {
+  ends_in_colon = line.last() == :colon
   keys = said.keys.filter_map(key => key)
   unknown = said.remarks.filter(word => not is_part_of_day(words.key_of(word)))
   is_heading = not said.verbs.any(verb => verb is :hedge | :still)
     and (ends_in_colon or (unknown.is_empty() and not keys.any(key => makes_sentence(key))))
   (has_babies, has_verbs) = (not said.babies.is_empty(), has_action(said.verbs))
-  if has_babies and has_verbs {
+  if has_verbs and not ends_in_colon and line.any(piece => piece is :number(_)) {
+    fail Misread.no_time
+  } else if has_babies and has_verbs {
     // "Ben woke" is an entry, and "Ben's naps" isn't.
-    if not (is_heading and (ends_in_colon or keys.any(key => is_plural(key)))) { fail Misread.no_time }
-    (@words, @is_waiting) = (Words { babies: said.babies, verbs: said.verbs, is_all: said.is_all }, false)
+    if not (is_heading and (ends_in_colon or keys.any(key => is_plural(key)))) {
+      fail Misread.no_time
+    }
+
+    (@words, @is_waiting) =
+      (Words { babies: said.babies, verbs: said.verbs, is_all: said.is_all }, false)
   } else if not is_heading {
     return
   } else if has_verbs {
@@ -54,5 +62,6 @@ fn is_plural(key: Str) -> Bool { key is "naps" | "sleeps" | "wakings" | "feeds" 
 
 // As "again" does in "Crying again", and "and" doesn't in "Ada and Ben".
 fn makes_sentence(key: Str) -> Bool {
-  words.meaning_of(key) == :filler and key is not ("and" | "the" | "baby" | "three" | "notes" | "for")
+  words.meaning_of(key) == :filler
+    and key is not ("and" | "the" | "baby" | "three" | "notes" | "for")
 }

@@ -235,7 +235,7 @@ fn Reader.read_heading(edit self, said: Words, line: Dated) {
     (@heading, @new_parent) = (Heading(), first_word)
     @rewind()
   } else {
-    @heading.read(said, line.rest.last() == :colon)
+    @heading.read(said, line.rest)
   }
 }
 
