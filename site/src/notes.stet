@@ -178,7 +178,7 @@ fn Reader.looks_like_entry(self, rest: [Piece]) -> Bool {
 // Straight under a date, a line such as "Day 42" is that date's title.
 fn Reader.may_start_date(self, rest: [Piece]) -> Bool {
   is_title = @last_date is not none and @date == @last_date and @lists.last()?.date != @date
-  dates.ends_in_date(rest) and not is_title and not @looks_like_entry(rest)
+  not is_title and not @looks_like_entry(rest) and dates.ends_in_date(rest)
 }
 
 fn is_action(piece: Piece) -> Bool {
