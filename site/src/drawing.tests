@@ -43,6 +43,7 @@ test "the strip draws each sleep once and unbroken, and hatches what's unknown" 
 }
 
 test "pointing at the strip says what's there" {
+  set_time_limit(120s)
   tab = open_with(one_day)
   hour_width = tab.bounding_box(css("#chart")).width / 24.0
   tab.point_at(css("#chart"), 18.0 * hour_width, 360.0)

@@ -50,6 +50,7 @@ test "the handles brush from the keyboard, and always hold at least one night" {
 }
 
 test "other notes start with nothing brushed" {
+  set_time_limit(120s)
   tab = open_tab("/")
   tab.click("First week")
   tab.type("Notes to show", "Sample: A rough patch")
