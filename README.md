@@ -38,6 +38,8 @@ There are two limits. A waking of no length, such as `woke 1am, asleep 1am`, doe
 
 **A date that shares its line with an entry is the calendar's,** as in `2027-01-05 01:00 Ben woke`. The list that it starts never moves, so notes with a full date and one entry on every line can be pasted in any order, if they span no more than two years. Within a list, small hours that follow an evening are still the next morning's. An entry that's under "Not read" counts too, if it has a number and either a baby's name or a word for a sleep, a waking or a feed.
 
+**A date that can't be read holds back its entries,** down to the next date, so that they don't land on the day before. That covers a line with no entry that ends in something like a date, as `Date: 5 Jan`, `05-01-2027` and `Day 2` do, unless it's a title straight under a date. It covers `Monday was better` too, unless it's that day or the next. `Sat with Ben` and `1/2 bottle` aren't dates.
+
 **A night shift belongs to the night that begins on its date,** whoever's notes are pasted first. A date has another list when it's written again, with or without an entry beside it, or when a parent's heading such as "Dad's notes" starts one. A list is a night shift if it starts below its date, its first entry is before 7 am, and it has nothing from noon on. If its date has another list with anything from noon on, the whole night shift moves to the next morning. It stays put if a list of that date runs from before 5 am to noon or later, since that date is kept by the calendar. So does a date's only list.
 
 The limit is that the notes can't always settle which morning is meant. A night shift has to be written below its date, and not beside it, or it's drawn a day early. A second list that really is the date's own early morning moves too, unless another list shows that the date is kept by the calendar. A night shift whose evening nobody noted stays a day early. The "As read" tab shows where each entry went.
@@ -69,11 +71,19 @@ The brief left these open:
 | Better, converging | The last seven usable days against the first seven, or halves of at least four. A change of under 30 minutes, or 5 points, is level. |
 | Pinching out | Zooming out. |
 | Times | With no am or pm, they're taken in order through the day. Small hours that are written below an afternoon or an evening are the next morning's. They're clock times, so a sleep over a change of the clocks is an hour out. A nap of over 8 hours needs am or pm on both times. The number in `2)`, `nap 2:`, `x2` or `2 feeds` isn't one. |
-| Dates | 4/1 is read in the browser's order, unless a date such as 13/1 settles it. Notes with no dates are today's. A date with no year is the nearest to the one above, unless that leaps into the future and it fits the start of the notes. A weekday is the next such day, but the one that opens "Dad's notes" goes back to the first week, unless it carries straight on. A date over two years from the first is refused. So is one that ends a line and can't be read, as in `Date: 5 Jan`, `05-01-2027` or `Day 2`, and with it the entries down to the next date. So is `Monday was better`, unless it's that day or the next. `Sat with Ben` and `1/2 bottle` aren't dates. |
+| Dates | 4/1 is read in the browser's order, unless a date such as 13/1 settles it. Notes with no dates are today's. A date with no year is the nearest to the one above, unless that leaps into the future and it fits the start of the notes. A weekday is the next such day, but the one that opens "Dad's notes" goes back to the first week, unless it carries straight on. A date over two years from the first is refused. |
 
 ## Open questions
 
+Each of these can give a wrong figure with nothing under "Not read".
+
 - Should a waking that's noted on several lines end the sleep at its first note? It ends at the last, so that a nap runs to its later end. But `Ada woke 1am`, `Ada crying 1:15` and `Ada crying 1:30` then count half an hour of crying as sleep.
+- Should a long gap in the night be unknown? Up to 6 hours between sleeps is awake at any hour, so `all 7-11pm` and `all 5-7am` make a sure night of 4 hours, though a sleep was probably forgotten.
+- Should "awake" after a sleep deny it? `Ada nap 1-2pm, stayed awake` is a nap, and `Ada 7pm-6am, woke for a feed` is unbroken. They could be listed instead, but so would `woke happy` be.
+- Should a time that could be 12 hours out be listed? `Ada 7pm-7:15` is 15 minutes, `Ada 11:30-00:30` is 13 hours, and a date's first entry `all down 7:30` or `Ada down 7p` is in the morning.
+- Should a length after a time always be that entry's? `Ada woke 6am 11h sleep` has her awake until 5 pm.
+- Should notes have to give full dates? Weekdays by themselves run forward, so a list that's newest first has its trend reversed, and a second parent's weekdays need a heading such as "Dad's notes". Undated and weekday notes move when they're saved again on a later day. A first date with no year is within the last year, even if its weekday says otherwise. `Today`, `Teusday` and `5. Jan` aren't noticed as dates.
+- Should the page know when the clocks change? Two nights a year are an hour out.
 
 ## What's proved, and what's tested
 
@@ -110,8 +120,9 @@ The proofs start from the entries as the "As read" tab lists them, and stop at t
 
 **The rest is only tested:**
 
-- Reading the notes and placing their times, including night shifts, "all but", denials, amounts and "still", and that dated lines can come in any order.
+- Reading the notes and placing their times, including night shifts, headings, "all but", lists of names, denials, amounts and "still", and that dated lines can come in any order.
 - That a waking which is written by its ends, or as a gap between ranges, breaks the sleep, and that accounts which touch are one waking. The code is proved to follow joining.stet there, but only tests say that this is enough.
+- That the minutes where two halves meet are the right ones to leave out of the wakings, and to join across in judging a night. The claims take that rule from the code.
 - Which reason and line a forgotten entry is listed with, that the chart has no more days than it needs, the usual day, and how the days are cut into weeks.
 - All that the page words, draws and does, including that it passes the brushed days to each figure. Page tests read the figures, the table and the drawings back, and compare them with answers worked out by hand. A trackpad's pinch isn't tested, since the test's browser can't send one. A pinch with two fingers is.
 
