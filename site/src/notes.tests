@@ -1805,3 +1805,8 @@ test "a line with a count or an amount isn't a heading" {
   expect problems(lines) == [(3, :no_time)]
   expect read(lines.join("\n"), calendar).facts.map(fact => fact.event is :slept(_)) == [true]
 }
+
+test "a page of notes that has lost its line breaks is listed, and doesn't hang the reader" {
+  notes = read("Ada Ada 930 but ".repeat(1250) + "\nAda nap 1-2", calendar)
+  expect notes.problems.map(problem => problem.line) == [1] and notes.facts.size == 1
+}
