@@ -1810,3 +1810,15 @@ test "a page of notes that has lost its line breaks is listed, and doesn't hang 
   notes = read("Ada Ada 930 but ".repeat(1250) + "\nAda nap 1-2", calendar)
   expect notes.problems.map(problem => problem.line) == [1] and notes.facts.size == 1
 }
+
+// Each makes the reader go over its line again.
+const costly_entries: [Str] = [
+  "Ada Ada 930 but ", "all 7pm-6am but Cleo up 2-2:30am, ", "all fed 6pm, Ada 90ml, ",
+  "Ada up 2am, refused, ", "all 1-2 (Ben up 1:30) ", "all 1-2 not Ada ",
+]
+
+test "a line of any length is soon read, or listed" {
+  (entry, size) = (costly_entries[each(0..costly_entries.size)], each(3000, 100_000))
+  notes = read(on_monday([entry.repeat(size / entry.size)]).join("\n"), calendar)
+  expect notes.problems.size + Int(not notes.facts.is_empty()) == 1
+}
