@@ -12,7 +12,7 @@ It's written in Stet, whose pages are experimental. It has only been tried in Ch
 
 - **The chart** has a lane for each baby, and a fourth for all three. As one strip, it's dragged and pinched. Zoom out past three days and it folds into stacked days, where habits show as columns. Zoom in, or pick a row, to unfold it. The buttons and the keys `+`, `-`, `←` and `→` do the same. Point at a stretch to read its times. Or in the strip, pick a lane with `↑` and `↓`, step along it with `←` and `→`, and stop with Escape.
 - **Brush some weeks** by dragging over the night bars, or down the stack with a mouse, or by moving the two handles. The figures, the usual day, the table of nights and the forgotten entries follow the brush.
-- **Paste your notes** shows how each line was read, and lists those that it left out. What's typed there is kept, even over a reload, until it's drawn or discarded. Notes can look like this:
+- **Paste your notes** shows how each line was read, and lists those that it left out, such as any over 3,000 bytes. What's typed there is kept, even over a reload, until it's drawn or discarded. Notes can look like this:
 
       Mon 4 Jan
       all nap 1-2:30

@@ -17,6 +17,10 @@ import ./words
 // A mistyped year would otherwise stretch the chart over decades.
 const farthest_days = 731
 
+// A line is read again for each exception in it, so a whole page with no line breaks would hang. A
+// busy day fits easily in this many bytes.
+const longest_line = 3000
+
 pub data Problem { key line: Int, text: Text, why: Misread }
 
 pub data Notes { names: List<Text>, facts: List<Fact>, problems: List<Problem> }
@@ -95,6 +99,7 @@ fn Reader.read_line(edit self, line: Dated, text: Str, number: Int) {
     fail Misread.unclear_date
   }
 
+  if text.size > longest_line { fail Misread.long_line }
   if words.declared_names(line.rest) is not none { return }
   var meant = @meaning_of(@pieces_of(line, text, notes_waking))
 

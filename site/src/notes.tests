@@ -1822,3 +1822,8 @@ test "a line of any length is soon read, or listed" {
   notes = read(on_monday([entry.repeat(size / entry.size)]).join("\n"), calendar)
   expect notes.problems.size + Int(not notes.facts.is_empty()) == 1
 }
+
+test "a line may have a whole busy day in it" {
+  day = List.filled_by(72, i => "{baby_names[i % 3]} slept {range_text(20 * i, 20 * i + 15)}")
+  expect entries([day.join(", ")])?.size == 72
+}

@@ -20,6 +20,7 @@ pub type Misread =
   | denied
   | too_long
   | long_nap
+  | long_line
   | bad_date
   | unclear_date
   | far_date
@@ -39,6 +40,7 @@ pub fn Misread.explanation(self) -> Text {
     :denied => "It says that the sleep didn't happen."
     :too_long => "That would last over 14 hours, or no time at all."
     :long_nap => "That nap would last over 8 hours. Try am or pm on both times."
+    :long_line => "It's too long to read. Break it into several lines."
     :bad_date => "There's no such date."
     :unclear_date => "Write a date as “Mon 4 Jan”, and a remark in brackets."
     :far_date => "That's over two years from the first date in the notes."
