@@ -1827,3 +1827,31 @@ test "a line may have a whole busy day in it" {
   day = List.filled_by(72, i => "{baby_names[i % 3]} slept {range_text(20 * i, 20 * i + 15)}")
   expect entries([day.join(", ")])?.size == 72
 }
+
+fn shown_gaps(of_baby: lane.Lane) -> List<Text> {
+  of_baby.gaps.map(gap => "{shown(gap.span.from)} to {shown(gap.span.to)}")
+}
+
+test "crying that's noted on several lines isn't sleep" {
+  lines = on_monday([
+    "all down 7pm",
+    "Ada woke 1am",
+    "Ada crying 1:15am",
+    "Ada crying 1:30am",
+    "Ada crying 1:50am",
+    "Ada asleep 2:10am",
+    "all up 6am",
+  ])
+
+  ada = chart_of(lines).babies[0].lane
+  expect shown_all(ada.asleep) == ["4/1 19:00 to 5/1 1:00", "5/1 2:10 to 5/1 6:00"]
+  expect shown_all(ada.awake) == ["5/1 1:00 to 5/1 2:10"] and ada.gaps.is_empty()
+  expect longest_sleeps(lines) == ["4 Jan 6h 00m 19:00–01:00"]
+}
+
+test "two parents' naps end at the first waking, unless both are ranges" {
+  expect sleeps(on_monday(["Ada down 1pm, up 2pm", "Dad: Ada down 1:05pm, up 2:10pm"]))
+    == ["4/1 13:00 to 4/1 14:00"]
+  expect sleeps(on_monday(["Ada nap 1-2pm", "Dad: Ada nap 1:05-2:10pm"]))
+    == ["4/1 13:00 to 4/1 14:10"]
+}
