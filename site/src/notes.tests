@@ -1855,3 +1855,32 @@ test "two parents' naps end at the first waking, unless both are ranges" {
   expect sleeps(on_monday(["Ada nap 1-2pm", "Dad: Ada nap 1:05-2:10pm"]))
     == ["4/1 13:00 to 4/1 14:10"]
 }
+
+// Ways to note at "#" that Ada is up. Each goes on from the note before it.
+const later_notes: [Str; 6] = [
+  "\nAda crying #",
+  "\nDad: Ada woke #",
+  "\nAda still awake #",
+  ", awake #",
+  "\nAda 19:00-#",
+  "\nAda ?-#",
+]
+
+type Soon = Int where 1 <= it <= 20
+type LaterNotes = List<(Soon, Sixth)> where it.size <= 5
+
+test "a baby is awake from a waking through its later notes, however they're written" (
+  later: LaterNotes,
+  has_range: Bool,
+) {
+  var text = "Ada woke {wording.time_of_day(late)}", at = late
+  for (minutes, way) in later {
+    at += minutes
+    text.add(later_notes[way].replace("#", wording.time_of_day(at)))
+  }
+
+  night = if has_range { "Ada 19:00-06:00" } else { "Ada down 19:00\nAda up 06:00" }
+  lines = on_monday([night, text, "Ada asleep {wording.time_of_day(at + 30)}"])
+  expect picture(chart_of(lines).babies[0].lane)
+    == [[(seven_pm, late), (at + 30, six_am)], [(late, at + 30)], []]
+}

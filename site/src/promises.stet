@@ -26,9 +26,10 @@ pub proof fn no_sleep_is_made_up(
   claim any mark in all { mark.change == :woke and minute < mark.at }
 }
 
-// From a waking to the next falling asleep, a minute is only sleep if the very next note is of the
-// same waking. That note comes within 20 minutes, or is the end of a range.
-pub proof fn sleep_ends_at_the_last_note_of_a_waking(
+// From a waking that's a time by itself to the next falling asleep, no minute is sleep. After any
+// other waking, a minute is only sleep if the very next note is of the same waking. That note comes
+// within 20 minutes, or is the end of a range.
+pub proof fn a_waking_ends_the_sleep(
   lane: Lane,
   marks: [Mark],
   wakings: [WholeWaking],
@@ -46,6 +47,7 @@ pub proof fn sleep_ends_at_the_last_note_of_a_waking(
     if woke.at <= mark.at <= minute { mark.change != :fell_asleep }
   }
 
+  claim if woke.source == :single { not lane.asleep.has(minute) }
   claim if lane.asleep.has(minute) {
     any next in all {
       next.change == :woke
