@@ -30,9 +30,11 @@ It's written in Stet, whose pages are experimental. It has only been tried in Ch
 
 **A sleep that crosses midnight is one stretch,** even if it was written in two halves. The stack's rows run from 7 am to 7 am, so that nights aren't cut there either.
 
-**The same nap counts once.** Ranges that overlap are one sleep, from the earlier start to the later end. So are wakings, fallings asleep or feeds within 20 minutes of each other. An end that one parent didn't know, as in `1pm-?`, is supplied by the other's account of both ends, such as `1-2pm` or `down 1pm, up 2pm`. A waking that's noted twice ends the sleep at its later note, so `woke 1am` and `woke 1:15am` on two lines have the baby asleep until 01:15. In one line, as in `woke 1am, crying 1:15`, the second means "still awake". The limit is that a lone `asleep 1pm` between the starts of `1-3pm` and `2-3pm` looks like a forgotten waking, and makes the first hour unknown.
+**The same nap counts once.** Ranges that overlap are one sleep, from the earlier start to the later end. Wakings, fallings asleep or feeds within 20 minutes of each other are one too. An end that one parent didn't know, as in `1pm-?`, is supplied by the other's account of both ends, such as `1-2pm` or `down 1pm, up 2pm`. The limit is that a lone `asleep 1pm` between the starts of `1-3pm` and `2-3pm` looks like a forgotten waking, and makes the first hour unknown.
 
-**A waking that either parent noted breaks the sleep.** A feed never does, since it may be a dream feed. No minute of a waking that's written as a range or with a length is sleep, and two of those that overlap or touch are one, from the earlier start to the later end. However they're written, two accounts of which one ends just as the other begins are one waking. Where accounts that are written by their ends overlap, as `woke 1, asleep 1:30` might, only the minutes that they have in common are known to be awake. A waking and a falling asleep in the same minute, with nothing else near, are where the two halves of a sleep meet.
+**A sleep ends at the first note of its waking that's a time by itself,** and the baby is never shown asleep again until she's next noted falling asleep. She's awake from there through the later notes, where each is within 20 minutes of the last, as in `woke 1am`, `crying 1:15` and `crying 1:30`. A later note may also be a "still awake" or the end of a range. If it comes over 20 minutes after the last, and isn't a "still awake", the time between is unknown, even where a range covers it. So `down 1pm, up 2pm` and the other parent's `down 1:05pm, up 2:10pm` end at 14:00. The limit is that `all woke 6am, Ada 6:15` wakes Ada at 6 too. Write `except Ada 6:15`.
+
+**A waking that either parent noted breaks the sleep.** A feed never does, since it may be a dream feed. No minute of a waking that's written as a range or with a length is sleep, and two of those that overlap or touch are one, from the earlier start to the later end. However they're written, two accounts of which one ends just as the other begins are one waking. Where accounts that are written by their ends overlap, as `woke 1, asleep 1:30` might, the baby is awake from the first waking to the first falling asleep. A waking and a falling asleep in the same minute, with nothing else near, are where the two halves of a sleep meet.
 
 There are two limits. A waking of no length, such as `woke 1am, asleep 1am`, doesn't break a sleep. Nor does a gap between one parent's ranges that the other's range meets exactly: `7pm-1am` and `2-6am` on separate lines are one sleep if the other parent wrote `7pm-2am` or `1-6am`. Writing the waking as `up 1-2am` always breaks it.
 
@@ -77,7 +79,6 @@ The brief left these open:
 
 Each of these can give a wrong figure with nothing under "Not read".
 
-- Should a waking that's noted on several lines end the sleep at its first note? It ends at the last, so that a nap runs to its later end. But `Ada woke 1am`, `Ada crying 1:15` and `Ada crying 1:30` then count half an hour of crying as sleep.
 - Should a long gap in the night be unknown? Up to 6 hours between sleeps is awake at any hour, so `all 7-11pm` and `all 5-7am` make a sure night of 4 hours, though a sleep was probably forgotten.
 - Should "awake" after a sleep deny it? `Ada nap 1-2pm, stayed awake` is a nap, and `Ada 7pm-6am, woke for a feed` is unbroken. They could be listed instead, but so would `woke happy` be.
 - Should a time that could be 12 hours out be listed? `Ada 7pm-7:15` is 15 minutes, `Ada 11:30-00:30` is 13 hours, and a date's first entry `all down 7:30` or `Ada down 7p` is in the morning.
@@ -102,10 +103,10 @@ The proofs start from the entries as the "As read" tab lists them, and stop at t
 
 - No minute of a waking that's written as a range or with a length is sleep, whatever else was noted. Nor is the minute of a "still awake".
 - There's no sleep before the first falling asleep, or after the last waking.
-- From a waking to the next falling asleep, a minute is only sleep if the next note is another waking, which comes within 20 minutes or is the end of a range.
-- There's no sleep between two neighboring fallings asleep, or wakings, that are over 20 minutes apart, unless both are ends of ranges. There's none between other neighbors that show a forgotten entry: over 14 hours asleep, over 6 hours awake, or a "still awake" after a falling asleep or before a waking. That time is unknown and listed, unless a waking is written over it, or one of the two is in a minute that has both a waking and a falling asleep.
+- From a waking that's a time by itself to the next falling asleep, no minute is sleep, whatever else was noted. After any other waking, a minute is only sleep if the next note is another waking, which comes within 20 minutes or is the end of a range.
+- There's no sleep between two neighboring fallings asleep, or wakings, that are over 20 minutes apart, unless both are ends of ranges. There's none between other neighbors that show a forgotten entry: over 14 hours asleep, over 6 hours awake, or a "still awake" after a falling asleep or before a waking, other than among one waking's later notes. That time is unknown and listed, unless a waking is written over it, or one of the two is in a minute that has both a waking and a falling asleep.
 - The time from a waking to a neighboring falling asleep is unknown and listed if either is the known end of a waking with a `?`, and wasn't also noted plainly within 20 minutes. The same exceptions apply, and so does a "still awake" in the minute of the falling asleep.
-- A nap that both parents entered is one stretch, from the earlier start to the later end, and one that a single parent entered is counted in full. The accounts have to overlap, by no more than 14 hours, and be two ranges or agree within 20 minutes at each end. Two ranges that meet are one stretch too. Both are proved only where nothing else is noted in the sleep, no waking is written over it, and there's no third note of its start or its end.
+- A nap that both parents entered is one stretch, from the earlier start to the later end, or to the earlier end if that's a time by itself. One that a single parent entered is counted in full. The accounts have to overlap, by no more than 14 hours, and be two ranges or agree within 20 minutes at each end. Two ranges that meet are one stretch too. Both are proved only where nothing else is noted in the sleep, no waking is written over it, and there's no third note of its start or its end.
 - Repeating a line, reordering lines, or writing a sleep or one of its ends again on a new line changes no minute of a lane, provided that the entries are read at the same times.
 
 **The figures**

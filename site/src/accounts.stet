@@ -176,7 +176,7 @@ fn beside_seams(marks: [Mark]) -> List<WholeWaking> {
   found
 }
 
-// The wakings that have both their ends in one line, and would still be counted as sleep.
+// The wakings that have both their ends in one line, and are still within a sleep at its widest.
 fn lost_from_lines(marks: [Mark], seams: Set<Int>) -> List<WholeWaking> {
   proved require is_in_order(marks)
     and every at: Int { seams.has(at) == joining.is_seam(marks, at) }
@@ -184,7 +184,7 @@ fn lost_from_lines(marks: [Mark], seams: Set<Int>) -> List<WholeWaking> {
   claim every waking in result { joining.is_lost_from_line(marks, waking.start, waking.end) }
   claim every start in marks { has_all_from(marks, result, start) }
 
-  asleep = lane.sleeps(marks)
+  asleep = lane.widest_sleeps(marks)
   var found = List<WholeWaking>()
   lines = marks.group_by(mark => mark.line)
   for number, line in lines {

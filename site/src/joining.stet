@@ -77,7 +77,7 @@ pub spec fn has_an_end_twice(marks: [Mark], from: Int, to: Int) -> Bool {
     }
 }
 
-// A waking that one line tells, and that would all be counted as sleep. A long gap between two
+// A waking that one line tells, and that's all within a sleep at its widest. A long gap between two
 // ranges isn't one if other entries fill it exactly.
 pub spec fn is_lost_from_line(marks: [Mark], start: Mark, end: Mark) -> Bool {
   is_told_by_a_line(marks, start, end)
@@ -96,7 +96,7 @@ pub spec fn is_told_by_a_line(marks: [Mark], start: Mark, end: Mark) -> Bool {
 }
 
 pub spec fn is_slept_through(marks: [Mark], from: Int, to: Int) -> Bool {
-  every minute in from..to { pairing.is_asleep(marks, minute) }
+  every minute in from..to { pairing.may_be_asleep(marks, minute) }
 }
 
 // Whether the first marks have no mark, and no waking within a line, that the second lack.

@@ -88,7 +88,7 @@ pub fn Lane.of(marks: [Mark], whole: Span, wakings: [WholeWaking] = []) -> Lane 
   }
 
   Lane {
-    asleep: sleeps(sorted),
+    asleep: widest_sleeps(sorted).without(woken(sorted)),
     awake: waking_hours(sorted),
     gaps: gaps(sorted, whole),
     joints: joints(sorted),
@@ -139,12 +139,61 @@ fn is_sleep(marks: [Mark], index: Size) -> Bool {
     and marks[index..last_twin(marks, index) + 1].any(mark => mark.source != :open_range)
 }
 
-fn is_awake(marks: [Mark], open: [Mark], a: Mark, b: Mark) -> Bool {
-  proved require are_open_wakings(marks, open)
+fn Mark.is_lone_waking(self) -> Bool { @change == :woke and @source == :single }
+
+// For each mark, whether it's a waking that's a time by itself, or a later note of one.
+fn still_up(marks: [Mark]) -> List<Bool> {
+  proved require is_in_order(marks)
+  claim result.size == marks.size
+    and every i in 0..marks.size { result[i] == pairing.is_still_up(marks, marks[i]) }
+
+  var up = List<Bool>()
+  for i, mark in marks {
+    invariant up.size == i and every k in 0..i { up[k] == pairing.is_still_up(marks, marks[k]) }
+
+    proof pairing.still_up_by_index(marks, i)
+    carries_on =
+      i > 0 and up[i - 1] and mark.change != :fell_asleep and mark.at - marks[i - 1].at <= leeway
+    up.push(mark.is_lone_waking() or carries_on)
+  }
+
+  up
+}
+
+// The minutes from each waking that's a time by itself to the next falling asleep, or else to the
+// last mark.
+fn woken(marks: [Mark]) -> Stretches {
+  proved require is_in_order(marks)
+  claim every minute: Int {
+    result.has(minute)
+      == (pairing.has_woken(marks, minute) and any mark in marks { minute < mark.at })
+  }
+
+  var spans = List<Span>(), has_woken = false
+  for i, mark in marks {
+    invariant has_woken == pairing.has_woken_before(marks, i)
+    invariant every minute: Int {
+      covers(spans, minute)
+        == (i > 0 and minute < marks[i - 1].at and pairing.has_woken(marks, minute))
+    }
+
+    proof pairing.woken_by_index(marks, i)
+    if has_woken and marks[i - 1].at < mark.at {
+      spans.push(Span { from: marks[i - 1].at, to: mark.at })
+    }
+
+    has_woken = mark.is_lone_waking() or (has_woken and mark.change != :fell_asleep)
+  }
+
+  Stretches.of(spans)
+}
+
+fn is_awake(marks: [Mark], open: [Mark], a: Mark, b: Mark, is_still_up: Bool) -> Bool {
+  proved require are_open_wakings(marks, open) and is_still_up == pairing.is_still_up(marks, a)
   claim result == pairing.stays_awake(marks, a, b)
 
+  if b.change == :woke { return is_still_up and b.at - a.at <= leeway }
   a.change != :fell_asleep
-    and b.change != :woke
     and b.at - a.at <= longest_awake
     and not (is_left_open(marks, open, a) or is_left_open(marks, open, b))
 }
@@ -177,10 +226,11 @@ pub spec fn is_in_order(marks: [Mark]) -> Bool {
   }
 }
 
-pub fn sleeps(marks: [Mark]) -> Stretches {
+// Each sleep, from the first note of its start to the last note of its end.
+pub fn widest_sleeps(marks: [Mark]) -> Stretches {
   proved require is_in_order(marks)
 
-  claim every minute: Int { result.has(minute) == pairing.is_asleep(marks, minute) }
+  claim every minute: Int { result.has(minute) == pairing.may_be_asleep(marks, minute) }
 
   // A sleep with both of its ends noted is counted in full.
   claim every i in 1..marks.size {
@@ -336,15 +386,15 @@ fn waking_hours(marks: [Mark]) -> Stretches {
 
   claim every minute: Int { result.has(minute) == pairing.is_awake(marks, minute) }
 
-  // A baby is only called awake from a note that it's awake, to a sleep or a "still awake" soon
-  // after.
+  // A baby is only called awake from a note that it's awake, to a sleep, a "still awake" or
+  // another note of that waking soon after.
   claim every i in 1..marks.size {
     every minute in marks[i - 1].at..marks[i].at {
       result.has(minute) == pairing.stays_awake(marks, marks[i - 1], marks[i])
     }
   }
 
-  open = open_wakings(marks)
+  (open, up) = (open_wakings(marks), still_up(marks))
   var spans = List<Span>()
   for i in 1..marks.size {
     invariant every minute: Int {
@@ -355,7 +405,9 @@ fn waking_hours(marks: [Mark]) -> Stretches {
     }
 
     (a, b) = (marks[i - 1], marks[i])
-    if is_awake(marks, open, a, b) and a.at < b.at { spans.push(Span { from: a.at, to: b.at }) }
+    if is_awake(marks, open, a, b, up[i - 1]) and a.at < b.at {
+      spans.push(Span { from: a.at, to: b.at })
+    }
   }
 
   proof pairing.awake_by_index(marks)
@@ -370,7 +422,7 @@ fn gaps(marks: [Mark], whole: Span) -> List<Gap> {
   }
 
   proof pairing.forgotten_by_index(marks, whole)
-  open = open_wakings(marks)
+  (open, up) = (open_wakings(marks), still_up(marks))
   var found = List<Gap>()
   for i, mark in marks {
     invariant every minute: Int {
@@ -388,9 +440,8 @@ fn gaps(marks: [Mark], whole: Span) -> List<Gap> {
     }
 
     before = marks[i - 1]
-    if are_twins(before, mark) or is_sleep(marks, i) or is_awake(marks, open, before, mark) {
-      continue
-    }
+    if are_twins(before, mark) and not up[i - 1] { continue }
+    if is_sleep(marks, i) or is_awake(marks, open, before, mark, up[i - 1]) { continue }
 
     (doubt, culprit) = match (before.change, mark.change) {
       (:fell_asleep, :still_awake) => (Doubt.never_settled, before)

@@ -32,7 +32,7 @@ test "a nap that both parents noted is one nap, whichever way each wrote it" {
   expect asleep(nap(100, 200) + [mark(:fell_asleep, 95), mark(:woke, 210)]) == [(95, 210)]
   expect asleep(nap(100, 200) + [mark(:fell_asleep, 105, source: :open_range)]) == [(100, 200)]
   twice = [mark(:fell_asleep, 100), mark(:fell_asleep, 120), mark(:woke, 200), mark(:woke, 205)]
-  expect asleep(twice) == [(100, 205)] and doubts(twice).is_empty()
+  expect asleep(twice) == [(100, 200)] and doubts(twice).is_empty()
 }
 
 test "a waking that one parent slept through still breaks the sleep" {
@@ -74,7 +74,8 @@ test "an account with an unknown end takes nothing from the other parent's nap" 
   }
 
   if end is some(offset) { marks.push(mark(:woke, 200 + offset, source: :open_range)) }
-  expect asleep(marks) == [(100 + min(0, start else 0), 200 + max(0, end else 0))]
+  to = if is_range { 200 + max(0, end else 0) } else { 200 }
+  expect asleep(marks) == [(100 + min(0, start else 0), to)]
   expect doubts(marks).is_empty()
 }
 

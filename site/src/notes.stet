@@ -257,7 +257,7 @@ fn Reader.place(self, found: [Phrase], date: Int = 0, line: Int = 0) -> Placed {
       if is_new_to_line and line_start is some(sibling) { cursor.move_near(sibling) }
       var events = facts.events_of(phrase, date, edit cursor)
 
-      // In "all woke 6am, Ada 6:15", the second time takes the place of the first.
+      // In "all woke 6am, Ada 6:15", the second time is a waking too, and isn't "still awake".
       if found[..index].all(it => it.babies == phrase.babies or not it.babies.has(baby))
           and added.last_where(it => it.baby == baby and it.event is not :fed(_)) is some(before) {
         events = events.map(event => event.following(before.event))

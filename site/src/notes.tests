@@ -110,7 +110,10 @@ test "a nap that both parents wrote is one stretch, however each wrote it" (
   (dad, dads_from, dads_to) = nap_account(dads_way, from + start_slip, to + end_slip)
   (first, second) = if is_dad_first { (dad, mum) } else { (mum, dad) }
   ada = chart_of(on_monday([first, "Mon 4 Jan 2027", second])).babies[0].lane
-  expect pairs(ada.asleep) == [(min(from, dads_from else from), max(to, dads_to else to))]
+  ends = [(mums_way, to), (dads_way, dads_to else to)]
+  by_itself = ends.filter(it => it.0 is :by_its_ends | :on_two_lines).map(it => it.1)
+  end = by_itself.min() else max(to, dads_to else to)
+  expect pairs(ada.asleep) == [(min(from, dads_from else from), end)]
   expect ada.gaps.is_empty()
 }
 
@@ -499,10 +502,11 @@ test "two wakings that overlap run from the earlier start to the later end" {
   expect longest_sleeps(lines) == ["4 Jan 6h 00m 19:00–01:00"]
 }
 
-test "a sleep runs to the last of a waking's notes, if each is within 20 minutes of the one before" {
-  (second, end): (Str, Str) = each(("1:15am", "1:15"), ("1:20am", "1:20"), ("1:21am", "1:00"))
+test "a baby is awake between a waking's notes, if each is within 20 minutes of the one before" {
+  (second, since): (Str, Str) = each(("1:15am", "1:00"), ("1:20am", "1:00"), ("1:21am", "1:21"))
   lines = on_monday(["Ada down 7pm", "Ada woke 1am", "Ada woke {second}", "Ada asleep 1:30am"])
-  expect sleeps(lines) == ["4/1 19:00 to 5/1 {end}"]
+  expect sleeps(lines) == ["4/1 19:00 to 5/1 1:00"]
+  expect shown_all(chart_of(lines).babies[0].lane.awake) == ["5/1 {since} to 5/1 1:30"]
 }
 
 test "a waking with no am or pm stays in its night" {
@@ -1540,7 +1544,11 @@ test "a line that goes on noting a waking has the baby awake from its first note
   expect pairs(night.awake) == [(late, at + 30)]
 }
 
-expect sleeps(on_monday(["all down 7pm", "all woke 6am, Ada 6:15"])) == ["4/1 19:00 to 5/1 6:15"]
+test "a baby only sleeps on after all woke if she's excepted" {
+  (line, end): (Str, Str) =
+    each(("all woke 6am, Ada 6:15", "6:00"), ("all woke 6am except Ada 6:15", "6:15"))
+  expect sleeps(on_monday(["all down 7pm", line])) == ["4/1 19:00 to 5/1 {end}"]
+}
 
 test "a nap isn't guessed to last all night" {
   expect entries([each("all nap 12:30-02:00", "all nap 13:00-2:30", "all nap 2:30-2:15")]) is none
@@ -1883,4 +1891,17 @@ test "a baby is awake from a waking through its later notes, however they're wri
   lines = on_monday([night, text, "Ada asleep {wording.time_of_day(at + 30)}"])
   expect picture(chart_of(lines).babies[0].lane)
     == [[(seven_pm, late), (at + 30, six_am)], [(late, at + 30)], []]
+}
+
+test "a range that ends long after a waking's last note leaves the time between unknown" {
+  lines = on_monday(["Ada nap 1-2pm", "Dad: Ada nap 1:05-3pm", "Ada woke 1:55pm"])
+  ada = chart_of(lines).babies[0].lane
+  expect shown_all(ada.asleep) == ["4/1 13:00 to 4/1 13:55"]
+  expect shown_all(ada.awake) == ["4/1 13:55 to 4/1 14:00"]
+  expect shown_gaps(ada) == ["4/1 14:00 to 4/1 15:00"]
+}
+
+test "a sleep runs through the ends of ranges to its first waking that's a time by itself" {
+  lines = on_monday(["Ada nap 1-2pm", "Ada woke 2:10pm", "Dad: Ada nap 1-2:20pm"])
+  expect sleeps(lines) == ["4/1 13:00 to 4/1 14:10"]
 }

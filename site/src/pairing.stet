@@ -48,22 +48,51 @@ pub spec fn are_plain(marks: [Mark], a: Mark, b: Mark) -> Bool {
   }) and any last in marks { last.source != :open_range and is_one_moment(marks, b, last) }
 }
 
-// A sleep runs from the first note of its start to the last note of its end.
+// At its widest, a sleep runs from the first note of its start to the last note of its end.
 pub spec fn is_in_sleep(marks: [Mark], a: Mark, b: Mark, minute: Int) -> Bool {
   are_paired(marks, a, b)
     and (any first in marks { first.at <= minute and is_one_moment(marks, first, a) })
     and any last in marks { minute < last.at and is_one_moment(marks, b, last) }
 }
 
-pub spec fn is_asleep(marks: [Mark], minute: Int) -> Bool {
+pub spec fn may_be_asleep(marks: [Mark], minute: Int) -> Bool {
   any a in marks {
     any b in marks { is_in_sleep(marks, a, b, minute) }
   }
 }
 
+pub spec fn is_asleep(marks: [Mark], minute: Int) -> Bool {
+  may_be_asleep(marks, minute) and not has_woken(marks, minute)
+}
+
+// Whether there's been a waking that's a time by itself, and no falling asleep since.
+pub spec fn has_woken(marks: [Mark], minute: Int) -> Bool {
+  any woke in marks {
+    is_lone_waking(woke) and woke.at <= minute and every mark in marks {
+      if woke.at <= mark.at <= minute { mark.change != :fell_asleep }
+    }
+  }
+}
+
+pub spec fn is_lone_waking(mark: Mark) -> Bool { mark.change == :woke and mark.source == :single }
+
+// Whether a mark is such a waking, or one of its later notes, each within 20 minutes of the last.
+pub spec fn is_still_up(marks: [Mark], last: Mark) -> Bool {
+  any woke in marks {
+    is_lone_waking(woke) and rank(woke) <= rank(last) and every mark in marks {
+      if rank(woke) < rank(mark) <= rank(last) { carries_on(marks, mark) }
+    }
+  }
+}
+
+pub spec fn carries_on(marks: [Mark], mark: Mark) -> Bool {
+  mark.change != :fell_asleep
+    and any before in marks { rank(before) < rank(mark) and mark.at - before.at <= 20 }
+}
+
 pub spec fn stays_awake(marks: [Mark], a: Mark, b: Mark) -> Bool {
+  if b.change == :woke { return b.at - a.at <= 20 and is_still_up(marks, a) }
   a.change != :fell_asleep
-    and b.change != :woke
     and b.at - a.at <= 6 * 60
     and not (is_left_open(marks, a) or is_left_open(marks, b))
 }
@@ -88,7 +117,8 @@ pub spec fn is_awake(marks: [Mark], minute: Int) -> Bool {
 }
 
 // Between neighbors that aren't twins, a sleep or a time awake, an entry was forgotten. So was one
-// before notes that begin with a waking, and after notes that end with a falling asleep.
+// before notes that begin with a waking, and after notes that end with a falling asleep. Being
+// twins explains nothing once the baby is up.
 pub spec fn is_forgotten(marks: [Mark], whole: Span, minute: Int) -> Bool {
   is_before_all(marks, whole, minute) or is_after_all(marks, whole, minute) or any a in marks {
     any b in marks { a.at <= minute < b.at and lacks_entry(marks, a, b) }
@@ -97,7 +127,8 @@ pub spec fn is_forgotten(marks: [Mark], whole: Span, minute: Int) -> Bool {
 
 pub spec fn lacks_entry(marks: [Mark], a: Mark, b: Mark) -> Bool {
   are_neighbors(marks, a, b)
-    and not (are_twins(a, b) or are_paired(marks, a, b) or stays_awake(marks, a, b))
+    and (is_still_up(marks, a) or not are_twins(a, b))
+    and not (are_paired(marks, a, b) or stays_awake(marks, a, b))
 }
 
 pub spec fn is_before_all(marks: [Mark], whole: Span, minute: Int) -> Bool {

@@ -57,18 +57,20 @@ pub proof fn a_waking_ends_the_sleep(
     }
   }
 
+  if woke.source == :single { has_still_woken(marks, wakings, woke, minute) }
   if lane.asleep.has(minute) { sleep_is_noted(marks, wakings, minute) }
 }
 
 // Two fallings asleep or two wakings that aren't one moment, a sleep of over 14 hours, or over 6
-// hours with no sleep.
-spec fn shows_forgetting(a: Mark, b: Mark) -> Bool {
+// hours with no sleep. Or a "still awake" beside a sleep's end, unless it's among a waking's notes.
+spec fn shows_forgetting(all: [Mark], a: Mark, b: Mark) -> Bool {
   minutes = b.at - a.at
   match (a.change, b.change) {
     (:fell_asleep, :fell_asleep) | (:woke, :woke) =>
       minutes > 20 and (a.source != :range or b.source != :range)
     (:fell_asleep, :woke) => minutes > 14 * 60
-    (:fell_asleep, :still_awake) | (:still_awake, :woke) => true
+    (:fell_asleep, :still_awake) => true
+    (:still_awake, :woke) => minutes > 20 or not pairing.is_still_up(all, a)
     else => minutes > 6 * 60
   }
 }
@@ -90,7 +92,7 @@ pub proof fn a_forgotten_entry_makes_time_unknown(
     and all.has(a)
     and all.has(b)
     and are_neighbors(all, a, b)
-  require shows_forgetting(a, b) and a.at <= minute < b.at
+  require shows_forgetting(all, a, b) and a.at <= minute < b.at
 
   claim not lane.asleep.has(minute)
   claim if not (is_written(wakings, minute) or is_seam(all, a.at) or is_seam(all, b.at)) {
@@ -99,9 +101,10 @@ pub proof fn a_forgotten_entry_makes_time_unknown(
 
   if lane.asleep.has(minute) { sleep_is_noted(marks, wakings, minute) }
   if not (is_written(wakings, minute) or is_seam(all, a.at) or is_seam(all, b.at)) {
-    if pairing.is_asleep(all, minute) { pairing.sleep_between(all, a, b, minute) }
+    if pairing.may_be_asleep(all, minute) { pairing.sleep_between(all, a, b, minute) }
     prove not joining.is_in_hidden(all, minute)
     neighbors_are_kept(marks, wakings, a, b, minute)
+    was_still_up(marks, wakings, a, b, minute)
   }
 }
 
@@ -130,7 +133,7 @@ pub proof fn a_waking_with_an_unknown_end_is_not_shown_awake(
 
   claim is_listed(lane.gaps, minute) and lane.state(minute) == :unknown
 
-  if pairing.is_asleep(all, minute) { pairing.sleep_between(all, a, b, minute) }
+  if pairing.may_be_asleep(all, minute) { pairing.sleep_between(all, a, b, minute) }
   prove not joining.is_in_hidden(all, minute)
   neighbors_are_kept(marks, wakings, a, b, minute)
   kept = kept_marks(marks, wakings)
@@ -177,8 +180,9 @@ spec fn agree(a: Mark, b: Mark, change: Change) -> Bool {
       or (b.at - a.at <= 20 and (a.source != :open_range or b.source != :open_range)))
 }
 
-// The same nap from both parents is one stretch, from the earlier start to the later end. Where
-// each end's two marks are the same, this says that one account of a nap is counted in full.
+// The same nap from both parents is one stretch, from the earlier start. It runs to the later end,
+// unless the earlier is a time by itself. Where each end's two marks are the same, this says that
+// one account of a nap is counted in full.
 pub proof fn two_accounts_of_a_nap_are_one_stretch(
   lane: Lane,
   marks: [Mark],
@@ -193,7 +197,9 @@ pub proof fn two_accounts_of_a_nap_are_one_stretch(
   require agree(start, later_start, :fell_asleep) and agree(earlier_end, end, :woke)
   require 0 < earlier_end.at - later_start.at <= 14 * 60
   require stands_alone(marks, wakings, [start, later_start, earlier_end, end])
-  claim lane.asleep.spans.has(Span { from: start.at, to: end.at })
+
+  spec to = if earlier_end.source == :single { earlier_end.at } else { end.at }
+  claim lane.asleep.spans.has(Span { from: start.at, to })
 
   kept = kept_marks(marks, wakings)
   is_undisturbed(marks, wakings, start, end)
@@ -207,7 +213,9 @@ pub proof fn two_accounts_of_a_nap_are_one_stretch(
     pairing.is_in_sleep(kept, later_start, earlier_end, minute)
   }
 
-  is_a_stretch(lane, marks, wakings, whole, start, end)
+  prove every minute in start.at..to { not pairing.has_woken(kept, minute) }
+  prove to == end.at or pairing.has_woken(kept, to)
+  is_a_stretch(lane, marks, wakings, whole, start, end, to)
 }
 
 // A sleep that's written as two ranges that meet, at midnight or at any other time, is one stretch.
@@ -236,7 +244,8 @@ pub proof fn two_halves_are_one_stretch(
   prove pairing.are_paired(kept, resumption, end)
   prove every minute in start.at..pause.at { pairing.is_in_sleep(kept, start, pause, minute) }
   prove every minute in pause.at..end.at { pairing.is_in_sleep(kept, resumption, end, minute) }
-  is_a_stretch(lane, marks, wakings, whole, start, end)
+  prove every minute in start.at..end.at { not pairing.has_woken(kept, minute) }
+  is_a_stretch(lane, marks, wakings, whole, start, end, end.at)
 }
 
 spec fn is_range(start: Mark, end: Mark) -> Bool {

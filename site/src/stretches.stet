@@ -90,6 +90,16 @@ pub fn Stretches.intersection(self, other: Stretches) -> Stretches {
   @gaps_in(whole).union(other.gaps_in(whole)).gaps_in(whole)
 }
 
+pub fn Stretches.without(self, other: Stretches) -> Stretches {
+  claim every minute: Int {
+    result.has(minute) == (@has(minute) and not other.has(minute))
+  }
+
+  first = @spans.first() else return Stretches {}
+  whole = Span { from: first.from, to: @spans[@spans.size - 1].to }
+  @gaps_in(whole).union(other).gaps_in(whole)
+}
+
 // The whole stretch that a minute is in.
 pub fn Stretches.around(self, minute: Int) -> Span? {
   claim (result is none) == not @has(minute)

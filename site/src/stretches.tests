@@ -27,6 +27,7 @@ test "stretches agree with a count of single minutes" (
     expect (a.around(minute) is not none) == in_a
     expect a.union(b).has(minute) == (in_a or in_b)
     expect a.intersection(b).has(minute) == (in_a and in_b)
+    expect a.without(b).has(minute) == (in_a and not in_b)
     expect a.gaps_in(window).has(minute) == (5 <= minute < 45 and not in_a)
     if in_a and 5 <= minute < 45 { count += 1 }
   }

@@ -50,7 +50,8 @@ pub proof fn told_by_index(marks: [Mark], line: [Mark], number: Int) {
 }
 
 pub proof fn is_one_sleep(marks: [Mark], asleep: Stretches, from: Int, to: Int) {
-  require from < to and every minute: Int { asleep.has(minute) == pairing.is_asleep(marks, minute) }
+  require from < to
+    and every minute: Int { asleep.has(minute) == pairing.may_be_asleep(marks, minute) }
   claim every sleep in asleep.spans {
     if sleep.has(from) { is_slept_through(marks, from, to) == (to <= sleep.to) }
   }
@@ -113,7 +114,7 @@ proof fn still_hidden(marks: [Mark], others: [Mark], minute: Int) {
 
   prove every at: Int { is_seam(marks, at) == is_seam(others, at) }
   prove every at: Int {
-    if pairing.is_asleep(marks, at) { pairing.is_asleep(others, at) }
+    if pairing.may_be_asleep(marks, at) { pairing.may_be_asleep(others, at) }
   } by {
     pairing.alike_asleep(marks, others, at)
   }

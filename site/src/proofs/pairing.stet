@@ -129,7 +129,7 @@ pub proof fn moment_ends(marks: [Mark], first: Int, last: Int) {
 pub proof fn asleep_by_index(marks: [Mark]) {
   require lane.is_in_order(marks)
   claim every minute: Int {
-    is_asleep(marks, minute)
+    may_be_asleep(marks, minute)
       == any i in 1..marks.size { is_in_sleep(marks, marks[i - 1], marks[i], minute) }
   } by {
     prove every a in marks {
@@ -148,6 +148,32 @@ pub proof fn asleep_by_index(marks: [Mark]) {
         marks[step_to(marks, b)],
         minute,
       )
+    }
+  }
+}
+
+pub proof fn still_up_by_index(marks: [Mark], i: Int) {
+  require lane.is_in_order(marks) and 0 <= i < marks.size
+  claim is_still_up(marks, marks[i])
+    == (is_lone_waking(marks[i])
+      or (i > 0
+        and is_still_up(marks, marks[i - 1])
+        and marks[i].change != :fell_asleep
+        and marks[i].at - marks[i - 1].at <= 20))
+}
+
+pub spec fn has_woken_before(marks: [Mark], end: Int) -> Bool {
+  any i in 0..min(end, marks.size) {
+    is_lone_waking(marks[i])
+      and every k in i..min(end, marks.size) { marks[k].change != :fell_asleep }
+  }
+}
+
+pub proof fn woken_by_index(marks: [Mark], i: Int) {
+  require lane.is_in_order(marks) and 0 <= i < marks.size
+  claim if i > 0 {
+    every minute in marks[i - 1].at..marks[i].at {
+      has_woken(marks, minute) == has_woken_before(marks, i)
     }
   }
 }
@@ -205,7 +231,7 @@ pub proof fn forgotten_by_index(marks: [Mark], whole: Span) {
 // Between two neighbors, there's only sleep if they're paired or twins.
 pub proof fn sleep_between(marks: [Mark], a: Mark, b: Mark, minute: Int) {
   require marks.has(a) and marks.has(b) and are_neighbors(marks, a, b) and a.at <= minute < b.at
-  require is_asleep(marks, minute)
+  require may_be_asleep(marks, minute)
   claim are_paired(marks, a, b) or are_twins(a, b)
 
   prove every start in marks {
@@ -227,7 +253,7 @@ pub spec fn has_one_state(marks: [Mark], whole: Span, minute: Int) -> Bool {
 pub proof fn states_are_apart(marks: [Mark], whole: Span, minute: Int) {
   claim has_one_state(marks, whole, minute)
 
-  if is_asleep(marks, minute) {
+  if may_be_asleep(marks, minute) {
     prove every a in marks {
       every b in marks {
         if are_neighbors(marks, a, b) and a.at <= minute < b.at {
@@ -248,8 +274,9 @@ pub proof fn alike_agree(marks: [Mark], others: [Mark], whole: Span) {
   require are_alike(marks, others)
   claim every minute: Int { agree_at(marks, others, whole, minute) } by {
     // Each state carries over from one list to the other, and back.
-    if is_asleep(marks, minute) { alike_asleep(marks, others, minute) }
-    if is_asleep(others, minute) { alike_asleep(others, marks, minute) }
+    if may_be_asleep(marks, minute) { alike_asleep(marks, others, minute) }
+    if may_be_asleep(others, minute) { alike_asleep(others, marks, minute) }
+    prove has_woken(marks, minute) == has_woken(others, minute)
     if is_awake(marks, minute) { alike_awake(marks, others, minute) }
     if is_awake(others, minute) { alike_awake(others, marks, minute) }
     if is_forgotten(marks, whole, minute) { alike_forgotten(marks, others, whole, minute) }
@@ -265,12 +292,12 @@ pub spec fn like(mark: Mark, others: [Mark]) -> Mark {
 }
 
 pub proof fn alike_asleep(marks: [Mark], others: [Mark], minute: Int) {
-  require are_alike(marks, others) and is_asleep(marks, minute)
-  claim is_asleep(others, minute)
+  require are_alike(marks, others) and may_be_asleep(marks, minute)
+  claim may_be_asleep(others, minute)
 
   prove every a in marks {
     every b in marks {
-      if is_in_sleep(marks, a, b, minute) { is_asleep(others, minute) }
+      if is_in_sleep(marks, a, b, minute) { may_be_asleep(others, minute) }
     }
   } by {
     alike_sleep(marks, others, a, b, like(a, others), like(b, others), minute)
@@ -282,9 +309,32 @@ proof fn alike_open(marks: [Mark], others: [Mark], mark: Mark, mark2: Mark) {
   claim is_left_open(marks, mark) == is_left_open(others, mark2)
 }
 
+proof fn alike_up(marks: [Mark], others: [Mark], mark: Mark, mark2: Mark) {
+  require are_alike(marks, others) and rank(mark) == rank(mark2)
+  claim if is_still_up(marks, mark) { is_still_up(others, mark2) }
+
+  prove every other in others {
+    if carries_on(marks, like(other, marks)) { carries_on(others, other) }
+  }
+}
+
 proof fn alike_awake(marks: [Mark], others: [Mark], minute: Int) {
   require are_alike(marks, others) and is_awake(marks, minute)
   claim is_awake(others, minute)
+
+  prove every a in marks {
+    every b in marks {
+      if are_neighbors(marks, a, b) and a.at <= minute < b.at and stays_awake(marks, a, b) {
+        is_awake(others, minute)
+      }
+    }
+  } by {
+    (a2, b2) = (like(a, others), like(b, others))
+    alike_open(marks, others, a, a2)
+    alike_open(marks, others, b, b2)
+    alike_up(marks, others, a, a2)
+    prove are_neighbors(others, a2, b2) and stays_awake(others, a2, b2)
+  }
 }
 
 proof fn alike_forgotten(marks: [Mark], others: [Mark], whole: Span, minute: Int) {
@@ -300,6 +350,8 @@ proof fn alike_forgotten(marks: [Mark], others: [Mark], whole: Span, minute: Int
     if are_paired(others, a2, b2) { alike_pair(others, marks, a2, b2, a, b) }
     alike_open(marks, others, a, a2)
     alike_open(marks, others, b, b2)
+    alike_up(marks, others, a, a2)
+    alike_up(others, marks, a2, a)
     prove lacks_entry(others, a2, b2)
   }
 }

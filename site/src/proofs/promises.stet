@@ -22,7 +22,7 @@ proof fn neighbors_exist(marks: [Mark], before: Mark, after: Mark, minute: Int) 
 }
 
 proof fn sleep_has_neighbors(marks: [Mark], minute: Int) {
-  require pairing.is_asleep(marks, minute)
+  require pairing.may_be_asleep(marks, minute)
   claim any a in marks {
     any b in marks { are_around(marks, a, b, minute) and may_be_sleep(a, b) }
   }
@@ -79,7 +79,9 @@ proof fn start_is_kept(marks: [Mark], wakings: [WholeWaking], from: Int, to: Int
 proof fn end_is_kept(marks: [Mark], wakings: [WholeWaking], from: Int, to: Int) {
   require from < to and is_up(marks, wakings, from) and not is_up(marks, wakings, to)
   decreases to - from
-  claim any mark in kept_marks(marks, wakings) { from < mark.at <= to }
+  claim any mark in kept_marks(marks, wakings) {
+    from < mark.at <= to and mark.change == :fell_asleep
+  }
 
   if is_up(marks, wakings, from + 1) { end_is_kept(marks, wakings, from + 1, to) }
   waking_has_ends(marks, wakings, from)
@@ -135,7 +137,7 @@ proof fn sleep_is_noted(marks: [Mark], wakings: [WholeWaking], minute: Int) {
   spec all = all_marks(marks, wakings)
   spec kept = kept_marks(marks, wakings)
 
-  require pairing.is_asleep(kept, minute)
+  require pairing.may_be_asleep(kept, minute)
 
   claim any a in all {
     any b in all { are_around(all, a, b, minute) and may_be_sleep(a, b) }
@@ -160,6 +162,64 @@ proof fn sleep_is_noted(marks: [Mark], wakings: [WholeWaking], minute: Int) {
     } by {
       neighbors_are_kept(marks, wakings, a, b, minute)
     }
+  }
+}
+
+// A waking is only dropped within a longer one, which lasts to a falling asleep.
+proof fn has_still_woken(marks: [Mark], wakings: [WholeWaking], woke: Mark, minute: Int) {
+  spec all = all_marks(marks, wakings)
+  spec kept = kept_marks(marks, wakings)
+
+  require all.has(woke) and pairing.is_lone_waking(woke) and woke.at <= minute
+  require every mark in all {
+    if woke.at <= mark.at <= minute { mark.change != :fell_asleep }
+  }
+
+  claim not pairing.is_asleep(kept, minute)
+
+  if not pairing.may_be_asleep(kept, minute) { return }
+  what_is_kept(marks, wakings)
+  sleep_has_neighbors(kept, minute)
+  prove every a in kept {
+    every b in kept {
+      if are_around(kept, a, b, minute) and may_be_sleep(a, b) { not is_up(marks, wakings, minute) }
+    }
+  } by {
+    no_waking_is_slept(marks, wakings, a, b, minute)
+  }
+
+  waking_has_ends(marks, wakings, woke.at - 1)
+  prove kept.has(woke)
+  prove pairing.has_woken(kept, minute)
+}
+
+// No mark was dropped from among a waking's later notes, since a falling asleep would be kept
+// there.
+proof fn was_still_up(marks: [Mark], wakings: [WholeWaking], a: Mark, b: Mark, minute: Int) {
+  spec all = all_marks(marks, wakings)
+  spec kept = kept_marks(marks, wakings)
+
+  require are_around(all, a, b, minute) and not is_up(marks, wakings, minute)
+
+  claim if pairing.is_still_up(kept, a) { pairing.is_still_up(all, a) }
+
+  what_is_kept(marks, wakings)
+  prove every mark in all {
+    if mark.at <= minute and not kept.has(mark) {
+      any end in kept {
+        end.change == :fell_asleep and mark.at <= end.at and rank(end) <= rank(a)
+      }
+    }
+  } by {
+    if is_up(marks, wakings, mark.at) {
+      end_is_kept(marks, wakings, mark.at, minute)
+    } else if is_up(marks, wakings, mark.at - 1) {
+      end_is_kept(marks, wakings, mark.at - 1, minute)
+    }
+  }
+
+  prove every mark in kept {
+    if pairing.carries_on(kept, mark) { pairing.carries_on(all, mark) }
   }
 }
 
@@ -193,8 +253,8 @@ proof fn is_undisturbed(marks: [Mark], wakings: [WholeWaking], start: Mark, end:
     if start.at <= mark.at <= end.at { kept_marks(marks, wakings).has(mark) }
   }
 
-  if pairing.is_asleep(all, start.at - 1) { sleep_has_neighbors(all, start.at - 1) }
-  if pairing.is_asleep(all, end.at) { sleep_has_neighbors(all, end.at) }
+  if pairing.may_be_asleep(all, start.at - 1) { sleep_has_neighbors(all, start.at - 1) }
+  if pairing.may_be_asleep(all, end.at) { sleep_has_neighbors(all, end.at) }
   prove every minute in start.at..end.at { not joining.is_in_hidden(all, minute) }
 }
 
@@ -205,18 +265,20 @@ proof fn is_a_stretch(
   whole: Span,
   start: Mark,
   end: Mark,
+  to: Int,
 ) {
   spec kept = kept_marks(marks, wakings)
 
   require lane.follows(marks, wakings, whole) and are_outer_ends(marks, wakings, start, end)
-  require every minute in start.at..end.at { pairing.is_asleep(kept, minute) }
+  require start.at < to and (to == end.at or pairing.has_woken(kept, to))
+  require every minute in start.at..to { pairing.is_asleep(kept, minute) }
 
-  claim lane.asleep.spans.has(Span { from: start.at, to: end.at })
+  claim lane.asleep.spans.has(Span { from: start.at, to })
 
-  if pairing.is_asleep(kept, start.at - 1) { sleep_is_noted(marks, wakings, start.at - 1) }
-  if pairing.is_asleep(kept, end.at) { sleep_is_noted(marks, wakings, end.at) }
-  prove not pairing.is_asleep(kept, start.at - 1) and not pairing.is_asleep(kept, end.at)
-  stretches.holds_whole(lane.asleep, Span { from: start.at, to: end.at })
+  if pairing.may_be_asleep(kept, start.at - 1) { sleep_is_noted(marks, wakings, start.at - 1) }
+  if pairing.may_be_asleep(kept, end.at) { sleep_is_noted(marks, wakings, end.at) }
+  prove not pairing.may_be_asleep(kept, start.at - 1) and not pairing.may_be_asleep(kept, end.at)
+  stretches.holds_whole(lane.asleep, Span { from: start.at, to })
 }
 
 proof fn same_lines_say_no_more(marks: [Mark], others: [Mark]) {
