@@ -1905,3 +1905,18 @@ test "a sleep runs through the ends of ranges to its first waking that's a time 
   lines = on_monday(["Ada nap 1-2pm", "Ada woke 2:10pm", "Dad: Ada nap 1-2:20pm"])
   expect sleeps(lines) == ["4/1 13:00 to 4/1 14:10"]
 }
+
+test "a sleep that was forgotten at night is unknown, and not awake" {
+  lines = on_monday(["all 7-11pm", "all 5-7am"])
+  expect chart_of(lines).babies.all(baby => {
+    baby.lane.awake.spans.is_empty() and shown_gaps(baby.lane) == ["4/1 23:00 to 5/1 5:00"]
+  })
+
+  expect longest_sleeps(lines) == ["4 Jan at least 4h 00m 19:00–23:00"]
+}
+
+test "a night is still sure if its gap is written as a waking, or has only 3 hours" {
+  expect longest_sleeps(on_monday(["all 7-11pm", "all up 11pm-5am", "all 5-7am"]))
+    == ["4 Jan 4h 00m 19:00–23:00"]
+  expect longest_sleeps(on_monday(["all 7-11pm", "all 2-7am"])) == ["4 Jan 5h 00m 02:00–07:00"]
+}
