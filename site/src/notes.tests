@@ -1920,3 +1920,40 @@ test "a night is still sure if its gap is written as a waking, or has only 3 hou
     == ["4 Jan 4h 00m 19:00–23:00"]
   expect longest_sleeps(on_monday(["all 7-11pm", "all 2-7am"])) == ["4 Jan 5h 00m 02:00–07:00"]
 }
+
+type GapStart = Int where 0 <= it < 24 * 12
+type GapLength = Int where 1 <= it <= 6 * 12
+
+test "a gap is awake unless over 3 hours of it are at night and it isn't written as a waking" (
+  start: GapStart,
+  length: GapLength,
+  is_fed: Bool,
+) {
+  from = monday * 1440 + 5 * start
+  to = from + 5 * length
+  (woke, settled) = (wording.time_of_day(from), wording.time_of_day(to))
+  at_night = List.filled_by(to - from, i => (from + i) % 1440 / 60).count(it => it >= 22 or it < 6)
+  (waking, is_whole) = each(
+    ("", false),
+    ("Ada woke {woke}, asleep {settled}", false),
+    ("Ada up {woke}-{settled}", true),
+    ("Ada awake {woke} for {to - from} min", true),
+  )
+
+  ada = chart_of([
+    dated_line(from - 60, false, "Ada {range_text(from - 60, from)}"),
+    dated_line(from, false, waking),
+    dated_line(
+      from + 2,
+      false,
+      if is_fed { "Ada fed {wording.time_of_day(from + 2)}" } else { "" },
+    ),
+    dated_line(to, false, "Ada {range_text(to, to + 60)}"),
+  ]).babies[0].lane
+  slept = [(from - 60, from), (to, to + 60)].list()
+  if at_night > 180 and not is_whole {
+    expect picture(ada) == [slept, [], [(from, to)]]
+  } else {
+    expect picture(ada) == [slept, [(from, to)], []]
+  }
+}

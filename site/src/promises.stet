@@ -108,6 +108,27 @@ pub proof fn a_forgotten_entry_makes_time_unknown(
   }
 }
 
+// Over 3 hours between 10 pm and 6 am with nothing noted are never shown as awake, unless a waking
+// was written over them. Nor is the rest of that gap.
+pub proof fn a_long_gap_at_night_is_not_shown_awake(
+  lane: Lane,
+  marks: [Mark],
+  wakings: [WholeWaking],
+  whole: Span,
+  a: Mark,
+  b: Mark,
+  day: Int,
+  minute: Int,
+) {
+  spec all = all_marks(marks, wakings)
+
+  require lane.follows(marks, wakings, whole) and all.has(a) and all.has(b)
+  require are_around(all, a, b, minute) and not is_written(wakings, minute)
+  require min(b.at, 60 * (24 * day + 30)) - max(a.at, 60 * (24 * day + 22)) > 3 * 60
+
+  claim not lane.awake.has(minute)
+}
+
 // After "up 1am-?" a baby is never shown as awake, unless somebody noted the waking plainly too.
 // The same goes for the time before "up ?-1am".
 pub proof fn a_waking_with_an_unknown_end_is_not_shown_awake(
