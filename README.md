@@ -28,6 +28,8 @@ It's written in Stet, whose pages are experimental. It has only been tried in Ch
 
 **A forgotten entry makes time unknown,** which is neither asleep nor awake, and is drawn hatched. That's the time between two fallings asleep or two wakings, after `1pm-?` or before `?-2pm`, and outside a baby's notes. It's also over 14 hours from a falling asleep to the next waking with nothing noted between, and over 6 hours with no sleep. A single range of over 14 hours is listed under "Not read", but ranges that join may add up to more. The fourth lane is unknown whenever any baby is. The time after `up 1am-?`, or before `up ?-2am`, is unknown too, unless that end was also noted with no `?`, as a time by itself or in another waking. A whole nap that's missing from a shorter gap can't be noticed, and shows as awake.
 
+**A long gap at night is unknown too,** if over 3 hours of it lie between 10 pm and 6 am, as between `7-11pm` and `5-7am`. All of it is then listed with the forgotten entries. A feed or a "still asleep" in it changes nothing, and a "still awake" parts it into two gaps, which are judged separately. A waking that's written as a range or with a length, as in `up 11pm-5am`, is still awake. The limits are that a real waking as long as that is unknown if it's written by its ends, and that a sleep which is missing from 3 hours or less of the night shows as awake.
+
 **A sleep that crosses midnight is one stretch,** even if it was written in two halves. The stack's rows run from 7 am to 7 am, so that nights aren't cut there either.
 
 **The same nap counts once.** Ranges that overlap are one sleep, from the earlier start to the later end. Wakings, fallings asleep or feeds within 20 minutes of each other are one too. An end that one parent didn't know, as in `1pm-?`, is supplied by the other's account of both ends, such as `1-2pm` or `down 1pm, up 2pm`. The limit is that a lone `asleep 1pm` between the starts of `1-3pm` and `2-3pm` looks like a forgotten waking, and makes the first hour unknown.
@@ -60,7 +62,7 @@ The limit is that the notes can't always settle which morning is meant. A night 
 
 **After a feed of "all", a name with an amount is skipped,** as in `all fed 6pm, Ada 90ml, Ben 4oz` or `all fed 2am (Ada 90, Ben 120)`. The rest of the line is read as if it weren't there. An amount has ml or oz, or is a plain number in brackets straight after the feed. So `(Cleo 7)` is an amount there, while `(Cleo 7pm)`, `(Cleo 6.30)`, `(Cleo 1830)` and `(Cleo at 7)` are times. `Cleo 100ml at 6:30` is still Cleo's own feed, and `all fed 6pm except Cleo 60ml` still leaves her out.
 
-**"Still asleep" starts no sleep and ends none,** whatever time or range it has. So does "still sleeping". **"Still awake" or "still up" means that the baby is awake then.** If she was last noted going to sleep, even in that same minute, the time since then is unknown, and is listed with the forgotten entries. If she was last noted waking, she has been awake since, for up to 6 hours.
+**"Still asleep" starts no sleep and ends none,** whatever time or range it has. So does "still sleeping". **"Still awake" or "still up" means that the baby is awake then.** If she was last noted going to sleep, even in that same minute, the time since then is unknown, and is listed with the forgotten entries. If she was last noted waking, she has been awake since, for up to 6 hours, or 3 of the night.
 
 The brief left these open:
 
@@ -79,7 +81,6 @@ The brief left these open:
 
 Each of these can give a wrong figure with nothing under "Not read".
 
-- Should a long gap in the night be unknown? Up to 6 hours between sleeps is awake at any hour, so `all 7-11pm` and `all 5-7am` make a sure night of 4 hours, though a sleep was probably forgotten.
 - Should "awake" after a sleep deny it? `Ada nap 1-2pm, stayed awake` is a nap, and `Ada 7pm-6am, woke for a feed` is unbroken. They could be listed instead, but so would `woke happy` be.
 - Should a time that could be 12 hours out be listed? `Ada 7pm-7:15` is 15 minutes, `Ada 11:30-00:30` is 13 hours, and a date's first entry `all down 7:30` or `Ada down 7p` is in the morning.
 - Should a length after a time always be that entry's? `Ada woke 6am 11h sleep` has her awake until 5 pm.
@@ -93,7 +94,7 @@ The proofs start from the entries as the "As read" tab lists them, and stop at t
 **From the entries to the lanes**
 
 - Each baby's lane and feeds come from all of that baby's entries, and from no other's (facts.stet, chart.stet).
-- A lane's sleep, its time awake and its listed forgotten time are exactly the minutes that pairing.stet and joining.stet say, which includes which entries are dropped (lane.stet, accounts.stet). Those two files restate the rules above, and take their finer points from the code. So this catches a slip in the code, and the next list is what checks the rules.
+- A lane's sleep, its time awake and its listed forgotten time are exactly the minutes that pairing.stet and joining.stet say, which includes which entries are dropped (lane.stet, accounts.stet, night_gaps.stet). Those two files restate the rules above, and take their finer points from the code. So this catches a slip in the code, and the next list is what checks the rules.
 - No minute is both asleep and awake, and a listed forgotten entry is unknown time (lane.stet).
 - No lane holds a minute of sleep twice, and minutes of sleep that follow each other are always one stretch, midnight or not (stretches.stet).
 - The fourth lane's sleep is exactly the minutes when all three lanes are asleep, and its known time is exactly the minutes when all three are known (chart.stet). Each lane is given just its sleep to draw, and just its unknown time to hatch (readout.stet).
@@ -104,7 +105,8 @@ The proofs start from the entries as the "As read" tab lists them, and stop at t
 - No minute of a waking that's written as a range or with a length is sleep, whatever else was noted. Nor is the minute of a "still awake".
 - There's no sleep before the first falling asleep, or after the last waking.
 - From a waking that's a time by itself to the next falling asleep, no minute is sleep, whatever else was noted. After any other waking, a minute is only sleep if the next note is another waking, which comes within 20 minutes or is the end of a range.
-- There's no sleep between two neighboring fallings asleep, or wakings, that are over 20 minutes apart, unless both are ends of ranges. There's none between other neighbors that show a forgotten entry: over 14 hours asleep, over 6 hours awake, or a "still awake" after a falling asleep or before a waking, other than among one waking's later notes. That time is unknown and listed, unless a waking is written over it, or one of the two is in a minute that has both a waking and a falling asleep.
+- There's no sleep between two neighboring fallings asleep, or wakings, that are over 20 minutes apart, unless both are ends of ranges. There's none between other neighbors that show a forgotten entry: over 14 hours asleep, over 6 hours awake or over 3 between 10 pm and 6 am, or a "still awake" after a falling asleep or before a waking, other than among one waking's later notes. That time is unknown and listed, unless a waking is written over it, or one of the two is in a minute that has both a waking and a falling asleep.
+- No minute is shown as awake between neighboring notes that have over 3 hours between them from 10 pm to 6 am, unless a waking is written over it as a range or with a length.
 - The time from a waking to a neighboring falling asleep is unknown and listed if either is the known end of a waking with a `?`, and wasn't also noted plainly within 20 minutes. The same exceptions apply, and so does a "still awake" in the minute of the falling asleep.
 - A nap that both parents entered is one stretch, from the earlier start to the later end, or to the earlier end if that's a time by itself. One that a single parent entered is counted in full. The accounts have to overlap, by no more than 14 hours, and be two ranges or agree within 20 minutes at each end. Two ranges that meet are one stretch too. Both are proved only where nothing else is noted in the sleep, no waking is written over it, and there's no third note of its start or its end.
 - Repeating a line, reordering lines, or writing a sleep or one of its ends again on a new line changes no minute of a lane, provided that the entries are read at the same times.
@@ -136,7 +138,7 @@ It's all in site/src.
 | | |
 |-|-|
 | Reading notes | pieces, dates, times, words, exceptions, amounts, clauses, phrases, denials, placing, facts, wakers, shifts, headings, notes |
-| The rules | stretches, clock, accounts, lane, log, chart, nights, wakings, habits, study |
+| The rules | stretches, clock, accounts, night_gaps, lane, log, chart, nights, wakings, habits, study |
 | What's proved of them | pairing, joining, promises, and the lemmas in proofs/ |
 | Geometry and words | viewport, frame, readout, verdict, wording |
 | State | nursery, camera, brush, switching |

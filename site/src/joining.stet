@@ -1,5 +1,6 @@
-// Says which marks are left once the accounts of each waking are joined, for accounts.stet to be
-// proved against. Like pairing.stet, it only asks which marks there are, and has its own numbers.
+// Says which marks are left once the accounts of each waking are joined, and where the long gaps at
+// night are, for accounts.stet and night_gaps.stet to be proved against. Like pairing.stet, it only
+// asks which marks there are, and has its own numbers.
 import ./accounts { WholeWaking }
 import ./lane { Mark }
 import ./pairing { rank }
@@ -97,6 +98,31 @@ pub spec fn is_told_by_a_line(marks: [Mark], start: Mark, end: Mark) -> Bool {
 
 pub spec fn is_slept_through(marks: [Mark], from: Int, to: Int) -> Bool {
   every minute in from..to { pairing.may_be_asleep(marks, minute) }
+}
+
+// Whether a minute is in a long gap at night, which has no mark in it and no waking written over
+// it. Marks that are dropped count too, since they were noted.
+pub spec fn is_in_night_gap(marks: [Mark], wakings: [WholeWaking], minute: Int) -> Bool {
+  not is_written(wakings, minute) and is_in_long_gap(all_marks(marks, wakings), minute)
+}
+
+pub spec fn is_in_long_gap(marks: [Mark], minute: Int) -> Bool {
+  any a in marks {
+    any b in marks {
+      a.at <= minute < b.at
+        and is_long_at_night(a.at, b.at)
+        and every mark in marks { not (a.at < mark.at < b.at) }
+    }
+  }
+}
+
+// Over 3 hours between 10 pm and 6 am.
+pub spec fn is_long_at_night(from: Int, to: Int) -> Bool {
+  any day: Int { minutes_at_night(from, to, day) > 3 * 60 }
+}
+
+pub spec fn minutes_at_night(from: Int, to: Int, day: Int) -> Int {
+  min(to, 60 * (24 * day + 30)) - max(from, 60 * (24 * day + 22))
 }
 
 // Whether the first marks have no mark, and no waking within a line, that the second lack.

@@ -4,6 +4,7 @@
 import ./accounts { WholeWaking }
 import ./clock { hour }
 import ./joining
+import ./night_gaps
 import ./pairing { rank }
 import ./stretches { Span, Stretches, covers }
 
@@ -32,6 +33,7 @@ pub table Doubt    | description: Str {
   never_settled    | "went down, but was later still awake"
   waking_left_open | "was awake, but nobody knew for how long"
   nothing_noted    | "has no sleep noted for over 6 hours"
+  night_gap        | "has no sleep noted for over 3 hours of the night"
 }
 
 // A time that's unknown, and the line of the notes that it's best mended beside.
@@ -60,9 +62,12 @@ pub spec fn is_listed(gaps: [Gap], minute: Int) -> Bool {
 pub spec fn Lane.follows(self, marks: [Mark], wakings: [WholeWaking], whole: Span) -> Bool {
   kept = joining.kept_marks(marks, wakings)
   every minute: Int {
+    seems_awake = pairing.is_awake(kept, minute)
+    is_silent = joining.is_in_night_gap(marks, wakings, minute)
     @asleep.has(minute) == pairing.is_asleep(kept, minute)
-      and @awake.has(minute) == pairing.is_awake(kept, minute)
-      and is_listed(@gaps, minute) == pairing.is_forgotten(kept, whole, minute)
+      and @awake.has(minute) == (seems_awake and not is_silent)
+      and is_listed(@gaps, minute)
+        == (pairing.is_forgotten(kept, whole, minute) or (seems_awake and is_silent))
       and @joints.has(minute) == pairing.is_joint(kept, minute)
   }
 }
@@ -87,10 +92,12 @@ pub fn Lane.of(marks: [Mark], whole: Span, wakings: [WholeWaking] = []) -> Lane 
     pairing.states_are_apart(sorted, whole, minute)
   }
 
+  seems_awake = waking_hours(sorted)
+  silent = seems_awake.intersection(night_gaps.find(marks, wakings))
   Lane {
     asleep: widest_sleeps(sorted).without(woken(sorted)),
-    awake: waking_hours(sorted),
-    gaps: gaps(sorted, whole),
+    awake: seems_awake.without(silent),
+    gaps: gaps(sorted, whole) + gaps_at_night(sorted, silent),
     joints: joints(sorted),
   }
 }
@@ -460,6 +467,16 @@ fn gaps(marks: [Mark], whole: Span) -> List<Gap> {
   }
 
   found
+}
+
+// Each is best mended beside the last mark before it.
+fn gaps_at_night(marks: [Mark], silent: Stretches) -> List<Gap> {
+  claim every minute: Int { is_listed(result, minute) == silent.has(minute) }
+
+  silent.spans.map(span => {
+    before = marks[marks.partition_point(mark => mark.at <= span.from) - 1]
+    Gap { span, doubt: :night_gap, line: before.line }
+  })
 }
 
 fn add_gap(edit found: List<Gap>, from: Int, to: Int, doubt: Doubt, culprit: Mark) {

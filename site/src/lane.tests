@@ -93,7 +93,9 @@ test "an unknown end stays unknown unless the other parent noted the same fallin
 test "over 14 hours asleep, or 6 hours awake, means that something was forgotten" {
   expect asleep([mark(:fell_asleep, 0), mark(:woke, 840)]) == [(0, 840)]
   expect asleep([mark(:fell_asleep, 0), mark(:woke, 841)]).is_empty()
-  expect doubts(nap(0, 10) + nap(370, 400)).is_empty()
+  expect doubts(nap(600, 610) + nap(970, 1000)).is_empty()
+  expect doubts(nap(600, 610) + nap(971, 1000)) == [(610, 971, :nothing_noted)]
+  expect doubts(nap(0, 10) + nap(370, 400)) == [(10, 370, :night_gap)]
   expect doubts(nap(0, 10) + nap(371, 400)) == [(10, 371, :nothing_noted)]
 }
 
@@ -151,4 +153,12 @@ test "forgetting one entry loses only its own sleep, which becomes unknown" (
   lane = Lane.of(marks, whole)
   expect pairs(lane.asleep) == naps
   expect every minute in lost_from..lost_to { lane.state(minute) == :unknown }
+}
+
+test "a gap is unknown if over 3 hours of it are between 10 pm and 6 am, and points to its start" {
+  (from, to, is_unknown) =
+    each((1200, 1500, false), (1200, 1501, true), (1620, 1900, false), (1619, 1900, true))
+  gaps = Lane.of(nap(from - 60, from) + nap(to, to + 60), whole).gaps
+  expect gaps.map(gap => (gap.span.from, gap.span.to, gap.doubt, gap.line))
+    == if is_unknown { [(from, to, Doubt.night_gap, from)].list() } else { [] }
 }

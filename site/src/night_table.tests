@@ -36,8 +36,9 @@ test "the table follows the brush, sorts by length, and opens a night in the str
 test "a night with no shared sleep isn't one with no notes, and the last night may be unsure" {
   tab = open_with("""
     4 Jan 2027
-    Ada 19:00-01:00
+    Ada 19:00-01:00, up 01:00-07:00
     Ben 14:00-19:00, 01:00-08:00
+    Ben up 19:00-01:00
     5 Jan 2027
     Ada 07:00-08:00
     6 Jan 2027

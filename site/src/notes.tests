@@ -1957,3 +1957,18 @@ test "a gap is awake unless over 3 hours of it are at night and it isn't written
     expect picture(ada) == [slept, [(from, to)], []]
   }
 }
+
+test "each part of a gap at night is judged by itself, if a waking is noted in it" {
+  (noted, gaps): (Str, List<Text>) = each(
+    ("Ada still awake 2am", []),
+    ("Ada still awake 11:30pm", ["4/1 23:30 to 5/1 5:00"]),
+    ("Ada still asleep 2am", ["4/1 23:00 to 5/1 5:00"]),
+    ("Ada woke 11pm, asleep 2am\nDad: Ada woke 2am, asleep 5am", []),
+    ("Ada up 11pm-5am\nAda still awake 11:30pm", []),
+  )
+
+  ada = chart_of(on_monday(["Ada 7-11pm", noted, "Ada 5-7am"])).babies[0].lane
+  expect shown_gaps(ada) == gaps
+  expect ada.known().minutes_in(Span { from: seven_pm, to: seven_pm + 720 })
+    == 720 - ada.gaps.sum(gap => gap.span.length())
+}

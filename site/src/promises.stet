@@ -61,8 +61,9 @@ pub proof fn a_waking_ends_the_sleep(
   if lane.asleep.has(minute) { sleep_is_noted(marks, wakings, minute) }
 }
 
-// Two fallings asleep or two wakings that aren't one moment, a sleep of over 14 hours, or over 6
-// hours with no sleep. Or a "still awake" beside a sleep's end, unless it's among a waking's notes.
+// Two fallings asleep or two wakings that aren't one moment, a sleep of over 14 hours, or no sleep
+// for over 6 hours, or for over 3 at night. Or a "still awake" beside a sleep's end, unless it's
+// among a waking's notes.
 spec fn shows_forgetting(all: [Mark], a: Mark, b: Mark) -> Bool {
   minutes = b.at - a.at
   match (a.change, b.change) {
@@ -71,7 +72,7 @@ spec fn shows_forgetting(all: [Mark], a: Mark, b: Mark) -> Bool {
     (:fell_asleep, :woke) => minutes > 14 * 60
     (:fell_asleep, :still_awake) => true
     (:still_awake, :woke) => minutes > 20 or not pairing.is_still_up(all, a)
-    else => minutes > 6 * 60
+    else => minutes > 6 * 60 or joining.is_long_at_night(a.at, b.at)
   }
 }
 
@@ -105,6 +106,7 @@ pub proof fn a_forgotten_entry_makes_time_unknown(
     prove not joining.is_in_hidden(all, minute)
     neighbors_are_kept(marks, wakings, a, b, minute)
     was_still_up(marks, wakings, a, b, minute)
+    prove if joining.is_long_at_night(a.at, b.at) { joining.is_in_long_gap(all, minute) }
   }
 }
 
@@ -127,6 +129,9 @@ pub proof fn a_long_gap_at_night_is_not_shown_awake(
   require min(b.at, 60 * (24 * day + 30)) - max(a.at, 60 * (24 * day + 22)) > 3 * 60
 
   claim not lane.awake.has(minute)
+
+  prove joining.minutes_at_night(a.at, b.at, day) > 3 * 60
+  prove joining.is_in_long_gap(all, minute)
 }
 
 // After "up 1am-?" a baby is never shown as awake, unless somebody noted the waking plainly too.

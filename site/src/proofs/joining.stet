@@ -136,3 +136,10 @@ pub proof fn reordering_says_no_more(marks: [Mark], others: [Mark]) {
   require every mark: Mark { marks.has(mark) == others.has(mark) }
   claim say_no_more(marks, others) and say_no_more(others, marks)
 }
+
+pub proof fn same_long_gaps(marks: [Mark], others: [Mark]) {
+  require pairing.are_alike(marks, others)
+  claim every minute: Int {
+    is_in_long_gap(marks, minute) == is_in_long_gap(others, minute)
+  }
+}

@@ -334,6 +334,7 @@ proof fn same_entries_look_the_same(
   claim look_the_same(lane, other_lane)
 
   joining.same_hidden(all, others)
+  joining.same_long_gaps(all, others)
   keeps_as_much(marks, wakings, other_marks, other_wakings)
   keeps_as_much(other_marks, other_wakings, marks, wakings)  // And the other way round.
   pairing.alike_agree(kept_marks(marks, wakings), kept_marks(other_marks, other_wakings), whole)
