@@ -1972,3 +1972,52 @@ test "each part of a gap at night is judged by itself, if a waking is noted in i
   expect ada.known().minutes_in(Span { from: seven_pm, to: seven_pm + 720 })
     == 720 - ada.gaps.sum(gap => gap.span.length())
 }
+
+// The nights of notes that may have lines which aren't read.
+fn nights_noted(lines: [Str]) -> List<nights.Night> {
+  nights.nights_of(Chart.of(read(lines.join("\n"), calendar).log()) else panic("nothing was read"))
+}
+
+// Each night's figure, and then the typical night's and the best's.
+fn figures_of(lines: [Str]) -> (List<Text>, Text?, Text?) {
+  all = nights_noted(lines)
+  (
+    all.map(wording.night),
+    nights.typical_minutes(all).map(wording.length),
+    nights.best(all).map(wording.night),
+  )
+}
+
+fn two_nights_with(line: Str) -> List<Str> {
+  on_monday(["all 7pm-6am", line, "Tue 5 Jan", "all 7pm-3am", "all 3:30-7am"])
+}
+
+test "a night with a waking that wasn't read isn't the best, or a typical one" {
+  expect figures_of(two_nights_with(each("Ada up 2-2:30am and woke Ben", "Ada woke twice")))
+    == (["11h 00m (a waking wasn't read)", "8h 00m"], "8h 00m", "8h 00m")
+}
+
+test "any other line that wasn't read leaves its night alone" {
+  lines = two_nights_with("Ada weighed 5.2")
+  expect problems(lines).size == 1
+  expect figures_of(lines) == (["11h 00m", "8h 00m"], "9h 30m", "11h 00m")
+}
+
+fn dated_log(name: Str) -> Text {
+  """
+    Babies: Ada, Ben, Cleo
+    2027-01-04 19:00 all asleep
+    2027-01-05 02:00 {name} woke
+    2027-01-05 06:00 all woke
+    2027-01-05 19:00 all asleep
+    2027-01-06 06:00 all woke
+    2027-01-06 19:00 all asleep
+    2027-01-07 04:00 all woke
+    """
+}
+
+test "a waking that wasn't read beside its date puts the nights on both sides in doubt" {
+  doubted = "11h 00m (a waking wasn't read)"
+  expect figures_of([dated_log("Clio")]) == ([doubted, doubted, "9h 00m"], "9h 00m", "9h 00m")
+  expect figures_of([dated_log("Cleo")]) == (["7h 00m", "11h 00m", "9h 00m"], "9h 00m", "11h 00m")
+}
