@@ -4,6 +4,7 @@ import ./lane
 import ./log
 import ./nights
 import ./stretches { Span, Stretches }
+import ./study { Study }
 import ./wakings
 import ./wording
 
@@ -2020,4 +2021,60 @@ test "a waking that wasn't read beside its date puts the nights on both sides in
   doubted = "11h 00m (a waking wasn't read)"
   expect figures_of([dated_log("Clio")]) == ([doubted, doubted, "9h 00m"], "9h 00m", "9h 00m")
   expect figures_of([dated_log("Cleo")]) == (["7h 00m", "11h 00m", "9h 00m"], "9h 00m", "11h 00m")
+}
+
+// None of these is read. The last two have no word for a waking.
+const unread_lines: [Str; 6] = [
+  "Bne CRYING 2am",
+  "Ada up 25:00",
+  "all 7pm-6am (woke twice)",
+  "Ada was awake",
+  "Ada weighed 5.2",
+  "Cleo nap 1-2pm, didn't sleep",
+]
+
+// Where a line goes among its date's entries, which are a morning's nap and then the night.
+type Spot = first | after_morning | after_night | under_dads_heading
+type NightHours = Int where 8 <= it <= 12
+type NotedNights = List<(NightHours, (Sixth, Spot)?)> where 1 <= it.size <= 12
+
+test "just the nights that a waking which wasn't read may be in are left out of the figures" (
+  noted: NotedNights,
+) {
+  var text = "Babies: Ada, Ben, Cleo\n", doubted = Set<Int>()
+  for number, (hours, unread) in noted {
+    var lines: List<Text> = [
+      "all nap 9-11:59am",
+      "all {range_text(seven_pm, seven_pm + 60 * hours)}",
+      "Dad's notes",
+    ]
+
+    if unread is some((line, spot)) {
+      lines.insert(Int(spot), unread_lines[line])
+      if line < 4 { doubted.add(number) }
+      if line < 4 and spot != :after_night { doubted.add(number - 1) }
+    }
+
+    text.add("{dates.date_of(monday + number)}\n{lines.join("\n")}\n")
+  }
+
+  study = Study.of(Chart.of(read(text, calendar).log()) else panic("nothing was read"))
+  all = study.nights_in(study.chart.days)
+  var sure = List<Int>()
+  for number, (hours, _) in noted {
+    remark = if doubted.has(number) { " (a waking wasn't read)" } else { "" }
+    expect wording.night(all[number]) == "{hours}h 00m{remark}"
+    if not doubted.has(number) { sure.push(60 * hours) }
+  }
+
+  expect nights.best(all)?.minutes() == sure.max() and nights.typical_minutes(all) == median(sure)
+  half = sure.size / 2
+  trend = study.sleep_trend(study.chart.days)
+  expect trend?.before == if half < 2 { none } else { median(sure[..half]) }
+  expect trend?.after == if half < 2 { none } else { median(sure[sure.size - half..]) }
+}
+
+fn median(lengths: [Int]) -> Int? {
+  sorted = lengths.sorted()
+  (try sorted.get(sorted.size / 2) + sorted[(sorted.size - 1) / 2]) / 2
 }
