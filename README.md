@@ -60,6 +60,10 @@ The limit is that the notes can't always settle which morning is meant. A night 
 
 **Wakings that are only counted** get their line listed under "Not read", as in `all 7pm-6am, woke twice`. A waking with no time and no count, as in `woke happy` or `woke for a feed`, is skipped as a remark.
 
+**A waking that wasn't read puts its night in doubt.** That's any line under "Not read" that has a word for a waking, even in brackets. It's the night that begins on the line's date, and the night before too if no entry from noon on was read above it in its list. A night in doubt keeps its figure, with "a waking wasn't read" in place of any "at least", and its bar is hatched. It's left out of the typical night, the best night and the trend of nights. The lanes and the other figures don't change.
+
+The limits are that a line whose date can't be read affects no night, and that only the word is looked at. The words are "woke", "wake", "wakes", "woken", "waking", "wakings", "awake", "up", "crying", "cried", "end" and "ended". So `Ada spat up` puts its night in doubt, and `Ada fussing 2-3am` doesn't, even under `Wakings:`. Mending the line, or putting all of it in brackets with no time or count, clears the doubt.
+
 **After a feed of "all", a name with an amount is skipped,** as in `all fed 6pm, Ada 90ml, Ben 4oz` or `all fed 2am (Ada 90, Ben 120)`. The rest of the line is read as if it weren't there. An amount has ml or oz, or is a plain number in brackets straight after the feed. So `(Cleo 7)` is an amount there, while `(Cleo 7pm)`, `(Cleo 6.30)`, `(Cleo 1830)` and `(Cleo at 7)` are times. `Cleo 100ml at 6:30` is still Cleo's own feed, and `all fed 6pm except Cleo 60ml` still leaves her out.
 
 **"Still asleep" starts no sleep and ends none,** whatever time or range it has. So does "still sleeping". **"Still awake" or "still up" means that the baby is awake then.** If she was last noted going to sleep, even in that same minute, the time since then is unknown, and is listed with the forgotten entries. If she was last noted waking, she has been awake since, for up to 6 hours, or 3 of the night.
@@ -114,8 +118,9 @@ The proofs start from the entries as the "As read" tab lists them, and stop at t
 **The figures**
 
 - Every night is listed, its longest sleep is the longest shared stretch that belongs to it, and no stretch belongs to two nights. Its shared and unknown minutes are the true counts (nights.stet).
-- A sure night has no room for a longer stretch, of up to a day, in its unknown time and the stretches that may have gone on through it. An unsure one has room for a longer stretch that's at least half within it (nights.stet).
-- The typical night is the median of the sure nights, rounded down, and no night is longer than the best (nights.stet).
+- A night that isn't unsure has no room for a longer stretch, of up to a day, in its unknown time and the stretches that may have gone on through it. An unsure one has room for a longer stretch that's at least half within it (nights.stet).
+- A night in doubt never counts toward the typical night, the best night or the trend of nights (nights.stet, study.stet). Finding which nights are in doubt is only tested.
+- The typical night is the median of the nights that are neither unsure nor in doubt, rounded down. Only a night in doubt can be longer than the best (nights.stet).
 - The counts of followed wakings, for each pair and overall, are the counts that the lanes give by the rule in the table, and each percentage is the nearest (wakings.stet).
 - For any run of days, the nights and wakings are just those days', and "in step" is the share that the table gives. The trends compare the first and last usable days as it says, and are level just when the change is under 30 minutes or 5 points (study.stet).
 

@@ -13,6 +13,8 @@ pub type Chart {
   pub readonly shared: Stretches,
   // The minutes when each of the three is known to be either asleep or awake.
   pub readonly known: Stretches,
+  // The days whose nights may have a waking that the lanes don't show.
+  pub readonly doubted_nights: Set<Int>,
 }
   // Shared sleep is exactly the minutes when all three are recorded asleep.
   claim every minute: Int {
@@ -53,6 +55,7 @@ pub fn Chart.of(log: Log) -> Chart? {
   }
 
   claim if result is some(chart) { chart.shows(log) }
+  claim if result is some(chart) { identical(chart.doubted_nights, log.doubted_nights) }
 
   times = log.babies.flat_map(baby => {
     baby.marks.map(mark => mark.at)
@@ -71,7 +74,7 @@ pub fn Chart.of(log: Log) -> Chart? {
     (sleeper(log.babies[0], days), sleeper(log.babies[1], days), sleeper(log.babies[2], days))
   shared = a.lane.asleep.intersection(b.lane.asleep).intersection(c.lane.asleep)
   known = a.lane.known().intersection(b.lane.known()).intersection(c.lane.known())
-  Chart { days, babies: [a, b, c], shared, known }
+  Chart { days, babies: [a, b, c], shared, known, doubted_nights: log.doubted_nights }
 }
 
 fn sleeper(entries: Entries, days: Days) -> Sleeper {

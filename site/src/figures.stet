@@ -29,15 +29,15 @@ pub view Figures() {
 view SharedSleep() {
   live typical = nights.typical_minutes(@brushed_nights)
   live best = nights.best(@brushed_nights)
-  live uncertain = @brushed_nights.count(night => not night.is_certain)
+  live unsure = @brushed_nights.count(night => not night.is_sure())
 
   <dl>
     <div id="typical" class="lead">
       <dt>"Longest shared sleep on a typical night"</dt>
       <dd class="figure">{@typical.map(wording.length) else "Unknown"}</dd>
       <dd>
-        "Median of {(@brushed_nights.size - @uncertain).with_noun("night", "nights")}"
-        if @uncertain > 0 { ", leaving out {@uncertain} unsure" }
+        "Median of {(@brushed_nights.size - @unsure).with_noun("night", "nights")}"
+        if @unsure > 0 { ", leaving out {@unsure} unsure" }
       </dd>
     </div>
     <div id="best">

@@ -13,7 +13,11 @@ pub data Entries {
   feeds: List<Int> = [],
 }
 
-pub data Log { babies: [Entries; 3] }
+pub data Log {
+  babies: [Entries; 3],
+  // The days whose nights may have a waking that wasn't read.
+  doubted_nights: Set<Int> = Set(),
+}
 
 pub fn Log.new(names: [Text; 3]) -> Log {
   Log {

@@ -10,6 +10,8 @@ line { stroke: var(--border) }
 
 .slept { fill: var(--moon) }
 .pointed .slept { fill: white }
+.doubted .slept { fill: url(#hatching); stroke: var(--moon); stroke-dasharray: 3 2 }
+.doubted.pointed .slept { stroke: white }
 .cap { fill: url(#hatching) }
 .outside { opacity: 0.3 }
 .brushed { fill: var(--moon); fill-opacity: 0.09 }

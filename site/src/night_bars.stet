@@ -22,7 +22,7 @@ live all_nights = nursery.study.nights_in(nursery.days)
 live pitch = (@width - 2.0 * margin) / F64(nursery.days.count())
 
 // The top of the scale is an even number of hours.
-live most_hours = 2 * max(1, (nights.best(@all_nights)?.minutes() else 0).ceil_div(2 * hour))
+live most_hours = 2 * max(1, (@all_nights.map(night => night.minutes()).max() else 0).ceil_div(2 * hour))
 
 fn x_of(day: Int) -> F64 { margin + F64(day - nursery.days.first) * @pitch }
 
@@ -121,7 +121,8 @@ view Picture() {
   </svg>
 }
 
-// An uncertain night has a hatched cap, since its sleep may have been longer.
+// An uncertain night has a hatched cap, since its sleep may have been longer. A night in doubt is
+// hatched all the way down, since it may have been shorter.
 view Bar(night: Night) {
   live bar_width = min(@pitch * 0.8, 56.0)
   live x = x_of(night.day) + (@pitch - @bar_width) / 2.0
@@ -129,6 +130,7 @@ view Bar(night: Night) {
 
   <g
     class="bar"
+    class.doubted={night.is_doubted}
     class.outside={not brush.days.has(night.day)}
     class.pointed={@pointed == night.day}
   >

@@ -9,7 +9,16 @@ import ./nursery
 import ./wording
 
 // The table sorts by the numbers, and each cell words its own.
-pub data Row { day: Int, longest: Int, shared: Int, unknown: Int, length: Text, times: Text }
+pub data Row {
+  day: Int,
+  longest: Int,
+  shared: Int,
+  unknown: Int,
+  length: Text,
+  is_doubted: Bool,
+  times: Text,
+}
+
 pub Row is fields.Fields
 
 fn row_of(night: Night) -> Row {
@@ -18,7 +27,8 @@ fn row_of(night: Night) -> Row {
     longest: night.minutes(),
     shared: night.shared_minutes,
     unknown: night.unknown_minutes,
-    length: wording.night(night),
+    length: wording.figure(night),
+    is_doubted: night.is_doubted,
     times: night.longest.map(wording.times) else "",
   }
 }
@@ -27,7 +37,7 @@ pub view NightTable() {
   live rows = nursery.study.nights_in(brush.days).map(row_of)
   live columns = [
     data_table.column("day", "Night", width: 120),
-    data_table.column("longest", "Longest", width: 140, numeric: true),
+    data_table.column("longest", "Longest", width: 150, numeric: true),
     data_table.column("times", "When", sortable: false, width: 165),
     data_table.column("shared", "In all", width: 100, numeric: true),
     data_table.column("unknown", "Unknown", width: 115, numeric: true),
@@ -50,7 +60,10 @@ pub view NightTable() {
           >
             {wording.full_date(row.day)}
           </button>
-          "longest" => <strong>{row.length}</strong>
+          "longest" => {
+            <strong>{row.length}</strong>
+            if row.is_doubted { <small class="doubt">" {wording.doubt}"</small> }
+          }
           "times" => "{row.times}"
           "shared" => "{wording.length(row.shared)}"
           else => if row.unknown == 0 { "–" } else { "{wording.length(row.unknown)}" }

@@ -47,3 +47,28 @@ test "a night with no shared sleep isn't one with no notes, and the last night m
     """)
   expect tab.texts(css("#night-table tbody strong")) == ["none", "unknown", "at least 4h 30m"]
 }
+
+test "a night with a waking that wasn't read says so, and counts toward no figure of the nights" {
+  tab = open_with("""
+    Babies: Ada, Ben, Cleo
+    Mon 4 Jan 2027
+    all 7pm-6am
+    Ada up 2-2:30am and woke Ben
+    Tue 5 Jan
+    all 7pm-3am
+    all 3:30-7am
+    """)
+  expect tab.texts(css("#night-table tbody tr")) == [
+    "Mon 4 Jan 11h 00m a waking wasn't read 19:00–06:00 11h 00m 1h 00m",
+    "Tue 5 Jan 8h 00m 19:00–03:00 11h 30m –",
+  ]
+
+  expect tab.texts(css("#typical dd")) == ["8h 00m", "Median of 1 night, leaving out 1 unsure"]
+  expect tab.texts(css("#best dd")) == ["8h 00m", "Tue 5 Jan"]
+
+  // The scale still has room for the night in doubt. Only its bar is hatched.
+  expect tab.texts(css("#nights .scale")) == ["6h", "12h"]
+  expect tab.bounding_box(css(".doubted .slept")).x == tab.bounding_boxes(css(".slept"))[0].x
+  tab.hover(css(".doubted .slept"))
+  expect tab.texts(css("#night-readout")) == ["Mon 4 Jan: 11h 00m (a waking wasn't read)"]
+}

@@ -10,6 +10,8 @@ pub data Night {
   longest: Span?,
   // This is false if a longer sleep could be hiding in time that's unknown.
   is_certain: Bool,
+  // A waking that wasn't read may have cut its sleep shorter.
+  is_doubted: Bool,
   shared_minutes: Int,
   unknown_minutes: Int,
 }
@@ -19,6 +21,8 @@ pub fn Night.minutes(self) -> Int {
 
   @longest?.length() else 0
 }
+
+pub fn Night.is_sure(self) -> Bool { @is_certain and not @is_doubted }
 
 pub fn nights_of(chart: Chart) -> List<Night> {
   claim are_nights_of(chart, result)
@@ -31,6 +35,7 @@ fn night_on(chart: Chart, day: Int, in_doubt: Stretches) -> Night {
   proved require chart.days.first <= day <= chart.days.last and chart.is_all_doubt(in_doubt)
   claim result.day == day and has_longest(chart.shared.spans, day, result.longest)
   claim is_judged_rightly(chart, result) and has_totals(chart, result)
+  claim result.is_doubted == chart.doubted_nights.has(day)
 
   hours = clock.night_of(day)
   longest = longest_of(chart.shared.spans, day)
@@ -40,6 +45,7 @@ fn night_on(chart: Chart, day: Int, in_doubt: Stretches) -> Night {
     day,
     longest,
     is_certain: in_doubt.spans.all(span => room_in(span, hours) <= minutes),
+    is_doubted: chart.doubted_nights.has(day),
     shared_minutes: chart.shared.minutes_in(hours),
     unknown_minutes: hours.length() - chart.known.minutes_in(hours),
   }
@@ -70,24 +76,28 @@ fn longest_of(shared: [Span], day: Int) -> Span? {
 fn room_in(gap: Span, hours: Span) -> Int { min(gap.length(), 2 * gap.overlap(hours)) }
 
 // The median of the nights' longest sleeps. Uncertain nights are left out, since they would drag
-// it down.
+// it down, and so are nights in doubt, which would push it up.
 pub fn typical_minutes(nights: [Night]) -> Int? {
   claim is_typical(nights, result)
 
-  lengths = nights.filter(night => night.is_certain).map(night => night.minutes()).sorted()
+  lengths = nights.filter(night => night.is_sure()).map(night => night.minutes()).sorted()
   if lengths.is_empty() { return none }
   proof middle_is_median(sure_lengths(nights), lengths)
   (lengths[(lengths.size - 1) / 2] + lengths[lengths.size / 2]) / 2
 }
 
+// An uncertain night may be the best, since it was at least that good. A night in doubt never is.
 pub fn best(nights: [Night]) -> Night? {
-  claim (result is none) == nights.all(night => night.longest is none)
+  claim (result is none) == nights.all(night => night.longest is none or night.is_doubted)
   claim if result is some(found) {
-    nights.has(found)
-      and every night in nights { length_of(night.longest) <= length_of(found.longest) }
+    nights.has(found) and not found.is_doubted and every night in nights {
+      night.is_doubted or length_of(night.longest) <= length_of(found.longest)
+    }
   }
 
-  nights.filter(night => night.longest is not none).max_by(night => night.minutes())
+  nights
+    .filter(night => night.longest is not none and not night.is_doubted)
+    .max_by(night => night.minutes())
 }
 
 // The rest says what the claims mean. It writes its numbers out, so that it shares no slip with the
@@ -100,6 +110,7 @@ pub spec fn are_nights_of(chart: Chart, nights: [Night]) -> Bool {
       and has_longest(chart.shared.spans, night.day, night.longest)
       and is_judged_rightly(chart, night)
       and has_totals(chart, night)
+      and night.is_doubted == chart.doubted_nights.has(night.day)
   }
 }
 
@@ -125,7 +136,7 @@ spec fn has_totals(chart: Chart, night: Night) -> Bool {
     and night.unknown_minutes == 12 * 60 - chart.known.count_in(from, to)
 }
 
-// A sure night can't be hiding a longer stretch, of up to a day. An unsure one has room for a
+// A certain night can't be hiding a longer stretch, of up to a day. An uncertain one has room for a
 // longer stretch that's at least half within it.
 spec fn is_judged_rightly(chart: Chart, night: Night) -> Bool {
   minutes = length_of(night.longest)
@@ -168,12 +179,15 @@ pub spec fn is_typical(nights: [Night], typical: Int?) -> Bool {
   if typical is some(minutes) {
     is_median(sure_lengths(nights), minutes)
   } else {
-    not nights.any(night => night.is_certain)
+    not nights.any(counts)
   }
 }
 
+// Whether a night counts toward the typical night and the trend. One in doubt never does.
+pub spec fn counts(night: Night) -> Bool { night.is_certain and not night.is_doubted }
+
 spec fn sure_lengths(nights: [Night]) -> [Int] {
-  nights.filter(night => night.is_certain).map(night => length_of(night.longest))
+  nights.filter(counts).map(night => length_of(night.longest))
 }
 
 spec fn is_median(lengths: [Int], minutes: Int) -> Bool {

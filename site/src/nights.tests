@@ -4,9 +4,16 @@ fn nights_if_all_sleep(sleeps: List<(Int, Int)>) -> List<Night> {
   nights_of(chart_of([sleeps, sleeps, sleeps]))
 }
 
-fn night(minutes: Int, is_certain: Bool = true) -> Night {
+fn night(minutes: Int, is_certain: Bool = true, is_doubted: Bool = false) -> Night {
   longest = if minutes > 0 { some(Span { from: 0, to: minutes }) } else { none }
-  Night { day: minutes, longest, is_certain, shared_minutes: minutes, unknown_minutes: 0 }
+  Night {
+    day: minutes,
+    longest,
+    is_certain,
+    is_doubted,
+    shared_minutes: minutes,
+    unknown_minutes: 0,
+  }
 }
 
 test "a night's longest sleep runs through midnight" {
@@ -16,6 +23,7 @@ test "a night's longest sleep runs through midnight" {
       day: 0,
       longest: Span { from: at(22), to: at(26) },
       is_certain: true,
+      is_doubted: false,
       shared_minutes: 570,
       unknown_minutes: 60,
     },
@@ -65,4 +73,10 @@ test "the typical night is the median of the certain ones, and the best may be a
   expect typical_minutes(nights) == 80 and typical_minutes(nights[..4]) == 100
   expect best(nights)?.day == 400
   expect typical_minutes(nights[2..3]) is none and best(nights[1..2]) is none
+}
+
+test "a night in doubt is neither typical nor the best, even if it's the only one" {
+  nights = [night(660, is_certain: each(true, false), is_doubted: true), night(100), night(300)]
+  expect typical_minutes(nights) == 200 and best(nights)?.day == 300
+  expect typical_minutes(nights[..1]) is none and best(nights[..1]) is none
 }

@@ -23,13 +23,20 @@ const longest_line = 3000
 
 pub data Problem { key line: Int, text: Text, why: Misread }
 
-pub data Notes { names: List<Text>, facts: List<Fact>, problems: List<Problem> }
+pub data Notes {
+  names: List<Text>,
+  facts: List<Fact>,
+  problems: List<Problem>,
+  // The days whose nights may have a waking that wasn't read.
+  doubted_nights: Set<Int>,
+}
 
 // A baby who's never named gets a number.
 pub fn Notes.name_of(self, baby: Int) -> Text { @names.get(baby) else "Baby {baby + 1}" }
 
 pub fn Notes.log(self) -> Log {
-  facts.log_of([@name_of(0), @name_of(1), @name_of(2)], @facts)
+  names = [@name_of(0), @name_of(1), @name_of(2)]
+  Log { ..facts.log_of(names, @facts), doubted_nights: @doubted_nights }
 }
 
 // A line's pieces, parted from the date that it may begin with and from its comments.
@@ -40,7 +47,7 @@ pub fn read(text: Str, calendar: Calendar) -> Notes {
   lines = texts.map(dated)
   names = words.names_of(lines.map(line => line.rest))
   var reader = Reader(lines.filter_map(line => line.date), names, calendar)
-  var problems = List<Problem>()
+  var problems = List<Problem>(), doubted_nights = Set<Int>()
   for index, line in lines {
     reader.read_line(line, texts[index], index + 1) catch why {
       if line.date is not none and reader.looks_like_entry(line.rest) {
@@ -48,16 +55,27 @@ pub fn read(text: Str, calendar: Calendar) -> Notes {
       }
 
       problems.push(Problem { line: index + 1, text: texts[index], why })
+      if line.has_word_for_waking() {
+        for night in reader.nights_of_line() { doubted_nights.add(night) }
+      }
     }
   }
 
-  Notes { names, facts: shifts.place(reader.lists), problems }
+  Notes { names, facts: shifts.place(reader.lists), problems, doubted_nights }
 }
 
 fn dated(text: Str) -> Dated {
   (all, comments) = pieces.pieces_and_comments(text)
   (date, size) = dates.date_at_start(all) else return Dated { date: none, rest: all, comments }
   Dated { date, rest: all[size..], comments }
+}
+
+fn Dated.has_word_for_waking(self) -> Bool {
+  @rest.any(is_word_for_waking) or @comments.any(comment => comment.any(is_word_for_waking))
+}
+
+fn is_word_for_waking(piece: Piece) -> Bool {
+  piece is :word(word) and words.meaning_of(words.key_of(word)) == :wake
 }
 
 fn after_date(all: [Piece]) -> [Piece] { all[(dates.date_at_start(all)?.1 else 0)..] }
@@ -178,6 +196,14 @@ fn Reader.has_name(self, written: [Piece]) -> Bool {
 // doesn't.
 fn Reader.looks_like_entry(self, rest: [Piece]) -> Bool {
   rest.any(piece => piece is :number(_)) and (@has_name(rest) or rest.any(is_action))
+}
+
+// The nights that the latest line may be about. Until its list reaches noon, it may still be about
+// the small hours of its own date.
+fn Reader.nights_of_line(self) -> List<Int> {
+  date = @date else return []
+  is_past_noon = @list_start is not none and @lists[@lists.size - 1].reaches_noon()
+  if is_past_noon { [date] } else { [date - 1, date] }
 }
 
 // Straight under a date, a line such as "Day 42" is that date's title.

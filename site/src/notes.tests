@@ -2078,3 +2078,14 @@ fn median(lengths: [Int]) -> Int? {
   sorted = lengths.sorted()
   (try sorted.get(sorted.size / 2) + sorted[(sorted.size - 1) / 2]) / 2
 }
+
+test "a night in doubt doesn't say at least" {
+  (evening, expected): (Str, Str) = each(("all 7-11pm", "4h 00m"), ("Ada 7-11pm", "unknown"))
+  expect figures_of(on_monday([evening, "Ada woke twice"])).0
+    == ["{expected} (a waking wasn't read)"]
+}
+
+test "a waking whose date can't be read puts no night in doubt" {
+  lines = on_monday(["all 7pm-6am", each("31 Feb Ada woke 2am", "05-01-2027\nAda woke 2am")])
+  expect figures_of(lines) == (["11h 00m"], "11h 00m", "11h 00m")
+}

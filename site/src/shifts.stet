@@ -16,7 +16,7 @@ fn DateList.starts_before(self, time: Int, fact: Fact) -> Bool {
   fact.event.start() < @date * day + time
 }
 
-fn DateList.reaches_noon(self) -> Bool {
+pub fn DateList.reaches_noon(self) -> Bool {
   @facts.any(fact => fact.event.end() >= @date * day + noon)
 }
 

@@ -77,7 +77,7 @@ const noticeable_minutes = 30
 const noticeable_percent = 5
 
 pub fn Study.sleep_trend(self, days: Days) -> Trend? {
-  spec sure = @nights_in(days).filter(night => night.is_certain)
+  spec sure = @nights_in(days).filter(nights.counts)
   spec count = min(7, sure.size / 2)
   claim (result is none) == (sure.size < 4)
   claim if result is some(found) {
@@ -86,7 +86,7 @@ pub fn Study.sleep_trend(self, days: Days) -> Trend? {
       and has_direction(found, 30)
   }
 
-  (early, late) = try ends(@nights_in(days).filter(it => it.is_certain).map(it => it.day))
+  (early, late) = try ends(@nights_in(days).filter(it => it.is_sure()).map(it => it.day))
   proof a_run_of_sure_nights(@nights, days, 0, count, early)
   proof a_run_of_sure_nights(@nights, days, sure.size - count, sure.size, late)
   trend(try @typical_minutes(early), try @typical_minutes(late), noticeable_minutes)

@@ -45,13 +45,20 @@ pub fn from_to(span: Span) -> Text {
   "{moment(span.from)} to {end}"
 }
 
-// A night's longest shared sleep, as in "at least 2h 05m".
+pub const doubt = "a waking wasn't read"
+
+// A night's longest shared sleep, as in "at least 2h 05m" or "11h 00m (a waking wasn't read)".
 pub fn night(one: Night) -> Text {
+  if one.is_doubted { "{figure(one)} ({doubt})" } else { figure(one) }
+}
+
+// A night in doubt may have been shorter, so it's never "at least".
+pub fn figure(one: Night) -> Text {
   if one.longest is none {
     return if one.is_certain { "none" } else { "unknown" }
   }
 
-  if one.is_certain { length(one.minutes()) } else { "at least {length(one.minutes())}" }
+  if one.is_certain or one.is_doubted { length(one.minutes()) } else { "at least {length(one.minutes())}" }
 }
 
 // "woke Tue 5 Jan 02:10"

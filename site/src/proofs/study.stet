@@ -10,13 +10,13 @@ spec fn are_by_day(all: [Night]) -> Bool {
 // The days from one sure night to another have no other sure nights than those between them.
 proof fn a_run_of_sure_nights(all: [Night], days: Days, from: Int, to: Int, run: Days) {
   spec sure =
-    all.filter(night => days.first <= night.day <= days.last).filter(night => night.is_certain)
+    all.filter(night => days.first <= night.day <= days.last).filter(nights.counts)
 
   require are_by_day(all) and 0 <= from < to <= sure.size
   require run == Days.between(sure[from].day, sure[to - 1].day)
 
-  claim all.filter(night => run.first <= night.day <= run.last).filter(night => night.is_certain)
-    == sure[from..to].filter(night => night.is_certain)
+  claim all.filter(night => run.first <= night.day <= run.last).filter(nights.counts)
+    == sure[from..to].filter(nights.counts)
 
   prove are_by_day(sure)
   fewer_days(all, days, run)
@@ -29,10 +29,10 @@ proof fn a_run_of_sure_nights(all: [Night], days: Days, from: Int, to: Int, run:
 
 proof fn fewer_days(all: [Night], days: Days, run: Days) {
   require days.first <= run.first and run.last <= days.last
-  claim all.filter(night => run.first <= night.day <= run.last).filter(night => night.is_certain)
+  claim all.filter(night => run.first <= night.day <= run.last).filter(nights.counts)
     == all
       .filter(night => days.first <= night.day <= days.last)
-      .filter(night => night.is_certain)
+      .filter(nights.counts)
       .filter(night => run.first <= night.day <= run.last)
 
   if all.size > 0 { fewer_days(all[..all.size - 1], days, run) }

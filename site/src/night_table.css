@@ -1,0 +1,1 @@
+.doubt { display: block; color: var(--muted-foreground) }
