@@ -60,7 +60,7 @@ test "the page owns up to lines that it left out" {
 test "a sleep that was forgotten at night is listed, and leaves the night unsure" {
   tab = open_with("Babies: Ada, Ben, Cleo\nMon 4 Jan 2027\nall 7-11pm\nall 5-7am")
   expect tab.texts(css("#gaps li p")) == ["Ada", "Ben", "Cleo"].map(name => {
-    "{name} has no sleep noted for over 3 hours of the night Mon 4 Jan 23:00 to 05:00"
+    "{name} has no sleep noted for much of the night Mon 4 Jan 23:00 to 05:00"
   })
 
   expect tab.texts(css("#night-table tbody strong")) == ["at least 4h 00m"]

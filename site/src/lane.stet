@@ -33,7 +33,7 @@ pub table Doubt    | description: Str {
   never_settled    | "went down, but was later still awake"
   waking_left_open | "was awake, but nobody knew for how long"
   nothing_noted    | "has no sleep noted for over 6 hours"
-  night_gap        | "has no sleep noted for over 3 hours of the night"
+  night_gap        | "has no sleep noted for much of the night"
 }
 
 // A time that's unknown, and the line of the notes that it's best mended beside.
