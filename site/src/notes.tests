@@ -2089,3 +2089,26 @@ test "a waking whose date can't be read puts no night in doubt" {
   lines = on_monday(["all 7pm-6am", each("31 Feb Ada woke 2am", "05-01-2027\nAda woke 2am")])
   expect figures_of(lines) == (["11h 00m"], "11h 00m", "11h 00m")
 }
+
+// The numbers of the lines that have entries, and of those under "Not read".
+fn read_and_listed(lines: [Str]) -> (List<Int>, List<Int>) {
+  notes = read((["Babies: Ada, Ben, Cleo"] + lines).join("\n"), calendar)
+  (Set.of(notes.facts.map(fact => fact.line)).keys(), notes.problems.map(problem => problem.line))
+}
+
+test "weekdays that are newest first aren't drawn six days apart" {
+  expect read_and_listed(["Wed", "all 7pm-6am", "Tue", "all 7pm-3am", "Mon", "all 7pm-1am"])
+    == ([3], [4, 5, 6, 7])
+}
+
+test "yesterday and today aren't drawn as one day" {
+  expect read_and_listed(["Yesterday", "all 7pm-6am", "Today", "all nap 1-2pm"])
+    == ([], [2, 3, 4, 5])
+}
+
+test "today can open the notes, and the day before can open a parent's" {
+  expect read_and_listed(["Today", "all nap 1-2pm"]) == ([3], [])
+  expect read_and_listed([
+    "Mon", "all 7pm-6am", "Tue", "all 7pm-6am", "Dad's notes", "Mon", "Ben up 1-1:30am",
+  ]) == ([3, 5, 8], [])
+}
