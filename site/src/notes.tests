@@ -2112,3 +2112,55 @@ test "today can open the notes, and the day before can open a parent's" {
     "Mon", "all 7pm-6am", "Tue", "all 7pm-6am", "Dad's notes", "Mon", "Ben up 1-1:30am",
   ]) == ([3, 5, 8], [])
 }
+
+type DaysBetween = Int where 0 <= it <= 5
+type Skips = List<DaysBetween> where it.size <= 20
+
+test "an entry under a weekday is on its own date, or is listed if the days go backward" (
+  first: DayOfMonth,
+  skips: Skips,
+  is_newest_first: Bool,
+  is_beside: Bool,
+) {
+  var days: List<Int> = [monday + first]
+  for skip in skips {
+    days.push(days[days.size - 1] + if is_newest_first { -(skip % 2) } else { skip })
+  }
+
+  text = List.filled_by(days.size, i => {
+    date = if i == 0 { "{dates.date_of(days[i])}" } else { wording.full_date(days[i])[..3] }
+    "{date}{if is_beside { " " } else { ":\n" }}Ada fed 3pm"
+  })
+
+  notes = read(text.join("\n"), calendar)
+  kept = days.filter(day => day >= days[0])
+  expect notes.facts.map(fact => fact.event.start() / 1440) == kept
+  expect notes.problems.count(problem => problem.text.ends_with("3pm")) == days.size - kept.size
+}
+
+// What may be above a line, and whether it has an entry.
+const lines_above: [(Str, Bool); 6] = [
+  ("", false),
+  ("Mon 4 Jan", false),
+  ("Ada fed 9am", true),
+  ("Mon 4 Jan\nall 7pm-6am\nTue 5 Jan", true),
+  ("Mon 4 Jan\nAda fed 25:00", true),
+  ("Yesterday\nall 7pm-6am", true),
+]
+
+test "yesterday, or today below an entry, holds back its entries down to the next date" (
+  above: Sixth,
+) {
+  (text, has_entry) = lines_above[above]
+  for word in ["Yesterday", "today", "TODAY"] {
+    for style in ["?", "?:", " ? : ", "-- ? --", "? (teething)"] {
+      lines = [text, style.replace("?", word), "Ben nap 1-2pm"].join("\n")
+      notes = read("Babies: Ada, Ben, Cleo\n{lines}", calendar)
+      is_held = has_entry or word == "Yesterday"
+      expect notes.problems.any(problem => problem.text == style.replace("?", word)) == is_held
+      expect notes.problems.any(problem => problem.text == "Ben nap 1-2pm") == is_held
+      expect read("{lines}\nThu 7 Jan\nCleo fed 3pm", calendar).facts.last()?.event.start()
+        == (monday + 3) * 1440 + 15 * 60
+    }
+  }
+}
