@@ -54,6 +54,14 @@ pub fn ends_in_date(line: [Piece]) -> Bool {
     or line is [.., :number(_), :dash, :number(_), :dash, :number(_)]
 }
 
+pub type Relative = yesterday | today
+
+// A line that's just one of these words doesn't say when it was written.
+pub fn relative_day(line: [Piece]) -> Relative? {
+  if line.count(piece => piece is not (:colon | :dash)) != 1 { return none }
+  Relative.from_name(word_at(line, try line.find_where(piece => piece is :word(_))))
+}
+
 fn is_like_date(pieces: [Piece]) -> Bool {
   if date_at_start(pieces) is some((written, size)) {
     return size == pieces.size and written is not :weekday(_)

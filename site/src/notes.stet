@@ -45,15 +45,13 @@ data Dated { date: Written?, rest: List<Piece>, comments: List<List<Piece>> }
 pub fn read(text: Str, calendar: Calendar) -> Notes {
   texts = text.lines()
   lines = texts.map(dated)
-  names = words.names_of(lines.map(line => line.rest))
+  names =
+    words.names_of(lines.map(line => line.rest).filter(rest => dates.relative_day(rest) is none))
   var reader = Reader(lines.filter_map(line => line.date), names, calendar)
   var problems = List<Problem>(), doubted_nights = Set<Int>()
   for index, line in lines {
     reader.read_line(line, texts[index], index + 1) catch why {
-      if line.date is not none and reader.looks_like_entry(line.rest) {
-        reader.is_beside_date = true
-      }
-
+      if reader.looks_like_entry(line.rest) { reader.pass_entry(line) }
       problems.push(Problem { line: index + 1, text: texts[index], why })
       if line.has_word_for_waking() {
         for night in reader.nights_of_line() { doubted_nights.add(night) }
@@ -80,6 +78,9 @@ fn is_word_for_waking(piece: Piece) -> Bool {
 
 fn after_date(all: [Piece]) -> [Piece] { all[(dates.date_at_start(all)?.1 else 0)..] }
 
+// A date's day of the week, and whether the notes went back a day to get there.
+data Step { weekday: Int, is_backward: Bool }
+
 type Reader {
   keys: List<Text>,
   calendar: Calendar,
@@ -87,6 +88,9 @@ type Reader {
   date: Int?,
   first_date: Int? = none,
   last_date: Int? = none,
+  // The date above, read or not. It's none if there's no telling which day that was.
+  above: Step? = none,
+  is_below_entry: Bool = false,
   // The parent whose heading has just been passed, and those whose headings have had a date next.
   new_parent: Text? = none,
   dating_parents: Set<Text> = Set(),
@@ -113,7 +117,7 @@ fn Reader.read_line(edit self, line: Dated, text: Str, number: Int) {
   if line.date is some(written) {
     @start_date(written, line.rest)
   } else if @may_start_date(line.rest) {
-    @date = none
+    (@date, @above) = (none, none)
     fail Misread.unclear_date
   }
 
@@ -129,12 +133,18 @@ fn Reader.read_line(edit self, line: Dated, text: Str, number: Int) {
 
   match meant {
     :entries(found) => {
-      if line.date is not none { @is_beside_date = true }
+      @pass_entry(line)
       if @is_denied(found, line, text) { fail Misread.denied }
       @add_entries(found, number)
     }
     :timeless(said) => @read_heading(said, line)
   }
+}
+
+// An entry counts here even if it isn't read.
+fn Reader.pass_entry(edit self, line: Dated) {
+  @is_below_entry = true
+  if line.date is not none { @is_beside_date = true }
 }
 
 // What follows a line's date, with the comments that `is_kept` picks and without each baby's
@@ -206,8 +216,10 @@ fn Reader.nights_of_line(self) -> List<Int> {
   if is_past_noon { [date] } else { [date - 1, date] }
 }
 
-// Straight under a date, a line such as "Day 42" is that date's title.
+// Straight under a date, a line such as "Day 42" is that date's title. So is "Today", above the
+// first entry.
 fn Reader.may_start_date(self, rest: [Piece]) -> Bool {
+  if dates.relative_day(rest) is some(day) { return day == :yesterday or @is_below_entry }
   is_title = @last_date is not none and @date == @last_date and @lists.last()?.date != @date
   not is_title and not @looks_like_entry(rest) and dates.ends_in_date(rest)
 }
@@ -222,25 +234,38 @@ fn Reader.start_date(edit self, written: Written, rest: [Piece]) {
   @date = none
   @heading.start_date()
   @rewind()
-  date = @day_of(written) else fail Misread.bad_date
+  (above, is_new_parent) = (@above.take(), @opens_parents_notes())
+  date = @day_of(written, is_new_parent) else fail Misread.bad_date
+  weekday = dates.date_of(date).weekday()
+  is_backward =
+    written is :weekday(_) and not is_new_parent and above?.leads_back_to(weekday) == true
+  @above = Step { weekday, is_backward }
 
   // "Tuesday was rough" is only a heading if that day comes next.
   is_sentence = written is :weekday(_) and pieces.word_at(rest, 0) is "was" | "is" | "will"
   if is_sentence and date - (@last_date else date) > 1 { fail Misread.unclear_date }
+  if is_backward { fail Misread.backward_date }
   first = @first_date else date
   if (date - first).abs() > farthest_days { fail Misread.far_date }
   (@date, @first_date, @last_date) = (date, first, date)
 }
 
+// A weekday that went back can't be read any better when it's written again.
+fn Step.leads_back_to(self, weekday: Int) -> Bool {
+  (@weekday - weekday).floor_mod(7) == 1 or (@is_backward and @weekday == weekday)
+}
+
+// Whether a date is the first under a parent's heading.
+fn Reader.opens_parents_notes(edit self) -> Bool {
+  parent = @new_parent.take() else return false
+  is_new = not @dating_parents.has(parent)
+  @dating_parents.add(parent)
+  is_new
+}
+
 // A date that leaves something out is read from the one above it, unless a second parent's notes
 // are starting again from the first.
-fn Reader.day_of(edit self, written: Written) -> Int? {
-  var is_new_parent = false
-  if @new_parent.take() is some(parent) {
-    is_new_parent = not @dating_parents.has(parent)
-    @dating_parents.add(parent)
-  }
-
+fn Reader.day_of(self, written: Written, is_new_parent: Bool) -> Int? {
   next = try @calendar.day_of(written, @last_date)
   (some(first), some(last)) = (@first_date, @last_date) else return next
   again = @calendar.day_of(written, first) else return next

@@ -2164,3 +2164,17 @@ test "yesterday, or today below an entry, holds back its entries down to the nex
     }
   }
 }
+
+test "a weekday goes back from a date that wasn't read, and a full date may go back" {
+  expect problems(["4 Jan 2027", "5 Jan 2072", "Mon"]) == [(2, :far_date), (3, :backward_date)]
+  expect problems(["Wed", "Tuesday was rough", "Mon"]) == [(2, :unclear_date), (3, :backward_date)]
+  expect problems(["Wed", "Tue 5 Jan", "Ada 1-2pm", "Mon 4 Jan", "Ada 1-2pm"]).is_empty()
+  expect sleeps(["Mon 4 Jan", "Sat", "Ada 1-2pm"]) == ["9/1 13:00 to 9/1 14:00"]
+}
+
+test "yesterday and today aren't babies, and are only dates on a line of their own" {
+  text = "Yesterday:\nAda 7pm-6am\nToday:\nBen nap 1-2pm\nCleo nap 1-2pm"
+  expect read(text, calendar).names == ["Ada", "Ben", "Cleo"]
+  expect entries(["Ada fed 9am", each("Yesterday was better", "So tired today"), "Ada fed 1pm"])
+    == entries(["Ada fed 9am, 1pm"])
+}

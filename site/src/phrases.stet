@@ -23,6 +23,7 @@ pub type Misread =
   | long_line
   | bad_date
   | unclear_date
+  | backward_date
   | far_date
   | no_date
 
@@ -43,6 +44,7 @@ pub fn Misread.explanation(self) -> Text {
     :long_line => "It's too long to read. Break it into several lines."
     :bad_date => "There's no such date."
     :unclear_date => "Write a date as “Mon 4 Jan”, and a remark in brackets."
+    :backward_date => "That goes back a day. Write the date in full, as “Mon 4 Jan”."
     :far_date => "That's over two years from the first date in the notes."
     :no_date => "There's no date above it that could be read."
   }
