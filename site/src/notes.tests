@@ -2178,3 +2178,9 @@ test "yesterday and today aren't babies, and are only dates on a line of their o
   expect entries(["Ada fed 9am", each("Yesterday was better", "So tired today"), "Ada fed 1pm"])
     == entries(["Ada fed 9am, 1pm"])
 }
+
+test "the hours that a baby had slept aren't the length of her waking" {
+  expect entries(["Ada down 7pm", "Ada woke 6am 11h sleep"])
+    == ["Ada fell asleep Mon 4 Jan 19:00", "Ada woke Tue 5 Jan 06:00"]
+  expect entries(["Ada down 1pm 45 min nap"]) == ["Ada slept Mon 4 Jan 13:00 to 13:45"]
+}
