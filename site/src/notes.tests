@@ -2184,3 +2184,41 @@ test "the hours that a baby had slept aren't the length of her waking" {
     == ["Ada fell asleep Mon 4 Jan 19:00", "Ada woke Tue 5 Jan 06:00"]
   expect entries(["Ada down 1pm 45 min nap"]) == ["Ada slept Mon 4 Jan 13:00 to 13:45"]
 }
+
+const wakings_told: [Str; 6] = [
+  "Ada woke 6am",
+  "all up at 06:00",
+  "6am Ada woke",
+  "Ada 6am awake",
+  "Ada woke and fed 6am",
+  "Ada down 7pm woke 6",
+]
+
+const lengths_told: [Str; 6] = ["11h", "45 min", "1h30", "10.5 hours", "1h 20m", "for 2 hrs"]
+const words_for_sleep: [Str; 6] = ["sleep", "nap", "of sleep", "asleep", "Slept", "zzz"]
+
+test "a length with a word for a sleep changes nothing after a waking, and only there" (
+  waking: Sixth,
+  length: Sixth,
+  word: Sixth,
+) {
+  (start, remark) = (wakings_told[waking], "{lengths_told[length]} {words_for_sleep[word]}")
+  for end in ["", ", fed 7am", " fed 7am", " nap 9-10am", " (good)"] {
+    // In a clause that leads with its time, the next entry has to as well.
+    if start.starts_with("6am") and end.starts_with(" ") { continue }
+    expect entries([start + end]) is not none
+    expect entries(["{start} {remark}{end}"]) == entries([start + end])
+  }
+
+  (own, nap) = (lengths_told[length], "Ada nap 9am {lengths_told[length]}")
+  expect entries(["Ada woke 6am {own}"])?.first()?.contains("was awake") == true
+  for joint in [", ", " "] {
+    expect entries(["Ada woke 6am{joint}9am {own} nap"]) == entries(["Ada woke 6am", nap])
+  }
+}
+
+test "a word for a sleep after a waking's length can still begin the next entry" {
+  next = each("asleep 2:30am", "down again at 2:30am")
+  expect sleeps(on_monday(["Ada 7pm-6am", "Ada up 2am for 30 min {next}"]))
+    == ["4/1 19:00 to 5/1 2:00", "5/1 2:30 to 5/1 6:00"]
+}
