@@ -65,6 +65,8 @@ The limit is that the notes can't always settle which morning is meant. A night 
 
 **Wakings that are only counted** get their line listed under "Not read", as in `all 7pm-6am, woke twice`. A waking with no time and no count, as in `woke happy` or `woke for a feed`, is skipped as a remark.
 
+**After a waking, a length that's followed by a word for a sleep is a remark,** as in `woke 6am 11h sleep` or `11h of sleep`. Any other length after a time is that entry's. The limits are that no other word may come between, so `woke 6am 11h total sleep` is awake until 5 pm, and that the entry needs its own word for a waking, so the `Ben 6:15 11h sleep` after one is a sleep from 6:15.
+
 **A waking that wasn't read puts its night in doubt.** That's any line under "Not read" that has a word for a waking, even in brackets. It's the night that begins on the line's date, and the night before too if no entry from noon on was read above it in its list. A night in doubt keeps its figure, with "a waking wasn't read" in place of any "at least", and its bar is hatched. It's left out of the typical night, the best night and the trend of nights. The lanes and the other figures don't change.
 
 The limits are that a line whose date can't be read affects no night, and that only the word is looked at. The words are "woke", "wake", "wakes", "woken", "waking", "wakings", "awake", "up", "crying", "cried", "end" and "ended". So `Ada spat up` puts its night in doubt, and `Ada fussing 2-3am` doesn't, even under `Wakings:`. Mending the line, or putting all of it in brackets with no time or count, clears the doubt.
@@ -92,7 +94,6 @@ Each of these can give a wrong figure with nothing under "Not read".
 
 - Should "awake" after a sleep deny it? `Ada nap 1-2pm, stayed awake` is a nap, and `Ada 7pm-6am, woke for a feed` is unbroken. They could be listed instead, but so would `woke happy` be.
 - Should a time that could be 12 hours out be listed? `Ada 7pm-7:15` is 15 minutes, `Ada 11:30-00:30` is 13 hours, and a date's first entry `all down 7:30` or `Ada down 7p` is in the morning.
-- Should a length after a time always be that entry's? `Ada woke 6am 11h sleep` has her awake until 5 pm.
 - Should notes have to give full dates? Weekdays by themselves run forward, so a list that's newest first has its trend reversed, and a second parent's weekdays need a heading such as "Dad's notes". Undated and weekday notes move when they're saved again on a later day. A first date with no year is within the last year, even if its weekday says otherwise. `Today`, `Teusday` and `5. Jan` aren't noticed as dates.
 - Should the page know when the clocks change? Two nights a year are an hour out.
 

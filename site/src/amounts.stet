@@ -86,7 +86,7 @@ fn end_of_remark(pieces: [Piece], from: Int, names: [Text], is_in_brackets: Bool
       has_name = true
     } else if at == from
         or meaning is some(:sleep | :nap | :bed | :wake | :hedge)
-        or is_time(pieces, at) {
+        or times.begins_at(pieces, at) {
       // What follows an amount, as in "Ada 90ml Ben 120ml down 7pm", may be said of all those
       // names.
       return if has_amount { none } else { end }
@@ -127,9 +127,4 @@ fn end_of_comment(pieces: [Piece], at: Int) -> Int? {
 
 fn is_name(piece: Piece, names: [Text]) -> Bool {
   piece is :word(word) and names.has(words.key_of(word))
-}
-
-fn is_time(pieces: [Piece], at: Int) -> Bool {
-  var next = at
-  (times.take_when(pieces, edit next) catch _ { return true }) is not none
 }

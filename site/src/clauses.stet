@@ -42,7 +42,8 @@ pub fn clauses_of(pieces: [Piece], names: [Text], is_under_all: Bool) -> List<Li
       continue
     }
 
-    if take_when(pieces, edit at) is some(when) {
+    if take_time_slept(pieces, edit at, clauses[last]) { continue }
+    if take_when(pieces, edit at, clauses[last]) is some(when) {
       if subject == :all { subject = :all_with_time }
       clauses[last].push(:when(when))
       continue
@@ -107,9 +108,48 @@ fn take_exception(
   none
 }
 
-fn take_when(pieces: [Piece], edit at: Int) -> When? {
+// In "woke 6am 11h sleep", the length isn't the waking's.
+fn take_when(pieces: [Piece], edit at: Int, clause: [Token]) -> When? {
   if is_amount(pieces, at) or is_count(pieces, at) { return none }
-  times.take_when(pieces, edit at) catch e { fail Misread.bad_time(e.text) }
+  from = at
+  when = try (times.take_when(pieces, edit at) catch e { fail Misread.bad_time(e.text) })
+  if when is :lasting(start, _)
+      and times.end_of_length(pieces, from) is none
+      and end_of_time_slept(pieces, at) is some(end)
+      and ends_in_waking(clause + [:when(when)]) {
+    at = end
+    return :at(start)
+  }
+
+  when
+}
+
+// Moves past a remark such as the "11h sleep" of "6am Ada woke 11h sleep", if one begins at `at`.
+// One that comes straight after the time is passed along with that.
+fn take_time_slept(pieces: [Piece], edit at: Int, clause: [Token]) -> Bool {
+  length_end = times.end_of_length(pieces, at) else return false
+  end = end_of_time_slept(pieces, length_end) else return false
+  if not ends_in_waking(clause) { return false }
+  at = end
+  true
+}
+
+fn ends_in_waking(clause: [Token]) -> Bool {
+  groups = groups_of(clause)
+  groups[groups.size - 1].any(token => token.meaning() == :wake)
+}
+
+// Where the remark ends, if a word for a sleep follows the length that ends at `at`. A word that has
+// a time of its own is left for the next entry.
+fn end_of_time_slept(pieces: [Piece], at: Int) -> Int? {
+  word = if word_at(pieces, at) == "of" { at + 1 } else { at }
+  if words.meaning_of(word_at(pieces, word)) is not some(:sleep | :nap | :bed) { return none }
+  var next = word + 1
+  while not times.begins_at(pieces, next) and words.meaning_of(word_at(pieces, next)) == :filler {
+    next += 1
+  }
+
+  if times.begins_at(pieces, next) { word } else { word + 1 }
 }
 
 // Reads an exception along with the brackets or commas that set it off, as they don't end the

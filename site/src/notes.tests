@@ -2204,13 +2204,14 @@ test "a length with a word for a sleep changes nothing after a waking, and only 
 ) {
   (start, remark) = (wakings_told[waking], "{lengths_told[length]} {words_for_sleep[word]}")
   for end in ["", ", fed 7am", " fed 7am", " nap 9-10am", " (good)"] {
-    // In a clause that leads with its time, the next entry has to as well.
-    if start.starts_with("6am") and end.starts_with(" ") { continue }
+    // With no comma, a verb that follows its time would go with the next entry's.
+    if start is "6am Ada woke" | "Ada 6am awake" and end.starts_with(" ") { continue }
     expect entries([start + end]) is not none
     expect entries(["{start} {remark}{end}"]) == entries([start + end])
   }
 
-  (own, nap) = (lengths_told[length], "Ada nap 9am {lengths_told[length]}")
+  own = lengths_told[length]
+  nap = "Ada nap 9am {own}"
   expect entries(["Ada woke 6am {own}"])?.first()?.contains("was awake") == true
   for joint in [", ", " "] {
     expect entries(["Ada woke 6am{joint}9am {own} nap"]) == entries(["Ada woke 6am", nap])

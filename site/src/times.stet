@@ -48,6 +48,12 @@ pub fn take_when(pieces: [Piece], edit at: Int) -> When? {
   take_end(start, pieces, edit at)
 }
 
+// Whether a time begins at `at`, even one that can't be read.
+pub fn begins_at(pieces: [Piece], at: Int) -> Bool {
+  var next = at
+  (take_when(pieces, edit next) catch _ { return true }) is not none
+}
+
 fn take_end(start: Time, pieces: [Piece], edit at: Int) -> When {
   var next = at + 1
   if is_dash(pieces, at) {
@@ -119,6 +125,12 @@ pub fn is_volume(unit: Str) -> Bool { unit is "ml" | "mls" | "oz" }
 
 pub fn is_unit(word: Str) -> Bool {
   minutes_in(word) is not none or is_volume(word) or word is "cc" | "g" | "x" | "times"
+}
+
+pub fn end_of_length(pieces: [Piece], at: Int) -> Int? {
+  var next = at
+  _ = try take_length(pieces, edit next)
+  next
 }
 
 // Reads "45 min", "1.5h", "1h20" or "1h 20m".
