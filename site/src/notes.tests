@@ -2223,3 +2223,9 @@ test "a word for a sleep after a waking's length can still begin the next entry"
   expect sleeps(on_monday(["Ada 7pm-6am", "Ada up 2am for 30 min {next}"]))
     == ["4/1 19:00 to 5/1 2:00", "5/1 2:30 to 5/1 6:00"]
 }
+
+test "7p is in the evening" {
+  expect sleeps(on_monday(["Ada down 7p", "Ada woke 6a 11h sleep"])) == ["4/1 19:00 to 5/1 6:00"]
+  expect entries(["Ada 7:30p-6a"]) == ["Ada slept Mon 4 Jan 19:30 to 06:00"]
+  expect entries(["Ada nap 1-1:45 a bit short"]) == ["Ada slept Mon 4 Jan 13:00 to 13:45"]
+}
