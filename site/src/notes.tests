@@ -2229,3 +2229,31 @@ test "7p is in the evening" {
   expect entries(["Ada 7:30p-6a"]) == ["Ada slept Mon 4 Jan 19:30 to 06:00"]
   expect entries(["Ada nap 1-1:45 a bit short"]) == ["Ada slept Mon 4 Jan 13:00 to 13:45"]
 }
+
+type MinuteOfDay = Int where 0 <= it < 1440
+
+test "an a or p that's joined to a time is am or pm, and one that stands apart isn't" (
+  from: MinuteOfDay,
+  length: Fives,
+  is_upper_case: Bool,
+) {
+  for form in [
+    "A down <", "A <->", "< A fed 90ml", "all <-> (B up <)", "A up <-?", "B down <, C >",
+  ] {
+    lines = ["m", ""].map(ending => {
+      ends = [from, from + 50 * length].map(at => {
+        written = clock_time(at, true).replace(":00", "").replace("m", ending)
+        if is_upper_case { written.upper_ascii() } else { written }
+      })
+
+      "Babies: A, B, C\n" + form.replace("<", ends[0]).replace(">", ends[1])
+    })
+
+    expect not read(lines[0], calendar).facts.is_empty()
+    expect read(lines[1], calendar) == read(lines[0], calendar)
+  }
+
+  bare = "{from / 60 % 12 + 1}:{(from % 60).zero_pad(2)}"
+  expect entries(["Ada nap {bare} a bit short"]) == entries(["Ada nap {bare}"])
+  expect entries(["Ada fed {bare} 90a"]) == entries(["Ada fed {bare}"])
+}
