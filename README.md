@@ -85,7 +85,7 @@ The brief left these open:
 | In step | Of the known minutes when any baby slept, the share when all three did. |
 | Better, converging | The last seven usable days against the first seven, or halves of at least four. A change of under 30 minutes, or 5 points, is level. |
 | Pinching out | Zooming out. |
-| Times | With no am or pm, they're taken in order through the day. Small hours that are written below an afternoon or an evening are the next morning's. They're clock times, so a sleep over a change of the clocks is an hour out. A nap of over 8 hours needs am or pm on both times. The number in `2)`, `nap 2:`, `x2` or `2 feeds` isn't one. |
+| Times | An `a` or `p` that's joined to a time, as in `7:30p-6a`, is am or pm. With no am or pm, they're taken in order through the day. Small hours that are written below an afternoon or an evening are the next morning's. They're clock times, so a sleep over a change of the clocks is an hour out. A nap of over 8 hours needs am or pm on both times. The number in `2)`, `nap 2:`, `x2` or `2 feeds` isn't one. |
 | Dates | 4/1 is read in the browser's order, unless a date such as 13/1 settles it. Notes with no dates are today's. A date with no year is the nearest to the one above, unless that leaps into the future and it fits the start of the notes. A weekday is the next such day, but the one that opens "Dad's notes" goes back to the first week, unless it carries straight on. A date over two years from the first is refused. |
 
 ## Open questions

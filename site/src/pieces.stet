@@ -1,5 +1,6 @@
 // Cuts a line of notes into words, numbers and the few signs that matter.
 import unicode
+import ./times
 
 // A number keeps its inner signs, as in "7:30", "9.15" and "4/1/27".
 pub type Piece = word(Text) | number(Text) | dash | comma | colon | question | bracket | hash
@@ -33,7 +34,12 @@ fn cut(chars: [Char]) -> List<Piece> {
     if char.is_digit() {
       pieces.push(:number(take_run(chars, edit at, ":./", c => c.is_digit())))
     } else if is_in_word(char) {
-      pieces.push(:word(take_word(chars, edit at)))
+      is_joined = at > 0 and chars[at - 1].is_digit()
+      var word = take_word(chars, edit at)
+
+      // Only here can the "a" of "6a" be told from that of "6 a bit early".
+      if is_joined and word is "a" | "A" | "p" | "P" and ends_in_time(pieces) { word.add("m") }
+      pieces.push(:word(word))
     } else {
       if sign(char) is some(piece) { pieces.push(piece) }
       at += 1
@@ -41,6 +47,10 @@ fn cut(chars: [Char]) -> List<Piece> {
   }
 
   pieces
+}
+
+fn ends_in_time(pieces: [Piece]) -> Bool {
+  pieces.last() is some(:number(text)) and times.is_time_of_day(text)
 }
 
 fn without_list_number(line: Str) -> Str {

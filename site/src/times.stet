@@ -95,6 +95,8 @@ fn take_time(pieces: [Piece], edit at: Int) -> Time? {
   time
 }
 
+pub fn is_time_of_day(number: Str) -> Bool { time_of(number, "") is not none }
+
 fn time_of(text: Str, suffix: Str) -> Time? {
   (hours_text, minutes_text) = hours_and_minutes(text)
   (hours, minutes) = (try hours_text.to_int(), try minutes_text.to_int())
