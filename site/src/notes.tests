@@ -2257,3 +2257,10 @@ test "an a or p that's joined to a time is am or pm, and one that stands apart i
   expect entries(["Ada nap {bare} a bit short"]) == entries(["Ada nap {bare}"])
   expect entries(["Ada fed {bare} 90a"]) == entries(["Ada fed {bare}"])
 }
+
+test "a baby who's excepted for her amount was fed with the rest" {
+  expect entries([each("all fed 6pm except Cleo 60ml", "all fed 6pm but Cleo only 30ml")])
+    == entries(["all fed 6pm"])
+  expect entries([each("all fed 6pm except Cleo", "all fed 6pm except Cleo 0ml")])
+    == entries(["Ada and Ben fed 6pm"])
+}
