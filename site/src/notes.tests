@@ -2264,3 +2264,56 @@ test "a baby who's excepted for her amount was fed with the rest" {
   expect entries([each("all fed 6pm except Cleo", "all fed 6pm except Cleo 0ml")])
     == entries(["Ada and Ben fed 6pm"])
 }
+
+const own_amounts: [Str; 6] = [
+  "#ml", "only # ml", "(#oz)", "who had #ml", "- #ml formula", "only (#)",
+]
+
+const volumes: [(Str, Bool); 6] = [
+  ("0", false), ("00", false), ("0.0", false), ("0.5", true), ("4", true), ("120", true),
+]
+
+test "an excepted baby is fed with the rest just when her amount is above zero" (
+  exception: Sixth,
+  first: log.Baby,
+  second: log.Baby,
+  style: Sixth,
+  volume: Sixth,
+) {
+  excepted = Set.of([first, second]).keys().map(baby => baby_names[baby]).join(" and ")
+  (number, is_fed) = volumes[volume]
+  (left_out, amount) =
+    ("{excepting[exception]} {excepted}", own_amounts[style].replace("#", number))
+  for (line, meant) in [
+    ("all fed 6pm {left_out} {amount}", "? fed 6pm"),
+    ("all fed 6pm 90ml, {left_out} {amount}", "? fed 6pm"),
+    ("all {left_out} fed 6pm, {excepted} {amount}", "? fed 6pm"),
+    (
+      "all fed 2pm, fed 6pm {left_out} {amount}, all down 7pm",
+      "all fed 2pm, ? fed 6pm, all down 7pm",
+    ),
+  ] {
+    found = entries([line])
+    expect found is not none
+    expect found == entries([meant.replace("?", if is_fed { "all" } else { "all {left_out}" })])
+  }
+}
+
+test "an amount gives an excepted baby just the feed, and only if she has no time of her own" {
+  (line, meant): (Str, Str) = each(
+    ("all fed 6pm (except Cleo 60ml)", "all fed 6pm"),
+    ("all fed 6pm (but Cleo only 30)", "all fed 6pm"),
+    ("all fed 6pm except Ben and Cleo, Ben 0ml, Cleo 60ml", "Ada and Cleo fed 6pm"),
+    ("all fed 6pm except Ben and Cleo, Ben 60ml Cleo 0ml", "Ada and Ben fed 6pm"),
+    ("all fed 6pm except Cleo, 60ml Cleo", "all fed 6pm"),
+    ("all fed 2pm except Cleo, 6pm, Ada 90ml", "Ada and Ben fed 2pm, 6pm"),
+    ("all but Cleo fed 6pm 90ml", "Ada and Ben fed 6pm"),
+    ("all fed 6pm except Cleo 60ml at 6:30", "Ada and Ben fed 6pm, Cleo fed 6:30pm"),
+    ("all fed 6pm except Cleo 6:30, Cleo 60ml", "Ada and Ben fed 6pm, Cleo fed 6:30pm"),
+    ("all fed and down 7pm except Cleo 60ml", "Ada and Ben fed and down 7pm, Cleo fed 7pm"),
+    ("all fed 6pm except Cleo 60ml, down 7pm", "all fed 6pm, Ada and Ben down 7pm"),
+    ("all down 7pm except Cleo 60ml", "Ada and Ben down 7pm"),
+  )
+
+  expect entries([line]) is not none and entries([line]) == entries([meant])
+}
