@@ -55,7 +55,7 @@ The limit is that the notes can't always settle which morning is meant. A night 
 
 **A heading** such as `Ada:`, `Feeds:` or `Ben's naps` supplies what the lines below leave out. A baby's name or a part of the day ends a heading of verbs, unless such headings began straight under it. One unknown word, as in `Bne:`, ends a baby's heading. With no colon, a line such as "Crying again" is a remark.
 
-**"All but Cleo" says nothing about Cleo,** unless she woke within the sleep, as below. After "all", or a word that means it, "but", "except", "except for", "apart from" and "not" leave out the one or two babies named next. They can come before the time or after it, in a heading, or in brackets. In a line of several entries, they go with the one that they're beside and those that carry on from it. A baby who's left out can have a time of her own, as in `all down 7pm except Cleo 7:30`. If a line has "all" and any other name with no time of its own, apart from a feed's amounts, it's listed under "Not read", as is a line whose exception is misspelled or has no "all". Naming all three, as in `Ada, Ben and Cleo all asleep 7pm`, is fine. Brackets, and whatever follows a `#`, are skipped unless they time or count a waking, or name a baby in a line about all. So are most remarks after a whole entry, unless they deny a sleep.
+**"All but Cleo" says nothing about Cleo,** unless she woke within the sleep or has an amount, as below. After "all", or a word that means it, "but", "except", "except for", "apart from" and "not" leave out the one or two babies named next. They can come before the time or after it, in a heading, or in brackets. In a line of several entries, they go with the one that they're beside and those that carry on from it. A baby who's left out can have a time of her own, as in `all down 7pm except Cleo 7:30`. If a line has "all" and any other name with no time of its own, apart from a feed's amounts, it's listed under "Not read", as is a line whose exception is misspelled or has no "all". Naming all three, as in `Ada, Ben and Cleo all asleep 7pm`, is fine. Brackets, and whatever follows a `#`, are skipped unless they time or count a waking, or name a baby in a line about all. So are most remarks after a whole entry, unless they deny a sleep.
 
 **Names share an entry only if they're a list.** With other words between them, as in `Ada fussy, Ben and Cleo nap 1-2`, the line is listed under "Not read". So give each baby a name of one word. A line is listed too if it says the same of a sibling and gives no time, as in `Ada woke 2am, Ben too` or `nap 1-2 Ada, Ben`.
 
@@ -71,7 +71,9 @@ The limit is that the notes can't always settle which morning is meant. A night 
 
 The limits are that a line whose date can't be read affects no night, and that only the word is looked at. The words are "woke", "wake", "wakes", "woken", "waking", "wakings", "awake", "up", "crying", "cried", "end" and "ended". So `Ada spat up` puts its night in doubt, and `Ada fussing 2-3am` doesn't, even under `Wakings:`. Mending the line, or putting all of it in brackets with no time or count, clears the doubt.
 
-**After a feed of "all", a name with an amount is skipped,** as in `all fed 6pm, Ada 90ml, Ben 4oz` or `all fed 2am (Ada 90, Ben 120)`. The rest of the line is read as if it weren't there. An amount has ml or oz, or is a plain number in brackets straight after the feed. So `(Cleo 7)` is an amount there, while `(Cleo 7pm)`, `(Cleo 6.30)`, `(Cleo 1830)` and `(Cleo at 7)` are times. `Cleo 100ml at 6:30` is still Cleo's own feed, and `all fed 6pm except Cleo 60ml` still leaves her out.
+**After a feed of "all", a name with an amount is skipped,** as in `all fed 6pm, Ada 90ml, Ben 4oz` or `all fed 2am (Ada 90, Ben 120)`. The rest of the line is read as if it weren't there. An amount has ml or oz, or is a plain number in brackets straight after the feed. So `(Cleo 7)` is an amount there, while `(Cleo 7pm)`, `(Cleo 6.30)`, `(Cleo 1830)` and `(Cleo at 7)` are times. `Cleo 100ml at 6:30` is still Cleo's own feed.
+
+**An excepted baby with an amount above zero, and no time, fed with the rest,** as in `all fed 6pm except Cleo 60ml` or `but Cleo only 30ml`. With `0ml` or no amount, she's left out. The limits are that the amount has to come after the feed's time, with no comma between it and her name, and that she only gets the feed. So `all fed and down 7pm except Cleo 60ml` and `all fed 6pm except Cleo 60ml, down 7pm` don't put her down.
 
 **"Still asleep" starts no sleep and ends none,** whatever time or range it has. So does "still sleeping". **"Still awake" or "still up" means that the baby is awake then.** If she was last noted going to sleep, even in that same minute, the time since then is unknown, and is listed with the forgotten entries. If she was last noted waking, she has been awake since, for up to 6 hours, or 3 of the night.
 

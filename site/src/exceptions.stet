@@ -69,6 +69,15 @@ pub fn punctuations(pieces: [Piece], names: [Text]) -> List<List<Piece>> {
   ways
 }
 
+// Leaves off words such as "except for" that are still waiting for a name.
+pub fn without_opening(pieces: [Piece]) -> [Piece] {
+  for at in 0..pieces.size {
+    if end_of_opening(pieces, at) == pieces.size { return pieces[..at] }
+  }
+
+  pieces
+}
+
 // Where a name would come, if the words at `at` could open an exception.
 fn end_of_opening(pieces: [Piece], at: Int) -> Int? {
   if word_at(pieces, at) is not ("but" | "except" | "apart" | "not") { return none }
@@ -80,7 +89,7 @@ fn end_of_opening(pieces: [Piece], at: Int) -> Int? {
   next
 }
 
-fn baby_at(pieces: [Piece], at: Int, names: [Text]) -> Baby? {
+pub fn baby_at(pieces: [Piece], at: Int, names: [Text]) -> Baby? {
   some(:word(word)) = pieces.get(at) else return none
   Baby.of(try names.find(words.key_of(word)))
 }

@@ -1,5 +1,5 @@
 // Reads a whole page of rough notes. Each line is taken whole, or else is reported and left out.
-import ./amounts
+import ./amounts { Skipped }
 import ./dates { Calendar, Written }
 import ./denials
 import ./exceptions
@@ -123,19 +123,20 @@ fn Reader.read_line(edit self, line: Dated, text: Str, number: Int) {
 
   if text.size > longest_line { fail Misread.long_line }
   if words.declared_names(line.rest) is not none { return }
-  var meant = @meaning_of(@pieces_of(line, text, notes_waking))
+  var written = @pieces_of(line, text, notes_waking)
+  var meant = @meaning_of(written.pieces)
 
   // Beside "all", a comment such as "(not Cleo)" or "(Cleo awake)" changes who is meant.
   if meant.is_about_all() and line.comments.any(comment => @has_name(comment)) {
-    meant =
-      @meaning_of(@pieces_of(line, text, comment => notes_waking(comment) or @has_name(comment)))
+    written = @pieces_of(line, text, comment => notes_waking(comment) or @has_name(comment))
+    meant = @meaning_of(written.pieces)
   }
 
   match meant {
     :entries(found) => {
       @pass_entry(line)
       if @is_denied(found, line, text) { fail Misread.denied }
-      @add_entries(found, number)
+      @add_entries(amounts.put_back(found, written.servings), number)
     }
     :timeless(said) => @read_heading(said, line)
   }
@@ -149,13 +150,14 @@ fn Reader.pass_entry(edit self, line: Dated) {
 
 // What follows a line's date, with the comments that `is_kept` picks and without each baby's
 // amount.
-fn Reader.pieces_of(self, line: Dated, text: Str, is_kept: fn([Piece]) -> Bool) -> List<Piece> {
+fn Reader.pieces_of(self, line: Dated, text: Str, is_kept: fn([Piece]) -> Bool) -> Skipped {
   if not line.comments.any(comment => amounts.is_amount(comment) or is_kept(comment)) {
     return amounts.skip(line.rest, @keys, start => @meaning_of(start))
   }
 
   fuller = pieces.pieces_keeping(text, comment => amounts.is_amount(comment) or is_kept(comment))
-  after_date(amounts.skip(fuller, @keys, start => @meaning_of(after_date(start))))
+  skipped = amounts.skip(fuller, @keys, start => @meaning_of(after_date(start)))
+  Skipped { ..skipped, pieces: after_date(skipped.pieces) }
 }
 
 // Another punctuation is only taken if it shows that a baby woke within a sleep for all.
@@ -182,7 +184,7 @@ fn Reader.is_denied(self, found: [Phrase], line: Dated, text: Str) -> Bool {
     text,
     it => notes_waking(it) or denials.opens_with_denial(it) or (is_about_all and @has_name(it)),
   )
-  denials.denies_sleep(written, found, start => @meaning_of(start))
+  denials.denies_sleep(written.pieces, found, start => @meaning_of(start))
 }
 
 // A comment that times a waking or counts some is read, since the sleep around it wasn't unbroken.
@@ -307,6 +309,7 @@ fn Reader.place(self, found: [Phrase], date: Int = 0, line: Int = 0) -> Placed {
       is_new_to_line = index > 0 and not added.any(fact => fact.baby == baby)
       if is_new_to_line and line_start is some(sibling) { cursor.move_near(sibling) }
       var events = facts.events_of(phrase, date, edit cursor)
+      if phrase.only_fed.has(baby) { events.retain(event => event is :fed(_)) }
 
       // In "all woke 6am, Ada 6:15", the second time is a waking too, and isn't "still awake".
       if found[..index].all(it => it.babies == phrase.babies or not it.babies.has(baby))

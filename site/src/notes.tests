@@ -1130,7 +1130,6 @@ test "a name with an amount can still have a time of its own" {
   expect entries(["all fed 6pm{own}"]) == entries(["all fed 6pm, Cleo fed 6:30pm"])
   expect entries(["all fed 6pm Ada 90ml Ben 120ml down 7pm"])
     == entries(["all fed 6pm, Ada and Ben down 7pm"])
-  expect entries(["all fed 6pm except Cleo 60ml"]) == entries(["Ada and Ben fed 6pm"])
 }
 
 test "a number is still a time where it can't be an amount" {
@@ -1179,7 +1178,7 @@ const after_amounts: [Str; 6] = [
 
 type Servings = List<(log.Baby, u8, u8)> where 1 <= it.size <= 3
 
-test "amounts after a feed of all change nothing, and any other name is refused" (
+test "amounts after a feed of all only feed an excepted baby, and any other name is refused" (
   feed: Sixth,
   servings: Servings,
   setting: Setting,
@@ -1193,6 +1192,13 @@ test "amounts after a feed of all change nothing, and any other name is refused"
   })
 
   (start, end) = (feeds_of_all[feed], after_amounts[after])
+
+  // The feed that leaves Ben out is his too if he has an amount.
+  is_ben_fed = any i, (baby, _, number) in servings {
+    baby == 1 and (number > 0 or remarks[i].contains(".5"))
+  }
+
+  with_ben = entries([start.replace(" but Ben", "")]) else []
   for is_refused in [false, true] {
     if is_refused { remarks.push("Cleo asleep") }
     listed = match setting {
@@ -1204,8 +1210,9 @@ test "amounts after a feed of all change nothing, and any other name is refused"
     if is_refused {
       expect entries([start + listed]) is none
     } else {
-      expect entries([start + end]) is not none
-      expect entries([start + listed + end]) == entries([start + end])
+      plain = entries([start + end]) else panic("the line isn't read without its amounts")
+      rest = plain[entries([start])?.size else 0..]
+      expect entries([start + listed + end]) == if is_ben_fed { with_ben + rest } else { plain }
     }
   }
 }
@@ -2303,6 +2310,10 @@ test "an amount gives an excepted baby just the feed, and only if she has no tim
   (line, meant): (Str, Str) = each(
     ("all fed 6pm (except Cleo 60ml)", "all fed 6pm"),
     ("all fed 6pm (but Cleo only 30)", "all fed 6pm"),
+    ("all fed 6pm except Cleo (only 30ml)", "all fed 6pm"),
+    ("all fed 2pm, 6pm except Cleo 60ml", "all fed 2pm, 6pm"),
+    ("Feeds:\nall 6pm but Cleo only 30ml", "all fed 6pm"),
+    ("all fed 6pm except Cleo, 60ml", "Ada and Ben fed 6pm"),
     ("all fed 6pm except Ben and Cleo, Ben 0ml, Cleo 60ml", "Ada and Cleo fed 6pm"),
     ("all fed 6pm except Ben and Cleo, Ben 60ml Cleo 0ml", "Ada and Ben fed 6pm"),
     ("all fed 6pm except Cleo, 60ml Cleo", "all fed 6pm"),

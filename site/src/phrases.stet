@@ -70,6 +70,8 @@ pub data Phrase {
   is_all: Bool,
   // Those of its babies who were left out of an entry for all, just before this one of their own.
   excepted: List<Baby> = [],
+  // Those who were left out of it, and only have its feed because they have an amount.
+  only_fed: List<Baby> = [],
   // Whether words that aren't its own come after it, and before the next.
   has_remark: Bool = false,
 }
