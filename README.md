@@ -36,7 +36,7 @@ It's written in Stet, whose pages are experimental. It has only been tried in Ch
 
 **A sleep ends at the first note of its waking that's a time by itself,** and the baby is never shown asleep again until she's next noted falling asleep. She's awake from there through the later notes, where each is within 20 minutes of the last, as in `woke 1am`, `crying 1:15` and `crying 1:30`. A later note may also be a "still awake" or the end of a range. If it comes over 20 minutes after the last, and isn't a "still awake", the time between is unknown, even where a range covers it. So `down 1pm, up 2pm` and the other parent's `down 1:05pm, up 2:10pm` end at 14:00. The limit is that `all woke 6am, Ada 6:15` wakes Ada at 6 too. Write `except Ada 6:15`.
 
-**A waking that either parent noted breaks the sleep.** A feed never does, since it may be a dream feed. No minute of a waking that's written as a range or with a length is sleep, and two of those that overlap or touch are one, from the earlier start to the later end. However they're written, two accounts of which one ends just as the other begins are one waking. Where accounts that are written by their ends overlap, as `woke 1, asleep 1:30` might, the baby is awake from the first waking to the first falling asleep. A waking and a falling asleep in the same minute, with nothing else near, are where the two halves of a sleep meet.
+**A waking that either parent noted breaks the sleep.** A feed never does, since it may be a dream feed. No minute of a waking that's written as a range or with a length is sleep, and two of those that overlap or touch are one, from the earlier start to the later end. However they're written, two accounts of which one ends just as the other begins are one waking. Where accounts that are written by their ends overlap, as `woke 1, asleep 1:30` might, only the minutes that they have in common are known to be awake, and those between wakings that are within 20 minutes. A waking and a falling asleep in the same minute, with nothing else near, are where the two halves of a sleep meet.
 
 There are two limits. A waking of no length, such as `woke 1am, asleep 1am`, doesn't break a sleep. Nor does a gap between one parent's ranges that the other's range meets exactly: `7pm-1am` and `2-6am` on separate lines are one sleep if the other parent wrote `7pm-2am` or `1-6am`. Writing the waking as `up 1-2am` always breaks it.
 
@@ -88,16 +88,18 @@ The brief left these open:
 | Better, converging | The last seven usable days against the first seven, or halves of at least four. A change of under 30 minutes, or 5 points, is level. |
 | Pinching out | Zooming out. |
 | Times | An `a` or `p` that's joined to a time, as in `7:30p-6a`, is am or pm. With no am or pm, they're taken in order through the day. Small hours that are written below an afternoon or an evening are the next morning's. They're clock times, so a sleep over a change of the clocks is an hour out. A nap of over 8 hours needs am or pm on both times. The number in `2)`, `nap 2:`, `x2` or `2 feeds` isn't one. |
-| Dates | 4/1 is read in the browser's order, unless a date such as 13/1 settles it. Notes with no dates are today's. A date with no year is the nearest to the one above, unless that leaps into the future and it fits the start of the notes. A weekday is the next such day, but the one that opens "Dad's notes" goes back to the first week, unless it carries straight on. A date over two years from the first is refused. |
+| Dates | 4/1 is read in the browser's order, unless a date such as 13/1 settles it. Notes with no dates are today's. A date with no year is the nearest to the one above, unless that leaps into the future and it fits the start of the notes. A weekday is the next such day, unless it goes back a day, as above. The one that opens "Dad's notes" goes back to the first week, unless it carries straight on. A date over two years from the first is refused. |
 
-## Open questions
+## Limits
 
-Each of these can give a wrong figure with nothing under "Not read".
+These are settled, as are the limits beside each rule above. Each can give a wrong figure with nothing under "Not read".
 
-- Should "awake" after a sleep deny it? `Ada nap 1-2pm, stayed awake` is a nap, and `Ada 7pm-6am, woke for a feed` is unbroken. They could be listed instead, but so would `woke happy` be.
-- Should a time that could be 12 hours out be listed? `Ada 7pm-7:15` is 15 minutes, `Ada 11:30-00:30` is 13 hours, and a date's first entry `all down 7:30` or `Ada down 7p` is in the morning.
-- Should notes have to give full dates? Weekdays by themselves run forward, so a list that's newest first has its trend reversed, and a second parent's weekdays need a heading such as "Dad's notes". Undated and weekday notes move when they're saved again on a later day. A first date with no year is within the last year, even if its weekday says otherwise. `Today`, `Teusday` and `5. Jan` aren't noticed as dates.
-- Should the page know when the clocks change? Two nights a year are an hour out.
+- **Other wordings of a denial or a waking** are remarks. `Ada nap 1-2pm, stayed awake` is a nap, and `Ada 7pm-6am, woke for a feed` is unbroken.
+- **A time with no am or pm can be 12 hours out.** `Ada 7pm-7:15` is 15 minutes, `Ada 11:30-00:30` is 13 hours, and a date's first entry `all down 7:30` is in the morning. So is `Ada down 7 p`, since the `p` isn't joined.
+- **Dates that aren't written in full are guessed.** A second parent's weekdays need a heading such as "Dad's notes". Undated and weekday notes move when they're saved again on a later day. A first date with no year is within the last year, even if its weekday says otherwise. `Last night`, `Teusday` and `5. Jan` aren't noticed as dates.
+- **The page doesn't know when the clocks change,** so two nights a year are an hour out.
+
+Three more get a line listed under "Not read": a nap of over 8 hours without am or pm on both times, a line of over 3,000 bytes, and a date over two years from the first.
 
 ## What's proved, and what's tested
 
@@ -136,8 +138,9 @@ The proofs start from the entries as the "As read" tab lists them, and stop at t
 
 **The rest is only tested:**
 
-- Reading the notes and placing their times, including night shifts, headings, "all but", lists of names, denials, amounts and "still", and that dated lines can come in any order.
+- Reading the notes and placing their times, including night shifts, headings, "all but", lists of names, denials, amounts, lengths, dates that can't be read and "still", and that dated lines can come in any order.
 - That a waking which is written by its ends, or as a gap between ranges, breaks the sleep, and that accounts which touch are one waking. The code is proved to follow joining.stet there, but only tests say that this is enough.
+- That a baby is shown awake through a waking's later notes, and through a long waking at night that's written as a range. The code is proved to follow pairing.stet and joining.stet there too.
 - That the minutes where two halves meet are the right ones to leave out of the wakings, and to join across in judging a night. The claims take that rule from the code.
 - Which reason and line a forgotten entry is listed with, that the chart has no more days than it needs, the usual day, and how the days are cut into weeks.
 - All that the page words, draws and does, including that it passes the brushed days to each figure. Page tests read the figures, the table and the drawings back, and compare them with answers worked out by hand. A trackpad's pinch isn't tested, since the test's browser can't send one. A pinch with two fingers is.
