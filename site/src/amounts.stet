@@ -1,5 +1,5 @@
-// Skips what each baby drank, as in "all fed 6pm, Ada 90ml, Ben 120ml". An amount only matters for a
-// baby who was excepted, since it shows that she fed after all.
+// Skips what each baby drank, as in "all fed 6pm, Ada 90ml, Ben 120ml". An amount only matters for
+// a baby who was excepted, since it shows that she fed after all.
 import ./exceptions
 import ./log { Baby }
 import ./phrases { Line, Phrase }
@@ -85,7 +85,8 @@ fn may_have_amount(pieces: [Piece]) -> Bool {
 
 // The place of the feed of all that a remark's amounts belong to, among the phrases before it.
 fn feed_of<E>(remark: [Piece], before: [Piece], read: fn([Piece]) -> Line fails E) -> Int? {
-  :entries(found) = (read(exceptions.without_opening(before)) catch _ { return none }) else return none
+  :entries(found) =
+    (read(exceptions.without_opening(before)) catch _ { return none }) else return none
   feed = try found.find_last_where(is_feed_of_all)
 
   // In "all fed 6pm, down 7pm (Cleo 8)", the 8 is a time.

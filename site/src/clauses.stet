@@ -139,8 +139,8 @@ fn ends_in_waking(clause: [Token]) -> Bool {
   groups[groups.size - 1].any(token => token.meaning() == :wake)
 }
 
-// Where the remark ends, if a word for a sleep follows the length that ends at `at`. A word that has
-// a time of its own is left for the next entry.
+// Where the remark ends, if a word for a sleep follows the length that ends at `at`. A word that
+// has a time of its own is left for the next entry.
 fn end_of_time_slept(pieces: [Piece], at: Int) -> Int? {
   word = if word_at(pieces, at) == "of" { at + 1 } else { at }
   if words.meaning_of(word_at(pieces, word)) is not some(:sleep | :nap | :bed) { return none }

@@ -158,7 +158,6 @@ fn still_up(marks: [Mark]) -> List<Bool> {
   for i, mark in marks {
     invariant up.size == i and every k in 0..i { up[k] == pairing.is_still_up(marks, marks[k]) }
 
-    proof pairing.still_up_by_index(marks, i)
     carries_on =
       i > 0 and up[i - 1] and mark.change != :fell_asleep and mark.at - marks[i - 1].at <= leeway
     up.push(mark.is_lone_waking() or carries_on)
@@ -184,7 +183,6 @@ fn woken(marks: [Mark]) -> Stretches {
         == (i > 0 and minute < marks[i - 1].at and pairing.has_woken(marks, minute))
     }
 
-    proof pairing.woken_by_index(marks, i)
     if has_woken and marks[i - 1].at < mark.at {
       spans.push(Span { from: marks[i - 1].at, to: mark.at })
     }

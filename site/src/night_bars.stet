@@ -22,7 +22,8 @@ live all_nights = nursery.study.nights_in(nursery.days)
 live pitch = (@width - 2.0 * margin) / F64(nursery.days.count())
 
 // The top of the scale is an even number of hours.
-live most_hours = 2 * max(1, (@all_nights.map(night => night.minutes()).max() else 0).ceil_div(2 * hour))
+live most_hours =
+  2 * max(1, (@all_nights.map(night => night.minutes()).max() else 0).ceil_div(2 * hour))
 
 fn x_of(day: Int) -> F64 { margin + F64(day - nursery.days.first) * @pitch }
 

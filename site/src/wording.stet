@@ -58,7 +58,11 @@ pub fn figure(one: Night) -> Text {
     return if one.is_certain { "none" } else { "unknown" }
   }
 
-  if one.is_certain or one.is_doubted { length(one.minutes()) } else { "at least {length(one.minutes())}" }
+  if one.is_certain or one.is_doubted {
+    length(one.minutes())
+  } else {
+    "at least {length(one.minutes())}"
+  }
 }
 
 // "woke Tue 5 Jan 02:10"

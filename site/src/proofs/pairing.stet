@@ -152,29 +152,10 @@ pub proof fn asleep_by_index(marks: [Mark]) {
   }
 }
 
-pub proof fn still_up_by_index(marks: [Mark], i: Int) {
-  require lane.is_in_order(marks) and 0 <= i < marks.size
-  claim is_still_up(marks, marks[i])
-    == (is_lone_waking(marks[i])
-      or (i > 0
-        and is_still_up(marks, marks[i - 1])
-        and marks[i].change != :fell_asleep
-        and marks[i].at - marks[i - 1].at <= 20))
-}
-
 pub spec fn has_woken_before(marks: [Mark], end: Int) -> Bool {
   any i in 0..min(end, marks.size) {
     is_lone_waking(marks[i])
       and every k in i..min(end, marks.size) { marks[k].change != :fell_asleep }
-  }
-}
-
-pub proof fn woken_by_index(marks: [Mark], i: Int) {
-  require lane.is_in_order(marks) and 0 <= i < marks.size
-  claim if i > 0 {
-    every minute in marks[i - 1].at..marks[i].at {
-      has_woken(marks, minute) == has_woken_before(marks, i)
-    }
   }
 }
 
@@ -312,10 +293,6 @@ proof fn alike_open(marks: [Mark], others: [Mark], mark: Mark, mark2: Mark) {
 proof fn alike_up(marks: [Mark], others: [Mark], mark: Mark, mark2: Mark) {
   require are_alike(marks, others) and rank(mark) == rank(mark2)
   claim if is_still_up(marks, mark) { is_still_up(others, mark2) }
-
-  prove every other in others {
-    if carries_on(marks, like(other, marks)) { carries_on(others, other) }
-  }
 }
 
 proof fn alike_awake(marks: [Mark], others: [Mark], minute: Int) {
@@ -331,7 +308,7 @@ proof fn alike_awake(marks: [Mark], others: [Mark], minute: Int) {
   } by {
     (a2, b2) = (like(a, others), like(b, others))
     alike_open(marks, others, a, a2)
-    alike_open(marks, others, b, b2)
+    alike_open(marks, others, b, b2)  // Either end may be left open.
     alike_up(marks, others, a, a2)
     prove are_neighbors(others, a2, b2) and stays_awake(others, a2, b2)
   }

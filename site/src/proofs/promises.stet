@@ -178,7 +178,6 @@ proof fn has_still_woken(marks: [Mark], wakings: [WholeWaking], woke: Mark, minu
   claim not pairing.is_asleep(kept, minute)
 
   if not pairing.may_be_asleep(kept, minute) { return }
-  what_is_kept(marks, wakings)
   sleep_has_neighbors(kept, minute)
   prove every a in kept {
     every b in kept {
@@ -357,6 +356,7 @@ proof fn keeps_as_much(
   claim every mark in kept_marks(marks, wakings) {
     any other in kept_marks(other_marks, other_wakings) { rank(other) == rank(mark) }
   } by {
+    // A falling asleep is dropped by its own minute, and a waking by the one before.
     prove if is_up(other_marks, other_wakings, mark.at) { is_up(marks, wakings, mark.at) }
     prove if is_up(other_marks, other_wakings, mark.at - 1) { is_up(marks, wakings, mark.at - 1) }
     prove kept_marks(other_marks, other_wakings).has(pairing.like(mark, others))

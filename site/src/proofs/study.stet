@@ -9,8 +9,7 @@ spec fn are_by_day(all: [Night]) -> Bool {
 
 // The days from one sure night to another have no other sure nights than those between them.
 proof fn a_run_of_sure_nights(all: [Night], days: Days, from: Int, to: Int, run: Days) {
-  spec sure =
-    all.filter(night => days.first <= night.day <= days.last).filter(nights.counts)
+  spec sure = all.filter(night => days.first <= night.day <= days.last).filter(nights.counts)
 
   require are_by_day(all) and 0 <= from < to <= sure.size
   require run == Days.between(sure[from].day, sure[to - 1].day)
