@@ -34,7 +34,7 @@ It's written in Stet, whose pages are experimental. It has only been tried in Ch
 
 **The same nap counts once.** Ranges that overlap are one sleep, from the earlier start to the later end. Wakings, fallings asleep or feeds within 20 minutes of each other are one too. An end that one parent didn't know, as in `1pm-?`, is supplied by the other's account of both ends, such as `1-2pm` or `down 1pm, up 2pm`. The limit is that a lone `asleep 1pm` between the starts of `1-3pm` and `2-3pm` looks like a forgotten waking, and makes the first hour unknown.
 
-**A sleep ends at the first note of its waking that's a time by itself,** and the baby is never shown asleep again until she's next noted falling asleep. She's awake from there through the later notes, where each is within 20 minutes of the last, as in `woke 1am`, `crying 1:15` and `crying 1:30`. A later note may also be a "still awake" or the end of a range. If it comes over 20 minutes after the last, and isn't a "still awake", the time between is unknown, even where a range covers it. So `down 1pm, up 2pm` and the other parent's `down 1:05pm, up 2:10pm` end at 14:00. The limit is that `all woke 6am, Ada 6:15` wakes Ada at 6 too. Write `except Ada 6:15`.
+**A sleep ends at the first note of its waking that's a time by itself,** such as `woke 2am` or `slept until 2am`. The baby is never shown asleep again until she's next noted falling asleep. She's awake from there through the later notes, where each is within 20 minutes of the last, as in `woke 1am`, `crying 1:15` and `crying 1:30`. A later note may also be a "still awake" or the end of a range. If it comes over 20 minutes after the last, and isn't a "still awake", the time between is unknown, even where a range covers it. So `down 1pm, up 2pm` and the other parent's `down 1:05pm, up 2:10pm` end at 14:00. The limit is that `all woke 6am, Ada 6:15` wakes Ada at 6 too. Write `except Ada 6:15`.
 
 **A waking that either parent noted breaks the sleep.** A feed never does, since it may be a dream feed. No minute of a waking that's written as a range or with a length is sleep, and two of those that overlap or touch are one, from the earlier start to the later end. However they're written, two accounts of which one ends just as the other begins are one waking. Where accounts that are written by their ends overlap, as `woke 1, asleep 1:30` might, only the minutes that they have in common are known to be awake, and those between wakings that are within 20 minutes. A waking and a falling asleep in the same minute, with nothing else near, are where the two halves of a sleep meet.
 
