@@ -157,7 +157,8 @@ test "a look in, an exception and a night shift are shown as they were read" {
   ]
 
   tab.click("Draw the chart")
-  expect tab.texts(css("#night-table tbody tr")) == ["Mon 4 Jan 4h 45m 01:30–06:15 9h 15m 1h 45m"]
+  expect tab.texts(css("#night-table tbody tr"))
+    == ["Mon 4 Jan 4h 45m a waking wasn't read 01:30–06:15 9h 15m 1h 45m"]
   expect tab.texts(css("#gaps li p"))
     == ["Cleo went down, but was later still awake Mon 4 Jan 19:00 to 20:00"]
 }
