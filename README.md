@@ -12,21 +12,24 @@ It's written in Stet, whose pages are experimental. It has only been tried in Ch
 
 - **The chart** has a lane for each baby, and a fourth for all three. As one strip, it's dragged and pinched. Zoom out past three days and it folds into stacked days, where habits show as columns. Zoom in, or pick a row, to unfold it. The buttons and the keys `+`, `-`, `←` and `→` do the same. Point at a stretch to read its times. Or in the strip, pick a lane with `↑` and `↓`, step along it with `←` and `→`, and stop with Escape.
 - **Brush some weeks** by dragging over the night bars, or down the stack with a mouse, or by moving the two handles. The figures, the usual day, the table of nights and the forgotten entries follow the brush.
+- **Choose how long a feed wakes them** above the chart: 15, 30, 45 or 60 minutes, or that feeds don't wake them. It starts at 30, and is kept over a reload.
 - **Paste your notes** shows how each line was read, and lists those that it left out, such as any over 3,000 bytes. What's typed there is kept, even over a reload, until it's drawn or discarded. Notes can look like this:
 
       Mon 4 Jan
       all nap 1-2:30
       Dad: Ben nap 1:05-2:30
       Ada down 7pm, Ben 7:20, Cleo 7:45
+      Ada dream feed 10:30pm
       Cleo woke 11:50, fed 11:55 120ml, asleep 12:20
       Ben up 12-12:40am
+      Ada fed 2am
       all up 6:30
 
 ## The rules
 
 **Shared sleep** is only the minutes when all three are recorded asleep.
 
-**A forgotten entry makes time unknown,** which is neither asleep nor awake, and is drawn hatched. That's the time between two fallings asleep or two wakings, after `1pm-?` or before `?-2pm`, and outside a baby's notes. It's also over 14 hours from a falling asleep to the next waking with nothing noted between, and over 6 hours with no sleep. A single range of over 14 hours is listed under "Not read", but ranges that join may add up to more. The fourth lane is unknown whenever any baby is. The time after `up 1am-?`, or before `up ?-2am`, is unknown too, unless that end was also noted with no `?`, as a time by itself or in another waking. A whole nap that's missing from a shorter gap can't be noticed, and shows as awake.
+**A forgotten entry makes time unknown,** which is neither asleep nor awake, and is drawn hatched. That's the time between two fallings asleep, unless a feed explains it as below, or between two wakings, after `1pm-?` or before `?-2pm`, and outside a baby's notes. It's also over 14 hours from a falling asleep to the next waking with nothing noted between, and over 6 hours with no sleep. A single range of over 14 hours is listed under "Not read", but ranges that join may add up to more. The fourth lane is unknown whenever any baby is. The time after `up 1am-?`, or before `up ?-2am`, is unknown too, unless that end was also noted with no `?`, as a time by itself or in another waking. A whole nap that's missing from a shorter gap can't be noticed, and shows as awake.
 
 **A long gap at night is unknown too,** if over 3 hours of it lie between 10 pm and 6 am, as between `7-11pm` and `5-7am`. All of it is then listed with the forgotten entries. A feed or a "still asleep" in it changes nothing, and a "still awake" parts it into two gaps, which are judged separately. A waking that's written as a range or with a length, as in `up 11pm-5am`, is still awake. The limits are that a real waking as long as that is unknown if it's written by its ends, and that a sleep which is missing from 3 hours or less of the night shows as awake.
 
@@ -36,9 +39,33 @@ It's written in Stet, whose pages are experimental. It has only been tried in Ch
 
 **A sleep ends at the first note of its waking that's a time by itself,** such as `woke 2am` or `slept until 2am`. The baby is never shown asleep again until she's next noted falling asleep. She's awake from there through the later notes, where each is within 20 minutes of the last, as in `woke 1am`, `crying 1:15` and `crying 1:30`. A later note may also be a "still awake" or the end of a range. If it comes over 20 minutes after the last, and isn't a "still awake", the time between is unknown, even where a range covers it. So `down 1pm, up 2pm` and the other parent's `down 1:05pm, up 2:10pm` end at 14:00. The limit is that `all woke 6am, Ada 6:15` wakes Ada at 6 too. Write `except Ada 6:15`.
 
-**A waking that either parent noted breaks the sleep.** A feed never does, since it may be a dream feed. No minute of a waking that's written as a range or with a length is sleep, and two of those that overlap or touch are one, from the earlier start to the later end. However they're written, two accounts of which one ends just as the other begins are one waking. Where accounts that are written by their ends overlap, as `woke 1, asleep 1:30` might, only the minutes that they have in common are known to be awake, and those between wakings that are within 20 minutes. A waking and a falling asleep in the same minute, with nothing else near, are where the two halves of a sleep meet.
+**A waking that either parent noted breaks the sleep.** No minute of a waking that's written as a range or with a length is sleep, and two of those that overlap or touch are one, from the earlier start to the later end. However they're written, two accounts of which one ends just as the other begins are one waking. Where accounts that are written by their ends overlap, as `woke 1, asleep 1:30` might, only the minutes that they have in common are known to be awake, and those between wakings that are within 20 minutes. A waking and a falling asleep in the same minute, with nothing else near, are where the two halves of a sleep meet.
 
 There are two limits. A waking of no length, such as `woke 1am, asleep 1am`, doesn't break a sleep. Nor does a gap between one parent's ranges that the other's range meets exactly: `7pm-1am` and `2-6am` on separate lines are one sleep if the other parent wrote `7pm-2am` or `1-6am`. Writing the waking as `up 1-2am` always breaks it.
+
+**A feed in a sleep is a waking,** if it starts over 20 minutes into a stretch of that baby's sleep. She's awake for its range or length, or else for the time that you chose, and no further than the end of that stretch. The rest of the stretch stands, no unknown time changes, and every figure treats it as a waking. The 20 minutes count from when she fell asleep, and not from the end of an earlier feed, so `fed 11pm` and `fed 11:40pm` both wake her.
+
+**A feed can be the waking that wasn't written,** between two fallings asleep that have only feeds between them. The first has to be from 6 pm to 7 am, with no `?` end. The feed is the earliest that starts over 20 minutes after the first, before that night ends at 7 am, and 1 to 90 minutes before the second. She's asleep until that feed, apart from any earlier feeds, and awake from it until the second falling asleep. Nothing is listed as forgotten. With no such feed, the time stays unknown.
+
+- If both parents noted the first, the times count from the later note, and it's enough that one has no `?`.
+- The starts of two ranges that overlap are one falling asleep, so a feed between them is just a feed in a sleep.
+- A "still asleep" between them changes nothing. The time before `up ?-2:30am` stays unknown, since that waking may have begun before the feed.
+
+If you choose that feeds don't wake them, both of those rules are off. Their limits are these:
+
+- A feed that's under "Not read" puts no night in doubt, and one in brackets, as in `Ada 7pm-6am (fed 2am)`, is skipped. So that night can look unbroken.
+- A waking with no falling asleep after it still leaves unknown time, feed or no feed, as in `woke 2am, fed 2:05, up 6am`.
+- A feed in the first 20 minutes of a stretch wakes nobody, however long it is.
+- `fed 2am-?`, `fed ?-2am` and `fed until 2am` are all feeds that start at 2 am, with no length. In `fed and slept 7pm-6am`, the range is only the sleep's.
+- Any other range or length beside a feed's time is the feed's. So `fed 2am 4h sleep` is awake until 6 am, and `fed 2am - 120` runs to 1:20 pm. Write `120ml`.
+
+**A dream feed wakes nobody,** and counts for neither of those rules. It's a ring on the strip, where other feeds are dots. It's written `dream feed`, `dream fed`, `dreamfeed` or `DF`, in the entry, as a remark straight after it, or in its heading. An entry with no verb carries it on, as in `Ada DF 10:30pm, Ben 10:45`, and `Ada fed 2am` in the same line doesn't. Under `Dream feeds:`, every feed is one until that heading ends.
+
+The limits are that a remark has to say nothing else but an amount, so `fed 2am (not a dream feed)` and `fed 2am, quick dream feed` both wake her. It's about every baby in the entry, and doesn't turn a sleep into a feed, so `Ada 10:30-10:45pm (DF)` is a sleep. On a line by itself, `Dream feed` is a heading. If a baby is called Dream, write `DF` or `dreamfeed`.
+
+**The same feed counts once.** Accounts that start within 20 minutes of the first run from its start to the latest written end. It's a dream feed if any of them says so, though "As read" lists each as it was written.
+
+**A night's feeds** are those that start from 10 pm and before 6 am, dream feeds included. One that starts within 45 minutes of the last one's start, whichever baby's it was, is in the same round. The table gives each night's feeds and rounds. The figures give the average rounds, to one decimal place, over the brushed nights that count toward the typical night. Neither is shown if the notes have no feed. The limit is that a night whose feeds nobody noted counts as having none.
 
 **A date that shares its line with an entry is the calendar's,** as in `2027-01-05 01:00 Ben woke`. The list that it starts never moves, so notes with a full date and one entry on every line can be pasted in any order, if they span no more than two years. Within a list, small hours that follow an evening are still the next morning's. An entry that's under "Not read" counts too, if it has a number and either a baby's name or a word for a sleep, a waking or a feed.
 
@@ -55,11 +82,11 @@ The limit is that the notes can't always settle which morning is meant. A night 
 
 **A heading** such as `Ada:`, `Feeds:` or `Ben's naps` supplies what the lines below leave out. A baby's name or a part of the day ends a heading of verbs, unless such headings began straight under it. One unknown word, as in `Bne:`, ends a baby's heading. With no colon, a line such as "Crying again" is a remark.
 
-**"All but Cleo" says nothing about Cleo,** unless she woke within the sleep or has an amount, as below. After "all", or a word that means it, "but", "except", "except for", "apart from" and "not" leave out the one or two babies named next. They can come before the time or after it, in a heading, or in brackets. In a line of several entries, they go with the one that they're beside and those that carry on from it. A baby who's left out can have a time of her own, as in `all down 7pm except Cleo 7:30`. If a line has "all" and any other name with no time of its own, apart from a feed's amounts, it's listed under "Not read", as is a line whose exception is misspelled or has no "all". Naming all three, as in `Ada, Ben and Cleo all asleep 7pm`, is fine. Brackets, and whatever follows a `#`, are skipped unless they time or count a waking, or name a baby in a line about all. So are most remarks after a whole entry, unless they deny a sleep.
+**"All but Cleo" says nothing about Cleo,** unless she woke or fed within the sleep, or has an amount, as below. After "all", or a word that means it, "but", "except", "except for", "apart from" and "not" leave out the one or two babies named next. They can come before the time or after it, in a heading, or in brackets. In a line of several entries, they go with the one that they're beside and those that carry on from it. A baby who's left out can have a time of her own, as in `all down 7pm except Cleo 7:30`. If a line has "all" and any other name with no time of its own, apart from a feed's amounts, it's listed under "Not read", as is a line whose exception is misspelled or has no "all". Naming all three, as in `Ada, Ben and Cleo all asleep 7pm`, is fine. Brackets, and whatever follows a `#`, are skipped unless they time or count a waking, or name a baby in a line about all. So are most remarks after a whole entry, unless they deny a sleep.
 
 **Names share an entry only if they're a list.** With other words between them, as in `Ada fussy, Ben and Cleo nap 1-2`, the line is listed under "Not read". So give each baby a name of one word. A line is listed too if it says the same of a sibling and gives no time, as in `Ada woke 2am, Ben too` or `nap 1-2 Ada, Ben`.
 
-**"All slept, but Cleo woke" gives Cleo the sleep too.** `all 7pm-6am but Cleo up 2-2:30am` is read as if `Cleo up 2-2:30am` were the next line. For that, the sleep has to be a range or have a length, and the exception has to follow it. The baby's own entry has to come next, and begin with a waking that starts after the sleep does and before it ends. "Still awake" and "up until" aren't wakings. It's the same for two babies.
+**"All slept, but Cleo woke" gives Cleo the sleep too.** `all 7pm-6am but Cleo up 2-2:30am` is read as if `Cleo up 2-2:30am` were the next line, and so is `but Cleo fed 2am`, even if it's a dream feed or feeds don't wake them. For that, the sleep has to be a range or have a length, and the exception has to follow it. The baby's own entry has to come next, and begin with a waking or a feed that starts after the sleep does and before it ends. "Still awake", "up until", "fed until" and "fed and down" don't count. It's the same for two babies.
 
 **A sleep that a remark denies isn't counted.** The remark has to be just one of "didn't sleep", "didn't nap", "wouldn't sleep", "wouldn't settle" (also with "did not" or "would not", or with no apostrophe), "never slept", "nobody slept", "no sleep", "no nap", "refused" and "failed". It may be set off by a comma, a dash, "but", brackets or `#`, or by nothing. If it comes straight after a sleep that's a range or has a length, or straight after a falling asleep that's the line's last entry, the line is listed under "Not read". Other wordings are missed, so `Cleo nap 1-2pm, stayed awake` is still read as a nap. A denial is also missed after another remark, or after a waking, as in `Cleo down 1pm, up 2pm, didn't sleep`. Before an entry's time, any negative such as "can't" or "wasnt" gets the line listed, and so do "missed", "failed", "skipped", "refused", "tried" and "fought".
 
