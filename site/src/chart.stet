@@ -1,11 +1,12 @@
 // The three babies' lanes, and the fourth that says when they all slept.
 import ./clock { Days }
+import ./feeds { Feed, are_once_each }
 import ./joining
 import ./lane { Lane, State }
 import ./log { Baby, Entries, Log }
 import ./stretches { Span, Stretches }
 
-pub data Sleeper { name: Text, lane: Lane, feeds: List<Int> }
+pub data Sleeper { name: Text, lane: Lane, feeds: List<Feed> }
 
 pub type Chart {
   pub readonly days: Days,
@@ -60,7 +61,7 @@ pub fn Chart.of(log: Log) -> Chart? {
   times = log.babies.flat_map(baby => {
     baby.marks.map(mark => mark.at)
       + baby.wakings.flat_map(it => [it.start.at, it.end.at])
-      + baby.feeds
+      + baby.feeds.map(feed => feed.at)
   })
 
   prove every entries in log.babies {
@@ -85,33 +86,8 @@ fn sleeper(entries: Entries, days: Days) -> Sleeper {
   Sleeper {
     name: entries.name,
     lane: Lane.of(entries.marks, days.span(), wakings: entries.wakings),
-    feeds: distinct_feeds(entries.feeds),
+    feeds: feeds.once_each(entries.feeds),
   }
-}
-
-// The kept feeds were all noted, and are over 20 minutes apart. Each of the rest is soon after one.
-spec fn are_once_each(kept: [Int], feeds: [Int]) -> Bool {
-  (every at in kept { feeds.has(at) })
-    and (every i in 1..kept.size { kept[i] - kept[i - 1] > 20 })
-    and every at in feeds {
-      any first in kept { first <= at <= first + 20 }
-    }
-}
-
-// A feed that both parents noted is kept once, at the earlier time.
-fn distinct_feeds(feeds: [Int]) -> List<Int> {
-  claim are_once_each(result, feeds)
-
-  var kept = List<Int>()
-  sorted = feeds.sorted()
-  for i, at in sorted {
-    invariant are_once_each(kept, sorted[..i])
-
-    if kept.last() is some(last) and at - last <= lane.leeway { continue }
-    kept.push(at)
-  }
-
-  kept
 }
 
 // What the fourth lane shows at a minute, where awake means that at least one baby is.

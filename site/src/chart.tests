@@ -28,7 +28,3 @@ test "the days run from the first entry to the last" {
   expect chart_of([[(at(6), at(8))], [], [(at(50), at(55))]]).days == Days { first: -1, last: 1 }
   expect Chart.of(log_of([[], [], []])) is none
 }
-
-test "a feed that both parents noted counts once" {
-  expect distinct_feeds([300, 100, 110, 100, 121]) == [100, 121, 300]
-}

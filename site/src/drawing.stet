@@ -10,7 +10,7 @@ pub view Lane(frame: Frame, lane: Int) {
   live asleep = readout.asleep_in(nursery.study.chart, lane)
   live unknown = readout.unknown_in(nursery.study.chart, lane)
   live feeds =
-    nursery.study.chart.babies.get(lane)?.feeds.map(at => Span { from: at, to: at + 1 }) else []
+    nursery.study.chart.babies.get(lane)?.feeds.map(it => Span { from: it.at, to: it.at + 1 }) else []
 
   <g class="lane lane-{lane}">
     <path class="track" d={path_of(frame.boxes(lane, [frame.days.span()]))}/>

@@ -1,6 +1,7 @@
 // Turns a phrase into facts about one baby, each at a definite minute.
 import ./accounts { WholeWaking }
 import ./clock
+import ./feeds { Feed }
 import ./lane { Change, Mark, Source }
 import ./log { Baby, Entries, Log }
 import ./phrases { Misread, Phrase }
@@ -14,7 +15,7 @@ pub type Event =
   | was_awake(Span, opening: Change)
   | changed(Change, at: Int, Source)
   | still_asleep(at: Int)
-  | fed(at: Int)
+  | fed(Feed)
 
 pub data Fact { line: Int, baby: Baby, event: Event }
 
@@ -64,7 +65,13 @@ pub fn events_of(phrase: Phrase, date: Int, edit cursor: Cursor) -> List<Event> 
     events.push(event)
   }
 
-  if phrase.verbs.has(:feed) { events.push(:fed(event.start())) }
+  if phrase.verbs.has(:feed) {
+    // In "fed and slept 7pm-6am", the range is only the sleep's.
+    is_timed = not events.any(it => it is :slept(_))
+    minutes = if is_timed { feeds.Length.of(event.end() - event.start()) } else { none }
+    events.push(:fed(Feed { at: event.start(), minutes }))
+  }
+
   events
 }
 
@@ -96,10 +103,12 @@ fn stretch(on_date: Span, midnight: Int, opening: Change) -> Event {
 pub fn Event.start(self) -> Int {
   match self {
     :slept(span) | :was_awake(span, _) => span.from
-    :changed(_, at, _) | :still_asleep(at) | :fed(at) => at
+    :changed(_, at, _) | :still_asleep(at) => at
+    :fed(feed) => feed.at
   }
 }
 
+// A feed counts by its start alone, wherever entries are placed.
 pub fn Event.end(self) -> Int {
   if self is :slept(span) | :was_awake(span, _) { span.to } else { @start() }
 }
@@ -108,7 +117,8 @@ pub fn Event.later_by(self, minutes: Int) -> Event {
   // Moving an entry changes its times, and nothing else about it.
   claim result.start() == @start() + minutes and result.end() == @end() + minutes
   claim match (self, result) {
-    (:slept(_), :slept(_)) | (:still_asleep(_), :still_asleep(_)) | (:fed(_), :fed(_)) => true
+    (:slept(_), :slept(_)) | (:still_asleep(_), :still_asleep(_)) => true
+    (:fed(feed), :fed(moved)) => moved == Feed { ..feed, at: moved.at }
     (:was_awake(_, opening), :was_awake(_, moved)) => moved == opening
     (:changed(change, _, source), :changed(moved, _, moved_source)) =>
       moved == change and moved_source == source
@@ -120,7 +130,7 @@ pub fn Event.later_by(self, minutes: Int) -> Event {
     :was_awake(span, opening) => :was_awake(span.later_by(minutes), opening)
     :changed(change, at, source) => :changed(change, at + minutes, source)
     :still_asleep(at) => :still_asleep(at + minutes)
-    :fed(at) => :fed(at + minutes)
+    :fed(feed) => :fed(Feed { ..feed, at: feed.at + minutes })
   }
 }
 
@@ -149,7 +159,7 @@ pub fn log_of(names: [Text; 3], facts: [Fact]) -> Log {
       })
       :changed(change, at, source) => entries.marks.push(Mark { at, change, source, line })
       :still_asleep(_) => {}
-      :fed(at) => entries.feeds.push(at)
+      :fed(feed) => entries.feeds.push(feed)
     }
   }
 
@@ -182,6 +192,6 @@ spec fn wakings_of(fact: Fact) -> [WholeWaking] {
   [WholeWaking { start, end: Mark { ..start, at: span.to, change: :fell_asleep } }]
 }
 
-spec fn feeds_of(fact: Fact) -> [Int] {
-  if fact.event is :fed(at) { [at] } else { [] }
+spec fn feeds_of(fact: Fact) -> [Feed] {
+  if fact.event is :fed(feed) { [feed] } else { [] }
 }

@@ -1,5 +1,6 @@
 // What the notes say about the three babies, before anything is concluded from it.
 import ./accounts { WholeWaking }
+import ./feeds { Feed }
 import ./lane { Mark }
 
 pub const baby_count = 3
@@ -10,7 +11,7 @@ pub data Entries {
   name: Text,
   marks: List<Mark> = [],
   wakings: List<WholeWaking> = [],
-  feeds: List<Int> = [],
+  feeds: List<Feed> = [],
 }
 
 pub data Log {

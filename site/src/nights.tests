@@ -1,3 +1,4 @@
+import ./feeds { Feed }
 import ./helpers { at, chart_of, log_of }
 
 fn nights_if_all_sleep(sleeps: List<(Int, Int)>) -> List<Night> {
@@ -50,14 +51,14 @@ test "a night is uncertain only if a longer sleep could be hiding in it" {
 
 test "a longer sleep may hide in the last night, and run past the end of the chart" {
   var log = log_of([[(at(19), at(25))], [(at(19), at(25))], [(at(19), at(25))]])
-  if each(false, true) { log.babies[0].feeds.push(at(42)) }
+  if each(false, true) { log.babies[0].feeds.push(Feed { at: at(42) }) }
   night = nights_of(Chart.of(log) else panic("there are sleeps"))[0]
   expect night.minutes() == 360 and not night.is_certain
 }
 
 test "no sleep hides across a waking, even if nothing is noted after it" {
   var log = log_of([[(at(19), at(30))], [(at(19), at(31))], [(at(19), at(25))]])
-  if each(false, true) { log.babies[0].feeds.push(at(42)) }
+  if each(false, true) { log.babies[0].feeds.push(Feed { at: at(42) }) }
   night = nights_of(Chart.of(log) else panic("there are sleeps"))[0]
   expect night.minutes() == 360 and night.is_certain
 }

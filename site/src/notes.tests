@@ -50,7 +50,7 @@ test "a night that's written in three styles gives its shared sleep" {
   expect chart.babies.map(baby => baby.name) == ["Ada", "Ben", "cleo"]
   expect shown_all(chart.shared)
     == ["4/1 20:00 to 5/1 1:15", "5/1 1:40 to 5/1 2:10", "5/1 2:30 to 5/1 6:00"]
-  expect chart.babies[1].feeds.map(shown) == ["5/1 1:20"]
+  expect chart.babies[1].feeds.map(it => shown(it.at)) == ["5/1 1:20"]
 }
 
 test "a sleep over midnight is one stretch, however it's written" {
@@ -196,13 +196,14 @@ test "the time after or before a question mark is unknown, and never a sleep" {
 
 test "a feed that has a range is at its start, and doesn't break a sleep" {
   ada = chart_of(on_monday(["Ada 7pm-6am", "Ada fed 11-11:20pm"])).babies[0]
-  expect ada.feeds.map(shown) == ["4/1 23:00"]
+  expect ada.feeds.map(it => shown(it.at)) == ["4/1 23:00"]
   expect shown_all(ada.lane.asleep) == ["4/1 19:00 to 5/1 6:00"]
 }
 
 test "7 am below an evening is that date's own, and 6:59 is the next morning's" {
   (time, expected) = each(("7am", "4/1 7:00"), ("6:59am", "5/1 6:59"))
-  expect chart_of(on_monday(["Ada 7pm-11pm", "Ada fed {time}"])).babies[0].feeds.map(shown)
+  expect chart_of(on_monday(["Ada 7pm-11pm", "Ada fed {time}"])).babies[0].feeds
+      .map(it => shown(it.at))
     == [expected]
 }
 
@@ -350,7 +351,7 @@ test "a list moves to the next morning just when it's a night shift" (
     }
   }
 
-  expect read(text, calendar).log().babies[0].feeds == expected
+  expect read(text, calendar).log().babies[0].feeds.map(it => it.at) == expected
 }
 
 test "a night shift moves whole, and a range that runs to noon isn't one" {
@@ -814,7 +815,7 @@ test "an evening that's beside its date still has its night" {
 // When Ada is fed at 2 am, below this line and above Monday's evening.
 fn feed_below(date_line: Str) -> Text {
   lines = on_monday([date_line, "Ada fed 2am", "4 Jan", "Ben down 7pm"])
-  shown(read(lines.join("\n"), calendar).log().babies[0].feeds[0])
+  shown(read(lines.join("\n"), calendar).log().babies[0].feeds[0].at)
 }
 
 test "an entry beside a date keeps its list in place even if it isn't read, and a title doesn't" {
@@ -1092,7 +1093,7 @@ test "a feed of all can give each baby's amount" {
 
   expect problems(lines) == [(5, :all_and_name)]
   babies = read(lines.join("\n"), calendar).log().babies
-  expect babies.all(baby => baby.feeds.map(shown) == ["4/1 18:00", "5/1 2:00"])
+  expect babies.all(baby => baby.feeds.map(it => shown(it.at)) == ["4/1 18:00", "5/1 2:00"])
 }
 
 test "amounts can come first, or be compared" {
@@ -1646,9 +1647,9 @@ test "entries under headings read as if each had its baby and its verb, however 
 test "a part of the day ends a heading of verbs, unless it comes straight under one" {
   part = each("Night:", "Daytime:", "Evening", "Afternoon:")
   expect entries(["Feeds:", "Ada 1-1:20pm", part, "Ada 7-8pm"])
-    == entries(["Ada fed 1pm", "Ada 7-8pm"])
+    == entries(["Ada fed 1-1:20pm", "Ada 7-8pm"])
   expect entries(["Ada:", "Feeds:", "Morning:", "9-9:20am", part, "7-7:20pm"])
-    == entries(["Ada fed 9am, 7pm"])
+    == entries(["Ada fed 9-9:20am, 7-7:20pm"])
   expect entries(["Ada:", "Wakings:", "Ben:", part, "7-8pm"]) == entries(["Ben 7-8pm"])
 }
 
@@ -2327,4 +2328,26 @@ test "an amount gives an excepted baby just the feed, and only if she has no tim
   )
 
   expect entries([line]) is not none and entries([line]) == entries([meant])
+}
+
+test "a feed keeps its range or its length, unless that's a sleep's" {
+  (line, read_as) = each(
+    ("Ada fed 11:10-11:50pm", "Ada fed Mon 4 Jan 23:10 to 23:50"),
+    ("Ada fed 11pm for 20 min", "Ada fed Mon 4 Jan 23:00 to 23:20"),
+    ("Ada up and fed 11-11:45pm", "Ada fed Mon 4 Jan 23:00 to 23:45"),
+    ("Ada fed and slept 7pm-6am", "Ada fed Mon 4 Jan 19:00"),
+    ("Ada fed 11pm-?", "Ada fed Mon 4 Jan 23:00"),
+    ("Ada fed until 11pm", "Ada fed Mon 4 Jan 23:00"),
+  )
+
+  expect entries([line])?.last() == read_as
+}
+
+test "a feed's range moves with its night shift, and doesn't keep the shift from moving" {
+  expect entries(["Ada down 7pm", "Dad's notes", "Ada fed 2-2:40am", "Ada fed 11:50am-12:10pm"])
+    == [
+      "Ada fell asleep Mon 4 Jan 19:00",
+      "Ada fed Tue 5 Jan 02:00 to 02:40",
+      "Ada fed Tue 5 Jan 11:50 to 12:10",
+    ]
 }

@@ -3,6 +3,7 @@ import time
 import ./clock { Days, hour }
 import ./dates { date_of }
 import ./facts { Event }
+import ./feeds { Feed }
 import ./nights { Night }
 import ./stretches { Span }
 
@@ -75,8 +76,13 @@ pub fn event(one: Event) -> Text {
     :changed(:fell_asleep, at, _) => "fell asleep {moment(at)}"
     :changed(:still_awake, at, _) => "was still awake {moment(at)}"
     :still_asleep(at) => "was still asleep {moment(at)}"
-    :fed(at) => "fed {moment(at)}"
+    :fed(feed) => "fed {feed_times(feed)}"
   }
+}
+
+fn feed_times(feed: Feed) -> Text {
+  minutes = feed.minutes else return moment(feed.at)
+  from_to(Span { from: feed.at, to: feed.at + minutes })
 }
 
 // "4 Jan – 10 Jan"
