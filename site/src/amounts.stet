@@ -117,7 +117,7 @@ fn is_skipped<E>(remark: [Piece], before: [Piece], read: fn([Piece]) -> Line fai
   false
 }
 
-fn ends_clause(piece: Piece) -> Bool { piece is :comma | :bracket | :hash }
+fn ends_clause(piece: Piece) -> Bool { piece is :comma | :bracket | :hash | :dream_remark }
 
 // Where the names with amounts that begin at `from` end, if any do.
 fn end_of_remark(pieces: [Piece], from: Int, names: [Text], is_in_brackets: Bool) -> Int? {

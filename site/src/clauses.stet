@@ -1,4 +1,5 @@
 // Cuts a line's pieces into clauses of words, times and exceptions, and gives each time its words.
+import ./dreams
 import ./exceptions
 import ./log { Baby }
 import ./phrases { Misread, has_action }
@@ -16,7 +17,7 @@ fn Word.new(text: Str) -> Word {
 
 // An exception is set off by brackets or commas, or else the words after it may be about its
 // babies.
-pub type Token = word(Word) | when(When) | exception(List<Baby>, is_set_off: Bool) | bracket
+pub type Token = word(Word) | when(When) | exception(List<Baby>, is_set_off: Bool) | bracket | dream_remark
 
 fn Token.key(self) -> Str {
   if self is :word(word) { word.key } else { "" }
@@ -49,6 +50,12 @@ pub fn clauses_of(pieces: [Piece], names: [Text], is_under_all: Bool) -> List<Li
       continue
     }
 
+    if dreams.end_of_two_words(pieces, at) is some(end) and not names.has("dream") {
+      clauses[last].push(:word(Word("dreamfeed")))
+      at = end
+      continue
+    }
+
     match pieces[at] {
       :word(text) => {
         word = Word(text)
@@ -68,6 +75,7 @@ pub fn clauses_of(pieces: [Piece], names: [Text], is_under_all: Bool) -> List<Li
       // This isn't a time, so it's a count, as in "woke 0 times".
       :number("0") => clauses[last].push(:word(Word("no")))
       :comma => clauses.push([])
+      :dream_remark => clauses[last].push(:dream_remark)
       :bracket | :hash => {
         if outside.take() is some(resumed) { subject = resumed } else { outside = subject }
         clauses.extend([[:bracket], []])
@@ -205,7 +213,12 @@ pub fn groups_of(clause: [Token]) -> List<List<Token>> {
   for i, token in clause {
     is_time = token is :when(_)
     if is_time and is_time_first and i > 0 { groups.push([]) }
-    groups[groups.size - 1].push(token)
+
+    // In "Ada fed 10pm (DF) Ben fed 2am", the remark is about the entry before it.
+    is_about_last = token is :dream_remark
+      and groups.size > 1
+      and not groups[groups.size - 1].any(it => it is :when(_) or it.is_action())
+    groups[groups.size - if is_about_last { 2 } else { 1 }].push(token)
     if is_time and not is_time_first and last_time != i { groups.push([]) }
   }
 

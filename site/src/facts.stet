@@ -69,7 +69,7 @@ pub fn events_of(phrase: Phrase, date: Int, edit cursor: Cursor) -> List<Event> 
     // In "fed and slept 7pm-6am", the range is only the sleep's.
     is_timed = not events.any(it => it is :slept(_))
     minutes = if is_timed { feeds.Length.of(event.end() - event.start()) } else { none }
-    events.push(:fed(Feed { at: event.start(), minutes }))
+    events.push(:fed(Feed { at: event.start(), minutes, is_dream: phrase.is_dream }))
   }
 
   events

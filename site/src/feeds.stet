@@ -4,9 +4,10 @@ import ./lane { leeway }
 pub type Length = Int where it > 0
 
 // `minutes` is none unless it was written with a range or a length.
-pub data Feed { at: Int, minutes: Length? = none }
+pub data Feed { at: Int, minutes: Length? = none, is_dream: Bool = false }
 
 // A feed that both parents noted is kept once, from the earlier start to the later written end.
+// It's a dream feed if either says so.
 pub fn once_each(accounts: [Feed]) -> List<Feed> {
   claim are_once_each(result, accounts)
 
@@ -26,8 +27,9 @@ pub fn once_each(accounts: [Feed]) -> List<Feed> {
 }
 
 fn Feed.joined_with(self, later: Feed) -> Feed {
-  minutes = later.minutes else return self
-  Feed { ..self, minutes: max(later.at + minutes - @at, @minutes else 0) }
+  is_dream = @is_dream or later.is_dream
+  minutes = later.minutes else return Feed { ..self, is_dream }
+  Feed { at: @at, minutes: max(later.at + minutes - @at, @minutes else 0), is_dream }
 }
 
 // The kept feeds were all noted, and are over 20 minutes apart. Each of the rest is soon after one.
@@ -46,6 +48,8 @@ spec fn is_account_of(account: Feed, feed: Feed) -> Bool { feed.at <= account.at
 // A feed starts with its first account, and ends with the latest end that any of them gives.
 spec fn sums_up(feed: Feed, accounts: [Feed]) -> Bool {
   (any account in accounts { account.at == feed.at })
+    and feed.is_dream
+      == (any account in accounts { is_account_of(account, feed) and account.is_dream })
     and (feed.minutes is none or any account in accounts {
       is_account_of(account, feed) and end_of(account) == end_of(feed)
     })

@@ -9,3 +9,8 @@ test "it runs from the earlier start to the later written end" {
   expect once_each([Feed { at: 110, minutes: second }, Feed { at: 100, minutes: first }])
     == [Feed { at: 100, minutes }]
 }
+
+test "it's a dream feed if either account says so" (first: Bool, second: Bool) {
+  expect once_each([Feed { at: 100, is_dream: first }, Feed { at: 120, is_dream: second }])
+    == [Feed { at: 100, is_dream: first or second }]
+}

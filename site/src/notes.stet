@@ -2,6 +2,7 @@
 import ./amounts { Skipped }
 import ./dates { Calendar, Written }
 import ./denials
+import ./dreams
 import ./exceptions
 import ./facts { Fact }
 import ./headings { Heading }
@@ -148,16 +149,21 @@ fn Reader.pass_entry(edit self, line: Dated) {
   if line.date is not none { @is_beside_date = true }
 }
 
-// What follows a line's date, with the comments that `is_kept` picks and without each baby's
-// amount.
+// What follows a line's date, with the comments that `is_kept` picks or that say "dream feed", and
+// without each baby's amount.
 fn Reader.pieces_of(self, line: Dated, text: Str, is_kept: fn([Piece]) -> Bool) -> Skipped {
-  if not line.comments.any(comment => amounts.is_amount(comment) or is_kept(comment)) {
+  if not line.comments.any(comment => @is_about_feed(comment) or is_kept(comment)) {
     return amounts.skip(line.rest, @keys, start => @meaning_of(start))
   }
 
-  fuller = pieces.pieces_keeping(text, comment => amounts.is_amount(comment) or is_kept(comment))
+  kept = pieces.pieces_keeping(text, comment => @is_about_feed(comment) or is_kept(comment))
+  fuller = dreams.shorten_remarks(kept, @keys, is_kept)
   skipped = amounts.skip(fuller, @keys, start => @meaning_of(after_date(start)))
   Skipped { ..skipped, pieces: after_date(skipped.pieces) }
+}
+
+fn Reader.is_about_feed(self, comment: [Piece]) -> Bool {
+  amounts.is_amount(comment) or dreams.is_remark(comment, @keys)
 }
 
 // Another punctuation is only taken if it shows that a baby woke within a sleep for all.

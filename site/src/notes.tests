@@ -233,7 +233,7 @@ const vocabulary: List<Text> = [
   "Ada", "Ben", "all", "asleep", "woke", "nap", "fed", "Dad:", "7", "7:30", "19:45", "0", "24",
   "930", "am", "pm", "-", "?", ",", "for", "until", "h", "min", "\n", "\n", "Jan", "Mon", "4/1",
   "1/1/0000", "31/12/9999", "0000-01-01", "99999999999999999999", "(", "é", ")", "#", "but",
-  "except", "not", "and", "Cleo", "90", "ml", "who", "refused", "no",
+  "except", "not", "and", "Cleo", "90", "ml", "who", "refused", "no", "dream", "DF",
 ]
 
 test "no jumble of words makes the reader panic" (choices: List<u8>, noise: Text) {
@@ -2350,4 +2350,66 @@ test "a feed's range moves with its night shift, and doesn't keep the shift from
       "Ada fed Tue 5 Jan 02:00 to 02:40",
       "Ada fed Tue 5 Jan 11:50 to 12:10",
     ]
+}
+
+const dream_words: [Str; 6] = ["dream feed", "Dream fed", "dreamfeed", "DF", "df", "dream-feed"]
+
+test "a dream feed is written in its entry, straight after it or in its heading" (word: Sixth) {
+  for written in [
+    "Ada ? 10:30pm", "? Ada 10:30pm", "10:30pm Ada ?", "Ada 10:30pm ?", "Dad: Ada ? 10:30pm 120",
+    "Ada had a ? at 10:30pm", "Ada fed (?) 10:30pm", "Ada fed 10:30pm ?", "Ada fed 10:30pm, ?",
+    "Ada fed 10:30pm - ?", "Ada fed 10:30pm (?)", "Ada fed 10:30pm # ?", "Ada 10:30pm (?)",
+    "10:30pm (?) Ada fed", "Ada fed 10:30pm 120ml (?)", "Ada fed 10:30pm, 120ml, ?",
+    "Ada fed 10:30pm (120ml) (?)", "Ada fed 10:30pm (? 120ml)", "Ada fed 10:30pm (?, burped 2)",
+    "Ada fed 10:30pm, was a ?", "?:\nAda 10:30pm", "?\nAda fed 10:30pm", "Ada ?:\n10:30pm",
+    "Ada:\n? 10:30pm", "?:\nAda:\nbottle 10:30pm", "Feeds (?):\nAda 10:30pm",
+    "Mon 4 Jan (?) Ada fed 10:30pm",
+  ] {
+    expect (written, entries([written.replace("?", dream_words[word])]))
+      == (written, ["Ada had a dream feed Mon 4 Jan 22:30"])
+  }
+}
+
+test "a dream feed is only the feed that it's written beside" {
+  (line, meant): (Str, Str) = each(
+    ("all dream feed 10:30pm, Ada fed 2am", "all DF 10:30pm\nAda fed 2am"),
+    ("Ada DF 10:30pm, Ben 10:45", "Ada DF 10:30pm\nBen DF 10:45pm"),
+    ("Ada fed 10:30pm (DF), 2am", "Ada DF 10:30pm\nAda fed 2am"),
+    ("Ada fed 10:30pm, DF, Ben fed 2am", "Ada DF 10:30pm\nBen fed 2am"),
+    ("Ada fed 10:30pm, (DF), Ben fed 2am", "Ada DF 10:30pm\nBen fed 2am"),
+    ("Ada fed 10:30pm 90ml (DF) Ben fed 2am", "Ada DF 10:30pm\nBen fed 2am"),
+    ("Ada fed 7pm, fed (DF) 10:30pm", "Ada fed 7pm\nAda DF 10:30pm"),
+    ("Ada fed 7pm dream feed 10:30pm", "Ada fed 7pm\nAda DF 10:30pm"),
+    ("all fed 10:30pm (dream feed, Ada 90ml)", "all DF 10:30pm"),
+    ("all fed 10:30pm, Ada 90ml, Ben 4oz (DF)", "all DF 10:30pm"),
+    ("all DF 10:30pm except Cleo 60ml", "all DF 10:30pm"),
+    ("all fed 10:30pm (DF) except Cleo", "Ada and Ben DF 10:30pm"),
+    ("Dream feeds:\nAda 10:30pm\nFeeds:\nAda 2am", "Ada DF 10:30pm\nAda fed 2am"),
+    ("Dream feeds:\nAda 10:30pm\n5 Jan\nAda fed 2am", "Ada DF 10:30pm\nAda fed 2am"),
+  )
+
+  expect entries([line]) is not none and entries([line]) == entries([meant])
+}
+
+test "any other mention of a dream feed leaves an entry as it was" (word: Sixth) {
+  for remark in [
+    " (not a ?)", ", no ?", " not a ?", " instead of ?", ", then ?", ", fussy, ?", " (? 10:30pm)",
+    " (Ben ?)",
+  ] {
+    expect entries(["Ada fed 2am" + remark.replace("?", dream_words[word])])
+      == entries(["Ada fed 2am"])
+  }
+
+  for entry in ["Ada 7pm-6am", "Ada down 7pm", "Ada up 2-3am", "Ada nap 1-2pm, didn't sleep"] {
+    for remark in [" (?)", ", ?"] {
+      expect entries([entry + remark.replace("?", dream_words[word])]) == entries([entry])
+    }
+  }
+}
+
+test "a dream feed isn't a baby, and a baby can be called Dream" {
+  expect read("all down 7pm, dream feed 10pm\nDF 11pm Ada\nBen fed 2am", calendar).names
+    == ["Ada", "Ben"]
+  notes = read("Dream down 7pm\nDream fed 10pm\nDream DF 11pm", calendar)
+  expect notes.log().babies[0].feeds.map(feed => feed.is_dream) == [false, true]
 }

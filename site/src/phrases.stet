@@ -2,6 +2,7 @@
 //
 // A line that could mean two things is refused. A guess could add sleep that never happened.
 import ./clauses { Token, Word, clauses_of, groups_of, is_still, leading_exception }
+import ./dreams
 import ./log { Baby, baby_count }
 import ./pieces { Piece, word_at }
 import ./times { When }
@@ -61,6 +62,8 @@ pub data Words {
   left_out: List<Baby> = [],
   // Every word's key, in order. A baby's name is none.
   keys: List<Text?> = [],
+  // Whether a comment such as "(dream feed)" is among them.
+  has_dream_remark: Bool = false,
 }
 
 pub data Phrase {
@@ -74,6 +77,8 @@ pub data Phrase {
   only_fed: List<Baby> = [],
   // Whether words that aren't its own come after it, and before the next.
   has_remark: Bool = false,
+  // Whether its feed, if it has one, is a dream feed.
+  is_dream: Bool = false,
 }
 
 fn Phrase.is_sleep(self) -> Bool {
@@ -114,6 +119,10 @@ pub fn read_line(pieces: [Piece], names: [Text], heading: Words) -> Line {
     }
   }
 
+  if heading.verbs.has(:dream) {
+    for edit phrase in reading.phrases { phrase.is_dream = true }
+  }
+
   reading.finish()
 }
 
@@ -128,6 +137,8 @@ type Reading {
   outside: Words? = none,
   // The babies who have been left out of the latest entry for all, with nothing else said of them.
   just_excepted: List<Baby> = [],
+  // Whether nothing but an amount has come since the latest entry.
+  is_after_entry: Bool = false,
   says_all: Bool = false,
   has_untimed_name: Bool = false,
   // Whether such a name's baby did what an entry says, and would be left without it.
@@ -141,11 +152,20 @@ fn Reading.add(edit self, group: [Token], names: [Text]) {
     @phrases[@phrases.size - 1].has_remark = true
   }
 
+  if when is none and @is_after_entry and before.is_just_dream_feed() {
+    @phrases[@phrases.size - 1].is_dream = true
+  }
+
+  @is_after_entry = when is not none or (@is_after_entry and before.is_just_about_feed())
+
   // In "Ben still asleep, Cleo woke 3am", the time is Cleo's alone.
   is_handed_over = when is not none and not (before.babies.is_empty() or @pending.babies.is_empty())
   if is_handed_over and @pending.verbs.has(:still) { @end_aside() }
   exception = if @pending.is_all { none } else { leading_exception(group) }
   @pending.add(before)
+
+  // A comment between two entries is never about the second.
+  if when is none and not @phrases.is_empty() { @pending.has_dream_remark = false }
 
   // In "all down 7pm except Cleo 7:30", Cleo is left out of the first time and has the second.
   if exception is some((babies, is_set_off)) {
@@ -248,6 +268,7 @@ fn Reading.finish(edit self) -> Line {
   if is_about_all and (@has_untimed_name or @pending.has_name()) { fail Misread.all_and_name }
   if @has_lost_name { fail Misread.untimed_name }
   if not @phrases.is_empty() { return :entries(@phrases) }
+  if @pending.has_dream_remark and @pending.verbs.has(:feed) { @pending.verbs.push(:dream) }
   :timeless(Words { ..@pending, babies: without(@pending.babies, @pending.left_out), left_out: [] })
 }
 
@@ -267,6 +288,7 @@ fn split_at_time(group: [Token], names: [Text]) -> (Words, When?, Words) {
         is_in_doubt =
           not is_set_off and (has_action(side.verbs) or (when is not none and not side.is_all))
       }
+      :dream_remark => side.has_dream_remark = true
       :bracket => {}
     }
 
@@ -297,6 +319,7 @@ fn Words.add_word(edit self, word: Word, names: [Text]) {
   }
 
   @keys.push(word.key)
+  if word.meaning == :feed and dreams.is_word(word.key) { @verbs.push(:dream) }
   match word.meaning {
     some(:everyone) => (@babies, @is_all) = ([0, 1, 2], true)
     some(:exception | :still) => @remarks.push(word.text)
@@ -314,6 +337,21 @@ fn Words.add(edit self, more: Words) {
   @named.extend(more.named)
   @keys.extend(more.keys)
   @is_all = @is_all or more.is_all
+  @has_dream_remark = @has_dream_remark or more.has_dream_remark
+}
+
+// Whether these words have no name, and nothing else but an amount or a word for a feed.
+fn Words.is_just_about_feed(self) -> Bool {
+  @babies.is_empty() and @left_out.is_empty() and @has_only_feed_words()
+}
+
+fn Words.has_only_feed_words(self) -> Bool {
+  @remarks.is_empty() and @verbs.all(verb => verb is :feed | :dream) and not @says("then")
+}
+
+// As "was a dream feed" does, and "not a dream feed" and "then a dream feed" don't.
+pub fn Words.is_just_dream_feed(self) -> Bool {
+  @is_just_about_feed() and (@verbs.has(:dream) or @has_dream_remark)
 }
 
 fn Words.has_name(self) -> Bool { not @named.is_empty() }
@@ -373,6 +411,7 @@ fn subject_of(before: Words, after: Words, carried: Words) -> read Words {
 // `previous` is the time before this one in the line.
 fn phrase_of(before: Words, when: When, after: Words, carried: Words, previous: When?) -> Phrase {
   subject = subject_of(before, after, carried)
+  has_dream_remark = before.has_dream_remark or after.has_dream_remark
   var verbs = copy before.verbs
   if not has_action(verbs) {
     // "7pm-6am woke twice" isn't a night awake, and "6-6:30 bath" isn't a sleep.
@@ -386,6 +425,7 @@ fn phrase_of(before: Words, when: When, after: Words, carried: Words, previous: 
     if not (before.remarks.is_empty() and after.remarks.is_empty()) { fail Misread.unclear }
     if previous.map(it => is_range(it) == is_range(when)) else true { verbs.extend(carried.verbs) }
     if not has_action(verbs) and is_range(when) { verbs.push(:sleep) }
+    if not has_action(verbs) and has_dream_remark { verbs.push(:feed) }
   }
 
   is_muddled = verbs.has(:hedge) or (verbs.has(:sleep) and verbs.has(:wake))
@@ -394,5 +434,9 @@ fn phrase_of(before: Words, when: When, after: Words, carried: Words, previous: 
   has_remark = not (after.remarks.is_empty() and after.left_out.is_empty())
     or not (before.babies.is_empty() or after.babies.is_empty())
     or (has_action(before.verbs) and not after.verbs.is_empty())
-  Phrase { babies: Set.of(subject.babies).keys(), verbs, when, is_all: subject.is_all, has_remark }
+  is_dream = verbs.has(:dream)
+    or has_dream_remark
+    or (after.verbs.has(:dream) and after.has_only_feed_words())
+  babies = Set.of(subject.babies).keys()
+  Phrase { babies, verbs, when, is_all: subject.is_all, has_remark, is_dream }
 }

@@ -3,7 +3,17 @@ import unicode
 import ./times
 
 // A number keeps its inner signs, as in "7:30", "9.15" and "4/1/27".
-pub type Piece = word(Text) | number(Text) | dash | comma | colon | question | bracket | hash
+pub type Piece =
+  | word(Text)
+  | number(Text)
+  | dash
+  | comma
+  | colon
+  | question
+  | bracket
+  | hash
+  // What's left of a comment such as "(dream feed)".
+  | dream_remark
 
 // Leaves out comments, which are whatever is in round brackets, or after a "#" that doesn't begin
 // the line.

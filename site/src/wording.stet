@@ -76,6 +76,7 @@ pub fn event(one: Event) -> Text {
     :changed(:fell_asleep, at, _) => "fell asleep {moment(at)}"
     :changed(:still_awake, at, _) => "was still awake {moment(at)}"
     :still_asleep(at) => "was still asleep {moment(at)}"
+    :fed(feed) if feed.is_dream => "had a dream feed {feed_times(feed)}"
     :fed(feed) => "fed {feed_times(feed)}"
   }
 }

@@ -1,5 +1,6 @@
 // What the words in a line of notes mean, and which of them are the babies' names.
 import unicode
+import ./dreams
 import ./pieces { Piece, word_at }
 import ./times
 
@@ -11,6 +12,8 @@ pub type Meaning =
   | night
   | wake
   | feed
+  // This goes beside `feed`, and no word means it alone.
+  | dream
   | still
   | everyone
   | exception
@@ -28,7 +31,7 @@ pub table meaning_of(word: Str) -> Meaning? {
   "woke" or "wake" or "wakes" or "woken" or "waking" or "wakings" or "awake" or "up" => :wake
   "crying" or "cried" or "end" or "ended"     => :wake
   "fed" or "feed" or "feeds" or "feeding" or "bottle" or "bottles" or "nursed" or "bf" => :feed
-  "milk" or "formula" or "ate" or "dreamfeed" => :feed
+  "milk" or "formula" or "ate"                => :feed
   "still"                                     => :still
   "all" or "everyone" or "everybody" or "babies" or "triplets" => :everyone
   "but" or "except" or "apart"                => :exception
@@ -46,7 +49,12 @@ pub table meaning_of(word: Str) -> Meaning? {
   "fast" or "sound" or "wide"                 => :filler
   "cot" or "crib" or "pram" or "stroller" or "car" or "sling" or "am" or "pm" => :filler
   "noon" or "midday" or "midnight" or "until" or "till" or "til" => :filler
-  else                                        => if word.ends_with("n't") { some(Meaning.hedge) } else { none }
+  else                                        => meaning_by_form(word)
+}
+
+fn meaning_by_form(word: Str) -> Meaning? {
+  if dreams.is_word(word) { return :feed }
+  if word.ends_with("n't") { :hedge } else { none }
 }
 
 pub fn key_of(word: Str) -> Text {
@@ -152,7 +160,7 @@ fn names_in(pieces: [Piece]) -> List<Text> {
 
   for at, piece in pieces {
     match piece {
-      :word(word) if could_be_name(word) => {
+      :word(word) if could_be_name(word) and dreams.end_of_two_words(pieces, at) is none => {
         follows_name = is_expected or (is_excepted and is_capitalized(word))
         if follows_name { names.push(word) }
         (is_expected, is_excepted) = (false, false)
