@@ -6,6 +6,7 @@ text { fill: var(--muted-foreground); font-size: 11px }
 .hatch-ground { fill: var(--panel) }
 .hatch { fill: var(--unknown) }
 .feed { fill: var(--foreground) }
+.feed.dream { fill: var(--panel); stroke: var(--foreground); stroke-width: 1.5; r: 3.5px }
 .name { fill: var(--lane); font-size: 14px; font-weight: 600 }
 .length { fill: var(--dusk); font-weight: 600; text-anchor: middle; dominant-baseline: central }
 .veil { fill: var(--panel); fill-opacity: 0.68 }

@@ -9,8 +9,6 @@ import ./wording
 pub view Lane(frame: Frame, lane: Int) {
   live asleep = readout.asleep_in(nursery.study.chart, lane)
   live unknown = readout.unknown_in(nursery.study.chart, lane)
-  live feeds =
-    nursery.study.chart.babies.get(lane)?.feeds.map(it => Span { from: it.at, to: it.at + 1 }) else []
 
   <g class="lane lane-{lane}">
     <path class="track" d={path_of(frame.boxes(lane, [frame.days.span()]))}/>
@@ -18,13 +16,23 @@ pub view Lane(frame: Frame, lane: Int) {
     <g class="asleep"><Bars frame={frame} lane={lane} spans={@asleep.spans}/></g>
     if frame.fold == 0.0 {
       <Lengths frame={frame} lane={lane} spans={@asleep.spans}/>
-      for i, feed in frame.boxes(lane, @feeds) key i {
-        <circle class="feed" cx={feed.x} cy={feed.y + feed.height + 8.0} r="3"/>
-      }
+      <Feeds frame={frame} lane={lane} are_dreams={false}/>
+      <Feeds frame={frame} lane={lane} are_dreams={true}/>
     }
     (x, y) = frame.label_at(lane)
     <text class="name" x={x} y={y}>{nursery.name_of(lane)}</text>
   </g>
+}
+
+// Each feed is a dot under its lane, and each dream feed a ring.
+view Feeds(frame: Frame, lane: Int, are_dreams: Bool) {
+  live feeds = nursery.study.chart.babies.get(lane)?.feeds else []
+  live starts =
+    @feeds.filter(it => it.is_dream == are_dreams).map(it => Span { from: it.at, to: it.at + 1 })
+
+  for i, box in frame.boxes(lane, @starts) key i {
+    <circle class="feed" class.dream={are_dreams} cx={box.x} cy={box.y + box.height + 8.0} r="3"/>
+  }
 }
 
 view Bars(frame: Frame, lane: Int, spans: [Span]) {

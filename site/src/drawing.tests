@@ -97,3 +97,17 @@ test "the strip follows the stretch that the keys are reading, and stops at the 
   expect tab.texts(css(".readout")) == ["Baby 1 unknown for 6h 00m Mon 4 Jan 07:00 to 13:00"]
   expect tab.texts(css(".date"))[0] == "Mon 4 Jan"
 }
+
+test "a dream feed is a ring on the strip, and is called one as it's read" {
+  tab = open_with(one_day + "\nAda dream feed 22:00\nDad: Ada fed 22:05")
+  expect hours_of(tab, ".feed:not(.dream)") == [(5.0, 5.0)]
+  expect hours_of(tab, ".lane-0 .feed.dream") == [(15.0, 15.0)]
+  expect tab.texts(css(".legend li"))[3..] == ["Feed", "Dream feed"]
+  tab.click("Edit your notes")
+  tab.click("As read")
+  expect tab.texts(css("#as-read li span")).last_items(3) == [
+    "Ada fed Mon 4 Jan 12:00",
+    "Ada had a dream feed Mon 4 Jan 22:00",
+    "Ada fed Mon 4 Jan 22:05",
+  ]
+}

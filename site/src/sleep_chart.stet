@@ -138,7 +138,10 @@ view Legend() {
     <li><span class="swatch sleep"></span>"Asleep"</li>
     <li><span class="swatch"></span>"Awake"</li>
     <li><span class="swatch hatched"></span>"Unknown"</li>
-    if camera.layout == :strip { <li><span class="swatch dot"></span>"Feed"</li> }
+    if camera.layout == :strip {
+      <li><span class="swatch dot"></span>"Feed"</li>
+      <li><span class="swatch ring"></span>"Dream feed"</li>
+    }
   </ul>
 }
 
