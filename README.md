@@ -55,7 +55,7 @@ If you choose that feeds don't wake them, both of those rules are off. Their lim
 
 - A feed that's under "Not read" puts no night in doubt, and one in brackets, as in `Ada 7pm-6am (fed 2am)`, is skipped. So that night can look unbroken.
 - A waking with no falling asleep after it still leaves unknown time, feed or no feed, as in `woke 2am, fed 2:05, up 6am`.
-- A feed in the first 20 minutes of a stretch wakes nobody, however long it is.
+- A feed in the first 20 minutes of a stretch wakes nobody, however long it is. A later one wakes her even if she's noted "still asleep", so call that a dream feed.
 - `fed 2am-?`, `fed ?-2am` and `fed until 2am` are all feeds that start at 2 am, with no length. In `fed and slept 7pm-6am`, the range is only the sleep's.
 - Any other range or length beside a feed's time is the feed's. So `fed 2am 4h sleep` is awake until 6 am, and `fed 2am - 120` runs to 1:20 pm. Write `120ml`.
 

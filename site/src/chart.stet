@@ -1,9 +1,11 @@
 // The three babies' lanes, and the fourth that says when they all slept.
 import ./clock { Days }
-import ./feeds { Feed, are_once_each }
+import ./feeding
+import ./feeds { Feed, FeedWaking, are_once_each }
 import ./joining
 import ./lane { Lane, State }
 import ./log { Baby, Entries, Log }
+import ./night_feeds
 import ./stretches { Span, Stretches }
 
 pub data Sleeper { name: Text, lane: Lane, feeds: List<Feed> }
@@ -37,11 +39,11 @@ spec fn is_known(lane: Lane, minute: Int) -> Bool {
 }
 
 // Whether each baby's name and lane come from its own entries alone, and the days take them all in.
-pub spec fn Chart.shows(self, log: Log) -> Bool {
+pub spec fn Chart.shows(self, log: Log, choice: FeedWaking) -> Bool {
   every baby in 0..3 {
     entries = log.babies[baby]
     @babies[baby].name == entries.name
-      and @babies[baby].lane.follows(entries.marks, entries.wakings, @days.span())
+      and feeding.follows(@babies[baby].lane, entries, @babies[baby].feeds, choice.minutes, @days.span())
       and are_once_each(@babies[baby].feeds, entries.feeds)
       and every mark in joining.all_marks(entries.marks, entries.wakings) {
         @days.span().from <= mark.at <= @days.span().to
@@ -50,12 +52,12 @@ pub spec fn Chart.shows(self, log: Log) -> Bool {
 }
 
 // Returns none if nothing has been noted.
-pub fn Chart.of(log: Log) -> Chart? {
+pub fn Chart.of(log: Log, choice: FeedWaking = feeds.usual_waking) -> Chart? {
   claim (result is none) == every entries in log.babies {
     entries.marks.is_empty() and entries.wakings.is_empty() and entries.feeds.is_empty()
   }
 
-  claim if result is some(chart) { chart.shows(log) }
+  claim if result is some(chart) { chart.shows(log, choice) }
   claim if result is some(chart) { identical(chart.doubted_nights, log.doubted_nights) }
 
   times = log.babies.flat_map(baby => {
@@ -72,21 +74,22 @@ pub fn Chart.of(log: Log) -> Chart? {
   (first, last) = (try times.min(), try times.max())
   days = Days.between(clock.day_of(first), clock.day_of(max(first, last - 1)))
   (a, b, c) =
-    (sleeper(log.babies[0], days), sleeper(log.babies[1], days), sleeper(log.babies[2], days))
+    (sleeper(log.babies[0], days, choice), sleeper(log.babies[1], days, choice), sleeper(log.babies[2], days, choice))
   shared = a.lane.asleep.intersection(b.lane.asleep).intersection(c.lane.asleep)
   known = a.lane.known().intersection(b.lane.known()).intersection(c.lane.known())
   Chart { days, babies: [a, b, c], shared, known, doubted_nights: log.doubted_nights }
 }
 
-fn sleeper(entries: Entries, days: Days) -> Sleeper {
+fn sleeper(entries: Entries, days: Days, choice: FeedWaking) -> Sleeper {
   claim result.name == entries.name
-    and result.lane.follows(entries.marks, entries.wakings, days.span())
+    and feeding.follows(result.lane, entries, result.feeds, choice.minutes, days.span())
   claim are_once_each(result.feeds, entries.feeds)
 
+  kept = feeds.once_each(entries.feeds)
   Sleeper {
     name: entries.name,
-    lane: Lane.of(entries.marks, days.span(), wakings: entries.wakings),
-    feeds: feeds.once_each(entries.feeds),
+    lane: night_feeds.lane_of(entries, kept, choice.minutes, days.span()),
+    feeds: kept,
   }
 }
 

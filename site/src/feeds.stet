@@ -6,6 +6,17 @@ pub type Length = Int where it > 0
 // `minutes` is none unless it was written with a range or a length.
 pub data Feed { at: Int, minutes: Length? = none, is_dream: Bool = false }
 
+// How long a feed in a sleep wakes a baby, unless its own end was written.
+pub table FeedWaking | label: Str | minutes: Length? {
+  quarter_hour | "15 minutes" | 15
+  half_hour | "30 minutes" | 30
+  three_quarters | "45 minutes" | 45
+  whole_hour | "60 minutes" | 60
+  not_at_all | "Feeds don't wake them" | none
+}
+
+pub const usual_waking = FeedWaking.half_hour
+
 // A feed that both parents noted is kept once, from the earlier start to the later written end.
 // It's a dream feed if either says so.
 pub fn once_each(accounts: [Feed]) -> List<Feed> {

@@ -102,6 +102,18 @@ pub fn Lane.of(marks: [Mark], whole: Span, wakings: [WholeWaking] = []) -> Lane 
   }
 }
 
+// The lane with these minutes of its sleep spent awake.
+pub fn Lane.awake_for(self, minutes: Stretches) -> Lane {
+  proved require every minute: Int { if minutes.has(minute) { @asleep.has(minute) } }
+
+  Lane {
+    asleep: @asleep.without(minutes),
+    awake: @awake.union(minutes),
+    gaps: @gaps,
+    joints: Set.of(@joints.keys().filter(at => minutes.around(at) is none)),
+  }
+}
+
 // The minutes at which a sleep ended in a waking.
 pub fn Lane.wakings(self) -> List<Int> {
   claim every minute: Int { result.has(minute) == @wakes_at(minute) }

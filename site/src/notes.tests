@@ -194,10 +194,10 @@ test "the time after or before a question mark is unknown, and never a sleep" {
     == [("4/1 13:00", "4/1 17:00")]
 }
 
-test "a feed that has a range is at its start, and doesn't break a sleep" {
+test "a feed that has a range is at its start, and breaks a sleep for that long" {
   ada = chart_of(on_monday(["Ada 7pm-6am", "Ada fed 11-11:20pm"])).babies[0]
   expect ada.feeds.map(it => shown(it.at)) == ["4/1 23:00"]
-  expect shown_all(ada.lane.asleep) == ["4/1 19:00 to 5/1 6:00"]
+  expect shown_all(ada.lane.asleep) == ["4/1 19:00 to 4/1 23:00", "4/1 23:20 to 5/1 6:00"]
 }
 
 test "7 am below an evening is that date's own, and 6:59 is the next morning's" {
@@ -723,7 +723,8 @@ test "still asleep changes nothing, wherever it's noted" (
   index = Int(choice) % times.size
   at = times[index] + Int(delay) % ((times.get(index + 1) else (times[index] + 60)) - times[index])
   state = each("asleep", "sleeping", "fast asleep")
-  expect lane_with(lines, index, look(way, state, at)) == lane_with(lines, index, "")
+  feed = if ways_to_look[way].contains("fed") { "Ada fed {wording.time_of_day(at)}" } else { "" }
+  expect lane_with(lines, index, look(way, state, at)) == lane_with(lines, index, feed)
 }
 
 test "still awake never adds sleep, and leaves the time since going to sleep unknown" (

@@ -1,11 +1,12 @@
 import ./chart { Chart }
+import ./feeds { FeedWaking }
 import ./notes
 import ./study { Study }
 
-fn chart_of(sample: Sample) -> Chart {
+fn chart_of(sample: Sample, choice: FeedWaking = :half_hour) -> Chart {
   read = notes.read(sample.notes(), dates.Calendar { today: 20_826, is_month_first: false })
   expect read.problems.is_empty()
-  Chart.of(read.log()) else panic("the sample is empty")
+  Chart.of(read.log(), choice: choice) else panic("the sample is empty")
 }
 
 test "a sample's notes read back as the sleeps that they were written from" {
@@ -27,4 +28,9 @@ test "two samples get better, and the rough patch gets worse" {
   })
 
   expect directions == [(:up, :up), (:up, :up), (:down, :down)]
+}
+
+test "a sample's feeds change none of its lanes" {
+  sample = each(Sample.settling, Sample.night_owl, Sample.rough_patch)
+  expect chart_of(sample) == chart_of(sample, choice: :not_at_all)
 }
