@@ -81,3 +81,32 @@ test "notes with one baby's feed and nothing else claim nothing" {
   expect tab.texts(css("h1")) == ["It's too early to tell."]
   expect tab.texts(css("dd.figure")) == ["Unknown", "–", "–"]
 }
+
+const three_feeds = """
+  Babies: Ada, Ben, Cleo
+  Mon 4 Jan 2027
+  all down 7pm
+  Ada fed 11pm
+  Ben fed 11:10-11:50pm
+  Cleo fed 3am for 20 min
+  all up 6am
+  """
+
+// The table's longest shared sleep, when that was, and how much there was in all.
+fn only_night(tab: BrowserTab) -> List<Text> { tab.texts(css("#night-table tbody td"))[1..4] }
+
+test "how long a feed wakes them can be chosen, and is kept over a reload" {
+  set_time_limit(120s)
+  tab = open_with(three_feeds)
+  choice = "A feed wakes them for"
+  expect tab.value(choice) == "half_hour"
+  expect only_night(tab) == ["4h 00m", "19:00–23:00", "9h 50m"]
+  expect tab.texts(css("#pairs small"))[0] == "1 of 1"
+  tab.type(choice, "60 minutes")
+  expect only_night(tab) == ["4h 00m", "19:00–23:00", "9h 40m"]
+  tab.reload()
+  expect tab.value(choice) == "whole_hour" and only_night(tab)[2] == "9h 40m"
+  tab.type(choice, "Feeds don't wake them")
+  tab.reload()
+  expect only_night(tab) == ["11h 00m", "19:00–06:00", "11h 00m"]
+}

@@ -5,6 +5,7 @@ import storage
 import time
 import ./chart { Chart }
 import ./dates { Calendar }
+import ./feeds { FeedWaking }
 import ./notes { Notes }
 import ./samples { Sample }
 import ./study { Study }
@@ -15,6 +16,12 @@ Saved is Json
 
 live slot = storage.slot("notes", Saved {})
 pub live saved = @slot.value
+
+data Choices { feed_waking: FeedWaking = feeds.usual_waking }
+Choices is Json
+
+live choices = storage.slot("choices", Choices {})
+pub live feed_waking = @choices.value.feed_waking
 
 var is_month_first = locale.is_month_first()
 var chosen_sample: Sample? = none
@@ -35,7 +42,7 @@ pub fn read(text: Str, today: time.Date?) -> Notes {
   notes.read(text, Calendar { today: today?.day_number() else 0, is_month_first: @is_month_first })
 }
 
-fn study_of(found: Notes) -> Study? { Study.of(try Chart.of(found.log())) }
+fn study_of(found: Notes) -> Study? { Study.of(try Chart.of(found.log(), choice: @feed_waking)) }
 
 fn study_of_sample(chosen: Sample) -> Study {
   found = notes.read(chosen.notes(), Calendar { today: chosen.first_day, is_month_first: false })
@@ -43,6 +50,8 @@ fn study_of_sample(chosen: Sample) -> Study {
 }
 
 pub fn choose(chosen: Sample?) { @chosen_sample = chosen }
+
+pub fn choose_feed_waking(chosen: FeedWaking) { @choices.set(Choices { feed_waking: chosen }) }
 
 pub fn save(next: Saved) { @slot.set(next) }
 

@@ -1,5 +1,8 @@
 header { display: flex; flex-wrap: wrap; align-items: center; justify-content: space-between; gap: 0.5rem 1rem; margin-bottom: 0.7rem }
 
+label { display: flex; flex-wrap: wrap; align-items: center; gap: 0.2rem 0.5rem; margin: 0 auto 0 0; color: var(--muted-foreground); font-size: 0.85rem; font-weight: 400 }
+select { width: auto; margin: 0 }
+
 /* One finger still scrolls the page up and down. Sideways drags and pinches come to the chart. */
 #chart { display: block; width: 100%; touch-action: pan-y; user-select: none }
 .as-strip { cursor: grab }

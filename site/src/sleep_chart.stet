@@ -4,6 +4,7 @@ import extra/zoomable/buttons
 import ./brush
 import ./camera { Layout }
 import ./drawing
+import ./feeds { FeedWaking }
 import ./frame { Frame, Spot, height, lane_count }
 import ./measured { Measured }
 import ./nursery
@@ -112,6 +113,7 @@ pub view SleepChart() {
           </button>
         }
       </div>
+      <FeedChoice/>
       <Legend/>
     </header>
     <Measured width={edit @width}><Picture/></Measured>
@@ -131,6 +133,15 @@ pub view SleepChart() {
       />
     </footer>
   </section>
+}
+
+view FeedChoice() {
+  <label>
+    "A feed wakes them for"
+    <select value={nursery.feed_waking} on.change={nursery.choose_feed_waking(value)}>
+      for choice in FeedWaking.all { <option value={choice.name}>{choice.label}</option> }
+    </select>
+  </label>
 }
 
 view Legend() {
