@@ -1,8 +1,10 @@
 // Says what a baby's feeds do to her lane, for night_feeds.stet to be proved against. Like
 // pairing.stet, it has its own numbers.
 import ./feeds { Feed }
-import ./lane { Lane, is_listed }
+import ./joining
+import ./lane { Lane, Mark, is_listed }
 import ./log { Entries }
+import ./pairing { are_neighbors, are_twins, is_one_moment }
 import ./stretches { Span, Stretches }
 
 // Whether a lane is the one that her other entries give, changed just as her feeds say. `minutes`
@@ -10,8 +12,69 @@ import ./stretches { Span, Stretches }
 pub spec fn follows(lane: Lane, entries: Entries, feeds: [Feed], minutes: Int?, whole: Span) -> Bool {
   any noted: Lane {
     noted.follows(entries.marks, entries.wakings, whole)
-      and if minutes is some(usual) { is_woken(lane, noted, feeds, usual) } else { identical(lane, noted) }
+      and is_fed(lane, noted, joining.kept_marks(entries.marks, entries.wakings), feeds, minutes)
   }
+}
+
+pub spec fn is_fed(lane: Lane, noted: Lane, marks: [Mark], feeds: [Feed], minutes: Int?) -> Bool {
+  usual = minutes else return identical(lane, noted)
+  any mended: Lane { is_mended(mended, noted, marks, feeds) and is_woken(lane, mended, feeds, usual) }
+}
+
+// A feed can be the waking that wasn't written.
+pub spec fn is_mended(lane: Lane, noted: Lane, marks: [Mark], feeds: [Feed]) -> Bool {
+  every minute: Int {
+    (sleeps, is_up) = (sleeps_until_feed(marks, feeds, minute), is_up_from_feed(marks, feeds, minute))
+    lane.asleep.has(minute) == (noted.asleep.has(minute) or sleeps)
+      and lane.awake.has(minute) == (noted.awake.has(minute) or is_up)
+      and is_listed(lane.gaps, minute) == (is_listed(noted.gaps, minute) and not (sleeps or is_up))
+      and lane.joints.has(minute) == noted.joints.has(minute)
+  }
+}
+
+// As any sleep does, it runs from the first note of its start.
+pub spec fn sleeps_until_feed(marks: [Mark], feeds: [Feed], minute: Int) -> Bool {
+  any a in marks {
+    any b in marks {
+      lacks_waking(marks, a, b)
+        and (any first in marks { first.at <= minute and is_one_moment(marks, first, a) })
+        and any feed in feeds { is_the_waking(feeds, feed, a.at, b.at) and minute < feed.at }
+    }
+  }
+}
+
+pub spec fn is_up_from_feed(marks: [Mark], feeds: [Feed], minute: Int) -> Bool {
+  any a in marks {
+    any b in marks {
+      lacks_waking(marks, a, b)
+        and any feed in feeds { is_the_waking(feeds, feed, a.at, b.at) and feed.at <= minute < b.at }
+    }
+  }
+}
+
+// Two fallings asleep with no mark between them. The first was noted with no "?" for its end, and
+// the second isn't only the end of a waking with a "?" for its start.
+pub spec fn lacks_waking(marks: [Mark], a: Mark, b: Mark) -> Bool {
+  are_neighbors(marks, a, b)
+    and a.change == :fell_asleep
+    and b.change == :fell_asleep
+    and not are_twins(a, b)
+    and (any first in marks { first.source != :open_range and is_one_moment(marks, first, a) })
+    and not pairing.is_left_open(marks, b)
+}
+
+pub spec fn is_the_waking(feeds: [Feed], feed: Feed, first: Int, second: Int) -> Bool {
+  could_be_waking(feed, first, second) and every other in feeds {
+    if could_be_waking(other, first, second) { feed.at <= other.at }
+  }
+}
+
+// The first falling asleep and the feed are in one night, from 6 pm to 7 am.
+pub spec fn could_be_waking(feed: Feed, first: Int, second: Int) -> Bool {
+  not feed.is_dream
+    and feed.at - first > 20
+    and 1 <= second - feed.at <= 90
+    and any day: Int { 60 * (24 * day + 18) <= first and feed.at < 60 * (24 * day + 31) }
 }
 
 // A feed in a sleep is a waking, even where two halves of the sleep meet.

@@ -46,12 +46,16 @@ fn Feed.joined_with(self, later: Feed) -> Feed {
 // The kept feeds were all noted, and are over 20 minutes apart. Each of the rest is soon after one.
 pub spec fn are_once_each(kept: [Feed], accounts: [Feed]) -> Bool {
   (every feed in kept { sums_up(feed, accounts) })
-    and (every later in 0..kept.size {
-      every earlier in 0..later { kept[later].at - kept[earlier].at > 20 }
-    })
+    and are_apart(kept)
     and every account in accounts {
       any feed in kept { is_account_of(account, feed) }
     }
+}
+
+pub spec fn are_apart(feeds: [Feed]) -> Bool {
+  every later in 0..feeds.size {
+    every earlier in 0..later { feeds[later].at - feeds[earlier].at > 20 }
+  }
 }
 
 spec fn is_account_of(account: Feed, feed: Feed) -> Bool { feed.at <= account.at <= feed.at + 20 }

@@ -102,6 +102,21 @@ pub fn Lane.of(marks: [Mark], whole: Span, wakings: [WholeWaking] = []) -> Lane 
   }
 }
 
+// The lane with some of its unknown time made known, and no longer listed.
+pub fn Lane.filled_in(self, asleep: Stretches, awake: Stretches) -> Lane {
+  proved require every minute: Int {
+    Int(asleep.has(minute)) + Int(awake.has(minute)) + Int(@asleep.has(minute) or @awake.has(minute)) <= 1
+  }
+
+  known = asleep.union(awake)
+  Lane {
+    asleep: @asleep.union(asleep),
+    awake: @awake.union(awake),
+    gaps: @gaps.flat_map(gap => known.gaps_in(gap.span).spans.map(span => Gap { ..gap, span })),
+    joints: @joints,
+  }
+}
+
 // The lane with these minutes of its sleep spent awake.
 pub fn Lane.awake_for(self, minutes: Stretches) -> Lane {
   proved require every minute: Int { if minutes.has(minute) { @asleep.has(minute) } }
@@ -137,7 +152,7 @@ pub fn Lane.state(self, minute: Int) -> State {
 
 // Whether two neighboring marks are one moment that was noted twice. Two ranges that begin or end
 // side by side must overlap, so they're the same sleep however far apart their ends are.
-fn are_twins(a: Mark, b: Mark) -> Bool {
+pub fn are_twins(a: Mark, b: Mark) -> Bool {
   if a.change == :still_awake { return false }
   a.change == b.change and (b.at - a.at <= leeway or (a.source == :range and b.source == :range))
 }
@@ -217,7 +232,7 @@ fn is_awake(marks: [Mark], open: [Mark], a: Mark, b: Mark, is_still_up: Bool) ->
 
 // Whether a mark is the known end of a waking such as "up 1am-?", which nobody noted plainly too.
 // `open` has those ends, which are few, so that most marks need no search.
-fn is_left_open(marks: [Mark], open: [Mark], mark: Mark) -> Bool {
+pub fn is_left_open(marks: [Mark], open: [Mark], mark: Mark) -> Bool {
   proved require are_open_wakings(marks, open)
   claim result == pairing.is_left_open(marks, mark)
 
@@ -227,7 +242,7 @@ fn is_left_open(marks: [Mark], open: [Mark], mark: Mark) -> Bool {
 
 fn is_near(a: Mark, b: Mark) -> Bool { a.change == b.change and (a.at - b.at).abs() <= leeway }
 
-fn open_wakings(marks: [Mark]) -> List<Mark> { marks.filter(mark => mark.source == :open_waking) }
+pub fn open_wakings(marks: [Mark]) -> List<Mark> { marks.filter(mark => mark.source == :open_waking) }
 
 spec fn are_open_wakings(marks: [Mark], open: [Mark]) -> Bool {
   every mark: Mark {
@@ -351,7 +366,7 @@ spec fn is_noted_sleep(span: Span, marks: [Mark]) -> Bool {
     }
 }
 
-fn first_twin(marks: [Mark], index: Size) -> Size {
+pub fn first_twin(marks: [Mark], index: Size) -> Size {
   require index < marks.size
   claim result <= index and marks[result].change == marks[index].change
   claim every i in result + 1..index + 1 { are_twins(marks[i - 1], marks[i]) }

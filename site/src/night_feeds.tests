@@ -100,3 +100,78 @@ test "a waking with no falling asleep after it leaves unknown time, feed or no f
   expect times(ada.known()) == ["19:00–02:00"]
   expect ada.gaps.map(gap => wording.times(gap.span)) == ["02:00–06:00"]
 }
+
+fn gaps(chart: Chart) -> List<Text> {
+  chart.babies[0].lane.gaps.map(gap => wording.times(gap.span))
+}
+
+const back_asleep: [Str] = [
+  "all down 7pm",
+  "Ada fed 11pm",
+  "Ada fed 2am, back asleep 2:50am",
+  "all up 6am",
+]
+
+test "a feed is the waking that wasn't written, and earlier feeds wake her too" {
+  chart = chart_of(back_asleep)
+  expect times(chart.babies[0].lane.asleep) == ["19:00–23:00", "23:30–02:00", "02:50–06:00"]
+  expect awake(chart)[0] == ["23:00–23:30", "02:00–02:50"]
+  expect gaps(chart).is_empty() and night(chart).0 == "4h 00m"
+}
+
+test "while feeds don't wake them, that waking is forgotten" {
+  chart = chart_of(back_asleep, choice: :not_at_all)
+  expect gaps(chart) == ["19:00–02:50"] and night(chart).0 == "at least 3h 10m"
+}
+
+test "she's asleep until the earliest feed that could be it, and then awake until she falls asleep" {
+  (line, asleep, up) = each(
+    ("down 7pm, fed 11pm, asleep 12:30am", "19:00–23:00", "23:00–00:30"),
+    ("down 7pm, fed 11pm, asleep 11:01pm", "19:00–23:00", "23:00–23:01"),
+    ("down 7pm, fed 11-11:50pm, asleep 11:30pm", "19:00–23:00", "23:00–23:30"),
+    ("down 7pm, fed 11pm, fed 11:45pm, asleep 12am", "19:00–23:00", "23:00–00:00"),
+    ("down 7pm, DF 11pm, fed 11:45pm, asleep 12am", "19:00–23:45", "23:45–00:00"),
+    ("down 6pm, fed 6:21pm, asleep 7pm", "18:00–18:21", "18:21–19:00"),
+    ("down 7pm, fed 7:10pm, fed 8pm, asleep 8:30pm", "19:00–20:00", "20:00–20:30"),
+    ("down 7pm, fed 6:59am, asleep 7:30am", "19:00–06:59", "06:59–07:30"),
+    ("down 7pm, still asleep 10pm, fed 11pm, 11:30pm-?", "19:00–23:00", "23:00–23:30"),
+    ("down 7pm, 7:05pm-?, fed 11pm, asleep 11:30pm", "19:00–23:00", "23:00–23:30"),
+    ("up ?-1am, fed 3am, asleep 3:30am", "01:00–03:00", "03:00–03:30"),
+  )
+
+  chart = chart_of(["Ada {line}"])
+  expect times(chart.babies[0].lane.asleep) == [asleep] and awake(chart)[0] == [up]
+}
+
+test "with no such feed, the time between two fallings asleep stays unknown" {
+  (lines, unknown): (List<Str>, Str) = each(
+    (["Ada down 7pm", "Ada fed 11pm", "Ada asleep 12:31am"], "19:00–00:31"),
+    (["Ada down 7pm", "Ada dream feed 11pm", "Ada asleep 11:30pm"], "19:00–23:30"),
+    (["Ada down 7pm", "Ada fed and down 11pm"], "19:00–23:00"),
+    (["Ada down 4pm", "Ada fed 7:05pm", "Ada down 7:30pm"], "16:00–19:30"),
+    (["Ada 7pm-?", "Ada fed 11pm", "Ada 11:30pm-6am"], "19:00–23:30"),
+    (["Ada down 5:59pm", "Ada fed 11pm", "Ada down 11:30pm"], "17:59–23:30"),
+    (["Ada down 7pm", "Ada fed 7:20pm", "Ada down 8pm"], "19:00–20:00"),
+    (["Ada down 7pm", "Tue", "Ada fed 7am", "Ada down 7:30am"], "19:00–07:30"),
+    (["Ada down 7pm", "Ben fed 11pm", "Ada down 11:30pm"], "19:00–23:30"),
+    (["Ada down 7pm", "Ada fed 11pm", "Ada up ?-11:30pm"], "19:00–23:30"),
+  )
+
+  chart = chart_of(lines)
+  expect gaps(chart)[0] == unknown
+  expect chart.babies[0].lane == chart_of(lines, choice: :not_at_all).babies[0].lane
+}
+
+test "a feed can end a sleep that's a range, or one that follows a waking" {
+  (lines, asleep): (List<Str>, List<Text>) = each(
+    (["Ada 7pm-6am", "Ada fed 2am, back asleep 2:50"], ["19:00–02:00", "02:50–06:00"]),
+    (["Ada 7pm-6am", "Ada fed 2am", "Dad: Ada 2:50-6am"], ["19:00–02:00", "02:30–06:00"]),
+    (
+      ["Ada down 7pm, up 11-11:20pm", "Ada fed 2am, asleep 2:20, fed 4am, asleep 4:40, up 6"],
+      ["19:00–23:00", "23:20–02:00", "02:20–04:00", "04:40–06:00"],
+    ),
+  )
+
+  chart = chart_of(lines)
+  expect times(chart.babies[0].lane.asleep) == asleep and gaps(chart).is_empty()
+}
