@@ -175,3 +175,11 @@ test "a feed can end a sleep that's a range, or one that follows a waking" {
   chart = chart_of(lines)
   expect times(chart.babies[0].lane.asleep) == asleep and gaps(chart).is_empty()
 }
+
+test "a baby who's excepted for a feed has the rest of the sleep" {
+  chart = chart_of(["all 7pm-6am but Cleo fed 2am"])
+  expect times(chart.babies[2].lane.asleep) == ["19:00–02:00", "02:30–06:00"]
+  expect night(chart).0 == "7h 00m"
+  expect night(chart_of(["all 7pm-6am but Cleo fed 2am"], choice: :not_at_all)).0 == "11h 00m"
+  expect night(chart_of(["all 7pm-6am but Cleo fed 2am (dream feed)"])).0 == "11h 00m"
+}

@@ -166,7 +166,7 @@ fn Reader.is_about_feed(self, comment: [Piece]) -> Bool {
   amounts.is_amount(comment) or dreams.is_remark(comment, @keys)
 }
 
-// Another punctuation is only taken if it shows that a baby woke within a sleep for all.
+// Another punctuation is only taken if it shows that a baby woke or fed within a sleep for all.
 fn Reader.meaning_of(self, written: [Piece]) -> Line {
   for way in exceptions.punctuations(written, @keys) {
     kept = @with_wakers(way) catch _ { none }

@@ -912,7 +912,10 @@ test "any other exception leaves the baby without the sleep" {
     "all but Cleo 7pm-6am, Cleo up 2-2:30am",
     "all but Cleo 7pm-6am, but Cleo up 2-2:30am",
     "all 7pm-6am but Cleo up until 8pm",
-    "all 7pm-6am but Cleo fed 1am, up 2-2:30am",
+    "all 7pm-6am but Cleo fed 7pm, up 2-2:30am",
+    "all 7pm-6am but Cleo fed until 8pm",
+    "all 7pm-6am but Cleo fed and down 8pm",
+    "all down 7pm but Cleo fed 2am",
     "all down 7pm but Cleo up 2-2:30am",
     "all nap 1-2pm but Cleo refused, Cleo crying 1:30pm",
     "all nap 1-2pm, but Cleo refused, Cleo crying 1:30pm",
@@ -935,15 +938,15 @@ const whole_sleeps: [(Int, Int); 6] = [
   (17 * 60, 2),
 ]
 
-// What an excepted baby's own entry may say, and whether it begins with a waking.
+// What an excepted baby's own entry may say, and whether it begins with a waking or a feed.
 const own_entries: [(Str, Bool)] = [
   ("up <->", true), ("who woke <, asleep >", true), ("awake < for 10 min", true), ("woke <", true),
   ("crying <-?", true), ("woke and fed <", true), ("still awake <", false), ("still up <->", false),
-  ("up until <", false), ("up ?-<", false), ("fed <, up >", false), ("asleep <", false),
-  ("slept <->", false),
+  ("up until <", false), ("up ?-<", false), ("fed <, up >", true), ("asleep <", false),
+  ("slept <->", false), ("fed <", true), ("who fed <->", true), ("dream feed <", true), ("fed and down <", false), ("fed until <", false),
 ]
 
-test "an exception costs a baby the sleep unless she woke within it" (
+test "an exception costs a baby the sleep unless she woke or fed within it" (
   sleep: Sixth,
   quarter: u8,
   exception: Sixth,
