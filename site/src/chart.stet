@@ -102,6 +102,8 @@ pub fn Chart.state(self, minute: Int) -> State {
   if @known.around(minute) is not none { :awake } else { :unknown }
 }
 
+pub fn Chart.has_feeds(self) -> Bool { @babies.any(baby => not baby.feeds.is_empty()) }
+
 pub fn Chart.anyone_asleep(self) -> Stretches {
   Stretches.of(@babies.flat_map(baby => baby.lane.asleep.spans))
 }

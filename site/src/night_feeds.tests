@@ -183,3 +183,32 @@ test "a baby who's excepted for a feed has the rest of the sleep" {
   expect night(chart_of(["all 7pm-6am but Cleo fed 2am"], choice: :not_at_all)).0 == "11h 00m"
   expect night(chart_of(["all 7pm-6am but Cleo fed 2am (dream feed)"])).0 == "11h 00m"
 }
+
+// Each night's feeds and rounds.
+fn fed(chart: Chart) -> List<(Int, Int)> {
+  nights.nights_of(chart).map(night => (night.fed.feeds, night.fed.rounds))
+}
+
+test "a night's feeds come in rounds, whether or not they wake anybody" {
+  (lines, counts): (List<Str>, (Int, Int)) = each(
+    (three_feeds, (3, 2)),
+    (["all 7pm-6am", "all dream feed 10:30pm", "Dad: Ada fed 10:40pm", "Ben DF 2am"], (4, 2)),
+    (["all 7pm-6am", "Ada fed 2am", "Dad: Ada fed 2:10-2:50am"], (1, 1)),
+    (["Ada fed 10pm", "Ben fed 10:45pm", "Cleo fed 11:31pm", "all fed 6am"], (3, 2)),
+    (["Ada fed 11pm", "Ben fed 11:40pm", "Cleo fed 12:20am", "Ada fed 1am"], (4, 1)),
+    (["Ada fed 9:59pm", "Ben fed 10:10pm", "Cleo fed 5:59am"], (2, 2)),
+    (["Ada fed 11pm-12am", "Ben fed 12:10am"], (2, 2)),
+    (["Ada fed 2pm"], (0, 0)),
+  )
+
+  expect fed(chart_of(lines, choice: each(FeedWaking.half_hour, :not_at_all))) == [counts]
+}
+
+test "the average rounds are to the nearest tenth, and leave out a night that's unsure" {
+  all = nights.nights_of(chart_of([
+    "all 7pm-6am", "all fed 11pm, 2am", "Tue", "all 7pm-6am", "Wed", "all 7pm-6am",
+    "Thu", "all 7pm-?", "Ada fed 11pm, 3am", "Fri", "all 7pm-6am", "Ben fed 2am",
+  ]))
+
+  expect [all[..3], all[..4], all[..], all[3..4]].map(nights.average_rounds) == [7, 7, 8, none]
+}

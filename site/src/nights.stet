@@ -1,6 +1,7 @@
-// The longest shared sleep of each night.
+// The longest shared sleep of each night, and its feeds.
 import ./chart { Chart }
 import ./clock
+import ./rounds
 import ./stretches { Span, Stretches }
 
 part proofs/nights
@@ -14,6 +15,7 @@ pub data Night {
   is_doubted: Bool,
   shared_minutes: Int,
   unknown_minutes: Int,
+  fed: rounds.Count = rounds.Count {},
 }
 
 pub fn Night.minutes(self) -> Int {
@@ -27,15 +29,17 @@ pub fn Night.is_sure(self) -> Bool { @is_certain and not @is_doubted }
 pub fn nights_of(chart: Chart) -> List<Night> {
   claim are_nights_of(chart, result)
 
-  in_doubt = chart.in_doubt()
-  List.filled_by(chart.days.count(), i => night_on(chart, chart.days.first + i, in_doubt))
+  (in_doubt, feeds) = (chart.in_doubt(), rounds.starts_by_day(chart))
+  List.filled_by(chart.days.count(), i => night_on(chart, chart.days.first + i, in_doubt, feeds))
 }
 
-fn night_on(chart: Chart, day: Int, in_doubt: Stretches) -> Night {
+fn night_on(chart: Chart, day: Int, in_doubt: Stretches, feeds: Map<Int, List<Int>>) -> Night {
   proved require chart.days.first <= day <= chart.days.last and chart.is_all_doubt(in_doubt)
+  proved require rounds.are_by_day(chart, feeds)
   claim result.day == day and has_longest(chart.shared.spans, day, result.longest)
   claim is_judged_rightly(chart, result) and has_totals(chart, result)
   claim result.is_doubted == chart.doubted_nights.has(day)
+  claim rounds.is_count(result.fed, chart, day)
 
   hours = clock.night_of(day)
   longest = longest_of(chart.shared.spans, day)
@@ -48,6 +52,7 @@ fn night_on(chart: Chart, day: Int, in_doubt: Stretches) -> Night {
     is_doubted: chart.doubted_nights.has(day),
     shared_minutes: chart.shared.minutes_in(hours),
     unknown_minutes: hours.length() - chart.known.minutes_in(hours),
+    fed: rounds.count_on(day, feeds),
   }
 }
 
@@ -86,6 +91,21 @@ pub fn typical_minutes(nights: [Night]) -> Int? {
   (lengths[(lengths.size - 1) / 2] + lengths[lengths.size / 2]) / 2
 }
 
+// The average rounds a night in tenths, over the nights that count toward the typical night.
+pub fn average_rounds(nights: [Night]) -> Int? {
+  spec counted = nights.filter(counts)
+  claim (result is none) == counted.is_empty()
+  claim if result is some(tenths) {
+    (2 * tenths - 1) * counted.size
+      <= 20 * counted.sum(night => night.fed.rounds)
+      < (2 * tenths + 1) * counted.size
+  }
+
+  sure = nights.filter(night => night.is_sure())
+  if sure.is_empty() { return none }
+  (20 * sure.sum(night => night.fed.rounds) + sure.size).floor_div(2 * sure.size)
+}
+
 // An uncertain night may be the best, since it was at least that good. A night in doubt never is.
 pub fn best(nights: [Night]) -> Night? {
   claim (result is none) == nights.all(night => night.longest is none or night.is_doubted)
@@ -111,6 +131,7 @@ pub spec fn are_nights_of(chart: Chart, nights: [Night]) -> Bool {
       and is_judged_rightly(chart, night)
       and has_totals(chart, night)
       and night.is_doubted == chart.doubted_nights.has(night.day)
+      and rounds.is_count(night.fed, chart, night.day)
   }
 }
 
