@@ -5,7 +5,7 @@ dt, dd { margin: 0; color: var(--muted-foreground); font-size: 0.85rem; font-wei
 
 .figure { color: var(--foreground); font: 1.7rem / 1.2 var(--font-heading) }
 
-.lead { grid-column: 1 / -1 }
+.lead, .wide { grid-column: 1 / -1 }
 .lead .figure { color: var(--moon); font-size: 2.8rem }
 
 section { display: grid; gap: 0.7rem; padding-top: 1rem; border-top: 1px solid var(--border) }

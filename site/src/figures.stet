@@ -30,13 +30,14 @@ view SharedSleep() {
   live typical = nights.typical_minutes(@brushed_nights)
   live best = nights.best(@brushed_nights)
   live unsure = @brushed_nights.count(night => not night.is_sure())
+  live sure_nights = (@brushed_nights.size - @unsure).with_noun("night", "nights")
 
   <dl>
     <div id="typical" class="lead">
       <dt>"Longest shared sleep on a typical night"</dt>
       <dd class="figure">{@typical.map(wording.length) else "Unknown"}</dd>
       <dd>
-        "Median of {(@brushed_nights.size - @unsure).with_noun("night", "nights")}"
+        "Median of {@sure_nights}"
         if @unsure > 0 { ", leaving out {@unsure} unsure" }
       </dd>
     </div>
@@ -54,6 +55,17 @@ view SharedSleep() {
       <dd class="figure">{wording.percent(nursery.study.in_step(brush.days))}</dd>
       <dd>"of sleep is shared"</dd>
     </div>
+    if nursery.study.chart.has_feeds() {
+      <div id="rounds" class="wide">
+        <dt>"How often you get up to feed"</dt>
+        if nights.average_rounds(@brushed_nights) is some(tenths) {
+          <dd class="figure">"{wording.tenths(tenths)} rounds a night"</dd>
+        } else {
+          <dd class="figure">"Unknown"</dd>
+        }
+        <dd>"Average of {@sure_nights}, from 10 pm to 6 am"</dd>
+      </div>
+    }
   </dl>
 }
 

@@ -79,7 +79,7 @@ test "the headline compares the first nights with the last" {
 test "notes with one baby's feed and nothing else claim nothing" {
   tab = open_with("Ada fed 2pm")
   expect tab.texts(css("h1")) == ["It's too early to tell."]
-  expect tab.texts(css("dd.figure")) == ["Unknown", "–", "–"]
+  expect tab.texts(css("dd.figure")) == ["Unknown", "–", "–", "Unknown"]
 }
 
 const three_feeds = """
@@ -109,4 +109,42 @@ test "how long a feed wakes them can be chosen, and is kept over a reload" {
   tab.type(choice, "Feeds don't wake them")
   tab.reload()
   expect only_night(tab) == ["11h 00m", "19:00–06:00", "11h 00m"]
+}
+
+test "the table has each night's feeds, and the figures the average rounds of the sure nights" {
+  tab = open_with("""
+    Babies: Ada, Ben, Cleo
+    Mon 4 Jan 2027
+    all 7pm-6am
+    Ada fed 10pm
+    Ben fed 10:45pm
+    Cleo fed 11:31pm
+    all fed 6am
+    Tue 5 Jan
+    all 7pm-6am
+    all fed 2am
+    Wed 6 Jan
+    all 7pm-6am
+    Thu 7 Jan
+    all 7pm-?
+    Ada fed 11pm, 3am
+    """)
+  expect tab.texts(css("#night-table tbody td:nth-child(6)"))
+    == ["3 feeds in 2 rounds", "3 feeds in 1 round", "none", "2 feeds in 2 rounds"]
+  expect figure(tab, "rounds") == ["1.0 rounds a night", "Average of 3 nights, from 10 pm to 6 am"]
+  brush_nights(tab, 0, 1)
+  expect figure(tab, "rounds")[0] == "1.5 rounds a night"
+  brush_nights(tab, 2, 2)
+  expect figure(tab, "rounds")[0] == "0.0 rounds a night"
+  brush_nights(tab, 3, 3)
+  expect figure(tab, "rounds")[0] == "Unknown"
+}
+
+test "the table and the figures say nothing of feeds if the notes have none" {
+  (notes, has_feed) = each(("all 7pm-6am", false), ("all 7pm-6am\nall fed 6am", true))
+  tab = open_with(notes)
+  for part in ["#night-table", "aside"] {
+    text = tab.texts(css(part)).join(" ").lower_ascii()
+    expect (text.contains("feed") or text.contains("round")) == has_feed
+  }
 }

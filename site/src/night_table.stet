@@ -17,6 +17,8 @@ pub data Row {
   length: Text,
   is_doubted: Bool,
   times: Text,
+  rounds: Int,
+  feeds: Text,
 }
 
 pub Row is fields.Fields
@@ -30,18 +32,22 @@ fn row_of(night: Night) -> Row {
     length: wording.figure(night),
     is_doubted: night.is_doubted,
     times: night.longest.map(wording.times) else "",
+    rounds: night.fed.rounds,
+    feeds: wording.feeds_of(night),
   }
 }
 
 pub view NightTable() {
   live rows = nursery.study.nights_in(brush.days).map(row_of)
+  live has_feeds = nursery.study.chart.has_feeds()
   live columns = [
     data_table.column("day", "Night", width: 120),
     data_table.column("longest", "Longest", width: 150, numeric: true),
     data_table.column("times", "When", sortable: false, width: 165),
     data_table.column("shared", "In all", width: 100, numeric: true),
     data_table.column("unknown", "Unknown", width: 115, numeric: true),
-  ]
+    data_table.column("rounds", "Feeds", width: 170),
+  ].filter(column => column.field != "rounds" or @has_feeds)
 
   live table =
     data_table.table(@rows, row => "{row.day}", @columns, default_sort: "day", is_paged: false)
@@ -49,7 +55,10 @@ pub view NightTable() {
   <section class="panel" id="night-table">
     <hgroup>
       <h2>"Night by night, {wording.dates_of(brush.days)}"</h2>
-      <p>"Shared sleep from 7 pm to 7 am. The longest stretch counts in full if it runs over."</p>
+      <p>
+        "Shared sleep from 7 pm to 7 am. The longest stretch counts in full if it runs over."
+        if @has_feeds { " Feeds are from 10 pm to 6 am." }
+      </p>
     </hgroup>
     <data_table.Table table={@table} label="Nights" cards={false} class="scrolling">
       view cell(row, field) {
@@ -65,6 +74,7 @@ pub view NightTable() {
             if row.is_doubted { <small class="doubt">" {wording.doubt}"</small> }
           }
           "times" => "{row.times}"
+          "rounds" => "{row.feeds}"
           "shared" => "{wording.length(row.shared)}"
           else => if row.unknown == 0 { "–" } else { "{wording.length(row.unknown)}" }
         }

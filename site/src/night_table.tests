@@ -6,11 +6,11 @@ with test_tabs
 test "each night has its longest shared sleep, in the table and in the bars" {
   tab = open_with(five_nights)
   expect tab.texts(css("#night-table tbody tr")) == [
-    "Mon 4 Jan 3h 00m 23:00–02:00 8h 30m –",
-    "Tue 5 Jan 4h 00m 19:00–23:00 10h 00m –",
-    "Wed 6 Jan at least 3h 00m 04:00–07:00 3h 00m 9h 00m",
-    "Thu 7 Jan 8h 00m 19:00–03:00 11h 30m –",
-    "Fri 8 Jan 10h 00m 19:00–05:00 11h 00m –",
+    "Mon 4 Jan 3h 00m 23:00–02:00 8h 30m – none",
+    "Tue 5 Jan 4h 00m 19:00–23:00 10h 00m – none",
+    "Wed 6 Jan at least 3h 00m 04:00–07:00 3h 00m 9h 00m none",
+    "Thu 7 Jan 8h 00m 19:00–03:00 11h 30m – none",
+    "Fri 8 Jan 10h 00m 19:00–05:00 11h 00m – none",
   ]
 
   // The scale's 10 hours are 104 pixels.

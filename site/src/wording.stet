@@ -66,6 +66,15 @@ pub fn figure(one: Night) -> Text {
   }
 }
 
+// "3 feeds in 2 rounds"
+pub fn feeds_of(one: Night) -> Text {
+  if one.fed.feeds == 0 { return "none" }
+  "{one.fed.feeds.with_noun("feed", "feeds")} in {one.fed.rounds.with_noun("round", "rounds")}"
+}
+
+// "1.5"
+pub fn tenths(count: Int) -> Text { "{count / 10}.{count % 10}" }
+
 // "woke Tue 5 Jan 02:10"
 pub fn event(one: Event) -> Text {
   match one {
