@@ -69,12 +69,18 @@ body {
 
 .board { display: grid; grid-template-columns: minmax(0, 1fr) 19.5rem; gap: 1rem }
 .board > .stack { --gap: 1rem }
+.board > .stack > :last-child { flex-grow: 1 }
 
 .pair { display: grid; grid-template-columns: repeat(2, minmax(0, 1fr)); gap: 1rem }
-.pair.uneven { grid-template-columns: minmax(0, 3fr) minmax(0, 2fr) }
+.pair.uneven { grid-template-columns: minmax(0, 1fr) 22rem }
+
+/* Any narrower, and the table of nights beside the list would turn into cards. */
+@media (width < 80rem) {
+  .pair.uneven { grid-template-columns: minmax(0, 1fr) }
+}
 
 @media (max-width: 60rem) {
-  .board, .pair, .pair.uneven { grid-template-columns: minmax(0, 1fr) }
+  .board, .pair { grid-template-columns: minmax(0, 1fr) }
 }
 
 @media (max-width: 36rem) {

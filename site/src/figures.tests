@@ -130,7 +130,7 @@ test "the table has each night's feeds, and the figures the average rounds of th
     Ada fed 11pm, 3am
     """)
   expect tab.texts(css("#night-table tbody td:nth-child(6)"))
-    == ["3 feeds in 2 rounds", "3 feeds in 1 round", "none", "2 feeds in 2 rounds"]
+    == ["2 feeds in 2 rounds", "none", "3 feeds in 1 round", "3 feeds in 2 rounds"]
   expect figure(tab, "rounds") == ["1.0 rounds a night", "Average of 3 nights, from 10 pm to 6 am"]
   brush_nights(tab, 0, 1)
   expect figure(tab, "rounds")[0] == "1.5 rounds a night"

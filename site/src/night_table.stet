@@ -1,4 +1,4 @@
-// The brushed nights, as a table.
+// The brushed nights, newest first, as a table that turns into cards where it wouldn't fit.
 import fields
 import extra/data_table
 import ./brush
@@ -41,16 +41,16 @@ pub view NightTable() {
   live rows = nursery.study.nights_in(brush.days).map(row_of)
   live has_feeds = nursery.study.chart.has_feeds()
   live columns = [
-    data_table.column("day", "Night", width: 120),
+    data_table.column("day", "Night", width: 110),
     data_table.column("longest", "Longest", width: 150, numeric: true),
-    data_table.column("times", "When", sortable: false, width: 165),
-    data_table.column("shared", "In all", width: 100, numeric: true),
-    data_table.column("unknown", "Unknown", width: 115, numeric: true),
-    data_table.column("rounds", "Feeds", width: 170),
+    data_table.column("times", "When", sortable: false, width: 150),
+    data_table.column("shared", "In all", width: 90, numeric: true),
+    data_table.column("unknown", "Unknown", width: 100, numeric: true),
+    data_table.column("rounds", "Feeds", width: 160),
   ].filter(column => column.field != "rounds" or @has_feeds)
 
   live table =
-    data_table.table(@rows, row => "{row.day}", @columns, default_sort: "day", is_paged: false)
+    data_table.table(@rows, row => "{row.day}", @columns, default_sort: "-day", is_paged: false)
 
   <section class="panel" id="night-table">
     <hgroup>
@@ -60,7 +60,7 @@ pub view NightTable() {
         if @has_feeds { " Feeds are from 10 pm to 6 am." }
       </p>
     </hgroup>
-    <data_table.Table table={@table} label="Nights" cards={false} class="scrolling">
+    <data_table.Table table={@table} label="Nights" class="scrolling in-pane">
       view cell(row, field) {
         match field {
           "day" => <button
