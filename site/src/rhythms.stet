@@ -103,7 +103,7 @@ pub view UsualDay() {
         <b class="lane-0">{nursery.name_of(0)}</b>", "
         <b class="lane-1">{nursery.name_of(1)}</b>" and "
         <b class="lane-2">{nursery.name_of(2)}</b>
-        " were asleep at each time."
+        " were asleep at each time. The lines are set a little apart."
       </p>
     </hgroup>
     <Measured width={edit @width}>
@@ -117,7 +117,7 @@ pub view UsualDay() {
         }
         for baby in 0..baby_count {
           usual = habits.usual_day(nursery.study.chart.babies[baby].lane, brush.days)
-          <path class="curve lane-{baby}" d={line_through(usual, @width)}/>
+          <path class="curve usual lane-{baby}" d={line_through(usual, @width)}/>
         }
       </svg>
     </Measured>

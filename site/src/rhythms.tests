@@ -32,3 +32,14 @@ test "each baby's usual day comes from its own sleeps on the brushed days" {
   tab.type("First night", "1")
   expect [0, 1, 2].map(baby => curve(tab, baby)[49]) == [100, 100, 100]
 }
+
+test "babies with the same usual day don't hide each other" {
+  tab = open_with("4 Jan\nall 9-10, 1-2pm, 7pm-6am")
+  expect curve(tab, 0) == curve(tab, 1) and curve(tab, 1) == curve(tab, 2)
+  boxes = tab.bounding_boxes(css("#usual-day .curve"))
+
+  // Each line is 2 pixels wide.
+  expect every i in 1..3 {
+    boxes[i].x - boxes[i - 1].x > 2.0 and boxes[i].y - boxes[i - 1].y > 2.0
+  }
+}
