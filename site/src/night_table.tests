@@ -81,7 +81,8 @@ test "the table begins with the newest night, and all of a night fits the screen
     expect tab.texts(css("#night-table tbody td"))[..6]
       == ["Sun 27 Dec", "4h 03m", "23:24–03:27", "9h 45m", "51m", "1 feed in 1 round"]
     expect not tab.overflows_horizontally(css("#night-table .scrolling"))
-    expect tab.bounding_boxes(css("#night-table tbody td"))
-      .all(box => { box.width > 0.0 and box.x + box.width <= F64(width) })
+    for box in tab.bounding_boxes(css("#night-table tbody td")) {
+      expect box.width > 0.0 and box.x + box.width <= F64(width)
+    }
   }
 }

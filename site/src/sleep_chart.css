@@ -1,6 +1,6 @@
 header { display: flex; flex-wrap: wrap; align-items: center; justify-content: space-between; gap: 0.5rem 1rem; margin-bottom: 0.7rem }
 
-label { display: flex; flex-wrap: wrap; align-items: center; gap: 0.2rem 0.5rem; margin: 0 auto 0 0; color: var(--muted-foreground); font-size: 0.85rem; font-weight: 400 }
+label { display: flex; flex-wrap: wrap; align-items: center; gap: 0.2rem 0.5rem; margin: 0 0 0.7rem; color: var(--muted-foreground); font-size: 0.85rem; font-weight: 400 }
 select { width: auto; margin: 0 }
 
 /* One finger still scrolls the page up and down. Sideways drags and pinches come to the chart. */
@@ -21,3 +21,8 @@ footer { position: relative; display: flex; align-items: center; min-height: 3.2
 .swatch.hatched { background: repeating-linear-gradient(135deg, var(--unknown) 0 1.8px, var(--panel) 0 5px) }
 .swatch.dot { width: 6px; height: 6px; background: var(--foreground) }
 .swatch.ring { width: 9px; height: 9px; border: 1.5px solid var(--foreground); border-radius: 50%; background: none }
+
+/* The strip's legend takes two lines here, and the chart mustn't jump as it folds under a pinch. */
+@media (max-width: 28rem) {
+  .legend { align-content: flex-start; min-height: 2.7rem }
+}

@@ -113,9 +113,9 @@ pub view SleepChart() {
           </button>
         }
       </div>
-      <FeedChoice/>
       <Legend/>
     </header>
+    <FeedChoice/>
     <Measured width={edit @width}><Picture/></Measured>
     <footer>
       <p class="readout">
