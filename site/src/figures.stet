@@ -34,7 +34,7 @@ view SharedSleep() {
 
   <dl>
     <div id="typical" class="lead">
-      <dt>"Longest shared sleep on a typical night"</dt>
+      <dt>"Longest shared sleep on a typical night of {wording.dates_of(brush.days)}"</dt>
       <dd class="figure">{@typical.map(wording.length) else "Unknown"}</dd>
       <dd>
         "Median of {@sure_nights}"

@@ -36,6 +36,7 @@ test "the figures follow the brush" {
   tab = open_with(five_nights)
   brush_nights(tab, 0, 1)
   expect tab.texts(css("aside hgroup")) == ["4 Jan – 5 Jan 2 nights"]
+  expect tab.has_text(css("#typical dt"), "a typical night of 4 Jan – 5 Jan")
   expect figure(tab, "typical") == ["3h 30m", "Median of 2 nights"]
   expect figure(tab, "best") == ["4h 00m", "Tue 5 Jan"]
   expect figure(tab, "in-step")[0] == "94%"
@@ -68,8 +69,12 @@ test "the headline compares the first nights with the last" {
   // They go from 94% in step to 98%, which is too small a change to call.
   expect tab.has_text(
     css(".answer"),
-    "now 9h 00m, up from 3h 30m at the start. Their rhythms are about as close as they were.",
+    "In the latest nights (7 Jan – 8 Jan), the longest that all three sleep at once is typically "
+      + "9h 00m, up from 3h 30m in the first (4 Jan – 5 Jan). "
+      + "Their rhythms are about as close as they were.",
   )
+  expect tab.texts(css("#typical dt"))
+    == ["Longest shared sleep on a typical night of 4 Jan – 8 Jan"]
   expect not tab.is_visible("Made-up sample")
   tab.type("Notes to show", "Sample: A rough patch")
   expect tab.texts(css("h1")) == ["It's harder than it was."] and tab.is_visible("Made-up sample")

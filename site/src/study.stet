@@ -70,7 +70,7 @@ spec fn is_someone_asleep(chart: Chart, minute: Int) -> Bool {
 pub type Direction = up | level | down
 
 // A figure for the first week or so of some days, and for the last.
-pub data Trend { before: Int, after: Int, direction: Direction }
+pub data Trend { early: Days, late: Days, before: Int, after: Int, direction: Direction }
 
 // Changes that are smaller than these are called level.
 const noticeable_minutes = 30
@@ -84,12 +84,14 @@ pub fn Study.sleep_trend(self, days: Days) -> Trend? {
     nights.is_typical(sure[..count], found.before)
       and nights.is_typical(sure[sure.size - count..], found.after)
       and has_direction(found, 30)
+      and found.early == Days.between(sure[0].day, sure[count - 1].day)
+      and found.late == Days.between(sure[sure.size - count].day, sure[sure.size - 1].day)
   }
 
   (early, late) = try ends(@nights_in(days).filter(it => it.is_sure()).map(it => it.day))
   proof a_run_of_sure_nights(@nights, days, 0, count, early)
   proof a_run_of_sure_nights(@nights, days, sure.size - count, sure.size, late)
-  trend(try @typical_minutes(early), try @typical_minutes(late), noticeable_minutes)
+  trend(early, late, try @typical_minutes(early), try @typical_minutes(late), noticeable_minutes)
 }
 
 pub fn Study.step_trend(self, days: Days) -> Trend? {
@@ -111,7 +113,7 @@ pub fn Study.step_trend(self, days: Days) -> Trend? {
   }
 
   (early, late) = try ends(@nights_in(days).map(it => it.day).filter(day => @is_well_noted(day)))
-  trend(try @in_step(early), try @in_step(late), noticeable_percent)
+  trend(early, late, try @in_step(early), try @in_step(late), noticeable_percent)
 }
 
 spec fn has_direction(found: Trend, noticeable: Int) -> Bool {
@@ -133,9 +135,10 @@ fn ends(days: [Int]) -> (Days, Days)? {
   )
 }
 
-fn trend(before: Int, after: Int, noticeable: Int) -> Trend {
-  if (after - before).abs() < noticeable { return Trend { before, after, direction: :level } }
-  Trend { before, after, direction: if after > before { :up } else { :down } }
+fn trend(early: Days, late: Days, before: Int, after: Int, noticeable: Int) -> Trend {
+  level = Trend { early, late, before, after, direction: :level }
+  if (after - before).abs() < noticeable { return level }
+  Trend { ..level, direction: if after > before { :up } else { :down } }
 }
 
 // The chart's days in sevens, of which the last may be short.

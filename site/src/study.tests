@@ -29,16 +29,25 @@ test "time that's unknown for one baby counts neither for nor against being in s
 
 test "a trend compares the first seven nights with the last seven" {
   study = study_of([6, 6, 6, 7, 7, 7, 7, 11, 11, 8, 8, 8, 9, 9, 9, 9])
-  expect study.sleep_trend(study.chart.days) == Trend { before: 420, after: 540, direction: :up }
-  expect study.step_trend(study.chart.days) == Trend { before: 54, after: 68, direction: :up }
+  (early, late) = (Days.between(0, 6), Days.between(9, 15))
+  expect study.sleep_trend(study.chart.days)
+    == Trend { early, late, before: 420, after: 540, direction: :up }
+  expect study.step_trend(study.chart.days)
+    == Trend { early, late, before: 54, after: 68, direction: :up }
   expect study.weeks() == [Days.between(0, 6), Days.between(7, 13), Days.between(14, 15)]
 }
 
 test "a few nights are compared by halves, and fewer than four aren't compared" {
   study = study_of([8, 8, 8, 8, 6, 6])
   expect study.sleep_trend(Days.between(0, 3))?.direction == :level
-  expect study.sleep_trend(Days.between(2, 5))
-    == Trend { before: 480, after: 360, direction: :down }
+  expect study.sleep_trend(Days.between(2, 5)) == Trend {
+    early: Days.between(2, 3),
+    late: Days.between(4, 5),
+    before: 480,
+    after: 360,
+    direction: :down,
+  }
+
   expect study.sleep_trend(Days.between(3, 5)) is none
     and study.step_trend(Days.between(3, 5)) is none
 }

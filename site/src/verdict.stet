@@ -27,7 +27,8 @@ fn about_nights(sleep: Trend?) -> Text {
     :down => "down from {before}"
   }
 
-  "On a typical night, the longest that all three sleep at once is now {after}, {change} at the start."
+  "In the latest nights ({wording.dates_of(trend.late)}), the longest that all three sleep at once "
+    + "is typically {after}, {change} in the first ({wording.dates_of(trend.early)})."
 }
 
 fn about_rhythms(step: Trend?) -> Text {

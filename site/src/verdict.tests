@@ -13,7 +13,8 @@ fn verdict_for(nights: [Int], naps: [Int]) -> Verdict {
   verdict_on(Study.of(chart_of([all + ada, all, all])))
 }
 
-const lead = "On a typical night, the longest that all three sleep at once is now"
+const lead =
+  "In the latest nights (3 Jan – 4 Jan), the longest that all three sleep at once is typically"
 
 test "the headline is about the nights, and 30 minutes is the least that it calls a change" {
   (minutes, headline, figures) = each(
@@ -25,7 +26,7 @@ test "the headline is about the nights, and 30 minutes is the least that it call
 
   expect verdict_for([600, 600, minutes, minutes], [10, 10, 10, 10]) == Verdict {
     headline,
-    nights: "{lead} {figures} 10h 00m at the start.",
+    nights: "{lead} {figures} 10h 00m in the first (1 Jan – 2 Jan).",
     rhythms: "Their rhythms are about as close as they were.",
   }
 }
