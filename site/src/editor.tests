@@ -63,11 +63,12 @@ test "the example and every style in the guide can be read" {
   tab = open_tab("/")
   tab.click("Paste your notes")
   styles = tab.texts(css("dt code")).join("\n")
+  expect styles.contains("Ben fed 3am") and styles.contains("all dream feed 10:30pm")
   tab.click("Try an example")
-  expect tab.texts(css("#summary")) == ["32 entries for Ada, Ben, and Cleo."]
+  expect tab.texts(css("#summary")) == ["36 entries for Ada, Ben, and Cleo."]
   tab.press_in("Notes", "ctrl+a")
   tab.paste("Notes", styles)
-  expect tab.texts(css("#summary")) == ["7 entries for Ada, Ben, and Cleo."]
+  expect tab.texts(css("#summary")) == ["11 entries for Ada, Ben, and Cleo."]
 }
 
 test "going to a line far down the notes brings it into view" {

@@ -18,7 +18,9 @@ pub const example = """
   Ada nap 1-?
   Ben and Cleo nap 1:10-2:45
   all 7:15pm-6:10am
+  all dream feed 10:30pm
   Cleo up 2:30-3am
+  Ada fed 4am
   """
 
 const styles: List<(Text, Text)> = [
@@ -31,6 +33,12 @@ const styles: List<(Text, Text)> = [
   ("Ben asleep 7pm, woke 1:15", "Or each end by itself, on one line or two."),
   ("Ada and Cleo fed 2am", "Name several babies, or write “all” or “all but Ben”."),
   ("Cleo up 1-1:30am", "A waking in the middle of a sleep."),
+  (
+    "Ben fed 3am",
+    "A feed in a sleep wakes that baby, for as long as you choose above the chart. "
+      + "Or write “3-3:20am”, or add “back asleep 3:40”.",
+  ),
+  ("all dream feed 10:30pm", "A dream feed wakes nobody. “DF” works too."),
   ("Ada nap 1-?", "An end that nobody remembers. That time is left unknown."),
   ("Babies: Ada, Ben, Cleo", "This is only needed if the names are guessed wrongly."),
 ]
