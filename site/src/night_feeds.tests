@@ -1,6 +1,8 @@
 import ./chart { Chart }
 import ./dates { Calendar }
 import ./feeds { FeedWaking }
+import ./lane { Change, Source, State }
+import ./log { Log }
 import ./nights
 import ./notes
 import ./wakings
@@ -211,4 +213,97 @@ test "the average rounds are to the nearest tenth, and leave out a night that's 
   ]))
 
   expect [all[..3], all[..4], all[..], all[3..4]].map(nights.average_rounds) == [7, 7, 8, none]
+}
+
+// Times are drawn in tens of minutes from 5 pm, so that they often meet a rule's limits exactly.
+type Tens = Int where 0 <= it <= 15
+type Entry = falls_asleep | falls_asleep_for_unknown | wakes | feeds(tens: Tens, is_dream: Bool)
+
+const five_pm = 17 * 60
+
+// Ada's entries, each some time after the last. Her marks are over 20 minutes apart, and so are her
+// feeds, so that the plain version below needn't join any accounts.
+fn drawn_entries(drawn: [(Tens, Entry)]) -> Entries {
+  var ada = Entries { name: "Ada" }, at = five_pm
+  for (tens, entry) in drawn[..min(drawn.size, 16)] {
+    at += 10 * tens
+    if entry is :feeds(length, is_dream) {
+      if ada.feeds.any(feed => at - feed.at <= 20) { continue }
+      ada.feeds.push(Feed { at, minutes: Length.of(10 * length), is_dream })
+    } else if not ada.marks.any(mark => at - mark.at <= 20) {
+      ada.marks.push(Mark {
+        at,
+        change: if entry == :wakes { :woke } else { :fell_asleep },
+        source: if entry == :falls_asleep_for_unknown { :open_range } else { :single },
+        line: at,
+      })
+    }
+  }
+
+  ada
+}
+
+const two_days = Span { from: 0, to: 3600 }
+
+// The ticket's first two rules, a minute at a time.
+fn plain_states(ada: Entries, chosen: Int) -> List<State> {
+  noted = Lane.of(ada.marks, two_days)
+  var states = List.filled_by(two_days.to, minute => noted.state(minute))
+  waking = ada.feeds.filter(feed => not feed.is_dream)
+  for i in 1..ada.marks.size {
+    (first, second) = (ada.marks[i - 1], ada.marks[i])
+    if first.change == :woke or second.change == :woke or first.source == :open_range { continue }
+    if 7 * 60 <= first.at % 1440 < 18 * 60 { continue }
+    var morning = first.at
+    while morning % 1440 != 7 * 60 { morning += 1 }
+    feed = waking.first_where(
+      it => first.at + 20 < it.at < morning and 1 <= second.at - it.at <= 90
+    ) else continue
+    states[first.at..feed.at].fill(:asleep)
+    states[feed.at..second.at].fill(:awake)
+  }
+
+  before = copy states
+  for feed in waking {
+    if before[feed.at - 21..feed.at].any(state => state != :asleep) { continue }
+    for minute in feed.at..feed.at + (feed.minutes else chosen) {
+      if before[minute] != :asleep { break }
+      states[minute] = :awake
+    }
+  }
+
+  states
+}
+
+test "a lane with feeds agrees with a plain version of the rules" (drawn: List<(Tens, Entry)>) {
+  (ada, chosen) = (drawn_entries(drawn), each(15, 60))
+  lane = lane_of(ada, ada.feeds, chosen, two_days)
+  noted = Lane.of(ada.marks, two_days)
+  for minute, state in plain_states(ada, chosen) {
+    expect lane.state(minute) == state
+    expect lane.gaps.any(gap => gap.span.has(minute))
+      == (state == :unknown and noted.gaps.any(gap => gap.span.has(minute)))
+  }
+}
+
+test "neither repeating entries nor reordering them changes what feeds do to a lane" (
+  marks: List<(Tens, Change, Source)>,
+  accounts: List<(Tens, Tens, Bool)>,
+) {
+  var log = Log(["Ada", "Ben", "Cleo"])
+  log.babies[0].marks = marks.map(((step, change, source)) => Mark {
+    at: five_pm + 50 * step,
+    change,
+    source,
+    line: step,
+  })
+
+  log.babies[0].feeds = accounts.map(((step, tens, is_dream)) => {
+    Feed { at: five_pm + 45 * step + tens, minutes: Length.of(10 * tens), is_dream }
+  })
+
+  var again = copy log
+  again.babies[0].marks = log.babies[0].marks.reversed() + log.babies[0].marks
+  again.babies[0].feeds = log.babies[0].feeds.reversed() + log.babies[0].feeds
+  expect Chart.of(again) == Chart.of(log)
 }

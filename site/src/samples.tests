@@ -1,5 +1,6 @@
 import ./chart { Chart }
 import ./feeds { FeedWaking }
+import ./nights
 import ./notes
 import ./study { Study }
 
@@ -30,7 +31,8 @@ test "two samples get better, and the rough patch gets worse" {
   expect directions == [(:up, :up), (:up, :up), (:down, :down)]
 }
 
-test "a sample's feeds change none of its lanes" {
+test "a sample's feeds change none of its lanes, and come in rounds" {
   sample = each(Sample.settling, Sample.night_owl, Sample.rough_patch)
   expect chart_of(sample) == chart_of(sample, choice: :not_at_all)
+  expect (nights.average_rounds(nights.nights_of(chart_of(sample))) else 0) > 0
 }
