@@ -43,7 +43,13 @@ pub spec fn Chart.shows(self, log: Log, choice: FeedWaking) -> Bool {
   every baby in 0..3 {
     entries = log.babies[baby]
     @babies[baby].name == entries.name
-      and feeding.follows(@babies[baby].lane, entries, @babies[baby].feeds, choice.minutes, @days.span())
+      and feeding.follows(
+        @babies[baby].lane,
+        entries,
+        @babies[baby].feeds,
+        choice.minutes,
+        @days.span(),
+      )
       and are_once_each(@babies[baby].feeds, entries.feeds)
       and every mark in joining.all_marks(entries.marks, entries.wakings) {
         @days.span().from <= mark.at <= @days.span().to
@@ -73,8 +79,11 @@ pub fn Chart.of(log: Log, choice: FeedWaking = feeds.usual_waking) -> Chart? {
   // A waking at exactly 7 am ends a day, and doesn't start another.
   (first, last) = (try times.min(), try times.max())
   days = Days.between(clock.day_of(first), clock.day_of(max(first, last - 1)))
-  (a, b, c) =
-    (sleeper(log.babies[0], days, choice), sleeper(log.babies[1], days, choice), sleeper(log.babies[2], days, choice))
+  (a, b, c) = (
+    sleeper(log.babies[0], days, choice),
+    sleeper(log.babies[1], days, choice),
+    sleeper(log.babies[2], days, choice),
+  )
   shared = a.lane.asleep.intersection(b.lane.asleep).intersection(c.lane.asleep)
   known = a.lane.known().intersection(b.lane.known()).intersection(c.lane.known())
   Chart { days, babies: [a, b, c], shared, known, doubted_nights: log.doubted_nights }

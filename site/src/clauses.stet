@@ -17,7 +17,12 @@ fn Word.new(text: Str) -> Word {
 
 // An exception is set off by brackets or commas, or else the words after it may be about its
 // babies.
-pub type Token = word(Word) | when(When) | exception(List<Baby>, is_set_off: Bool) | bracket | dream_remark
+pub type Token =
+  | word(Word)
+  | when(When)
+  | exception(List<Baby>, is_set_off: Bool)
+  | bracket
+  | dream_remark
 
 fn Token.key(self) -> Str {
   if self is :word(word) { word.key } else { "" }

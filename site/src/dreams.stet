@@ -34,7 +34,11 @@ fn has_words(pieces: [Piece]) -> Bool {
 
 // Puts a single piece in place of each such comment, so that the rest of it is still skipped. One
 // that `is_kept` picks is read whole.
-pub fn shorten_remarks(pieces: [Piece], names: [Text], is_kept: fn([Piece]) -> Bool) -> List<Piece> {
+pub fn shorten_remarks(
+  pieces: [Piece],
+  names: [Text],
+  is_kept: fn([Piece]) -> Bool,
+) -> List<Piece> {
   var shorter = List<Piece>(), at = 0
   while at < pieces.size {
     if pieces[at] is :bracket | :hash and pieces[at + 1..].find(pieces[at]) is some(size) {

@@ -7,12 +7,12 @@ pub type Length = Int where it > 0
 pub data Feed { at: Int, minutes: Length? = none, is_dream: Bool = false }
 
 // How long a feed in a sleep wakes a baby, unless its own end was written.
-pub table FeedWaking | label: Str | minutes: Length? {
-  quarter_hour | "15 minutes" | 15
-  half_hour | "30 minutes" | 30
-  three_quarters | "45 minutes" | 45
-  whole_hour | "60 minutes" | 60
-  not_at_all | "Feeds don't wake them" | none
+pub table FeedWaking | label: Str              | minutes: Length? {
+  quarter_hour       | "15 minutes"            | 15
+  half_hour          | "30 minutes"            | 30
+  three_quarters     | "45 minutes"            | 45
+  whole_hour         | "60 minutes"            | 60
+  not_at_all         | "Feeds don't wake them" | none
 }
 
 pub const usual_waking = FeedWaking.half_hour

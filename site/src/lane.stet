@@ -105,21 +105,40 @@ pub fn Lane.of(marks: [Mark], whole: Span, wakings: [WholeWaking] = []) -> Lane 
 // The lane with some of its unknown time made known, and no longer listed.
 pub fn Lane.filled_in(self, asleep: Stretches, awake: Stretches) -> Lane {
   proved require every minute: Int {
-    Int(asleep.has(minute)) + Int(awake.has(minute)) + Int(@asleep.has(minute) or @awake.has(minute)) <= 1
+    Int(asleep.has(minute))
+        + Int(awake.has(minute))
+        + Int(@asleep.has(minute) or @awake.has(minute))
+      <= 1
   }
 
-  known = asleep.union(awake)
+  claim every minute: Int {
+    result.asleep.has(minute) == (@asleep.has(minute) or asleep.has(minute))
+      and result.awake.has(minute) == (@awake.has(minute) or awake.has(minute))
+      and is_listed(result.gaps, minute)
+        == (is_listed(@gaps, minute) and not (asleep.has(minute) or awake.has(minute)))
+      and result.joints.has(minute) == @joints.has(minute)
+  }
+
   Lane {
     asleep: @asleep.union(asleep),
     awake: @awake.union(awake),
-    gaps: @gaps.flat_map(gap => known.gaps_in(gap.span).spans.map(span => Gap { ..gap, span })),
+    gaps: gaps_without(@gaps, asleep.union(awake)),
     joints: @joints,
   }
 }
 
 // The lane with these minutes of its sleep spent awake.
 pub fn Lane.awake_for(self, minutes: Stretches) -> Lane {
-  proved require every minute: Int { if minutes.has(minute) { @asleep.has(minute) } }
+  proved require every minute: Int {
+    if minutes.has(minute) { @asleep.has(minute) }
+  }
+
+  claim every minute: Int {
+    result.asleep.has(minute) == (@asleep.has(minute) and not minutes.has(minute))
+      and result.awake.has(minute) == (@awake.has(minute) or minutes.has(minute))
+      and is_listed(result.gaps, minute) == is_listed(@gaps, minute)
+      and result.joints.has(minute) == (@joints.has(minute) and not minutes.has(minute))
+  }
 
   Lane {
     asleep: @asleep.without(minutes),
@@ -242,9 +261,11 @@ pub fn is_left_open(marks: [Mark], open: [Mark], mark: Mark) -> Bool {
 
 fn is_near(a: Mark, b: Mark) -> Bool { a.change == b.change and (a.at - b.at).abs() <= leeway }
 
-pub fn open_wakings(marks: [Mark]) -> List<Mark> { marks.filter(mark => mark.source == :open_waking) }
+pub fn open_wakings(marks: [Mark]) -> List<Mark> {
+  marks.filter(mark => mark.source == :open_waking)
+}
 
-spec fn are_open_wakings(marks: [Mark], open: [Mark]) -> Bool {
+pub spec fn are_open_wakings(marks: [Mark], open: [Mark]) -> Bool {
   every mark: Mark {
     open.has(mark) == (marks.has(mark) and mark.source == :open_waking)
   }
@@ -502,6 +523,23 @@ fn gaps_at_night(marks: [Mark], silent: Stretches) -> List<Gap> {
     before = marks[marks.partition_point(mark => mark.at <= span.from) - 1]
     Gap { span, doubt: :night_gap, line: before.line }
   })
+}
+
+fn gaps_without(listed: [Gap], known: Stretches) -> List<Gap> {
+  claim every minute: Int {
+    is_listed(result, minute) == (is_listed(listed, minute) and not known.has(minute))
+  }
+
+  var left = List<Gap>()
+  for i, gap in listed {
+    invariant every minute: Int {
+      is_listed(left, minute) == (is_listed(listed[..i], minute) and not known.has(minute))
+    }
+
+    left.append(known.gaps_in(gap.span).spans.map(span => Gap { ..gap, span }))
+  }
+
+  left
 }
 
 fn add_gap(edit found: List<Gap>, from: Int, to: Int, doubt: Doubt, culprit: Mark) {

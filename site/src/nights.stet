@@ -29,17 +29,17 @@ pub fn Night.is_sure(self) -> Bool { @is_certain and not @is_doubted }
 pub fn nights_of(chart: Chart) -> List<Night> {
   claim are_nights_of(chart, result)
 
-  (in_doubt, feeds) = (chart.in_doubt(), rounds.starts_by_day(chart))
+  (in_doubt, feeds) = (chart.in_doubt(), rounds.starts_of(chart))
   List.filled_by(chart.days.count(), i => night_on(chart, chart.days.first + i, in_doubt, feeds))
 }
 
-fn night_on(chart: Chart, day: Int, in_doubt: Stretches, feeds: Map<Int, List<Int>>) -> Night {
+fn night_on(chart: Chart, day: Int, in_doubt: Stretches, feeds: [Int]) -> Night {
   proved require chart.days.first <= day <= chart.days.last and chart.is_all_doubt(in_doubt)
-  proved require rounds.are_by_day(chart, feeds)
+  proved require rounds.are_starts_of(chart, feeds)
   claim result.day == day and has_longest(chart.shared.spans, day, result.longest)
   claim is_judged_rightly(chart, result) and has_totals(chart, result)
   claim result.is_doubted == chart.doubted_nights.has(day)
-  claim rounds.is_count(result.fed, chart, day)
+  claim rounds.is_count_of(result.fed, chart, day)
 
   hours = clock.night_of(day)
   longest = longest_of(chart.shared.spans, day)
@@ -131,7 +131,7 @@ pub spec fn are_nights_of(chart: Chart, nights: [Night]) -> Bool {
       and is_judged_rightly(chart, night)
       and has_totals(chart, night)
       and night.is_doubted == chart.doubted_nights.has(night.day)
-      and rounds.is_count(night.fed, chart, night.day)
+      and rounds.is_count_of(night.fed, chart, night.day)
   }
 }
 

@@ -940,10 +940,24 @@ const whole_sleeps: [(Int, Int); 6] = [
 
 // What an excepted baby's own entry may say, and whether it begins with a waking or a feed.
 const own_entries: [(Str, Bool)] = [
-  ("up <->", true), ("who woke <, asleep >", true), ("awake < for 10 min", true), ("woke <", true),
-  ("crying <-?", true), ("woke and fed <", true), ("still awake <", false), ("still up <->", false),
-  ("up until <", false), ("up ?-<", false), ("fed <, up >", true), ("asleep <", false),
-  ("slept <->", false), ("fed <", true), ("who fed <->", true), ("dream feed <", true), ("fed and down <", false), ("fed until <", false),
+  ("up <->", true),
+  ("who woke <, asleep >", true),
+  ("awake < for 10 min", true),
+  ("woke <", true),
+  ("crying <-?", true),
+  ("woke and fed <", true),
+  ("still awake <", false),
+  ("still up <->", false),
+  ("up until <", false),
+  ("up ?-<", false),
+  ("fed <, up >", true),
+  ("asleep <", false),
+  ("slept <->", false),
+  ("fed <", true),
+  ("who fed <->", true),
+  ("dream feed <", true),
+  ("fed and down <", false),
+  ("fed until <", false),
 ]
 
 test "an exception costs a baby the sleep unless she woke or fed within it" (

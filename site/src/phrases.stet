@@ -94,7 +94,9 @@ pub fn Phrase.is_falling_asleep(self) -> Bool { @is_sleep() and @when is :at(_) 
 
 // "Still awake 8pm", "up until 8pm" and "fed and down 8pm" don't say that the baby had been asleep.
 pub fn Phrase.begins_with_waking_or_feed(self) -> Bool {
-  (@verbs.has(:wake) or (@verbs.has(:feed) and not @is_sleep())) and not @verbs.has(:still) and @when is not (:until(_) | :start_unknown(_))
+  (@verbs.has(:wake) or (@verbs.has(:feed) and not @is_sleep()))
+    and not @verbs.has(:still)
+    and @when is not (:until(_) | :start_unknown(_))
 }
 
 pub type Line = entries(List<Phrase>) | timeless(Words)

@@ -1,8 +1,11 @@
-// What parents rely on, proved of any lane that follows its entries, as each of a chart's does.
+// What parents rely on, proved of any lane that follows its entries, as each of a chart's does
+// before its feeds. The last few say what feeds may then change.
 //
 // pairing.stet and joining.stet restate the rules. These say what the rules must never get wrong,
 // and speak of the entries as they were noted, before any is dropped.
 import ./accounts { WholeWaking }
+import ./feeding
+import ./feeds { Feed }
 import ./joining { all_marks, is_seam, is_written, kept_marks }
 import ./lane { Change, Lane, Mark, is_listed }
 import ./pairing { are_neighbors, rank }
@@ -301,6 +304,7 @@ pub proof fn repeating_or_reordering_lines_changes_nothing(
   require are_wakings_among(wakings, other_wakings) and are_wakings_among(other_wakings, wakings)
 
   claim look_the_same(lane, other_lane)
+  claim pairing.are_alike(kept_marks(marks, wakings), kept_marks(other_marks, other_wakings))
 
   same_lines_say_no_more(all, others)
   same_lines_say_no_more(others, all)  // And the other way round.
@@ -325,6 +329,7 @@ pub proof fn repeating_an_entry_changes_nothing(
   require again.all(mark => mark.line == line) and all.all(mark => mark.line != line)
 
   claim look_the_same(lane, other_lane)
+  claim pairing.are_alike(kept_marks(marks, wakings), kept_marks(marks + again, wakings))
 
   others = all_marks(marks + again, wakings)
   prove every mark: Mark { others.has(mark) == (all.has(mark) or again.has(mark)) }
@@ -361,5 +366,156 @@ spec fn are_wakings_among(wakings: [WholeWaking], others: [WholeWaking]) -> Bool
     any other in others {
       other.start.at == waking.start.at and other.end.at == waking.end.at
     }
+  }
+}
+
+// While feeds wake them, no feed starts over 20 minutes into a stretch that's shown as her sleep,
+// unless it's a dream feed.
+pub proof fn no_feed_is_slept_through(
+  lane: Lane,
+  noted: Lane,
+  kept: [Mark],
+  feeds: [Feed],
+  usual: Int,
+  feed: Feed,
+) {
+  require feeding.is_fed(lane, noted, kept, feeds, usual) and usual > 0
+  require feeds.has(feed) and not feed.is_dream
+
+  claim every sleep in lane.asleep.spans { not (sleep.from + 20 < feed.at < sleep.to) }
+
+  prove every before: Lane {
+    if feeding.is_woken(lane, before, feeds, usual) {
+      not every minute in feed.at - 21..feed.at + 1 { feeding.holds(lane.asleep, minute) }
+    }
+  } by {
+    if every minute in feed.at - 21..feed.at + 1 { feeding.holds(before.asleep, minute) } {
+      prove feeding.takes(feed, usual, before.asleep, feed.at)
+    }
+  }
+}
+
+// Feeds add no sleep, and make no time known or unlisted, but for unknown time that lies between
+// two fallings asleep as they were noted, with a feed shortly before the next. They make no time
+// unknown.
+pub proof fn feeds_only_fill_in_a_lost_waking(
+  lane: Lane,
+  noted: Lane,
+  marks: [Mark],
+  wakings: [WholeWaking],
+  whole: Span,
+  feeds: [Feed],
+  minutes: Int?,
+  minute: Int,
+) {
+  spec all = all_marks(marks, wakings)
+  spec kept = kept_marks(marks, wakings)
+  spec is_changed = (lane.asleep.has(minute) and not noted.asleep.has(minute))
+    or (lane.state(minute) == :unknown) != (noted.state(minute) == :unknown)
+    or is_listed(lane.gaps, minute) != is_listed(noted.gaps, minute)
+
+  require noted.follows(marks, wakings, whole) and feeding.is_fed(lane, noted, kept, feeds, minutes)
+
+  claim if is_changed {
+    noted.state(minute) == :unknown and not is_written(wakings, minute)
+  }
+
+  claim if is_changed { is_between_fallings_asleep(all, minute) }
+  claim if is_changed { is_before_a_fed_sleep(all, feeds, minute) }
+
+  if not is_changed { return }
+  change_is_filled_in(lane, noted, kept, feeds, minutes, minute)
+  feeding.only_fills_unknown(kept, feeds, minute)
+  filled_time_has_a_feed(kept, feeds, minute)
+  filled_time_is_noted(marks, wakings, feeds, minute)
+}
+
+spec fn is_before_a_fed_sleep(marks: [Mark], feeds: [Feed], minute: Int) -> Bool {
+  any feed in feeds {
+    any next in marks {
+      not feed.is_dream
+        and next.change == :fell_asleep
+        and minute < next.at
+        and 1 <= next.at - feed.at <= 90
+    }
+  }
+}
+
+// So whatever the feeds are, no minute of a waking that was written whole is sleep, and none is
+// from a "still awake", or a waking that's a time by itself, to the next falling asleep.
+pub proof fn no_feed_turns_a_waking_into_sleep(
+  lane: Lane,
+  noted: Lane,
+  marks: [Mark],
+  wakings: [WholeWaking],
+  whole: Span,
+  feeds: [Feed],
+  minutes: Int?,
+  minute: Int,
+) {
+  spec all = all_marks(marks, wakings)
+  spec is_noted_awake = is_written(wakings, minute) or any woke in all {
+    woke.change != :fell_asleep and woke.at <= minute and every mark in all {
+      if rank(woke) < rank(mark) and mark.at <= minute { mark.change != :fell_asleep }
+    }
+  }
+
+  require noted.follows(marks, wakings, whole)
+  require feeding.is_fed(lane, noted, kept_marks(marks, wakings), feeds, minutes)
+
+  claim if is_noted_awake and lane.asleep.has(minute) { noted.asleep.has(minute) }
+
+  feeds_only_fill_in_a_lost_waking(lane, noted, marks, wakings, whole, feeds, minutes, minute)
+}
+
+// No feed changes a lane while feeds don't wake them, and dream feeds never do.
+pub proof fn feeds_that_wake_nobody_change_nothing(
+  lane: Lane,
+  noted: Lane,
+  kept: [Mark],
+  feeds: [Feed],
+  minutes: Int?,
+) {
+  require feeding.is_fed(lane, noted, kept, feeds, minutes)
+  require minutes is none or feeds.all(feed => feed.is_dream)
+
+  claim look_the_same(lane, noted)
+}
+
+// Nor do dream feeds change what other feeds do. And entries that were repeated or reordered still
+// look the same after their feeds.
+pub proof fn the_same_waking_feeds_do_the_same(
+  lane: Lane,
+  noted: Lane,
+  kept: [Mark],
+  feeds: [Feed],
+  other_lane: Lane,
+  other_noted: Lane,
+  other_kept: [Mark],
+  other_feeds: [Feed],
+  minutes: Int?,
+) {
+  require feeding.is_fed(lane, noted, kept, feeds, minutes)
+    and feeding.is_fed(other_lane, other_noted, other_kept, other_feeds, minutes)
+  require look_the_same(noted, other_noted) and pairing.are_alike(kept, other_kept)
+  require feeding.wake_alike(feeds, other_feeds)
+
+  claim look_the_same(lane, other_lane)
+
+  usual = minutes else return
+  feeding.alike_agree(kept, other_kept, feeds)
+  feeding.dreams_fill_nothing(other_kept, feeds, other_feeds)
+  prove every mended: Lane {
+    every other: Lane {
+      if feeding.is_mended(mended, noted, kept, feeds)
+          and feeding.is_woken(lane, mended, feeds, usual)
+          and feeding.is_mended(other, other_noted, other_kept, other_feeds)
+          and feeding.is_woken(other_lane, other, other_feeds, usual) {
+        look_the_same(lane, other_lane)
+      }
+    }
+  } by {
+    prove look_the_same(mended, other)
+    wake_the_same(lane, mended, feeds, other_lane, other, other_feeds, usual)
   }
 }

@@ -10,37 +10,66 @@ const longest_pause = 45
 
 pub data Count { feeds: Int = 0, rounds: Int = 0 }
 
-// When each of the three babies' feeds starts, by the chart's day that it's in.
-pub fn starts_by_day(chart: Chart) -> Map<Int, List<Int>> {
-  claim are_by_day(chart, result)
+// When each of the three babies' feeds starts, in order.
+pub fn starts_of(chart: Chart) -> List<Int> {
+  claim are_starts_of(chart, result)
 
-  chart.babies.flat_map(baby => baby.feeds.map(feed => feed.at)).group_by(clock.day_of)
+  chart.babies.flat_map(baby => baby.feeds.map(feed => feed.at)).sorted()
 }
 
-pub fn count_on(day: Int, by_day: Map<Int, List<Int>>) -> Count {
-  claim every chart: Chart { if are_by_day(chart, by_day) { is_count(result, chart, day) } }
+pub fn count_on(day: Int, starts: [Int]) -> Count {
+  proved require starts.sorted((a, b) => a < b)
+  claim is_count(result, starts, day)
 
-  starts = (by_day.get(day) else []).filter(at => earliest_feed <= at - day * clock.day < latest_feed)
-  openers = starts.filter(at => not starts.any(other => 0 < at - other <= longest_pause))
-  Count { feeds: starts.size, rounds: Set.of(openers).size }
+  first = starts.partition_point(at => at < day * clock.day + earliest_feed)
+  end = starts.partition_point(at => at < day * clock.day + latest_feed)
+  prove starts == starts[..first] + starts[first..end] + starts[end..]
+  prove at_night(starts[..first], day) == [] and at_night(starts[end..], day) == []
+  prove at_night(starts[first..end], day) == starts[first..end]
+  prove at_night(starts, day) == starts[first..end]
+  Count { feeds: end - first, rounds: rounds_in(starts[first..end]) }
+}
+
+fn rounds_in(starts: [Int]) -> Int {
+  claim result == count_rounds(starts)
+
+  var rounds = 0
+  for i, at in starts {
+    invariant rounds == range_list(0, i).count(k => begins_round(starts, k))
+
+    if i == 0 or at - starts[i - 1] > longest_pause { rounds += 1 }
+  }
+
+  rounds
 }
 
 // The rest says what the claims mean, and writes its numbers out.
 
-spec fn all_starts(chart: Chart) -> [Int] {
-  chart.babies.flat_map(baby => baby.feeds.map(feed => feed.at))
+pub spec fn are_starts_of(chart: Chart, starts: [Int]) -> Bool {
+  is_permutation(starts, chart.babies.flat_map(baby => baby.feeds.map(feed => feed.at)))
+    and starts.sorted((a, b) => a < b)
 }
 
-pub spec fn are_by_day(chart: Chart, by_day: Map<Int, List<Int>>) -> Bool {
-  every day: Int {
-    (by_day.get(day) else []) == all_starts(chart).filter(at => 60 * (24 * day + 7) <= at < 60 * (24 * day + 31))
+pub spec fn is_count(count: Count, starts: [Int], day: Int) -> Bool {
+  count.feeds == at_night(starts, day).size and count.rounds == count_rounds(at_night(starts, day))
+}
+
+// From 10 pm, and before 6 am.
+spec fn at_night(starts: [Int], day: Int) -> [Int] {
+  starts.filter(at => 60 * (24 * day + 22) <= at < 60 * (24 * day + 30))
+}
+
+spec fn count_rounds(starts: [Int]) -> Int {
+  range_list(0, starts.size).count(i => begins_round(starts, i))
+}
+
+spec fn begins_round(starts: [Int], i: Int) -> Bool {
+  not (1 <= i < starts.size and starts[i] - starts[i - 1] <= 45)
+}
+
+pub spec fn is_count_of(count: Count, chart: Chart, day: Int) -> Bool {
+  opaque
+  any starts: [Int] {
+    are_starts_of(chart, starts) and is_count(count, starts, day)
   }
-}
-
-// A night's feeds start from 10 pm and before 6 am. A round begins at each minute that has one, and
-// has none in the 45 before it.
-pub spec fn is_count(count: Count, chart: Chart, day: Int) -> Bool {
-  starts = all_starts(chart).filter(at => 60 * (24 * day + 22) <= at < 60 * (24 * day + 30))
-  count.feeds == starts.size
-    and count.rounds == Set.of(starts.filter(at => not starts.any(other => at - 45 <= other < at))).size
 }

@@ -15,8 +15,7 @@ pub fn put_back<E>(found: [Phrase], facts_of: fn([Phrase]) -> List<Fact> fails E
       var tried = copy kept
       tried[for_all].babies.push(baby)
       tried[for_all].babies.sort()
-      hers =
-        facts_of(tried[..index + 1]).filter(fact => fact.baby == baby)
+      hers = facts_of(tried[..index + 1]).filter(fact => fact.baby == baby)
       if hers.last_where(fact => fact.event is :slept(_)) is some(sleep)
           and hers.last() is some(waking)
           and sleep.event.start() < waking.event.start() < sleep.event.end() {

@@ -27,7 +27,7 @@ pub proof fn alike_pair(marks: [Mark], others: [Mark], a: Mark, b: Mark, a2: Mar
   alike_moments(marks, others, b, b2)
 }
 
-proof fn alike_moments(marks: [Mark], others: [Mark], end: Mark, end2: Mark) {
+pub proof fn alike_moments(marks: [Mark], others: [Mark], end: Mark, end2: Mark) {
   require are_alike(marks, others) and rank(end) == rank(end2)
   claim every mark in marks {
     any other in others {

@@ -331,6 +331,7 @@ proof fn same_entries_look_the_same(
   require are_wakings_among(wakings, other_wakings) and are_wakings_among(other_wakings, wakings)
 
   claim look_the_same(lane, other_lane)
+  claim pairing.are_alike(kept_marks(marks, wakings), kept_marks(other_marks, other_wakings))
 
   joining.same_hidden(all, others)
   joining.same_long_gaps(all, others)
@@ -360,5 +361,135 @@ proof fn keeps_as_much(
     prove if is_up(other_marks, other_wakings, mark.at) { is_up(marks, wakings, mark.at) }
     prove if is_up(other_marks, other_wakings, mark.at - 1) { is_up(marks, wakings, mark.at - 1) }
     prove kept_marks(other_marks, other_wakings).has(pairing.like(mark, others))
+  }
+}
+
+spec fn is_between_fallings_asleep(marks: [Mark], minute: Int) -> Bool {
+  any a in marks {
+    any b in marks {
+      are_around(marks, a, b, minute) and a.change == :fell_asleep and b.change == :fell_asleep
+    }
+  }
+}
+
+proof fn change_is_filled_in(
+  lane: Lane,
+  noted: Lane,
+  kept: [Mark],
+  feeds: [Feed],
+  minutes: Int?,
+  minute: Int,
+) {
+  spec is_filled =
+    feeding.sleeps_until_feed(kept, feeds, minute) or feeding.is_up_from_feed(kept, feeds, minute)
+  spec is_unchanged = (if lane.asleep.has(minute) { noted.asleep.has(minute) })
+    and (lane.asleep.has(minute) or lane.awake.has(minute))
+      == (noted.asleep.has(minute) or noted.awake.has(minute))
+    and is_listed(lane.gaps, minute) == is_listed(noted.gaps, minute)
+
+  require feeding.is_fed(lane, noted, kept, feeds, minutes)
+
+  claim is_filled or is_unchanged
+
+  usual = minutes else return
+  prove every mended: Lane {
+    if feeding.is_mended(mended, noted, kept, feeds)
+        and feeding.is_woken(lane, mended, feeds, usual) {
+      is_filled or is_unchanged
+    }
+  } by {
+    prove every feed in feeds {
+      if feeding.takes(feed, usual, mended.asleep, minute) { feeding.holds(mended.asleep, minute) }
+    }
+  }
+}
+
+proof fn filled_time_has_a_feed(kept: [Mark], feeds: [Feed], minute: Int) {
+  require feeding.sleeps_until_feed(kept, feeds, minute)
+    or feeding.is_up_from_feed(kept, feeds, minute)
+  claim is_before_a_fed_sleep(kept, feeds, minute)
+}
+
+// The time that a feed fills in lies between two fallings asleep, whatever was dropped.
+proof fn filled_time_is_noted(marks: [Mark], wakings: [WholeWaking], feeds: [Feed], minute: Int) {
+  spec kept = kept_marks(marks, wakings)
+
+  require feeding.sleeps_until_feed(kept, feeds, minute)
+    or feeding.is_up_from_feed(kept, feeds, minute)
+
+  claim is_between_fallings_asleep(all_marks(marks, wakings), minute)
+    and not is_written(wakings, minute)
+
+  prove every a in kept { pairing.is_one_moment(kept, a, a) }
+  prove every first in kept {
+    every a in kept {
+      every b in kept {
+        if feeding.is_in_run(kept, first, a, b, minute) { is_between_fallings_asleep(kept, minute) }
+      }
+    }
+  } by {
+    neighbors_exist(kept, first, b, minute)
+    prove every mark in kept {
+      if rank(first) <= rank(mark) <= rank(a) { mark.change == :fell_asleep }
+    } by {
+      feeding.moment_has_one_change(kept, first, a, mark)
+    }
+  }
+
+  prove is_between_fallings_asleep(kept, minute)
+  nothing_was_dropped_between(marks, wakings, minute)
+}
+
+proof fn nothing_was_dropped_between(marks: [Mark], wakings: [WholeWaking], minute: Int) {
+  spec all = all_marks(marks, wakings)
+  spec kept = kept_marks(marks, wakings)
+
+  require is_between_fallings_asleep(kept, minute)
+
+  claim is_between_fallings_asleep(all, minute) and not is_written(wakings, minute)
+
+  prove every first in kept {
+    every last in kept {
+      if are_around(kept, first, last, minute)
+          and first.change == :fell_asleep
+          and last.change == :fell_asleep {
+        is_between_fallings_asleep(all, minute) and not is_up(marks, wakings, minute)
+      }
+    }
+  } by {
+    what_is_kept(marks, wakings)
+    if is_up(marks, wakings, minute) { start_is_kept(marks, wakings, first.at, minute) }
+    prove not is_up(marks, wakings, minute)
+    neighbors_exist(all, first, last, minute)
+    prove every a in all {
+      every b in all {
+        if are_around(all, a, b, minute) { a.change == :fell_asleep and b.change == :fell_asleep }
+      }
+    } by {
+      neighbors_are_kept(marks, wakings, a, b, minute)
+    }
+  }
+}
+
+proof fn wake_the_same(
+  lane: Lane,
+  before: Lane,
+  feeds: [Feed],
+  other_lane: Lane,
+  other_before: Lane,
+  other_feeds: [Feed],
+  usual: Int,
+) {
+  require feeding.is_woken(lane, before, feeds, usual)
+    and feeding.is_woken(other_lane, other_before, other_feeds, usual)
+  require look_the_same(before, other_before) and feeding.wake_alike(feeds, other_feeds)
+
+  claim look_the_same(lane, other_lane)
+
+  prove every feed: Feed {
+    every minute: Int {
+      feeding.takes(feed, usual, before.asleep, minute)
+        == feeding.takes(feed, usual, other_before.asleep, minute)
+    }
   }
 }
