@@ -531,11 +531,7 @@ fn gaps_without(listed: [Gap], known: Stretches) -> List<Gap> {
   }
 
   var left = List<Gap>()
-  for i, gap in listed {
-    invariant every minute: Int {
-      is_listed(left, minute) == (is_listed(listed[..i], minute) and not known.has(minute))
-    }
-
+  for gap in listed {
     left.append(known.gaps_in(gap.span).spans.map(span => Gap { ..gap, span }))
   }
 

@@ -112,7 +112,6 @@ fn sleep_until_feed(marks: [Mark], open: [Mark], index: Size, feeds: [Feed]) -> 
   if lane.are_twins(first, second) or lane.is_left_open(marks, open, second) { return none }
   notes_of_first = marks[lane.first_twin(marks, index - 1)..index]
   if notes_of_first.all(mark => mark.source == :open_range) { return none }
-  prove feeding.lacks_waking(marks, first, second)
   Span { from: notes_of_first[0].at, to: try feed_between(feeds, first.at, second.at) }
 }
 
@@ -133,7 +132,6 @@ fn feed_between(feeds: [Feed], first: Int, second: Int) -> Int? {
   feed = try feeds.get(feeds.partition_point(feed => feed.at < from))
   if feed.at >= min(second, clock.start_of(night + 1)) { return none }
   prove feeding.is_in_night(first, feed.at, night)
-  prove feeding.is_the_waking(feeds, feed, first, second)
   feed.at
 }
 

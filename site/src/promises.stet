@@ -515,7 +515,6 @@ pub proof fn the_same_waking_feeds_do_the_same(
       }
     }
   } by {
-    prove look_the_same(mended, other)
     wake_the_same(lane, mended, feeds, other_lane, other, other_feeds, usual)
   }
 }

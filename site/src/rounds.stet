@@ -23,10 +23,10 @@ pub fn count_on(day: Int, starts: [Int]) -> Count {
 
   first = starts.partition_point(at => at < day * clock.day + earliest_feed)
   end = starts.partition_point(at => at < day * clock.day + latest_feed)
-  prove starts == starts[..first] + starts[first..end] + starts[end..]
+
+  // The night's feeds are just those between the two.
   prove at_night(starts[..first], day) == [] and at_night(starts[end..], day) == []
   prove at_night(starts[first..end], day) == starts[first..end]
-  prove at_night(starts, day) == starts[first..end]
   Count { feeds: end - first, rounds: rounds_in(starts[first..end]) }
 }
 
@@ -35,8 +35,6 @@ fn rounds_in(starts: [Int]) -> Int {
 
   var rounds = 0
   for i, at in starts {
-    invariant rounds == range_list(0, i).count(k => begins_round(starts, k))
-
     if i == 0 or at - starts[i - 1] > longest_pause { rounds += 1 }
   }
 

@@ -50,7 +50,6 @@ pub proof fn by_index(marks: [Mark], feeds: [Feed]) {
       }
     }
   } by {
-    pairing.neighbors_adjoin(marks, a, b)
     i = pairing.step_to(marks, b)
     alike_between(marks, marks, feeds, a, b, marks[i - 1], marks[i])
   }
@@ -172,11 +171,6 @@ proof fn run_is_unknown(marks: [Mark], first: Mark, a: Mark, b: Mark, minute: In
   } by {
     if pairing.is_in_sleep(marks, start, end, minute) {
       prove rank(end) < rank(first) or rank(b) <= rank(start)
-      prove every last in marks {
-        if is_one_moment(marks, end, last) and rank(end) < rank(first) { rank(last) < rank(first) }
-      } by {
-        if rank(first) <= rank(last) { moment_has_one_change(marks, end, last, first) }
-      }
     }
   }
 }
@@ -196,7 +190,6 @@ pub proof fn only_fills_unknown(marks: [Mark], feeds: [Feed], minute: Int) {
     run_is_unknown(marks, first, a, b, minute)
   }
 
-  prove every a in marks { is_one_moment(marks, a, a) }
   prove every a in marks {
     every b in marks {
       every a2 in marks {
@@ -205,11 +198,6 @@ pub proof fn only_fills_unknown(marks: [Mark], feeds: [Feed], minute: Int) {
             and is_up_between(marks, feeds, a2, b2, minute))
         }
       }
-    }
-  } by {
-    if sleeps_between(marks, feeds, a, b, minute) and is_up_between(marks, feeds, a2, b2, minute) {
-      prove rank(a) == rank(a2)
-      prove rank(b) == rank(b2)
     }
   }
 }

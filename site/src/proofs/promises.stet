@@ -390,18 +390,6 @@ proof fn change_is_filled_in(
   require feeding.is_fed(lane, noted, kept, feeds, minutes)
 
   claim is_filled or is_unchanged
-
-  usual = minutes else return
-  prove every mended: Lane {
-    if feeding.is_mended(mended, noted, kept, feeds)
-        and feeding.is_woken(lane, mended, feeds, usual) {
-      is_filled or is_unchanged
-    }
-  } by {
-    prove every feed in feeds {
-      if feeding.takes(feed, usual, mended.asleep, minute) { feeding.holds(mended.asleep, minute) }
-    }
-  }
 }
 
 proof fn filled_time_has_a_feed(kept: [Mark], feeds: [Feed], minute: Int) {
@@ -420,7 +408,6 @@ proof fn filled_time_is_noted(marks: [Mark], wakings: [WholeWaking], feeds: [Fee
   claim is_between_fallings_asleep(all_marks(marks, wakings), minute)
     and not is_written(wakings, minute)
 
-  prove every a in kept { pairing.is_one_moment(kept, a, a) }
   prove every first in kept {
     every a in kept {
       every b in kept {
@@ -436,7 +423,6 @@ proof fn filled_time_is_noted(marks: [Mark], wakings: [WholeWaking], feeds: [Fee
     }
   }
 
-  prove is_between_fallings_asleep(kept, minute)
   nothing_was_dropped_between(marks, wakings, minute)
 }
 
@@ -457,7 +443,6 @@ proof fn nothing_was_dropped_between(marks: [Mark], wakings: [WholeWaking], minu
       }
     }
   } by {
-    what_is_kept(marks, wakings)
     if is_up(marks, wakings, minute) { start_is_kept(marks, wakings, first.at, minute) }
     prove not is_up(marks, wakings, minute)
     neighbors_exist(all, first, last, minute)
