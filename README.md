@@ -6,12 +6,12 @@ Is it getting any better? Paste rough notes of three babies' sleeps and feeds, o
     stet test           # needs Node 22.15 or later, and Chromium
     stet release        # writes the site to site/dist
 
-It's written in Stet, whose pages are experimental. It has only been tried in Chromium. There's no server, and the notes are kept in the browser.
+It's written in Stet, whose pages are experimental. It has only been tried in Chromium. There's no server, and the notes and the choice for feeds are kept in the browser.
 
 ## Using it
 
 - **The chart** has a lane for each baby, and a fourth for all three. As one strip, it's dragged and pinched. Zoom out past three days and it folds into stacked days, where habits show as columns. Zoom in, or pick a row, to unfold it. The buttons and the keys `+`, `-`, `←` and `→` do the same. Point at a stretch to read its times. Or in the strip, pick a lane with `↑` and `↓`, step along it with `←` and `→`, and stop with Escape.
-- **Brush some weeks** by dragging over the night bars, or down the stack with a mouse, or by moving the two handles. The figures, the usual day, the table of nights and the forgotten entries follow the brush.
+- **Brush some weeks** by dragging over the night bars, or down the stack with a mouse, or by moving the two handles. The figures, the usual day, the table of nights and the forgotten entries follow the brush. The headline doesn't, and gives the dates of the first and latest nights that it compares. The table has the newest night first, and on a narrow screen each night is a card. The usual day's three lines are set 3 pixels apart, so that none hides another.
 - **Choose how long a feed wakes them** above the chart: 15, 30, 45 or 60 minutes, or that feeds don't wake them. It starts at 30, and is kept over a reload.
 - **Paste your notes** shows how each line was read, and lists those that it left out, such as any over 3,000 bytes. What's typed there is kept, even over a reload, until it's drawn or discarded. Notes can look like this:
 
@@ -61,7 +61,7 @@ If you choose that feeds don't wake them, both of those rules are off. Their lim
 
 **A dream feed wakes nobody,** and counts for neither of those rules. It's a ring on the strip, where other feeds are dots. It's written `dream feed`, `dream fed`, `dreamfeed` or `DF`, in the entry, as a remark straight after it, or in its heading. An entry with no verb carries it on, as in `Ada DF 10:30pm, Ben 10:45`, and `Ada fed 2am` in the same line doesn't. Under `Dream feeds:`, every feed is one until that heading ends.
 
-The limits are that a remark has to say nothing else but an amount, so `fed 2am (not a dream feed)` and `fed 2am, quick dream feed` both wake her. It's about every baby in the entry, and doesn't turn a sleep into a feed, so `Ada 10:30-10:45pm (DF)` is a sleep. On a line by itself, `Dream feed` is a heading. If a baby is called Dream, write `DF` or `dreamfeed`.
+The limits are that a remark has to say nothing else but an amount, so `fed 2am (not a dream feed)` and `fed 2am, quick dream feed` both wake her. It's about every baby in the entry, and doesn't turn a sleep into a feed, so `Ada 10:30-10:45pm (DF)` is a sleep. On a line by itself, `Dream feed` is a heading, and not a remark on the line above. If a baby is called Dream, write `DF` or `dreamfeed`.
 
 **The same feed counts once.** Accounts that start within 20 minutes of the first run from its start to the latest written end. It's a dream feed if any of them says so, though "As read" lists each as it was written.
 
@@ -135,13 +135,14 @@ The proofs start from the entries as the "As read" tab lists them, and stop at t
 **From the entries to the lanes**
 
 - Each baby's lane and feeds come from all of that baby's entries, and from no other's (facts.stet, chart.stet).
-- A lane's sleep, its time awake and its listed forgotten time are exactly the minutes that pairing.stet and joining.stet say, which includes which entries are dropped (lane.stet, accounts.stet, night_gaps.stet). Those two files restate the rules above, and take their finer points from the code. So this catches a slip in the code, and the next list is what checks the rules.
+- Before its feeds, a lane's sleep, its time awake and its listed forgotten time are exactly the minutes that pairing.stet and joining.stet say, which includes which entries are dropped (lane.stet, accounts.stet, night_gaps.stet). Those two files restate the rules above, and take their finer points from the code. So this catches a slip in the code, and the next list is what checks the rules.
+- Its feeds then change exactly the minutes that feeding.stet says, which restates the two rules for feeds (night_feeds.stet).
 - No minute is both asleep and awake, and a listed forgotten entry is unknown time (lane.stet).
 - No lane holds a minute of sleep twice, and minutes of sleep that follow each other are always one stretch, midnight or not (stretches.stet).
 - The fourth lane's sleep is exactly the minutes when all three lanes are asleep, and its known time is exactly the minutes when all three are known (chart.stet). Each lane is given just its sleep to draw, and just its unknown time to hatch (readout.stet).
-- The feeds that are kept were noted, and are over 20 minutes apart. Every other is within 20 minutes after one of them (chart.stet).
+- The feeds that are kept were noted, and are over 20 minutes apart. Every other account is within 20 minutes after one of them. Each ends at the latest end that its accounts give, and is a dream feed just when one of them says so (feeds.stet).
 
-**What a lane never gets wrong** (promises.stet, and lane.stet for the first)
+**What a lane never gets wrong, before its feeds** (promises.stet, and lane.stet for the first)
 
 - No minute of a waking that's written as a range or with a length is sleep, whatever else was noted. Nor is the minute of a "still awake".
 - There's no sleep before the first falling asleep, or after the last waking.
@@ -152,12 +153,21 @@ The proofs start from the entries as the "As read" tab lists them, and stop at t
 - A nap that both parents entered is one stretch, from the earlier start to the later end, or to the earlier end if that's a time by itself. One that a single parent entered is counted in full. The accounts have to overlap, by no more than 14 hours, and be two ranges or agree within 20 minutes at each end. Two ranges that meet are one stretch too. Both are proved only where nothing else is noted in the sleep, no waking is written over it, and there's no third note of its start or its end.
 - Repeating a line, reordering lines, or writing a sleep or one of its ends again on a new line changes no minute of a lane, provided that the entries are read at the same times.
 
+**What feeds never get wrong** (promises.stet)
+
+- While feeds wake them, no feed starts over 20 minutes into a stretch that's shown as her sleep, unless it's a dream feed. Two accounts of a feed count as one, at the earlier start.
+- Feeds only add sleep, make time known or take it off the list of forgotten entries where it was unknown, and lies between two neighboring fallings asleep. A later falling asleep then has a feed 1 to 90 minutes before it that isn't a dream feed. They make no time unknown.
+- No feed adds sleep in a waking that's written as a range or with a length, or from any waking or "still awake" to the next falling asleep. So the first and third promises above hold after feeds too.
+- No feed changes a lane while feeds don't wake them. Dream feeds never do, and don't change what the other feeds do. This starts from the feeds as they're kept, since calling one account a dream feed makes the other one too.
+- Lines that were repeated or reordered still give the same lane after the same feeds.
+
 **The figures**
 
 - Every night is listed, its longest sleep is the longest shared stretch that belongs to it, and no stretch belongs to two nights. Its shared and unknown minutes are the true counts (nights.stet).
 - A night that isn't unsure has no room for a longer stretch, of up to a day, in its unknown time and the stretches that may have gone on through it. An unsure one has room for a longer stretch that's at least half within it (nights.stet).
 - A night in doubt never counts toward the typical night, the best night or the trend of nights (nights.stet, study.stet). Finding which nights are in doubt is only tested.
 - The typical night is the median of the nights that are neither unsure nor in doubt, rounded down. Only a night in doubt can be longer than the best (nights.stet).
+- Each night's feeds and rounds are the counts that the rule gives from all three babies' feeds (rounds.stet). The average is the nearest tenth, over just the nights that count toward the typical night (nights.stet).
 - The counts of followed wakings, for each pair and overall, are the counts that the lanes give by the rule in the table, and each percentage is the nearest (wakings.stet).
 - For any run of days, the nights and wakings are just those days', and "in step" is the share that the table gives. The trends compare the first and last usable days as it says, and are level just when the change is under 30 minutes or 5 points (study.stet).
 
@@ -165,9 +175,10 @@ The proofs start from the entries as the "As read" tab lists them, and stop at t
 
 **The rest is only tested:**
 
-- Reading the notes and placing their times, including night shifts, headings, "all but", lists of names, denials, amounts, lengths, dates that can't be read and "still", and that dated lines can come in any order.
+- Reading the notes and placing their times, including night shifts, headings, "all but", lists of names, denials, amounts, lengths, which feeds are dream feeds, dates that can't be read and "still", and that dated lines can come in any order.
 - That a waking which is written by its ends, or as a gap between ranges, breaks the sleep, and that accounts which touch are one waking. The code is proved to follow joining.stet there, but only tests say that this is enough.
 - That a baby is shown awake through a waking's later notes, and through a long waking at night that's written as a range. The code is proved to follow pairing.stet and joining.stet there too.
+- That the order of a feed's accounts doesn't matter, and that the chosen minutes reach the chart and are kept. Lanes with feeds are also compared with a plain version of the two rules, on drawn nights.
 - That the minutes where two halves meet are the right ones to leave out of the wakings, and to join across in judging a night. The claims take that rule from the code.
 - Which reason and line a forgotten entry is listed with, that the chart has no more days than it needs, the usual day, and how the days are cut into weeks.
 - All that the page words, draws and does, including that it passes the brushed days to each figure. Page tests read the figures, the table and the drawings back, and compare them with answers worked out by hand. A trackpad's pinch isn't tested, since the test's browser can't send one. A pinch with two fingers is.
@@ -180,9 +191,9 @@ It's all in site/src.
 
 | | |
 |-|-|
-| Reading notes | pieces, dates, times, words, exceptions, amounts, clauses, phrases, denials, placing, facts, wakers, shifts, headings, notes |
-| The rules | stretches, clock, accounts, night_gaps, lane, log, chart, nights, wakings, habits, study |
-| What's proved of them | pairing, joining, promises, and the lemmas in proofs/ |
+| Reading notes | pieces, dates, times, words, exceptions, amounts, dreams, clauses, phrases, denials, placing, facts, wakers, shifts, headings, notes |
+| The rules | stretches, clock, accounts, night_gaps, lane, feeds, night_feeds, log, chart, rounds, nights, wakings, habits, study |
+| What's proved of them | pairing, joining, feeding, promises, and the lemmas in proofs/ |
 | Geometry and words | viewport, frame, readout, verdict, wording |
 | State | nursery, camera, brush, switching |
 | Views | app, sleep_chart, drawing, night_bars, figures, rhythms, night_table, gap_list, editor, guide, measured |

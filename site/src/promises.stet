@@ -441,8 +441,8 @@ spec fn is_before_a_fed_sleep(marks: [Mark], feeds: [Feed], minute: Int) -> Bool
   }
 }
 
-// So whatever the feeds are, no minute of a waking that was written whole is sleep, and none is
-// from a "still awake", or a waking that's a time by itself, to the next falling asleep.
+// So feeds add no sleep in a waking that was written whole, or from any waking or "still awake" to
+// the next falling asleep.
 pub proof fn no_feed_turns_a_waking_into_sleep(
   lane: Lane,
   noted: Lane,
