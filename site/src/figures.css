@@ -3,6 +3,8 @@ aside { display: flex; flex-direction: column; gap: 1rem }
 dl { display: grid; grid-template-columns: 1fr 1fr; gap: 1rem 0.6rem; margin: 0 }
 dt, dd { margin: 0; color: var(--muted-foreground); font-size: 0.85rem; font-weight: 400 }
 
+dt span { white-space: nowrap }
+
 .figure { color: var(--foreground); font: 1.7rem / 1.2 var(--font-heading) }
 
 .lead, .wide { grid-column: 1 / -1 }

@@ -34,7 +34,9 @@ view SharedSleep() {
 
   <dl>
     <div id="typical" class="lead">
-      <dt>"Longest shared sleep on a typical night of {wording.dates_of(brush.days)}"</dt>
+      <dt>
+        "Longest shared sleep on a typical night of " <span>{wording.dates_of(brush.days)}</span>
+      </dt>
       <dd class="figure">{@typical.map(wording.length) else "Unknown"}</dd>
       <dd>
         "Median of {@sure_nights}"
