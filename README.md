@@ -156,7 +156,7 @@ The proofs start from the entries as the "As read" tab lists them, and stop at t
 **What feeds never get wrong** (promises.stet)
 
 - While feeds wake them, no feed starts over 20 minutes into a stretch that's shown as her sleep, unless it's a dream feed. Two accounts of a feed count as one, at the earlier start.
-- Feeds only add sleep, make time known or take it off the list of forgotten entries where it was unknown, and lies between two neighboring fallings asleep. A later falling asleep then has a feed 1 to 90 minutes before it that isn't a dream feed. They make no time unknown.
+- Feeds only add sleep, make time known or take it off the list of forgotten entries where it was unknown, and lies between two neighboring fallings asleep. Even then, there has to be a feed, other than a dream feed, 1 to 90 minutes before a later falling asleep. They make no time unknown.
 - No feed adds sleep in a waking that's written as a range or with a length, or from any waking or "still awake" to the next falling asleep. So the first and third promises above hold after feeds too.
 - No feed changes a lane while feeds don't wake them. Dream feeds never do, and don't change what the other feeds do. This starts from the feeds as they're kept, since calling one account a dream feed makes the other one too.
 - Lines that were repeated or reordered still give the same lane after the same feeds.
