@@ -11,7 +11,8 @@ It's written in Stet, whose pages are experimental. It has only been tried in Ch
 ## Using it
 
 - **The chart** has a lane for each baby, and a fourth for all three. As one strip, it's dragged and pinched. Zoom out past three days and it folds into stacked days, where habits show as columns. Zoom in, or pick a row, to unfold it. The buttons and the keys `+`, `-`, `←` and `→` do the same. Point at a stretch to read its times. Or in the strip, pick a lane with `↑` and `↓`, step along it with `←` and `→`, and stop with Escape.
-- **Brush some weeks** by dragging over the night bars, or down the stack with a mouse, or by moving the two handles. The figures, the usual day, the table of nights and the forgotten entries follow the brush. The headline doesn't, and gives the dates of the first and latest nights that it compares. The table has the newest night first, and on a narrow screen each night is a card. The usual day's three lines are set 3 pixels apart, so that none hides another.
+- **Brush some weeks** by dragging over the night bars, or down the stack with a mouse, or by moving the two handles. The figures, each baby's day, the usual day, the table of nights and the forgotten entries follow the brush. The headline doesn't, and gives the dates of the first and latest nights that it compares. The table of nights has the newest night first, and on a narrow screen each night is a card. The usual day's three lines are set 3 pixels apart, so that none hides another.
+- **Each baby's day** is a small table of how long each baby is asleep, asleep at night and awake on an average day. It says how many days that's from, and who sleeps least.
 - **Choose how long a feed wakes them** above the chart: 15, 30, 45 or 60 minutes, or that feeds don't wake them. It starts at 30, and is kept over a reload.
 - **Paste your notes** shows how each line was read, and lists those that it left out, such as any over 3,000 bytes. What's typed there is kept, even over a reload, until it's drawn or discarded. Notes can look like this:
 
@@ -66,6 +67,12 @@ The limits are that a remark has to say nothing else but an amount, so `fed 2am 
 **The same feed counts once.** Accounts that start within 20 minutes of the first run from its start to the latest written end. It's a dream feed if any of them says so, though "As read" lists each as it was written.
 
 **A night's feeds** are those that start from 10 pm and before 6 am, dream feeds included. One that starts within 45 minutes of the last one's start, whichever baby's it was, is in the same round. The table gives each night's feeds and rounds. The figures give the average rounds, to one decimal place, over the brushed nights that count toward the typical night. Neither is shown if the notes have no feed. The limit is that a night whose feeds nobody noted counts as having none.
+
+**Each baby's day is an average of the brushed days,** with the chosen time for a feed. "Asleep" is her sleep from 7 am to 7 am, and each minute counts in the day that it's in. "At night" is the part of that from 7 pm. Both are rounded to the nearest minute, with a half going up, and "Awake" is the rest of the 24 hours. If one baby's "Asleep", as it's shown, is 30 minutes or more below both of the others', a line names her and her distance from the nearer one.
+
+**A day with any unknown time is left out of that average,** since unknown time is neither asleep nor awake. It's left out for all three, so that they're compared over the same days. The table says how many days it left out, and if that's all of them, it gives no figures and names nobody.
+
+The limits are that one unknown minute is enough, so a first or last day counts only if the notes reach 7 am, and notes of nights alone give no average. A day whose night is in doubt counts as its lanes show it.
 
 **A date that shares its line with an entry is the calendar's,** as in `2027-01-05 01:00 Ben woke`. The list that it starts never moves, so notes with a full date and one entry on every line can be pasted in any order, if they span no more than two years. Within a list, small hours that follow an evening are still the next morning's. An entry that's under "Not read" counts too, if it has a number and either a baby's name or a word for a sleep, a waking or a feed.
 
