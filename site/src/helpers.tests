@@ -36,6 +36,15 @@ pub fn paste_in(tab: BrowserTab, notes: Str) {
   tab.click("Draw the chart")
 }
 
+// A day that's known from 7 am to 7 am, in which each baby sleeps 14 hours, 12 of them at night.
+pub const plain_day = """
+  Babies: Ada, Ben, Cleo
+  Mon 4 Jan 2027
+  all up 7am
+  all nap 12-2pm
+  all 7pm-7am
+  """
+
 // Five nights, whose figures the page's tests have worked out by hand.
 //
 //   Mon  All three sleep 20:00-22:00 and 23:00-02:00. Ada wakes first, Ben 10 minutes later and Cleo
