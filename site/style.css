@@ -61,8 +61,11 @@ body {
 .panel h2 { margin: 0; font-size: 1.2rem; font-weight: 500 }
 .panel hgroup p { margin: 0.1rem 0 0; color: var(--muted-foreground); font-size: 0.85rem }
 .panel .scrolling { max-height: 22rem; margin: 0.7rem 0 0; overflow: auto }
-.panel .scrolling tr { --row-background: var(--panel) }
-.panel .scrolling th { background: var(--panel) }
+.panel tr { --row-background: var(--panel) }
+.panel th { background: var(--panel) }
+
+/* A long name wraps as far as it has to, so that the figures stay on a phone's screen. */
+#day-table .wrap { min-width: 0 }
 
 .answer h1 { margin: 0; font-size: clamp(1.8rem, 4vw, 2.4rem); font-weight: 500; line-height: 1.15 }
 .answer p { margin: 0.3rem 0 0; color: var(--muted-foreground); font-size: 1rem }

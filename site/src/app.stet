@@ -1,6 +1,7 @@
 // The page, from top to bottom.
 import icons { Icon }
 import widgets/toasts
+import ./day_table { DayTable }
 import ./editor
 import ./figures { Figures }
 import ./gap_list { GapList, UnreadNotice }
@@ -23,6 +24,7 @@ view Page() {
         <div class="stack"><SleepChart/><NightBars/></div>
         <Figures/>
       </div>
+      <DayTable/>
       <div class="pair"><rhythms.InStep/><rhythms.UsualDay/></div>
       <div class="pair uneven"><NightTable/><GapList/></div>
     </main>

@@ -1,15 +1,9 @@
 import test_tabs { BrowserTab, css }
-import ./helpers { five_nights, open_with }
+import ./helpers { brush_nights, five_nights, open_with }
 
 with test_tabs
 
 fn figure(tab: BrowserTab, id: Str) -> List<Text> { tab.texts(css("#{id} dd")) }
-
-fn brush_nights(tab: BrowserTab, first: Int, last: Int) {
-  tab.click("All")
-  tab.type("First night", "{first}")
-  tab.type("Last night", "{last + 1}")
-}
 
 test "the figures for all five nights" {
   tab = open_with(five_nights)

@@ -36,6 +36,12 @@ pub fn paste_in(tab: BrowserTab, notes: Str) {
   tab.click("Draw the chart")
 }
 
+pub fn brush_nights(tab: BrowserTab, first: Int, last: Int) {
+  tab.click("All")
+  tab.type("First night", "{first}")
+  tab.type("Last night", "{last + 1}")
+}
+
 // A day that's known from 7 am to 7 am, in which each baby sleeps 14 hours, 12 of them at night.
 pub const plain_day = """
   Babies: Ada, Ben, Cleo

@@ -1,0 +1,75 @@
+import test_tabs { BrowserTab, css }
+import ./helpers { brush_nights, open_with, plain_day }
+
+with test_tabs
+
+fn rows(tab: BrowserTab) -> List<Text> { tab.texts(css("#day-table tbody tr")) }
+
+fn for_all(figures: Str) -> List<Text> { ["Ada {figures}", "Ben {figures}", "Cleo {figures}"] }
+
+fn day_count(tab: BrowserTab) -> Text { tab.texts(css("#day-count")).join(" ") }
+
+const plain_row = "14h 00m 12h 00m 10h 00m"
+
+test "the table has a row for each baby, in the order of the lanes" {
+  tab = open_with(plain_day.replace("Ada, Ben, Cleo", "Cleo, Ada, Ben") + "\nAda up 1-1:10am")
+  expect tab.texts(css("#day-table h2")) == ["Each baby's day"]
+  expect tab.texts(css("#day-table th")) == ["Baby", "Asleep", "At night", "Awake"]
+  expect rows(tab) == ["Cleo {plain_row}", "Ada 13h 50m 11h 50m 10h 10m", "Ben {plain_row}"]
+  expect day_count(tab) == "Average of 1 day"
+}
+
+test "the table follows the choice for feeds" {
+  tab = open_with("{plain_day}\nAda fed 11pm, 3am\nBen dream feed 10:30pm")
+  expect rows(tab) == ["Ada 13h 00m 11h 00m 11h 00m", "Ben {plain_row}", "Cleo {plain_row}"]
+  tab.type("A feed wakes them for", "60 minutes")
+  expect rows(tab) == ["Ada 12h 00m 10h 00m 12h 00m", "Ben {plain_row}", "Cleo {plain_row}"]
+  tab.type("A feed wakes them for", "Feeds don't wake them")
+  expect rows(tab) == for_all(plain_row)
+}
+
+test "the table follows the brush, and a sleep over 7 am counts in both its days" {
+  tab = open_with("""
+    Babies: Ada, Ben, Cleo
+    Mon 4 Jan 2027
+    all up 7am
+    all nap 12-2pm
+    all 6:30pm-7:30am
+    Tue 5 Jan
+    all nap 12-1:30pm
+    all 7pm-7am
+    """)
+  expect rows(tab) == for_all("14h 15m 12h 00m 9h 45m") and day_count(tab) == "Average of 2 days"
+  brush_nights(tab, 0, 0)
+  expect rows(tab) == for_all("14h 30m 12h 00m 9h 30m") and day_count(tab) == "Average of 1 day"
+  brush_nights(tab, 1, 1)
+  expect rows(tab) == for_all(plain_row)
+  expect tab.has_text(css("#day-table hgroup"), "Tue 5 Jan.")
+}
+
+test "the table says how many days it left out, and has no figures if that's all of them" {
+  tab = open_with("{plain_day}\nTue 5 Jan\nall nap 12-3pm\nAda and Cleo 7pm-7am\nBen 7pm-?")
+  expect rows(tab) == for_all(plain_row)
+  expect day_count(tab) == "Average of 1 day, leaving out 1 with unknown time"
+  brush_nights(tab, 1, 1)
+  expect rows(tab) == for_all("Unknown Unknown Unknown")
+  expect day_count(tab) == "An average needs a day with no unknown time for any baby."
+}
+
+test "all of the table fits a phone, however long a name is" {
+  set_time_limit(120s)
+  name = each("Ada", "Maximilianaconstantinopolina")
+  notes = "{plain_day}\nTue 5 Jan\nall nap 12-2pm\nall 7pm-7am\nAda up 1-1:03am"
+  tab = open_with(notes.replace("Ada", name))
+  for width in [390, 360] {
+    tab.resize(width, 800)
+    expect rows(tab)[0] == "{name} 13h 59m 11h 59m 10h 01m"
+      and day_count(tab) == "Average of 2 days"
+    expect not tab.overflows_horizontally(css("html"))
+    expect not tab.overflows_horizontally(css("#day-table div:has(> table)"))
+    panel = tab.bounding_box(css("#day-table"))
+    for box in tab.bounding_boxes(css("#day-table th, #day-table td")) {
+      expect box.width > 0.0 and box.x + box.width <= panel.x + panel.width
+    }
+  }
+}
