@@ -1,6 +1,7 @@
 // Each baby's average day: how long she sleeps, and how much of that is at night.
 import ./chart { Chart }
 import ./clock { Days }
+import ./log { Baby, baby_count }
 import ./stretches { Stretches }
 
 // These are in minutes.
@@ -39,3 +40,19 @@ fn average_day(asleep: Stretches, days: [Int]) -> AverageDay {
 
 // A half goes up.
 fn nearest(total: Int, count: Int) -> Int { (2 * total + count).floor_div(2 * count) }
+
+// A smaller difference than this names nobody.
+const noticeable_minutes = 30
+
+// The baby who sleeps least, and her distance from the nearer of the others.
+pub data Least { baby: Baby, minutes: Int }
+
+pub fn Averages.least(self) -> Least? {
+  for baby in 0..baby_count {
+    nearer = min(@babies[(baby + 1) % baby_count].asleep, @babies[(baby + 2) % baby_count].asleep)
+    minutes = nearer - @babies[baby].asleep
+    if minutes >= noticeable_minutes { return Least { baby, minutes } }
+  }
+
+  none
+}

@@ -68,6 +68,27 @@ test "a day whose night is in doubt counts as its lanes show it" {
   expect rows(averages_of(chart)) == [plain_row, plain_row, plain_row]
 }
 
+test "a baby sleeps least only if she's 30 minutes or more below both of the others" {
+  (lines, least): (Str, Least?) = each(
+    ("", none),
+    ("Ben up 1-1:30am", Least { baby: 1, minutes: 30 }),
+    ("Ben up 1-1:29am", none),
+    ("Ben up 1-2am\nCleo up 3-3:45am", none),
+    ("Ada and Cleo up 1-2am", none),
+    ("Ada up 1-2am\nCleo up 3-3:20am", Least { baby: 0, minutes: 40 }),
+    ("Cleo up 12:30-1:30pm\nAda up 3-3:10am", Least { baby: 2, minutes: 50 }),
+  )
+  expect averages_of(chart_with([lines])).least() == least
+}
+
+test "who sleeps least goes by the figures as they're rounded" {
+  // Ben is 30 and a half minutes below the others in one, and 29 and a half in the other.
+  (waking, least): (Str, Least?) =
+    each(("Ben up 1-2:01am", Least { baby: 1, minutes: 30 }), ("Ben up 1-1:59am", none))
+  chart = chart_with(["Tue 5 Jan", "all nap 12-2pm", "all 7pm-7am", waking])
+  expect averages_of(chart).least() == least
+}
+
 type Minutes = Int where 1 <= it <= 175
 type Day = Int where -1 <= it <= 4
 

@@ -49,6 +49,12 @@ pub view DayTable() {
           }
         }
       </data_table.Table>
+      if @found?.least() is some(least) {
+        <p id="least">
+          <b class="lane-{least.baby}">{nursery.name_of(least.baby)}</b>
+          " sleeps least, by {wording.length(least.minutes)} a day."
+        </p>
+      }
     </div>
   </section>
 }

@@ -9,6 +9,8 @@ fn for_all(figures: Str) -> List<Text> { ["Ada {figures}", "Ben {figures}", "Cle
 
 fn day_count(tab: BrowserTab) -> Text { tab.texts(css("#day-count")).join(" ") }
 
+fn least(tab: BrowserTab) -> List<Text> { tab.texts(css("#least")) }
+
 const plain_row = "14h 00m 12h 00m 10h 00m"
 
 test "the table has a row for each baby, in the order of the lanes" {
@@ -19,13 +21,23 @@ test "the table has a row for each baby, in the order of the lanes" {
   expect day_count(tab) == "Average of 1 day"
 }
 
+test "a line names the baby who sleeps least, if there is one" {
+  (lines, line): (Str, List<Text>) = each(
+    ("", []),
+    ("Ben up 1-2am\nDad: Cleo nap 12:10-2:20pm", ["Ben sleeps least, by 1h 00m a day."]),
+    ("Ben up 1-1:30am", ["Ben sleeps least, by 30m a day."]),
+  )
+  expect least(open_with("{plain_day}\n{lines}")) == line
+}
+
 test "the table follows the choice for feeds" {
   tab = open_with("{plain_day}\nAda fed 11pm, 3am\nBen dream feed 10:30pm")
   expect rows(tab) == ["Ada 13h 00m 11h 00m 11h 00m", "Ben {plain_row}", "Cleo {plain_row}"]
   tab.type("A feed wakes them for", "60 minutes")
   expect rows(tab) == ["Ada 12h 00m 10h 00m 12h 00m", "Ben {plain_row}", "Cleo {plain_row}"]
+  expect least(tab) == ["Ada sleeps least, by 2h 00m a day."]
   tab.type("A feed wakes them for", "Feeds don't wake them")
-  expect rows(tab) == for_all(plain_row)
+  expect rows(tab) == for_all(plain_row) and least(tab) == []
 }
 
 test "the table follows the brush, and a sleep over 7 am counts in both its days" {
@@ -49,10 +61,10 @@ test "the table follows the brush, and a sleep over 7 am counts in both its days
 
 test "the table says how many days it left out, and has no figures if that's all of them" {
   tab = open_with("{plain_day}\nTue 5 Jan\nall nap 12-3pm\nAda and Cleo 7pm-7am\nBen 7pm-?")
-  expect rows(tab) == for_all(plain_row)
+  expect rows(tab) == for_all(plain_row) and least(tab) == []
   expect day_count(tab) == "Average of 1 day, leaving out 1 with unknown time"
   brush_nights(tab, 1, 1)
-  expect rows(tab) == for_all("Unknown Unknown Unknown")
+  expect rows(tab) == for_all("Unknown Unknown Unknown") and least(tab) == []
   expect day_count(tab) == "An average needs a day with no unknown time for any baby."
 }
 
