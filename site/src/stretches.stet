@@ -116,8 +116,11 @@ pub spec fn Stretches.count_in(self, from: Int, to: Int) -> Int {
 pub fn Stretches.minutes_in(self, window: Span) -> Int {
   claim result == @count_in(window.from, window.to)
 
+  // It's asked of every day as the brush moves, so it only looks at the spans in the window.
+  first = @spans.partition_point(span => span.to <= window.from)
+  end = @spans.partition_point(span => span.from < window.to)
   proof overlaps_add_up(@spans, window.from, window.to)
-  @spans.sum(span => span.overlap(window))
+  @spans[first..end].sum(span => span.overlap(window))
 }
 
 // Minutes that follow each other are in one stretch, midnight or not.
