@@ -14,10 +14,7 @@ proof fn full_count(minutes: Stretches, from: Int, to: Int) {
 proof fn nights_are_in_days(asleep: Stretches, days: [Int]) {
   claim 0 <= total_from(19, asleep, days) <= total_from(7, asleep, days) <= 24 * 60 * days.size
 
-  if days.last() is some(day) {
-    nights_are_in_days(asleep, days[..days.size - 1])
-    range_list_join(60 * (24 * day + 7), 60 * (24 * day + 19), 60 * (24 * day + 31))
-  }
+  if days.size > 0 { nights_are_in_days(asleep, days[..days.size - 1]) }
 }
 
 proof fn known_days_add_up(chart: Chart, baby: Baby, days: [Int]) {
