@@ -66,7 +66,7 @@ The limits are that a remark has to say nothing else but an amount, so `fed 2am 
 
 **The same feed counts once.** Accounts that start within 20 minutes of the first run from its start to the latest written end. It's a dream feed if any of them says so, though "As read" lists each as it was written.
 
-**A night's feeds** are those that start from 10 pm and before 6 am, dream feeds included. One that starts within 45 minutes of the last one's start, whichever baby's it was, is in the same round. The table gives each night's feeds and rounds. The figures give the average rounds, to one decimal place, over the brushed nights that count toward the typical night. Neither is shown if the notes have no feed. The limit is that a night whose feeds nobody noted counts as having none.
+**A night's feeds** are those that start from 10 pm and before 6 am, dream feeds included. One that starts within 45 minutes of the last one's start, whichever baby's it was, is in the same round. The table of nights gives each night's feeds and rounds. The figures give the average rounds, to one decimal place, over the brushed nights that count toward the typical night. Neither is shown if the notes have no feed. The limit is that a night whose feeds nobody noted counts as having none.
 
 **Each baby's day is an average of the brushed days,** with the chosen time for a feed. "Asleep" is her sleep from 7 am to 7 am, and each minute counts in the day that it's in. "At night" is the part of that from 7 pm. Both are rounded to the nearest minute, with a half going up, and "Awake" is the rest of the 24 hours. If one baby's "Asleep", as it's shown, is 30 minutes or more below both of the others', a line names her and her distance from the nearer one.
 
@@ -175,6 +175,9 @@ The proofs start from the entries as the "As read" tab lists them, and stop at t
 - A night in doubt never counts toward the typical night, the best night or the trend of nights (nights.stet, study.stet). Finding which nights are in doubt is only tested.
 - The typical night is the median of the nights that are neither unsure nor in doubt, rounded down. Only a night in doubt can be longer than the best (nights.stet).
 - Each night's feeds and rounds are the counts that the rule gives from all three babies' feeds (rounds.stet). The average is the nearest tenth, over just the nights that count toward the typical night (nights.stet).
+- Each baby's day is an average of just those of the days in which every minute is known for all three, and there's none only if there's no such day. "Asleep" and "At night" are the nearest minute to what her lane gives, with a half going up (averages.stet).
+- Her "Asleep" and "Awake" add up to 24 hours, and "At night" is never more than "Asleep". No unknown time passes for "Awake", which is within half a minute of the average time that her lane shows her awake on those days (averages.stet).
+- A baby is picked as sleeping least just when she's 30 minutes or more below both of the others, and her distance is from the nearer one (averages.stet).
 - The counts of followed wakings, for each pair and overall, are the counts that the lanes give by the rule in the table, and each percentage is the nearest (wakings.stet).
 - For any run of days, the nights and wakings are just those days', and "in step" is the share that the table gives. The trends compare the first and last usable days as it says, and are level just when the change is under 30 minutes or 5 points (study.stet).
 
@@ -188,7 +191,7 @@ The proofs start from the entries as the "As read" tab lists them, and stop at t
 - That the order of a feed's accounts doesn't matter, and that the chosen minutes reach the chart and are kept. Lanes with feeds are also compared with a plain version of the two rules, on drawn nights.
 - That the minutes where two halves meet are the right ones to leave out of the wakings, and to join across in judging a night. The claims take that rule from the code.
 - Which reason and line a forgotten entry is listed with, that the chart has no more days than it needs, the usual day, and how the days are cut into weeks.
-- All that the page words, draws and does, including that it passes the brushed days to each figure. Page tests read the figures, the table and the drawings back, and compare them with answers worked out by hand. A trackpad's pinch isn't tested, since the test's browser can't send one. A pinch with two fingers is.
+- All that the page words, draws and does, including that it passes the brushed days to each figure. Page tests read the figures, the tables and the drawings back, and compare them with answers worked out by hand. A trackpad's pinch isn't tested, since the test's browser can't send one. A pinch with two fingers is.
 
 Each sample is written out as notes, and has to read back as the sleeps that it came from. Overflow, indexes and a stretch's starting before it ends are checked at run time, wherever the compiler can't rule them out.
 
@@ -199,11 +202,11 @@ It's all in site/src.
 | | |
 |-|-|
 | Reading notes | pieces, dates, times, words, exceptions, amounts, dreams, clauses, phrases, denials, placing, facts, wakers, shifts, headings, notes |
-| The rules | stretches, clock, accounts, night_gaps, lane, feeds, night_feeds, log, chart, rounds, nights, wakings, habits, study |
+| The rules | stretches, clock, accounts, night_gaps, lane, feeds, night_feeds, log, chart, rounds, nights, wakings, habits, averages, study |
 | What's proved of them | pairing, joining, feeding, promises, and the lemmas in proofs/ |
 | Geometry and words | viewport, frame, readout, verdict, wording |
 | State | nursery, camera, brush, switching |
-| Views | app, sleep_chart, drawing, night_bars, figures, rhythms, night_table, gap_list, editor, guide, measured |
+| Views | app, sleep_chart, drawing, night_bars, figures, day_table, rhythms, night_table, gap_list, editor, guide, measured |
 | The made-up months | samples |
 
 It uses Stet's look, icons, dialog, tabs, toasts, range slider, data table, code field, gestures and zoom buttons. It leaves `Zoomable`, which magnifies a picture both ways, where this chart zooms only time and then lays itself out afresh. It leaves tooltips, which attach to elements, since a lane is one path and a readout under the chart works for a finger too. It leaves uploads, since notes are pasted.
