@@ -139,47 +139,63 @@ Three more get a line listed under "Not read": a nap of over 8 hours without am 
 
 The proofs start from the entries as the "As read" tab lists them, and stop at the values that the page is given to draw. They hold for every input that doesn't overflow a 64-bit number.
 
+**Reading the notes is only tested,** but for two small steps below. A line that's misread, put on the wrong day or left out can give wrong figures with every proof still true. So check "As read" if a figure surprises you. REVIEWS.md has the cases that are known.
+
+Below, two notes of a baby are *neighbors* if nothing but feeds or "still asleep" is noted between them. A waking is *written whole* if it's a range or has a length.
+
 **From the entries to the lanes**
 
 - Each baby's lane and feeds come from all of that baby's entries, and from no other's (facts.stet, chart.stet).
-- Before its feeds, a lane's sleep, its time awake and its listed forgotten time are exactly the minutes that pairing.stet and joining.stet say, which includes which entries are dropped (lane.stet, accounts.stet, night_gaps.stet). Those two files restate the rules above, and take their finer points from the code. So this catches a slip in the code, and the next list is what checks the rules.
+- Before its feeds, a lane is asleep, awake or listed as forgotten in exactly the minutes that pairing.stet and joining.stet say (lane.stet, accounts.stet, night_gaps.stet). Those two files restate the rules above, and take their finer points from the code. So this catches a slip in the code, but not in the rules. The next list checks the rules.
 - Its feeds then change exactly the minutes that feeding.stet says, which restates the two rules for feeds (night_feeds.stet).
 - No minute is both asleep and awake, and a listed forgotten entry is unknown time (lane.stet).
 - No lane holds a minute of sleep twice, and minutes of sleep that follow each other are always one stretch, midnight or not (stretches.stet).
 - The fourth lane's sleep is exactly the minutes when all three lanes are asleep, and its known time is exactly the minutes when all three are known (chart.stet). Each lane is given just its sleep to draw, and just its unknown time to hatch (readout.stet).
-- The feeds that are kept were noted, and are over 20 minutes apart. Every other account is within 20 minutes after one of them. Each ends at the latest end that its accounts give, and is a dream feed just when one of them says so (feeds.stet).
+- The same feed counts once, and none is made up or lost. The feeds that are kept are over 20 minutes apart, and each takes in the accounts that start in the next 20 minutes. It ends at their latest end, and is a dream feed just when one of them says so (feeds.stet).
 
 **What a lane never gets wrong, before its feeds** (promises.stet, and lane.stet for the first)
 
-- No minute of a waking that's written as a range or with a length is sleep, whatever else was noted. Nor is the minute of a "still awake".
+- No minute of a waking that's written whole is sleep, whatever else was noted. Nor is the minute of a "still awake".
 - There's no sleep before the first falling asleep, or after the last waking.
 - From a waking that's a time by itself to the next falling asleep, no minute is sleep, whatever else was noted. After any other waking, a minute is only sleep if the next note is another waking, which comes within 20 minutes or is the end of a range.
-- There's no sleep between two neighboring fallings asleep, or wakings, that are over 20 minutes apart, unless both are ends of ranges. There's none between other neighbors that show a forgotten entry: over 14 hours asleep, over 6 hours awake or over 3 between 10 pm and 6 am, or a "still awake" after a falling asleep or before a waking, other than among one waking's later notes. That time is unknown and listed, unless a waking is written over it, or one of the two is in a minute that has both a waking and a falling asleep.
-- No minute is shown as awake between neighboring notes that have over 3 hours between them from 10 pm to 6 am, unless a waking is written over it as a range or with a length.
-- The time from a waking to a neighboring falling asleep is unknown and listed if either is the known end of a waking with a `?`, and wasn't also noted plainly within 20 minutes. The same exceptions apply, and so does a "still awake" in the minute of the falling asleep.
-- A nap that both parents entered is one stretch, from the earlier start to the later end, or to the earlier end if that's a time by itself. One that a single parent entered is counted in full. The accounts have to overlap, by no more than 14 hours, and be two ranges or agree within 20 minutes at each end. Two ranges that meet are one stretch too. Both are proved only where nothing else is noted in the sleep, no waking is written over it, and there's no third note of its start or its end.
-- Repeating a line, reordering lines, or writing a sleep or one of its ends again on a new line changes no minute of a lane, provided that the entries are read at the same times.
+- Where the notes show that an entry was forgotten, the time is unknown and listed, and is never sleep. That's the time between two neighbors, if it's any of these:
+  - over 20 minutes between two fallings asleep, or two wakings, unless both are ends of ranges
+  - over 14 hours asleep, over 6 hours awake, or over 3 hours awake between 10 pm and 6 am
+  - from a falling asleep to a "still awake"
+  - from a "still awake" to a waking, unless both are later notes of one waking
+- A long gap at night is never shown as awake, except where a waking is written whole over it. That's a gap between neighbors with over 3 hours from 10 pm to 6 am.
+- The time from `up 1am-?` to a neighboring falling asleep is unknown and listed, and so is the time from a neighboring waking to `up ?-2am`. That's unless the known end was also noted with no `?` within 20 minutes, or there's a "still awake" in the minute of the falling asleep.
+- A nap that both parents entered is one stretch, from the earlier start to the later end, or to the earlier end if that's a time by itself. The accounts have to overlap, by no more than 14 hours, and be two ranges or agree within 20 minutes at each end.
+- A nap that one parent entered is counted in full, and two ranges that meet are one stretch.
+- Repeating or reordering lines changes no minute of a lane, as long as they're read at the same times. Nor does writing a sleep, or one of its ends, again on a new line. But where a line stands can change which day or time it's read as.
+
+Those proofs leave out two kinds of case:
+
+- That time is unknown and listed isn't proved where a waking is written whole over it, or where either neighbor is in a minute that has both a waking and a falling asleep. The time of a forgotten entry still isn't sleep there.
+- That a sleep is one stretch, and counted in full, is proved only where nothing else is noted in it, no waking is written over it, and there's no third note of its start or its end.
 
 **What feeds never get wrong** (promises.stet)
 
 - While feeds wake them, no feed starts over 20 minutes into a stretch that's shown as her sleep, unless it's a dream feed. Two accounts of a feed count as one, at the earlier start.
-- Feeds only add sleep, make time known or take it off the list of forgotten entries where it was unknown, and lies between two neighboring fallings asleep. Even then, there has to be a feed, other than a dream feed, 1 to 90 minutes before a later falling asleep. They make no time unknown.
-- No feed adds sleep in a waking that's written as a range or with a length, or from any waking or "still awake" to the next falling asleep. So the first and third promises above hold after feeds too.
+- Feeds make no time unknown. They add sleep, or clear a forgotten entry, only in unknown time between two neighboring fallings asleep. Even then, there has to be a feed, other than a dream feed, 1 to 90 minutes before a later falling asleep.
+- No feed adds sleep in a waking that's written whole, or from any waking or "still awake" to the next falling asleep.
 - No feed changes a lane while feeds don't wake them. Dream feeds never do, and don't change what the other feeds do. This starts from the feeds as they're kept, since calling one account a dream feed makes the other one too.
-- Lines that were repeated or reordered still give the same lane after the same feeds.
+- Repeating or reordering lines of sleeps and wakings doesn't change what the feeds do, as long as they're read at the same times.
 
 **The figures**
 
 - Every night is listed, its longest sleep is the longest shared stretch that belongs to it, and no stretch belongs to two nights. Its shared and unknown minutes are the true counts (nights.stet).
-- A night that isn't unsure has no room for a longer stretch, of up to a day, in its unknown time and the stretches that may have gone on through it. An unsure one has room for a longer stretch that's at least half within it (nights.stet).
+- A night is only called sure if no longer stretch, of up to a day, could be hiding in its unknown time, counting any recorded stretch that may have gone on through it. It's only called unsure if one could, with at least half of it in the night (nights.stet).
 - A night in doubt never counts toward the typical night, the best night or the trend of nights (nights.stet, study.stet). Finding which nights are in doubt is only tested.
 - The typical night is the median of the nights that are neither unsure nor in doubt, rounded down. Only a night in doubt can be longer than the best (nights.stet).
 - Each night's feeds and rounds are the counts that the rule gives from all three babies' feeds (rounds.stet). The average is the nearest tenth, over just the nights that count toward the typical night (nights.stet).
 - Each baby's day is an average of just those of the days in which every minute is known for all three, and there's none only if there's no such day. "Asleep" and "At night" are the nearest minute to what her lane gives, with a half going up (averages.stet).
-- Her "Asleep" and "Awake" add up to 24 hours, and "At night" is never more than "Asleep". No unknown time passes for "Awake", which is within half a minute of the average time that her lane shows her awake on those days (averages.stet).
+- Her "Asleep" and "Awake" add up to 24 hours, and "At night" is never more than "Asleep". "Awake" is within half a minute of the average time that her lane shows her awake, so it has no hatched time in it (averages.stet). It can still hold a sleep that nobody noted or that wasn't read, since a short gap shows as awake.
 - A baby is picked as sleeping least just when she's 30 minutes or more below both of the others, and her distance is from the nearer one (averages.stet).
-- The counts of followed wakings, for each pair and overall, are the counts that the lanes give by the rule in the table, and each percentage is the nearest (wakings.stet).
-- For any run of days, the nights and wakings are just those days', and "in step" is the share that the table gives. The trends compare the first and last usable days as it says, and are level just when the change is under 30 minutes or 5 points (study.stet).
+- The counts of followed wakings, for each pair and overall, are the counts that the lanes give by the rule for "Followed", and each percentage is the nearest (wakings.stet).
+- For any run of days, the nights and wakings are just those days', and "in step" is the share that the rules give (study.stet).
+- "Getting better" compares the typical night of the first and last nights that are neither unsure nor in doubt. It's level just when the change is under 30 minutes (study.stet).
+- "Converging" compares "in step" over the first and last usable days, which are those with 8 hours known for all three. It's level just when the change is under 5 points. Any other days that lie among them count too, so a few barely noted days can change the answer (study.stet).
 
 **Reading the notes** has only two proofs. The step that moves night shifts leaves every entry of a list that starts beside its date where it was (shifts.stet), and moving an entry changes nothing but its times (facts.stet). Telling which lists those are is only tested.
 
@@ -190,7 +206,7 @@ The proofs start from the entries as the "As read" tab lists them, and stop at t
 - That a baby is shown awake through a waking's later notes, and through a long waking at night that's written as a range. The code is proved to follow pairing.stet and joining.stet there too.
 - That the order of a feed's accounts doesn't matter, and that the chosen minutes reach the chart and are kept. Lanes with feeds are also compared with a plain version of the two rules, on drawn nights.
 - That the minutes where two halves meet are the right ones to leave out of the wakings, and to join across in judging a night. The claims take that rule from the code.
-- Which reason and line a forgotten entry is listed with, that the chart has no more days than it needs, the usual day, and how the days are cut into weeks.
+- Which reason and line a forgotten entry is listed with, that the chart's days take in every feed and are no more than it needs, the usual day, and how the days are cut into weeks.
 - All that the page words, draws and does, including that it passes the brushed days to each figure. Page tests read the figures, the tables and the drawings back, and compare them with answers worked out by hand. A trackpad's pinch isn't tested, since the test's browser can't send one. A pinch with two fingers is.
 
 Each sample is written out as notes, and has to read back as the sleeps that it came from. Overflow, indexes and a stretch's starting before it ends are checked at run time, wherever the compiler can't rule them out.
