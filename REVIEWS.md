@@ -81,3 +81,112 @@ README.md doesn't name these, and they may be wanted.
 - **A range with no verb takes the verb before it.** `Ada 7pm-1am, up 1-2am, 2-7am` has her awake from 1 to 7 am.
 - **Pictures are skipped,** so `Ada 🍼 2-2:30am` is a sleep.
 - **`Tue 12th` under `Mon 4 Jan 2027`** is listed, but its entries are drawn on Tue 5 Jan.
+
+## 9 January 2027, a second review, at eef8473
+
+Eleven more bugs: ten in how the notes are read, and one that loses a draft. Each was seen on the released page, in Chromium. The code hasn't changed, so the numbers carry on from the review above.
+
+### What was tried
+
+- About 130 sets of notes, chosen for what that review left: everyday words that the reader gives a meaning to, the parents' own sleep, counts, rough times, word order, misspelled names, titles beside dates, and pasted chats and exports.
+- Pinching with two fingers and as a trackpad does, the zoom buttons, brushing the stack, stepping with the keys, and "Mend". All did as README.md says.
+- Two tabs at once, with drafts, forgetting and undoing. That found bug 17. With full storage, the page says that it couldn't save.
+- Screens 320 and 390 pixels wide. At 320 the stack's hours and long names run together.
+- Typing in long notes. A key takes about 70 ms with three months of notes, and 200 ms with two years (24,800 lines). Nothing panicked.
+
+The figures weren't compared with a model again.
+
+### Bugs, worst first
+
+Inputs are written as above, and begin with the same two lines unless they say otherwise. "The daytime" is `all up 7am` / `all nap 12-2pm`. Only in bug 10 is anything listed under "Not read".
+
+**8. "All night" or "drank it all", said of one baby, gives her entries to all three.**
+
+- Input: the daytime, then `Ada:` / `slept all night 7pm-7am`.
+- Right: only Ada slept, and the night is unknown, as it is with `slept 7pm-7am`. Or else the line is listed. SPEC.md counts shared sleep only when all three are recorded asleep.
+- Seen: all three sleep from 19:00 to 07:00, and the night is a sure 12h 00m.
+- The plain day, then `Ada fed 6pm, fussy all evening, awake 8-11pm`, has all three awake and names nobody. With "this evening", Ada sleeps least by 3h 00m. `Ada fed 11pm, drank it all, up 2-3am` wakes Ben and Cleo too.
+
+**9. A remark that starts like a date moves the entries below it.**
+
+- Input: `all up 7am` / `Sat outside for a bit` / `all 7pm-7am` / `Tue` / `all 7pm-7am`.
+- Right: the nights of 4 and 5 January, as with `Bath time`. It's a remark, like README.md's `Sat with Ben`.
+- Seen: the nights are on Sat 9 and Tue 12 January. `Friday jabs booked` puts them on 8 and 12 January. `2/3 slept well` moves the first night to 2 March, or to 3 February in a US browser, and `8/10 day` moves it to October.
+- One remark can also move the dates above it. In a US browser, with no "Mon 4 Jan" line, put `all 7pm-7am` under each of `1/4/27`, `1/5/27` and `1/6/27`. A last line of `24/7 crying this week` turns 4 to 6 January into 1 April, 1 May and 1 June.
+
+**10. A date that's followed by a dash and a number draws its night on top of the one before.**
+
+- Input: `all 7pm-7am` / `5 Jan - 12 weeks old` / `all 7pm-1am, 2-7am`.
+- Right: Monday has 12h 00m and Tuesday 6h 00m, as with `5 Jan, 12 weeks old`. Or else the second night is held back, as README.md says of a date that can't be read.
+- Seen: one night, Monday, with a sure 6h 00m. The date's line is listed with "“Jan” isn't one of the three babies", and nothing says that the entries below it went to Monday. `5 Jan - 3 naps today` and `Jan 5-6` do the same.
+
+**11. A misspelled name in a list drops that baby, unless it follows "and".**
+
+- Input: the daytime, then `Ada, Ben, Cloe nap 4-5pm` / `all 7pm-7am`.
+- Right: the line is listed, as `Ada, Ben and Cloe nap 4-5pm` is. All three slept the same.
+- Seen: the nap is only Ada's and Ben's, and "Cleo sleeps least, by 1h 00m a day."
+- The plain day, then `Bne and Ada up 2-3am`, loses Ben's waking and names Ada as sleeping least. `Ada and Bne` is listed.
+
+**12. A parent's own sleep or waking is given to the baby.**
+
+- Input: the plain day, then `Ada up 1-1:30am, Mum awake 1-4am`.
+- Right: Ada is awake for 30 minutes, or else the line is listed. Mum isn't one of the babies.
+- Seen: Ada is awake from 1 to 4 am, and "sleeps least, by 3h 00m a day".
+- `Ada fed 2pm, Mum napped 3-5pm` adds two hours to Ada's sleep. `all 7pm-7am, Dad up 5am` wakes all three at 5.
+
+**13. A count becomes a time if its noun is singular, or a word comes before the noun.**
+
+- Input: the daytime, then `all 7pm-7am, 1 feed`.
+- Right: no feed at 1 am. README.md says that the number in `2 feeds` isn't a time.
+- Seen: all three feed at 1 am, and the longest sleep is a sure 6h 00m. `2 night feeds` makes up a feed at 2 am, and `Ada had 4 big feeds`, after the plain day, one at 4 am.
+- `all 7pm-7am, 1 waking` wakes all three at 1 am. README.md says that a waking which is only counted gets its line listed.
+
+**14. With each verb after its time and no commas, sleep and waking change places.**
+
+- Input: the daytime, then `Ada 7pm-1am asleep 1-2am awake 2-7am asleep` / `Ben and Cleo 7pm-7am`.
+- Right: Ada is awake from 1 to 2 am and has 13h 00m, as with commas. Or else the line is listed.
+- Seen: she's asleep from 1 to 2 and awake from 2 to 7. She has 9h 00m, and the longest sleep is a sure 7h 00m in place of 6h 00m.
+- Under `Ada:`, the line `7pm-7am up 1-2am` is read as awake from 7 pm to 7 am.
+
+**15. "Till about" turns the end of a sleep into a falling asleep, and the end of a waking into a waking.**
+
+- Input: the daytime, then `all slept 7pm till about 3am` / `all woke 7am`.
+- Right: a sleep from 19:00 to 03:00, and unknown time after it, as without "about". Or else the line is listed.
+- Seen: the reverse. The time from 19:00 to 03:00 is unknown, and all three sleep from 03:00 to 07:00, which nobody noted.
+- `Ada awake until about 9pm` is read as "woke" at 9 pm.
+
+**16. A time of four digits after a date is taken for its year.**
+
+- Input: with no "Mon 4 Jan" line, `4 Jan 2030-0600 all asleep`.
+- Right: a sleep from 20:30 to 06:00 on Mon 4 Jan, as with `20:30-06:00`, or with `2030-0600` on a line below the date.
+- Seen: all three "fell asleep Fri 4 Jan 06:00", in the year 2030. The page shows no years, so only the weekday gives it away.
+- Below dates in 2027, `5 Jan 2025-0600 all asleep` goes back two years, and takes the next line, `6 Jan 20:00-06:00 all asleep`, with it.
+
+**17. A draft is lost when another tab draws its own notes.**
+
+- Input: draw some notes, and open "Edit your notes" in a second tab. In the first, add a night and press "Close". In the second, press "Draw the chart" with nothing changed. Reload the first, and edit the notes.
+- Right: the added night is there, as it is with one tab. README.md says that what's typed is kept over a reload until it's drawn or discarded.
+- Seen: it's gone, and neither tab gave a warning.
+
+**18. Some lengths are misread.**
+
+- Input: the plain day, then `Ada up 2am for .5 hours`.
+- Right: she's awake for 30 minutes, as with `0.5 hours`.
+- Seen: she's awake for 5 hours, and "sleeps least, by 5h 00m a day".
+- `Ada nap 4pm for 1 hour and 20 minutes` and `for 1h 5m` are both read as one hour.
+
+### For the owner to decide
+
+README.md names these, or their like, as limits.
+
+- **A weekday that doesn't start its line isn't noticed.** Under `Night of Tuesday`, `Dad: Tue` or `Dad's notes for Tuesday`, the entries are drawn on top of Monday's, with nothing listed.
+- **A weekday doesn't settle a date in numbers.** In a US browser, `Mon 4/1/27` and `Tue 5/1/27` are Thu 1 April and Sat 1 May.
+- **An evening catnap lands in the morning.** `all nap 7-7:30` is at 7 am, even below `all nap 4-5`. And `all 7pm-7:15` is 15 minutes.
+- **`Crying` on a line by itself is a heading,** so `all 7pm-7am` below it is read as awake.
+- **"Up" and "end" are always wakings.** After the plain day, `Ada top up 11pm` or `Ada feed start 11pm end 11:20pm` leaves the rest of her night unknown.
+
+README.md doesn't name these, and they may be wanted.
+
+- **Two nights' wakings can be taken for one.** With `all up 2-2:30am`, the plain day and then `all up 2:10-2:40am`, the second is read as a repeat of the first. Monday's night is a sure, unbroken 12h 00m. With `2:25-2:55am` it's 7h 25m.
+- **A pasted chat's timestamps are entries.** `05/01/2027, 09:35 - Dad: all woke at 6am` wakes them at 09:35 as well as at 06:00.
+- **"Discard changes" can't be undone,** and doesn't ask first.
