@@ -1,10 +1,13 @@
+import ./averages { Averages }
 import ./chart { Chart }
+import ./clock { Days }
 import ./guide
 import ./lane
 import ./log
 import ./nights
 import ./stretches { Span, Stretches }
 import ./study { Study }
+import ./verdict
 import ./wakings
 import ./wording
 
@@ -2430,4 +2433,37 @@ test "a dream feed isn't a baby, and a baby can be called Dream" {
     == ["Ada", "Ben"]
   notes = read("Dream down 7pm\nDream fed 10pm\nDream DF 11pm", calendar)
   expect notes.log().babies[0].feeds.map(feed => feed.is_dream) == [false, true]
+}
+
+// A week of broken nights, this line, and a week of whole ones. Only the first day has a date.
+fn two_weeks_around(line: Str) -> Study {
+  weekdays = ["Mon", "Tue", "Wed", "Thu", "Fri", "Sat", "Sun"]
+  first = weekdays[1..].map(day => "{day}\nall 7pm-1am, 2-7am").join("\n")
+  second = weekdays.map(day => "{day}\nall 7pm-7am").join("\n")
+  Study.of(chart_of(on_monday(["all 7pm-1am, 2-7am", first, line, second])))
+}
+
+test "a remark about a parent doesn't draw one week on top of another" {
+  study = two_weeks_around("Grandma visited")
+  expect study.chart.days == Days { first: monday, last: monday + 13 }
+  expect verdict.verdict_on(study).headline == "Yes, it's getting better."
+  expect two_weeks_around(each("Dad's notes", "Dad:")).chart.days.count() == 7
+}
+
+const daytime: [Str] = ["all up 7am", "all nap 12-2pm"]
+
+fn after_plain_day(lines: [Str]) -> List<Str> { on_monday(daytime + ["all 7pm-7am"] + lines) }
+
+// Each baby's "Asleep", as the table of their days gives it.
+fn asleep_a_day(lines: [Str]) -> List<Text> {
+  chart = chart_of(lines)
+  found = Averages.of(chart, chart.days) else panic("no day is known throughout")
+  found.babies.map(baby => wording.length(baby.asleep))
+}
+
+test "a remark about a parent doesn't put a waking in the night before" {
+  lines = after_plain_day(["Mum's exhausted", "Ada up 2-3am", "Ben fed 11pm"])
+  expect shown_all(chart_of(lines).babies[0].lane.awake).last() == "5/1 2:00 to 5/1 3:00"
+  expect longest_sleeps(lines) == ["4 Jan 4h 00m 19:00–23:00"]
+  expect asleep_a_day(lines) == ["13h 00m", "13h 30m", "14h 00m"]
 }
