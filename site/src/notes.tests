@@ -2467,3 +2467,61 @@ test "a remark about a parent doesn't put a waking in the night before" {
   expect longest_sleeps(lines) == ["4 Jan 4h 00m 19:00–23:00"]
   expect asleep_a_day(lines) == ["13h 00m", "13h 30m", "14h 00m"]
 }
+
+// Lines whose day, baby or verb depends on the lines above them.
+const leaning_lines: [Str] = [
+  "Mon", "Tue", "Wed", "Sun", "Ada:", "Ben:", "Feeds:", "Wakings:", "Dad's notes", "all 7pm-7am",
+  "Ada nap 1-2", "Ada up 2-3am", "Ben fed 11pm", "9-10am", "7:30-11", "up 6am",
+]
+
+type Leaning = List<u8> where it.size <= 12
+
+// The entries and the unread lines, with `line` somewhere among lines that lean on each other.
+fn read_among(others: Leaning, spot: u8, line: Str) -> Notes {
+  var lines = others.map(it => leaning_lines[Int(it) % leaning_lines.size])
+  lines.insert(Int(spot) % (lines.size + 1), line)
+  read(after_plain_day(lines + ["2-3am", "Mon", "all nap 1-2"]).join("\n"), calendar)
+}
+
+const parents: [Str; 6] = ["Mum", "dad", "Grandma", "Mommy", "Nanny", "Papa"]
+
+const about_parents: [Str] = [
+  "? visited", "?'s exhausted", "? is back", "? in the car", "? awake", "? napped", "?'s asleep",
+  "? feeding", "? today", "? and Ben", "Ben and ?", "? with Ada", "?: so tired", "? - ill",
+  "? slept 4 hours", "? was only up 3 times", "? did 2 feeds", "?'s night off", "? lost the notes",
+  "The ? napped", "? at night",
+]
+
+const parents_headings: [Str] = [
+  "?", "?:", "?'s notes", "?’s Night", "?'s night shift", "? - day shift", "?: notes", "?'s log",
+  "?'s turn", "? and Grandpa's notes", "?'s side of the story:", "? (tired)",
+]
+
+test "a remark about a parent changes nothing, wherever it is" (
+  others: Leaning,
+  spot: u8,
+  parent: Sixth,
+) {
+  without = read_among(others, spot, "")
+  for remark in about_parents.map(it => it.replace("?", parents[parent])) {
+    expect (remark, read_among(others, spot, remark)) == (remark, without)
+  }
+}
+
+test "a parent's heading starts that parent's notes, however it's worded" (parent: Sixth) {
+  for heading in parents_headings.map(it => it.replace("?", parents[parent])) {
+    expect (heading, two_weeks_around(heading).chart.days.count()) == (heading, 7)
+  }
+}
+
+test "a parent can still head a list of feeds, or of a baby's entries" {
+  (lines, meant): (List<Str>, Str) = each(
+    (["Dad's feeds", "Ada 2-2:20pm"], "Ada fed 2-2:20pm"),
+    (["Dad's dream feeds", "Ada 10pm"], "Ada DF 10pm"),
+    (["Dad fed:", "Ada 2pm"], "Ada fed 2pm"),
+    (["Dad: Wakings", "Ada 2-3pm"], "Ada up 2-3pm"),
+    (["Dad's notes for Ada and Ben", "2-3pm"], "Ada and Ben 2-3pm"),
+  )
+
+  expect entries(lines) == entries([meant])
+}
