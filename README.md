@@ -89,6 +89,10 @@ The limit is that the notes can't always settle which morning is meant. A night 
 
 **A heading** such as `Ada:`, `Feeds:` or `Ben's naps` supplies what the lines below leave out. A baby's name or a part of the day ends a heading of verbs, unless such headings began straight under it. One unknown word, as in `Bne:`, ends a baby's heading. With no colon, a line such as "Crying again" is a remark.
 
+**A line is a parent's heading** only if it begins with the parent, names no baby, and either ends in a colon or has nothing else but these words: "notes", "note", "log", "list", "diary", "entries", "version", "shift", "shifts", "turn", "day", "daytime", "morning", "afternoon", "evening", "night", "nights", "overnight", "and" and another parent. A parent is Mum, Mom, Mummy, Mommy, Mama, Dad, Daddy, Papa, Nanny, Gran, Grandma or Grandpa. Any other remark about a parent, such as `Grandma visited` or `Mum awake`, changes nothing. `Dad's feeds` and `Dad fed:` are headings of verbs.
+
+The limits are that `Grandma` by itself, `Grandma overnight` and `Grandma visited:` are headings, and that `Dad's notes from last week` needs a colon to be one. A remark with a time of day is read as an entry, or listed.
+
 **"All but Cleo" says nothing about Cleo,** unless she woke or fed within the sleep, or has an amount, as below. After "all", or a word that means it, "but", "except", "except for", "apart from" and "not" leave out the one or two babies named next. They can come before the time or after it, in a heading, or in brackets. In a line of several entries, they go with the one that they're beside and those that carry on from it. A baby who's left out can have a time of her own, as in `all down 7pm except Cleo 7:30`. If a line has "all" and any other name with no time of its own, apart from a feed's amounts, it's listed under "Not read", as is a line whose exception is misspelled or has no "all". Naming all three, as in `Ada, Ben and Cleo all asleep 7pm`, is fine. Brackets, and whatever follows a `#`, are skipped unless they time or count a waking, or name a baby in a line about all. So are most remarks after a whole entry, unless they deny a sleep.
 
 **Names share an entry only if they're a list.** With other words between them, as in `Ada fussy, Ben and Cleo nap 1-2`, the line is listed under "Not read". So give each baby a name of one word. A line is listed too if it says the same of a sibling and gives no time, as in `Ada woke 2am, Ben too` or `nap 1-2 Ada, Ben`.

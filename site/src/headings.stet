@@ -1,6 +1,6 @@
 // Keeps track of headings such as "Ada:" and "Feeds:", which supply what the lines below leave out.
 import ./phrases { Misread, Words, has_action }
-import ./pieces { Piece }
+import ./pieces { Piece, word_at }
 import ./words
 
 pub type Heading {
@@ -22,10 +22,12 @@ pub fn Heading.pass_entry(edit self) { @is_waiting = false }
 // Takes a line that has no time, which may be a heading or just a remark.
 pub fn Heading.read(edit self, said: Words, line: [Piece]) {
   ends_in_colon = line.last() == :colon
+  if not ends_in_colon and is_about_parent(said, line) { return }
   keys = said.keys.filter_map(key => key)
   unknown = said.remarks.filter(word => not is_part_of_day(words.key_of(word)))
+  is_sentence = keys.any(key => makes_sentence(key)) or has_parent_in_list(line)
   is_heading = not said.verbs.any(verb => verb is :hedge | :still)
-    and (ends_in_colon or (unknown.is_empty() and not keys.any(key => makes_sentence(key))))
+    and (ends_in_colon or (unknown.is_empty() and not is_sentence))
   (has_babies, has_verbs) = (not said.babies.is_empty(), has_action(said.verbs))
   if has_verbs and not ends_in_colon and line.any(piece => piece is :number(_)) {
     fail Misread.no_time
@@ -51,6 +53,39 @@ pub fn Heading.read(edit self, said: Words, line: [Piece]) {
   } else if unknown is [word] and words.is_capitalized(word) {
     // It may be a name with a slip in it, so what's under it isn't the last baby's.
     (@words.babies, @words.is_all) = ([], false)
+  }
+}
+
+// The parent whose notes begin at this line, as Dad's do at "Dad:" or "Dad's night shift".
+pub fn parent_of(said: Words, line: [Piece]) -> Text? {
+  is_of_verbs = has_action(said.verbs) and said.remarks.is_empty()
+  if not is_parent(word_at(line, 0)) or not said.babies.is_empty() or is_of_verbs { return none }
+  is_heading = line.last() == :colon
+    or line.all(piece => piece is not :word(word) or may_head_notes(words.key_of(word)))
+  if is_heading { words.key_of(word_at(line, 0)) } else { none }
+}
+
+fn may_head_notes(key: Str) -> Bool {
+  key is "notes" | "note" | "log" | "list" | "diary" | "entries" | "version" | "and"
+    or key is "shift" | "shifts" | "turn" | "nights"
+    or (is_part_of_day(key) and key != "today")
+    or is_parent(key)
+}
+
+fn is_parent(word: Str) -> Bool { words.meaning_of(words.key_of(word)) == :parent }
+
+// As "Mum awake" is, and "Dad's feeds" isn't.
+fn is_about_parent(said: Words, line: [Piece]) -> Bool {
+  said.verbs.first() == :parent
+    and said.babies.is_empty()
+    and not (said.remarks.is_empty() and any at in 0..line.size { is_plural(word_at(line, at)) })
+}
+
+// As in "Grandma and Ben".
+fn has_parent_in_list(line: [Piece]) -> Bool {
+  any at in 0..line.size {
+    word_at(line, at) == "and"
+      and (is_parent(word_at(line, at - 1)) or is_parent(word_at(line, at + 1)))
   }
 }
 

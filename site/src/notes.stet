@@ -292,11 +292,9 @@ fn Reader.rewind(edit self) {
 
 // A line with no time may be a heading such as "Ada:", "Feeds:" or "Dad's notes", or just a remark.
 fn Reader.read_heading(edit self, said: Words, line: Dated) {
-  first_word = words.key_of(pieces.word_at(line.rest, 0))
-  is_of_verbs = phrases.has_action(said.verbs) and said.remarks.is_empty()
-  if words.meaning_of(first_word) == :parent and said.babies.is_empty() and not is_of_verbs {
+  if headings.parent_of(said, line.rest) is some(parent) {
     // The other parent's account of the date starts again from its morning.
-    (@heading, @new_parent) = (Heading(), first_word)
+    (@heading, @new_parent) = (Heading(), parent)
     @rewind()
   } else {
     @heading.read(said, line.rest)
