@@ -2525,3 +2525,25 @@ test "a parent can still head a list of feeds, or of a baby's entries" {
 
   expect entries(lines) == entries([meant])
 }
+
+test "all night, said of one baby, isn't a night for all three" {
+  said: List<Str> = each(["Ada:", "slept all night 7pm-7am"], ["Ada slept all night 7pm-7am"])
+  lines = on_monday(daytime + said)
+  expect chart_of(lines).babies.map(baby => shown_all(baby.lane.asleep).last())
+    == ["4/1 19:00 to 5/1 7:00", "4/1 12:00 to 4/1 14:00", "4/1 12:00 to 4/1 14:00"]
+  expect figures_of(lines).0 == ["unknown"]
+}
+
+test "all night can still open an entry for all three" {
+  line = each("all slept all night 7pm-7am", "all night 7pm-7am")
+  expect longest_sleeps(on_monday(daytime + [line])) == ["4 Jan 12h 00m 19:00–07:00"]
+}
+
+test "a baby who drank it all, or was fussy all evening, doesn't wake her siblings" {
+  (line, asleep): (Str, Str) = each(
+    ("Ada fed 11pm, drank it all, up 2-3am", "12h 30m"),
+    ("Ada fed 6pm, fussy all evening, awake 8-11pm", "11h 00m"),
+  )
+
+  expect asleep_a_day(after_plain_day([line])) == [asleep, "14h 00m", "14h 00m"]
+}
