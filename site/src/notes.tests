@@ -2547,3 +2547,68 @@ test "a baby who drank it all, or was fussy all evening, doesn't wake her siblin
 
   expect asleep_a_day(after_plain_day([line])) == [asleep, "14h 00m", "14h 00m"]
 }
+
+const parts_of_day: [Str; 6] = ["night", "day", "morning", "afternoon", "evening", "Night"]
+
+// Whom a line may be about, as the heading above it and the words that it begins with.
+const subjects: [(Str, Str); 6] = [
+  ("", "Ada"), ("Ben:", ""), ("Ada:", "Dad: Ben and Cleo"), ("All but Cleo:", ""),
+  ("", "all but Ada"), ("Cleo:", "all"),
+]
+
+// Each has a remark in square brackets, where "?" is a part of the day.
+const with_idle_all: [Str] = [
+  "slept[ all ?] 7pm-7am",
+  "awake[ ALL-?] 8-11pm",
+  "slept 7pm-7am[ all ?], fed 7:10am",
+  "fed 6pm[, fussy all ?], awake 8-11pm",
+  "fed 6pm[, all ? fussy], awake 8-11pm",
+  "fed 6pm[, all ? crying], asleep 11pm",
+  "fed 11pm[, drank it all], up 2-3am",
+  "fed 11pm[, had it all but spat], up 2-3am",
+  "fed 11pm 90ml[ drank it all], up 2-3am",
+  "slept 7pm-7am (up[ all ?] 1-4am)",
+  "nap 1-2pm[, cross all ?] (Cleo down 3pm)",
+]
+
+fn without_remark(line: Str) -> Text {
+  (before, rest) = line.cut('[')
+  before + (rest?.cut(']').1 else "")
+}
+
+test "an all that means no baby never changes whose entries they are" (
+  subject: Sixth,
+  part: Sixth,
+) {
+  (heading, who) = subjects[subject]
+  for form in with_idle_all {
+    line = "{who} {form}".replace("?", parts_of_day[part])
+    written = line.replace("[", "").replace("]", "")
+    plain = entries([heading, without_remark(line)])
+    expect plain is not none
+    expect (written, entries([heading, written])) == (written, plain)
+  }
+}
+
+test "an all that opens an entry is the babies, whatever part of the day follows" (part: Sixth) {
+  for start in ["", "Dad: ", "Mon ", "- ", "Ada fed 11pm, ", "Ada fed 11pm 90ml and then "] {
+    for entry in ["feed 2am", "nap 1-2pm except Ben"] {
+      found = entries(["Cleo:", "{start}all {parts_of_day[part]} {entry}"])
+      expect found is not none and found == entries(["Cleo:", "{start}all {entry}"])
+    }
+  }
+}
+
+test "all night in a line with no time makes no heading, unless it opens one of verbs" {
+  expect problems(on_monday([each("Up all night", "Crying all evening"), "all 7pm-7am"]))
+    == [(3, :no_time)]
+  remark = each("All night:", "All day", "Ben all night", "Mum up all night", "Ben fussy all day")
+  expect entries(["Ada:", remark, "7pm-7am"]) == entries(["Ada 7pm-7am"])
+  expect entries(["Ada:", "All night feeds:", "2am"]) == entries(["all fed 2am"])
+}
+
+test "all night isn't all after a time that opens its entry, or among the amounts of a feed" {
+  expect entries(["Ada:", "7pm-7am all night 7:10am fed"]) == entries(["Ada 7pm-7am, fed 7:10am"])
+  expect entries(["all but Ben fed 6pm, Ada 90ml drank it all, down 7pm"])
+    == entries(["all but Ben fed 6pm, down 7pm"])
+}
