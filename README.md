@@ -95,6 +95,10 @@ The limits are that `Grandma` by itself, `Grandma overnight` and `Grandma visite
 
 **"All but Cleo" says nothing about Cleo,** unless she woke or fed within the sleep, or has an amount, as below. After "all", or a word that means it, "but", "except", "except for", "apart from" and "not" leave out the one or two babies named next. They can come before the time or after it, in a heading, or in brackets. In a line of several entries, they go with the one that they're beside and those that carry on from it. A baby who's left out can have a time of her own, as in `all down 7pm except Cleo 7:30`. If a line has "all" and any other name with no time of its own, apart from a feed's amounts, it's listed under "Not read", as is a line whose exception is misspelled or has no "all". Naming all three, as in `Ada, Ben and Cleo all asleep 7pm`, is fine. Brackets, and whatever follows a `#`, are skipped unless they time or count a waking, or name a baby in a line about all. So are most remarks after a whole entry, unless they deny a sleep.
 
+**"All" means no baby in "it all",** or before "night", "day", "morning", "afternoon" or "evening", unless it opens an entry there, as in `all night feed 2am`. It opens one at the start of a line that has a time or a verb, and after a comma or another entry if a time follows before the next comma. So `Ada fed 6pm, fussy all evening, awake 8-11pm` is only about Ada, and `All night:` names nobody. `Up all night` has no time, and is listed.
+
+The limits are that any other "all" in a remark is still the babies, as "everyone" and "babies" are. So `Ada fed 11pm, all gone, up 2-3am` wakes all three, and so do "drank all of it" and "all through the night". An entry that starts with its time, as `2am all night feed` does, needs a heading to say whose it is.
+
 **Names share an entry only if they're a list.** With other words between them, as in `Ada fussy, Ben and Cleo nap 1-2`, the line is listed under "Not read". So give each baby a name of one word. A line is listed too if it says the same of a sibling and gives no time, as in `Ada woke 2am, Ben too` or `nap 1-2 Ada, Ben`.
 
 **"All slept, but Cleo woke" gives Cleo the sleep too.** `all 7pm-6am but Cleo up 2-2:30am` is read as if `Cleo up 2-2:30am` were the next line, and so is `but Cleo fed 2am`, even if it's a dream feed or feeds don't wake them. For that, the sleep has to be a range or have a length, and the exception has to follow it. The baby's own entry has to come next, and begin with a waking or a feed that starts after the sleep does and before it ends. "Still awake", "up until", "fed until" and "fed and down" don't count. It's the same for two babies.
@@ -221,7 +225,7 @@ It's all in site/src.
 
 | | |
 |-|-|
-| Reading notes | pieces, dates, times, words, exceptions, amounts, dreams, clauses, phrases, denials, placing, facts, wakers, shifts, headings, notes |
+| Reading notes | pieces, dates, times, words, everyone, exceptions, amounts, dreams, clauses, phrases, denials, placing, facts, wakers, shifts, headings, notes |
 | The rules | stretches, clock, accounts, night_gaps, lane, feeds, night_feeds, log, chart, rounds, nights, wakings, habits, averages, study |
 | What's proved of them | pairing, joining, feeding, promises, and the lemmas in proofs/ |
 | Geometry and words | viewport, frame, readout, verdict, wording |

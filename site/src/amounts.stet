@@ -1,5 +1,6 @@
 // Skips what each baby drank, as in "all fed 6pm, Ada 90ml, Ben 120ml". An amount only matters for
 // a baby who was excepted, since it shows that she fed after all.
+import ./everyone
 import ./exceptions
 import ./log { Baby }
 import ./phrases { Line, Phrase }
@@ -112,17 +113,15 @@ fn served(pieces: [Piece], from: Int, names: [Text], is_in_brackets: Bool) -> Li
 
 fn is_skipped<E>(remark: [Piece], before: [Piece], read: fn([Piece]) -> Line fails E) -> Bool {
   // The name has a use already in "6:30 Cleo 100ml" and "except Cleo 60ml", which read with it.
-  if ends_clause(before[before.size - 1]) { return true }
+  if before[before.size - 1].ends_clause() { return true }
   _ = read(before + remark[..1]) catch _ { return true }
   false
 }
 
-fn ends_clause(piece: Piece) -> Bool { piece is :comma | :bracket | :hash | :dream_remark }
-
 // Where the names with amounts that begin at `from` end, if any do.
 fn end_of_remark(pieces: [Piece], from: Int, names: [Text], is_in_brackets: Bool) -> Int? {
   if from == 0 or from == pieces.size { return none }
-  if not is_name(pieces[from], names) and not ends_clause(pieces[from - 1]) { return none }
+  if not is_name(pieces[from], names) and not pieces[from - 1].ends_clause() { return none }
   var end: Int? = none, at = from, has_name = false, has_amount = false
   while at < pieces.size {
     if end_of_amount(pieces, at, names, is_in_brackets) is some(next) {
@@ -131,7 +130,7 @@ fn end_of_remark(pieces: [Piece], from: Int, names: [Text], is_in_brackets: Bool
     }
 
     meaning = words.meaning_of(word_at(pieces, at))
-    if ends_clause(pieces[at]) or meaning == :everyone or exceptions.begins_at(pieces, at, names) {
+    if pieces[at].ends_clause() or everyone.is_at(pieces, at) or exceptions.begins_at(pieces, at, names) {
       break
     }
 

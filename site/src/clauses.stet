@@ -1,5 +1,6 @@
 // Cuts a line's pieces into clauses of words, times and exceptions, and gives each time its words.
 import ./dreams
+import ./everyone
 import ./exceptions
 import ./log { Baby }
 import ./phrases { Misread, has_action }
@@ -61,6 +62,12 @@ pub fn clauses_of(pieces: [Piece], names: [Text], is_under_all: Bool) -> List<Li
       continue
     }
 
+    if everyone.end_of_idle_all(pieces, at) is some(end) {
+      clauses[last].extend(idle_words(pieces[at..end]))
+      at = end
+      continue
+    }
+
     match pieces[at] {
       :word(text) => {
         word = Word(text)
@@ -92,6 +99,15 @@ pub fn clauses_of(pieces: [Piece], names: [Text], is_under_all: Bool) -> List<Li
   }
 
   clauses
+}
+
+// "All evening" says nothing, and "all night" only that the sleep is a night's.
+fn idle_words(pieces: [Piece]) -> List<Token> {
+  pieces.filter_map(piece => {
+    :word(text) = piece else return none
+    word = Word(text)
+    Token.word(if word.meaning == :night { word } else { Word { ..word, meaning: :filler } })
+  })
 }
 
 // Reads an exception, if one begins at `at`, and moves past it.

@@ -1,4 +1,5 @@
 // Reads the words that leave a baby out of "all", such as "but Cleo" or "apart from Ada and Ben".
+import ./everyone
 import ./log { Baby }
 import ./phrases { Misread }
 import ./pieces { Piece, word_at }
@@ -10,7 +11,7 @@ pub fn take_exception(pieces: [Piece], edit at: Int, names: [Text], has_time: Bo
   var next = try end_of_opening(pieces, at)
   first = baby_at(pieces, next, names) else {
     // "all down 7pm but fussy" leaves nobody out, but "all but Cloe" has a slip in it.
-    is_after_all = words.meaning_of(word_at(pieces, at - 1)) == :everyone
+    is_after_all = everyone.is_at(pieces, at - 1)
     needs_name =
       word_at(pieces, at) is "except" | "apart" or (is_after_all and word_at(pieces, at) == "but")
     if pieces.get(next) is some(:word(word))

@@ -25,11 +25,13 @@ pub fn Heading.read(edit self, said: Words, line: [Piece]) {
   if not ends_in_colon and is_about_parent(said, line) { return }
   keys = said.keys.filter_map(key => key)
   unknown = said.remarks.filter(word => not is_part_of_day(words.key_of(word)))
-  is_sentence = keys.any(key => makes_sentence(key)) or has_parent_in_list(line)
+  has_idle_all = not said.is_all and keys.has("all")
+  is_sentence = keys.any(key => makes_sentence(key)) or has_idle_all or has_parent_in_list(line)
   is_heading = not said.verbs.any(verb => verb is :hedge | :still)
     and (ends_in_colon or (unknown.is_empty() and not is_sentence))
   (has_babies, has_verbs) = (not said.babies.is_empty(), has_action(said.verbs))
-  if has_verbs and not ends_in_colon and line.any(piece => piece is :number(_)) {
+  if has_verbs and not ends_in_colon and (has_idle_all or line.any(piece => piece is :number(_))) {
+    // "6 feeds" and "Up all night" are entries.
     fail Misread.no_time
   } else if has_babies and has_verbs {
     // "Ben woke" is an entry, and "Ben's naps" isn't.

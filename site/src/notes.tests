@@ -2559,7 +2559,8 @@ const subjects: [(Str, Str); 6] = [
 // Each has a remark in square brackets, where "?" is a part of the day.
 const with_idle_all: [Str] = [
   "slept[ all ?] 7pm-7am",
-  "awake[ ALL-?] 8-11pm",
+  "awake[ ALL ?] 8-11pm",
+  "awake[ all-night] 8-11pm",
   "slept 7pm-7am[ all ?], fed 7:10am",
   "fed 6pm[, fussy all ?], awake 8-11pm",
   "fed 6pm[, all ? fussy], awake 8-11pm",
@@ -2591,7 +2592,15 @@ test "an all that means no baby never changes whose entries they are" (
 }
 
 test "an all that opens an entry is the babies, whatever part of the day follows" (part: Sixth) {
-  for start in ["", "Dad: ", "Mon ", "- ", "Ada fed 11pm, ", "Ada fed 11pm 90ml and then "] {
+  for start in [
+    "",
+    "Dad: ",
+    "Dad - ",
+    "Mon ",
+    "- ",
+    "Ada fed 11pm, ",
+    "Ada fed 11pm 90ml and then ",
+  ] {
     for entry in ["feed 2am", "nap 1-2pm except Ben"] {
       found = entries(["Cleo:", "{start}all {parts_of_day[part]} {entry}"])
       expect found is not none and found == entries(["Cleo:", "{start}all {entry}"])

@@ -96,7 +96,7 @@ test "an exception that can't be followed is refused" {
     each("all 7pm-6am but Cleo woke", "2am all fed except Cleo who was asleep")
   ) fails Misread.unclear
   expect read(
-    each("Cleo slept all night 7pm-6am", "all nap 1-2, Cleo awake, fed 3")
+    each("Cleo slept all 7pm-6am", "all nap 1-2, Cleo awake, fed 3")
   ) fails Misread.all_and_name
 }
 
@@ -117,6 +117,7 @@ test "a line that may not be a sleep is refused" {
 
 expect read("Ada asleep 7pm, Bne asleep 7:30") fails Misread.stranger("Bne")
 expect read("Ada & Bne nap 5-5:30") fails Misread.stranger("Bne")
+expect read("Cleo slept all night 7pm-6am") == ["2 sleep+night"]
 expect read("Ada’s nap 4-4:30") == ["0 nap"]
 expect read("asleep 7pm") fails Misread.nobody
 expect read("Ada asleep 27:00") fails Misread.bad_time("27:00")

@@ -15,6 +15,8 @@ pub type Piece =
   // What's left of a comment such as "(dream feed)".
   | dream_remark
 
+pub fn Piece.ends_clause(self) -> Bool { self is :comma | :bracket | :hash | :dream_remark }
+
 // Leaves out comments, which are whatever is in round brackets, or after a "#" that doesn't begin
 // the line.
 pub fn pieces_of(line: Str) -> List<Piece> { pieces_keeping(line, _ => false) }

@@ -1,0 +1,51 @@
+// Tells an "all" that means the babies from one that doesn't, as in "slept all night".
+import ./phrases { has_action }
+import ./pieces { Piece, word_at }
+import ./times
+import ./words
+
+// Whether the word at `at` means all three babies.
+pub fn is_at(pieces: [Piece], at: Int) -> Bool {
+  words.meaning_of(word_at(pieces, at)) == :everyone and end_of_idle_all(pieces, at) is none
+}
+
+// Where it ends, if an "all" that means no baby is at `at`. That takes in any part of the day.
+pub fn end_of_idle_all(pieces: [Piece], at: Int) -> Int? {
+  if word_at(pieces, at) != "all" { return none }
+  if word_at(pieces, at - 1) == "it" { return at + 1 }
+  next = if pieces.get(at + 1) == :dash { at + 2 } else { at + 1 }
+  is_how_long = word_at(pieces, next) is "night" | "day" | "morning" | "afternoon" | "evening"
+  if is_how_long and not opens_entry(pieces, at) { next + 1 } else { none }
+}
+
+fn opens_entry(pieces: [Piece], at: Int) -> Bool {
+  // At the start of a line, the entry may lack its time, or have it after a comma.
+  if every before in 0..at { is_lead_in(pieces, before) } {
+    return any next in at..pieces.size { times.begins_at(pieces, next) or is_verb(pieces, next) }
+  }
+
+  start = (pieces[..at].find_last_where(piece => piece.ends_clause()) else -1) + 1
+  end = at + (pieces[at..].find_where(piece => piece.ends_clause()) else (pieces.size - at))
+  if not any next in at..end { times.begins_at(pieces, next) } { return false }
+  var first = at
+  while first > start and is_lead_in(pieces, first - 1) { first -= 1 }
+  first == start or follows_entry(pieces[start..first])
+}
+
+// As "Ada fed 11pm 90ml" is. In a clause that starts with a time, the words come after theirs.
+fn follows_entry(before: [Piece]) -> Bool {
+  last = word_at(before, before.size - 1)
+  not times.begins_at(before, 0)
+    and (last is "" | "am" | "pm" | "ish" | "noon" | "midday" | "midnight" or times.is_unit(last))
+    and any at in 0..before.size { times.begins_at(before, at) }
+}
+
+fn is_lead_in(pieces: [Piece], at: Int) -> Bool {
+  pieces[at] is :colon | :dash
+    or word_at(pieces, at) is "and" | "then"
+    or words.meaning_of(word_at(pieces, at)) == :parent
+}
+
+fn is_verb(pieces: [Piece], at: Int) -> Bool {
+  words.meaning_of(word_at(pieces, at)) is some(meaning) and has_action([meaning])
+}
