@@ -2621,3 +2621,43 @@ test "all night isn't all after a time that opens its entry, or among the amount
   expect entries(["all but Ben fed 6pm, Ada 90ml drank it all, down 7pm"])
     == entries(["all but Ben fed 6pm, down 7pm"])
 }
+
+fn feed_times(lines: [Str]) -> List<Text> {
+  chart_of(lines).babies[0].feeds.map(feed => shown(feed.at))
+}
+
+test "a rough amount or length doesn't make up a feed" {
+  lines = after_plain_day([
+    each(
+      "Ada fed 11pm 3-4oz",
+      "Ada fed 11pm, 3-4oz",
+      "Ada fed 11pm 3 1/2 oz",
+      "Ada fed 11pm 10-15 min",
+    ),
+  ])
+
+  expect feed_times(lines) == ["4/1 23:00"] and figures_of(lines).0 == ["7h 30m"]
+}
+
+test "a time that's set off from its amount is still a feed" {
+  lines = after_plain_day(["Ada fed 11pm - 4oz, 3 - 4oz"])
+  expect feed_times(lines) == ["4/1 23:00", "5/1 3:00"] and figures_of(lines).0 == ["4h 00m"]
+}
+
+test "a waking with a rough length is listed, and puts its night in doubt" {
+  lines = after_plain_day(["Ada up 11pm for 1-2 hours"])
+  expect problems(lines).map(problem => problem.0) == [6]
+  expect figures_of(lines).0 == ["12h 00m (a waking wasn't read)"]
+}
+
+test "a feed doesn't last as long as its amount, or as the sleep after it" {
+  (line, settled, asleep): (Str, Str, Str) = each(
+    ("Ada fed 2am - 120", "2:30", "13h 30m"),
+    ("Ada fed 2am 4h sleep", "2:30", "13h 30m"),
+    ("Ada fed 2am-245", "2:45", "13h 15m"),
+  )
+
+  lines = after_plain_day([line])
+  expect shown_all(chart_of(lines).babies[0].lane.awake).last() == "5/1 2:00 to 5/1 {settled}"
+  expect asleep_a_day(lines) == [asleep, "14h 00m", "14h 00m"]
+}
