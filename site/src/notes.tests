@@ -2661,3 +2661,143 @@ test "a feed doesn't last as long as its amount, or as the sleep after it" {
   expect shown_all(chart_of(lines).babies[0].lane.awake).last() == "5/1 2:00 to 5/1 {settled}"
   expect asleep_a_day(lines) == [asleep, "14h 00m", "14h 00m"]
 }
+
+// Lines with a feed, where "#" may have its amount or its length.
+const feeds_told: [Str] = [
+  "Ada fed 11pm#", "Ada fed 23:00#, up 2-3am", "Ada fed 11# up 2-3am", "all fed 11pm#, 3am#",
+  "Ada woke 2am, fed 2:05#, asleep 2:30", "Feeds:\nAda 11pm#", "Ada DF 10:30pm#, Ben 10:45#",
+  "11pm# Ada fed", "Ada fed 11-11:20pm#",
+]
+
+// The first two only stand for one quantity straight after a time.
+const quantities: [Str] = [
+  "< - >", "< + >", "<-># ", "<–> #", "<.5->#", "< to > #", "< or >#", "< 1/2 #", "< and 3/4#",
+  "< 1/2->#", "<-> 1/2 #",
+]
+
+type Quantity = Int where 1 <= it <= 250
+
+// Each way to write a rough quantity, with what comes between it and the time before it.
+fn rough_quantities(low: Int, high: Int, unit: Str) -> List<Text> {
+  (
+    quantities[..2].map(it => " {it}#")
+      + quantities[2..].flat_map(it => [" {it}", ", {it}", " - {it}"])
+  ).map(it => it.replace("<", "{low}").replace(">", "{high}").replace("#", unit))
+}
+
+test "an amount never adds a feed or changes one, however roughly it's written" (
+  told: u8,
+  low: Quantity,
+  high: Quantity,
+  unit: log.Baby,
+) {
+  (form, volume) = (feeds_told[Int(told) % feeds_told.size], ["oz", "ml", "OZ"][unit])
+  plain = entries([form.replace("#", "")])
+  expect plain is not none
+  for amount in rough_quantities(low, high, volume) + [" {low}ish {volume}", " {low} fl {volume}"] {
+    // A time by itself has no entry before a comma.
+    if form.starts_with("11pm") and amount.has(',') { continue }
+    line = form.replace("#", amount)
+    expect (line, entries([line])) == (line, plain)
+  }
+}
+
+test "a rough amount is one baby's amount after a feed of all" (low: Quantity, high: Quantity) {
+  for form in [", Ada #, Ben #", " (Ada #)", " except Cleo #", " but Cleo (only #)"] {
+    for amount in ["{low}-{high}oz", "{low} 1/2 oz"] {
+      expect entries(["all fed 6pm" + form.replace("#", amount)]) == entries(["all fed 6pm"])
+    }
+  }
+}
+
+const sleeps_and_wakings: [Str; 6] = [
+  "Ada up 11pm#", "Ada nap 1pm#, fed 3pm", "Ada fed 6pm, down 7pm# fed 11pm", "Wakings:\nAda 2am#",
+  "Ada 7pm-7am (up 2am#)", "Ada fed and down 7pm#",
+]
+
+test "a feed's rough length is skipped, and a sleep's or a waking's is listed" (
+  told: u8,
+  other: Sixth,
+  low: Quantity,
+  high: Quantity,
+  unit: log.Baby,
+) {
+  form = feeds_told[Int(told) % feeds_told.size]
+  word = ["min", "h", "hours"][unit]
+  for length in rough_quantities(low, high, word) + [" for {low} - {high} {word}"] {
+    expect entries([sleeps_and_wakings[other].replace("#", length)]) is none
+    if form.starts_with("11pm") and length.has(',') { continue }
+    line = form.replace("#", length)
+    expect (line, entries([line])) == (line, entries([form.replace("#", "")]))
+  }
+}
+
+test "a rough length belongs to the verb before it, and a rough count isn't a time" {
+  expect entries(["Ada up 2am, fed 10-15 min, asleep 2:30"]) == entries(["Ada up 2am, asleep 2:30"])
+  line = each(
+    "Ada fed 2am, slept 3-4 hours",
+    "Ada up 1-2 hours from 11pm",
+    "Ada 7pm-7am (up 1-2 hours)",
+    "Ada 7pm-7am, woke 2-3 times",
+  )
+  expect entries([line]) is none
+}
+
+test "a time with a colon, a leading zero or four digits is still a time before an amount" {
+  time = each("3:30", "3.30", "03", "0330", "3am")
+  expect entries(["Ada fed 11pm {time}-4oz"]) == entries(["Ada fed 11pm, {time}"])
+}
+
+type ThreeDigits = Int where 100 <= it <= 999
+
+test "three digits after a feed's time end it within the hour, or else are its amount" (
+  start: MinuteOfDay,
+  digits: ThreeDigits,
+  soon: Fives,
+) {
+  near = (start + 10 * soon) % 720
+  for number in [digits, near / 60 * 100 + near % 60].filter(it => 100 <= it <= 999) {
+    minutes = (number / 100 * 60 + number % 100 - start).floor_mod(720)
+    is_end = number % 100 < 60 and 0 < minutes <= 60
+    time = clock_time(start, true)
+    meant = if is_end { "{time} for {minutes} min" } else { time }
+    for form in ["Ada fed #", "# Ada fed", "Feeds:\nAda #", "Ada up and fed #, Ben down 7pm"] {
+      for dash in ["-", " - "] {
+        expect entries([form.replace("#", "{time}{dash}{number}")])
+          == entries([form.replace("#", meant)])
+      }
+    }
+  }
+}
+
+test "three digits are an amount in each feed of a line, and still end a sleep or a waking" {
+  (line, meant): (Str, Str) = each(
+    ("Ada fed 11pm - 120, 2am - 150", "Ada fed 11pm, 2am"),
+    ("Ada fed 11pm, Ben 2am - 150", "Ada fed 11pm, Ben 2am"),
+    ("Ada fed 2am-300", "Ada fed 2-3am"),
+    ("Ada fed 2am-301", "Ada fed 2am"),
+    ("Ada fed 2am-330am", "Ada fed 2-3:30am"),
+    ("Ada fed 2am till 330", "Ada fed 2-3:30am"),
+    ("Ada fed 11pm, up 2am-330", "Ada fed 11pm, up 2-3:30am"),
+    ("Ada fed and slept 7pm-600", "Ada fed and slept 7pm-6am"),
+    ("Ada 7pm-600", "Ada 7pm-6am"),
+  )
+
+  expect entries([line]) is not none and entries([line]) == entries([meant])
+}
+
+expect problems(on_monday(["Ada up 2am - 180"])) == [(3, :bad_time("180"))]
+
+test "a length with a word for a sleep changes nothing after a feed" (length: Sixth, word: Sixth) {
+  for start in ["Ada fed 2am", "all DF 22:30", "2am Ada fed", "Ada down 7pm fed 2 120ml"] {
+    for slept in [lengths_told[length], "3-4h"] {
+      expect entries(["{start} {slept} {words_for_sleep[word]}, up 7am"])
+        == entries(["{start}, up 7am"])
+    }
+  }
+}
+
+test "a rough length slept is a remark after a waking, and an exact one is still a sleep's own" {
+  expect entries(["Ada woke 6am 10-11h sleep"]) == entries(["Ada woke 6am"])
+  expect entries(["Ada fed and down 7pm 11h sleep"]) == entries(["Ada fed and slept 7pm-6am"])
+}
