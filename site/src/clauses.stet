@@ -5,6 +5,7 @@ import ./exceptions
 import ./log { Baby }
 import ./phrases { Misread, has_action }
 import ./pieces { Piece, word_at }
+import ./rough
 import ./times { When }
 import ./words { Meaning }
 
@@ -24,6 +25,7 @@ pub type Token =
   | exception(List<Baby>, is_set_off: Bool)
   | bracket
   | dream_remark
+  | rough_length
 
 fn Token.key(self) -> Str {
   if self is :word(word) { word.key } else { "" }
@@ -53,6 +55,12 @@ pub fn clauses_of(pieces: [Piece], names: [Text], is_under_all: Bool) -> List<Li
     if take_when(pieces, edit at, clauses[last]) is some(when) {
       if subject == :all { subject = :all_with_time }
       clauses[last].push(:when(when))
+      continue
+    }
+
+    if rough.end_of_length(pieces, at) is some(end) {
+      clauses[last].push(:rough_length)
+      at = end
       continue
     }
 
@@ -156,7 +164,7 @@ fn take_when(pieces: [Piece], edit at: Int, clause: [Token]) -> When? {
 // Moves past a remark such as the "11h sleep" of "6am Ada woke 11h sleep", if one begins at `at`.
 // One that comes straight after the time is passed along with that.
 fn take_time_slept(pieces: [Piece], edit at: Int, clause: [Token]) -> Bool {
-  length_end = times.end_of_length(pieces, at) else return false
+  length_end = times.end_of_length(pieces, at) else rough.end_of_length(pieces, at) else return false
   end = end_of_time_slept(pieces, length_end) else return false
   if not ends_in_waking(clause) { return false }
   at = end
@@ -235,8 +243,8 @@ pub fn groups_of(clause: [Token]) -> List<List<Token>> {
     is_time = token is :when(_)
     if is_time and is_time_first and i > 0 { groups.push([]) }
 
-    // In "Ada fed 10pm (DF) Ben fed 2am", the remark is about the entry before it.
-    is_about_last = token is :dream_remark
+    // In "Ada fed 10pm (DF) Ben fed 2am", the remark is about the entry before it. So is a length.
+    is_about_last = token is :dream_remark | :rough_length
       and groups.size > 1
       and not groups[groups.size - 1].any(it => it is :when(_) or it.is_action())
     groups[groups.size - if is_about_last { 2 } else { 1 }].push(token)

@@ -34,9 +34,8 @@ fn opens_entry(pieces: [Piece], at: Int) -> Bool {
 
 // As "Ada fed 11pm 90ml" is. In a clause that starts with a time, the words come after theirs.
 fn follows_entry(before: [Piece]) -> Bool {
-  last = word_at(before, before.size - 1)
   not times.begins_at(before, 0)
-    and (last is "" | "am" | "pm" | "ish" | "noon" | "midday" | "midnight" or times.is_unit(last))
+    and (before.last() is not some(:word(_)) or times.ends_at(before, before.size) or times.is_unit(word_at(before, before.size - 1)))
     and any at in 0..before.size { times.begins_at(before, at) }
 }
 

@@ -10,6 +10,7 @@ import ./log { Log }
 import ./phrases { Line, Misread, Phrase, Words }
 import ./pieces { Piece }
 import ./placing { Cursor }
+import ./rough
 import ./shifts { DateList }
 import ./times
 import ./wakers
@@ -202,7 +203,8 @@ fn notes_waking(comment: [Piece]) -> Bool {
   keys.any(key => words.is_counting(key)) or any at in 0..comment.size {
     comment[at] is :number(_)
       and pieces.word_at(comment, at - 1) is not ("for" | "after")
-      and not times.is_unit(pieces.word_at(comment, at + 1))
+      and (not times.is_unit(pieces.word_at(comment, at + 1))
+        or rough.end_of_length(comment, at) is not none)
   }
 }
 

@@ -2726,7 +2726,9 @@ test "a feed's rough length is skipped, and a sleep's or a waking's is listed" (
   word = ["min", "h", "hours"][unit]
   for length in rough_quantities(low, high, word) + [" for {low} - {high} {word}"] {
     expect entries([sleeps_and_wakings[other].replace("#", length)]) is none
-    if form.starts_with("11pm") and length.has(',') { continue }
+
+    // After a comma, it's the length of whichever entry follows in its clause.
+    if form.contains("# ") and length.has(',') { continue }
     line = form.replace("#", length)
     expect (line, entries([line])) == (line, entries([form.replace("#", "")]))
   }
@@ -2736,6 +2738,7 @@ test "a rough length belongs to the verb before it, and a rough count isn't a ti
   expect entries(["Ada up 2am, fed 10-15 min, asleep 2:30"]) == entries(["Ada up 2am, asleep 2:30"])
   line = each(
     "Ada fed 2am, slept 3-4 hours",
+    "Ada fed 11pm, 1-2 hours awake from 2am",
     "Ada up 1-2 hours from 11pm",
     "Ada 7pm-7am (up 1-2 hours)",
     "Ada 7pm-7am, woke 2-3 times",

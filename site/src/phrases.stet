@@ -19,6 +19,7 @@ pub type Misread =
   | untimed_waking
   | unclear_exception
   | denied
+  | rough_length
   | too_long
   | long_nap
   | long_line
@@ -40,6 +41,7 @@ pub fn Misread.explanation(self) -> Text {
     :untimed_waking => "It counts wakings, but doesn't say when they were."
     :unclear_exception => "It isn't clear who is left out, or of what."
     :denied => "It says that the sleep didn't happen."
+    :rough_length => "A sleep or a waking needs a single length, such as “90 min”."
     :too_long => "That would last over 14 hours, or no time at all."
     :long_nap => "That nap would last over 8 hours. Try am or pm on both times."
     :long_line => "It's too long to read. Break it into several lines."
@@ -64,6 +66,8 @@ pub data Words {
   keys: List<Text?> = [],
   // Whether a comment such as "(dream feed)" is among them.
   has_dream_remark: Bool = false,
+  // Whether a length such as "10-15 min" is among them, with no verb before it.
+  has_rough_length: Bool = false,
 }
 
 pub data Phrase {
@@ -84,6 +88,10 @@ pub data Phrase {
 fn Phrase.is_sleep(self) -> Bool {
   @verbs.any(verb => verb is :sleep | :nap | :bed)
     and not @verbs.any(verb => verb is :wake | :still)
+}
+
+fn Phrase.is_just_feed(self) -> Bool {
+  @verbs.has(:feed) and not @verbs.any(verb => verb is :sleep | :nap | :bed | :wake)
 }
 
 pub fn Phrase.is_whole_sleep(self) -> Bool {
@@ -188,6 +196,10 @@ fn Reading.add(edit self, group: [Token], names: [Text]) {
   } else if not @phrases.is_empty() and (not @pending.is_only_names() or @pending.says("too")) {
     @end_aside()
   }
+
+  if (before.has_rough_length or after.has_rough_length) and @phrases.last()?.is_just_feed() == false {
+    fail Misread.rough_length
+  }
 }
 
 fn Reading.add_phrase(edit self, when: When, after: Words) {
@@ -291,6 +303,10 @@ fn split_at_time(group: [Token], names: [Text]) -> (Words, When?, Words) {
           not is_set_off and (has_action(side.verbs) or (when is not none and not side.is_all))
       }
       :dream_remark => side.has_dream_remark = true
+      :rough_length => match side.verbs.last_where(verb => has_action([verb])) {
+        none => side.has_rough_length = true
+        some(verb) => if verb != :feed { fail Misread.rough_length }
+      }
       :bracket => {}
     }
 

@@ -1,8 +1,9 @@
 // Cuts a line of notes into words, numbers and the few signs that matter.
 import unicode
+import ./rough
 import ./times
 
-// A number keeps its inner signs, as in "7:30", "9.15" and "4/1/27".
+// A number keeps its inner signs, as in "7:30", "9.15" and "4/1/27", and in the "3-4" of "3-4oz".
 pub type Piece =
   | word(Text)
   | number(Text)
@@ -40,7 +41,7 @@ pub fn pieces_keeping(line: Str, is_kept: fn([Piece]) -> Bool) -> List<Piece> {
 }
 
 fn cut(chars: [Char]) -> List<Piece> {
-  var pieces = List<Piece>(), at = 0
+  var pieces = List<Piece>(), tight_dashes = List<Int>(), at = 0
   while at < chars.size {
     char = chars[at]
     if char.is_digit() {
@@ -53,12 +54,14 @@ fn cut(chars: [Char]) -> List<Piece> {
       if is_joined and word is "a" | "A" | "p" | "P" and ends_in_time(pieces) { word.add("m") }
       pieces.push(:word(word))
     } else {
+      is_tight = 0 < at < chars.size - 1 and chars[at - 1].is_digit() and chars[at + 1].is_digit()
+      if is_tight and sign(char) == :dash { tight_dashes.push(pieces.size) }
       if sign(char) is some(piece) { pieces.push(piece) }
       at += 1
     }
   }
 
-  pieces
+  rough.join_quantities(pieces, tight_dashes)
 }
 
 fn ends_in_time(pieces: [Piece]) -> Bool {

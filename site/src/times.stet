@@ -54,6 +54,12 @@ pub fn begins_at(pieces: [Piece], at: Int) -> Bool {
   (take_when(pieces, edit next) catch _ { return true }) is not none
 }
 
+// Whether a time of day comes just before `at`.
+pub fn ends_at(pieces: [Piece], at: Int) -> Bool {
+  word_at(pieces, at - 1) is "am" | "pm" | "ish" | "noon" | "midday" | "midnight"
+    or (pieces.get(at - 1) is some(:number(text)) and is_time_of_day(text))
+}
+
 fn take_end(start: Time, pieces: [Piece], edit at: Int) -> When {
   var next = at + 1
   if is_dash(pieces, at) {
@@ -125,8 +131,10 @@ table minutes_in(unit: Str) -> Int? {
 
 pub fn is_volume(unit: Str) -> Bool { unit is "ml" | "mls" | "oz" }
 
+pub fn is_length_unit(unit: Str) -> Bool { minutes_in(unit) is not none }
+
 pub fn is_unit(word: Str) -> Bool {
-  minutes_in(word) is not none or is_volume(word) or word is "cc" | "g" | "x" | "times"
+  is_length_unit(word) or is_volume(word) or word is "cc" | "g" | "x" | "times"
 }
 
 pub fn end_of_length(pieces: [Piece], at: Int) -> Int? {
