@@ -58,7 +58,8 @@ If you choose that feeds don't wake them, both of those rules are off. Their lim
 - A waking with no falling asleep after it still leaves unknown time, feed or no feed, as in `woke 2am, fed 2:05, up 6am`.
 - A feed in the first 20 minutes of a stretch wakes nobody, however long it is. A later one wakes her even if she's noted "still asleep", so call that a dream feed.
 - `fed 2am-?`, `fed ?-2am` and `fed until 2am` are all feeds that start at 2 am, with no length. In `fed and slept 7pm-6am`, the range is only the sleep's.
-- Any other range or length beside a feed's time is the feed's. So `fed 2am 4h sleep` is awake until 6 am, and `fed 2am - 120` runs to 1:20 pm. Write `120ml`.
+- Three digits after a feed's time and a dash are an amount, as in `fed 2am - 120`, unless they end it within the hour. So `fed 1am - 120` runs to 1:20. Write `120ml`. An entry with no verb that follows a feed counts as one here, so `fed 6:30pm, 7-630` has no sleep.
+- Any other range or single length beside a feed's time is the feed's, unless a word for a sleep follows the length, as below.
 
 **A dream feed wakes nobody,** and counts for neither of those rules. It's a ring on the strip, where other feeds are dots. It's written `dream feed`, `dream fed`, `dreamfeed` or `DF`, in the entry, as a remark straight after it, or in its heading. An entry with no verb carries it on, as in `Ada DF 10:30pm, Ben 10:45`, and `Ada fed 2am` in the same line doesn't. Under `Dream feeds:`, every feed is one until that heading ends.
 
@@ -107,7 +108,7 @@ The limits are that any other "all" in a remark is still the babies, as "everyon
 
 **Wakings that are only counted** get their line listed under "Not read", as in `all 7pm-6am, woke twice`. A waking with no time and no count, as in `woke happy` or `woke for a feed`, is skipped as a remark.
 
-**After a waking, a length that's followed by a word for a sleep is a remark,** as in `woke 6am 11h sleep` or `11h of sleep`. Any other length after a time is that entry's. The limits are that no other word may come between, so `woke 6am 11h total sleep` is awake until 5 pm, and that the entry needs its own word for a waking, so the `Ben 6:15 11h sleep` after one is a sleep from 6:15.
+**After a waking or a feed, a length that's followed by a word for a sleep is a remark,** as in `woke 6am 11h sleep`, `fed 2am 4h sleep` or `11h of sleep`. Any other length after a time is that entry's. The limits are that no other word may come between, so `woke 6am 11h total sleep` is awake until 5 pm, and that the entry needs its own word for a waking or a feed, so the `Ben 6:15 11h sleep` after one is a sleep from 6:15. With no comma, the feed in `fed 2am 20 min asleep 2:30` loses its length too.
 
 **A waking that wasn't read puts its night in doubt.** That's any line under "Not read" that has a word for a waking, even in brackets. It's the night that begins on the line's date, and the night before too if no entry from noon on was read above it in its list. A night in doubt keeps its figure, with "a waking wasn't read" in place of any "at least", and its bar is hatched. It's left out of the typical night, the best night and the trend of nights. The lanes and the other figures don't change.
 

@@ -6,7 +6,7 @@ import ./log { Baby }
 import ./phrases { Misread, has_action }
 import ./pieces { Piece, word_at }
 import ./rough
-import ./times { When }
+import ./times { Dashed, When }
 import ./words { Meaning }
 
 // A word is looked up once, since that's the slow part of reading a line.
@@ -17,11 +17,14 @@ fn Word.new(text: Str) -> Word {
   Word { text, meaning: words.meaning_of(key), key }
 }
 
+// What a dashed time means is only known once its entry's verb is.
+pub type Timing = plain(When) | dashed(Dashed)
+
 // An exception is set off by brackets or commas, or else the words after it may be about its
 // babies.
 pub type Token =
   | word(Word)
-  | when(When)
+  | when(Timing)
   | exception(List<Baby>, is_set_off: Bool)
   | bracket
   | dream_remark
@@ -145,20 +148,21 @@ fn take_exception(
   none
 }
 
-// In "woke 6am 11h sleep", the length isn't the waking's.
-fn take_when(pieces: [Piece], edit at: Int, clause: [Token]) -> When? {
+// In "woke 6am 11h sleep" and "fed 2am 4h sleep", the length isn't the entry's.
+fn take_when(pieces: [Piece], edit at: Int, clause: [Token]) -> Timing? {
   if is_amount(pieces, at) or is_count(pieces, at) { return none }
+  if (times.take_dashed(pieces, edit at) catch _ { none }) is some(dashed) { return :dashed(dashed) }
   from = at
   when = try (times.take_when(pieces, edit at) catch e { fail Misread.bad_time(e.text) })
   if when is :lasting(start, _)
       and times.end_of_length(pieces, from) is none
       and end_of_time_slept(pieces, at) is some(end)
-      and ends_in_waking(clause + [:when(when)]) {
+      and ends_in_waking_or_feed(clause + [:when(:plain(when))]) {
     at = end
-    return :at(start)
+    return :plain(:at(start))
   }
 
-  when
+  :plain(when)
 }
 
 // Moves past a remark such as the "11h sleep" of "6am Ada woke 11h sleep", if one begins at `at`.
@@ -166,14 +170,16 @@ fn take_when(pieces: [Piece], edit at: Int, clause: [Token]) -> When? {
 fn take_time_slept(pieces: [Piece], edit at: Int, clause: [Token]) -> Bool {
   length_end = times.end_of_length(pieces, at) else rough.end_of_length(pieces, at) else return false
   end = end_of_time_slept(pieces, length_end) else return false
-  if not ends_in_waking(clause) { return false }
+  if not ends_in_waking_or_feed(clause) { return false }
   at = end
   true
 }
 
-fn ends_in_waking(clause: [Token]) -> Bool {
+// "Fed and down 7pm" is a sleep too, and may have a length.
+fn ends_in_waking_or_feed(clause: [Token]) -> Bool {
   groups = groups_of(clause)
-  groups[groups.size - 1].any(token => token.meaning() == :wake)
+  verbs = groups[groups.size - 1].filter_map(token => token.meaning())
+  verbs.has(:wake) or (verbs.has(:feed) and not verbs.any(verb => verb is :sleep | :nap | :bed))
 }
 
 // Where the remark ends, if a word for a sleep follows the length that ends at `at`. A word that

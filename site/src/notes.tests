@@ -2226,7 +2226,7 @@ const wakings_told: [Str; 6] = [
 const lengths_told: [Str; 6] = ["11h", "45 min", "1h30", "10.5 hours", "1h 20m", "for 2 hrs"]
 const words_for_sleep: [Str; 6] = ["sleep", "nap", "of sleep", "asleep", "Slept", "zzz"]
 
-test "a length with a word for a sleep changes nothing after a waking, and only there" (
+test "a length with a word for a sleep changes nothing after a waking, unlike a sleep" (
   waking: Sixth,
   length: Sixth,
   word: Sixth,
@@ -2725,17 +2725,19 @@ test "a feed's rough length is skipped, and a sleep's or a waking's is listed" (
   form = feeds_told[Int(told) % feeds_told.size]
   word = ["min", "h", "hours"][unit]
   for length in rough_quantities(low, high, word) + [" for {low} - {high} {word}"] {
-    expect entries([sleeps_and_wakings[other].replace("#", length)]) is none
-
-    // After a comma, it's the length of whichever entry follows in its clause.
-    if form.contains("# ") and length.has(',') { continue }
-    line = form.replace("#", length)
-    expect (line, entries([line])) == (line, entries([form.replace("#", "")]))
+    for (written, is_feed) in [(form, true), (sleeps_and_wakings[other], false)] {
+      // After a comma, it's the length of whichever entry follows in its clause.
+      if written.contains("# ") and length.has(',') { continue }
+      line = written.replace("#", length)
+      meant = if is_feed { entries([form.replace("#", "")]) } else { none }
+      expect (line, entries([line])) == (line, meant)
+    }
   }
 }
 
-test "a rough length belongs to the verb before it, and a rough count isn't a time" {
+test "a rough length belongs to the verb beside it, and a rough count isn't a time" {
   expect entries(["Ada up 2am, fed 10-15 min, asleep 2:30"]) == entries(["Ada up 2am, asleep 2:30"])
+  expect entries(["Ada down 7pm, 10-15 min feed at 11pm"]) == entries(["Ada down 7pm, fed 11pm"])
   line = each(
     "Ada fed 2am, slept 3-4 hours",
     "Ada fed 11pm, 1-2 hours awake from 2am",

@@ -1,7 +1,7 @@
 // Splits a line into phrases, each of which says who did what and when.
 //
 // A line that could mean two things is refused. A guess could add sleep that never happened.
-import ./clauses { Token, Word, clauses_of, groups_of, is_still, leading_exception }
+import ./clauses { Timing, Token, Word, clauses_of, groups_of, is_still, leading_exception }
 import ./dreams
 import ./log { Baby, baby_count }
 import ./pieces { Piece, word_at }
@@ -197,13 +197,31 @@ fn Reading.add(edit self, group: [Token], names: [Text]) {
     @end_aside()
   }
 
-  if (before.has_rough_length or after.has_rough_length) and @phrases.last()?.is_just_feed() == false {
+  if (before.has_rough_length or after.has_rough_length)
+      and @phrases.last()?.is_just_feed() == false {
     fail Misread.rough_length
   }
 }
 
-fn Reading.add_phrase(edit self, when: When, after: Words) {
-  var phrase = phrase_of(@pending, when, after, @carried, @phrases.last()?.when)
+// Three digits after a feed's time are its amount, and after any other they're its end.
+fn Reading.phrase_at(self, timing: Timing, after: Words) -> Phrase {
+  previous = @phrases.last()?.when
+  match timing {
+    :plain(when) => phrase_of(@pending, when, after, @carried, previous)
+    :dashed(dashed) => {
+      alone: Phrase? = phrase_of(@pending, :at(dashed.start), after, @carried, previous) catch _ {
+        none
+      }
+
+      if alone is some(feed) and feed.verbs.has(:feed) and not feed.is_sleep() { return feed }
+      range = dashed.range() else fail Misread.bad_time(dashed.digits)
+      phrase_of(@pending, range, after, @carried, previous)
+    }
+  }
+}
+
+fn Reading.add_phrase(edit self, timing: Timing, after: Words) {
+  var phrase = @phrase_at(timing, after)
   if phrase.is_all { @just_excepted.clear() }
   phrase.excepted = phrase.babies.filter(baby => @just_excepted.has(baby))
   @just_excepted.retain(baby => not phrase.babies.has(baby))
@@ -286,8 +304,8 @@ fn Reading.finish(edit self) -> Line {
   :timeless(Words { ..@pending, babies: without(@pending.babies, @pending.left_out), left_out: [] })
 }
 
-fn split_at_time(group: [Token], names: [Text]) -> (Words, When?, Words) {
-  var before = Words {}, when: When? = none, after = Words {}
+fn split_at_time(group: [Token], names: [Text]) -> (Words, Timing?, Words) {
+  var before = Words {}, when: Timing? = none, after = Words {}
 
   // In "all 7pm-6am but Cleo woke", a verb that follows the exception may be Cleo's alone.
   var is_in_doubt = false

@@ -93,13 +93,8 @@ fn repeated(ranges: [Span], from: Int, minutes: Int, start: Time) -> Int? {
   none
 }
 
-// A range always runs forward, over midnight if it has to.
 pub fn Cursor.place_range(edit self, start: Time, end: Time, clue: Clue) -> Span {
-  is_exact = start.style == :in_24_hours
-    or end.style == :in_24_hours
-    or (start.style == :with_half and end.style == :with_half)
-  dial = if is_exact { day } else { noon }
-  minutes = (end.minutes - start.minutes - 1).floor_mod(dial) + 1
+  minutes = times.minutes_between(start, end)
 
   // In "11-1pm", the end says which 11 is meant.
   known_start = Time { minutes: (end.minutes - minutes).floor_mod(day), style: end.style }

@@ -17,6 +17,15 @@ pub type When =
   | end_unknown(Time)
   | start_unknown(Time)
 
+// A range always runs forward, over midnight if it has to.
+pub fn minutes_between(start: Time, end: Time) -> Int {
+  is_exact = start.style == :in_24_hours
+    or end.style == :in_24_hours
+    or (start.style == :with_half and end.style == :with_half)
+  dial = if is_exact { 24 * hour } else { 12 * hour }
+  (end.minutes - start.minutes - 1).floor_mod(dial) + 1
+}
+
 pub data BadTime { text: Text }
 
 // Reads what begins at `at`, if it's a time, and moves past it.
@@ -47,6 +56,24 @@ pub fn take_when(pieces: [Piece], edit at: Int) -> When? {
   start = try take_time(pieces, edit at)
   take_end(start, pieces, edit at)
 }
+
+// A time, a dash and three digits, as in "2am - 120". They may be its end, or a feed's amount.
+pub data Dashed { start: Time, digits: Text }
+
+// Reads one of those that wouldn't end within the hour, if it begins at `at`, and moves past it.
+pub fn take_dashed(pieces: [Piece], edit at: Int) -> Dashed? {
+  var next = at
+  start = try take_time(pieces, edit next)
+  [:dash, :number(digits), ..] = pieces[next..] else return none
+  suffix = word_at(pieces, next + 2)
+  if digits.size != 3 or digits.to_int() is none { return none }
+  if suffix is "am" | "pm" | "ish" or is_unit(suffix) { return none }
+  if time_of(digits, "") is some(end) and minutes_between(start, end) <= hour { return none }
+  at = next + 2
+  Dashed { start, digits }
+}
+
+pub fn Dashed.range(self) -> When? { :between(@start, try time_of(@digits, "")) }
 
 // Whether a time begins at `at`, even one that can't be read.
 pub fn begins_at(pieces: [Piece], at: Int) -> Bool {
