@@ -2806,3 +2806,15 @@ test "a rough length slept is a remark after a waking, and an exact one is still
   expect entries(["Ada woke 6am 10-11h sleep"]) == entries(["Ada woke 6am"])
   expect entries(["Ada fed and down 7pm 11h sleep"]) == entries(["Ada fed and slept 7pm-6am"])
 }
+
+test "a waking below a morning's nap is still in the night that's written above them" {
+  lines = after_plain_day(["Dad: Ada nap 9-10am", "Dad: Ada up 2-3am"])
+  expect longest_sleeps(lines) == ["4 Jan 7h 00m 19:00–02:00"]
+  expect feed_times(on_monday(["Ada 7pm-7am", "Feeds:", "Ada 10am, 3am"]))
+    == ["4/1 10:00", "5/1 3:00"]
+}
+
+test "a late sleep isn't taken for a repeat that began the day before its date" {
+  expect sleeps(on_monday(["all 00:05-03:00", "all 19:00-21:00", "all 23:50-03:10"]))
+    == ["4/1 0:05 to 4/1 3:00", "4/1 19:00 to 4/1 21:00", "4/1 23:50 to 5/1 3:10"]
+}
