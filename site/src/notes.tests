@@ -2818,3 +2818,54 @@ test "a late sleep isn't taken for a repeat that began the day before its date" 
   expect sleeps(on_monday(["all 00:05-03:00", "all 19:00-21:00", "all 23:50-03:10"]))
     == ["4/1 0:05 to 4/1 3:00", "4/1 19:00 to 4/1 21:00", "4/1 23:50 to 5/1 3:10"]
 }
+
+// An entry that starts on the half hour, so that some repeat each other and none nearly does.
+type HalfHours = Int where 0 <= it < 48
+type Doing = fed | woke | slept | was_up
+data Jotted { baby: log.Baby, doing: Doing, start: HalfHours, has_half: Bool }
+
+fn Jotted.line(self) -> Text {
+  (from, to) = (clock_time(30 * @start, @has_half), clock_time(30 * @start + 60, true))
+  baby_names[@baby] + match @doing {
+    :fed => " fed {from}"
+    :woke => " woke {from}"
+    :slept => " slept {from}-{to}"
+    :was_up => " up {from}-{to}"
+  }
+}
+
+test "small hours anywhere below a baby's afternoon are the next morning's, or a repeat" (
+  jotted: List<Jotted>,
+) {
+  // In 24 hours, "10:30" and "12:30" could be either half of the day.
+  list = jotted.map(it => Jotted { ..it, has_half: it.has_half or 20 <= it.start < 26 })
+  found = read(on_monday([list.map(it => it.line()).join("\n")]).join("\n"), calendar).facts
+  expect found.size == list.size
+  for i, entry in list {
+    written = monday * 1440 + 30 * entry.start
+    at = found[i].event.start()
+    expect at == written or at == written + 1440
+    is_below_noon = list[..i].any(it => it.baby == entry.baby and it.start >= 24)
+    is_repeat = entry.doing is :slept | :was_up
+      and found[..i].any(it => it.baby == entry.baby and it.event == found[i].event)
+    if entry.start < 14 and is_below_noon and not is_repeat { expect at == written + 1440 }
+  }
+}
+
+test "small hours below a morning's entry can still repeat a range, or open the date" {
+  expect sleeps(on_monday(["Ada 2-5am, 1-2pm", "Dad: Ada 9-10am", "Dad: Ada 2:05-5am"]))
+    == ["4/1 2:00 to 4/1 5:00", "4/1 9:00 to 4/1 10:00", "4/1 13:00 to 4/1 14:00"]
+  expect feed_times(on_monday(["Ada fed 10am, 3am, 2pm"])) == ["4/1 3:00", "4/1 10:00", "4/1 14:00"]
+  expect feed_times(on_monday(["Ada fed 10am", "Ben fed 2pm", "Ada fed 3am"]))
+    == ["4/1 3:00", "4/1 10:00"]
+}
+
+test "small hours with no am or pm don't go back to the date's own either" {
+  expect feed_times(on_monday(["Ada down 7pm, up 8am", "Ada fed 3"])) == ["5/1 3:00"]
+  expect feed_times(on_monday(["Ada 2-5am, 1-2pm", "Dad: Ada 2:05-5am, fed 5:30"])) == ["5/1 5:30"]
+}
+
+test "a waking's second account doesn't begin on the day before its date" {
+  notes = read(on_monday(["Ada up 12:05-12:30am", "Ada up 11:55-12:20"]).join("\n"), calendar)
+  expect notes.facts.map(fact => shown(fact.event.start())) == ["4/1 0:05", "4/1 11:55"]
+}

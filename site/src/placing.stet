@@ -1,6 +1,7 @@
 // Decides which minute a written time means, from the entries that came before it.
 //
-// People write a night under the date that it began, and often leave out am and pm.
+// People write a night under the date that it began, and often leave out am and pm. So a time may
+// be on the morning after its date, but the claims here say that it's never before the date.
 import ./clock { day, hour, morning, noon }
 import ./lane { leeway }
 import ./stretches { Span }
@@ -39,6 +40,8 @@ pub fn Cursor.move_near(edit self, sibling: Cursor) {
 
 // Returns minutes from the start of the date, which are a day or more for the morning after.
 pub fn Cursor.place(edit self, time: Time, clue: Clue) -> Int {
+  claim result >= 0
+
   if time.style == :in_24_hours { @has_seen_24_hours = true }
   at = if time.style == :bare {
     @place_bare(time.minutes, clue)
@@ -52,6 +55,7 @@ pub fn Cursor.place(edit self, time: Time, clue: Clue) -> Int {
 
 pub fn Cursor.place_length(edit self, start: Time, minutes: Int, clue: Clue) -> Span {
   require minutes > 0
+  claim result.from >= 0
 
   is_waking = clue == :waking
   last_end = @last?.end
@@ -94,6 +98,8 @@ fn repeated(ranges: [Span], from: Int, minutes: Int, start: Time) -> Int? {
 }
 
 pub fn Cursor.place_range(edit self, start: Time, end: Time, clue: Clue) -> Span {
+  claim result.from >= 0
+
   minutes = times.minutes_between(start, end)
 
   // In "11-1pm", the end says which 11 is meant.

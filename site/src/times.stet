@@ -7,7 +7,7 @@ import ./pieces { Piece, word_at }
 pub type Style = with_half | in_24_hours | bare
 
 // `minutes` counts from midnight.
-pub data Time { minutes: Int, style: Style }
+pub data Time { minutes: Int, style: Style } where 0 <= minutes < 24 * hour
 
 pub type When =
   | at(Time)
