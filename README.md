@@ -75,6 +75,10 @@ The limits are that a remark has to say nothing else but an amount, so `fed 2am 
 
 The limits are that one unknown minute is enough, so a first or last day counts only if the notes reach 7 am, and notes of nights alone give no average. A day whose night is in doubt counts as its lanes show it.
 
+**Small hours that are anywhere below that baby's afternoon or evening are the next morning's,** within a list. They're the times before 7 am. A range stays on the date if it repeats one there, with each end within 20 minutes. No written time is put before its date.
+
+The limits are that only a range or a length can be a repeat, so a second `fed 3am` below an afternoon is the next night's, and that a waking from 7 am on is the next morning's only straight below the evening or the night. A baby whose own entries are all in the morning isn't moved by a sibling's afternoon on another line.
+
 **A date that shares its line with an entry is the calendar's,** as in `2027-01-05 01:00 Ben woke`. The list that it starts never moves, so notes with a full date and one entry on every line can be pasted in any order, if they span no more than two years. Within a list, small hours that follow an evening are still the next morning's. An entry that's under "Not read" counts too, if it has a number and either a baby's name or a word for a sleep, a waking or a feed.
 
 **A date that can't be read holds back its entries,** down to the next date, so that they don't land on the day before. That covers a line with no entry that ends in something like a date, as `Date: 5 Jan`, `05-01-2027` and `Day 2` do, unless it's a title straight under a date. It covers `Monday was better` too, unless it's that day or the next. `Sat with Ben` and `1/2 bottle` aren't dates. Two more dates can't be read:
@@ -134,7 +138,7 @@ The brief left these open:
 | In step | Of the known minutes when any baby slept, the share when all three did. |
 | Better, converging | The last seven usable days against the first seven, or halves of at least four. A change of under 30 minutes, or 5 points, is level. |
 | Pinching out | Zooming out. |
-| Times | An `a` or `p` that's joined to a time, as in `7:30p-6a`, is am or pm. With no am or pm, they're taken in order through the day. Small hours that are written below an afternoon or an evening are the next morning's. They're clock times, so a sleep over a change of the clocks is an hour out. A nap of over 8 hours needs am or pm on both times. The number in `2)`, `nap 2:`, `x2` or `2 feeds` isn't one. |
+| Times | An `a` or `p` that's joined to a time, as in `7:30p-6a`, is am or pm. With no am or pm, they're taken in order through the day. They're clock times, so a sleep over a change of the clocks is an hour out. A nap of over 8 hours needs am or pm on both times. The number in `2)`, `nap 2:`, `x2` or `2 feeds` isn't one. |
 | Dates | 4/1 is read in the browser's order, unless a date such as 13/1 settles it. Notes with no dates are today's. A date with no year is the nearest to the one above, unless that leaps into the future and it fits the start of the notes. A weekday is the next such day, unless it goes back a day, as above. The one that opens "Dad's notes" goes back to the first week, unless it carries straight on. A date over two years from the first is refused. |
 
 ## Limits

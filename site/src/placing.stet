@@ -25,6 +25,8 @@ data Last { start: Int, end: Int, was_waking: Bool }
 pub type Cursor {
   last: Last? = none,
   has_seen_24_hours: Bool = false,
+  // Whether any of this baby's own entries has run to noon or later.
+  has_reached_noon: Bool = false,
   // The ranges so far. A waking can only repeat a waking, so those are kept apart.
   ranges: List<Span> = [],
   wakings: List<Span> = [],
@@ -40,17 +42,28 @@ pub fn Cursor.move_near(edit self, sibling: Cursor) {
 
 // Returns minutes from the start of the date, which are a day or more for the morning after.
 pub fn Cursor.place(edit self, time: Time, clue: Clue) -> Int {
-  claim result >= 0
+  claim result >= if old @has_reached_noon { morning } else { 0 }
 
-  if time.style == :in_24_hours { @has_seen_24_hours = true }
+  at = @start_of(time, clue)
+  @pass(Last { start: at, end: at, was_waking: clue == :waking }, time)
+  at
+}
+
+fn Cursor.start_of(self, time: Time, clue: Clue) -> Int {
   at = if time.style == :bare {
     @place_bare(time.minutes, clue)
   } else {
     @on_date(time.minutes, clue)
   }
 
-  @last = Last { start: at, end: at, was_waking: clue == :waking }
-  at
+  // The entry just above may have gone back to the morning, as a second parent's does.
+  if @has_reached_noon and at < morning { at + day } else { at }
+}
+
+fn Cursor.pass(edit self, entry: Last, start: Time) {
+  @last = entry
+  if start.style == :in_24_hours { @has_seen_24_hours = true }
+  if entry.end >= noon { @has_reached_noon = true }
 }
 
 pub fn Cursor.place_length(edit self, start: Time, minutes: Int, clue: Clue) -> Span {
@@ -59,7 +72,7 @@ pub fn Cursor.place_length(edit self, start: Time, minutes: Int, clue: Clue) -> 
 
   is_waking = clue == :waking
   last_end = @last?.end
-  var from = @place(start, clue)
+  var from = @start_of(start, clue)
   carries_on = last_end is some(end) and 0 <= from - end <= longest_pause
   if not carries_on {
     from = repeated(if is_waking { @wakings } else { @ranges }, from, minutes, start) else from
@@ -71,11 +84,11 @@ pub fn Cursor.place_length(edit self, start: Time, minutes: Int, clue: Clue) -> 
       and @wakings.last() is some(above)
       and last_end == above.to {
     at = above.to - (above.to - from).floor_mod(noon)
-    if at + minutes >= above.from { from = at }
+    if at >= 0 and at + minutes >= above.from { from = at }
   }
 
   span = Span { from, to: from + minutes }
-  @last = Last { start: span.from, end: span.to, was_waking: false }
+  @pass(Last { start: span.from, end: span.to, was_waking: false }, start)
   if is_waking { @wakings.push(span) } else { @ranges.push(span) }
   span
 }
@@ -90,6 +103,7 @@ fn repeated(ranges: [Span], from: Int, minutes: Int, start: Time) -> Int? {
     if earlier.from < morning { shifts.push(-day) }
     for shift in shifts {
       at = from + shift
+      if at < 0 { continue }
       if max((earlier.from - at).abs(), (earlier.to - at - minutes).abs()) <= leeway { return at }
     }
   }
