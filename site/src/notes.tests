@@ -2869,3 +2869,32 @@ test "a waking's second account doesn't begin on the day before its date" {
   notes = read(on_monday(["Ada up 12:05-12:30am", "Ada up 11:55-12:20"]).join("\n"), calendar)
   expect notes.facts.map(fact => shown(fact.event.start())) == ["4/1 0:05", "4/1 11:55"]
 }
+
+test "a remark that starts like a date doesn't move the nights below it" {
+  remark =
+    each("Sat outside for a bit", "Friday jabs booked", "2/3 slept well", "2/3 asleep by 8pm")
+  lines = on_monday(["all up 7am", remark, "all 7pm-7am", "Tue", "all 7pm-7am"])
+  notes = read(lines.join("\n"), Calendar { ..calendar, is_month_first: each(false, true) })
+  expect notes.problems.map(problem => problem.line) == [4, 5]
+  expect notes.facts[3..].map(fact => shown(fact.event.start())) == List.filled(3, "5/1 19:00")
+}
+
+test "the next day can run into its title, and any day can have one that's set off" {
+  (line, date): (Str, Str) = each(
+    ("Tue jabs day", "5/1"),
+    ("Fri night", "8/1"),
+    ("Fri - at the coast", "8/1"),
+    ("Fri 8 Jan jabs", "8/1"),
+  )
+
+  notes = read(after_plain_day([line, "Ada fed 3pm"]).join("\n"), calendar)
+  expect notes.problems.is_empty()
+  expect notes.facts.last().map(fact => shown(fact.event.start())) == "{date} 15:00"
+}
+
+test "24/7 doesn't turn the dates above it round" {
+  lines = after_plain_day(["1/5/27", "all 7pm-7am", "24/7 crying"])
+  notes = read(lines.join("\n"), Calendar { ..calendar, is_month_first: true })
+  expect Chart.of(notes.log())?.days == Days { first: monday, last: monday + 1 }
+  expect notes.problems.map(problem => problem.line) == [8]
+}
