@@ -2898,3 +2898,107 @@ test "24/7 doesn't turn the dates above it round" {
   expect Chart.of(notes.log())?.days == Days { first: monday, last: monday + 1 }
   expect notes.problems.map(problem => problem.line) == [8]
 }
+
+// What may run on from a weekday or a fraction. The last five are entries that can't be read.
+const running_on: [Str] = [
+  "outside for a bit", "jabs booked", "slept well", "crying", "down", "all day", "was better",
+  "Grandma visiting", "& watched them", "week 12", "asleep by 8pm", "Bne up 2am", "Ada woke",
+  "Ada 1pm-12pm", "Ada nap 1-2pm, didn't sleep",
+]
+
+type Weekday = Int where 0 <= it < 7
+type Share = Int where 1 <= it <= 31
+
+test "a remark that starts like a date moves no entry, unless it names that day or the next" (
+  day: DayOfMonth,
+  weekday: Weekday,
+  share: (Share, Share),
+  is_month_first: Bool,
+  remark: u8,
+) {
+  (date, name) = (monday + day - 4, dates.weekday_names[weekday])
+  (above, next) = if is_month_first {
+    ("1/{day}/27", "1/{day + 1}/27")
+  } else {
+    ("{day}/1/27", "{day + 1}/1/27")
+  }
+
+  (named_day, named_month) = if is_month_first { (share.1, share.0) } else { share }
+  for (start, days_on) in [
+    ("{name}", (weekday - (day - 4)).floor_mod(7)),
+    ("{share.0}/{share.1}", if named_month == 1 { named_day - day } else { -1 }),
+  ] {
+    for below in [next, wording.full_date(date + 1)[..3]] {
+      line = "{start} {running_on[Int(remark) % running_on.size]}"
+      lines = ["Babies: Ada, Ben, Cleo", "{above}", "Ada fed 1pm", line, "Ada fed 2pm", below]
+      notes = read(lines.join("\n") + "\nAda fed 3pm", Calendar { ..calendar, is_month_first })
+      days = notes.facts.map(fact => fact.event.start() / 1440 - date)
+      if 0 <= days_on <= 1 {
+        expect (line, days) == (line, [0, days_on, 1])
+      } else {
+        expect (line, days) == (line, [0, 1])
+        expect notes.problems.map(problem => problem.line) == [4, 5]
+      }
+    }
+  }
+}
+
+// Each is set off from the date before it, or is a heading, or an entry that can be read.
+const after_dates: [Str] = [
+  "", ": jabs", ", jabs", " - jabs", ". Jabs", " (jabs)", " jabs:", " night", " PM", " morning",
+  " night shift", " Dad's notes", " Ada", " Ben's naps:", " Ben up 2am", " 2am Ben fed",
+]
+
+test "a weekday or two numbers is any date, if it doesn't run into a remark" (day: DayOfMonth) {
+  for after in after_dates {
+    for (start, expected) in [("{day}/2", "{day}/2"), ("Thursday", "7/1")] {
+      lines = after_plain_day([start + after, "Ada fed 3pm"])
+      expect (after, feed_times(lines)) == (after, ["{expected} 15:00"])
+    }
+  }
+}
+
+test "a weekday can have a heading of verbs, where two numbers are counting" {
+  expect feed_times(after_plain_day(["Fri feeds", "Ada 3pm"])) == ["8/1 15:00"]
+  line = each("2/3 feeds", "2/3 naps today", "8/10 day", "2/3 babies")
+  expect problems(after_plain_day([line, "Ada fed 3pm"])) == [(6, :unclear_date), (7, :no_date)]
+}
+
+test "a date that runs into a remark can open the notes, or a parent's" {
+  (lines, fed): (List<Str>, Str) = each(
+    (["Sleep log 2027", "Wed rough day"], "6/1"),
+    (["6/1 rough day"], "6/1"),
+    (["Mon", "Ben fed 1pm", "Thu", "Dad's notes", "Mon rough day"], "4/1"),
+    (["4/1", "Ben fed 1pm", "Dad:", "7/1 rough day"], "7/1"),
+  )
+
+  notes = read((["Babies: Ada, Ben, Cleo"] + lines + ["Ada fed 3pm"]).join("\n"), calendar)
+  expect notes.facts.last().map(fact => shown(fact.event.start())) == "{fed} 15:00"
+}
+
+test "a remark that starts like a date doesn't date notes that have none" {
+  notes = read("Ada fed 1pm\nSat outside for a bit\nAda fed 3pm", calendar)
+  expect notes.facts.map(fact => shown(fact.event.start())) == ["8/1 13:00"]
+  expect notes.problems.map(problem => problem.line) == [2, 3]
+}
+
+test "a remark doesn't hide that the weekdays around it go backward" {
+  expect read_and_listed(["Wed", "Ada fed 1pm", "Sat outside", "Tue", "Ada fed 1pm"]).0 == [3]
+  expect read_and_listed(["Wed good", "Ada fed 1pm", "Tue bad", "Mon", "Ada fed 1pm"]).0 == [3]
+}
+
+test "two numbers settle the order of day and month only if they don't run into a remark" {
+  (lines, fed): (List<Str>, Str) = each(
+    (["13/1 rough day"], "1/5"),
+    (["13/1 nap 1-2pm"], "1/5"),
+    (["24/7 crying", "1/13"], "1/5"),
+    (["13/1"], "5/1"),
+    (["13/1 Ben nap 1-2pm"], "5/1"),
+    (["Ben:", "13/1 nap 1-2pm"], "5/1"),
+    (["1/20 rough day", "13/1 - rough day"], "5/1"),
+  )
+
+  text = (["Babies: Ada, Ben, Cleo"] + lines + ["5/1/27", "Ada fed 3pm"]).join("\n")
+  notes = read(text, Calendar { ..calendar, is_month_first: true })
+  expect notes.facts.last().map(fact => shown(fact.event.start())) == "{fed} 15:00"
+}
