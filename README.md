@@ -81,12 +81,16 @@ The limits are that only a range or a length can be a repeat, so a second `fed 3
 
 **A date that shares its line with an entry is the calendar's,** as in `2027-01-05 01:00 Ben woke`. The list that it starts never moves, so notes with a full date and one entry on every line can be pasted in any order, if they span no more than two years. Within a list, small hours that follow an evening are still the next morning's. An entry that's under "Not read" counts too, if it has a number and either a baby's name or a word for a sleep, a waking or a feed.
 
-**A date that can't be read holds back its entries,** down to the next date, so that they don't land on the day before. That covers a line with no entry that ends in something like a date, as `Date: 5 Jan`, `05-01-2027` and `Day 2` do, unless it's a title straight under a date. It covers `Monday was better` too, unless it's that day or the next. `Sat with Ben` and `1/2 bottle` aren't dates. Two more dates can't be read:
+**A date that can't be read holds back its entries,** down to the next date, so that they don't land on the day before. That covers a line with no entry that ends in something like a date, as `Date: 5 Jan`, `05-01-2027` and `Day 2` do, unless it's a title straight under a date. `Sat with Ben` and `1/2 bottle` aren't dates. Two more dates can't be read:
 
 - A weekday by itself that's the day before the date above it, read or not, as in `Wed`, `Tue`, `Mon`, or that same weekday written again. That holds with an entry beside it too. The weekday that opens a parent's notes is read, if it's the first date straight under a heading of that parent's.
 - A line that's just "Yesterday", or just "Today" anywhere below an entry, with or without a colon.
 
 The limits are that a step back of two days or more, as in `Wed`, `Mon`, still runs forward, and that so does a weekday below a date that names no real day, such as `31 Feb` or `Day 2`. A real gap of six days needs a full date.
+
+**A remark that starts like a date holds back its entries too.** That's a weekday alone, or two numbers with a slash, that runs straight into a remark or an entry that can't be read, as in `Friday was better`, `Sat outside` or `2/3 asleep by 8pm`. It's a date only if it opens the notes or a parent's, or is the day above or the next. It never settles the order of day and month. A sign such as a dash, a colon or a comma sets a date off from its title, and a heading isn't a remark. So `Fri - at the coast`, `Fri night`, `Fri feeds`, `Fri Ada` and `Fri jabs:` are dates, though `2/3 feeds` and `8/10 day` aren't. Even a parent's notes can't open with `Friday was better` if that skips a day.
+
+The limits are that a remark which is set off, or reads as a heading or an entry, is still a date, as `2/3, not bad`, `8/10 night` and `2/3 babies asleep by 8pm` are. So is `Sat outside` on a Friday or a Saturday, or straight under a parent's heading. After a day that's left out, every `Wed good day` is listed until a date is read, and one that names the last date's weekday, or the next, lands in that week.
 
 **A night shift belongs to the night that begins on its date,** whoever's notes are pasted first. A date has another list when it's written again, with or without an entry beside it, or when a parent's heading such as "Dad's notes" starts one. A list is a night shift if it starts below its date, its first entry is before 7 am, and it has nothing from noon on. If its date has another list with anything from noon on, the whole night shift moves to the next morning. It stays put if a list of that date runs from before 5 am to noon or later, since that date is kept by the calendar. So does a date's only list.
 

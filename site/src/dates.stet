@@ -1,5 +1,6 @@
 // Reads the date that a line of notes may begin with.
 import time { Date }
+import unicode
 import ./pieces { Piece, word_at }
 import ./rough
 import ./times
@@ -45,6 +46,16 @@ fn is_remark(pieces: [Piece]) -> Bool {
 
   word_at(pieces, 0) is "sat" | "sun"
     and word_at(pieces, if next is "up" | "down" { 2 } else { 1 }) is "with" | "in" | "on" | "by"
+}
+
+// Whether a weekday alone, or two numbers with a slash, runs straight into more of its line.
+// `taken` are the date's pieces. Only the text has all the signs that could set it off.
+pub fn Written.runs_on(self, taken: [Piece], text: Str) -> Bool {
+  if self is not (:weekday(_) | :numbers(_, _, none)) { return false }
+  [:word(date) | :number(date)] = taken.filter(piece => piece != :dash)[..] else return false
+  after = text.cut_text(date).1 else return false
+  [next, ..] = unicode.trim(after).chars.list()[..] else return false
+  unicode.is_letter(next) or next.is_digit() or next is '&' | '+'
 }
 
 // Whether a line ends in something that's probably a date, though it doesn't begin with one that

@@ -1,4 +1,6 @@
 // Keeps track of headings such as "Ada:" and "Feeds:", which supply what the lines below leave out.
+import ./dates { Written }
+import ./dreams
 import ./phrases { Misread, Words, has_action }
 import ./pieces { Piece, word_at }
 import ./words
@@ -65,6 +67,24 @@ pub fn parent_of(said: Words, line: [Piece]) -> Text? {
   is_heading = line.last() == :colon
     or line.all(piece => piece is not :word(word) or may_head_notes(words.key_of(word)))
   if is_heading { words.key_of(word_at(line, 0)) } else { none }
+}
+
+// Whether the words after a date are a heading, as in "Fri night" or "Fri feeds", and no remark.
+// After two numbers, some of those words are being counted or scored, as in "2/3 feeds".
+pub fn is_heading_beside(date: Written, said: Words, rest: [Piece]) -> Bool {
+  if rest.last() == :colon { return true }
+  first = word_at(rest, 0)
+  if date is :numbers(_, _, _) and (is_plural(first) or first is "day" | "nights" | "babies") {
+    return false
+  }
+
+  said.keys.filter_map(key => key).all(key => {
+    may_head_notes(key)
+      or is_plural(key)
+      or dreams.is_word(key)
+      or key is "am" | "pm"
+      or (said.is_all and words.meaning_of(key) == :everyone)
+  }) and not rest.any(piece => piece is :number(_))
 }
 
 fn may_head_notes(key: Str) -> Bool {

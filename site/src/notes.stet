@@ -42,14 +42,20 @@ pub fn Notes.log(self) -> Log {
 }
 
 // A line's pieces, parted from the date that it may begin with and from its comments.
-data Dated { date: Written?, rest: List<Piece>, comments: List<List<Piece>> }
+data Dated {
+  date: Written?,
+  rest: List<Piece>,
+  comments: List<List<Piece>>,
+  // Whether the date may only be the start of a remark, as in "Sat outside" or "2/3 slept well".
+  runs_on: Bool = false,
+}
 
 pub fn read(text: Str, calendar: Calendar) -> Notes {
   texts = text.lines()
   lines = texts.map(dated)
   names =
     words.names_of(lines.map(line => line.rest).filter(rest => dates.relative_day(rest) is none))
-  var reader = Reader(lines.filter_map(line => line.date), names, calendar)
+  var reader = Reader(lines, texts, names, calendar)
   var problems = List<Problem>(), doubted_nights = Set<Int>()
   for index, line in lines {
     reader.read_line(line, texts[index], index + 1) catch why {
@@ -67,7 +73,7 @@ pub fn read(text: Str, calendar: Calendar) -> Notes {
 fn dated(text: Str) -> Dated {
   (all, comments) = pieces.pieces_and_comments(text)
   (date, size) = dates.date_at_start(all) else return Dated { date: none, rest: all, comments }
-  Dated { date, rest: all[size..], comments }
+  Dated { date, rest: all[size..], comments, runs_on: date.runs_on(all[..size], text) }
 }
 
 fn Dated.has_word_for_waking(self) -> Bool {
@@ -93,6 +99,8 @@ type Reader {
   // The date above, read or not. It's none if there's no telling which day that was.
   above: Step? = none,
   is_below_entry: Bool = false,
+  // Whether a date, or an entry that makes sense, is above. A title such as "Sleep log 2027" isn't.
+  has_opened: Bool = false,
   // The parent whose heading has just been passed, and those whose headings have had a date next.
   new_parent: Text? = none,
   dating_parents: Set<Text> = Set(),
@@ -106,18 +114,46 @@ type Reader {
 }
 
 // Notes that have no dates at all are taken to be today's.
-fn Reader.new(written: [Written], names: [Text], calendar: Calendar) -> Reader {
-  shown_order = written.filter_map(date => date.shows_month_first()).first()
+fn Reader.new(lines: [Dated], texts: [Str], names: [Text], calendar: Calendar) -> Reader {
+  reader = Reader { keys: names.map(name => words.key_of(name)), calendar, date: calendar.today }
+  settling = first_sure_date(reader, lines, texts, date => date.shows_month_first() is not none)
+  is_month_first = settling?.shows_month_first() else calendar.is_month_first
+  is_dated = first_sure_date(reader, lines, texts, _ => true) is not none
   Reader {
-    keys: names.map(name => words.key_of(name)),
-    calendar: Calendar { ..calendar, is_month_first: shown_order else calendar.is_month_first },
-    date: if written.is_empty() { calendar.today } else { none },
+    ..reader,
+    calendar: Calendar { ..calendar, is_month_first },
+    date: if is_dated { none } else { reader.date },
   }
+}
+
+// The first date that `is_wanted` picks, and that doesn't run into a remark. Only the headings
+// above a line can show whether it has an entry, so the lines above are read if it comes to that.
+fn first_sure_date(
+  take reader: Reader,
+  lines: [Dated],
+  texts: [Str],
+  is_wanted: fn(Written) -> Bool,
+) -> Written? {
+  var unread = 0
+  for index, line in lines {
+    date = line.date else continue
+    if not is_wanted(date) { continue }
+    if not line.runs_on { return date }
+    for above in unread..index {
+      reader.read_line(lines[above], texts[above], above + 1) catch _ {}
+    }
+
+    unread = index
+    reader.leave_date()
+    if not reader.runs_into_remark(date, line, texts[index]) { return date }
+  }
+
+  none
 }
 
 fn Reader.read_line(edit self, line: Dated, text: Str, number: Int) {
   if line.date is some(written) {
-    @start_date(written, line.rest)
+    @start_date(written, line, text)
   } else if @may_start_date(line.rest) {
     (@date, @above) = (none, none)
     fail Misread.unclear_date
@@ -125,6 +161,18 @@ fn Reader.read_line(edit self, line: Dated, text: Str, number: Int) {
 
   if text.size > longest_line { fail Misread.long_line }
   if words.declared_names(line.rest) is not none { return }
+  match @meaning_of_line(line, text) {
+    :entries(found) => {
+      @pass_entry(line)
+      @has_opened = true
+      if @is_denied(found, line, text) { fail Misread.denied }
+      @add_entries(found, number)
+    }
+    :timeless(said) => @read_heading(said, line)
+  }
+}
+
+fn Reader.meaning_of_line(self, line: Dated, text: Str) -> Line {
   var written = @pieces_of(line, text, notes_waking)
   var meant = @meaning_of(written.pieces)
 
@@ -134,13 +182,22 @@ fn Reader.read_line(edit self, line: Dated, text: Str, number: Int) {
     meant = @meaning_of(written.pieces)
   }
 
-  match meant {
+  match take meant {
+    :entries(found) => :entries(amounts.put_back(found, written.servings))
+    :timeless(said) => :timeless(said)
+  }
+}
+
+// Whether a line's date runs straight into a remark, or into an entry that can't be read.
+fn Reader.runs_into_remark(self, date: Written, line: Dated, text: Str) -> Bool {
+  if not line.runs_on { return false }
+  if text.size > longest_line { return true }
+  match @meaning_of_line(line, text) catch _ { return true } {
     :entries(found) => {
-      @pass_entry(line)
-      if @is_denied(found, line, text) { fail Misread.denied }
-      @add_entries(amounts.put_back(found, written.servings), number)
+      _ = @place(found) catch _ { return true }
+      @is_denied(found, line, text)
     }
-    :timeless(said) => @read_heading(said, line)
+    :timeless(said) => not headings.is_heading_beside(date, said, line.rest)
   }
 }
 
@@ -240,24 +297,37 @@ fn is_action(piece: Piece) -> Bool {
     and phrases.has_action([meaning])
 }
 
-fn Reader.start_date(edit self, written: Written, rest: [Piece]) {
-  @date = none
-  @heading.start_date()
-  @rewind()
+fn Reader.start_date(edit self, written: Written, line: Dated, text: Str) {
+  @leave_date()
   (above, is_new_parent) = (@above.take(), @opens_parents_notes())
-  date = @day_of(written, is_new_parent) else fail Misread.bad_date
-  weekday = dates.date_of(date).weekday()
+  found = @day_of(written, is_new_parent)
   is_backward =
-    written is :weekday(_) and not is_new_parent and above?.leads_back_to(weekday) == true
-  @above = Step { weekday, is_backward }
+    written is :weekday(named) and not is_new_parent and above?.leads_back_to(named) == true
 
-  // "Tuesday was rough" is only a heading if that day comes next.
-  is_sentence = written is :weekday(_) and pieces.word_at(rest, 0) is "was" | "is" | "will"
+  // "Sat outside" is only a date where one is expected. One that goes back a day is refused below.
+  is_next = (found, @last_date) is (some(day), some(last)) and 0 <= day - last <= 1
+  is_expected = is_next or is_new_parent or not @has_opened
+  if not is_expected and not is_backward and @runs_into_remark(written, line, text) {
+    @above = above
+    fail Misread.unclear_date
+  }
+
+  date = found else fail Misread.bad_date
+  @above = Step { weekday: dates.date_of(date).weekday(), is_backward }
+
+  // "Tuesday was rough" is only a heading if that day comes next, even in a parent's notes.
+  is_sentence = written is :weekday(_) and pieces.word_at(line.rest, 0) is "was" | "is" | "will"
   if is_sentence and date - (@last_date else date) > 1 { fail Misread.unclear_date }
   if is_backward { fail Misread.backward_date }
   first = @first_date else date
   if (date - first).abs() > farthest_days { fail Misread.far_date }
-  (@date, @first_date, @last_date) = (date, first, date)
+  (@date, @first_date, @last_date, @has_opened) = (date, first, date, true)
+}
+
+fn Reader.leave_date(edit self) {
+  @date = none
+  @heading.start_date()
+  @rewind()
 }
 
 // A weekday that went back can't be read any better when it's written again.

@@ -1748,14 +1748,16 @@ test "an entry under a remark is on its own date, or is listed" (day: DayOfMonth
 test "a date can have a title or an entry beside it" {
   (line, expected) = each(
     ("Tuesday was rough", "5/1"),
-    ("Fri rough day", "8/1"),
+    ("Fri: rough day", "8/1"),
     ("Sat Ben up 2am", "9/1"),
     ("1/2 Ben fed 2am", "1/2"),
-    ("1/2 a long day", "1/2"),
+    ("1/2 - a long day", "1/2"),
   )
 
   expect sleeps(on_monday([line, "Ada 3-4pm"]), baby: 0) == ["{expected} 15:00 to {expected} 16:00"]
 }
+
+expect problems(on_monday([each("Fri rough day", "1/2 a long day")])) == [(3, :unclear_date)]
 
 test "the second parent's notes go back to the days that the first's began on" {
   lines: List<Str> = each(
