@@ -2704,6 +2704,16 @@ test "an amount never adds a feed or changes one, however roughly it's written" 
   }
 }
 
+test "an amount doesn't add a feed by its decimals, its eighths or a word before it" {
+  amount =
+    each("3-3.25oz", "3.25-4oz", "3,5oz", "3 1/8 oz", "2+1+1oz", "about 3 - 4oz", ": 3 - 4oz")
+  expect entries(["Ada fed 11pm {amount}"]) == entries(["Ada fed 11pm"])
+}
+
+test "a page of numbers that has lost its line breaks doesn't hang the reader" {
+  expect problems([each("1-", "1 1+", "1 or ").repeat(50_000)]) == [(1, :long_line)]
+}
+
 test "a rough amount is one baby's amount after a feed of all" (low: Quantity, high: Quantity) {
   for form in [", Ada #, Ben #", " (Ada #)", " except Cleo #", " but Cleo (only #)"] {
     for amount in ["{low}-{high}oz", "{low} 1/2 oz"] {
