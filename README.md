@@ -126,9 +126,9 @@ The limits are that a line whose date can't be read affects no night, and that o
 
 **An excepted baby with an amount above zero, and no time, fed with the rest,** as in `all fed 6pm except Cleo 60ml` or `but Cleo only 30ml`. With `0ml` or no amount, she's left out. The limits are that the amount has to come after the feed's time, with no comma between it and her name, and that she only gets the feed. So `all fed and down 7pm except Cleo 60ml` and `all fed 6pm except Cleo 60ml, down 7pm` don't put her down.
 
-**A rough amount or length isn't a time.** That's two plain numbers with a unit after them, as in `3-4oz`, `3 to 4oz`, `3 or 4oz` or `10-15 min`, or a number with a fraction, as in `3 1/2 oz`. A dash with spaces joins them only straight after a time, or after its "for". So `fed 11pm 3 - 4oz` is one feed, and `fed 11pm - 4oz, 3 - 4oz` is two. A feed's rough length is skipped. A sleep's or a waking's gets its line listed.
+**A rough amount or length isn't a time.** That's two plain numbers with a unit after them, as in `3-4oz`, `3 to 4oz`, `3 or 4oz` or `10-15 min`, or a number with a fraction, as in `3 1/2 oz`. A dash with spaces, a `+` or a decimal comma joins them only straight after a time, with at most "for", "about", "around", "approx" or the colon of `11pm:` between. So `fed 11pm 3 - 4oz` is one feed, and `fed 11pm - 4oz, 3 - 4oz` is two. A feed's rough length is skipped. A sleep's or a waking's gets its line listed.
 
-The limits are that `3:30`, `3.25`, `03` and `0330` aren't plain, so they're times even in `3.25-4oz`, and that "ounces" isn't a unit. A bare hour that's run into its amount, as in `fed 3-4oz` or `fed 11 1/2 oz`, is lost, and its line is listed only if it has no other time.
+The limits are that `3:30`, `3.30`, `03` and `0330` aren't plain, so they're times even in `3.30-4oz`. So is `3.25`, unless it's straight after a time. "Ounces" isn't a unit. A bare hour that's run into its amount, as in `fed 3-4oz` or `fed 11 1/2 oz`, is lost, and its line is listed only if it has no other time.
 
 **"Still asleep" starts no sleep and ends none,** whatever time or range it has. So does "still sleeping". **"Still awake" or "still up" means that the baby is awake then.** If she was last noted going to sleep, even in that same minute, the time since then is unknown, and is listed with the forgotten entries. If she was last noted waking, she has been awake since, for up to 6 hours, or 3 of the night.
 

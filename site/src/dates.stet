@@ -2,7 +2,6 @@
 import time { Date }
 import unicode
 import ./pieces { Piece, word_at }
-import ./rough
 import ./times
 
 pub const weekday_names: [Str; 7] = [
@@ -40,7 +39,7 @@ pub fn date_at_start(pieces: [Piece]) -> (Written, Int)? {
 // "Sat up with Ben" and "1/2 bottle left" only start like dates.
 fn is_remark(pieces: [Piece]) -> Bool {
   next = word_at(pieces, 1)
-  if rough.is_fraction(pieces, 0) {
+  if pieces is [:number("1/2" | "1/3" | "2/3" | "1/4" | "3/4"), ..] {
     return next is "of" | "an" | "bottle" | "feed" or times.is_unit(next)
   }
 

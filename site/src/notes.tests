@@ -2710,6 +2710,9 @@ test "an amount doesn't add a feed by its decimals, its eighths or a word before
   expect entries(["Ada fed 11pm {amount}"]) == entries(["Ada fed 11pm"])
 }
 
+expect entries(["Ada fed 11pm 2-2:30 - 4oz"]) == entries(["Ada fed 11pm 2-2:30"])
+expect entries(["Ada feed 1: 7 - 4oz"]) == entries(["Ada fed 7"])
+
 test "a page of numbers that has lost its line breaks doesn't hang the reader" {
   expect problems([each("1-", "1 1+", "1 or ").repeat(50_000)]) == [(1, :long_line)]
 }

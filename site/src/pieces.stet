@@ -41,7 +41,7 @@ pub fn pieces_keeping(line: Str, is_kept: fn([Piece]) -> Bool) -> List<Piece> {
 }
 
 fn cut(chars: [Char]) -> List<Piece> {
-  var pieces = List<Piece>(), tight_dashes = List<Int>(), at = 0
+  var pieces = List<Piece>(), tight = Set<Int>(), at = 0
   while at < chars.size {
     char = chars[at]
     if char.is_digit() {
@@ -55,13 +55,16 @@ fn cut(chars: [Char]) -> List<Piece> {
       pieces.push(:word(word))
     } else {
       is_tight = 0 < at < chars.size - 1 and chars[at - 1].is_digit() and chars[at + 1].is_digit()
-      if is_tight and sign(char) == :dash { tight_dashes.push(pieces.size) }
-      if sign(char) is some(piece) { pieces.push(piece) }
+      if sign(char) is some(piece) {
+        if is_tight { tight.add(pieces.size) }
+        pieces.push(piece)
+      }
+
       at += 1
     }
   }
 
-  rough.join_quantities(pieces, tight_dashes)
+  rough.join_quantities(pieces, tight)
 }
 
 fn ends_in_time(pieces: [Piece]) -> Bool {
