@@ -85,3 +85,20 @@ test "all of the table fits a phone, however long a name is" {
     }
   }
 }
+
+test "remarks and rough amounts leave each baby's day as it was" {
+  tab = open_with("""
+    {plain_day}
+    Mum's exhausted
+    Dad: Ada nap 9-9:10am
+    Ada up 2-3am
+    Ben fed 11pm 3-4oz, drank it all, up 4-4:10am
+    Cleo fed 2am - 120
+    """)
+  expect rows(tab) == [
+    "Ada 13h 10m 11h 00m 10h 50m",
+    "Ben 13h 20m 11h 20m 10h 40m",
+    "Cleo 13h 30m 11h 30m 10h 30m",
+  ]
+  expect day_count(tab) == "Average of 1 day"
+}

@@ -59,6 +59,21 @@ test "the dialog says how each line was read, and which weren't" {
   ]
 }
 
+test "a rough waking, and a remark that starts like a date, are listed with what to write" {
+  tab = open_tab("/")
+  tab.click("Paste your notes")
+  tab.paste(
+    "Notes",
+    "Mon 4 Jan 2027\nall 7pm-7am\nall up 11pm for 1-2 hours\nSat outside\nall 1-2pm",
+  )
+  tab.click("3 lines couldn't be read.")
+  expect tab.texts(css("#problems li")) == [
+    "3 all up 11pm for 1-2 hours A sleep or a waking needs a single length, such as “90 min”.",
+    "4 Sat outside Write a date as “Mon 4 Jan”, and a remark in brackets.",
+    "5 all 1-2pm There's no date above it that could be read.",
+  ]
+}
+
 test "the example and every style in the guide can be read" {
   tab = open_tab("/")
   tab.click("Paste your notes")
