@@ -130,7 +130,9 @@ fn end_of_remark(pieces: [Piece], from: Int, names: [Text], is_in_brackets: Bool
     }
 
     meaning = words.meaning_of(word_at(pieces, at))
-    if pieces[at].ends_clause() or everyone.is_at(pieces, at) or exceptions.begins_at(pieces, at, names) {
+    if pieces[at].ends_clause()
+        or everyone.is_at(pieces, at)
+        or exceptions.begins_at(pieces, at, names) {
       break
     }
 

@@ -151,7 +151,10 @@ fn take_exception(
 // In "woke 6am 11h sleep" and "fed 2am 4h sleep", the length isn't the entry's.
 fn take_when(pieces: [Piece], edit at: Int, clause: [Token]) -> Timing? {
   if is_amount(pieces, at) or is_count(pieces, at) { return none }
-  if (times.take_dashed(pieces, edit at) catch _ { none }) is some(dashed) { return :dashed(dashed) }
+  if (times.take_dashed(pieces, edit at) catch _ { none }) is some(dashed) {
+    return :dashed(dashed)
+  }
+
   from = at
   when = try (times.take_when(pieces, edit at) catch e { fail Misread.bad_time(e.text) })
   if when is :lasting(start, _)
@@ -168,7 +171,8 @@ fn take_when(pieces: [Piece], edit at: Int, clause: [Token]) -> Timing? {
 // Moves past a remark such as the "11h sleep" of "6am Ada woke 11h sleep", if one begins at `at`.
 // One that comes straight after the time is passed along with that.
 fn take_time_slept(pieces: [Piece], edit at: Int, clause: [Token]) -> Bool {
-  length_end = times.end_of_length(pieces, at) else rough.end_of_length(pieces, at) else return false
+  length_end =
+    times.end_of_length(pieces, at) else rough.end_of_length(pieces, at) else return false
   end = end_of_time_slept(pieces, length_end) else return false
   if not ends_in_waking_or_feed(clause) { return false }
   at = end

@@ -29,14 +29,16 @@ fn opens_entry(pieces: [Piece], at: Int) -> Bool {
   if not any next in at..end { times.begins_at(pieces, next) } { return false }
   var first = at
   while first > start and is_lead_in(pieces, first - 1) { first -= 1 }
-  first == start or follows_entry(pieces[start..first])
+  first == start or ends_entry(pieces[start..first])
 }
 
-// As "Ada fed 11pm 90ml" is. In a clause that starts with a time, the words come after theirs.
-fn follows_entry(before: [Piece]) -> Bool {
-  not times.begins_at(before, 0)
-    and (before.last() is not some(:word(_)) or times.ends_at(before, before.size) or times.is_unit(word_at(before, before.size - 1)))
-    and any at in 0..before.size { times.begins_at(before, at) }
+// Whether these pieces end with an entry's time or its amount, as "Ada fed 11pm 90ml" does. In a
+// clause that starts with a time, the words that come next are still that entry's.
+fn ends_entry(pieces: [Piece]) -> Bool {
+  last = word_at(pieces, pieces.size - 1)
+  (last.is_empty() or times.is_unit(last) or times.ends_at(pieces, pieces.size))
+    and not times.begins_at(pieces, 0)
+    and any at in 0..pieces.size { times.begins_at(pieces, at) }
 }
 
 fn is_lead_in(pieces: [Piece], at: Int) -> Bool {

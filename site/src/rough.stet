@@ -46,7 +46,9 @@ fn unit_of(pieces: [Piece], at: Int, tight: Set<Int>) -> Int? {
   if is_joined and pieces.get(end + 1) is some(:number(_)) { end = end_of_number(pieces, end + 1) }
 
   // A "+" is read as "and".
-  while is_after_time and word_at(pieces, end) == "and" and pieces.get(end + 1) is some(:number(_)) {
+  while is_after_time
+      and word_at(pieces, end) == "and"
+      and pieces.get(end + 1) is some(:number(_)) {
     end += 2
   }
 
