@@ -14,7 +14,7 @@ It's written in Stet, whose pages are experimental. It has only been tried in Ch
 - **Brush some weeks** by dragging over the night bars, or down the stack with a mouse, or by moving the two handles. The figures, each baby's day, the usual day, the table of nights and the forgotten entries follow the brush. The headline doesn't, and gives the dates of the first and latest nights that it compares. The table of nights has the newest night first, and on a narrow screen each night is a card. The usual day's three lines are set 3 pixels apart, so that none hides another.
 - **Each baby's day** is a small table of how long each baby is asleep, asleep at night and awake on an average day. It says how many days that's from, and who sleeps least.
 - **Choose how long a feed wakes them** above the chart: 15, 30, 45 or 60 minutes, or that feeds don't wake them. It starts at 30, and is kept over a reload.
-- **Paste your notes** shows how each line was read, and lists those that it left out, such as any over 3,000 bytes. What's typed there is kept, even over a reload, until it's drawn or discarded. Notes can look like this:
+- **Paste your notes** shows how each line was read, and lists those that it left out, such as any over 3,000 bytes. What's typed there is kept, even over a reload, until it's drawn or discarded, here or in another tab. Notes can look like this:
 
       Mon 4 Jan
       all nap 1-2:30
@@ -90,7 +90,7 @@ The limits are that a step back of two days or more, as in `Wed`, `Mon`, still r
 
 **A remark that starts like a date holds back its entries too.** That's a weekday alone, or two numbers with a slash, that runs straight into a remark or an entry that can't be read, as in `Friday was better`, `Sat outside` or `2/3 asleep by 8pm`. It's a date only if it opens the notes or a parent's, or is the day above or the next. It never settles the order of day and month. A sign such as a dash, a colon or a comma sets a date off from its title, and a heading isn't a remark. So `Fri - at the coast`, `Fri night`, `Fri feeds`, `Fri Ada` and `Fri jabs:` are dates, though `2/3 feeds` and `8/10 day` aren't. Even a parent's notes can't open with `Friday was better` if that skips a day.
 
-The limits are that a remark which is set off, or reads as a heading or an entry, is still a date, as `2/3, not bad`, `8/10 night` and `2/3 babies asleep by 8pm` are. So is `Sat outside` on a Friday or a Saturday, or straight under a parent's heading. After a day that's left out, every `Wed good day` is listed until a date is read, and one that names the last date's weekday, or the next, lands in that week.
+The limits are that a remark which is set off, or reads as a heading or an entry, is still a date, as `2/3, not bad`, `8/10 night` and `2/3 babies asleep by 8pm` are. So is `Sat outside` on a Friday or straight under a parent's heading, and on a Saturday it starts another list. After a day that's left out, every `Wed good day` is listed until a date is read, and one that names the last date's weekday, or the next, lands in that week.
 
 **A night shift belongs to the night that begins on its date,** whoever's notes are pasted first. A date has another list when it's written again, with or without an entry beside it, or when a parent's heading such as "Dad's notes" starts one. A list is a night shift if it starts below its date, its first entry is before 7 am, and it has nothing from noon on. If its date has another list with anything from noon on, the whole night shift moves to the next morning. It stays put if a list of that date runs from before 5 am to noon or later, since that date is kept by the calendar. So does a date's only list.
 
@@ -150,17 +150,26 @@ The brief left these open:
 These are settled, as are the limits beside each rule above. Each can give a wrong figure with nothing under "Not read".
 
 - **Other wordings of a denial or a waking** are remarks. `Ada nap 1-2pm, stayed awake` is a nap, and `Ada 7pm-6am, woke for a feed` is unbroken.
-- **A time with no am or pm can be 12 hours out.** `Ada 7pm-7:15` is 15 minutes, `Ada 11:30-00:30` is 13 hours, and a date's first entry `all down 7:30` is in the morning. So is `Ada down 7 p`, since the `p` isn't joined.
+- **A time with no am or pm can be 12 hours out.** `Ada 7pm-7:15` is 15 minutes, `Ada 11:30-00:30` is 13 hours, and a date's first entry `all down 7:30` is in the morning. So is `all nap 7-7:30`, and so is `Ada down 7 p`, since the `p` isn't joined.
 - **Dates that aren't written in full are guessed.** A second parent's weekdays need a heading such as "Dad's notes". Undated and weekday notes move when they're saved again on a later day. A first date with no year is within the last year, even if its weekday says otherwise. `Last night`, `Teusday` and `5. Jan` aren't noticed as dates.
 - **The page doesn't know when the clocks change,** so two nights a year are an hour out.
+- **Some lines are taken for dates.** A remark that starts with a full date is one, and so is `May 1 till 2:30` for a baby called May. `5/6 Jan` is in May or June if it opens the notes. The 2030 of `4 Jan 2030-0600` is a year. A weekday doesn't settle `Mon 4/1/27`, or check `Tue 12th`.
+- **Some dates aren't noticed,** so their entries land on the date above: `5 Jan - 12 weeks old`, `Jan 5-6`, `Night of Tuesday` and `Dad: Tue`.
+- **An entry can go to the wrong baby.** A misspelled name in a list is dropped unless it follows "and", as in `Ada, Ben, Cloe nap 4-5pm`. A parent's own sleep or waking is the baby's, as in `Ada up 1-1:30am, Mum awake 1-4am`. A sibling who's named in a remark has the entries after it, as in `Ada woke 2am, Ben fussy, fed 3am`, and a line that's only a name is a heading.
+- **Some numbers are misread.** After a word for a feed, a time of three digits is dropped, as in `fed 1030pm, up 200-300`. The counts in `1 feed`, `2 night feeds` and `1 waking` are times, and so is a pasted chat's timestamp. `.5 hours` is 5 hours, and `1 hour and 20 minutes` is one hour.
+- **Sleep and waking can change places.** They do with each verb after its time and no commas, as in `Ada 7pm-1am asleep 1-2am awake`, and in `slept 7pm till about 3am`. A range with no verb takes the one before it, as in `up 1-2am, 2-7am`. `Crying` on a line by itself is a heading, "top up" and "end" are wakings, and pictures are skipped, so `Ada 🍼 2-2:30am` is a sleep.
+- **Two nights' wakings are one** if they're under one date and within 20 minutes at each end, as `up 2-2:30am` above the day and `up 2:10-2:40am` below it are.
+- **Barely noted days count toward "converging",** if they lie among the usable days that it compares.
 
 Three more get a line listed under "Not read": a nap of over 8 hours without am or pm on both times, a line of over 3,000 bytes, and a date over two years from the first.
+
+Typed notes can be lost too. A draft doesn't survive a reload once another tab has drawn its own notes. Neither drawing new notes over the old nor "Discard changes" can be undone, and "Undo" after "Forget my notes" does nothing once other notes have been drawn.
 
 ## What's proved, and what's tested
 
 The proofs start from the entries as the "As read" tab lists them, and stop at the values that the page is given to draw. They hold for every input that doesn't overflow a 64-bit number.
 
-**Reading the notes is only tested,** but for two small steps below. A line that's misread, put on the wrong day or left out can give wrong figures with every proof still true. So check "As read" if a figure surprises you. REVIEWS.md has the cases that are known.
+**Reading the notes is only tested,** but for three small steps below. A line that's misread, put on the wrong day or left out can give wrong figures with every proof still true. So check "As read" if a figure surprises you. "Limits" has the cases that are known, and REVIEWS.md has them in full.
 
 Below, two notes of a baby are *neighbors* if nothing but feeds or "still asleep" is noted between them. A waking is *written whole* if it's a range or has a length.
 
@@ -218,11 +227,11 @@ Those proofs leave out two kinds of case:
 - "Getting better" compares the typical night of the first and last nights that are neither unsure nor in doubt. It's level just when the change is under 30 minutes (study.stet).
 - "Converging" compares "in step" over the first and last usable days, which are those with 8 hours known for all three. It's level just when the change is under 5 points. Any other days that lie among them count too, so a few barely noted days can change the answer (study.stet).
 
-**Reading the notes** has only two proofs. The step that moves night shifts leaves every entry of a list that starts beside its date where it was (shifts.stet), and moving an entry changes nothing but its times (facts.stet). Telling which lists those are is only tested.
+**Reading the notes** has only three proofs. The step that places a time or a range never starts it before its date's midnight (placing.stet). Which date that is, and that small hours below an afternoon go to the next morning, are only tested. The step that moves night shifts leaves every entry of a list that starts beside its date where it was (shifts.stet), and moving an entry changes nothing but its times (facts.stet). Telling which lists those are is only tested.
 
 **The rest is only tested:**
 
-- Reading the notes and placing their times, including night shifts, headings, "all but", lists of names, denials, amounts, lengths, which feeds are dream feeds, dates that can't be read and "still", and that dated lines can come in any order.
+- Reading the notes and placing their times, including night shifts, headings, remarks about a parent or that start like a date, which "all" is the babies, "all but", lists of names, denials, amounts and lengths, rough or not, which feeds are dream feeds, dates that can't be read and "still", and that dated lines can come in any order.
 - That a waking which is written by its ends, or as a gap between ranges, breaks the sleep, and that accounts which touch are one waking. The code is proved to follow joining.stet there, but only tests say that this is enough.
 - That a baby is shown awake through a waking's later notes, and through a long waking at night that's written as a range. The code is proved to follow pairing.stet and joining.stet there too.
 - That the order of a feed's accounts doesn't matter, and that the chosen minutes reach the chart and are kept. Lanes with feeds are also compared with a plain version of the two rules, on drawn nights.

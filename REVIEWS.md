@@ -1,5 +1,7 @@
 # Reviews
 
+Bugs 1, 2, 3, 8 and 9 have been fixed since, as has `fed 2am - 120`. The `5/6 Jan` of bug 5 is now listed wherever `2/3 slept well` would be. The other findings stand, and README.md gives them as limits.
+
 ## 9 January 2027, at 34c7aba
 
 Seven bugs: six in how the notes are read, and one in the trend of rhythms. Each was seen on the page, in Chromium.
