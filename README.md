@@ -58,7 +58,7 @@ If you choose that feeds don't wake them, both of those rules are off. Their lim
 - A waking with no falling asleep after it still leaves unknown time, feed or no feed, as in `woke 2am, fed 2:05, up 6am`.
 - A feed in the first 20 minutes of a stretch wakes nobody, however long it is. A later one wakes her even if she's noted "still asleep", so call that a dream feed.
 - `fed 2am-?`, `fed ?-2am` and `fed until 2am` are all feeds that start at 2 am, with no length. In `fed and slept 7pm-6am`, the range is only the sleep's.
-- Three digits after a feed's time and a dash are an amount, as in `fed 2am - 120`, unless they end it within the hour. So `fed 1am - 120` runs to 1:20. Write `120ml`. An entry with no verb that follows a feed counts as one here, so `fed 6:30pm, 7-630` has no sleep.
+- Three digits after a feed's time and a dash are an amount, as in `fed 2am - 120`, unless they end it within the hour. So `fed 1am - 120` runs to 1:20. Write `120ml`. In an entry with no verb that follows a feed, they're an amount only below 400. So `fed 11pm, 2am - 120` is two feeds and `fed 6pm, 7pm-630` has a sleep, but `fed 6pm, 7pm-130` has none.
 - Any other range or single length beside a feed's time is the feed's, unless a word for a sleep follows the length, as below.
 
 **A dream feed wakes nobody,** and counts for neither of those rules. It's a ring on the strip, where other feeds are dots. It's written `dream feed`, `dream fed`, `dreamfeed` or `DF`, in the entry, as a remark straight after it, or in its heading. An entry with no verb carries it on, as in `Ada DF 10:30pm, Ben 10:45`, and `Ada fed 2am` in the same line doesn't. Under `Dream feeds:`, every feed is one until that heading ends.

@@ -2801,6 +2801,8 @@ test "three digits are an amount in each feed of a line, and still end a sleep o
     ("Ada fed 11pm, up 2am-330", "Ada fed 11pm, up 2-3:30am"),
     ("Ada fed and slept 7pm-600", "Ada fed and slept 7pm-6am"),
     ("Ada 7pm-600", "Ada 7pm-6am"),
+    ("Ada fed 6:30pm, 7-630", "Ada fed 6:30pm, slept 7pm-6:30am"),
+    ("Ada fed 6:30pm, 7pm-400", "Ada fed 6:30pm, slept 7pm-4am"),
   )
 
   expect entries([line]) is not none and entries([line]) == entries([meant])

@@ -205,19 +205,24 @@ fn Reading.add(edit self, group: [Token], names: [Text]) {
 
 // Three digits after a feed's time are its amount, and after any other they're its end.
 fn Reading.phrase_at(self, timing: Timing, after: Words) -> Phrase {
-  previous = @phrases.last()?.when
-  match timing {
-    :plain(when) => phrase_of(@pending, when, after, @carried, previous)
-    :dashed(dashed) => {
-      alone: Phrase? = phrase_of(@pending, :at(dashed.start), after, @carried, previous) catch _ {
-        none
-      }
-
-      if alone is some(feed) and feed.verbs.has(:feed) and not feed.is_sleep() { return feed }
-      range = dashed.range() else fail Misread.bad_time(dashed.digits)
-      phrase_of(@pending, range, after, @carried, previous)
-    }
+  dashed = match timing {
+    :plain(when) => return @phrase_with(when, after)
+    :dashed(it) => it
   }
+
+  alone: Phrase? = @phrase_with(:at(dashed.start), after) catch _ { none }
+  feed = if alone is some(it) and it.verbs.has(:feed) and not it.is_sleep() { alone } else { none }
+  range = dashed.range() else { return feed else fail Misread.bad_time(dashed.digits) }
+
+  // With no verb after a feed, a time is a feed too but a range is a sleep. Only the size tells
+  // "fed 11pm, 2am - 120" from "fed 6pm, 7pm-630".
+  if feed is some(found) and dashed.could_fill_bottle() { return found }
+  whole = @phrase_with(range, after)
+  if whole.is_sleep() { whole } else { feed else whole }
+}
+
+fn Reading.phrase_with(self, when: When, after: Words) -> Phrase {
+  phrase_of(@pending, when, after, @carried, @phrases.last()?.when)
 }
 
 fn Reading.add_phrase(edit self, timing: Timing, after: Words) {

@@ -75,6 +75,9 @@ pub fn take_dashed(pieces: [Piece], edit at: Int) -> Dashed? {
 
 pub fn Dashed.range(self) -> When? { :between(@start, try time_of(@digits, "")) }
 
+// No bottle holds 400 ml.
+pub fn Dashed.could_fill_bottle(self) -> Bool { @digits < "400" }
+
 // Whether a time begins at `at`, even one that can't be read.
 pub fn begins_at(pieces: [Piece], at: Int) -> Bool {
   var next = at
