@@ -10,6 +10,14 @@ test "the page opens on a sample, with a lane for each baby and one for all thre
   expect tab.texts(css(".lane .name")) == ["Ivy", "Leo", "Milo", "All three"]
 }
 
+test "the first sample's figures" {
+  tab = open_tab("/")
+  expect tab.texts(css("header option:checked")) == ["Sample: Finding a rhythm"]
+  expect tab.texts(css("aside dd.figure")) == ["2h 39m", "8h 22m", "42%", "2.9 rounds a night"]
+  expect tab.has_text(css("#followed"), ": 622 of 1,647.")
+  expect tab.is_visible("Forgotten entries (18)")
+}
+
 test "the page fits a phone" {
   tab = open_tab("/")
   tab.resize(360, 740)

@@ -3019,3 +3019,80 @@ test "two numbers settle the order of day and month only if they don't run into 
   notes = read(text, Calendar { ..calendar, is_month_first: true })
   expect notes.facts.last().map(fact => shown(fact.event.start())) == "{fed} 15:00"
 }
+
+test "a day in several styles gives its longest sleep and its rounds" {
+  lines = on_monday([
+    "all nap 1-2:30",
+    "Dad: Ben nap 1:05-2:30",
+    "Ada down 7pm, Ben 7:20, Cleo 7:45",
+    "Ada dream feed 10:30pm",
+    "Cleo woke 11:50, fed 11:55 120ml, asleep 12:20",
+    "Ben up 12-12:40am",
+    "Ada fed 2am",
+    "all up 6:30",
+  ])
+
+  expect longest_sleeps(lines).last() == "4 Jan 4h 05m 19:45–23:50"
+  expect nights_noted(lines).map(wording.feeds_of) == ["3 feeds in 3 rounds"]
+}
+
+test "a baby who's excepted for a feed with an amount has the rest of the sleep" {
+  lines = on_monday(daytime + ["all 7pm-7am but Cleo fed 2am {each("3-4oz", "- 120")}"])
+  expect nights_noted(lines).map(wording.feeds_of) == ["1 feed in 1 round"]
+  expect longest_sleeps(lines) == ["4 Jan 7h 00m 19:00–02:00"]
+  expect asleep_a_day(lines) == ["14h 00m", "14h 00m", "13h 30m"]
+}
+
+test "a dream feed of all is still one with each baby's amount" {
+  lines = after_plain_day([
+    each("all fed 11pm (DF) (Ada 90, Ben 3-4oz)", "all fed 11pm except Cleo 60ml (dream feed)"),
+  ])
+
+  expect nights_noted(lines).map(wording.feeds_of) == ["3 feeds in 1 round"]
+  expect longest_sleeps(lines) == ["4 Jan 12h 00m 19:00–07:00"]
+}
+
+test "a weekday that runs into a denied sleep is only a date if it's the next day" {
+  next = after_plain_day(["Tue all nap 1-2pm (didn't sleep)", "all 7pm-7am"])
+  expect problems(next) == [(6, :denied)]
+  expect Misread.denied.explanation() == "It says that the sleep didn't happen."
+  expect nights_noted(next).map(night => (wording.full_date(night.day), night.minutes()))
+    == [("Mon 4 Jan", 720), ("Tue 5 Jan", 720)]
+
+  later = after_plain_day(["Fri all nap 1-2pm (didn't sleep)", "all 7pm-7am"])
+  expect problems(later) == [(6, :unclear_date), (7, :no_date)]
+  expect nights_noted(later).map(night => night.day) == [monday]
+}
+
+test "a night shift can have a feed with a rough amount" {
+  lines = on_monday(
+    daytime
+      + ["all asleep 7pm", "Dad's night shift", "Ben fed 1am 3-4oz, asleep 1:40", "all up 7am"]
+  )
+
+  chart = chart_of(lines)
+  expect shown_all(chart.babies[1].lane.awake).last() == "5/1 1:00 to 5/1 1:40"
+  expect longest_sleeps(lines) == ["4 Jan 6h 00m 19:00–01:00"]
+  least = Averages.of(chart, chart.days)?.least()
+  expect least?.baby == 1 and least?.minutes == 40
+}
+
+test "in a list that's newest first, a time before 7 am lands a day late" {
+  (last, woke, night): (Str, Str, Str) = each(
+    ("all up 6:30am", "Tue 5 Jan 06:30", "11h 30m"),
+    ("all up 7am", "Mon 4 Jan 07:00", "unknown"),
+  )
+  lines = ["all down 7pm", "all nap 1-2pm", "all nap 9-10am", last]
+  expect entries(lines)?.last() == "Cleo woke {woke}"
+  expect figures_of(on_monday(lines)).0 == [night]
+}
+
+test "after a day that's left out, weekdays with titles are listed until one is set off" {
+  lines = after_plain_day([
+    "Wed rough one", "all 7pm-7am", "Thu better", "all 7pm-7am", "Fri - fine", "all 7pm-7am",
+  ])
+
+  expect problems(lines) == [(6, :unclear_date), (7, :no_date), (8, :unclear_date), (9, :no_date)]
+  expect nights_noted(lines).filter(night => night.minutes() == 720).map(night => night.day)
+    == [monday, monday + 4]
+}
