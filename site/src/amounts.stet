@@ -6,7 +6,7 @@ import ./log { Baby }
 import ./phrases { Line, Phrase }
 import ./pieces { Piece, word_at }
 import ./times
-import ./words
+import ./words { is_name_at }
 
 // Whether a comment may be the amount of the name before it, as in "Ada (90)".
 pub fn is_amount(comment: [Piece]) -> Bool {
@@ -100,7 +100,7 @@ fn feed_of<E>(remark: [Piece], before: [Piece], read: fn([Piece]) -> Line fails 
 fn served(pieces: [Piece], from: Int, names: [Text], is_in_brackets: Bool) -> List<Baby> {
   var babies = List<Baby>(), waiting = List<Baby>(), is_above_zero = false
   for at in from..pieces.size {
-    if exceptions.baby_at(pieces, at, names) is some(baby) { waiting.push(baby) }
+    if words.baby_at(pieces, at, names) is some(baby) { waiting.push(baby) }
     end = end_of_amount(pieces, at, names, is_in_brackets) else continue
     is_above_zero =
       pieces[at..end].any(it => it is :number(text) and text.bytes.any(byte => byte is '1'..='9'))
@@ -121,7 +121,7 @@ fn is_skipped<E>(remark: [Piece], before: [Piece], read: fn([Piece]) -> Line fai
 // Where the names with amounts that begin at `from` end, if any do.
 fn end_of_remark(pieces: [Piece], from: Int, names: [Text], is_in_brackets: Bool) -> Int? {
   if from == 0 or from == pieces.size { return none }
-  if not is_name(pieces[from], names) and not pieces[from - 1].ends_clause() { return none }
+  if not is_name_at(pieces, from, names) and not pieces[from - 1].ends_clause() { return none }
   var end: Int? = none, at = from, has_name = false, has_amount = false
   while at < pieces.size {
     if end_of_amount(pieces, at, names, is_in_brackets) is some(next) {
@@ -129,15 +129,16 @@ fn end_of_remark(pieces: [Piece], from: Int, names: [Text], is_in_brackets: Bool
       continue
     }
 
-    meaning = words.meaning_of(word_at(pieces, at))
+    meaning = words.meaning_as_written(pieces, at)
     if pieces[at].ends_clause()
         or everyone.is_at(pieces, at)
         or exceptions.begins_at(pieces, at, names) {
       break
     }
 
-    if is_name(pieces[at], names) {
-      is_joined = has_name and word_at(pieces, at - 1) == "and" and is_name(pieces[at - 2], names)
+    if is_name_at(pieces, at, names) {
+      is_joined =
+        has_name and word_at(pieces, at - 1) == "and" and is_name_at(pieces, at - 2, names)
       if has_name and not is_joined {
         if not has_amount { return end }
         (end, has_amount) = (at, false)
@@ -145,7 +146,8 @@ fn end_of_remark(pieces: [Piece], from: Int, names: [Text], is_in_brackets: Bool
 
       has_name = true
     } else if at == from
-        or meaning is some(:sleep | :nap | :bed | :wake | :hedge)
+        or words.is_sleep(meaning)
+        or meaning is some(:wake | :hedge)
         or times.begins_at(pieces, at) {
       // What follows an amount, as in "Ada 90ml Ben 120ml down 7pm", may be said of all those
       // names.
@@ -174,7 +176,7 @@ fn end_of_amount(pieces: [Piece], at: Int, names: [Text], is_in_brackets: Bool) 
   var next = at
   _ = times.take_when(pieces, edit next) catch _ { none }
   is_plain = whole.size <= 3 and decimals?.size != 2 and next <= at + 1 and not times.is_unit(unit)
-  follows_name = pieces[at - 1] is :colon | :dash or is_name(pieces[at - 1], names)
+  follows_name = pieces[at - 1] is :colon | :dash or is_name_at(pieces, at - 1, names)
   if is_in_brackets and is_plain and (follows_name or number > 24) { at + 1 } else { none }
 }
 
@@ -183,8 +185,4 @@ fn end_of_comment(pieces: [Piece], at: Int) -> Int? {
   if pieces[at] is not (:bracket | :hash) { return none }
   size = try pieces[at + 1..].find(pieces[at])
   if is_amount(pieces[at + 1..at + 1 + size]) { at + size + 2 } else { none }
-}
-
-fn is_name(piece: Piece, names: [Text]) -> Bool {
-  piece is :word(word) and names.has(words.key_of(word))
 }

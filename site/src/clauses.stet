@@ -1,9 +1,8 @@
 // Cuts a line's pieces into clauses of words, times and exceptions, and gives each time its words.
-import ./dreams
 import ./everyone
 import ./exceptions
 import ./log { Baby }
-import ./phrases { Misread, has_action }
+import ./phrases { Misread }
 import ./pieces { Piece, word_at }
 import ./rough
 import ./times { Dashed, When }
@@ -38,7 +37,7 @@ fn Token.meaning(self) -> Meaning? {
   if self is :word(word) { word.meaning } else { none }
 }
 
-pub fn Token.is_action(self) -> Bool { @meaning() is some(meaning) and has_action([meaning]) }
+pub fn Token.is_action(self) -> Bool { words.is_action(@meaning()) }
 
 // Who the words so far are about. "But Cleo" only leaves her out when it's all.
 type Subject = nobody | named | all | all_with_time
@@ -67,7 +66,8 @@ pub fn clauses_of(pieces: [Piece], names: [Text], is_under_all: Bool) -> List<Li
       continue
     }
 
-    if dreams.end_of_two_words(pieces, at) is some(end) and not names.has("dream") {
+    if words.end_of_dream_feed(pieces, at) is some(end)
+        and words.baby_called("dream", names) is none {
       clauses[last].push(:word(Word("dreamfeed")))
       at = end
       continue
@@ -82,7 +82,7 @@ pub fn clauses_of(pieces: [Piece], names: [Text], is_under_all: Bool) -> List<Li
     match pieces[at] {
       :word(text) => {
         word = Word(text)
-        if text != "a" and names.has(word.key) {
+        if text != "a" and words.baby_called(word.key, names) is not none {
           subject = :named
         } else if word.meaning == :everyone {
           subject = :all
@@ -183,16 +183,16 @@ fn take_time_slept(pieces: [Piece], edit at: Int, clause: [Token]) -> Bool {
 fn ends_in_waking_or_feed(clause: [Token]) -> Bool {
   groups = groups_of(clause)
   verbs = groups[groups.size - 1].filter_map(token => token.meaning())
-  verbs.has(:wake) or (verbs.has(:feed) and not verbs.any(verb => verb is :sleep | :nap | :bed))
+  verbs.has(:wake) or (verbs.has(:feed) and not words.has_sleep(verbs))
 }
 
 // Where the remark ends, if a word for a sleep follows the length that ends at `at`. A word that
 // has a time of its own is left for the next entry.
 fn end_of_time_slept(pieces: [Piece], at: Int) -> Int? {
   word = if word_at(pieces, at) == "of" { at + 1 } else { at }
-  if words.meaning_of(word_at(pieces, word)) is not some(:sleep | :nap | :bed) { return none }
+  if not words.is_sleep(words.meaning_as_written(pieces, word)) { return none }
   var next = word + 1
-  while not times.begins_at(pieces, next) and words.meaning_of(word_at(pieces, next)) == :filler {
+  while not times.begins_at(pieces, next) and words.meaning_as_written(pieces, next) == :filler {
     next += 1
   }
 
@@ -228,7 +228,7 @@ fn is_amount(pieces: [Piece], at: Int) -> Bool {
   text.size <= 3
     and (text.to_int() else 0) > 24
     and word_at(pieces, at + 1) is not ("am" | "pm")
-    and pieces[..at].any(it => it is :word(word) and words.meaning_of(words.key_of(word)) == :feed)
+    and pieces[..at].any(it => words.meaning_of_piece(it) == :feed)
 }
 
 // The 2 of "woke x2", "2 feeds" or "nap 2: 1-2:30".

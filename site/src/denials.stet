@@ -68,8 +68,6 @@ fn end_of_entry(pieces: [Piece], denial: Int) -> Int? {
   var end = denial
   while end > 0 and sets_off(pieces, end - 1) { end -= 1 }
   last = word_at(pieces, end - 1)
-  is_joined = end == denial
-    and words.meaning_of(last) == :filler
-    and last is not ("am" | "pm" | "ish" | "noon" | "midday" | "midnight")
+  is_joined = end == denial and words.meaning_of(last) == :filler and not times.is_last_word(last)
   if is_joined or times.is_volume(last) { none } else { end }
 }

@@ -1,19 +1,7 @@
-// Finds the words for a dream feed, and the comments that call a feed one.
+// Finds the comments that call a feed a dream feed.
 import ./phrases
 import ./pieces { Piece, word_at }
-
-// Whether a word is one for a dream feed by itself. Takes a word in lower case.
-pub fn is_word(key: Str) -> Bool {
-  key is "df" | "dfs" | "dreamfeed" | "dreamfeeds" | "dreamfed" | "dream-feed" | "dream-feeds"
-}
-
-// Where the two words of "dream feed" end, if they begin at `at`.
-pub fn end_of_two_words(pieces: [Piece], at: Int) -> Int? {
-  some(:word(first)) = pieces.get(at) else return none
-  if not first.equals_no_case_ascii("dream") { return none }
-  second = if pieces.get(at + 1) == :dash { at + 2 } else { at + 1 }
-  if word_at(pieces, second) is "feed" | "feeds" | "fed" | "feeding" { second + 1 } else { none }
-}
+import ./words
 
 // Whether a part of a comment, between any commas, says just "dream feed".
 pub fn is_remark(comment: [Piece], names: [Text]) -> Bool {
@@ -28,7 +16,7 @@ pub fn is_remark(comment: [Piece], names: [Text]) -> Bool {
 // A quick look, since most comments have none.
 fn has_words(pieces: [Piece]) -> Bool {
   any at in 0..pieces.size {
-    is_word(word_at(pieces, at)) or end_of_two_words(pieces, at) is not none
+    words.is_dream_feed(word_at(pieces, at)) or words.end_of_dream_feed(pieces, at) is not none
   }
 }
 

@@ -1,12 +1,11 @@
 // Tells an "all" that means the babies from one that doesn't, as in "slept all night".
-import ./phrases { has_action }
 import ./pieces { Piece, word_at }
 import ./times
 import ./words
 
 // Whether the word at `at` means all three babies.
 pub fn is_at(pieces: [Piece], at: Int) -> Bool {
-  words.meaning_of(word_at(pieces, at)) == :everyone and end_of_idle_all(pieces, at) is none
+  words.meaning_as_written(pieces, at) == :everyone and end_of_idle_all(pieces, at) is none
 }
 
 // Where it ends, if an "all" that means no baby is at `at`. That takes in any part of the day.
@@ -14,14 +13,16 @@ pub fn end_of_idle_all(pieces: [Piece], at: Int) -> Int? {
   if word_at(pieces, at) != "all" { return none }
   if word_at(pieces, at - 1) == "it" { return at + 1 }
   next = if pieces.get(at + 1) == :dash { at + 2 } else { at + 1 }
-  is_how_long = word_at(pieces, next) is "night" | "day" | "morning" | "afternoon" | "evening"
+  is_how_long = words.is_part_of_day(word_at(pieces, next))
   if is_how_long and not opens_entry(pieces, at) { next + 1 } else { none }
 }
 
 fn opens_entry(pieces: [Piece], at: Int) -> Bool {
   // At the start of a line, the entry may lack its time, or have it after a comma.
   if every before in 0..at { is_lead_in(pieces, before) } {
-    return any next in at..pieces.size { times.begins_at(pieces, next) or is_verb(pieces, next) }
+    return any next in at..pieces.size {
+      times.begins_at(pieces, next) or words.is_action(words.meaning_as_written(pieces, next))
+    }
   }
 
   start = (pieces[..at].find_last_where(piece => piece.ends_clause()) else -1) + 1
@@ -44,9 +45,5 @@ fn ends_entry(pieces: [Piece]) -> Bool {
 fn is_lead_in(pieces: [Piece], at: Int) -> Bool {
   pieces[at] is :colon | :dash
     or word_at(pieces, at) is "and" | "then"
-    or words.meaning_of(word_at(pieces, at)) == :parent
-}
-
-fn is_verb(pieces: [Piece], at: Int) -> Bool {
-  words.meaning_of(word_at(pieces, at)) is some(meaning) and has_action([meaning])
+    or words.meaning_as_written(pieces, at) == :parent
 }

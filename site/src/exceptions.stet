@@ -3,7 +3,7 @@ import ./everyone
 import ./log { Baby }
 import ./phrases { Misread }
 import ./pieces { Piece, word_at }
-import ./words
+import ./words { baby_at }
 
 // Reads what begins at `at`, if it's an exception, and moves past it. `has_time` says whether the
 // entry for all has had its time.
@@ -47,7 +47,7 @@ pub fn take_exception(pieces: [Piece], edit at: Int, names: [Text], has_time: Bo
 
 // Whether words such as "but Cleo" begin at `at`.
 pub fn begins_at(pieces: [Piece], at: Int, names: [Text]) -> Bool {
-  end_of_opening(pieces, at) is some(next) and baby_at(pieces, next, names) is not none
+  end_of_opening(pieces, at) is some(next) and words.is_name_at(pieces, next, names)
 }
 
 // The ways to punctuate a line that has an exception after a time: as it's written, and with each
@@ -88,9 +88,4 @@ fn end_of_opening(pieces: [Piece], at: Int) -> Int? {
   }
 
   next
-}
-
-pub fn baby_at(pieces: [Piece], at: Int, names: [Text]) -> Baby? {
-  some(:word(word)) = pieces.get(at) else return none
-  Baby.of(try names.find(words.key_of(word)))
 }

@@ -7,6 +7,7 @@ import ./log { Baby, Entries, Log }
 import ./phrases { Misread, Phrase }
 import ./placing { Clue, Cursor }
 import ./stretches { Span }
+import ./words
 
 const longest_nap = 8 * clock.hour
 
@@ -23,7 +24,7 @@ pub data Fact { line: Int, baby: Baby, event: Event }
 pub fn events_of(phrase: Phrase, date: Int, edit cursor: Cursor) -> List<Event> {
   midnight = date * clock.day
   is_wake = phrase.verbs.has(:wake)
-  is_sleep = not is_wake and phrase.verbs.any(verb => verb is :sleep | :nap | :bed)
+  is_sleep = not is_wake and words.has_sleep(phrase.verbs)
   is_still = phrase.verbs.has(:still)
   (opening, closing): (Change, Change) = if is_wake {
     (if is_still { :still_awake } else { :woke }, :fell_asleep)

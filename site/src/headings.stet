@@ -1,9 +1,8 @@
 // Keeps track of headings such as "Ada:" and "Feeds:", which supply what the lines below leave out.
 import ./dates { Written }
-import ./dreams
-import ./phrases { Misread, Words, has_action }
+import ./phrases { Misread, Words }
 import ./pieces { Piece, word_at }
-import ./words
+import ./words { has_action, heads_part_of_day }
 
 pub type Heading {
   pub readonly words: Words = Words {},
@@ -26,7 +25,7 @@ pub fn Heading.read(edit self, said: Words, line: [Piece]) {
   ends_in_colon = line.last() == :colon
   if not ends_in_colon and is_about_parent(said, line) { return }
   keys = said.keys.filter_map(key => key)
-  unknown = said.remarks.filter(word => not is_part_of_day(words.key_of(word)))
+  unknown = said.remarks.filter(word => not heads_part_of_day(words.key_of(word)))
   has_idle_all = not said.is_all and keys.has("all")
   is_sentence = keys.any(key => makes_sentence(key)) or has_idle_all or has_parent_in_list(line)
   is_heading = not said.verbs.any(verb => verb is :hedge | :still)
@@ -51,7 +50,7 @@ pub fn Heading.read(edit self, said: Words, line: [Piece]) {
     if @is_waiting and @words.babies.is_empty() { @spans_babies = true }
     if not @spans_babies { @words.verbs.clear() }
     (@words.babies, @words.is_all, @is_waiting) = (said.babies, said.is_all, false)
-  } else if keys.any(key => is_part_of_day(key)) {
+  } else if keys.any(key => heads_part_of_day(key)) {
     if @is_waiting { @spans_day = true }
     if not @spans_day { @words.verbs.clear() }
   } else if unknown is [word] and words.is_capitalized(word) {
@@ -81,16 +80,17 @@ pub fn is_heading_beside(date: Written, said: Words, rest: [Piece]) -> Bool {
   said.keys.filter_map(key => key).all(key => {
     may_head_notes(key)
       or is_plural(key)
-      or dreams.is_word(key)
+      or words.is_dream_feed(key)
       or key is "am" | "pm"
       or (said.is_all and words.meaning_of(key) == :everyone)
   }) and not rest.any(piece => piece is :number(_))
 }
 
+// "Dad today" is a remark, where "Ben today" is a heading.
 fn may_head_notes(key: Str) -> Bool {
   key is "notes" | "note" | "log" | "list" | "diary" | "entries" | "version" | "and"
     or key is "shift" | "shifts" | "turn" | "nights"
-    or (is_part_of_day(key) and key != "today")
+    or (heads_part_of_day(key) and key != "today")
     or is_parent(key)
 }
 
@@ -109,10 +109,6 @@ fn has_parent_in_list(line: [Piece]) -> Bool {
     word_at(line, at) == "and"
       and (is_parent(word_at(line, at - 1)) or is_parent(word_at(line, at + 1)))
   }
-}
-
-fn is_part_of_day(key: Str) -> Bool {
-  key is "day" | "daytime" | "today" | "morning" | "afternoon" | "evening" | "night" | "overnight"
 }
 
 fn is_plural(key: Str) -> Bool { key is "naps" | "sleeps" | "wakings" | "feeds" | "bottles" }

@@ -80,9 +80,7 @@ fn Dated.has_word_for_waking(self) -> Bool {
   @rest.any(is_word_for_waking) or @comments.any(comment => comment.any(is_word_for_waking))
 }
 
-fn is_word_for_waking(piece: Piece) -> Bool {
-  piece is :word(word) and words.meaning_of(words.key_of(word)) == :wake
-}
+fn is_word_for_waking(piece: Piece) -> Bool { words.meaning_of_piece(piece) == :wake }
 
 fn after_date(all: [Piece]) -> [Piece] { all[(dates.date_at_start(all)?.1 else 0)..] }
 
@@ -177,8 +175,9 @@ fn Reader.meaning_of_line(self, line: Dated, text: Str) -> Line {
   var meant = @meaning_of(written.pieces)
 
   // Beside "all", a comment such as "(not Cleo)" or "(Cleo awake)" changes who is meant.
-  if meant.is_about_all() and line.comments.any(comment => @has_name(comment)) {
-    written = @pieces_of(line, text, comment => notes_waking(comment) or @has_name(comment))
+  if meant.is_about_all() and line.comments.any(comment => words.has_name(comment, @keys)) {
+    written =
+      @pieces_of(line, text, comment => notes_waking(comment) or words.has_name(comment, @keys))
     meant = @meaning_of(written.pieces)
   }
 
@@ -246,7 +245,9 @@ fn Reader.is_denied(self, found: [Phrase], line: Dated, text: Str) -> Bool {
   written = @pieces_of(
     line,
     text,
-    it => notes_waking(it) or denials.opens_with_denial(it) or (is_about_all and @has_name(it)),
+    it => notes_waking(it)
+      or denials.opens_with_denial(it)
+      or (is_about_all and words.has_name(it, @keys)),
   )
   denials.denies_sleep(written.pieces, found, start => @meaning_of(start))
 }
@@ -265,14 +266,12 @@ fn notes_waking(comment: [Piece]) -> Bool {
   }
 }
 
-fn Reader.has_name(self, written: [Piece]) -> Bool {
-  written.any(piece => piece is :word(word) and @keys.has(words.key_of(word)))
-}
-
 // An entry that can't be read still shows how its date was meant. A title such as "week 12"
 // doesn't.
 fn Reader.looks_like_entry(self, rest: [Piece]) -> Bool {
-  rest.any(piece => piece is :number(_)) and (@has_name(rest) or rest.any(is_action))
+  rest.any(piece => piece is :number(_))
+    and (words.has_name(rest, @keys)
+      or rest.any(piece => words.is_action(words.meaning_of_piece(piece))))
 }
 
 // The nights that the latest line may be about. Until its list reaches noon, it may still be about
@@ -289,12 +288,6 @@ fn Reader.may_start_date(self, rest: [Piece]) -> Bool {
   if dates.relative_day(rest) is some(day) { return day == :yesterday or @is_below_entry }
   is_title = @last_date is not none and @date == @last_date and @lists.last()?.date != @date
   not is_title and not @looks_like_entry(rest) and dates.ends_in_date(rest)
-}
-
-fn is_action(piece: Piece) -> Bool {
-  piece is :word(word)
-    and words.meaning_of(words.key_of(word)) is some(meaning)
-    and phrases.has_action([meaning])
 }
 
 fn Reader.start_date(edit self, written: Written, line: Dated, text: Str) {

@@ -2,11 +2,10 @@
 //
 // A line that could mean two things is refused. A guess could add sleep that never happened.
 import ./clauses { Timing, Token, Word, clauses_of, groups_of, is_still, leading_exception }
-import ./dreams
 import ./log { Baby, baby_count }
 import ./pieces { Piece, word_at }
 import ./times { When }
-import ./words { Meaning }
+import ./words { Meaning, has_action, has_sleep }
 
 pub type Misread =
   | bad_time(Text)
@@ -86,12 +85,11 @@ pub data Phrase {
 }
 
 fn Phrase.is_sleep(self) -> Bool {
-  @verbs.any(verb => verb is :sleep | :nap | :bed)
-    and not @verbs.any(verb => verb is :wake | :still)
+  has_sleep(@verbs) and not @verbs.any(verb => verb is :wake | :still)
 }
 
 fn Phrase.is_just_feed(self) -> Bool {
-  @verbs.has(:feed) and not @verbs.any(verb => verb is :sleep | :nap | :bed | :wake)
+  @verbs.has(:feed) and not has_sleep(@verbs) and not @verbs.has(:wake)
 }
 
 pub fn Phrase.is_whole_sleep(self) -> Bool {
@@ -118,7 +116,8 @@ pub fn Line.is_about_all(self) -> Bool {
 
 // `names` are the babies' keys, and `heading` supplies whatever the line leaves out.
 pub fn read_line(pieces: [Piece], names: [Text], heading: Words) -> Line {
-  is_by_baby = names.has(word_at(pieces, 0))
+  // Only her name as it's written keeps a label, so the "Ada's:" of "Ada's: Ben up 2am" is dropped.
+  is_by_baby = words.baby_called(word_at(pieces, 0), names) is not none
   written = if is_by_baby { pieces } else { words.without_author(pieces) }
   var reading = Reading { carried: heading }
   for clause in clauses_of(written, names, heading.is_all) {
@@ -255,8 +254,7 @@ fn Reading.end_aside(edit self) {
   @refuse_counted_wakings(aside)
 
   // "Cleo down 7pm, still awake" isn't a sleep.
-  is_after_sleep =
-    @carried.verbs.any(verb => verb is :sleep | :nap | :bed) and not @carried.verbs.has(:wake)
+  is_after_sleep = has_sleep(@carried.verbs) and not @carried.verbs.has(:wake)
   if is_after_sleep and aside.says_still_awake() { fail Misread.unclear }
 
   // "Ada woke 2am, all but Ada slept on" takes nothing from an entry further back.
@@ -326,7 +324,7 @@ fn split_at_time(group: [Token], names: [Text]) -> (Words, Timing?, Words) {
           not is_set_off and (has_action(side.verbs) or (when is not none and not side.is_all))
       }
       :dream_remark => side.has_dream_remark = true
-      :rough_length => match side.verbs.last_where(verb => has_action([verb])) {
+      :rough_length => match side.verbs.last_where(verb => words.is_action(verb)) {
         none => side.has_rough_length = true
         some(verb) => if verb != :feed { fail Misread.rough_length }
       }
@@ -352,7 +350,7 @@ fn split_at_time(group: [Token], names: [Text]) -> (Words, Timing?, Words) {
 fn Words.add_word(edit self, word: Word, names: [Text]) {
   // In "B had a nap", the "a" isn't baby A.
   is_article = word.text == "a" and not @babies.is_empty()
-  if not is_article and names.find(word.key) is some(index) and Baby.of(index) is some(baby) {
+  if not is_article and words.baby_called(word.key, names) is some(baby) {
     @babies.push(baby)
     @named.push(baby)
     @keys.push(none)
@@ -360,7 +358,7 @@ fn Words.add_word(edit self, word: Word, names: [Text]) {
   }
 
   @keys.push(word.key)
-  if word.meaning == :feed and dreams.is_word(word.key) { @verbs.push(:dream) }
+  if word.meaning == :feed and words.is_dream_feed(word.key) { @verbs.push(:dream) }
   match word.meaning {
     some(:everyone) => (@babies, @is_all) = ([0, 1, 2], true)
     some(:exception | :still) => @remarks.push(word.text)
@@ -412,10 +410,9 @@ fn Words.adds_baby_to(self, entry: Phrase) -> Bool {
   }
 
   @verbs.any(verb => match verb {
-    :sleep | :nap | :bed => entry.is_sleep()
     :wake => not entry.is_sleep()
     :feed => entry.verbs.has(:feed)
-    else => false
+    else => words.is_sleep(verb) and entry.is_sleep()
   })
 }
 
@@ -431,10 +428,6 @@ pub fn Words.is_only_names(self) -> Bool { @verbs.is_empty() and @remarks.is_emp
 // Whether these words say so of whoever the line is already about.
 fn Words.says_still_awake(self) -> Bool {
   @babies.is_empty() and @left_out.is_empty() and @verbs.has(:still) and @verbs.has(:wake)
-}
-
-pub fn has_action(verbs: [Meaning]) -> Bool {
-  verbs.any(verb => verb is :sleep | :nap | :bed | :wake | :feed)
 }
 
 fn is_range(when: When) -> Bool { when is not :at(_) }

@@ -67,7 +67,7 @@ pub fn take_dashed(pieces: [Piece], edit at: Int) -> Dashed? {
   [:dash, :number(digits), ..] = pieces[next..] else return none
   suffix = word_at(pieces, next + 2)
   if digits.size != 3 or digits.to_int() is none { return none }
-  if suffix is "am" | "pm" | "ish" or is_unit(suffix) { return none }
+  if is_suffix(suffix) or is_unit(suffix) { return none }
   if time_of(digits, "") is some(end) and minutes_between(start, end) <= hour { return none }
   at = next + 2
   Dashed { start, digits }
@@ -86,9 +86,16 @@ pub fn begins_at(pieces: [Piece], at: Int) -> Bool {
 
 // Whether a time of day comes just before `at`.
 pub fn ends_at(pieces: [Piece], at: Int) -> Bool {
-  word_at(pieces, at - 1) is "am" | "pm" | "ish" | "noon" | "midday" | "midnight"
+  is_last_word(word_at(pieces, at - 1))
     or (pieces.get(at - 1) is some(:number(text)) and is_time_of_day(text))
 }
+
+// Whether a time of day can end with this word.
+pub fn is_last_word(word: Str) -> Bool { is_suffix(word) or is_named_time(word) }
+
+fn is_suffix(word: Str) -> Bool { word is "am" | "pm" | "ish" }
+
+fn is_named_time(word: Str) -> Bool { word is "noon" | "midday" | "midnight" }
 
 fn take_end(start: Time, pieces: [Piece], edit at: Int) -> When {
   var next = at + 1
@@ -115,7 +122,7 @@ fn is_dash(pieces: [Piece], at: Int) -> Bool {
 }
 
 fn take_time(pieces: [Piece], edit at: Int) -> Time? {
-  if word_at(pieces, at) is "noon" | "midday" | "midnight" {
+  if is_named_time(word_at(pieces, at)) {
     at += 1
     return Time {
       minutes: if word_at(pieces, at - 1) == "midnight" { 0 } else { 12 * hour },
@@ -127,7 +134,7 @@ fn take_time(pieces: [Piece], edit at: Int) -> Time? {
   suffix = word_at(pieces, at + 1)
   if is_unit(suffix) { return none }
   time = time_of(text, suffix) else fail BadTime { text }
-  at += if suffix is "am" | "pm" | "ish" { 2 } else { 1 }
+  at += if is_suffix(suffix) { 2 } else { 1 }
   time
 }
 

@@ -1,6 +1,6 @@
 // What the words in a line of notes mean, and which of them are the babies' names.
 import unicode
-import ./dreams
+import ./log { Baby }
 import ./pieces { Piece, word_at }
 import ./times
 
@@ -53,8 +53,49 @@ pub table meaning_of(word: Str) -> Meaning? {
 }
 
 fn meaning_by_form(word: Str) -> Meaning? {
-  if dreams.is_word(word) { return :feed }
+  if is_dream_feed(word) { return :feed }
   if word.ends_with("n't") { :hedge } else { none }
+}
+
+// What a piece means by its key, so that "Dad's" is a parent.
+pub fn meaning_of_piece(piece: Piece) -> Meaning? {
+  if piece is :word(word) { meaning_of(key_of(word)) } else { none }
+}
+
+// What the word at `at` means just as it's written. That's for a word which has to stand by itself,
+// as the "Dad" of "Dad all night feed 2am" does and the "Dad's" of "Dad's all night" doesn't.
+pub fn meaning_as_written(pieces: [Piece], at: Int) -> Meaning? { meaning_of(word_at(pieces, at)) }
+
+pub fn is_sleep(meaning: Meaning?) -> Bool { meaning is some(:sleep | :nap | :bed) }
+
+// An action is a sleep, a waking or a feed.
+pub fn is_action(meaning: Meaning?) -> Bool { is_sleep(meaning) or meaning is some(:wake | :feed) }
+
+pub fn has_sleep(verbs: [Meaning]) -> Bool { verbs.any(verb => is_sleep(verb)) }
+
+pub fn has_action(verbs: [Meaning]) -> Bool { verbs.any(verb => is_action(verb)) }
+
+// Whether a word is one for a dream feed by itself. Takes a word in lower case.
+pub fn is_dream_feed(key: Str) -> Bool {
+  key is "df" | "dfs" | "dreamfeed" | "dreamfeeds" | "dreamfed" | "dream-feed" | "dream-feeds"
+}
+
+// Where the two words of "dream feed" end, if they begin at `at`.
+pub fn end_of_dream_feed(pieces: [Piece], at: Int) -> Int? {
+  some(:word(first)) = pieces.get(at) else return none
+  if not first.equals_no_case_ascii("dream") { return none }
+  second = if pieces.get(at + 1) == :dash { at + 2 } else { at + 1 }
+  if word_at(pieces, second) is "feed" | "feeds" | "fed" | "feeding" { second + 1 } else { none }
+}
+
+// These say how long after "all", as in "all night".
+pub fn is_part_of_day(key: Str) -> Bool {
+  key is "night" | "day" | "morning" | "afternoon" | "evening"
+}
+
+// A heading has three more. They don't say how long, so "all overnight" is still the babies.
+pub fn heads_part_of_day(key: Str) -> Bool {
+  is_part_of_day(key) or key is "daytime" | "overnight" | "today"
 }
 
 pub fn key_of(word: Str) -> Text {
@@ -66,6 +107,24 @@ pub fn key_of(word: Str) -> Text {
 fn without_possessive(word: Str) -> Text {
   plain = word.replace("’", "'")
   plain.strip_suffix("'s") else plain
+}
+
+// `names` are the babies' keys.
+pub fn baby_called(key: Str, names: [Text]) -> Baby? {
+  Baby.of(try names.find_where(name => name == key))
+}
+
+pub fn baby_at(pieces: [Piece], at: Int, names: [Text]) -> Baby? {
+  some(:word(word)) = pieces.get(at) else return none
+  baby_called(key_of(word), names)
+}
+
+pub fn is_name_at(pieces: [Piece], at: Int, names: [Text]) -> Bool {
+  baby_at(pieces, at, names) is not none
+}
+
+pub fn has_name(pieces: [Piece], names: [Text]) -> Bool {
+  any at in 0..pieces.size { is_name_at(pieces, at, names) }
 }
 
 // A lone capital A is a baby's initial.
@@ -160,7 +219,7 @@ fn names_in(pieces: [Piece]) -> List<Text> {
 
   for at, piece in pieces {
     match piece {
-      :word(word) if could_be_name(word) and dreams.end_of_two_words(pieces, at) is none => {
+      :word(word) if could_be_name(word) and end_of_dream_feed(pieces, at) is none => {
         follows_name = is_expected or (is_excepted and is_capitalized(word))
         if follows_name { names.push(word) }
         (is_expected, is_excepted) = (false, false)
