@@ -2,7 +2,7 @@
 import ./everyone
 import ./exceptions
 import ./log { Baby }
-import ./phrases { Misread }
+import ./misread { Misread }
 import ./pieces { Piece, word_at }
 import ./rough
 import ./times { Dashed, When }

@@ -1,7 +1,7 @@
 // Reads the words that leave a baby out of "all", such as "but Cleo" or "apart from Ada and Ben".
 import ./everyone
 import ./log { Baby }
-import ./phrases { Misread }
+import ./misread { Misread }
 import ./pieces { Piece, word_at }
 import ./words { baby_at }
 

@@ -4,7 +4,8 @@ import ./clock
 import ./feeds { Feed }
 import ./lane { Change, Mark, Source }
 import ./log { Baby, Entries, Log }
-import ./phrases { Misread, Phrase }
+import ./misread { Misread }
+import ./phrases { Phrase }
 import ./placing { Clue, Cursor }
 import ./stretches { Span }
 import ./words

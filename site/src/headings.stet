@@ -1,6 +1,7 @@
 // Keeps track of headings such as "Ada:" and "Feeds:", which supply what the lines below leave out.
 import ./dates { Written }
-import ./phrases { Misread, Words }
+import ./misread { Misread }
+import ./phrases { Words }
 import ./pieces { Piece, word_at }
 import ./words { has_action, heads_part_of_day }
 

@@ -7,7 +7,8 @@ import ./exceptions
 import ./facts { Fact }
 import ./headings { Heading }
 import ./log { Log }
-import ./phrases { Line, Misread, Phrase, Words }
+import ./misread { Misread }
+import ./phrases { Line, Phrase, Words }
 import ./pieces { Piece }
 import ./placing { Cursor }
 import ./rough
