@@ -11,7 +11,7 @@ import ./words { is_name_at }
 // Whether a comment may be the amount of the name before it, as in "Ada (90)".
 pub fn is_amount(comment: [Piece]) -> Bool {
   volume = if word_at(comment, 0) == "only" { comment[1..] } else { comment }
-  comment is [:number(_)] or (volume is [:number(_), _] and times.is_volume(word_at(volume, 1)))
+  (comment is [only] and only.is_number()) or (volume.size == 2 and is_volume_at(volume, 0))
 }
 
 // A baby who has an amount above zero, and the place of its feed among the line's phrases.
@@ -102,8 +102,7 @@ fn served(pieces: [Piece], from: Int, names: [Text], is_in_brackets: Bool) -> Li
   for at in from..pieces.size {
     if words.baby_at(pieces, at, names) is some(baby) { waiting.push(baby) }
     end = end_of_amount(pieces, at, names, is_in_brackets) else continue
-    is_above_zero =
-      pieces[at..end].any(it => it is :number(text) and text.bytes.any(byte => byte is '1'..='9'))
+    is_above_zero = pieces[at..end].any(is_more_than_nothing)
     if is_above_zero { babies.extend(waiting) }
     waiting.clear()
   }
@@ -161,24 +160,39 @@ fn end_of_remark(pieces: [Piece], from: Int, names: [Text], is_in_brackets: Bool
 }
 
 fn end_of_amount(pieces: [Piece], at: Int, names: [Text], is_in_brackets: Bool) -> Int? {
+  if is_volume_at(pieces, at) { return at + 2 }
   :number(text) = pieces[at] else {
     end = try end_of_comment(pieces, at)
     is_marked = pieces[at] == :bracket or times.is_volume(word_at(pieces, end - 2))
     return if is_marked and not is_in_brackets { end } else { none }
   }
 
-  unit = word_at(pieces, at + 1)
-  if times.is_volume(unit) { return at + 2 }
-
   // "6:30", "6.30", "1830", "7pm" and "at 7" are times.
   (whole, decimals) = text.cut('.')
   number = try whole.to_int()
   var next = at
   _ = times.take_when(pieces, edit next) catch _ { none }
-  is_plain = whole.size <= 3 and decimals?.size != 2 and next <= at + 1 and not times.is_unit(unit)
+  is_plain = whole.size <= 3
+    and decimals?.size != 2
+    and next <= at + 1
+    and not times.is_unit(word_at(pieces, at + 1))
   follows_name = pieces[at - 1] is :colon | :dash or is_name_at(pieces, at - 1, names)
   if is_in_brackets and is_plain and (follows_name or number > 24) { at + 1 } else { none }
 }
+
+fn is_volume_at(pieces: [Piece], at: Int) -> Bool {
+  pieces[at].is_number() and times.is_volume(word_at(pieces, at + 1))
+}
+
+fn is_more_than_nothing(piece: Piece) -> Bool {
+  match piece {
+    :number(text) => has_digit_above_zero(text)
+    :rough(numbers) => numbers.any(text => has_digit_above_zero(text))
+    else => false
+  }
+}
+
+fn has_digit_above_zero(number: Str) -> Bool { number.bytes.any(byte => byte is '1'..='9') }
 
 // The end of a comment that's only an amount, if one begins at `at`.
 fn end_of_comment(pieces: [Piece], at: Int) -> Int? {

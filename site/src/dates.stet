@@ -51,7 +51,8 @@ fn is_remark(pieces: [Piece]) -> Bool {
 // `taken` are the date's pieces. Only the text has all the signs that could set it off.
 pub fn Written.runs_on(self, taken: [Piece], text: Str) -> Bool {
   if self is not (:weekday(_) | :numbers(_, _, none)) { return false }
-  [:word(date) | :number(date)] = taken.filter(piece => piece != :dash)[..] else return false
+  [only] = taken.filter(piece => piece != :dash)[..] else return false
+  date = if only is :word(word) { word } else { only.digits() else return false }
   after = text.cut_text(date).1 else return false
   [next, ..] = unicode.trim(after).chars.list()[..] else return false
   unicode.is_letter(next) or next.is_digit() or next is '&' | '+'
@@ -92,7 +93,7 @@ fn in_numbers(pieces: [Piece]) -> (Written, Int)? {
     return (:calendar(try day.to_int(), try month.to_int(), try year.to_int()), 5)
   }
 
-  [:number(text), ..] = pieces else return none
+  text = try (try pieces.first()).digits()
 
   // With one dot, as in 4.10, it's a time.
   parts = text.replace(".", "/").split('/').list().filter_map(part => part.to_int())
@@ -128,7 +129,8 @@ fn with_month_name(pieces: [Piece]) -> (Written, Int)? {
 }
 
 fn is_end_of_time(pieces: [Piece]) -> Bool {
-  pieces is [:dash, :number(_) | :question, ..] or word_at(pieces, 0) is "am" | "pm" | "to"
+  pieces is [:dash, :number(_) | :rough(_) | :question, ..]
+    or word_at(pieces, 0) is "am" | "pm" | "to"
 }
 
 fn whole_number_at(pieces: [Piece], at: Int) -> Int? {

@@ -55,7 +55,7 @@ fn begins_at(pieces: [Piece], at: Int) -> Bool {
   var remark = List<Text>()
   for next in at..pieces.size {
     if sets_off(pieces, next) { break }
-    if pieces[next] is :number(_) or remark.size > 3 { return false }
+    if pieces[next].is_number() or remark.size > 3 { return false }
     if pieces[next] is :word(word) { remark.push(words.key_of(word)) }
   }
 

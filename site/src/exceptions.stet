@@ -55,7 +55,7 @@ pub fn begins_at(pieces: [Piece], at: Int, names: [Text]) -> Bool {
 // Cleo, who woke 2am", only the second gives Cleo an entry of her own.
 pub fn punctuations(pieces: [Piece], names: [Text]) -> List<List<Piece>> {
   var ways = List<List<Piece>>()
-  time = pieces.find_where(piece => piece is :number(_)) else return ways
+  time = pieces.find_where(piece => piece.is_number()) else return ways
   for at in time..pieces.size {
     if not begins_at(pieces, at, names) { continue }
     if ways.is_empty() { ways.push(pieces) }

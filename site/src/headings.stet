@@ -2,7 +2,7 @@
 import ./dates { Written }
 import ./misread { Misread }
 import ./phrases { Words }
-import ./pieces { Piece, word_at }
+import ./pieces { Piece, has_number, word_at }
 import ./words { has_action, heads_part_of_day }
 
 pub type Heading {
@@ -32,7 +32,7 @@ pub fn Heading.read(edit self, said: Words, line: [Piece]) {
   is_heading = not said.verbs.any(verb => verb is :hedge | :still)
     and (ends_in_colon or (unknown.is_empty() and not is_sentence))
   (has_babies, has_verbs) = (not said.babies.is_empty(), has_action(said.verbs))
-  if has_verbs and not ends_in_colon and (has_idle_all or line.any(piece => piece is :number(_))) {
+  if has_verbs and not ends_in_colon and (has_idle_all or has_number(line)) {
     // "6 feeds" and "Up all night" are entries.
     fail Misread.no_time
   } else if has_babies and has_verbs {
@@ -84,7 +84,7 @@ pub fn is_heading_beside(date: Written, said: Words, rest: [Piece]) -> Bool {
       or words.is_dream_feed(key)
       or key is "am" | "pm"
       or (said.is_all and words.meaning_of(key) == :everyone)
-  }) and not rest.any(piece => piece is :number(_))
+  }) and not has_number(rest)
 }
 
 // "Dad today" is a remark, where "Ben today" is a heading.

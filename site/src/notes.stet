@@ -260,7 +260,7 @@ fn notes_waking(comment: [Piece]) -> Bool {
   meanings = keys.filter_map(key => words.meaning_of(key))
   if meanings.first_where(it => it is :wake | :hedge | :parent) != :wake { return false }
   keys.any(key => words.is_counting(key)) or any at in 0..comment.size {
-    comment[at] is :number(_)
+    comment[at].is_number()
       and pieces.word_at(comment, at - 1) is not ("for" | "after")
       and (not times.is_unit(pieces.word_at(comment, at + 1))
         or rough.end_of_length(comment, at) is not none)
@@ -270,7 +270,7 @@ fn notes_waking(comment: [Piece]) -> Bool {
 // An entry that can't be read still shows how its date was meant. A title such as "week 12"
 // doesn't.
 fn Reader.looks_like_entry(self, rest: [Piece]) -> Bool {
-  rest.any(piece => piece is :number(_))
+  pieces.has_number(rest)
     and (words.has_name(rest, @keys)
       or rest.any(piece => words.is_action(words.meaning_of_piece(piece))))
 }

@@ -3,10 +3,12 @@ import unicode
 import ./rough
 import ./times
 
-// A number keeps its inner signs, as in "7:30", "9.15" and "4/1/27", and in the "3-4" of "3-4oz".
+// A number keeps its inner signs, as in "7:30", "9.15" and "4/1/27".
 pub type Piece =
   | word(Text)
   | number(Text)
+  // The numbers of a rough quantity, such as "3-4oz" or "3 1/2 oz". Its unit is the next piece.
+  | rough(numbers: List<Text>)
   | dash
   | comma
   | colon
@@ -17,6 +19,20 @@ pub type Piece =
   | dream_remark
 
 pub fn Piece.ends_clause(self) -> Bool { self is :comma | :bracket | :hash | :dream_remark }
+
+pub fn Piece.is_number(self) -> Bool { self is :number(_) | :rough(_) }
+
+pub fn has_number(pieces: [Piece]) -> Bool { pieces.any(piece => piece.is_number()) }
+
+// What's tried as a time or a date. A rough quantity's numbers run together there, so that hardly
+// any is taken for one.
+pub fn Piece.digits(self) -> Text? {
+  match self {
+    :number(text) => text
+    :rough(numbers) => numbers.join("-")
+    else => none
+  }
+}
 
 // Leaves out comments, which are whatever is in round brackets, or after a "#" that doesn't begin
 // the line.
@@ -160,5 +176,6 @@ expect pieces_of("Zoë: 7.30p.m.–? (in the car), didn't # oops")
 expect pieces_keeping("up (a) (2) # 3", comment => comment is [:number(_)])
   == [:word("up"), :bracket, :number("2"), :bracket, :hash, :number("3"), :hash]
 
+expect pieces_of("3-4 1/2 oz") == [:rough(["3", "4", "1/2"]), :word("oz")]
 expect pieces_of("12. Anne-Marie") == [:word("Anne-Marie")]
 expect pieces_of("## 4/1/27.") == [:number("4/1/27")]

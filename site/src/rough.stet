@@ -2,13 +2,15 @@
 import ./pieces { Piece, word_at }
 import ./times
 
-// Each such quantity becomes one number with dashes in it, which is followed by its unit.
+// Each such quantity becomes one piece, which is followed by its unit.
 // `tight` has the places of the signs that have a digit on each side.
 pub fn join_quantities(pieces: [Piece], tight: Set<Int>) -> List<Piece> {
   var joined = List<Piece>(), at = 0
   while at < pieces.size {
     if unit_of(pieces, at, tight) is some(unit) {
-      joined.push(:number(pieces[at..unit].filter_map(number_of).join("-")))
+      // The "4ish" of "4ish oz" is just its number.
+      numbers = pieces[at..unit].filter_map(piece => piece.digits())
+      joined.push(if numbers is [only] { :number(only) } else { :rough(numbers) })
       at = unit
     } else {
       joined.push(pieces[at])
@@ -21,12 +23,8 @@ pub fn join_quantities(pieces: [Piece], tight: Set<Int>) -> List<Piece> {
 
 // Where it ends, if a length such as "10-15 min" begins at `at`.
 pub fn end_of_length(pieces: [Piece], at: Int) -> Int? {
-  some(:number(text)) = pieces.get(at) else return none
-  if text.has('-') and times.is_length_unit(word_at(pieces, at + 1)) { at + 2 } else { none }
-}
-
-fn number_of(piece: Piece) -> Text? {
-  if piece is :number(text) { text } else { none }
+  if pieces.get(at) is not some(:rough(_)) { return none }
+  if times.is_length_unit(word_at(pieces, at + 1)) { at + 2 } else { none }
 }
 
 // The place of its unit, if a rough quantity begins at `at`.

@@ -130,7 +130,7 @@ fn take_time(pieces: [Piece], edit at: Int) -> Time? {
     }
   }
 
-  some(:number(text)) = pieces.get(at) else return none
+  text = try (try pieces.get(at)).digits()
   suffix = word_at(pieces, at + 1)
   if is_unit(suffix) { return none }
   time = time_of(text, suffix) else fail BadTime { text }

@@ -1,7 +1,7 @@
 // What the words in a line of notes mean, and which of them are the babies' names.
 import unicode
 import ./log { Baby }
-import ./pieces { Piece, word_at }
+import ./pieces { Piece, has_number, word_at }
 import ./times
 
 // A hedge turns a phrase round, or moves its time, in a way that isn't understood.
@@ -163,7 +163,7 @@ pub fn without_author(pieces: [Piece]) -> [Piece] {
 // The names in a line such as "Babies: Ada, Ben and Cleo".
 pub fn declared_names(pieces: [Piece]) -> List<Text>? {
   if word_at(pieces, 0) is not ("babies" | "names" | "triplets") { return none }
-  if pieces.get(1) != :colon or pieces.any(piece => piece is :number(_)) { return none }
+  if pieces.get(1) != :colon or has_number(pieces) { return none }
   names = pieces[2..].filter_map(piece => {
     if piece is :word(word) and key_of(word) != "and" { some(word) } else { none }
   })
@@ -212,7 +212,7 @@ data Candidate { name: Text, order: Int, count: Int = 0 }
 fn names_in(pieces: [Piece]) -> List<Text> {
   var names = List<Text>(), is_expected = true, follows_name = false
   var says_all = false, is_excepted = false
-  has_time = pieces.any(piece => piece is :number(_))
+  has_time = has_number(pieces)
   if not has_time {
     return if pieces is [:word(word), :colon] and could_be_name(word) { [word] } else { [] }
   }
@@ -244,6 +244,6 @@ fn is_remark(pieces: [Piece], comma: Int) -> Bool {
   clause = rest[..rest.find(:comma) else rest.size]
   clause is [:word(word), ..]
     and is_lower_case(word)
-    and not clause.any(piece => piece is :number(_))
-    and pieces[..comma].any(piece => piece is :number(_))
+    and not has_number(clause)
+    and has_number(pieces[..comma])
 }
