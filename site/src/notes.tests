@@ -3096,3 +3096,7 @@ test "after a day that's left out, weekdays with titles are listed until one is 
   expect nights_noted(lines).filter(night => night.minutes() == 720).map(night => night.day)
     == [monday, monday + 4]
 }
+
+test "a rough amount from zero doesn't make the reader panic" {
+  expect entries(["all fed 6pm (90) {each("0-4oz", "24-4oz")} Ada"]) == entries(["all fed 6pm"])
+}

@@ -149,8 +149,11 @@ fn time_of(text: Str, suffix: Str) -> Time? {
     return Time { minutes: (hours % 12 + half) * hour + minutes, style: :with_half }
   }
 
+  // The "-4" of a rough "0-4" would be minutes before the day began.
+  since_midnight = hours % 24 * hour + minutes
+  if since_midnight < 0 { return none }
   is_bare = 1 <= hours <= 12 and not hours_text.starts_with("0")
-  Time { minutes: hours % 24 * hour + minutes, style: if is_bare { :bare } else { :in_24_hours } }
+  Time { minutes: since_midnight, style: if is_bare { :bare } else { :in_24_hours } }
 }
 
 // Takes "7", "7:30", "7.30" or "730" apart.
