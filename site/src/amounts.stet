@@ -1,202 +1,116 @@
-// Skips what each baby drank, as in "all fed 6pm, Ada 90ml, Ben 120ml". An amount only matters for
-// a baby who was excepted, since it shows that she fed after all.
-import ./everyone
-import ./exceptions
-import ./log { Baby }
-import ./phrases { Line, Phrase }
+// Tells a number that's an amount from one that's a time. A number is an amount in four places:
+//
+// - before a unit, as in "90ml" or "3-4oz", where times.stet never takes it for a time
+// - by itself after a word for a feed, as in "fed 2am 120"
+// - after a feed's time and a dash, as in "fed 2am - 120"
+// - in brackets, as in "Ada (90)" or "(Ada 90)"
+import ./clock { hour }
+import ./misread { Misread }
 import ./pieces { Piece, word_at }
-import ./times
-import ./words { is_name_at }
+import ./times { Time, When }
+import ./words { Meaning, is_name_at }
+
+// A smaller number could be an hour.
+const least_bare_amount = 25
+
+// No bottle holds this many milliliters.
+const too_much_milk = 400
+
+fn is_volume_at(pieces: [Piece], at: Int) -> Bool {
+  pieces[at].is_number() and times.is_volume(word_at(pieces, at + 1))
+}
+
+// In "fed 2am 120", the 120 is milliliters.
+pub fn is_bare_at(pieces: [Piece], at: Int) -> Bool {
+  :number(text) = pieces[at] else return false
+  text.size <= 3
+    and (text.to_int() else 0) >= least_bare_amount
+    and word_at(pieces, at + 1) is not ("am" | "pm")
+    and pieces[..at].any(it => words.meaning_of_piece(it) == :feed)
+}
+
+// A time, a dash and three digits, as in "2am - 120". They may be its end, or a feed's amount.
+pub type Dashed { start: Time, end: Time?, digits: Text, amount: Int }
+
+// Reads one of those that wouldn't end within the hour, if it begins at `at`, and moves past it.
+pub fn take_dashed(pieces: [Piece], edit at: Int) -> Dashed? {
+  var next = at
+  start = try (times.take_time(pieces, edit next) catch _ { none })
+  [:dash, :number(digits), ..] = pieces[next..] else return none
+  suffix = word_at(pieces, next + 2)
+  if digits.size != 3 or times.is_suffix(suffix) or times.is_unit(suffix) { return none }
+  (amount, end) = (try digits.to_int(), times.time_of(digits, ""))
+  if end is some(time) and times.minutes_between(start, time) <= hour { return none }
+  at = next + 2
+  Dashed { start, end, digits, amount }
+}
+
+// The digits are an amount in a feed, and the end of any other entry. `verbs_with` gives the verbs
+// that the entry would have with each reading.
+pub fn Dashed.when(self, verbs_with: fn(When) -> List<Meaning> fails Misread) -> When {
+  alone = When.at(@start)
+  verbs = verbs_with(alone) catch _ { [] }
+  is_feed = verbs.has(:feed) and not words.note_a_sleep(verbs)
+  end = @end else {
+    return if is_feed { alone } else { fail Misread.bad_time(@digits) }
+  }
+
+  range = When.between(@start, end)
+
+  // With no verb after a feed, a time is a feed too but a range is a sleep. Only the size tells
+  // "fed 11pm, 2am - 120" from "fed 6pm, 7pm-630".
+  is_amount = is_feed and (@amount < too_much_milk or not words.note_a_sleep(verbs_with(range)))
+  if is_amount { alone } else { range }
+}
 
 // Whether a comment may be the amount of the name before it, as in "Ada (90)".
-pub fn is_amount(comment: [Piece]) -> Bool {
+pub fn is_whole_comment(comment: [Piece]) -> Bool {
   volume = if word_at(comment, 0) == "only" { comment[1..] } else { comment }
   (comment is [only] and only.is_number()) or (volume.size == 2 and is_volume_at(volume, 0))
 }
 
-// A baby who has an amount above zero, and the place of its feed among the line's phrases.
-pub data Serving { baby: Baby, feed: Int }
-
-pub data Skipped { pieces: List<Piece>, servings: List<Serving> = [] }
-
-// Takes out each name with an amount that comes after a feed of all, and any comment that's only an
-// amount. `read` reads the start of the line.
-pub fn skip<E>(pieces: [Piece], names: [Text], read: fn([Piece]) -> Line fails E) -> Skipped {
-  if not may_have_amount(pieces) { return Skipped { pieces } }
-  var kept = List<Piece>(), servings = List<Serving>()
-  var at = 0, is_in_brackets = false, has_skipped = false, remark_end = 0
-  while at < pieces.size {
-    // "Ada 90ml but Cleo 30ml" leaves nobody out.
-    from = if has_skipped and word_at(pieces, at) == "but" { at + 1 } else { at }
-    if end_of_remark(pieces, from, names, is_in_brackets) is some(end)
-        and feed_of(pieces[from..end], kept, read) is some(feed) {
-      for baby in served(pieces[..end], from, names, is_in_brackets) {
-        servings.push(Serving { baby, feed })
-      }
-
-      if is_skipped(pieces[from..end], kept, read) {
-        // A dash that's left hanging would make "7pm" into "7pm-?".
-        if kept.last() == :dash { _ = kept.pop() }
-        (at, has_skipped) = (end, true)
-        continue
-      }
-
-      remark_end = end
-    }
-
-    if not is_in_brackets and end_of_comment(pieces, at) is some(end) {
-      at = end
-    } else if at < remark_end and word_at(pieces, at) == "only" {
-      // It would make an entry with no verb of its own unclear.
-      at += 1
-    } else {
-      if pieces[at] == :bracket { is_in_brackets = not is_in_brackets }
-      kept.push(pieces[at])
-      at += 1
-    }
-  }
-
-  Skipped { pieces: kept, servings }
+// The end of such a comment, if one begins at `at`.
+pub fn end_of_comment(pieces: [Piece], at: Int) -> Int? {
+  if pieces[at] is not (:bracket | :hash) { return none }
+  size = try pieces[at + 1..].find(pieces[at])
+  if is_whole_comment(pieces[at + 1..at + 1 + size]) { at + size + 2 } else { none }
 }
 
-// Gives each feed of all to the babies who were excepted from it, but have an amount and no time.
-pub fn put_back(take found: List<Phrase>, servings: [Serving]) -> List<Phrase> {
-  for Serving { baby, feed } in servings {
-    // The rest of the line may have shown it to be one baby's, as in "6:30 Cleo 100ml".
-    if found.get(feed).map(is_feed_of_all) != true { continue }
-    end = feed + 1 + (found[feed + 1..].find_where(is_feed_of_all) else (found.size - feed - 1))
-    if found[feed..end].any(it => it.verbs.has(:feed) and it.babies.has(baby)) { continue }
-    found[feed].babies.push(baby)
-    found[feed].babies.sort()
-    found[feed].only_fed.push(baby)
+// Where it ends, if an amount that may be one baby's begins at `at`. It needs a unit or brackets,
+// since a plain number beside a name is otherwise that baby's time.
+pub fn end_beside_name(pieces: [Piece], at: Int, names: [Text], is_in_brackets: Bool) -> Int? {
+  if is_volume_at(pieces, at) { return at + 2 }
+  if is_in_brackets {
+    return if is_plain_at(pieces, at, names) { at + 1 } else { none }
   }
 
-  found
+  end = try end_of_comment(pieces, at)
+  if pieces[at] == :bracket or times.is_volume(word_at(pieces, end - 2)) { end } else { none }
 }
 
-fn is_feed_of_all(phrase: Phrase) -> Bool { phrase.is_all and phrase.verbs.has(:feed) }
+// In brackets, "Ada 7" and "90" are amounts. "6:30", "6.30", "1830", "7pm" and "at 7" are times.
+fn is_plain_at(pieces: [Piece], at: Int, names: [Text]) -> Bool {
+  :number(text) = pieces[at] else return false
+  (whole, decimals) = text.cut('.')
+  number = whole.to_int() else return false
+  var next = at
+  _ = times.take_when(pieces, edit next) catch _ { none }
+  is_alone = next <= at + 1 and not times.is_unit(word_at(pieces, at + 1))
+  follows_name = pieces[at - 1] is :colon | :dash or is_name_at(pieces, at - 1, names)
+  whole.size <= 3
+    and decimals?.size != 2
+    and is_alone
+    and (follows_name or number >= least_bare_amount)
+}
 
-// A quick look, since most lines have none.
-fn may_have_amount(pieces: [Piece]) -> Bool {
+// A quick look for an amount that may be one baby's, since most lines have none.
+pub fn may_be_among(pieces: [Piece]) -> Bool {
   pieces.any(
     piece => piece is :bracket | :hash
       or (piece is :word(word) and word.size <= 3 and times.is_volume(word.lower_ascii()))
   )
 }
 
-// The place of the feed of all that a remark's amounts belong to, among the phrases before it.
-fn feed_of<E>(remark: [Piece], before: [Piece], read: fn([Piece]) -> Line fails E) -> Int? {
-  :entries(found) =
-    (read(exceptions.without_opening(before)) catch _ { return none }) else return none
-  feed = try found.find_last_where(is_feed_of_all)
-
-  // In "all fed 6pm, down 7pm (Cleo 8)", the 8 is a time.
-  has_unit = any at in 0..remark.size { times.is_volume(word_at(remark, at)) }
-  if has_unit or not found[feed + 1..].any(phrase => phrase.is_all) { feed } else { none }
-}
-
-// The babies whose amounts are above zero, in a remark that runs from `from` to the end. A name has
-// the next amount, or else the one before it, as in "60ml Cleo".
-fn served(pieces: [Piece], from: Int, names: [Text], is_in_brackets: Bool) -> List<Baby> {
-  var babies = List<Baby>(), waiting = List<Baby>(), is_above_zero = false
-  for at in from..pieces.size {
-    if words.baby_at(pieces, at, names) is some(baby) { waiting.push(baby) }
-    end = end_of_amount(pieces, at, names, is_in_brackets) else continue
-    is_above_zero = pieces[at..end].any(is_more_than_nothing)
-    if is_above_zero { babies.extend(waiting) }
-    waiting.clear()
-  }
-
-  if is_above_zero { babies + waiting } else { babies }
-}
-
-fn is_skipped<E>(remark: [Piece], before: [Piece], read: fn([Piece]) -> Line fails E) -> Bool {
-  // The name has a use already in "6:30 Cleo 100ml" and "except Cleo 60ml", which read with it.
-  if before[before.size - 1].ends_clause() { return true }
-  _ = read(before + remark[..1]) catch _ { return true }
-  false
-}
-
-// Where the names with amounts that begin at `from` end, if any do.
-fn end_of_remark(pieces: [Piece], from: Int, names: [Text], is_in_brackets: Bool) -> Int? {
-  if from == 0 or from == pieces.size { return none }
-  if not is_name_at(pieces, from, names) and not pieces[from - 1].ends_clause() { return none }
-  var end: Int? = none, at = from, has_name = false, has_amount = false
-  while at < pieces.size {
-    if end_of_amount(pieces, at, names, is_in_brackets) is some(next) {
-      (at, has_amount) = (next, true)
-      continue
-    }
-
-    meaning = words.meaning_as_written(pieces, at)
-    if pieces[at].ends_clause()
-        or everyone.is_at(pieces, at)
-        or exceptions.begins_at(pieces, at, names) {
-      break
-    }
-
-    if is_name_at(pieces, at, names) {
-      is_joined =
-        has_name and word_at(pieces, at - 1) == "and" and is_name_at(pieces, at - 2, names)
-      if has_name and not is_joined {
-        if not has_amount { return end }
-        (end, has_amount) = (at, false)
-      }
-
-      has_name = true
-    } else if at == from
-        or words.is_sleep(meaning)
-        or meaning is some(:wake | :hedge)
-        or times.begins_at(pieces, at) {
-      // What follows an amount, as in "Ada 90ml Ben 120ml down 7pm", may be said of all those
-      // names.
-      return if has_amount { none } else { end }
-    }
-
-    at += 1
-  }
-
-  if has_name and has_amount { at } else { end }
-}
-
-fn end_of_amount(pieces: [Piece], at: Int, names: [Text], is_in_brackets: Bool) -> Int? {
-  if is_volume_at(pieces, at) { return at + 2 }
-  :number(text) = pieces[at] else {
-    end = try end_of_comment(pieces, at)
-    is_marked = pieces[at] == :bracket or times.is_volume(word_at(pieces, end - 2))
-    return if is_marked and not is_in_brackets { end } else { none }
-  }
-
-  // "6:30", "6.30", "1830", "7pm" and "at 7" are times.
-  (whole, decimals) = text.cut('.')
-  number = try whole.to_int()
-  var next = at
-  _ = times.take_when(pieces, edit next) catch _ { none }
-  is_plain = whole.size <= 3
-    and decimals?.size != 2
-    and next <= at + 1
-    and not times.is_unit(word_at(pieces, at + 1))
-  follows_name = pieces[at - 1] is :colon | :dash or is_name_at(pieces, at - 1, names)
-  if is_in_brackets and is_plain and (follows_name or number > 24) { at + 1 } else { none }
-}
-
-fn is_volume_at(pieces: [Piece], at: Int) -> Bool {
-  pieces[at].is_number() and times.is_volume(word_at(pieces, at + 1))
-}
-
-fn is_more_than_nothing(piece: Piece) -> Bool {
-  match piece {
-    :number(text) => has_digit_above_zero(text)
-    :rough(numbers) => numbers.any(text => has_digit_above_zero(text))
-    else => false
-  }
-}
-
-fn has_digit_above_zero(number: Str) -> Bool { number.bytes.any(byte => byte is '1'..='9') }
-
-// The end of a comment that's only an amount, if one begins at `at`.
-fn end_of_comment(pieces: [Piece], at: Int) -> Int? {
-  if pieces[at] is not (:bracket | :hash) { return none }
-  size = try pieces[at + 1..].find(pieces[at])
-  if is_amount(pieces[at + 1..at + 1 + size]) { at + size + 2 } else { none }
+pub fn is_above_zero(amount: [Piece]) -> Bool {
+  amount.filter_map(piece => piece.digits()).any(text => text.bytes.any(byte => byte is '1'..='9'))
 }

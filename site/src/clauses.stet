@@ -1,11 +1,12 @@
 // Cuts a line's pieces into clauses of words, times and exceptions, and gives each time its words.
+import ./amounts { Dashed }
 import ./everyone
 import ./exceptions
 import ./log { Baby }
 import ./misread { Misread }
 import ./pieces { Piece, word_at }
 import ./rough
-import ./times { Dashed, When }
+import ./times { When }
 import ./words { Meaning }
 
 // A word is looked up once, since that's the slow part of reading a line.
@@ -150,11 +151,8 @@ fn take_exception(
 
 // In "woke 6am 11h sleep" and "fed 2am 4h sleep", the length isn't the entry's.
 fn take_when(pieces: [Piece], edit at: Int, clause: [Token]) -> Timing? {
-  if is_amount(pieces, at) or is_count(pieces, at) { return none }
-  if (times.take_dashed(pieces, edit at) catch _ { none }) is some(dashed) {
-    return :dashed(dashed)
-  }
-
+  if amounts.is_bare_at(pieces, at) or is_count(pieces, at) { return none }
+  if amounts.take_dashed(pieces, edit at) is some(dashed) { return :dashed(dashed) }
   from = at
   when = try (times.take_when(pieces, edit at) catch e { fail Misread.bad_time(e.text) })
   if when is :lasting(start, _)
@@ -220,15 +218,6 @@ fn take_set_off(
   if pieces.get(next) != sign { return none }
   at = next + 1
   babies
-}
-
-// In "fed 2am 120", the 120 is milliliters.
-fn is_amount(pieces: [Piece], at: Int) -> Bool {
-  :number(text) = pieces[at] else return false
-  text.size <= 3
-    and (text.to_int() else 0) > 24
-    and word_at(pieces, at + 1) is not ("am" | "pm")
-    and pieces[..at].any(it => words.meaning_of_piece(it) == :feed)
 }
 
 // The 2 of "woke x2", "2 feeds" or "nap 2: 1-2:30".

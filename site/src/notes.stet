@@ -1,5 +1,5 @@
 // Reads a whole page of rough notes. Each line is taken whole, or else is reported and left out.
-import ./amounts { Skipped }
+import ./amounts
 import ./dates { Calendar, Written }
 import ./denials
 import ./dreams
@@ -12,6 +12,7 @@ import ./phrases { Line, Phrase, Words }
 import ./pieces { Piece }
 import ./placing { Cursor }
 import ./rough
+import ./servings { Skipped }
 import ./shifts { DateList }
 import ./times
 import ./wakers
@@ -183,7 +184,7 @@ fn Reader.meaning_of_line(self, line: Dated, text: Str) -> Line {
   }
 
   match take meant {
-    :entries(found) => :entries(amounts.put_back(found, written.servings))
+    :entries(found) => :entries(servings.feed_excepted(found, written.servings))
     :timeless(said) => :timeless(said)
   }
 }
@@ -211,17 +212,17 @@ fn Reader.pass_entry(edit self, line: Dated) {
 // without each baby's amount.
 fn Reader.pieces_of(self, line: Dated, text: Str, is_kept: fn([Piece]) -> Bool) -> Skipped {
   if not line.comments.any(comment => @is_about_feed(comment) or is_kept(comment)) {
-    return amounts.skip(line.rest, @keys, start => @meaning_of(start))
+    return servings.skip(line.rest, @keys, start => @meaning_of(start))
   }
 
   kept = pieces.pieces_keeping(text, comment => @is_about_feed(comment) or is_kept(comment))
   fuller = dreams.shorten_remarks(kept, @keys, is_kept)
-  skipped = amounts.skip(fuller, @keys, start => @meaning_of(after_date(start)))
+  skipped = servings.skip(fuller, @keys, start => @meaning_of(after_date(start)))
   Skipped { ..skipped, pieces: after_date(skipped.pieces) }
 }
 
 fn Reader.is_about_feed(self, comment: [Piece]) -> Bool {
-  amounts.is_amount(comment) or dreams.is_remark(comment, @keys)
+  amounts.is_whole_comment(comment) or dreams.is_remark(comment, @keys)
 }
 
 // Another punctuation is only taken if it shows that a baby woke or fed within a sleep for all.

@@ -40,9 +40,7 @@ pub data Phrase {
   is_dream: Bool = false,
 }
 
-fn Phrase.is_sleep(self) -> Bool {
-  has_sleep(@verbs) and not @verbs.any(verb => verb is :wake | :still)
-}
+fn Phrase.is_sleep(self) -> Bool { words.note_a_sleep(@verbs) }
 
 fn Phrase.is_just_feed(self) -> Bool {
   @verbs.has(:feed) and not has_sleep(@verbs) and not @verbs.has(:wake)
@@ -158,30 +156,17 @@ fn Reading.add(edit self, group: [Token], names: [Text]) {
   }
 }
 
-// Three digits after a feed's time are its amount, and after any other they're its end.
-fn Reading.phrase_at(self, timing: Timing, after: Words) -> Phrase {
-  dashed = match timing {
-    :plain(when) => return @phrase_with(when, after)
-    :dashed(it) => it
-  }
-
-  alone: Phrase? = @phrase_with(:at(dashed.start), after) catch _ { none }
-  feed = if alone is some(it) and it.verbs.has(:feed) and not it.is_sleep() { alone } else { none }
-  range = dashed.range() else { return feed else fail Misread.bad_time(dashed.digits) }
-
-  // With no verb after a feed, a time is a feed too but a range is a sleep. Only the size tells
-  // "fed 11pm, 2am - 120" from "fed 6pm, 7pm-630".
-  if feed is some(found) and dashed.could_fill_bottle() { return found }
-  whole = @phrase_with(range, after)
-  if whole.is_sleep() { whole } else { feed else whole }
-}
-
 fn Reading.phrase_with(self, when: When, after: Words) -> Phrase {
   phrase_of(@pending, when, after, @carried, @phrases.last()?.when)
 }
 
 fn Reading.add_phrase(edit self, timing: Timing, after: Words) {
-  var phrase = @phrase_at(timing, after)
+  when = match timing {
+    :plain(it) => it
+    :dashed(dashed) => dashed.when(tried => @phrase_with(tried, after).verbs)
+  }
+
+  var phrase = @phrase_with(when, after)
   if phrase.is_all { @just_excepted.clear() }
   phrase.excepted = phrase.babies.filter(baby => @just_excepted.has(baby))
   @just_excepted.retain(baby => not phrase.babies.has(baby))

@@ -24,8 +24,8 @@ pub fn Piece.is_number(self) -> Bool { self is :number(_) | :rough(_) }
 
 pub fn has_number(pieces: [Piece]) -> Bool { pieces.any(piece => piece.is_number()) }
 
-// What's tried as a time or a date. A rough quantity's numbers run together there, so that hardly
-// any is taken for one.
+// A rough quantity's numbers have dashes between them here, so that hardly any passes for a time or
+// a date.
 pub fn Piece.digits(self) -> Text? {
   match self {
     :number(text) => text

@@ -57,27 +57,6 @@ pub fn take_when(pieces: [Piece], edit at: Int) -> When? {
   take_end(start, pieces, edit at)
 }
 
-// A time, a dash and three digits, as in "2am - 120". They may be its end, or a feed's amount.
-pub data Dashed { start: Time, digits: Text }
-
-// Reads one of those that wouldn't end within the hour, if it begins at `at`, and moves past it.
-pub fn take_dashed(pieces: [Piece], edit at: Int) -> Dashed? {
-  var next = at
-  start = try take_time(pieces, edit next)
-  [:dash, :number(digits), ..] = pieces[next..] else return none
-  suffix = word_at(pieces, next + 2)
-  if digits.size != 3 or digits.to_int() is none { return none }
-  if is_suffix(suffix) or is_unit(suffix) { return none }
-  if time_of(digits, "") is some(end) and minutes_between(start, end) <= hour { return none }
-  at = next + 2
-  Dashed { start, digits }
-}
-
-pub fn Dashed.range(self) -> When? { :between(@start, try time_of(@digits, "")) }
-
-// No bottle holds 400 ml.
-pub fn Dashed.could_fill_bottle(self) -> Bool { @digits < "400" }
-
 // Whether a time begins at `at`, even one that can't be read.
 pub fn begins_at(pieces: [Piece], at: Int) -> Bool {
   var next = at
@@ -93,7 +72,7 @@ pub fn ends_at(pieces: [Piece], at: Int) -> Bool {
 // Whether a time of day can end with this word.
 pub fn is_last_word(word: Str) -> Bool { is_suffix(word) or is_named_time(word) }
 
-fn is_suffix(word: Str) -> Bool { word is "am" | "pm" | "ish" }
+pub fn is_suffix(word: Str) -> Bool { word is "am" | "pm" | "ish" }
 
 fn is_named_time(word: Str) -> Bool { word is "noon" | "midday" | "midnight" }
 
@@ -121,7 +100,7 @@ fn is_dash(pieces: [Piece], at: Int) -> Bool {
   pieces.get(at) == :dash or word_at(pieces, at) is "to" | "until" | "till" | "til"
 }
 
-fn take_time(pieces: [Piece], edit at: Int) -> Time? {
+pub fn take_time(pieces: [Piece], edit at: Int) -> Time? {
   if is_named_time(word_at(pieces, at)) {
     at += 1
     return Time {
@@ -140,7 +119,7 @@ fn take_time(pieces: [Piece], edit at: Int) -> Time? {
 
 pub fn is_time_of_day(number: Str) -> Bool { time_of(number, "") is not none }
 
-fn time_of(text: Str, suffix: Str) -> Time? {
+pub fn time_of(text: Str, suffix: Str) -> Time? {
   (hours_text, minutes_text) = hours_and_minutes(text)
   (hours, minutes) = (try hours_text.to_int(), try minutes_text.to_int())
   if hours_text.size > 2 or minutes_text.size != 2 or hours > 24 or minutes > 59 { return none }

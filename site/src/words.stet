@@ -75,6 +75,11 @@ pub fn has_sleep(verbs: [Meaning]) -> Bool { verbs.any(verb => is_sleep(verb)) }
 
 pub fn has_action(verbs: [Meaning]) -> Bool { verbs.any(verb => is_action(verb)) }
 
+// "Woke and slept" and "still asleep" have a word for a sleep, but note none.
+pub fn note_a_sleep(verbs: [Meaning]) -> Bool {
+  has_sleep(verbs) and not verbs.any(verb => verb is :wake | :still)
+}
+
 // Whether a word is one for a dream feed by itself. Takes a word in lower case.
 pub fn is_dream_feed(key: Str) -> Bool {
   key is "df" | "dfs" | "dreamfeed" | "dreamfeeds" | "dreamfed" | "dream-feed" | "dream-feeds"
