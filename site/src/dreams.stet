@@ -1,4 +1,5 @@
 // Finds the comments that call a feed a dream feed.
+import ./groups { Words }
 import ./phrases
 import ./pieces { Piece, word_at }
 import ./words
@@ -7,8 +8,7 @@ import ./words
 pub fn is_remark(comment: [Piece], names: [Text]) -> Bool {
   comment.split_where(piece => piece == :comma).any(part => {
     has_words(part)
-      and (phrases.read_line(part, names, phrases.Words {}) catch _ { return false })
-        is :timeless(said)
+      and (phrases.read_line(part, names, Words {}) catch _ { return false }) is :timeless(said)
       and said.is_just_dream_feed()
   })
 }

@@ -1,7 +1,7 @@
 // Keeps track of headings such as "Ada:" and "Feeds:", which supply what the lines below leave out.
 import ./dates { Written }
+import ./groups { Words }
 import ./misread { Misread }
-import ./phrases { Words }
 import ./pieces { Piece, has_number, word_at }
 import ./words { has_action, heads_part_of_day }
 

@@ -5,10 +5,11 @@ import ./denials
 import ./dreams
 import ./exceptions
 import ./facts { Fact }
+import ./groups { Words }
 import ./headings { Heading }
 import ./log { Log }
 import ./misread { Misread }
-import ./phrases { Line, Phrase, Words }
+import ./phrases { Line, Phrase }
 import ./pieces { Piece }
 import ./placing { Cursor }
 import ./rough

@@ -1,29 +1,13 @@
 // Splits a line into phrases, each of which says who did what and when.
 //
 // A line that could mean two things is refused. A guess could add sleep that never happened.
-import ./clauses { Timing, Token, Word, clauses_of, groups_of, is_still, leading_exception }
-import ./log { Baby, baby_count }
+import ./clauses { Timing, Token, clauses_of, groups_of, leading_exception }
+import ./groups { Words, split_at_time }
+import ./log { Baby }
 import ./misread { Misread }
 import ./pieces { Piece, word_at }
 import ./times { When }
 import ./words { Meaning, has_action, has_sleep }
-
-// The words around one time. A heading such as "Ada:" or "Feeds:" has words and no time.
-pub data Words {
-  babies: List<Baby> = [],
-  verbs: List<Meaning> = [],
-  remarks: List<Text> = [],
-  // The babies may come from a word such as "all", from their names, or from both.
-  is_all: Bool = false,
-  named: List<Baby> = [],
-  left_out: List<Baby> = [],
-  // Every word's key, in order. A baby's name is none.
-  keys: List<Text?> = [],
-  // Whether a comment such as "(dream feed)" is among them.
-  has_dream_remark: Bool = false,
-  // Whether a length such as "10-15 min" is among them, with no verb before it.
-  has_rough_length: Bool = false,
-}
 
 pub data Phrase {
   babies: List<Baby>,
@@ -177,7 +161,7 @@ fn Reading.add_phrase(edit self, timing: Timing, after: Words) {
   }
 
   @has_untimed_name = @has_untimed_name or is_name_unused
-  @has_lost_name = @has_lost_name or after.adds_baby_to(phrase)
+  @has_lost_name = @has_lost_name or phrase.gains_baby_from(after)
   @carried = Words { babies: phrase.babies, verbs: phrase.verbs, is_all: phrase.is_all }
   @phrases.push(phrase)
   @refuse_counted_wakings(after)
@@ -190,7 +174,7 @@ fn Reading.end_aside(edit self) {
   aside = replace(edit @pending, Words {})
   @just_excepted.clear()
   @has_untimed_name = @has_untimed_name or aside.has_name()
-  if @phrases.last() is some(entry) and aside.adds_baby_to(entry) { @has_lost_name = true }
+  if @phrases.last() is some(entry) and entry.gains_baby_from(aside) { @has_lost_name = true }
 
   @refuse_counted_wakings(aside)
 
@@ -248,127 +232,20 @@ fn Reading.finish(edit self) -> Line {
   :timeless(Words { ..@pending, babies: without(@pending.babies, @pending.left_out), left_out: [] })
 }
 
-fn split_at_time(group: [Token], names: [Text]) -> (Words, Timing?, Words) {
-  var before = Words {}, when: Timing? = none, after = Words {}
-
-  // In "all 7pm-6am but Cleo woke", a verb that follows the exception may be Cleo's alone.
-  var is_in_doubt = false
-  for i, token in group {
-    edit side = if when is none { before } else { after }
-    match token {
-      :word(_) if is_still(group, i) => side.verbs.push(:still)
-      :word(word) => side.add_word(word, names)
-      :when(time) => when = time
-      :exception(babies, is_set_off) => {
-        side.left_out.extend(babies)
-        is_in_doubt =
-          not is_set_off and (has_action(side.verbs) or (when is not none and not side.is_all))
-      }
-      :dream_remark => side.has_dream_remark = true
-      :rough_length => match side.verbs.last_where(verb => words.is_action(verb)) {
-        none => side.has_rough_length = true
-        some(verb) => if verb != :feed { fail Misread.rough_length }
-      }
-      :bracket => {}
-    }
-
-    if is_in_doubt and token.is_action() { side.verbs.push(:hedge) }
-
-    // In "Ada and Bne", a baby would otherwise be dropped without a word.
-    is_listed = i > 0
-      and group[i - 1] is :word(previous)
-      and previous.text == "and"
-      and not side.babies.is_empty()
-      and side.verbs.is_empty()
-    if is_listed and token is :word(word) and side.remarks.has(word.text) {
-      fail Misread.stranger(word.text)
-    }
+// Whether a remark says that another baby did the same, as "Ben too" does. A waking with no time is
+// as good as that, unless the entry is a sleep.
+fn Phrase.gains_baby_from(self, remark: Words) -> Bool {
+  if remark.named.all(baby => @babies.has(baby)) { return false }
+  if remark.verbs.any(verb => verb is :hedge | :still) { return false }
+  if remark.verbs.is_empty() {
+    return remark.remarks.all(word => words.says_the_same(words.key_of(word)))
   }
 
-  (before, when, after)
-}
-
-fn Words.add_word(edit self, word: Word, names: [Text]) {
-  // In "B had a nap", the "a" isn't baby A.
-  is_article = word.text == "a" and not @babies.is_empty()
-  if not is_article and words.baby_called(word.key, names) is some(baby) {
-    @babies.push(baby)
-    @named.push(baby)
-    @keys.push(none)
-    return
-  }
-
-  @keys.push(word.key)
-  if word.meaning == :feed and words.is_dream_feed(word.key) { @verbs.push(:dream) }
-  match word.meaning {
-    some(:everyone) => (@babies, @is_all) = ([0, 1, 2], true)
-    some(:exception | :still) => @remarks.push(word.text)
-    some(:filler) => {}
-    some(meaning) => @verbs.push(meaning)
-    none => if not times.is_unit(word.key) { @remarks.push(word.text) }
-  }
-}
-
-fn Words.add(edit self, more: Words) {
-  @babies.extend(more.babies)
-  @verbs.extend(more.verbs)
-  @remarks.extend(more.remarks)
-  @left_out.extend(more.left_out)
-  @named.extend(more.named)
-  @keys.extend(more.keys)
-  @is_all = @is_all or more.is_all
-  @has_dream_remark = @has_dream_remark or more.has_dream_remark
-}
-
-// Whether these words have no name, and nothing else but an amount or a word for a feed.
-fn Words.is_just_about_feed(self) -> Bool {
-  @babies.is_empty() and @left_out.is_empty() and @has_only_feed_words()
-}
-
-fn Words.has_only_feed_words(self) -> Bool {
-  @remarks.is_empty() and @verbs.all(verb => verb is :feed | :dream) and not @says("then")
-}
-
-// As "was a dream feed" does, and "not a dream feed" and "then a dream feed" don't.
-pub fn Words.is_just_dream_feed(self) -> Bool {
-  @is_just_about_feed() and (@verbs.has(:dream) or @has_dream_remark)
-}
-
-fn Words.has_name(self) -> Bool { not @named.is_empty() }
-
-// "Ada and Ben all nap" leaves a doubt, and "Ada, Ben and Cleo all nap" doesn't.
-fn Words.is_all_and_some(self) -> Bool { @is_all and 0 < Set.of(@named).size < baby_count }
-
-fn Words.says(self, key: Str) -> Bool { @keys.any(it => it is some(word) and word == key) }
-
-// Whether these words say that another baby did the same, as "Ben too" does. A waking with no time
-// is as good as that, unless the entry is a sleep.
-fn Words.adds_baby_to(self, entry: Phrase) -> Bool {
-  if @named.all(baby => entry.babies.has(baby)) { return false }
-  if @verbs.any(verb => verb is :hedge | :still) { return false }
-  if @verbs.is_empty() {
-    return @remarks.all(word => words.says_the_same(words.key_of(word)))
-  }
-
-  @verbs.any(verb => match verb {
-    :wake => not entry.is_sleep()
-    :feed => entry.verbs.has(:feed)
-    else => words.is_sleep(verb) and entry.is_sleep()
+  remark.verbs.any(verb => match verb {
+    :wake => not @is_sleep()
+    :feed => @verbs.has(:feed)
+    else => words.is_sleep(verb) and @is_sleep()
   })
-}
-
-// In "Ada fussy, Ben and Cleo nap", the names aren't a list.
-fn Words.has_parted_names(self) -> Bool {
-  first = @keys.find(none) else return false
-  last = @keys.find_last_where(key => key is none) else first
-  @keys[first..last].any(key => key is some(word) and not words.may_join_names(word))
-}
-
-pub fn Words.is_only_names(self) -> Bool { @verbs.is_empty() and @remarks.is_empty() }
-
-// Whether these words say so of whoever the line is already about.
-fn Words.says_still_awake(self) -> Bool {
-  @babies.is_empty() and @left_out.is_empty() and @verbs.has(:still) and @verbs.has(:wake)
 }
 
 fn is_range(when: When) -> Bool { when is not :at(_) }
