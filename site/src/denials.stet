@@ -26,7 +26,7 @@ pub fn denies_sleep<E>(
     :entries(before) = (read(pieces[..end]) catch _ { continue }) else continue
     entry = before[before.size - 1]
     is_last = before.size == found.size
-    if not entry.has_remark
+    if not entry.is_followed_by_remark
         and (entry.is_whole_sleep() or (is_last and entry.is_falling_asleep())) {
       return true
     }

@@ -18,8 +18,8 @@ pub data Phrase {
   excepted: List<Baby> = [],
   // Those who were left out of it, and only have its feed because they have an amount.
   only_fed: List<Baby> = [],
-  // Whether words that aren't its own come after it, and before the next.
-  has_remark: Bool = false,
+  // Whether words that aren't its own come after it, so that a denial may be about those.
+  is_followed_by_remark: Bool = false,
   // Whether its feed, if it has one, is a dream feed.
   is_dream: Bool = false,
 }
@@ -41,6 +41,22 @@ pub fn Phrase.begins_with_waking_or_feed(self) -> Bool {
   (@verbs.has(:wake) or (@verbs.has(:feed) and not @is_sleep()))
     and not @verbs.has(:still)
     and @when is not (:until(_) | :start_unknown(_))
+}
+
+// Whether a remark says that another baby did the same, as "Ben too" does. A waking with no time is
+// as good as that, unless the entry is a sleep.
+fn Phrase.gains_baby_from(self, remark: Words) -> Bool {
+  if remark.named.all(baby => @babies.has(baby)) { return false }
+  if remark.verbs.any(verb => verb is :hedge | :still) { return false }
+  if remark.verbs.is_empty() {
+    return remark.remarks.all(word => words.says_the_same(words.key_of(word)))
+  }
+
+  remark.verbs.any(verb => match verb {
+    :wake => not @is_sleep()
+    :feed => @verbs.has(:feed)
+    else => words.is_sleep(verb) and @is_sleep()
+  })
 }
 
 pub type Line = entries(List<Phrase>) | timeless(Words)
@@ -73,6 +89,18 @@ pub fn read_line(pieces: [Piece], names: [Text], heading: Words) -> Line {
   reading.finish()
 }
 
+// A name with no time of its own, from the least harmful to the most. A baby who "did the same"
+// would be left without her entry.
+type UntimedName = absent | mentioned | did_the_same
+
+// Any such name may be meant to leave its baby out of "all".
+table refusal(name: UntimedName, is_about_all: Bool) -> Misread? {
+  :absent       | _     => none
+  _             | true  => :all_and_name
+  :mentioned    | false => none
+  :did_the_same | false => :untimed_name
+}
+
 // A line, as far as it has been read.
 type Reading {
   phrases: List<Phrase> = [],
@@ -87,83 +115,105 @@ type Reading {
   // Whether nothing but an amount has come since the latest entry.
   is_after_entry: Bool = false,
   says_all: Bool = false,
-  has_untimed_name: Bool = false,
-  // Whether such a name's baby did what an entry says, and would be left without it.
-  has_lost_name: Bool = false,
+  // The most harmful one so far. It's only judged at the end, since an "all" may come after it.
+  untimed_name: UntimedName = :absent,
 }
 
 fn Reading.add(edit self, group: [Token], names: [Text]) {
-  (before, when, after) = split_at_time(group, names)
+  (before, timing, after) = split_at_time(group, names)
   @says_all = @says_all or before.is_all or after.is_all
-  if when is none and not group.is_empty() and not @phrases.is_empty() {
-    @phrases[@phrases.size - 1].has_remark = true
+  match timing {
+    some(time) => @add_entry(group, before, time, after)
+    none => @add_untimed(group, before)
   }
 
-  if when is none and @is_after_entry and before.is_just_dream_feed() {
-    @phrases[@phrases.size - 1].is_dream = true
-  }
-
-  @is_after_entry = when is not none or (@is_after_entry and before.is_just_about_feed())
-
-  // In "Ben still asleep, Cleo woke 3am", the time is Cleo's alone.
-  is_handed_over = when is not none and not (before.babies.is_empty() or @pending.babies.is_empty())
-  if is_handed_over and @pending.verbs.has(:still) { @end_aside() }
-  exception = if @pending.is_all { none } else { leading_exception(group) }
-  @pending.add(before)
-
-  // A comment between two entries is never about the second.
-  if when is none and not @phrases.is_empty() { @pending.has_dream_remark = false }
-
-  // In "all down 7pm except Cleo 7:30", Cleo is left out of the first time and has the second.
-  if exception is some((babies, is_set_off)) {
-    if (when is not none or before.is_only_names())
-        and @phrases.last_where(phrase => phrase.is_all) is some(entry) {
-      @just_excepted.extend(babies.filter(baby => entry.babies.has(baby)))
-    }
-
-    @leave_out(babies)
-    @pending.left_out.retain(baby => not babies.has(baby))
-    if not is_set_off and @pending.babies.is_empty() {
-      if when is none { @pending = Words {} } else { @pending.babies = babies }
-    }
-  }
-
-  if when is some(time) {
-    @add_phrase(time, after)
-  } else if not @phrases.is_empty() and (not @pending.is_only_names() or @pending.says("too")) {
-    @end_aside()
-  }
-
+  // With no verb before it, a rough length is the latest entry's.
   if (before.has_rough_length or after.has_rough_length)
       and @phrases.last()?.is_just_feed() == false {
     fail Misread.rough_length
   }
 }
 
-fn Reading.phrase_with(self, when: When, after: Words) -> Phrase {
-  phrase_of(@pending, when, after, @carried, @phrases.last()?.when)
-}
+fn Reading.add_entry(edit self, group: [Token], before: Words, timing: Timing, after: Words) {
+  // In "Ben still asleep, Cleo woke 3am", the time is Cleo's alone.
+  is_handed_over = not (before.babies.is_empty() or @pending.babies.is_empty())
+  if is_handed_over and @pending.verbs.has(:still) { @end_aside() }
 
-fn Reading.add_phrase(edit self, timing: Timing, after: Words) {
+  // In "all down 7pm except Cleo 7:30", Cleo is left out of the first time and has the second.
+  if @gather(group, before) is some((babies, is_set_off)) {
+    @note_excepted(babies)
+    @follow_exception(babies)
+    if not is_set_off and @pending.babies.is_empty() { @pending.babies = babies }
+  }
+
   when = match timing {
     :plain(it) => it
     :dashed(dashed) => dashed.when(tried => @phrase_with(tried, after).verbs)
   }
 
-  var phrase = @phrase_with(when, after)
+  @add_phrase(@phrase_with(when, after), after)
+}
+
+// Words with no time lead up to the next entry, or else are a remark on the last.
+fn Reading.add_untimed(edit self, group: [Token], said: Words) {
+  if @gather(group, said) is some((babies, is_set_off)) {
+    if said.is_only_names() { @note_excepted(babies) }
+    @follow_exception(babies)
+    if not is_set_off and @pending.babies.is_empty() { @pending = Words {} }
+  }
+
+  if not group.is_empty() and not @phrases.is_empty() { @remark_on_entry(said) }
+
+  // Names by themselves go with the entry after them, as in "Ada fed 2am, Ben, Cleo fed 3am".
+  is_list_of_names = @pending.is_only_names() and not @pending.says("too")
+  if not @phrases.is_empty() and not is_list_of_names { @end_aside() }
+}
+
+fn Reading.remark_on_entry(edit self, remark: Words) {
+  edit entry = @phrases[@phrases.size - 1]
+  entry.is_followed_by_remark = true
+  if @is_after_entry and remark.is_just_dream_feed() { entry.is_dream = true }
+  @is_after_entry = @is_after_entry and remark.is_just_about_feed()
+
+  // A comment between two entries is never about the second.
+  @pending.has_dream_remark = false
+}
+
+// Adds the words before a group's time to those that are waiting. Returns any exception that they
+// make to an earlier entry, and whether it's set off.
+fn Reading.gather(edit self, group: [Token], before: Words) -> (List<Baby>, Bool)? {
+  exception = if @pending.is_all { none } else { leading_exception(group) }
+  @pending.add(before)
+  exception
+}
+
+fn Reading.note_excepted(edit self, babies: [Baby]) {
+  entry = @phrases.last_where(phrase => phrase.is_all) else return
+  @just_excepted.extend(babies.filter(baby => entry.babies.has(baby)))
+}
+
+// Leaves these babies out of the earlier entry, and not out of the next.
+fn Reading.follow_exception(edit self, babies: [Baby]) {
+  @leave_out(babies)
+  @pending.left_out.retain(baby => not babies.has(baby))
+}
+
+fn Reading.phrase_with(self, when: When, after: Words) -> Phrase {
+  phrase_of(@pending, when, after, @carried, @phrases.last()?.when)
+}
+
+fn Reading.add_phrase(edit self, take phrase: Phrase, after: Words) {
   if phrase.is_all { @just_excepted.clear() }
   phrase.excepted = phrase.babies.filter(baby => @just_excepted.has(baby))
   @just_excepted.retain(baby => not phrase.babies.has(baby))
-  is_name_unused = if @pending.babies.is_empty() {
-    after.is_all_and_some()
-  } else {
-    @pending.is_all_and_some() or after.has_name()
-  }
-
-  @has_untimed_name = @has_untimed_name or is_name_unused
-  @has_lost_name = @has_lost_name or phrase.gains_baby_from(after)
   @carried = Words { babies: phrase.babies, verbs: phrase.verbs, is_all: phrase.is_all }
   @phrases.push(phrase)
+  @is_after_entry = true
+
+  // The words after the time are a remark, unless they're what says whose it is.
+  is_named_after = @pending.babies.is_empty()
+  if (if is_named_after { after } else { @pending }).is_all_and_some() { @note_name(:mentioned) }
+  if not is_named_after { @note_names_in(after) }
   @refuse_counted_wakings(after)
   @leave_out(@pending.left_out + after.left_out)
   @pending = Words {}
@@ -173,9 +223,7 @@ fn Reading.add_phrase(edit self, timing: Timing, after: Words) {
 fn Reading.end_aside(edit self) {
   aside = replace(edit @pending, Words {})
   @just_excepted.clear()
-  @has_untimed_name = @has_untimed_name or aside.has_name()
-  if @phrases.last() is some(entry) and entry.gains_baby_from(aside) { @has_lost_name = true }
-
+  @note_names_in(aside)
   @refuse_counted_wakings(aside)
 
   // "Cleo down 7pm, still awake" isn't a sleep.
@@ -187,6 +235,16 @@ fn Reading.end_aside(edit self) {
   if not aside.babies.is_empty() {
     @carried = Words { babies: without(aside.babies, aside.left_out), is_all: aside.is_all }
   }
+}
+
+fn Reading.note_names_in(edit self, remark: Words) {
+  if not remark.has_name() { return }
+  is_same = @phrases.last()?.gains_baby_from(remark) == true
+  @note_name(if is_same { :did_the_same } else { :mentioned })
+}
+
+fn Reading.note_name(edit self, name: UntimedName) {
+  if Int(name) > Int(@untimed_name) { @untimed_name = name }
 }
 
 // "7pm-6am, woke twice" isn't one sleep, though "fed 6pm, spat up twice" is a feed.
@@ -201,7 +259,7 @@ fn Reading.refuse_counted_wakings(self, remark: Words) {
 
 fn Reading.pass_bracket(edit self) {
   if @outside.take() is some(outside) {
-    @has_untimed_name = @has_untimed_name or @pending.has_name()
+    if @pending.has_name() { @note_name(:mentioned) }
     @carried = outside
   } else {
     @outside = copy @carried
@@ -223,32 +281,40 @@ fn without(babies: [Baby], left_out: [Baby]) -> List<Baby> {
 }
 
 fn Reading.finish(edit self) -> Line {
-  if not @phrases.is_empty() { @end_aside() }
+  if @phrases.is_empty() { @note_names_in(@pending) } else { @end_aside() }
   is_about_all = @says_all or @phrases.any(phrase => phrase.is_all)
-  if is_about_all and (@has_untimed_name or @pending.has_name()) { fail Misread.all_and_name }
-  if @has_lost_name { fail Misread.untimed_name }
+  if refusal(@untimed_name, is_about_all) is some(why) { fail why }
   if not @phrases.is_empty() { return :entries(@phrases) }
   if @pending.has_dream_remark and @pending.verbs.has(:feed) { @pending.verbs.push(:dream) }
   :timeless(Words { ..@pending, babies: without(@pending.babies, @pending.left_out), left_out: [] })
 }
 
-// Whether a remark says that another baby did the same, as "Ben too" does. A waking with no time is
-// as good as that, unless the entry is a sleep.
-fn Phrase.gains_baby_from(self, remark: Words) -> Bool {
-  if remark.named.all(baby => @babies.has(baby)) { return false }
-  if remark.verbs.any(verb => verb is :hedge | :still) { return false }
-  if remark.verbs.is_empty() {
-    return remark.remarks.all(word => words.says_the_same(words.key_of(word)))
+// `previous` is the time before this one in the line.
+fn phrase_of(before: Words, when: When, after: Words, carried: Words, previous: When?) -> Phrase {
+  subject = subject_of(before, after, carried)
+  has_dream_remark = before.has_dream_remark or after.has_dream_remark
+  var verbs = written_verbs(before, when, after)
+  if not has_action(verbs) {
+    // "6-6:30 bath" isn't a sleep.
+    if not (before.remarks.is_empty() and after.remarks.is_empty()) { fail Misread.unclear }
+    verbs.append(implied_verbs(when, carried, previous, has_dream_remark))
   }
 
-  remark.verbs.any(verb => match verb {
-    :wake => not @is_sleep()
-    :feed => @verbs.has(:feed)
-    else => words.is_sleep(verb) and @is_sleep()
-  })
+  is_muddled = verbs.has(:hedge) or (verbs.has(:sleep) and verbs.has(:wake))
+  if is_muddled { fail Misread.unclear }
+  if subject.has_parted_names() { fail Misread.untimed_name }
+  is_dream = verbs.has(:dream)
+    or has_dream_remark
+    or (after.verbs.has(:dream) and after.has_only_feed_words())
+  Phrase {
+    babies: Set.of(subject.babies).keys(),
+    verbs,
+    when,
+    is_all: subject.is_all,
+    is_followed_by_remark: has_words_to_spare(before, after),
+    is_dream,
+  }
 }
-
-fn is_range(when: When) -> Bool { when is not :at(_) }
 
 // The words that say who a phrase is about.
 fn subject_of(before: Words, after: Words, carried: Words) -> read Words {
@@ -260,35 +326,33 @@ fn subject_of(before: Words, after: Words, carried: Words) -> read Words {
   fail Misread.nobody
 }
 
-// `previous` is the time before this one in the line.
-fn phrase_of(before: Words, when: When, after: Words, carried: Words, previous: When?) -> Phrase {
-  subject = subject_of(before, after, carried)
-  has_dream_remark = before.has_dream_remark or after.has_dream_remark
-  var verbs = copy before.verbs
-  if not has_action(verbs) {
-    // "7pm-6am woke twice" isn't a night awake, and "6-6:30 bath" isn't a sleep.
-    if is_range(when) and not after.remarks.is_empty() { fail Misread.unclear }
-    verbs.extend(after.verbs)
-  } else if after.says_still_awake() and not verbs.has(:wake) {
-    verbs.extend(after.verbs)
+// The verbs after a time count if there's none before it, or if they say "still awake".
+fn written_verbs(before: Words, when: When, after: Words) -> List<Meaning> {
+  if has_action(before.verbs) {
+    is_taken_back = after.says_still_awake() and not before.verbs.has(:wake)
+    return if is_taken_back { before.verbs + after.verbs } else { before.verbs }
   }
 
-  if not has_action(verbs) {
-    if not (before.remarks.is_empty() and after.remarks.is_empty()) { fail Misread.unclear }
-    if previous.map(it => is_range(it) == is_range(when)) else true { verbs.extend(carried.verbs) }
-    if not has_action(verbs) and is_range(when) { verbs.push(:sleep) }
-    if not has_action(verbs) and has_dream_remark { verbs.push(:feed) }
-  }
+  // "7pm-6am woke twice" isn't a night awake.
+  if is_range(when) and not after.remarks.is_empty() { fail Misread.unclear }
+  before.verbs + after.verbs
+}
 
-  is_muddled = verbs.has(:hedge) or (verbs.has(:sleep) and verbs.has(:wake))
-  if is_muddled or not has_action(verbs) { fail Misread.unclear }
-  if subject.has_parted_names() { fail Misread.untimed_name }
-  has_remark = not (after.remarks.is_empty() and after.left_out.is_empty())
+// An entry with no verb carries on the heading's, or those of the entry before it if both or
+// neither are ranges. Failing that, a range is a sleep, and a time with "(dream feed)" is a feed.
+fn implied_verbs(when: When, carried: Words, previous: When?, is_dream: Bool) -> List<Meaning> {
+  carries_on = previous.map(it => is_range(it) == is_range(when)) else true
+  verbs = if carries_on { carried.verbs[..] } else { [] }
+  if has_action(verbs) { return verbs }
+  if is_range(when) { return verbs + [:sleep] }
+  if is_dream { verbs + [:feed] } else { fail Misread.unclear }
+}
+
+fn is_range(when: When) -> Bool { when is not :at(_) }
+
+// Whether the words after a time have more than its entry needed, such as a second name or verb.
+fn has_words_to_spare(before: Words, after: Words) -> Bool {
+  not (after.remarks.is_empty() and after.left_out.is_empty())
     or not (before.babies.is_empty() or after.babies.is_empty())
     or (has_action(before.verbs) and not after.verbs.is_empty())
-  is_dream = verbs.has(:dream)
-    or has_dream_remark
-    or (after.verbs.has(:dream) and after.has_only_feed_words())
-  babies = Set.of(subject.babies).keys()
-  Phrase { babies, verbs, when, is_all: subject.is_all, has_remark, is_dream }
 }
