@@ -1,5 +1,5 @@
 // Finds a remark that takes back the sleep before it, as in "Cleo nap 1-2pm, didn't sleep".
-import ./phrases { Line, Phrase }
+import ./phrases { Content, Phrase }
 import ./pieces { Piece, word_at }
 import ./times
 import ./words
@@ -18,7 +18,7 @@ const initials = ascii_set_where(c => wordings.any(it => it[0] == c or it.upper_
 pub fn denies_sleep<E>(
   pieces: [Piece],
   found: [Phrase],
-  read: fn([Piece]) -> Line fails E,
+  read: fn([Piece]) -> Content fails E,
 ) -> Bool {
   for at in 1..pieces.size {
     if not begins_at(pieces, at) { continue }

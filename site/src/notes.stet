@@ -7,9 +7,10 @@ import ./exceptions
 import ./facts { Fact }
 import ./groups { Words }
 import ./headings { Heading }
+import ./lines { Line }
 import ./log { Log }
 import ./misread { Misread }
-import ./phrases { Line, Phrase }
+import ./phrases { Content, Phrase }
 import ./pieces { Piece }
 import ./placing { Cursor }
 import ./rough
@@ -44,26 +45,17 @@ pub fn Notes.log(self) -> Log {
   Log { ..facts.log_of(names, @facts), doubted_nights: @doubted_nights }
 }
 
-// A line's pieces, parted from the date that it may begin with and from its comments.
-data Dated {
-  date: Written?,
-  rest: List<Piece>,
-  comments: List<List<Piece>>,
-  // Whether the date may only be the start of a remark, as in "Sat outside" or "2/3 slept well".
-  runs_on: Bool = false,
-}
-
 pub fn read(text: Str, calendar: Calendar) -> Notes {
   texts = text.lines()
-  lines = texts.map(dated)
+  lines = List.filled_by(texts.size, index => Line(index + 1, texts[index]))
   names =
     words.names_of(lines.map(line => line.rest).filter(rest => dates.relative_day(rest) is none))
-  var reader = Reader(lines, texts, names, calendar)
+  var reader = Reader(lines, names, calendar)
   var problems = List<Problem>(), doubted_nights = Set<Int>()
-  for index, line in lines {
-    reader.read_line(line, texts[index], index + 1) catch why {
-      if reader.looks_like_entry(line.rest) { reader.pass_entry(line) }
-      problems.push(Problem { line: index + 1, text: texts[index], why })
+  for line in lines {
+    reader.read_line(line) catch why {
+      if line.looks_like_entry(reader.keys) { reader.pass_entry(line) }
+      problems.push(Problem { line: line.number, text: line.text, why })
       if line.has_word_for_waking() {
         for night in reader.nights_of_line() { doubted_nights.add(night) }
       }
@@ -72,18 +64,6 @@ pub fn read(text: Str, calendar: Calendar) -> Notes {
 
   Notes { names, facts: shifts.place(reader.lists), problems, doubted_nights }
 }
-
-fn dated(text: Str) -> Dated {
-  (all, comments) = pieces.pieces_and_comments(text)
-  (date, size) = dates.date_at_start(all) else return Dated { date: none, rest: all, comments }
-  Dated { date, rest: all[size..], comments, runs_on: date.runs_on(all[..size], text) }
-}
-
-fn Dated.has_word_for_waking(self) -> Bool {
-  @rest.any(is_word_for_waking) or @comments.any(comment => comment.any(is_word_for_waking))
-}
-
-fn is_word_for_waking(piece: Piece) -> Bool { words.meaning_of_piece(piece) == :wake }
 
 fn after_date(all: [Piece]) -> [Piece] { all[(dates.date_at_start(all)?.1 else 0)..] }
 
@@ -115,11 +95,11 @@ type Reader {
 }
 
 // Notes that have no dates at all are taken to be today's.
-fn Reader.new(lines: [Dated], texts: [Str], names: [Text], calendar: Calendar) -> Reader {
+fn Reader.new(lines: [Line], names: [Text], calendar: Calendar) -> Reader {
   reader = Reader { keys: names.map(name => words.key_of(name)), calendar, date: calendar.today }
-  settling = first_sure_date(reader, lines, texts, date => date.shows_month_first() is not none)
+  settling = first_sure_date(reader, lines, date => date.shows_month_first() is not none)
   is_month_first = settling?.shows_month_first() else calendar.is_month_first
-  is_dated = first_sure_date(reader, lines, texts, _ => true) is not none
+  is_dated = first_sure_date(reader, lines, _ => true) is not none
   Reader {
     ..reader,
     calendar: Calendar { ..calendar, is_month_first },
@@ -129,58 +109,52 @@ fn Reader.new(lines: [Dated], texts: [Str], names: [Text], calendar: Calendar) -
 
 // The first date that `is_wanted` picks, and that doesn't run into a remark. Only the headings
 // above a line can show whether it has an entry, so the lines above are read if it comes to that.
-fn first_sure_date(
-  take reader: Reader,
-  lines: [Dated],
-  texts: [Str],
-  is_wanted: fn(Written) -> Bool,
-) -> Written? {
+fn first_sure_date(take reader: Reader, lines: [Line], is_wanted: fn(Written) -> Bool) -> Written? {
   var unread = 0
   for index, line in lines {
     date = line.date else continue
     if not is_wanted(date) { continue }
     if not line.runs_on { return date }
     for above in unread..index {
-      reader.read_line(lines[above], texts[above], above + 1) catch _ {}
+      reader.read_line(lines[above]) catch _ {}
     }
 
     unread = index
     reader.leave_date()
-    if not reader.runs_into_remark(date, line, texts[index]) { return date }
+    if not reader.runs_into_remark(date, line) { return date }
   }
 
   none
 }
 
-fn Reader.read_line(edit self, line: Dated, text: Str, number: Int) {
+fn Reader.read_line(edit self, line: Line) {
   if line.date is some(written) {
-    @start_date(written, line, text)
-  } else if @may_start_date(line.rest) {
+    @start_date(written, line)
+  } else if @may_start_date(line) {
     (@date, @above) = (none, none)
     fail Misread.unclear_date
   }
 
-  if text.size > longest_line { fail Misread.long_line }
+  if line.text.size > longest_line { fail Misread.long_line }
   if words.declared_names(line.rest) is not none { return }
-  match @meaning_of_line(line, text) {
+  match @meaning_of_line(line) {
     :entries(found) => {
       @pass_entry(line)
       @has_opened = true
-      if @is_denied(found, line, text) { fail Misread.denied }
-      @add_entries(found, number)
+      if @is_denied(found, line) { fail Misread.denied }
+      @add_entries(found, line.number)
     }
     :timeless(said) => @read_heading(said, line)
   }
 }
 
-fn Reader.meaning_of_line(self, line: Dated, text: Str) -> Line {
-  var written = @pieces_of(line, text, notes_waking)
+fn Reader.meaning_of_line(self, line: Line) -> Content {
+  var written = @pieces_of(line, notes_waking)
   var meant = @meaning_of(written.pieces)
 
   // Beside "all", a comment such as "(not Cleo)" or "(Cleo awake)" changes who is meant.
   if meant.is_about_all() and line.comments.any(comment => words.has_name(comment, @keys)) {
-    written =
-      @pieces_of(line, text, comment => notes_waking(comment) or words.has_name(comment, @keys))
+    written = @pieces_of(line, comment => notes_waking(comment) or words.has_name(comment, @keys))
     meant = @meaning_of(written.pieces)
   }
 
@@ -191,32 +165,32 @@ fn Reader.meaning_of_line(self, line: Dated, text: Str) -> Line {
 }
 
 // Whether a line's date runs straight into a remark, or into an entry that can't be read.
-fn Reader.runs_into_remark(self, date: Written, line: Dated, text: Str) -> Bool {
+fn Reader.runs_into_remark(self, date: Written, line: Line) -> Bool {
   if not line.runs_on { return false }
-  if text.size > longest_line { return true }
-  match @meaning_of_line(line, text) catch _ { return true } {
+  if line.text.size > longest_line { return true }
+  match @meaning_of_line(line) catch _ { return true } {
     :entries(found) => {
       _ = @place(found) catch _ { return true }
-      @is_denied(found, line, text)
+      @is_denied(found, line)
     }
     :timeless(said) => not headings.is_heading_beside(date, said, line.rest)
   }
 }
 
 // An entry counts here even if it isn't read.
-fn Reader.pass_entry(edit self, line: Dated) {
+fn Reader.pass_entry(edit self, line: Line) {
   @is_below_entry = true
   if line.date is not none { @is_beside_date = true }
 }
 
 // What follows a line's date, with the comments that `is_kept` picks or that say "dream feed", and
 // without each baby's amount.
-fn Reader.pieces_of(self, line: Dated, text: Str, is_kept: fn([Piece]) -> Bool) -> Skipped {
+fn Reader.pieces_of(self, line: Line, is_kept: fn([Piece]) -> Bool) -> Skipped {
   if not line.comments.any(comment => @is_about_feed(comment) or is_kept(comment)) {
     return servings.skip(line.rest, @keys, start => @meaning_of(start))
   }
 
-  kept = pieces.pieces_keeping(text, comment => @is_about_feed(comment) or is_kept(comment))
+  kept = pieces.pieces_keeping(line.text, comment => @is_about_feed(comment) or is_kept(comment))
   fuller = dreams.shorten_remarks(kept, @keys, is_kept)
   skipped = servings.skip(fuller, @keys, start => @meaning_of(after_date(start)))
   Skipped { ..skipped, pieces: after_date(skipped.pieces) }
@@ -227,7 +201,7 @@ fn Reader.is_about_feed(self, comment: [Piece]) -> Bool {
 }
 
 // Another punctuation is only taken if it shows that a baby woke or fed within a sleep for all.
-fn Reader.meaning_of(self, written: [Piece]) -> Line {
+fn Reader.meaning_of(self, written: [Piece]) -> Content {
   for way in exceptions.punctuations(written, @keys) {
     kept = @with_wakers(way) catch _ { none }
     if kept is some(found) { return :entries(found) }
@@ -242,12 +216,11 @@ fn Reader.with_wakers(self, written: [Piece]) -> List<Phrase>? {
 }
 
 // A denial may be in a comment, which is otherwise skipped.
-fn Reader.is_denied(self, found: [Phrase], line: Dated, text: Str) -> Bool {
+fn Reader.is_denied(self, found: [Phrase], line: Line) -> Bool {
   if not (denials.has_denial(line.rest) or line.comments.any(denials.has_denial)) { return false }
   is_about_all = found.any(phrase => phrase.is_all)
   written = @pieces_of(
     line,
-    text,
     it => notes_waking(it)
       or denials.opens_with_denial(it)
       or (is_about_all and words.has_name(it, @keys)),
@@ -269,14 +242,6 @@ fn notes_waking(comment: [Piece]) -> Bool {
   }
 }
 
-// An entry that can't be read still shows how its date was meant. A title such as "week 12"
-// doesn't.
-fn Reader.looks_like_entry(self, rest: [Piece]) -> Bool {
-  pieces.has_number(rest)
-    and (words.has_name(rest, @keys)
-      or rest.any(piece => words.is_action(words.meaning_of_piece(piece))))
-}
-
 // The nights that the latest line may be about. Until its list reaches noon, it may still be about
 // the small hours of its own date.
 fn Reader.nights_of_line(self) -> List<Int> {
@@ -287,13 +252,13 @@ fn Reader.nights_of_line(self) -> List<Int> {
 
 // Straight under a date, a line such as "Day 42" is that date's title. So is "Today", above the
 // first entry.
-fn Reader.may_start_date(self, rest: [Piece]) -> Bool {
-  if dates.relative_day(rest) is some(day) { return day == :yesterday or @is_below_entry }
+fn Reader.may_start_date(self, line: Line) -> Bool {
+  if dates.relative_day(line.rest) is some(day) { return day == :yesterday or @is_below_entry }
   is_title = @last_date is not none and @date == @last_date and @lists.last()?.date != @date
-  not is_title and not @looks_like_entry(rest) and dates.ends_in_date(rest)
+  not is_title and not line.looks_like_entry(@keys) and dates.ends_in_date(line.rest)
 }
 
-fn Reader.start_date(edit self, written: Written, line: Dated, text: Str) {
+fn Reader.start_date(edit self, written: Written, line: Line) {
   @leave_date()
   (above, is_new_parent) = (@above.take(), @opens_parents_notes())
   found = @day_of(written, is_new_parent)
@@ -303,7 +268,7 @@ fn Reader.start_date(edit self, written: Written, line: Dated, text: Str) {
   // "Sat outside" is only a date where one is expected. One that goes back a day is refused below.
   is_next = (found, @last_date) is (some(day), some(last)) and 0 <= day - last <= 1
   is_expected = is_next or is_new_parent or not @has_opened
-  if not is_expected and not is_backward and @runs_into_remark(written, line, text) {
+  if not is_expected and not is_backward and @runs_into_remark(written, line) {
     @above = above
     fail Misread.unclear_date
   }
@@ -359,7 +324,7 @@ fn Reader.rewind(edit self) {
 }
 
 // A line with no time may be a heading such as "Ada:", "Feeds:" or "Dad's notes", or just a remark.
-fn Reader.read_heading(edit self, said: Words, line: Dated) {
+fn Reader.read_heading(edit self, said: Words, line: Line) {
   if headings.parent_of(said, line.rest) is some(parent) {
     // The other parent's account of the date starts again from its morning.
     (@heading, @new_parent) = (Heading(), parent)

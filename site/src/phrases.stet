@@ -59,9 +59,9 @@ fn Phrase.gains_baby_from(self, remark: Words) -> Bool {
   })
 }
 
-pub type Line = entries(List<Phrase>) | timeless(Words)
+pub type Content = entries(List<Phrase>) | timeless(Words)
 
-pub fn Line.is_about_all(self) -> Bool {
+pub fn Content.is_about_all(self) -> Bool {
   match self {
     :entries(phrases) => phrases.any(phrase => phrase.is_all)
     :timeless(said) => said.is_all
@@ -69,7 +69,7 @@ pub fn Line.is_about_all(self) -> Bool {
 }
 
 // `names` are the babies' keys, and `heading` supplies whatever the line leaves out.
-pub fn read_line(pieces: [Piece], names: [Text], heading: Words) -> Line {
+pub fn read_line(pieces: [Piece], names: [Text], heading: Words) -> Content {
   // Only her name as it's written keeps a label, so the "Ada's:" of "Ada's: Ben up 2am" is dropped.
   is_by_baby = words.baby_called(word_at(pieces, 0), names) is not none
   written = if is_by_baby { pieces } else { words.without_author(pieces) }
@@ -280,7 +280,7 @@ fn without(babies: [Baby], left_out: [Baby]) -> List<Baby> {
   rest
 }
 
-fn Reading.finish(edit self) -> Line {
+fn Reading.finish(edit self) -> Content {
   if @phrases.is_empty() { @note_names_in(@pending) } else { @end_aside() }
   is_about_all = @says_all or @phrases.any(phrase => phrase.is_all)
   if refusal(@untimed_name, is_about_all) is some(why) { fail why }

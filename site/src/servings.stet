@@ -4,7 +4,7 @@ import ./amounts
 import ./everyone
 import ./exceptions
 import ./log { Baby }
-import ./phrases { Line, Phrase }
+import ./phrases { Content, Phrase }
 import ./pieces { Piece, word_at }
 import ./times
 import ./words { is_name_at }
@@ -16,7 +16,7 @@ pub data Skipped { pieces: List<Piece>, servings: List<Serving> = [] }
 
 // Takes out each name with an amount that comes after a feed of all, and any comment that's only an
 // amount. `read` reads the start of the line.
-pub fn skip<E>(pieces: [Piece], names: [Text], read: fn([Piece]) -> Line fails E) -> Skipped {
+pub fn skip<E>(pieces: [Piece], names: [Text], read: fn([Piece]) -> Content fails E) -> Skipped {
   if not amounts.may_be_among(pieces) { return Skipped { pieces } }
   var kept = List<Piece>(), servings = List<Serving>()
   var at = 0, is_in_brackets = false, has_skipped = false, remark_end = 0
@@ -72,7 +72,7 @@ pub fn feed_excepted(take found: List<Phrase>, servings: [Serving]) -> List<Phra
 fn is_feed_of_all(phrase: Phrase) -> Bool { phrase.is_all and phrase.verbs.has(:feed) }
 
 // The place of the feed of all that a remark's amounts belong to, among the phrases before it.
-fn feed_of<E>(remark: [Piece], before: [Piece], read: fn([Piece]) -> Line fails E) -> Int? {
+fn feed_of<E>(remark: [Piece], before: [Piece], read: fn([Piece]) -> Content fails E) -> Int? {
   :entries(found) =
     (read(exceptions.without_opening(before)) catch _ { return none }) else return none
   feed = try found.find_last_where(is_feed_of_all)
@@ -97,7 +97,7 @@ fn served(pieces: [Piece], from: Int, names: [Text], is_in_brackets: Bool) -> Li
   if is_above_zero { babies + waiting } else { babies }
 }
 
-fn is_skipped<E>(remark: [Piece], before: [Piece], read: fn([Piece]) -> Line fails E) -> Bool {
+fn is_skipped<E>(remark: [Piece], before: [Piece], read: fn([Piece]) -> Content fails E) -> Bool {
   // The name has a use already in "6:30 Cleo 100ml" and "except Cleo 60ml", which read with it.
   if before[before.size - 1].ends_clause() { return true }
   _ = read(before + remark[..1]) catch _ { return true }
