@@ -8,14 +8,13 @@ import ./facts { Fact }
 import ./groups { Words }
 import ./headings { Heading }
 import ./lines { Line }
+import ./lists { Lists }
 import ./log { Log }
 import ./misread { Misread }
 import ./phrases { Content, Phrase }
 import ./pieces { Piece }
-import ./placing { Cursor }
 import ./rough
 import ./servings { Skipped }
-import ./shifts { DateList }
 import ./times
 import ./wakers
 import ./words
@@ -56,13 +55,13 @@ pub fn read(text: Str, calendar: Calendar) -> Notes {
     reader.read_line(line) catch why {
       if line.looks_like_entry(reader.keys) { reader.pass_entry(line) }
       problems.push(Problem { line: line.number, text: line.text, why })
-      if line.has_word_for_waking() {
-        for night in reader.nights_of_line() { doubted_nights.add(night) }
+      if line.has_word_for_waking() and reader.date is some(date) {
+        for night in reader.lists.nights_of_line(date) { doubted_nights.add(night) }
       }
     }
   }
 
-  Notes { names, facts: shifts.place(reader.lists), problems, doubted_nights }
+  Notes { names, facts: reader.lists.into_facts(), problems, doubted_nights }
 }
 
 fn after_date(all: [Piece]) -> [Piece] { all[(dates.date_at_start(all)?.1 else 0)..] }
@@ -86,12 +85,7 @@ type Reader {
   new_parent: Text? = none,
   dating_parents: Set<Text> = Set(),
   heading: Heading = Heading(),
-  cursors: [Cursor?; 3] = [none, none, none],
-  // The cursor after the list's first entry, which a baby's own first entry is taken to be near.
-  list_start: Cursor? = none,
-  // Whether the list began with an entry on its date's own line.
-  is_beside_date: Bool = false,
-  lists: List<DateList> = [],
+  lists: Lists = Lists(),
 }
 
 // Notes that have no dates at all are taken to be today's.
@@ -142,7 +136,9 @@ fn Reader.read_line(edit self, line: Line) {
       @pass_entry(line)
       @has_opened = true
       if @is_denied(found, line) { fail Misread.denied }
-      @add_entries(found, line.number)
+      @lists.add(found, @date else fail Misread.no_date, line.number)
+      @new_parent = none
+      @heading.pass_entry()
     }
     :timeless(said) => @read_heading(said, line)
   }
@@ -170,7 +166,7 @@ fn Reader.runs_into_remark(self, date: Written, line: Line) -> Bool {
   if line.text.size > longest_line { return true }
   match @meaning_of_line(line) catch _ { return true } {
     :entries(found) => {
-      _ = @place(found) catch _ { return true }
+      _ = @lists.try_out(found) catch _ { return true }
       @is_denied(found, line)
     }
     :timeless(said) => not headings.is_heading_beside(date, said, line.rest)
@@ -180,7 +176,7 @@ fn Reader.runs_into_remark(self, date: Written, line: Line) -> Bool {
 // An entry counts here even if it isn't read.
 fn Reader.pass_entry(edit self, line: Line) {
   @is_below_entry = true
-  if line.date is not none { @is_beside_date = true }
+  if line.date is not none { @lists.pass_entry_beside_date() }
 }
 
 // What follows a line's date, with the comments that `is_kept` picks or that say "dream feed", and
@@ -212,7 +208,7 @@ fn Reader.meaning_of(self, written: [Piece]) -> Content {
 
 fn Reader.with_wakers(self, written: [Piece]) -> List<Phrase>? {
   :entries(found) = phrases.read_line(written, @keys, @heading.words) else return none
-  wakers.put_back(found, tried => @place(tried).facts)
+  wakers.put_back(found, tried => @lists.try_out(tried))
 }
 
 // A denial may be in a comment, which is otherwise skipped.
@@ -242,19 +238,11 @@ fn notes_waking(comment: [Piece]) -> Bool {
   }
 }
 
-// The nights that the latest line may be about. Until its list reaches noon, it may still be about
-// the small hours of its own date.
-fn Reader.nights_of_line(self) -> List<Int> {
-  date = @date else return []
-  is_past_noon = @list_start is not none and @lists[@lists.size - 1].reaches_noon()
-  if is_past_noon { [date] } else { [date - 1, date] }
-}
-
 // Straight under a date, a line such as "Day 42" is that date's title. So is "Today", above the
 // first entry.
 fn Reader.may_start_date(self, line: Line) -> Bool {
   if dates.relative_day(line.rest) is some(day) { return day == :yesterday or @is_below_entry }
-  is_title = @last_date is not none and @date == @last_date and @lists.last()?.date != @date
+  is_title = @last_date is not none and @date == @last_date and @lists.last_date() != @date
   not is_title and not line.looks_like_entry(@keys) and dates.ends_in_date(line.rest)
 }
 
@@ -288,7 +276,7 @@ fn Reader.start_date(edit self, written: Written, line: Line) {
 fn Reader.leave_date(edit self) {
   @date = none
   @heading.start_date()
-  @rewind()
+  @lists.start_another()
 }
 
 // A weekday that went back can't be read any better when it's written again.
@@ -319,65 +307,13 @@ fn Reader.day_of(self, written: Written, is_new_parent: Bool) -> Int? {
   if starts_again { again } else { next }
 }
 
-fn Reader.rewind(edit self) {
-  (@cursors, @list_start, @is_beside_date) = ([none, none, none], none, false)
-}
-
 // A line with no time may be a heading such as "Ada:", "Feeds:" or "Dad's notes", or just a remark.
 fn Reader.read_heading(edit self, said: Words, line: Line) {
   if headings.parent_of(said, line.rest) is some(parent) {
     // The other parent's account of the date starts again from its morning.
     (@heading, @new_parent) = (Heading(), parent)
-    @rewind()
+    @lists.start_another()
   } else {
     @heading.read(said, line.rest)
   }
-}
-
-// A line's facts, the cursors after it, and the cursor after its first entry.
-data Placed { facts: List<Fact>, cursors: [Cursor?; 3], start: Cursor? }
-
-// This works on a copy of the cursors, so that a line that fails partway leaves no trace.
-fn Reader.place(self, found: [Phrase], date: Int = 0, line: Int = 0) -> Placed {
-  var cursors = @cursors, added = List<Fact>(), line_start: Cursor? = none
-  for index, phrase in found {
-    for baby in phrase.babies {
-      var cursor = cursors[baby] else @first_cursor()
-      is_new_to_line = index > 0 and not added.any(fact => fact.baby == baby)
-      if is_new_to_line and line_start is some(sibling) { cursor.move_near(sibling) }
-      var events = facts.events_of(phrase, date, edit cursor)
-      if phrase.only_fed.has(baby) { events.retain(event => event is :fed(_)) }
-
-      // In "all woke 6am, Ada 6:15", the second time is a waking too, and isn't "still awake".
-      if found[..index].all(it => it.babies == phrase.babies or not it.babies.has(baby))
-          and added.last_where(it => it.baby == baby and it.event is not :fed(_)) is some(before) {
-        events = events.map(event => event.following(before.event))
-      }
-
-      added.append(events.map(event => Fact { line, baby, event }))
-      if line_start is none { line_start = copy cursor }
-      cursors[baby] = cursor
-    }
-  }
-
-  Placed { facts: added, cursors, start: line_start }
-}
-
-fn Reader.add_entries(edit self, found: [Phrase], line: Int) {
-  date = @date else fail Misread.no_date
-  Placed { facts: added, cursors, start } = take @place(found, date: date, line: line)
-  if @list_start is none {
-    @list_start = start
-    @lists.push(DateList { date, is_beside_date: @is_beside_date, facts: [] })
-  }
-
-  (@cursors, @new_parent) = (cursors, none)
-  @heading.pass_entry()
-  @lists[@lists.size - 1].facts.append(added)
-}
-
-fn Reader.first_cursor(self) -> Cursor {
-  var cursor = Cursor()
-  if @list_start is some(sibling) { cursor.move_near(sibling) }
-  cursor
 }
