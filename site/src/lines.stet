@@ -3,6 +3,10 @@ import ./dates { Written }
 import ./pieces { Piece }
 import ./words
 
+// A line is read again for each exception in it, so a whole page with no line breaks would hang. A
+// busy day fits easily in this many bytes.
+const longest_line = 3000
+
 pub data Line {
   // The first line is 1.
   number: Int,
@@ -20,6 +24,13 @@ pub fn Line.new(number: Int, text: Str) -> Line {
   (date, size) = dates.date_at_start(all)
     else return Line { number, text, date: none, rest: all, comments }
   Line { number, text, date, rest: all[size..], comments, runs_on: date.runs_on(all[..size], text) }
+}
+
+pub fn Line.is_too_long(self) -> Bool { @text.size > longest_line }
+
+// As "Babies: Ada, Ben, Cleo" does.
+pub fn Line.declares_names(self) -> Bool {
+  not @is_too_long() and words.declared_names(@rest) is not none
 }
 
 pub fn Line.has_word_for_waking(self) -> Bool {

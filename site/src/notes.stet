@@ -1,9 +1,5 @@
 // Reads a whole page of rough notes. Each line is taken whole, or else is reported and left out.
-import ./amounts
 import ./dates { Calendar, Written }
-import ./denials
-import ./dreams
-import ./exceptions
 import ./facts { Fact }
 import ./groups { Words }
 import ./headings { Heading }
@@ -11,20 +7,12 @@ import ./lines { Line }
 import ./lists { Lists }
 import ./log { Log }
 import ./misread { Misread }
-import ./phrases { Content, Phrase }
-import ./pieces { Piece }
-import ./rough
-import ./servings { Skipped }
-import ./times
-import ./wakers
+import ./pieces
+import ./senses { Context, Sense }
 import ./words
 
 // A mistyped year would otherwise stretch the chart over decades.
 const farthest_days = 731
-
-// A line is read again for each exception in it, so a whole page with no line breaks would hang. A
-// busy day fits easily in this many bytes.
-const longest_line = 3000
 
 pub data Problem { key line: Int, text: Text, why: Misread }
 
@@ -63,8 +51,6 @@ pub fn read(text: Str, calendar: Calendar) -> Notes {
 
   Notes { names, facts: reader.lists.into_facts(), problems, doubted_nights }
 }
-
-fn after_date(all: [Piece]) -> [Piece] { all[(dates.date_at_start(all)?.1 else 0)..] }
 
 // A date's day of the week, and whether the notes went back a day to get there.
 data Step { weekday: Int, is_backward: Bool }
@@ -129,47 +115,38 @@ fn Reader.read_line(edit self, line: Line) {
     fail Misread.unclear_date
   }
 
-  if line.text.size > longest_line { fail Misread.long_line }
-  if words.declared_names(line.rest) is not none { return }
-  match @meaning_of_line(line) {
+  if line.declares_names() { return }
+  match @sense_of(line) {
     :entries(found) => {
       @pass_entry(line)
       @has_opened = true
-      if @is_denied(found, line) { fail Misread.denied }
       @lists.add(found, @date else fail Misread.no_date, line.number)
       @new_parent = none
       @heading.pass_entry()
     }
+    :denied => {
+      @pass_entry(line)
+      @has_opened = true
+      fail Misread.denied
+    }
     :timeless(said) => @read_heading(said, line)
+    :refused(why) => fail why
   }
 }
 
-fn Reader.meaning_of_line(self, line: Line) -> Content {
-  var written = @pieces_of(line, notes_waking)
-  var meant = @meaning_of(written.pieces)
-
-  // Beside "all", a comment such as "(not Cleo)" or "(Cleo awake)" changes who is meant.
-  if meant.is_about_all() and line.comments.any(comment => words.has_name(comment, @keys)) {
-    written = @pieces_of(line, comment => notes_waking(comment) or words.has_name(comment, @keys))
-    meant = @meaning_of(written.pieces)
-  }
-
-  match take meant {
-    :entries(found) => :entries(servings.feed_excepted(found, written.servings))
-    :timeless(said) => :timeless(said)
-  }
+fn Reader.sense_of(self, line: Line) -> Sense {
+  Context { names: @keys, heading: @heading.words, lists: @lists }.sense_of(line)
 }
 
 // Whether a line's date runs straight into a remark, or into an entry that can't be read.
 fn Reader.runs_into_remark(self, date: Written, line: Line) -> Bool {
-  if not line.runs_on { return false }
-  if line.text.size > longest_line { return true }
-  match @meaning_of_line(line) catch _ { return true } {
+  line.runs_on and match @sense_of(line) {
     :entries(found) => {
       _ = @lists.try_out(found) catch _ { return true }
-      @is_denied(found, line)
+      false
     }
     :timeless(said) => not headings.is_heading_beside(date, said, line.rest)
+    :denied | :refused(_) => true
   }
 }
 
@@ -177,65 +154,6 @@ fn Reader.runs_into_remark(self, date: Written, line: Line) -> Bool {
 fn Reader.pass_entry(edit self, line: Line) {
   @is_below_entry = true
   if line.date is not none { @lists.pass_entry_beside_date() }
-}
-
-// What follows a line's date, with the comments that `is_kept` picks or that say "dream feed", and
-// without each baby's amount.
-fn Reader.pieces_of(self, line: Line, is_kept: fn([Piece]) -> Bool) -> Skipped {
-  if not line.comments.any(comment => @is_about_feed(comment) or is_kept(comment)) {
-    return servings.skip(line.rest, @keys, start => @meaning_of(start))
-  }
-
-  kept = pieces.pieces_keeping(line.text, comment => @is_about_feed(comment) or is_kept(comment))
-  fuller = dreams.shorten_remarks(kept, @keys, is_kept)
-  skipped = servings.skip(fuller, @keys, start => @meaning_of(after_date(start)))
-  Skipped { ..skipped, pieces: after_date(skipped.pieces) }
-}
-
-fn Reader.is_about_feed(self, comment: [Piece]) -> Bool {
-  amounts.is_whole_comment(comment) or dreams.is_remark(comment, @keys)
-}
-
-// Another punctuation is only taken if it shows that a baby woke or fed within a sleep for all.
-fn Reader.meaning_of(self, written: [Piece]) -> Content {
-  for way in exceptions.punctuations(written, @keys) {
-    kept = @with_wakers(way) catch _ { none }
-    if kept is some(found) { return :entries(found) }
-  }
-
-  phrases.read_line(written, @keys, @heading.words)
-}
-
-fn Reader.with_wakers(self, written: [Piece]) -> List<Phrase>? {
-  :entries(found) = phrases.read_line(written, @keys, @heading.words) else return none
-  wakers.put_back(found, tried => @lists.try_out(tried))
-}
-
-// A denial may be in a comment, which is otherwise skipped.
-fn Reader.is_denied(self, found: [Phrase], line: Line) -> Bool {
-  if not (denials.has_denial(line.rest) or line.comments.any(denials.has_denial)) { return false }
-  is_about_all = found.any(phrase => phrase.is_all)
-  written = @pieces_of(
-    line,
-    it => notes_waking(it)
-      or denials.opens_with_denial(it)
-      or (is_about_all and words.has_name(it, @keys)),
-  )
-  denials.denies_sleep(written.pieces, found, start => @meaning_of(start))
-}
-
-// A comment that times a waking or counts some is read, since the sleep around it wasn't unbroken.
-// "Dad up at 5", "didn't wake till 6" and "cried for 10" do neither.
-fn notes_waking(comment: [Piece]) -> Bool {
-  keys = List.filled_by(comment.size, at => words.key_of(pieces.word_at(comment, at)))
-  meanings = keys.filter_map(key => words.meaning_of(key))
-  if meanings.first_where(it => it is :wake | :hedge | :parent) != :wake { return false }
-  keys.any(key => words.is_counting(key)) or any at in 0..comment.size {
-    comment[at].is_number()
-      and pieces.word_at(comment, at - 1) is not ("for" | "after")
-      and (not times.is_unit(pieces.word_at(comment, at + 1))
-        or rough.end_of_length(comment, at) is not none)
-  }
 }
 
 // Straight under a date, a line such as "Day 42" is that date's title. So is "Today", above the

@@ -5,7 +5,10 @@ import ./phrases { Phrase }
 
 // Returns none if no baby is excepted in that way. `facts_of` places a line's phrases, since only
 // the lines above can settle which minutes they mean.
-pub fn put_back<E>(found: [Phrase], facts_of: fn([Phrase]) -> List<Fact> fails E) -> List<Phrase>? {
+pub fn give_sleep<E>(
+  found: [Phrase],
+  facts_of: fn([Phrase]) -> List<Fact> fails E,
+) -> List<Phrase>? {
   var kept: List<Phrase> = found
   for index, own in found {
     if own.excepted.is_empty() or not own.begins_with_waking_or_feed() { continue }
