@@ -60,6 +60,27 @@ pub fn Heading.read(edit self, said: Words, line: [Piece]) {
   }
 }
 
+// Keeps track of whose notes a date opens.
+pub type Parents {
+  // The parent whose heading has just been passed, and those whose headings have had a date next.
+  waiting: Text? = none,
+  dated: Set<Text> = Set(),
+}
+
+pub fn Parents.new() -> Parents { Parents {} }
+
+pub fn Parents.pass_heading(edit self, parent: Str) { @waiting = parent }
+
+pub fn Parents.pass_entry(edit self) { @waiting = none }
+
+// Returns whether this date is the first under a parent's heading.
+pub fn Parents.pass_date(edit self) -> Bool {
+  parent = @waiting.take() else return false
+  is_new = not @dated.has(parent)
+  @dated.add(parent)
+  is_new
+}
+
 // The parent whose notes begin at this line, as Dad's do at "Dad:" or "Dad's night shift".
 pub fn parent_of(said: Words, line: [Piece]) -> Text? {
   is_of_verbs = has_action(said.verbs) and said.remarks.is_empty()

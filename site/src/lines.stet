@@ -33,6 +33,11 @@ pub fn Line.declares_names(self) -> Bool {
   not @is_too_long() and words.declared_names(@rest) is not none
 }
 
+// As "Tuesday was rough" does.
+pub fn Line.opens_with_sentence(self) -> Bool {
+  @date is some(:weekday(_)) and pieces.word_at(@rest, 0) is "was" | "is" | "will"
+}
+
 pub fn Line.has_word_for_waking(self) -> Bool {
   @rest.any(is_word_for_waking) or @comments.any(comment => comment.any(is_word_for_waking))
 }

@@ -37,6 +37,11 @@ pub fn Lists.add(edit self, found: [Phrase], date: Int, line: Int) {
 // The facts that `add` would make of these entries, if their date were day 0.
 pub fn Lists.try_out(self, found: [Phrase]) -> List<Fact> { @place(found, 0, 0).facts }
 
+pub fn Lists.can_place(self, found: [Phrase]) -> Bool {
+  _ = @try_out(found) catch _ { return false }
+  true
+}
+
 // The date of the latest entry.
 pub fn Lists.last_date(self) -> Int? { @lists.last()?.date }
 
