@@ -34,14 +34,17 @@ pub type Dashed { start: Time, end: Time?, digits: Text, amount: Int }
 
 // Reads one of those that wouldn't end within the hour, if it begins at `at`, and moves past it.
 pub fn take_dashed(pieces: [Piece], edit at: Int) -> Dashed? {
+  // A time is one piece or two. The digits are looked for first, since most times have none.
+  dash = if pieces.get(at + 1) == :dash { at + 1 } else { at + 2 }
+  some(:number(digits)) = pieces.get(dash + 1) else return none
+  if pieces[dash] != :dash or digits.size != 3 { return none }
   var next = at
   start = try (times.take_time(pieces, edit next) catch _ { none })
-  [:dash, :number(digits), ..] = pieces[next..] else return none
-  suffix = word_at(pieces, next + 2)
-  if digits.size != 3 or times.is_suffix(suffix) or times.is_unit(suffix) { return none }
+  suffix = word_at(pieces, dash + 2)
+  if next != dash or times.is_suffix(suffix) or times.is_unit(suffix) { return none }
   (amount, end) = (try digits.to_int(), times.time_of(digits, ""))
   if end is some(time) and times.minutes_between(start, time) <= hour { return none }
-  at = next + 2
+  at = dash + 2
   Dashed { start, end, digits, amount }
 }
 
