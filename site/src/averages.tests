@@ -64,7 +64,7 @@ test "a day whose night is in doubt counts as its lanes show it" {
   })
 
   chart = Chart.of(read.log()) else panic("nothing was read")
-  expect chart.doubted_nights.has(chart.days.first)
+  expect chart.nights_in_doubt.has(chart.days.first)
   expect rows(averages_of(chart)) == [plain_row, plain_row, plain_row]
 }
 

@@ -17,7 +17,7 @@ pub type Chart {
   // The minutes when each of the three is known to be either asleep or awake.
   pub readonly known: Stretches,
   // The days whose nights may have a waking that the lanes don't show.
-  pub readonly doubted_nights: Set<Int>,
+  pub readonly nights_in_doubt: Set<Int>,
 }
   // Shared sleep is exactly the minutes when all three are recorded asleep.
   claim every minute: Int {
@@ -64,7 +64,7 @@ pub fn Chart.of(log: Log, choice: FeedWaking = feeds.usual_waking) -> Chart? {
   }
 
   claim if result is some(chart) { chart.shows(log, choice) }
-  claim if result is some(chart) { identical(chart.doubted_nights, log.doubted_nights) }
+  claim if result is some(chart) { identical(chart.nights_in_doubt, log.nights_in_doubt) }
 
   times = log.babies.flat_map(baby => {
     baby.marks.map(mark => mark.at)
@@ -86,7 +86,7 @@ pub fn Chart.of(log: Log, choice: FeedWaking = feeds.usual_waking) -> Chart? {
   )
   shared = a.lane.asleep.intersection(b.lane.asleep).intersection(c.lane.asleep)
   known = a.lane.known().intersection(b.lane.known()).intersection(c.lane.known())
-  Chart { days, babies: [a, b, c], shared, known, doubted_nights: log.doubted_nights }
+  Chart { days, babies: [a, b, c], shared, known, nights_in_doubt: log.nights_in_doubt }
 }
 
 fn sleeper(entries: Entries, days: Days, choice: FeedWaking) -> Sleeper {
@@ -141,9 +141,9 @@ pub spec fn Chart.may_be_shared(self, minute: Int) -> Bool {
 
 // Whether these are just the minutes that may be shared, from the chart's start to a day past its
 // end.
-pub spec fn Chart.is_all_doubt(self, doubt: Stretches) -> Bool {
+pub spec fn Chart.is_unsure_time(self, unsure_time: Stretches) -> Bool {
   every minute: Int {
-    doubt.has(minute)
+    unsure_time.has(minute)
       == (@may_be_shared(minute)
         and 24 * 60 * @days.first <= minute - 7 * 60 < 24 * 60 * (@days.last + 2))
   }
@@ -152,8 +152,8 @@ pub spec fn Chart.is_all_doubt(self, doubt: Stretches) -> Bool {
 // The minutes that may have been shared sleep, for all that the notes say, and the shared stretches
 // that may have gone on through them. They run past the chart's end, since the last night's sleep
 // can.
-pub fn Chart.in_doubt(self) -> Stretches {
-  claim @is_all_doubt(result)
+pub fn Chart.unsure_time(self) -> Stretches {
+  claim @is_unsure_time(result)
 
   settled = @settled()
   whole = Days.between(@days.first, @days.last + 1).span()

@@ -15,13 +15,13 @@ test "one forgotten waking makes the time unknown, and not shared" {
   log.babies[2].marks.push(Mark { at: at(19), change: :fell_asleep, source: :single, line: 0 })
   chart = Chart.of(log) else panic("there are sleeps")
   expect chart.shared.spans == [Span { from: at(26), to: at(30) }]
-  expect chart.state(at(22)) == :unknown and chart.in_doubt().has(at(22))
+  expect chart.state(at(22)) == :unknown and chart.unsure_time().has(at(22))
 }
 
-test "an unknown minute isn't in doubt if another baby was awake for it" {
+test "an unknown minute can't hide a shared sleep if another baby was awake for it" {
   chart = chart_of([[(at(9), at(10)), (at(12), at(13))], [(at(9), at(13))], []])
   expect chart.shared.spans.is_empty() and chart.state(at(11)) == :unknown
-  expect chart.in_doubt().has(at(9)) and not chart.in_doubt().has(at(11))
+  expect chart.unsure_time().has(at(9)) and not chart.unsure_time().has(at(11))
 }
 
 test "the days run from the first entry to the last" {

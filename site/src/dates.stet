@@ -22,7 +22,7 @@ pub type Written =
 pub fn date_at_start(pieces: [Piece]) -> (Written, Int)? {
   var at = pieces.find_where(piece => piece != :dash) else 0
   word = word_at(pieces, at)
-  if is_remark(pieces[at..]) { return none }
+  if only_starts_like_date(pieces[at..]) { return none }
   weekday = position_in(weekday_names, if word == "weds" { "wed" } else { word })
   if weekday is not none {
     at += if pieces.get(at + 1) == :comma { 2 } else { 1 }
@@ -36,8 +36,8 @@ pub fn date_at_start(pieces: [Piece]) -> (Written, Int)? {
   (:weekday(try weekday), at)
 }
 
-// "Sat up with Ben" and "1/2 bottle left" only start like dates.
-fn is_remark(pieces: [Piece]) -> Bool {
+// As "Sat up with Ben" and "1/2 bottle left" do.
+fn only_starts_like_date(pieces: [Piece]) -> Bool {
   next = word_at(pieces, 1)
   if pieces is [:number("1/2" | "1/3" | "2/3" | "1/4" | "3/4"), ..] {
     return next is "of" | "an" | "bottle" | "feed" or times.is_unit(next)

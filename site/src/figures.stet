@@ -29,8 +29,8 @@ pub view Figures() {
 view SharedSleep() {
   live typical = nights.typical_minutes(@brushed_nights)
   live best = nights.best(@brushed_nights)
-  live unsure = @brushed_nights.count(night => not night.is_sure())
-  live sure_nights = (@brushed_nights.size - @unsure).with_noun("night", "nights")
+  live left_out = @brushed_nights.count(night => not night.counts())
+  live counted_nights = (@brushed_nights.size - @left_out).with_noun("night", "nights")
 
   <dl>
     <div id="typical" class="lead">
@@ -39,8 +39,8 @@ view SharedSleep() {
       </dt>
       <dd class="figure">{@typical.map(wording.length) else "Unknown"}</dd>
       <dd>
-        "Median of {@sure_nights}"
-        if @unsure > 0 { ", leaving out {@unsure} unsure" }
+        "Median of {@counted_nights}"
+        if @left_out > 0 { ", leaving out {@left_out} unsure" }
       </dd>
     </div>
     <div id="best">
@@ -65,7 +65,7 @@ view SharedSleep() {
         } else {
           <dd class="figure">"Unknown"</dd>
         }
-        <dd>"Average of {@sure_nights}, from 10 pm to 6 am"</dd>
+        <dd>"Average of {@counted_nights}, from 10 pm to 6 am"</dd>
       </div>
     }
   </dl>

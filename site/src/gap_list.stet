@@ -43,7 +43,7 @@ view GapRow(baby: Baby, gap: Gap) {
   <li>
     <p>
       <b class="lane-{baby}">{@name}</b>
-      " {gap.doubt.description} "
+      " {gap.reason.description} "
       <small>{wording.from_to(gap.span)}</small>
     </p>
     <button class="ghost small" aria-label="Show {@which}" on.click={camera.show(gap.span.from)}>

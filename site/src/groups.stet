@@ -118,7 +118,7 @@ pub fn Words.is_just_dream_feed(self) -> Bool {
 
 pub fn Words.has_name(self) -> Bool { not @named.is_empty() }
 
-// "Ada and Ben all nap" leaves a doubt, and "Ada, Ben and Cleo all nap" doesn't.
+// "Ada and Ben all nap" is unclear, and "Ada, Ben and Cleo all nap" isn't.
 pub fn Words.is_all_and_some(self) -> Bool { @is_all and 0 < Set.of(@named).size < baby_count }
 
 pub fn Words.says(self, key: Str) -> Bool { @keys.any(it => it is some(word) and word == key) }

@@ -27,7 +27,7 @@ pub data Mark { at: Int, change: Change, source: Source, line: Int }
 
 pub type State = asleep | awake | unknown
 
-pub table Doubt    | description: Str {
+pub table Reason   | description: Str {
   waking_forgotten | "fell asleep, but no waking was noted"
   start_forgotten  | "woke, but falling asleep wasn't noted"
   never_settled    | "went down, but was later still awake"
@@ -37,7 +37,7 @@ pub table Doubt    | description: Str {
 }
 
 // A time that's unknown, and the line of the notes that it's best mended beside.
-pub data Gap { span: Span, doubt: Doubt, line: Int }
+pub data Gap { span: Span, reason: Reason, line: Int }
 
 pub type Lane {
   pub readonly asleep: Stretches,
@@ -496,16 +496,16 @@ fn gaps(marks: [Mark], whole: Span) -> List<Gap> {
     if are_twins(before, mark) and not up[i - 1] { continue }
     if is_sleep(marks, i) or is_awake(marks, open, before, mark, up[i - 1]) { continue }
 
-    (doubt, culprit) = match (before.change, mark.change) {
-      (:fell_asleep, :still_awake) => (Doubt.never_settled, before)
-      (:fell_asleep, _) => (Doubt.waking_forgotten, before)
-      (_, :woke) => (Doubt.start_forgotten, mark)
-      _ if is_left_open(marks, open, before) => (Doubt.waking_left_open, before)
-      _ if is_left_open(marks, open, mark) => (Doubt.waking_left_open, mark)
-      else => (Doubt.nothing_noted, before)
+    (reason, culprit) = match (before.change, mark.change) {
+      (:fell_asleep, :still_awake) => (Reason.never_settled, before)
+      (:fell_asleep, _) => (Reason.waking_forgotten, before)
+      (_, :woke) => (Reason.start_forgotten, mark)
+      _ if is_left_open(marks, open, before) => (Reason.waking_left_open, before)
+      _ if is_left_open(marks, open, mark) => (Reason.waking_left_open, mark)
+      else => (Reason.nothing_noted, before)
     }
 
-    add_gap(edit found, before.at, mark.at, doubt, culprit)
+    add_gap(edit found, before.at, mark.at, reason, culprit)
   }
 
   if marks.last() is some(last) and last.change == :fell_asleep {
@@ -521,7 +521,7 @@ fn gaps_at_night(marks: [Mark], silent: Stretches) -> List<Gap> {
 
   silent.spans.map(span => {
     before = marks[marks.partition_point(mark => mark.at <= span.from) - 1]
-    Gap { span, doubt: :night_gap, line: before.line }
+    Gap { span, reason: :night_gap, line: before.line }
   })
 }
 
@@ -538,12 +538,12 @@ fn gaps_without(listed: [Gap], known: Stretches) -> List<Gap> {
   left
 }
 
-fn add_gap(edit found: List<Gap>, from: Int, to: Int, doubt: Doubt, culprit: Mark) {
+fn add_gap(edit found: List<Gap>, from: Int, to: Int, reason: Reason, culprit: Mark) {
   claim every minute: Int {
     is_listed(found, minute) == (is_listed(old found, minute) or from <= minute < to)
   }
 
   if from < to {
-    found.push(Gap { span: Span { from, to }, doubt, line: culprit.line })
+    found.push(Gap { span: Span { from, to }, reason, line: culprit.line })
   }
 }

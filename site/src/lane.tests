@@ -14,8 +14,8 @@ fn pairs(stretches: Stretches) -> List<(Int, Int)> {
 
 fn asleep(marks: [Mark]) -> List<(Int, Int)> { pairs(Lane.of(marks, whole).asleep) }
 
-fn doubts(marks: [Mark]) -> List<(Int, Int, Doubt)> {
-  Lane.of(marks, whole).gaps.map(gap => (gap.span.from, gap.span.to, gap.doubt))
+fn reasons(marks: [Mark]) -> List<(Int, Int, Reason)> {
+  Lane.of(marks, whole).gaps.map(gap => (gap.span.from, gap.span.to, gap.reason))
 }
 
 test "a baby is awake between sleeps, and unknown outside its notes" {
@@ -32,7 +32,7 @@ test "a nap that both parents noted is one nap, whichever way each wrote it" {
   expect asleep(nap(100, 200) + [mark(:fell_asleep, 95), mark(:woke, 210)]) == [(95, 210)]
   expect asleep(nap(100, 200) + [mark(:fell_asleep, 105, source: :open_range)]) == [(100, 200)]
   twice = [mark(:fell_asleep, 100), mark(:fell_asleep, 120), mark(:woke, 200), mark(:woke, 205)]
-  expect asleep(twice) == [(100, 200)] and doubts(twice).is_empty()
+  expect asleep(twice) == [(100, 200)] and reasons(twice).is_empty()
 }
 
 test "a waking that one parent slept through still breaks the sleep" {
@@ -46,19 +46,19 @@ test "a sleep that was written in two halves is one stretch" {
 test "a forgotten waking makes the time until the next entry unknown" {
   marks = [mark(:fell_asleep, 100), mark(:fell_asleep, 121), mark(:woke, 300)]
   expect asleep(marks) == [(121, 300)]
-  expect doubts(marks) == [(100, 121, :waking_forgotten)]
+  expect reasons(marks) == [(100, 121, :waking_forgotten)]
   expect Lane.of(marks, whole).state(110) == :unknown
 }
 
 test "a forgotten start makes the time since the last entry unknown" {
   marks = nap(100, 200) + [mark(:woke, 400)]
   expect asleep(marks) == [(100, 200)]
-  expect doubts(marks) == [(200, 400, :start_forgotten)]
+  expect reasons(marks) == [(200, 400, :start_forgotten)]
 }
 
 test "an end that's marked as unknown isn't paired with a later waking" {
   marks = [mark(:fell_asleep, 100, source: :open_range), mark(:woke, 400)]
-  expect asleep(marks).is_empty() and doubts(marks) == [(100, 400, :waking_forgotten)]
+  expect asleep(marks).is_empty() and reasons(marks) == [(100, 400, :waking_forgotten)]
 }
 
 type Offset = Int where -20 <= it <= 20
@@ -76,7 +76,7 @@ test "an account with an unknown end takes nothing from the other parent's nap" 
   if end is some(offset) { marks.push(mark(:woke, 200 + offset, source: :open_range)) }
   to = if is_range { 200 + max(0, end else 0) } else { 200 }
   expect asleep(marks) == [(100 + min(0, start else 0), to)]
-  expect doubts(marks).is_empty()
+  expect reasons(marks).is_empty()
 }
 
 test "an unknown end stays unknown unless the other parent noted the same falling asleep" {
@@ -87,21 +87,21 @@ test "an unknown end stays unknown unless the other parent noted the same fallin
   )
 
   marks = others + [mark(:fell_asleep, 100, source: :open_range), mark(:woke, 400)]
-  expect doubts(marks).last() == (100, 400, :waking_forgotten)
+  expect reasons(marks).last() == (100, 400, :waking_forgotten)
 }
 
 test "over 14 hours asleep, or 6 hours awake, means that something was forgotten" {
   expect asleep([mark(:fell_asleep, 0), mark(:woke, 840)]) == [(0, 840)]
   expect asleep([mark(:fell_asleep, 0), mark(:woke, 841)]).is_empty()
-  expect doubts(nap(600, 610) + nap(970, 1000)).is_empty()
-  expect doubts(nap(600, 610) + nap(971, 1000)) == [(610, 971, :nothing_noted)]
-  expect doubts(nap(0, 10) + nap(370, 400)) == [(10, 370, :night_gap)]
-  expect doubts(nap(0, 10) + nap(371, 400)) == [(10, 371, :nothing_noted)]
+  expect reasons(nap(600, 610) + nap(970, 1000)).is_empty()
+  expect reasons(nap(600, 610) + nap(971, 1000)) == [(610, 971, :nothing_noted)]
+  expect reasons(nap(0, 10) + nap(370, 400)) == [(10, 370, :night_gap)]
+  expect reasons(nap(0, 10) + nap(371, 400)) == [(10, 371, :nothing_noted)]
 }
 
 test "notes that begin or end partway through a sleep leave that sleep unknown" {
   marks = [mark(:woke, 100), mark(:fell_asleep, 200)]
-  expect doubts(marks) == [(0, 100, :start_forgotten), (200, 3000, :waking_forgotten)]
+  expect reasons(marks) == [(0, 100, :start_forgotten), (200, 3000, :waking_forgotten)]
 }
 
 test "each forgotten entry says what's missing, and points to the line to mend" {
@@ -110,7 +110,7 @@ test "each forgotten entry says what's missing, and points to the line to mend" 
     mark(:fell_asleep, 700), mark(:woke, 800), mark(:woke, 900), mark(:fell_asleep, 1000),
   ]
 
-  expect Lane.of(marks, whole).gaps.map(gap => (gap.span.from, gap.span.to, gap.doubt, gap.line))
+  expect Lane.of(marks, whole).gaps.map(gap => (gap.span.from, gap.span.to, gap.reason, gap.line))
     == [
       (0, 50, :start_forgotten, 50),
       (100, 200, :waking_forgotten, 100),
@@ -159,6 +159,6 @@ test "a gap is unknown if over 3 hours of it are between 10 pm and 6 am, and poi
   (from, to, is_unknown) =
     each((1200, 1500, false), (1200, 1501, true), (1620, 1900, false), (1619, 1900, true))
   gaps = Lane.of(nap(from - 60, from) + nap(to, to + 60), whole).gaps
-  expect gaps.map(gap => (gap.span.from, gap.span.to, gap.doubt, gap.line))
-    == if is_unknown { [(from, to, Doubt.night_gap, from)].list() } else { [] }
+  expect gaps.map(gap => (gap.span.from, gap.span.to, gap.reason, gap.line))
+    == if is_unknown { [(from, to, Reason.night_gap, from)].list() } else { [] }
 }

@@ -17,7 +17,7 @@ pub data Entries {
 pub data Log {
   babies: [Entries; 3],
   // The days whose nights may have a waking that wasn't read.
-  doubted_nights: Set<Int> = Set(),
+  nights_in_doubt: Set<Int> = Set(),
 }
 
 pub fn Log.new(names: [Text; 3]) -> Log {

@@ -122,7 +122,7 @@ view Picture() {
   </svg>
 }
 
-// An uncertain night has a hatched cap, since its sleep may have been longer. A night in doubt is
+// An unsure night has a hatched cap, since its sleep may have been longer. A night in doubt is
 // hatched all the way down, since it may have been shorter.
 view Bar(night: Night) {
   live bar_width = min(@pitch * 0.8, 56.0)
@@ -131,11 +131,11 @@ view Bar(night: Night) {
 
   <g
     class="bar"
-    class.doubted={night.is_doubted}
+    class.doubted={night.is_in_doubt}
     class.outside={not brush.days.has(night.day)}
     class.pointed={@pointed == night.day}
   >
-    if not night.is_certain {
+    if not night.is_sure {
       <rect class="cap" x={@x} y={@y - 14.0} width={@bar_width} height="14"/>
     }
     <rect class="slept" x={@x} y={@y} width={@bar_width} height={floor - @y} rx="1.5"/>

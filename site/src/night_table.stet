@@ -15,7 +15,7 @@ pub data Row {
   shared: Int,
   unknown: Int,
   length: Text,
-  is_doubted: Bool,
+  is_in_doubt: Bool,
   times: Text,
   rounds: Int,
   feeds: Text,
@@ -30,7 +30,7 @@ fn row_of(night: Night) -> Row {
     shared: night.shared_minutes,
     unknown: night.unknown_minutes,
     length: wording.figure(night),
-    is_doubted: night.is_doubted,
+    is_in_doubt: night.is_in_doubt,
     times: night.longest.map(wording.times) else "",
     rounds: night.fed.rounds,
     feeds: wording.feeds_of(night),
@@ -71,7 +71,7 @@ pub view NightTable() {
           </button>
           "longest" => {
             <strong>{row.length}</strong>
-            if row.is_doubted { <small class="doubt">" {wording.doubt}"</small> }
+            if row.is_in_doubt { <small class="doubt">" {wording.doubt}"</small> }
           }
           "times" => "{row.times}"
           "rounds" => "{row.feeds}"

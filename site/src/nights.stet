@@ -10,9 +10,9 @@ pub data Night {
   key day: Int,
   longest: Span?,
   // This is false if a longer sleep could be hiding in time that's unknown.
-  is_certain: Bool,
+  is_sure: Bool,
   // A waking that wasn't read may have cut its sleep shorter.
-  is_doubted: Bool,
+  is_in_doubt: Bool,
   shared_minutes: Int,
   unknown_minutes: Int,
   fed: rounds.Count = rounds.Count {},
@@ -24,32 +24,33 @@ pub fn Night.minutes(self) -> Int {
   @longest?.length() else 0
 }
 
-pub fn Night.is_sure(self) -> Bool { @is_certain and not @is_doubted }
+// Whether it counts toward the typical night and the trend.
+pub fn Night.counts(self) -> Bool { @is_sure and not @is_in_doubt }
 
 pub fn nights_of(chart: Chart) -> List<Night> {
   claim are_nights_of(chart, result)
 
-  (in_doubt, feeds) = (chart.in_doubt(), rounds.starts_of(chart))
-  List.filled_by(chart.days.count(), i => night_on(chart, chart.days.first + i, in_doubt, feeds))
+  (unsure_time, feeds) = (chart.unsure_time(), rounds.starts_of(chart))
+  List.filled_by(chart.days.count(), i => night_on(chart, chart.days.first + i, unsure_time, feeds))
 }
 
-fn night_on(chart: Chart, day: Int, in_doubt: Stretches, feeds: [Int]) -> Night {
-  proved require chart.days.first <= day <= chart.days.last and chart.is_all_doubt(in_doubt)
+fn night_on(chart: Chart, day: Int, unsure_time: Stretches, feeds: [Int]) -> Night {
+  proved require chart.days.first <= day <= chart.days.last and chart.is_unsure_time(unsure_time)
   proved require rounds.are_starts_of(chart, feeds)
   claim result.day == day and has_longest(chart.shared.spans, day, result.longest)
   claim is_judged_rightly(chart, result) and has_totals(chart, result)
-  claim result.is_doubted == chart.doubted_nights.has(day)
+  claim result.is_in_doubt == chart.nights_in_doubt.has(day)
   claim rounds.is_count_of(result.fed, chart, day)
 
   hours = clock.night_of(day)
   longest = longest_of(chart.shared.spans, day)
   minutes = longest?.length() else 0
-  proof room_decides(chart, in_doubt, day, minutes)
+  proof room_decides(chart, unsure_time, day, minutes)
   Night {
     day,
     longest,
-    is_certain: in_doubt.spans.all(span => room_in(span, hours) <= minutes),
-    is_doubted: chart.doubted_nights.has(day),
+    is_sure: unsure_time.spans.all(span => room_in(span, hours) <= minutes),
+    is_in_doubt: chart.nights_in_doubt.has(day),
     shared_minutes: chart.shared.minutes_in(hours),
     unknown_minutes: hours.length() - chart.known.minutes_in(hours),
     fed: rounds.count_on(day, feeds),
@@ -80,14 +81,14 @@ fn longest_of(shared: [Span], day: Int) -> Span? {
 // The longest sleep of a night that could lie within `gap`, given that half of it is in the night.
 fn room_in(gap: Span, hours: Span) -> Int { min(gap.length(), 2 * gap.overlap(hours)) }
 
-// The median of the nights' longest sleeps. Uncertain nights are left out, since they would drag
+// The median of the nights' longest sleeps. Unsure nights are left out, since they would drag
 // it down, and so are nights in doubt, which would push it up.
 pub fn typical_minutes(nights: [Night]) -> Int? {
   claim is_typical(nights, result)
 
-  lengths = nights.filter(night => night.is_sure()).map(night => night.minutes()).sorted()
+  lengths = nights.filter(night => night.counts()).map(night => night.minutes()).sorted()
   if lengths.is_empty() { return none }
-  proof middle_is_median(sure_lengths(nights), lengths)
+  proof middle_is_median(counted_lengths(nights), lengths)
   (lengths[(lengths.size - 1) / 2] + lengths[lengths.size / 2]) / 2
 }
 
@@ -101,22 +102,22 @@ pub fn average_rounds(nights: [Night]) -> Int? {
       < (2 * tenths + 1) * counted.size
   }
 
-  sure = nights.filter(night => night.is_sure())
-  if sure.is_empty() { return none }
-  (20 * sure.sum(night => night.fed.rounds) + sure.size).floor_div(2 * sure.size)
+  kept = nights.filter(night => night.counts())
+  if kept.is_empty() { return none }
+  (20 * kept.sum(night => night.fed.rounds) + kept.size).floor_div(2 * kept.size)
 }
 
-// An uncertain night may be the best, since it was at least that good. A night in doubt never is.
+// An unsure night may be the best, since it was at least that good. A night in doubt never is.
 pub fn best(nights: [Night]) -> Night? {
-  claim (result is none) == nights.all(night => night.longest is none or night.is_doubted)
+  claim (result is none) == nights.all(night => night.longest is none or night.is_in_doubt)
   claim if result is some(found) {
-    nights.has(found) and not found.is_doubted and every night in nights {
-      night.is_doubted or length_of(night.longest) <= length_of(found.longest)
+    nights.has(found) and not found.is_in_doubt and every night in nights {
+      night.is_in_doubt or length_of(night.longest) <= length_of(found.longest)
     }
   }
 
   nights
-    .filter(night => night.longest is not none and not night.is_doubted)
+    .filter(night => night.longest is not none and not night.is_in_doubt)
     .max_by(night => night.minutes())
 }
 
@@ -130,7 +131,7 @@ pub spec fn are_nights_of(chart: Chart, nights: [Night]) -> Bool {
       and has_longest(chart.shared.spans, night.day, night.longest)
       and is_judged_rightly(chart, night)
       and has_totals(chart, night)
-      and night.is_doubted == chart.doubted_nights.has(night.day)
+      and night.is_in_doubt == chart.nights_in_doubt.has(night.day)
       and rounds.is_count_of(night.fed, chart, night.day)
   }
 }
@@ -157,11 +158,11 @@ spec fn has_totals(chart: Chart, night: Night) -> Bool {
     and night.unknown_minutes == 12 * 60 - chart.known.count_in(from, to)
 }
 
-// A certain night can't be hiding a longer stretch, of up to a day. An uncertain one has room for a
+// A sure night can't be hiding a longer stretch, of up to a day. An unsure one has room for a
 // longer stretch that's at least half within it.
 spec fn is_judged_rightly(chart: Chart, night: Night) -> Bool {
   minutes = length_of(night.longest)
-  if night.is_certain {
+  if night.is_sure {
     hides_at_most(chart, night.day, minutes)
   } else {
     can_hide_over(chart, night.day, minutes)
@@ -195,19 +196,19 @@ spec fn is_half_in(span: Span, day: Int) -> Bool {
     >= span.to - span.from
 }
 
-// The median of the sure nights: halfway between the two middle lengths, rounded down.
+// The median of the nights that count: halfway between the two middle lengths, rounded down.
 pub spec fn is_typical(nights: [Night], typical: Int?) -> Bool {
   if typical is some(minutes) {
-    is_median(sure_lengths(nights), minutes)
+    is_median(counted_lengths(nights), minutes)
   } else {
     not nights.any(counts)
   }
 }
 
 // Whether a night counts toward the typical night and the trend. One in doubt never does.
-pub spec fn counts(night: Night) -> Bool { night.is_certain and not night.is_doubted }
+pub spec fn counts(night: Night) -> Bool { night.is_sure and not night.is_in_doubt }
 
-spec fn sure_lengths(nights: [Night]) -> [Int] {
+spec fn counted_lengths(nights: [Night]) -> [Int] {
   nights.filter(counts).map(night => length_of(night.longest))
 }
 

@@ -20,7 +20,7 @@ pub data Notes {
   facts: List<Fact>,
   problems: List<Problem>,
   // The days whose nights may have a waking that wasn't read.
-  doubted_nights: Set<Int>,
+  nights_in_doubt: Set<Int>,
 }
 
 // A baby who's never named gets a number.
@@ -28,7 +28,7 @@ pub fn Notes.name_of(self, baby: Int) -> Text { @names.get(baby) else "Baby {bab
 
 pub fn Notes.log(self) -> Log {
   names = [@name_of(0), @name_of(1), @name_of(2)]
-  Log { ..facts.log_of(names, @facts), doubted_nights: @doubted_nights }
+  Log { ..facts.log_of(names, @facts), nights_in_doubt: @nights_in_doubt }
 }
 
 pub fn read(text: Str, calendar: Calendar) -> Notes {
@@ -38,18 +38,18 @@ pub fn read(text: Str, calendar: Calendar) -> Notes {
     words.names_of(lines.map(line => line.rest).filter(rest => dates.relative_day(rest) is none))
   keys = names.map(name => words.key_of(name))
   var reader = Reader { names: keys, dating: dating_for(lines, keys, calendar) }
-  var problems = List<Problem>(), doubted_nights = Set<Int>()
+  var problems = List<Problem>(), nights_in_doubt = Set<Int>()
   for line in lines {
     reader.read_line(line) catch why {
       if line.looks_like_entry(keys) { reader.pass_entry(line, makes_sense: false) }
       problems.push(Problem { line: line.number, text: line.text, why })
       if line.has_word_for_waking() and reader.dating.date is some(date) {
-        for night in reader.lists.nights_of_line(date) { doubted_nights.add(night) }
+        for night in reader.lists.nights_of_line(date) { nights_in_doubt.add(night) }
       }
     }
   }
 
-  Notes { names, facts: reader.lists.into_facts(), problems, doubted_nights }
+  Notes { names, facts: reader.lists.into_facts(), problems, nights_in_doubt }
 }
 
 // Looks ahead for whether the notes have any date, and for one that settles the order of day and

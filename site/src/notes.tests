@@ -1350,7 +1350,7 @@ test "a sleep whose other half is lost is no more sure, and has no more wakings,
     "{baby_names[baby]} slept {first}, slept {second}",
   ]))
 
-  expect nights.nights_of(chart)[0].is_certain == not is_one_sleep
+  expect nights.nights_of(chart)[0].is_sure == not is_one_sleep
   woke = wakings.wakings_of(chart).filter(waking => waking.baby == baby).map(waking => waking.at)
   expect woke.has(seam) == (is_end_lost and not is_one_sleep)
 }

@@ -77,20 +77,21 @@ const noticeable_minutes = 30
 const noticeable_percent = 5
 
 pub fn Study.sleep_trend(self, days: Days) -> Trend? {
-  spec sure = @nights_in(days).filter(nights.counts)
-  spec count = min(7, sure.size / 2)
-  claim (result is none) == (sure.size < 4)
+  spec counted = @nights_in(days).filter(nights.counts)
+  spec count = min(7, counted.size / 2)
+  claim (result is none) == (counted.size < 4)
   claim if result is some(found) {
-    nights.is_typical(sure[..count], found.before)
-      and nights.is_typical(sure[sure.size - count..], found.after)
+    nights.is_typical(counted[..count], found.before)
+      and nights.is_typical(counted[counted.size - count..], found.after)
       and has_direction(found, 30)
-      and found.early == Days.between(sure[0].day, sure[count - 1].day)
-      and found.late == Days.between(sure[sure.size - count].day, sure[sure.size - 1].day)
+      and found.early == Days.between(counted[0].day, counted[count - 1].day)
+      and found.late
+        == Days.between(counted[counted.size - count].day, counted[counted.size - 1].day)
   }
 
-  (early, late) = try ends(@nights_in(days).filter(it => it.is_sure()).map(it => it.day))
-  proof a_run_of_sure_nights(@nights, days, 0, count, early)
-  proof a_run_of_sure_nights(@nights, days, sure.size - count, sure.size, late)
+  (early, late) = try ends(@nights_in(days).filter(it => it.counts()).map(it => it.day))
+  proof a_run_of_counted_nights(@nights, days, 0, count, early)
+  proof a_run_of_counted_nights(@nights, days, counted.size - count, counted.size, late)
   trend(early, late, try @typical_minutes(early), try @typical_minutes(late), noticeable_minutes)
 }
 

@@ -50,16 +50,16 @@ pub const doubt = "a waking wasn't read"
 
 // A night's longest shared sleep, as in "at least 2h 05m" or "11h 00m (a waking wasn't read)".
 pub fn night(one: Night) -> Text {
-  if one.is_doubted { "{figure(one)} ({doubt})" } else { figure(one) }
+  if one.is_in_doubt { "{figure(one)} ({doubt})" } else { figure(one) }
 }
 
 // A night in doubt may have been shorter, so it's never "at least".
 pub fn figure(one: Night) -> Text {
   if one.longest is none {
-    return if one.is_certain { "none" } else { "unknown" }
+    return if one.is_sure { "none" } else { "unknown" }
   }
 
-  if one.is_certain or one.is_doubted {
+  if one.is_sure or one.is_in_doubt {
     length(one.minutes())
   } else {
     "at least {length(one.minutes())}"

@@ -235,7 +235,7 @@ fn names_in(pieces: [Piece]) -> List<Text> {
         some(:exception) => (is_excepted, follows_name) = (says_all, false)
         else => follows_name = false
       }
-      :comma => is_expected = not is_remark(pieces, at)
+      :comma => is_expected = not is_before_remark(pieces, at)
       else => follows_name = false
     }
   }
@@ -244,7 +244,7 @@ fn names_in(pieces: [Piece]) -> List<Text> {
 }
 
 // Whether what follows a comma is like the "hungry" of "Ada up 1-2am, hungry".
-fn is_remark(pieces: [Piece], comma: Int) -> Bool {
+fn is_before_remark(pieces: [Piece], comma: Int) -> Bool {
   rest = pieces[comma + 1..]
   clause = rest[..rest.find(:comma) else rest.size]
   clause is [:word(word), ..]

@@ -6,18 +6,20 @@ spec fn has_room(gap: Span, day: Int, minutes: Int) -> Bool {
     and minutes < 2 * (min(gap.to, 60 * (24 * day + 31)) - max(gap.from, 60 * (24 * day + 19)))
 }
 
-proof fn room_decides(chart: Chart, doubt: Stretches, day: Int, minutes: Int) {
-  require chart.days.first <= day <= chart.days.last and chart.is_all_doubt(doubt) and minutes >= 0
-  claim if doubt.spans.any(gap => has_room(gap, day, minutes)) {
+proof fn room_decides(chart: Chart, unsure_time: Stretches, day: Int, minutes: Int) {
+  require chart.days.first <= day <= chart.days.last
+    and chart.is_unsure_time(unsure_time)
+    and minutes >= 0
+  claim if unsure_time.spans.any(gap => has_room(gap, day, minutes)) {
     can_hide_over(chart, day, minutes)
   } else {
     hides_at_most(chart, day, minutes)
   }
 
-  if doubt.spans.first_where(gap => has_room(gap, day, minutes)) is some(gap) {
+  if unsure_time.spans.first_where(gap => has_room(gap, day, minutes)) is some(gap) {
     from = min(max(gap.from, 60 * (24 * day + 19)), gap.to - minutes - 1)
     hidden = Span { from, to: from + minutes + 1 }
-    prove every minute in gap.from..gap.to { doubt.has(minute) }
+    prove every minute in gap.from..gap.to { unsure_time.has(minute) }
     prove is_half_in(hidden, day) and could_hide(chart, hidden)
   } else {
     prove every hidden: Span {
@@ -27,7 +29,7 @@ proof fn room_decides(chart: Chart, doubt: Stretches, day: Int, minutes: Int) {
         hidden.to - hidden.from <= minutes
       }
     } by {
-      stretches.holds_whole(doubt, hidden)
+      stretches.holds_whole(unsure_time, hidden)
     }
   }
 }

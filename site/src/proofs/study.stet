@@ -7,23 +7,23 @@ spec fn are_by_day(all: [Night]) -> Bool {
   }
 }
 
-// The days from one sure night to another have no other sure nights than those between them.
-proof fn a_run_of_sure_nights(all: [Night], days: Days, from: Int, to: Int, run: Days) {
-  spec sure = all.filter(night => days.first <= night.day <= days.last).filter(nights.counts)
+// The days from one counted night to another have no other counted nights than those between them.
+proof fn a_run_of_counted_nights(all: [Night], days: Days, from: Int, to: Int, run: Days) {
+  spec counted = all.filter(night => days.first <= night.day <= days.last).filter(nights.counts)
 
-  require are_by_day(all) and 0 <= from < to <= sure.size
-  require run == Days.between(sure[from].day, sure[to - 1].day)
+  require are_by_day(all) and 0 <= from < to <= counted.size
+  require run == Days.between(counted[from].day, counted[to - 1].day)
 
   claim all.filter(night => run.first <= night.day <= run.last).filter(nights.counts)
-    == sure[from..to].filter(nights.counts)
+    == counted[from..to].filter(nights.counts)
 
-  prove are_by_day(sure)
+  prove are_by_day(counted)
   fewer_days(all, days, run)
-  prove sure == sure[..from] + sure[from..to] + sure[to..]
-  prove sure[..from].filter(night => run.first <= night.day <= run.last) == []
-  prove sure[to..].filter(night => run.first <= night.day <= run.last) == []
-  prove sure[from..to].filter(night => run.first <= night.day <= run.last) == sure[from..to]
-  prove sure.filter(night => run.first <= night.day <= run.last) == sure[from..to]
+  prove counted == counted[..from] + counted[from..to] + counted[to..]
+  prove counted[..from].filter(night => run.first <= night.day <= run.last) == []
+  prove counted[to..].filter(night => run.first <= night.day <= run.last) == []
+  prove counted[from..to].filter(night => run.first <= night.day <= run.last) == counted[from..to]
+  prove counted.filter(night => run.first <= night.day <= run.last) == counted[from..to]
 }
 
 proof fn fewer_days(all: [Night], days: Days, run: Days) {
