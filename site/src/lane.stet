@@ -92,6 +92,7 @@ pub fn Lane.of(marks: [Mark], whole: Span, wakings: [WholeWaking] = []) -> Lane 
     pairing.states_are_apart(sorted, whole, minute)
   }
 
+  proof pairing.sleep_between_by_index(sorted)
   seems_awake = waking_hours(sorted)
   silent = seems_awake.intersection(night_gaps.find(marks, wakings))
   Lane {
@@ -282,58 +283,13 @@ pub spec fn is_in_order(marks: [Mark]) -> Bool {
 // Each sleep, from the first note of its start to the last note of its end.
 pub fn widest_sleeps(marks: [Mark]) -> Stretches {
   proved require is_in_order(marks)
-
   claim every minute: Int { result.has(minute) == pairing.may_be_asleep(marks, minute) }
-
-  // A sleep with both of its ends noted is counted in full.
-  claim every i in 1..marks.size {
-    every minute in marks[i - 1].at..marks[i].at {
-      if is_sleep(marks, i) { result.has(minute) }
-    }
-  }
-
-  // Nothing else is, but for the minutes between two notes of the same moment.
-  claim every i in 1..marks.size {
-    every minute in marks[i - 1].at..marks[i].at {
-      if result.has(minute) { is_sleep(marks, i) or are_twins(marks[i - 1], marks[i]) }
-    }
-  }
-
-  // Whatever those two rules say, a forgotten entry never turns into sleep, and nor does a waking.
-  claim every i in 1..marks.size {
-    every minute in marks[i - 1].at..marks[i].at {
-      if rules_out_sleep(marks[i - 1], marks[i]) { not result.has(minute) }
-    }
-  }
-
-  // No sleep is made up before the baby was noted falling asleep, or after it was last noted
-  // waking.
-  claim every minute: Int {
-    if result.has(minute) {
-      marks.any(mark => mark.change == :fell_asleep and mark.at <= minute)
-        and marks.any(mark => mark.change == :woke and minute < mark.at)
-    }
-  }
-
-  // Every minute of sleep lies between two neighbors, so those rules cover them all.
-  claim every minute: Int {
-    if result.has(minute) {
-      any i in 1..marks.size { marks[i - 1].at <= minute < marks[i].at }
-    }
-  }
 
   var spans = List<Span>()
   for i in 1..marks.size {
-    invariant every span in spans { is_noted_sleep(span, marks) }
     invariant every minute: Int {
       covers(spans, minute) == any k in 1..min(i, marks.size) {
         pairing.is_in_sleep(marks, marks[k - 1], marks[k], minute)
-      }
-    }
-
-    invariant every k in 1..min(i, marks.size) {
-      every minute in marks[k - 1].at..marks[k].at {
-        if is_sleep(marks, k) { covers(spans, minute) }
       }
     }
 
@@ -346,45 +302,8 @@ pub fn widest_sleeps(marks: [Mark]) -> Stretches {
     if from < to { spans.push(Span { from, to }) }
   }
 
-  asleep = Stretches.of(spans)
   proof pairing.asleep_by_index(marks)
-  prove every minute: Int {
-    if asleep.has(minute) {
-      any i in 1..marks.size { marks[i - 1].at <= minute < marks[i].at }
-    }
-  } by {
-    has_neighbors(marks, minute)
-  }
-
-  asleep
-}
-
-proof fn has_neighbors(marks: [Mark], minute: Int) {
-  require is_in_order(marks)
-  claim if marks.any(mark => mark.at <= minute) and marks.any(mark => minute < mark.at) {
-    any i in 1..marks.size { marks[i - 1].at <= minute < marks[i].at }
-  }
-
-  if marks.size > 1 { has_neighbors(marks[..marks.size - 1], minute) }
-}
-
-spec fn rules_out_sleep(a: Mark, b: Mark) -> Bool {
-  is_repeated = a.change == b.change and b.at - a.at > 20
-  (is_repeated and (a.source != :range or b.source != :range))
-    or (a.change == :woke and b.change == :fell_asleep)
-    or a.change == :still_awake
-    or b.change == :still_awake
-}
-
-// Whether a span runs from a falling asleep to a waking, over nothing but sleep and twins.
-spec fn is_noted_sleep(span: Span, marks: [Mark]) -> Bool {
-  marks.any(mark => mark.change == :fell_asleep and mark.at == span.from)
-    and marks.any(mark => mark.change == :woke and mark.at == span.to)
-    and every i in 1..marks.size {
-      if marks[i - 1].at < span.to and span.from < marks[i].at {
-        is_sleep(marks, i) or are_twins(marks[i - 1], marks[i])
-      }
-    }
+  Stretches.of(spans)
 }
 
 pub fn first_twin(marks: [Mark], index: Size) -> Size {
@@ -434,18 +353,11 @@ fn times_of(marks: [Mark], change: Change) -> List<Int> {
   marks.filter(mark => mark.change == change).map(mark => mark.at)
 }
 
+// A baby is only called awake from a note that it's awake, to a sleep, a "still awake" or another
+// note of that waking soon after.
 fn waking_hours(marks: [Mark]) -> Stretches {
   proved require is_in_order(marks)
-
   claim every minute: Int { result.has(minute) == pairing.is_awake(marks, minute) }
-
-  // A baby is only called awake from a note that it's awake, to a sleep, a "still awake" or
-  // another note of that waking soon after.
-  claim every i in 1..marks.size {
-    every minute in marks[i - 1].at..marks[i].at {
-      result.has(minute) == pairing.stays_awake(marks, marks[i - 1], marks[i])
-    }
-  }
 
   (open, up) = (open_wakings(marks), still_up(marks))
   var spans = List<Span>()

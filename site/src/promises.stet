@@ -64,6 +64,26 @@ pub proof fn a_waking_ends_the_sleep(
   if lane.asleep.has(minute) { sleep_is_noted(marks, wakings, minute) }
 }
 
+// No minute is sleep from a "still awake" to the note on either side of it.
+pub proof fn no_sleep_is_beside_still_awake(
+  lane: Lane,
+  marks: [Mark],
+  wakings: [WholeWaking],
+  whole: Span,
+  a: Mark,
+  b: Mark,
+  minute: Int,
+) {
+  spec all = all_marks(marks, wakings)
+
+  require lane.follows(marks, wakings, whole) and all.has(a) and all.has(b)
+  require are_around(all, a, b, minute) and (a.change == :still_awake or b.change == :still_awake)
+
+  claim not lane.asleep.has(minute)
+
+  if lane.asleep.has(minute) { sleep_is_noted(marks, wakings, minute) }
+}
+
 // Two fallings asleep or two wakings that aren't one moment, a sleep of over 14 hours, or no sleep
 // for over 6 hours, or for over 3 at night. Or a "still awake" beside a sleep's end, unless it's
 // among a waking's notes.

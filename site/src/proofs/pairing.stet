@@ -224,6 +224,23 @@ pub proof fn sleep_between(marks: [Mark], a: Mark, b: Mark, minute: Int) {
   }
 }
 
+// In a list that's in order, sleep only lies between two marks that are paired or are twins.
+pub proof fn sleep_between_by_index(marks: [Mark]) {
+  require lane.is_in_order(marks)
+  claim every minute: Int {
+    if may_be_asleep(marks, minute) {
+      any i in 1..marks.size {
+        (a, b) = (marks[i - 1], marks[i])
+        a.at <= minute < b.at and (are_paired(marks, a, b) or are_twins(a, b))
+      }
+    }
+  } by {
+    if may_be_asleep(marks, minute) and marks.find_where(mark => minute < mark.at) is some(i) {
+      sleep_between(marks, marks[i - 1], marks[i], minute)
+    }
+  }
+}
+
 pub spec fn has_one_state(marks: [Mark], whole: Span, minute: Int) -> Bool {
   Int(is_asleep(marks, minute))
       + Int(is_awake(marks, minute))
