@@ -1,16 +1,7 @@
-import ./dates { Calendar }
 import ./feeds { FeedWaking }
-import ./helpers { at, chart_of, plain_day }
-import ./notes
+import ./helpers { at, chart_of_sleeps }
+import ./note_helpers { after_plain_day, chart_noted, chart_of }
 import ./wording
-
-// The plain day, and then these lines.
-fn chart_with(lines: [Str], choice: FeedWaking = :half_hour) -> Chart {
-  text = "{plain_day}\n{lines.join("\n")}"
-  read = notes.read(text, Calendar { today: 20_826, is_month_first: false })
-  expect read.problems.is_empty()
-  Chart.of(read.log(), choice: choice) else panic("nothing was read")
-}
 
 fn averages_of(chart: Chart) -> Averages {
   Averages.of(chart, chart.days) else panic("no day is known")
@@ -24,13 +15,15 @@ fn rows(found: Averages) -> List<Text> {
 const plain_row = "14h 00m, 12h 00m, 10h 00m"
 
 test "one day is its own average" {
-  found = averages_of(chart_with([]))
+  found = averages_of(chart_of(after_plain_day([])))
   expect rows(found) == [plain_row, plain_row, plain_row] and found.day_count == 1
 }
 
 test "each baby has her own sleep, and a nap that both parents noted counts once" {
-  expect rows(averages_of(chart_with(["Ben up 1-2am", "Dad: Cleo nap 12:10-2:20pm"])))
-    == [plain_row, "13h 00m, 11h 00m, 11h 00m", "14h 20m, 12h 00m, 9h 40m"]
+  expect rows(averages_of(chart_of(after_plain_day([
+    "Ben up 1-2am",
+    "Dad: Cleo nap 12:10-2:20pm",
+  ])))) == [plain_row, "13h 00m, 11h 00m, 11h 00m", "14h 20m, 12h 00m, 9h 40m"]
 }
 
 test "a feed takes the chosen time from her sleep, and a dream feed takes none" {
@@ -39,31 +32,29 @@ test "a feed takes the chosen time from her sleep, and a dream feed takes none" 
     (:whole_hour, "12h 00m, 10h 00m, 12h 00m"),
     (:not_at_all, plain_row),
   )
-  chart = chart_with(["Ada fed 11pm, 3am", "Ben dream feed 10:30pm"], choice: choice)
+  chart = chart_of(after_plain_day(["Ada fed 11pm, 3am", "Ben dream feed 10:30pm"]), choice: choice)
   expect rows(averages_of(chart)) == [ada, plain_row, plain_row]
 }
 
 test "half a minute goes up, and the time awake is what's left after that" {
-  found = averages_of(chart_with(["Tue 5 Jan", "all nap 12-2pm", "all 7pm-7am", "Ada up 1-1:03am"]))
+  found = averages_of(chart_of(after_plain_day([
+    "Tue 5 Jan", "all nap 12-2pm", "all 7pm-7am", "Ada up 1-1:03am",
+  ])))
   expect rows(found) == ["13h 59m, 11h 59m, 10h 01m", plain_row, plain_row] and found.day_count == 2
 }
 
 test "a day with any baby's unknown time is left out for all three" {
   // Tuesday's longer nap would show in a row that counted it.
   cleo = each("Cleo nap 12pm-?\nCleo 7pm-7am", "Cleo nap 12-3pm\nCleo 7pm-6:59am", "")
-  chart = chart_with(["Tue 5 Jan", "Ada and Ben nap 12-3pm", "Ada and Ben 7pm-7am", cleo])
+  chart =
+    chart_of(after_plain_day(["Tue 5 Jan", "Ada and Ben nap 12-3pm", "Ada and Ben 7pm-7am", cleo]))
   found = averages_of(chart)
   expect rows(found) == [plain_row, plain_row, plain_row] and found.day_count == 1
   expect Averages.of(chart, Days.between(chart.days.last, chart.days.last)) is none
 }
 
 test "a day whose night is in doubt counts as its lanes show it" {
-  read = notes.read("{plain_day}\nAda up 2-2:30am and woke Ben", Calendar {
-    today: 20_826,
-    is_month_first: false,
-  })
-
-  chart = Chart.of(read.log()) else panic("nothing was read")
+  chart = chart_noted(after_plain_day(["Ada up 2-2:30am and woke Ben"]))
   expect chart.nights_in_doubt.has(chart.days.first)
   expect rows(averages_of(chart)) == [plain_row, plain_row, plain_row]
 }
@@ -78,14 +69,14 @@ test "a baby sleeps least only if she's 30 minutes or more below both of the oth
     ("Ada up 1-2am\nCleo up 3-3:20am", Least { baby: 0, minutes: 40 }),
     ("Cleo up 12:30-1:30pm\nAda up 3-3:10am", Least { baby: 2, minutes: 50 }),
   )
-  expect averages_of(chart_with([lines])).least() == least
+  expect averages_of(chart_of(after_plain_day([lines]))).least() == least
 }
 
 test "who sleeps least goes by the figures as they're rounded" {
   // Ben is 30 and a half minutes below the others in one, and 29 and a half in the other.
   (waking, least): (Str, Least?) =
     each(("Ben up 1-2:01am", Least { baby: 1, minutes: 30 }), ("Ben up 1-1:59am", none))
-  chart = chart_with(["Tue 5 Jan", "all nap 12-2pm", "all 7pm-7am", waking])
+  chart = chart_of(after_plain_day(["Tue 5 Jan", "all nap 12-2pm", "all 7pm-7am", waking]))
   expect averages_of(chart).least() == least
 }
 
@@ -111,7 +102,7 @@ test "the averages agree with a count of single minutes" (
   a: Day,
   b: Day,
 ) {
-  chart = chart_of([
+  chart = chart_of_sleeps([
     sleeps_of(lengths[0], lost[0]),
     sleeps_of(lengths[1], lost[1]),
     sleeps_of(lengths[2], lost[2]),

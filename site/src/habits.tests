@@ -1,8 +1,8 @@
-import ./helpers { at, chart_of }
+import ./helpers { at, chart_of_sleeps }
 
 test "a usual day averages the days that are known, and no others" {
   sleeps = [(at(7), at(8, 5)), (at(9), at(10)), (at(31), at(31, 30)), (at(33), at(33, 15))].list()
-  lane = chart_of([sleeps, [], []]).babies[0].lane
+  lane = chart_of_sleeps([sleeps, [], []]).babies[0].lane
   usual = usual_day(lane, Days.between(0, 1))
   expect usual[..6] == [1.0, 1.0, 0.5, 0.5, 5.0 / 30.0, 0.0]
   expect usual[8..13] == [1.0, 1.0, 1.0, 1.0, none]
@@ -19,7 +19,8 @@ test "a usual day agrees with a count of single minutes" (
   b: Day,
 ) {
   if naps.is_empty() { return }
-  lane = chart_of([naps.map(((from, length)) => (from, from + length)), [], []]).babies[0].lane
+  lane =
+    chart_of_sleeps([naps.map(((from, length)) => (from, from + length)), [], []]).babies[0].lane
   usual = usual_day(lane, Days.between(a, b))
   expect usual.size == 96
   for quarter in 0..96 {

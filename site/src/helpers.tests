@@ -3,6 +3,7 @@ import test_tabs { BrowserTab, open_tab }
 import ./chart { Chart }
 import ./lane { Mark }
 import ./log { Log }
+import ./stretches { Stretches }
 
 // A time on the chart's first date. Hours from 24 up are on the dates after it.
 pub fn at(hours: Int, minutes: Int = 0) -> Int { hours * 60 + minutes }
@@ -19,8 +20,12 @@ pub fn log_of(sleeps: [List<(Int, Int)>; 3]) -> Log {
   log
 }
 
-pub fn chart_of(sleeps: [List<(Int, Int)>; 3]) -> Chart {
+pub fn chart_of_sleeps(sleeps: [List<(Int, Int)>; 3]) -> Chart {
   Chart.of(log_of(sleeps)) else panic("the test has no sleeps")
+}
+
+pub fn pairs(stretches: Stretches) -> List<(Int, Int)> {
+  stretches.spans.map(span => (span.from, span.to))
 }
 
 // Opens the page, and draws these notes in it.
@@ -29,6 +34,8 @@ pub fn open_with(notes: Str) -> BrowserTab {
   paste_in(tab, notes)
   tab
 }
+
+pub fn open_with_lines(lines: [Str]) -> BrowserTab { open_with(lines.join("\n")) }
 
 pub fn paste_in(tab: BrowserTab, notes: Str) {
   tab.click("Paste your notes")
@@ -41,15 +48,6 @@ pub fn brush_nights(tab: BrowserTab, first: Int, last: Int) {
   tab.type("First night", "{first}")
   tab.type("Last night", "{last + 1}")
 }
-
-// A day that's known from 7 am to 7 am, in which each baby sleeps 14 hours, 12 of them at night.
-pub const plain_day = """
-  Babies: Ada, Ben, Cleo
-  Mon 4 Jan 2027
-  all up 7am
-  all nap 12-2pm
-  all 7pm-7am
-  """
 
 // Five nights, whose figures the page's tests have worked out by hand.
 //

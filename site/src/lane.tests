@@ -1,3 +1,5 @@
+import ./helpers { pairs }
+
 const whole = Span { from: 0, to: 3000 }
 
 fn mark(change: Change, at: Int, source: Source = :single) -> Mark {
@@ -6,10 +8,6 @@ fn mark(change: Change, at: Int, source: Source = :single) -> Mark {
 
 fn nap(from: Int, to: Int) -> List<Mark> {
   [mark(:fell_asleep, from, source: :range), mark(:woke, to, source: :range)]
-}
-
-fn pairs(stretches: Stretches) -> List<(Int, Int)> {
-  stretches.spans.map(span => (span.from, span.to))
 }
 
 fn asleep(marks: [Mark]) -> List<(Int, Int)> { pairs(Lane.of(marks, whole).asleep) }

@@ -1,19 +1,11 @@
 import ./chart { Chart }
-import ./dates { Calendar }
 import ./feeds { FeedWaking }
 import ./lane { Change, Source, State }
 import ./log { Log }
 import ./nights
-import ./notes
+import ./note_helpers { chart_of, on_monday }
 import ./wakings
 import ./wording
-
-fn chart_of(lines: [Str], choice: FeedWaking = :half_hour) -> Chart {
-  text = "Babies: Ada, Ben, Cleo\nMon 4 Jan 2027\n{lines.join("\n")}"
-  read = notes.read(text, Calendar { today: 20_826, is_month_first: false })
-  expect read.problems.is_empty()
-  Chart.of(read.log(), choice: choice) else panic("nothing was read")
-}
 
 fn times(stretches: Stretches) -> List<Text> { stretches.spans.map(wording.times) }
 
@@ -41,32 +33,32 @@ test "a feed in a sleep is a waking, for its own length or else for the one that
     (:whole_hour, "23:00–00:00", "9h 40m"),
   )
 
-  chart = chart_of(three_feeds, choice: choice)
+  chart = chart_of(on_monday(three_feeds), choice: choice)
   expect awake(chart) == [[ada], ["23:10–23:50"], ["03:00–03:20"]]
   expect night(chart) == ("4h 00m", in_all)
   expect wakings.tally_pair(wakings.wakings_of(chart), 0, 1, 15)
     == wakings.Tally { followed: 1, chances: 1 }
 }
 
-expect night(chart_of(three_feeds, choice: :not_at_all)) == ("11h 00m", "11h 00m")
+expect night(chart_of(on_monday(three_feeds), choice: :not_at_all)) == ("11h 00m", "11h 00m")
 
 test "a dream feed wakes nobody, even if the other parent didn't call it one" {
   second = each("all dream feed 10:30pm", "all fed 10:30pm (dream feed)")
-  expect night(chart_of(["all 7pm-6am", second, "Dad: Ada fed 10:40pm", "Ben DF 2am"])).0
+  expect night(chart_of(on_monday(["all 7pm-6am", second, "Dad: Ada fed 10:40pm", "Ben DF 2am"]))).0
     == "11h 00m"
-  chart = chart_of(["all 7pm-6am", "all dream feed 10:30pm, Ada fed 2am"])
+  chart = chart_of(on_monday(["all 7pm-6am", "all dream feed 10:30pm, Ada fed 2am"]))
   expect awake(chart) == [["02:00–02:30"], [], []] and night(chart).0 == "7h 00m"
 }
 
 test "a feed at a bedtime or in a waking takes nothing, and one near the morning ends the night" {
-  chart = chart_of([
+  chart = chart_of(on_monday([
     "all fed and down 7pm",
     "Ada woke 1am, fed 1:05am, asleep 1:15am",
     "Ben fed 5:50am",
     "all up 6am",
     "Tue 5 Jan",
     "all nap 8-9am",
-  ])
+  ]))
 
   expect chart.babies.map(baby => times(baby.lane.asleep)) == [
     ["19:00–01:00", "01:15–06:00", "08:00–09:00"],
@@ -89,16 +81,16 @@ test "a feed takes its minutes from just the stretch that it starts over 20 minu
     (["Ada fed 6am"], []),
   )
 
-  expect awake(chart_of(["Ada 7pm-6am"].list() + lines))[0] == awake_times
+  expect awake(chart_of(on_monday(["Ada 7pm-6am"].list() + lines)))[0] == awake_times
 }
 
 test "a feed where two halves of a sleep meet is still a waking" {
-  ada = chart_of(["Ada 7pm-12am, 12am-6am", "Ada fed 12am"]).babies[0].lane
+  ada = chart_of(on_monday(["Ada 7pm-12am, 12am-6am", "Ada fed 12am"])).babies[0].lane
   expect ada.wakings().map(wording.time_of_day) == ["00:00", "06:00"]
 }
 
 test "a waking with no falling asleep after it leaves unknown time, feed or no feed" {
-  ada = chart_of(["Ada down 7pm", "Ada woke 2am, fed 2:05", "Ada up 6am"]).babies[0].lane
+  ada = chart_of(on_monday(["Ada down 7pm", "Ada woke 2am, fed 2:05", "Ada up 6am"])).babies[0].lane
   expect times(ada.known()) == ["19:00–02:00"]
   expect ada.gaps.map(gap => wording.times(gap.span)) == ["02:00–06:00"]
 }
@@ -115,14 +107,14 @@ const back_asleep: [Str] = [
 ]
 
 test "a feed is the waking that wasn't written, and earlier feeds wake her too" {
-  chart = chart_of(back_asleep)
+  chart = chart_of(on_monday(back_asleep))
   expect times(chart.babies[0].lane.asleep) == ["19:00–23:00", "23:30–02:00", "02:50–06:00"]
   expect awake(chart)[0] == ["23:00–23:30", "02:00–02:50"]
   expect gaps(chart).is_empty() and night(chart).0 == "4h 00m"
 }
 
 test "while feeds don't wake them, that waking is forgotten" {
-  chart = chart_of(back_asleep, choice: :not_at_all)
+  chart = chart_of(on_monday(back_asleep), choice: :not_at_all)
   expect gaps(chart) == ["19:00–02:50"] and night(chart).0 == "at least 3h 10m"
 }
 
@@ -141,7 +133,7 @@ test "she's asleep until the earliest feed that could be it, and then awake unti
     ("up ?-1am, fed 3am, asleep 3:30am", "01:00–03:00", "03:00–03:30"),
   )
 
-  chart = chart_of(["Ada {line}"])
+  chart = chart_of(on_monday(["Ada {line}"]))
   expect times(chart.babies[0].lane.asleep) == [asleep] and awake(chart)[0] == [up]
 }
 
@@ -159,9 +151,9 @@ test "with no such feed, the time between two fallings asleep stays unknown" {
     (["Ada down 7pm", "Ada fed 11pm", "Ada up ?-11:30pm"], "19:00–23:30"),
   )
 
-  chart = chart_of(lines)
+  chart = chart_of(on_monday(lines))
   expect gaps(chart)[0] == unknown
-  expect chart.babies[0].lane == chart_of(lines, choice: :not_at_all).babies[0].lane
+  expect chart.babies[0].lane == chart_of(on_monday(lines), choice: :not_at_all).babies[0].lane
 }
 
 test "a feed can end a sleep that's a range, or one that follows a waking" {
@@ -174,16 +166,17 @@ test "a feed can end a sleep that's a range, or one that follows a waking" {
     ),
   )
 
-  chart = chart_of(lines)
+  chart = chart_of(on_monday(lines))
   expect times(chart.babies[0].lane.asleep) == asleep and gaps(chart).is_empty()
 }
 
 test "a baby who's excepted for a feed has the rest of the sleep" {
-  chart = chart_of(["all 7pm-6am but Cleo fed 2am"])
+  chart = chart_of(on_monday(["all 7pm-6am but Cleo fed 2am"]))
   expect times(chart.babies[2].lane.asleep) == ["19:00–02:00", "02:30–06:00"]
   expect night(chart).0 == "7h 00m"
-  expect night(chart_of(["all 7pm-6am but Cleo fed 2am"], choice: :not_at_all)).0 == "11h 00m"
-  expect night(chart_of(["all 7pm-6am but Cleo fed 2am (dream feed)"])).0 == "11h 00m"
+  expect night(chart_of(on_monday(["all 7pm-6am but Cleo fed 2am"]), choice: :not_at_all)).0
+    == "11h 00m"
+  expect night(chart_of(on_monday(["all 7pm-6am but Cleo fed 2am (dream feed)"]))).0 == "11h 00m"
 }
 
 // Each night's feeds and rounds.
@@ -203,14 +196,15 @@ test "a night's feeds come in rounds, whether or not they wake anybody" {
     (["Ada fed 2pm"], (0, 0)),
   )
 
-  expect fed(chart_of(lines, choice: each(FeedWaking.half_hour, :not_at_all))) == [counts]
+  expect fed(chart_of(on_monday(lines), choice: each(FeedWaking.half_hour, :not_at_all)))
+    == [counts]
 }
 
 test "the average rounds are to the nearest tenth, and leave out a night that's unsure" {
-  all = nights.nights_of(chart_of([
+  all = nights.nights_of(chart_of(on_monday([
     "all 7pm-6am", "all fed 11pm, 2am", "Tue", "all 7pm-6am", "Wed", "all 7pm-6am",
     "Thu", "all 7pm-?", "Ada fed 11pm, 3am", "Fri", "all 7pm-6am", "Ben fed 2am",
-  ]))
+  ])))
 
   expect [all[..3], all[..4], all[..], all[3..4]].map(nights.average_rounds) == [7, 7, 8, none]
 }

@@ -1,8 +1,8 @@
 import ./feeds { Feed }
-import ./helpers { at, chart_of, log_of }
+import ./helpers { at, chart_of_sleeps, log_of }
 
 fn nights_if_all_sleep(sleeps: List<(Int, Int)>) -> List<Night> {
-  nights_of(chart_of([sleeps, sleeps, sleeps]))
+  nights_of(chart_of_sleeps([sleeps, sleeps, sleeps]))
 }
 
 fn night(minutes: Int, is_sure: Bool = true, is_in_doubt: Bool = false) -> Night {
@@ -36,9 +36,9 @@ test "a long nap isn't a night's sleep" {
 
 test "a night is unsure only if a longer sleep could be hiding in it" {
   whole_night = [(at(19), at(31))].list()
-  short_gap = nights_of(chart_of([whole_night, whole_night, [(at(19), at(25))]]))
+  short_gap = nights_of(chart_of_sleeps([whole_night, whole_night, [(at(19), at(25))]]))
   expect short_gap[0].minutes() == 360 and short_gap[0].is_sure
-  long_gap = nights_of(chart_of([whole_night, whole_night, [(at(19), at(24, 59))]]))
+  long_gap = nights_of(chart_of_sleeps([whole_night, whole_night, [(at(19), at(24, 59))]]))
   expect long_gap[0].minutes() == 359 and not long_gap[0].is_sure
 }
 

@@ -2,40 +2,19 @@ import ./averages { Averages }
 import ./chart { Chart }
 import ./clock { Days }
 import ./guide
+import ./helpers { pairs }
 import ./lane
-import ./log
 import ./nights
-import ./stretches { Span, Stretches }
+import ./note_helpers {
+  after_plain_day, asleep_a_day, baby_names, chart_noted, chart_of, daytime, entries, feed_times,
+  figures_of, longest_sleeps, monday, nights_noted, notes_of, on_monday, problems, shown, shown_all,
+  sleeps, today, with_names,
+}
+import ./stretches { Span }
 import ./study { Study }
 import ./verdict
 import ./wakings
 import ./wording
-
-// Friday 8 January 2027.
-const calendar = Calendar { today: 20_826, is_month_first: false }
-
-fn shown(minute: Int) -> Text {
-  date = dates.date_of(minute / 1440)
-  "{date.day}/{date.month} {minute % 1440 / 60}:{(minute % 60).zero_pad(2)}"
-}
-
-fn shown_all(stretches: Stretches) -> List<Text> {
-  stretches.spans.map(span => "{shown(span.from)} to {shown(span.to)}")
-}
-
-fn chart_of(lines: [Str]) -> Chart {
-  notes = read(lines.join("\n"), calendar)
-  expect notes.problems.is_empty()
-  Chart.of(notes.log()) else panic("nothing was read")
-}
-
-fn sleeps(lines: [Str], baby: Int = 0) -> List<Text> {
-  shown_all(chart_of(lines).babies[baby].lane.asleep)
-}
-
-fn problems(lines: [Str]) -> List<(Int, Misread)> {
-  read(lines.join("\n"), calendar).problems.map(problem => (problem.line, problem.why))
-}
 
 test "a night that's written in three styles gives its shared sleep" {
   chart = chart_of([
@@ -87,6 +66,7 @@ test "a nap isn't lost to the other parent's account with an unknown end" {
 }
 
 type Slip = Int where -20 <= it <= 20
+
 type NapTelling = as_range | with_length | by_its_ends | on_two_lines | without_end | without_start
 
 // One parent's account of a nap of Ada's, and the ends of it that it gives.
@@ -158,6 +138,7 @@ test "ranges under a heading of feeds aren't sleeps" {
 }
 
 expect sleeps(["Ada 1-2pm"]) == ["8/1 13:00 to 8/1 14:00"]
+
 expect sleeps(["12/1/26", "Ada 1-2pm", "12/13/26"]) == ["1/12 13:00 to 1/12 14:00"]
 
 expect sleeps(["Babies: April, May, June", "4 Jan", "May 3-4pm"], baby: 1)
@@ -175,7 +156,7 @@ test "a date may be two years from the first, on either side, and no more" {
 
 test "a date that could be either way round is read in the browser's order" {
   (is_month_first, expected) = each((false, "4/1 13:00"), (true, "1/4 13:00"))
-  notes = read("4/1/27\nAda 1-2pm", Calendar { ..calendar, is_month_first })
+  notes = notes_of(["4/1/27", "Ada 1-2pm"], is_month_first: is_month_first)
   expect notes.facts.map(fact => shown(fact.event.start())) == [expected]
 }
 
@@ -219,15 +200,14 @@ test "a second list repeats a range if each end is within 20 minutes of it" {
 
 test "a list whose waking runs to noon isn't a night shift" {
   (end, expected) = each(("11:59am", "5/1 6:30"), ("12pm", "4/1 6:30"))
-  notes =
-    read(on_monday(["Ada 7pm-11pm", "Dad's notes", "Ben up 6:30am-{end}"]).join("\n"), calendar)
+  notes = notes_of(on_monday(["Ada 7pm-11pm", "Dad's notes", "Ben up 6:30am-{end}"]))
   expect shown(notes.facts[1].event.start()) == expected
 }
 
 test "a line is left out whole if any of it can't be read" {
   lines = ["4 Jan", "Ada 9-10, 14:00-13:00", "Ada slept well", "So tired"]
   expect problems(lines) == [(2, :too_long), (3, :no_time)]
-  expect read(lines.join("\n"), calendar).facts.is_empty()
+  expect notes_of(lines).facts.is_empty()
 }
 
 expect problems(["31/12/9999", "Mon", "Mon"]) == [(1, :bad_date)]
@@ -241,19 +221,9 @@ const vocabulary: List<Text> = [
 
 test "no jumble of words makes the reader panic" (choices: List<u8>, noise: Text) {
   text = choices.map(choice => vocabulary[Int(choice) % vocabulary.size]).join(" ") + noise
-  notes = read(text, calendar)
+  notes = notes_of([text])
   expect notes.problems.all(problem => not notes.facts.any(fact => fact.line == problem.line))
   _ = Chart.of(notes.log())
-}
-
-// Puts the lines under Monday 4 January, for Ada, Ben and Cleo.
-fn on_monday(lines: [Str]) -> List<Str> { ["Babies: Ada, Ben, Cleo", "Mon 4 Jan 2027"] + lines }
-
-// Each night's longest shared sleep, as the table of nights gives it.
-fn longest_sleeps(lines: [Str]) -> List<Text> {
-  nights.nights_of(chart_of(lines)).map(night => {
-    "{wording.date(night.day)} {wording.night(night)} {night.longest.map(wording.times) else ""}"
-  })
 }
 
 test "a night shift belongs to the night that begins on its date, whoever's notes are first" {
@@ -278,6 +248,7 @@ test "a date that's kept by the calendar has no night shift" {
 }
 
 type SmallHour = Int where 0 <= it <= 6 * 60
+
 type Pause = Int where 1 <= it <= 90
 
 // A night from 19:00. One baby is awake for a while in it, and all sleep on until the morning.
@@ -285,15 +256,8 @@ data Drawn { baby: log.Baby, wakes_at: SmallHour, awake_for: Pause, sleeps_on_fo
 
 type Pasting = one_after_the_other | date_by_date | under_headings
 
-const baby_names: [Str; 3] = ["Ada", "Ben", "Cleo"]
-const monday = 20_822
-
 fn range_text(from: Int, to: Int) -> Text {
   "{wording.time_of_day(from)}-{wording.time_of_day(to)}"
-}
-
-fn pairs(stretches: Stretches) -> List<(Int, Int)> {
-  stretches.spans.map(span => (span.from, span.to))
 }
 
 test "nights that two parents shared read back as they were slept, however they're pasted" (
@@ -334,6 +298,7 @@ test "nights that two parents shared read back as they were slept, however they'
 
 // One list's feeds, each on the hour.
 type Hour = Int where 0 <= it <= 23
+
 type Hours = List<Hour> where 1 <= it.size <= 3
 
 test "a list moves to the next morning just when it's a night shift" (
@@ -354,7 +319,7 @@ test "a list moves to the next morning just when it's a night shift" (
     }
   }
 
-  expect read(text, calendar).log().babies[0].feeds.map(it => it.at) == expected
+  expect notes_of([text]).log().babies[0].feeds.map(it => it.at) == expected
 }
 
 test "a night shift moves whole, and a range that runs to noon isn't one" {
@@ -378,7 +343,7 @@ test "a baby who's left out of all gets no entry" {
   expect chart.babies.map(baby => shown_all(baby.lane.asleep))
     == [["4/1 13:00 to 4/1 14:30"], ["4/1 13:00 to 4/1 14:30"], []]
   expect chart.shared.spans.is_empty()
-  expect read(on_monday([line]).join("\n"), calendar).facts.map(fact => fact.baby) == [0, 1]
+  expect notes_of(on_monday([line])).facts.map(fact => fact.baby) == [0, 1]
 }
 
 test "a baby who's left out of a waking sleeps on" {
@@ -390,15 +355,8 @@ test "a baby who's left out of a waking sleeps on" {
 }
 
 test "a line that has all, and a name with no time, isn't read" {
-  notes = read(on_monday(["all nap 1-2:30pm (Cleo awake)"]).join("\n"), calendar)
+  notes = notes_of(on_monday(["all nap 1-2:30pm (Cleo awake)"]))
   expect notes.facts.is_empty() and notes.problems.map(problem => problem.line) == [3]
-}
-
-// A line's entries, each as its baby and what's said. It's none if the line is listed as not read.
-fn entries(lines: [Str]) -> List<Text>? {
-  notes = read(on_monday(lines).join("\n"), calendar)
-  if not notes.problems.is_empty() { return none }
-  notes.facts.map(fact => "{notes.name_of(fact.baby)} {wording.event(fact.event)}")
 }
 
 const words_for_all: [Str; 6] = ["all", "Everyone", "everybody", "babies", "triplets", "all three"]
@@ -411,6 +369,7 @@ const doings: [(Str, Str); 6] = [
 ]
 
 type Sixth = Int where 0 <= it < 6
+
 type Setting = bare | commas | brackets
 
 // Writes an entry for all, in one of three orders, with `extra` after any of its three parts.
@@ -485,7 +444,7 @@ test "a heading can be the all, and can leave a baby out" {
 
 test "with a baby called A, the word a isn't a name beside all" {
   line: Str = each("all had a nap 1-2pm except B", "all but b nap 1-2pm (a good one)")
-  notes = read("Babies: A, B, C\n{line}", calendar)
+  notes = notes_of(["Babies: A, B, C", line])
   expect notes.facts.map(fact => fact.baby) == [0, 2]
 }
 
@@ -566,8 +525,11 @@ test "ends that nobody knew aren't taken for a waking where they meet" {
 
 // Times in a night from 19:00 to 06:00, in fives of minutes so that they often meet.
 const seven_pm = monday * 1440 + 19 * 60
+
 const late = seven_pm + 4 * 60 + 40
+
 const six_am = seven_pm + 11 * 60
+
 type Fives = Int where 1 <= it <= 9
 
 type Telling = as_range | with_length | by_its_ends | between_sleeps
@@ -583,8 +545,8 @@ fn account(telling: Telling, from: Int, to: Int) -> Text {
   }
 }
 
-fn lane_of_night(accounts: [Text]) -> lane.Lane {
-  chart_of(on_monday(["Ada 19:00-06:00", accounts.join("\n")])).babies[0].lane
+fn lane_of_night(accounts: [Str]) -> lane.Lane {
+  chart_of(on_monday(["Ada 19:00-06:00"] + accounts)).babies[0].lane
 }
 
 test "a baby is awake for just the minutes of the wakings that have a length" (
@@ -651,6 +613,7 @@ fn picture(ada: lane.Lane) -> List<List<(Int, Int)>> {
 }
 
 type Tellings = List<(Telling, Fives, Fives)> where it.size <= 10
+
 type Repeats = List<u8> where it.size <= 10
 
 test "a night's lines can be repeated or reordered, even where their ends meet" (
@@ -699,8 +662,7 @@ fn noted_night(lengths: [Fives]) -> (List<Text>, List<Int>) {
 
 // Ada's lane, with a look in on her after the line at `index`.
 fn lane_with(lines: [Text], index: Int, look: Str) -> lane.Lane {
-  text = (lines[..index + 1] + ["{look}"] + lines[index + 1..]).join("\n")
-  chart_of(on_monday([text])).babies[0].lane
+  chart_of(on_monday(lines[..index + 1] + ["{look}"] + lines[index + 1..])).babies[0].lane
 }
 
 const ways_to_look: [Str; 6] = [
@@ -792,7 +754,7 @@ test "notes with a date on every line are kept by the calendar" {
     "2027-01-04 19:00 all asleep", "2027-01-05 01:00 Ben woke", "2027-01-05 01:30 Ben asleep",
     "2027-01-05 06:00 all woke", "2027-01-05 19:00 all asleep", "2027-01-06 06:00 all woke",
   ]
-  expect longest_sleeps(["Babies: Ada, Ben, Cleo"] + each(lines, lines.reversed()))
+  expect longest_sleeps(with_names(each(lines, lines.reversed())))
     == ["4 Jan 6h 00m 19:00–01:00", "5 Jan 11h 00m 19:00–06:00"]
 }
 
@@ -813,13 +775,13 @@ test "an evening that's beside its date still has its night" {
     ["2027-01-04 19:00 all asleep", "Dad's notes", "Ben up 1-1:30am", "all up 6am"],
   )
 
-  expect longest_sleeps(["Babies: Ada, Ben, Cleo"] + lines) == ["4 Jan 6h 00m 19:00–01:00"]
+  expect longest_sleeps(with_names(lines)) == ["4 Jan 6h 00m 19:00–01:00"]
 }
 
 // When Ada is fed at 2 am, below this line and above Monday's evening.
 fn feed_below(date_line: Str) -> Text {
   lines = on_monday([date_line, "Ada fed 2am", "4 Jan", "Ben down 7pm"])
-  shown(read(lines.join("\n"), calendar).log().babies[0].feeds[0].at)
+  shown(notes_of(lines).log().babies[0].feeds[0].at)
 }
 
 test "an entry beside a date keeps its list in place even if it isn't read, and a title doesn't" {
@@ -874,8 +836,8 @@ test "a log with a date on every line reads back as it was slept, in any order" 
     }
   }
 
-  pasted = lines.sorted_by(line => line.0).map(line => line.1).join("\n")
-  chart = chart_of(["Babies: Ada, Ben, Cleo", pasted])
+  pasted = lines.sorted_by(line => line.0).map(line => line.1)
+  chart = chart_of(with_names(pasted))
   expect chart.babies.map(baby => pairs(baby.lane.asleep)) == slept
 }
 
@@ -1008,7 +970,7 @@ test "a nap that didn't happen isn't counted" {
     "Cleo down 1pm but wouldn't settle",
   )
 
-  notes = read(on_monday(["Ada and Ben nap 1-2pm", line]).join("\n"), calendar)
+  notes = notes_of(on_monday(["Ada and Ben nap 1-2pm", line]))
   expect notes.problems.map(problem => problem.line) == [4]
   expect notes.facts.map(fact => fact.baby) == [0, 1]
   expect Chart.of(notes.log())?.shared.spans == []
@@ -1113,7 +1075,7 @@ test "a feed of all can give each baby's amount" {
   ])
 
   expect problems(lines) == [(5, :all_and_name)]
-  babies = read(lines.join("\n"), calendar).log().babies
+  babies = notes_of(lines).log().babies
   expect babies.all(baby => baby.feeds.map(it => shown(it.at)) == ["4/1 18:00", "5/1 2:00"])
 }
 
@@ -1309,7 +1271,7 @@ test "a question mark makes just its own part of a night unknown, unless the oth
 
   is_supplied = is_waking and dads_way is some(:as_range | :with_length | :by_its_ends)
   if is_supplied and dads_way is some(way) { lines.push(account(way, from + slip, to)) }
-  ada = chart_of(on_monday([lines.join("\n")])).babies[0].lane
+  ada = chart_of(on_monday(lines)).babies[0].lane
   unknown = ada.known().gaps_in(Span { from: seven_pm, to: six_am })
   if is_supplied {
     expect unknown.spans.is_empty() and ada.gaps.is_empty()
@@ -1603,7 +1565,7 @@ test "a nap is never read as longer than it was, however each end is written" (
 
   for start in styles[0] {
     for end in styles[1] {
-      notes = read(on_monday(["Ada nap {start}-{end}"]).join("\n"), calendar)
+      notes = notes_of(on_monday(["Ada nap {start}-{end}"]))
       expect notes.facts.all(fact => fact.event.end() - fact.event.start() == 20 * length)
     }
   }
@@ -1627,6 +1589,7 @@ test "a line is read under the heading that it's written under" {
 expect problems(on_monday(["Ada:", "1-2pm", "Bne:", "3-4pm"])) == [(6, :nobody)]
 
 const baby_headings: [Str; 6] = ["?:", "?", "? today:", "?'s day", "Baby ?:", "? (teething):"]
+
 const verb_headings: [(Str, Str); 3] = [("Sleeps", "slept"), ("Wakings", "up"), ("Feeds", "fed")]
 
 const passing_remarks: [Str; 6] = [
@@ -1662,7 +1625,7 @@ test "entries under headings read as if each had its baby and its verb, however 
     }
   }
 
-  expect entries([lines.join("\n")]) == entries([meant.join("\n")])
+  expect entries(lines) == entries(meant)
 }
 
 test "a part of the day ends a heading of verbs, unless it comes straight under one" {
@@ -1676,7 +1639,7 @@ test "a part of the day ends a heading of verbs, unless it comes straight under 
 
 test "a day whose date can't be read isn't drawn on the day before" {
   date = each("05-01-2027", "Dad's notes 5 Jan", "5 Janaury")
-  notes = read(on_monday(["Ada nap 1-2", date, "Ada nap 3-4"]).join("\n"), calendar)
+  notes = notes_of(on_monday(["Ada nap 1-2", date, "Ada nap 3-4"]))
   expect notes.facts.size == 1 and notes.problems.map(problem => problem.line) == [4, 5]
 }
 
@@ -1709,17 +1672,17 @@ test "an entry under any way of writing a date is on that date, or is listed" (
     date_labels[label] + written,
     "Ada fed 3pm",
   ])
-  notes = read(lines.join("\n"), calendar)
+  notes = notes_of(lines)
   is_listed = notes.problems.any(problem => problem.line == 7)
   expect notes.facts[1..].map(fact => shown(fact.event.start())).join(", ")
     == if is_listed { "4/1 13:00" } else { "4/1 13:00, {day}/1 15:00" }
 }
 
-expect read(on_monday(["Day 42", "Ada fed 1pm"]).join("\n"), calendar).facts.size == 1
+expect notes_of(on_monday(["Day 42", "Ada fed 1pm"])).facts.size == 1
 
 test "a remark that starts like a date doesn't move the entries below it" {
   remark = each("Sat with Ada for ages", "1/2 bottle left")
-  notes = read(on_monday([remark, "Ada 7pm-6am"]).join("\n"), calendar)
+  notes = notes_of(on_monday([remark, "Ada 7pm-6am"]))
   expect notes.facts.map(fact => shown(fact.event.start())) == ["4/1 19:00"]
 }
 
@@ -1739,7 +1702,7 @@ test "an entry under a remark is on its own date, or is listed" (day: DayOfMonth
       continue
     }
 
-    notes = read("Babies: Ada, Ben, Cleo\n{day} Jan 2027\n{remark}\nAda fed 3pm", calendar)
+    notes = notes_of(["Babies: Ada, Ben, Cleo", "{day} Jan 2027", remark, "Ada fed 3pm"])
     is_listed = notes.problems.any(problem => problem.line == 4)
     expect is_listed or notes.facts.map(fact => fact.event.start()) == [date * 1440 + 15 * 60]
   }
@@ -1781,7 +1744,7 @@ test "both parents' notes of the same days land on the same days, however they'r
   (count, step) = if has_only_weekdays { (1 + days % 20, 1) } else { (days, 5) }
   var mums = "", dads = ""
   for back in 0..count by step {
-    written = wording.full_date(calendar.today - count + back + 1)
+    written = wording.full_date(today - count + back + 1)
     day = "{if has_only_weekdays { written[..3] } else { written[4..] }}\nAda nap 1-2\n"
     is_named = is_mum_named and (back == 0 or pasting == :date_by_date)
     mums.add("{if is_named { "Mum's notes\n" } else { "" }}{day}")
@@ -1799,7 +1762,8 @@ test "both parents' notes of the same days land on the same days, however they'r
 
 test "a parent who takes over the notes carries on from the last day" {
   week = ["Mon", "Tue", "Wed", "Thu", "Fri", "Sat", "Sun"].map(day => "{day}\nAda nap 1-2")
-  expect sleeps([(week + week[..3]).join("\n"), "Dad's notes", week[3..].join("\n")]).size == 14
+  lines = week + week[..3] + ["Dad's notes"] + week[3..]
+  expect sleeps(lines).size == 14
 }
 
 test "a slip in one date's month doesn't move the dates below it" {
@@ -1827,15 +1791,15 @@ test "no remarks change who the babies are, however often they come" (
 ) {
   names = baby_names.map(name => if is_lower_case { name.lower_ascii() } else { "{name}" })
   lines = names.map(name => "{name} nap 9-10") + remarks.map(it => "{common_remarks[it]}")
-  notes = read(lines.join("\n"), calendar)
+  notes = notes_of(lines)
   expect notes.names == names and notes.problems.is_empty()
 }
 
-expect read("babies: cleo, ben, ada\nada nap 1-2", calendar).names == ["cleo", "ben", "ada"]
+expect notes_of(["babies: cleo, ben, ada", "ada nap 1-2"]).names == ["cleo", "ben", "ada"]
 
 test "the page's example is read as two days in a row, whatever year it is" {
-  today = calendar.today + 365 * each(0..7)
-  chart = Chart.of(read(guide.example, Calendar { ..calendar, today }).log())
+  later = today + 365 * each(0..7)
+  chart = Chart.of(notes_of([guide.example], read_on: later).log())
   expect chart?.days.count() == 2
 }
 
@@ -1843,11 +1807,11 @@ test "a line with a count or an amount isn't a heading" {
   line = each("6 feeds", "2 wakings", "woke 2x", "fed 90ml")
   lines = on_monday([line, "Ada 7pm-6am"])
   expect problems(lines) == [(3, :no_time)]
-  expect read(lines.join("\n"), calendar).facts.map(fact => fact.event is :slept(_)) == [true]
+  expect notes_of(lines).facts.map(fact => fact.event is :slept(_)) == [true]
 }
 
 test "a page of notes that has lost its line breaks is listed, and doesn't hang the reader" {
-  notes = read("Ada Ada 930 but ".repeat(1250) + "\nAda nap 1-2", calendar)
+  notes = notes_of(["Ada Ada 930 but ".repeat(1250), "Ada nap 1-2"])
   expect notes.problems.map(problem => problem.line) == [1] and notes.facts.size == 1
 }
 
@@ -1859,7 +1823,7 @@ const costly_entries: [Str] = [
 
 test "a line of any length is soon read, or listed" {
   (entry, size) = (costly_entries[each(0..costly_entries.size)], each(3000, 100_000))
-  notes = read(on_monday([entry.repeat(size / entry.size)]).join("\n"), calendar)
+  notes = notes_of(on_monday([entry.repeat(size / entry.size)]))
   expect notes.problems.size + Int(not notes.facts.is_empty()) == 1
 }
 
@@ -1907,6 +1871,7 @@ const later_notes: [Str; 6] = [
 ]
 
 type Soon = Int where 1 <= it <= 20
+
 type LaterNotes = List<(Soon, Sixth)> where it.size <= 5
 
 test "a baby is awake from a waking through its later notes, however they're written" (
@@ -1954,6 +1919,7 @@ test "a night is still sure if its gap is written as a waking, or has only 3 hou
 }
 
 type GapStart = Int where 0 <= it < 24 * 12
+
 type GapLength = Int where 1 <= it <= 6 * 12
 
 test "a gap is awake unless over 3 hours of it are at night and it isn't written as a waking" (
@@ -2005,21 +1971,6 @@ test "each part of a gap at night is judged by itself, if a waking is noted in i
     == 720 - ada.gaps.sum(gap => gap.span.length())
 }
 
-// The nights of notes that may have lines which aren't read.
-fn nights_noted(lines: [Str]) -> List<nights.Night> {
-  nights.nights_of(Chart.of(read(lines.join("\n"), calendar).log()) else panic("nothing was read"))
-}
-
-// Each night's figure, and then the typical night's and the best's.
-fn figures_of(lines: [Str]) -> (List<Text>, Text?, Text?) {
-  all = nights_noted(lines)
-  (
-    all.map(wording.night),
-    nights.typical_minutes(all).map(wording.length),
-    nights.best(all).map(wording.night),
-  )
-}
-
 fn two_nights_with(line: Str) -> List<Str> {
   on_monday(["all 7pm-6am", line, "Tue 5 Jan", "all 7pm-3am", "all 3:30-7am"])
 }
@@ -2066,7 +2017,9 @@ const unread_lines: [Str; 6] = [
 
 // Where a line goes among its date's entries, which are a morning's nap and then the night.
 type Spot = first | after_morning | after_night | under_dads_heading
+
 type NightHours = Int where 8 <= it <= 12
+
 type NotedNights = List<(NightHours, (Sixth, Spot)?)> where 1 <= it.size <= 12
 
 test "just the nights that a waking which wasn't read may be in are left out of the figures" (
@@ -2089,7 +2042,7 @@ test "just the nights that a waking which wasn't read may be in are left out of 
     text.add("{dates.date_of(monday + number)}\n{lines.join("\n")}\n")
   }
 
-  study = Study.of(Chart.of(read(text, calendar).log()) else panic("nothing was read"))
+  study = Study.of(chart_noted([text]))
   all = study.nights_in(study.chart.days)
   var sure = List<Int>()
   for number, (hours, _) in noted {
@@ -2123,7 +2076,7 @@ test "a waking whose date can't be read puts no night in doubt" {
 
 // The numbers of the lines that have entries, and of those under "Not read".
 fn read_and_listed(lines: [Str]) -> (List<Int>, List<Int>) {
-  notes = read((["Babies: Ada, Ben, Cleo"] + lines).join("\n"), calendar)
+  notes = notes_of(with_names(lines))
   (Set.of(notes.facts.map(fact => fact.line)).keys(), notes.problems.map(problem => problem.line))
 }
 
@@ -2145,6 +2098,7 @@ test "today can open the notes, and the day before can open a parent's" {
 }
 
 type DaysBetween = Int where 0 <= it <= 5
+
 type Skips = List<DaysBetween> where it.size <= 20
 
 test "an entry under a weekday is on its own date, or is listed if the days go backward" (
@@ -2163,7 +2117,7 @@ test "an entry under a weekday is on its own date, or is listed if the days go b
     "{date}{if is_beside { " " } else { ":\n" }}Ada fed 3pm"
   })
 
-  notes = read(text.join("\n"), calendar)
+  notes = notes_of(text)
   kept = days.filter(day => day >= days[0])
   expect notes.facts.map(fact => fact.event.start() / 1440) == kept
   expect notes.problems.count(problem => problem.text.ends_with("3pm")) == days.size - kept.size
@@ -2185,12 +2139,13 @@ test "yesterday, or today below an entry, holds back its entries down to the nex
   (text, has_entry) = lines_above[above]
   for word in ["Yesterday", "today", "TODAY"] {
     for style in ["?", "?:", " ? : ", "-- ? --", "? (teething)"] {
-      lines = [text, style.replace("?", word), "Ben nap 1-2pm"].join("\n")
-      notes = read("Babies: Ada, Ben, Cleo\n{lines}", calendar)
+      written = style.replace("?", word)
+      lines = [text, written, "Ben nap 1-2pm"]
+      notes = notes_of(with_names(lines))
       is_held = has_entry or word == "Yesterday"
-      expect notes.problems.any(problem => problem.text == style.replace("?", word)) == is_held
+      expect notes.problems.any(problem => problem.text == written) == is_held
       expect notes.problems.any(problem => problem.text == "Ben nap 1-2pm") == is_held
-      expect read("{lines}\nThu 7 Jan\nCleo fed 3pm", calendar).facts.last()?.event.start()
+      expect notes_of(lines + ["Thu 7 Jan", "Cleo fed 3pm"]).facts.last()?.event.start()
         == (monday + 3) * 1440 + 15 * 60
     }
   }
@@ -2205,7 +2160,7 @@ test "a weekday goes back from a date that wasn't read, and a full date may go b
 
 test "yesterday and today aren't babies, and are only dates on a line of their own" {
   text = "Yesterday:\nAda 7pm-6am\nToday:\nBen nap 1-2pm\nCleo nap 1-2pm"
-  expect read(text, calendar).names == ["Ada", "Ben", "Cleo"]
+  expect notes_of([text]).names == ["Ada", "Ben", "Cleo"]
   expect entries(["Ada fed 9am", each("Yesterday was better", "So tired today"), "Ada fed 1pm"])
     == entries(["Ada fed 9am, 1pm"])
 }
@@ -2226,6 +2181,7 @@ const wakings_told: [Str; 6] = [
 ]
 
 const lengths_told: [Str; 6] = ["11h", "45 min", "1h30", "10.5 hours", "1h 20m", "for 2 hrs"]
+
 const words_for_sleep: [Str; 6] = ["sleep", "nap", "of sleep", "asleep", "Slept", "zzz"]
 
 test "a length with a word for a sleep changes nothing after a waking, unlike a sleep" (
@@ -2280,8 +2236,8 @@ test "an a or p that's joined to a time is am or pm, and one that stands apart i
       "Babies: A, B, C\n" + form.replace("<", ends[0]).replace(">", ends[1])
     })
 
-    expect not read(lines[0], calendar).facts.is_empty()
-    expect read(lines[1], calendar) == read(lines[0], calendar)
+    expect not notes_of([lines[0]]).facts.is_empty()
+    expect notes_of([lines[1]]) == notes_of([lines[0]])
   }
 
   bare = "{from / 60 % 12 + 1}:{(from % 60).zero_pad(2)}"
@@ -2431,18 +2387,19 @@ test "any other mention of a dream feed leaves an entry as it was" (word: Sixth)
 }
 
 test "a dream feed isn't a baby, and a baby can be called Dream" {
-  expect read("all down 7pm, dream feed 10pm\nDF 11pm Ada\nBen fed 2am", calendar).names
+  expect notes_of(["all down 7pm, dream feed 10pm", "DF 11pm Ada", "Ben fed 2am"]).names
     == ["Ada", "Ben"]
-  notes = read("Dream down 7pm\nDream fed 10pm\nDream DF 11pm", calendar)
+  notes = notes_of(["Dream down 7pm", "Dream fed 10pm", "Dream DF 11pm"])
   expect notes.log().babies[0].feeds.map(feed => feed.is_dream) == [false, true]
 }
 
 // A week of broken nights, this line, and a week of whole ones. Only the first day has a date.
 fn two_weeks_around(line: Str) -> Study {
   weekdays = ["Mon", "Tue", "Wed", "Thu", "Fri", "Sat", "Sun"]
-  first = weekdays[1..].map(day => "{day}\nall 7pm-1am, 2-7am").join("\n")
-  second = weekdays.map(day => "{day}\nall 7pm-7am").join("\n")
-  Study.of(chart_of(on_monday(["all 7pm-1am, 2-7am", first, line, second])))
+  first = weekdays[1..].map(day => "{day}\nall 7pm-1am, 2-7am")
+  second = weekdays.map(day => "{day}\nall 7pm-7am")
+  lines = first + [line] + second
+  Study.of(chart_of(on_monday(["all 7pm-1am, 2-7am"] + lines)))
 }
 
 test "a remark about a parent doesn't draw one week on top of another" {
@@ -2450,17 +2407,6 @@ test "a remark about a parent doesn't draw one week on top of another" {
   expect study.chart.days == Days { first: monday, last: monday + 13 }
   expect verdict.verdict_on(study).headline == "Yes, it's getting better."
   expect two_weeks_around(each("Dad's notes", "Dad:")).chart.days.count() == 7
-}
-
-const daytime: [Str] = ["all up 7am", "all nap 12-2pm"]
-
-fn after_plain_day(lines: [Str]) -> List<Str> { on_monday(daytime + ["all 7pm-7am"] + lines) }
-
-// Each baby's "Asleep", as the table of their days gives it.
-fn asleep_a_day(lines: [Str]) -> List<Text> {
-  chart = chart_of(lines)
-  found = Averages.of(chart, chart.days) else panic("no day is known throughout")
-  found.babies.map(baby => wording.length(baby.asleep))
 }
 
 test "a remark about a parent doesn't put a waking in the night before" {
@@ -2482,7 +2428,7 @@ type Leaning = List<u8> where it.size <= 12
 fn read_among(others: Leaning, spot: u8, line: Str) -> Notes {
   var lines = others.map(it => leaning_lines[Int(it) % leaning_lines.size])
   lines.insert(Int(spot) % (lines.size + 1), line)
-  read(after_plain_day(lines + ["2-3am", "Mon", "all nap 1-2"]).join("\n"), calendar)
+  notes_of(after_plain_day(lines + ["2-3am", "Mon", "all nap 1-2"]))
 }
 
 const parents: [Str; 6] = ["Mum", "dad", "Grandma", "Mommy", "Nanny", "Papa"]
@@ -2624,10 +2570,6 @@ test "all night isn't all after a time that opens its entry, or among the amount
     == entries(["all but Ben fed 6pm, down 7pm"])
 }
 
-fn feed_times(lines: [Str]) -> List<Text> {
-  chart_of(lines).babies[0].feeds.map(feed => shown(feed.at))
-}
-
 test "a rough amount or length doesn't make up a feed" {
   lines = after_plain_day([
     each(
@@ -2711,6 +2653,7 @@ test "an amount doesn't add a feed by its decimals, its eighths or a word before
 }
 
 expect entries(["Ada fed 11pm 2-2:30 - 4oz"]) == entries(["Ada fed 11pm 2-2:30"])
+
 expect entries(["Ada feed 1: 7 - 4oz"]) == entries(["Ada fed 7"])
 
 test "a page of numbers that has lost its line breaks doesn't hang the reader" {
@@ -2838,7 +2781,9 @@ test "a late sleep isn't taken for a repeat that began the day before its date" 
 
 // An entry that starts on the half hour, so that some repeat each other and none nearly does.
 type HalfHours = Int where 0 <= it < 48
+
 type Doing = fed | woke | slept | was_up
+
 data Jotted { baby: log.Baby, doing: Doing, start: HalfHours, has_half: Bool }
 
 fn Jotted.line(self) -> Text {
@@ -2856,7 +2801,8 @@ test "small hours anywhere below a baby's afternoon are the next morning's, or a
 ) {
   // In 24 hours, "10:30" and "12:30" could be either half of the day.
   list = jotted.map(it => Jotted { ..it, has_half: it.has_half or 20 <= it.start < 26 })
-  found = read(on_monday([list.map(it => it.line()).join("\n")]).join("\n"), calendar).facts
+  lines = list.map(it => it.line())
+  found = notes_of(on_monday(lines)).facts
   expect found.size == list.size
   for i, entry in list {
     written = monday * 1440 + 30 * entry.start
@@ -2883,7 +2829,7 @@ test "small hours with no am or pm don't go back to the date's own either" {
 }
 
 test "a waking's second account doesn't begin on the day before its date" {
-  notes = read(on_monday(["Ada up 12:05-12:30am", "Ada up 11:55-12:20"]).join("\n"), calendar)
+  notes = notes_of(on_monday(["Ada up 12:05-12:30am", "Ada up 11:55-12:20"]))
   expect notes.facts.map(fact => shown(fact.event.start())) == ["4/1 0:05", "4/1 11:55"]
 }
 
@@ -2891,7 +2837,7 @@ test "a remark that starts like a date doesn't move the nights below it" {
   remark =
     each("Sat outside for a bit", "Friday jabs booked", "2/3 slept well", "2/3 asleep by 8pm")
   lines = on_monday(["all up 7am", remark, "all 7pm-7am", "Tue", "all 7pm-7am"])
-  notes = read(lines.join("\n"), Calendar { ..calendar, is_month_first: each(false, true) })
+  notes = notes_of(lines, is_month_first: each(false, true))
   expect notes.problems.map(problem => problem.line) == [4, 5]
   expect notes.facts[3..].map(fact => shown(fact.event.start())) == List.filled(3, "5/1 19:00")
 }
@@ -2904,14 +2850,14 @@ test "the next day can run into its title, and any day can have one that's set o
     ("Fri 8 Jan jabs", "8/1"),
   )
 
-  notes = read(after_plain_day([line, "Ada fed 3pm"]).join("\n"), calendar)
+  notes = notes_of(after_plain_day([line, "Ada fed 3pm"]))
   expect notes.problems.is_empty()
   expect notes.facts.last().map(fact => shown(fact.event.start())) == "{date} 15:00"
 }
 
 test "24/7 doesn't turn the dates above it round" {
   lines = after_plain_day(["1/5/27", "all 7pm-7am", "24/7 crying"])
-  notes = read(lines.join("\n"), Calendar { ..calendar, is_month_first: true })
+  notes = notes_of(lines, is_month_first: true)
   expect Chart.of(notes.log())?.days == Days { first: monday, last: monday + 1 }
   expect notes.problems.map(problem => problem.line) == [8]
 }
@@ -2924,6 +2870,7 @@ const running_on: [Str] = [
 ]
 
 type Weekday = Int where 0 <= it < 7
+
 type Share = Int where 1 <= it <= 31
 
 test "a remark that starts like a date moves no entry, unless it names that day or the next" (
@@ -2948,7 +2895,7 @@ test "a remark that starts like a date moves no entry, unless it names that day 
     for below in [next, wording.full_date(date + 1)[..3]] {
       line = "{start} {running_on[Int(remark) % running_on.size]}"
       lines = ["Babies: Ada, Ben, Cleo", "{above}", "Ada fed 1pm", line, "Ada fed 2pm", below]
-      notes = read(lines.join("\n") + "\nAda fed 3pm", Calendar { ..calendar, is_month_first })
+      notes = notes_of(lines + ["Ada fed 3pm"], is_month_first: is_month_first)
       days = notes.facts.map(fact => fact.event.start() / 1440 - date)
       if 0 <= days_on <= 1 {
         expect (line, days) == (line, [0, days_on, 1])
@@ -2989,12 +2936,12 @@ test "a date that runs into a remark can open the notes, or a parent's" {
     (["4/1", "Ben fed 1pm", "Dad:", "7/1 rough day"], "7/1"),
   )
 
-  notes = read((["Babies: Ada, Ben, Cleo"] + lines + ["Ada fed 3pm"]).join("\n"), calendar)
+  notes = notes_of(with_names(lines + ["Ada fed 3pm"]))
   expect notes.facts.last().map(fact => shown(fact.event.start())) == "{fed} 15:00"
 }
 
 test "a remark that starts like a date doesn't date notes that have none" {
-  notes = read("Ada fed 1pm\nSat outside for a bit\nAda fed 3pm", calendar)
+  notes = notes_of(["Ada fed 1pm", "Sat outside for a bit", "Ada fed 3pm"])
   expect notes.facts.map(fact => shown(fact.event.start())) == ["8/1 13:00"]
   expect notes.problems.map(problem => problem.line) == [2, 3]
 }
@@ -3015,8 +2962,7 @@ test "two numbers settle the order of day and month only if they don't run into 
     (["1/20 rough day", "13/1 - rough day"], "5/1"),
   )
 
-  text = (["Babies: Ada, Ben, Cleo"] + lines + ["5/1/27", "Ada fed 3pm"]).join("\n")
-  notes = read(text, Calendar { ..calendar, is_month_first: true })
+  notes = notes_of(with_names(lines + ["5/1/27", "Ada fed 3pm"]), is_month_first: true)
   expect notes.facts.last().map(fact => shown(fact.event.start())) == "{fed} 15:00"
 }
 

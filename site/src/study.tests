@@ -1,4 +1,4 @@
-import ./helpers { at, chart_of }
+import ./helpers { at, chart_of_sleeps }
 
 // Ada and Ben sleep from 7 pm to 7 am, with a nap at 1 pm. Cleo is awake for the start of each
 // night, and sleeps its last `hours`. She has a nap of her own at 6 pm.
@@ -11,7 +11,7 @@ fn study_of(hours: [Int]) -> Study {
     cleo.push((at(start + 31 - slept), at(start + 31)))
   }
 
-  Study.of(chart_of([twins, twins, cleo]))
+  Study.of(chart_of_sleeps([twins, twins, cleo]))
 }
 
 test "being in step is the share of anyone's sleep that all three had" {
@@ -23,7 +23,7 @@ test "being in step is the share of anyone's sleep that all three had" {
 
 test "time that's unknown for one baby counts neither for nor against being in step" {
   night = [(at(19), at(31))].list()
-  study = Study.of(chart_of([night, night, [(at(19), at(22))]]))
+  study = Study.of(chart_of_sleeps([night, night, [(at(19), at(22))]]))
   expect study.in_step(study.chart.days) == 100
 }
 

@@ -1,4 +1,4 @@
-import ./helpers { at, chart_of }
+import ./helpers { at, chart_of_sleeps }
 
 // All three sleep from 7 pm for each night's minutes. In the daytime Ada naps alone.
 fn verdict_for(nights: [Int], naps: [Int]) -> Verdict {
@@ -10,7 +10,7 @@ fn verdict_for(nights: [Int], naps: [Int]) -> Verdict {
     ada.push((at(start + 10), at(start + 10, naps[day])))
   }
 
-  verdict_on(Study.of(chart_of([all + ada, all, all])))
+  verdict_on(Study.of(chart_of_sleeps([all + ada, all, all])))
 }
 
 const lead =

@@ -1,4 +1,4 @@
-import ./helpers { at, chart_of }
+import ./helpers { at, chart_of_sleeps }
 
 fn tally(followed: Size, chances: Size) -> Tally {
   require followed <= chances
@@ -8,7 +8,7 @@ fn tally(followed: Size, chances: Size) -> Tally {
 
 // Ben wakes 15 minutes after Ada and Cleo 16, and in the morning they all wake together.
 fn one_night() -> List<Waking> {
-  wakings_of(chart_of([
+  wakings_of(chart_of_sleeps([
     [(at(19), at(24)), (at(25), at(30))],
     [(at(19), at(24, 15)), (at(25), at(30))],
     [(at(19), at(24, 16)), (at(25), at(30))],
@@ -29,14 +29,16 @@ test "a waking that two siblings follow counts once" {
 }
 
 test "a waking is left out for a sibling whose sleep is unknown" {
-  wakings = wakings_of(chart_of([[(at(19), at(24))], [(at(19), at(24, 5))], [(at(9), at(10))]]))
+  wakings =
+    wakings_of(chart_of_sleeps([[(at(19), at(24))], [(at(19), at(24, 5))], [(at(9), at(10))]]))
   expect tally_pair(wakings, 0, 1, 15) == tally(1, 1)
   expect tally_pair(wakings, 0, 2, 15) == tally(0, 0)
   expect tally_all(wakings, 15) == tally(0, 0)
 }
 
 test "a sibling whose last note is waking in the same minute isn't unknown" {
-  wakings = wakings_of(chart_of([[(at(19), at(24))], [(at(19), at(24))], [(at(19), at(26))]]))
+  wakings =
+    wakings_of(chart_of_sleeps([[(at(19), at(24))], [(at(19), at(24))], [(at(19), at(26))]]))
   expect tally_all(wakings, 15) == tally(0, 2)
 }
 
