@@ -1,3 +1,4 @@
+import sim
 import ./helpers { pairs }
 
 const whole = Span { from: 0, to: 3000 }
@@ -134,7 +135,6 @@ type Minutes = Int where 21 <= it <= 300
 
 test "forgetting one entry loses only its own sleep, which becomes unknown" (
   lengths: List<(Minutes, Minutes)>,
-  choice: u8,
 ) {
   if lengths.is_empty() { return }
   var marks = List<Mark>(), naps = List<(Int, Int)>(), now = 0
@@ -145,7 +145,7 @@ test "forgetting one entry loses only its own sleep, which becomes unknown" (
     now = to
   }
 
-  forgotten = Int(choice) % marks.size
+  forgotten = Sim.below(marks.size)
   _ = marks.remove(forgotten)
   (lost_from, lost_to) = naps.remove(forgotten / 2)
   lane = Lane.of(marks, whole)

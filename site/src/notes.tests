@@ -1,3 +1,4 @@
+import sim
 import ./averages { Averages }
 import ./chart { Chart }
 import ./clock { Days }
@@ -219,8 +220,10 @@ const vocabulary: List<Text> = [
   "except", "not", "and", "Cleo", "90", "ml", "who", "refused", "no", "dream", "DF",
 ]
 
-test "no jumble of words makes the reader panic" (choices: List<u8>, noise: Text) {
-  text = choices.map(choice => vocabulary[Int(choice) % vocabulary.size]).join(" ") + noise
+type JumbleSize = Int where 0 <= it <= 1000
+
+test "no jumble of words makes the reader panic" (size: JumbleSize, noise: Text) {
+  text = List.filled_by(size, _ => sim.one_of(vocabulary)).join(" ") + noise
   notes = notes_of([text])
   expect notes.problems.all(problem => not notes.facts.any(fact => fact.line == problem.line))
   _ = Chart.of(notes.log())
@@ -359,32 +362,33 @@ test "a line that has all, and a name with no time, isn't read" {
   expect notes.facts.is_empty() and notes.problems.map(problem => problem.line) == [3]
 }
 
-const words_for_all: [Str; 6] = ["all", "Everyone", "everybody", "babies", "triplets", "all three"]
+const words_for_all: [Str] = ["all", "Everyone", "everybody", "babies", "triplets", "all three"]
 
-const excepting: [Str; 6] = ["but", "except", "except for", "apart from", "not", "but not"]
+const excepting: [Str] = ["but", "except", "except for", "apart from", "not", "but not"]
 
-const doings: [(Str, Str); 6] = [
+const doings: [(Str, Str)] = [
   ("nap", "1-2:30pm"), ("", "19:00-06:00"), ("asleep", "7pm"), ("up", "2-2:30am"), ("woke", "6am"),
   ("fed", "2am"),
 ]
 
-type Sixth = Int where 0 <= it < 6
-
 type Setting = bare | commas | brackets
 
-// Writes an entry for all, in one of three orders, with `extra` after any of its three parts.
-data Layout { all: Sixth, doing: Sixth, order: log.Baby, extra_after: log.Baby, setting: Setting }
+type Order = who_verb_time | who_time_verb | time_who_verb
+type Part = Int where 0 <= it < 3
 
-fn Layout.line(self, who: Str, extra: Str) -> Text {
-  (verb, time) = doings[@doing]
+// Writes an entry for all, with `extra` after any of its three parts.
+data Layout { order: Order, extra_after: Part, setting: Setting }
+
+fn Layout.line(self, doing: (Str, Str), who: Str, extra: Str) -> Text {
+  (verb, time) = doing
   var parts: List<Text> = match @order {
-    0 => [who, verb, time]
-    1 => [who, time, verb]
-    else => [time, who, verb]
+    :who_verb_time => [who, verb, time]
+    :who_time_verb => [who, time, verb]
+    :time_who_verb => [time, who, verb]
   }
 
   if not extra.is_empty() {
-    parts[max(@extra_after, if @order == 2 { 1 } else { 0 })] += match @setting {
+    parts[max(@extra_after, if @order == :time_who_verb { 1 } else { 0 })] += match @setting {
       :bare => " {extra}"
       :commas => ", {extra},"
       :brackets => " ({extra})"
@@ -396,27 +400,31 @@ fn Layout.line(self, who: Str, extra: Str) -> Text {
 
 test "leaving babies out of all is the same as naming the others" (
   layout: Layout,
-  exception: Sixth,
   first: log.Baby,
   second: log.Baby,
 ) {
   // In "all 2-2:30am but Ben up" the verb could be Ben's, and after a comma it's an aside.
-  if layout.order == 1 and layout.extra_after == 1 and layout.setting != :brackets { return }
+  if layout.order == :who_time_verb and layout.extra_after == 1 and layout.setting != :brackets {
+    return
+  }
+
   left_out = Set.of([first, second]).keys().map(baby => baby_names[baby])
   others = baby_names.filter(name => not left_out.has(name))
-  line = layout.line(words_for_all[layout.all], "{excepting[exception]} {left_out.join(" and ")}")
+  doing = sim.one_of(doings)
+  line = layout.line(
+    doing,
+    sim.one_of(words_for_all),
+    "{sim.one_of(excepting)} {left_out.join(" and ")}",
+  )
   expect entries([line]) is not none
-  expect entries([line]) == entries([layout.line(others.join(" and "), "")])
+  expect entries([line]) == entries([layout.line(doing, others.join(" and "), "")])
 }
 
-const mentions: [Str; 6] = ["", "awake", "still up", "didn't", "was out with Dad", "skipped it"]
+const mentions: [Str] = ["", "awake", "still up", "didn't", "was out with Dad", "skipped it"]
 
-test "all with a name in any other way is listed as not read" (
-  layout: Layout,
-  baby: log.Baby,
-  mention: Sixth,
-) {
-  line = layout.line(words_for_all[layout.all], "{baby_names[baby]} {mentions[mention]}")
+test "all with a name in any other way is listed as not read" (layout: Layout, baby: log.Baby) {
+  mention = "{baby_names[baby]} {sim.one_of(mentions)}"
+  line = layout.line(sim.one_of(doings), sim.one_of(words_for_all), mention)
   expect entries([line]) is none
 }
 
@@ -614,17 +622,18 @@ fn picture(ada: lane.Lane) -> List<List<(Int, Int)>> {
 
 type Tellings = List<(Telling, Fives, Fives)> where it.size <= 10
 
-type Repeats = List<u8> where it.size <= 10
+type RepeatCount = Int where 0 <= it <= 10
 
 test "a night's lines can be repeated or reordered, even where their ends meet" (
   wakings: Tellings,
-  repeats: Repeats,
+  repeats: RepeatCount,
 ) {
   accounts = wakings.map(((telling, start, length)) => {
     account(telling, late + 5 * start, late + 5 * (start + length))
   })
 
-  again = repeats.filter_map(index => accounts.get(Int(index) % (accounts.size + 1)))
+  again =
+    List.filled_by(repeats, _ => Sim.below(accounts.size + 1)).filter_map(it => accounts.get(it))
   expect picture(lane_of_night(accounts.reversed() + again)) == picture(lane_of_night(accounts))
 }
 
@@ -665,7 +674,7 @@ fn lane_with(lines: [Text], index: Int, look: Str) -> lane.Lane {
   chart_of(on_monday(lines[..index + 1] + ["{look}"] + lines[index + 1..])).babies[0].lane
 }
 
-const ways_to_look: [Str; 6] = [
+const ways_to_look: [Str] = [
   "Ada still ? #",
   "# Ada still ?",
   "Ada # still ?",
@@ -674,34 +683,28 @@ const ways_to_look: [Str; 6] = [
   "Ada fed #, still ? #",
 ]
 
-fn look(way: Sixth, state: Str, at: Int) -> Text {
-  ways_to_look[way].replace("?", state).replace("#", wording.time_of_day(at))
+fn look(way: Str, state: Str, at: Int) -> Text {
+  way.replace("?", state).replace("#", wording.time_of_day(at))
 }
 
-test "still asleep changes nothing, wherever it's noted" (
-  lengths: List<Fives>,
-  choice: u8,
-  delay: u8,
-  way: Sixth,
-) {
+test "still asleep changes nothing, wherever it's noted" (lengths: List<Fives>) {
+  way = sim.one_of(ways_to_look)
   (lines, times) = noted_night(lengths)
-  index = Int(choice) % times.size
-  at = times[index] + Int(delay) % ((times.get(index + 1) else (times[index] + 60)) - times[index])
+  index = Sim.below(times.size)
+  at = times[index] + Sim.below((times.get(index + 1) else (times[index] + 60)) - times[index])
   state = each("asleep", "sleeping", "fast asleep")
-  feed = if ways_to_look[way].contains("fed") { "Ada fed {wording.time_of_day(at)}" } else { "" }
+  feed = if way.contains("fed") { "Ada fed {wording.time_of_day(at)}" } else { "" }
   expect lane_with(lines, index, look(way, state, at)) == lane_with(lines, index, feed)
 }
 
 test "still awake never adds sleep, and leaves the time since going to sleep unknown" (
   lengths: List<Fives>,
-  choice: u8,
-  delay: u8,
-  way: Sixth,
 ) {
+  way = sim.one_of(ways_to_look)
   (lines, times) = noted_night(lengths)
-  index = Int(choice) % times.size
+  index = Sim.below(times.size)
   (from, to) = (times[index], times.get(index + 1) else (times[index] + 60))
-  at = from + Int(delay) % (to - from)
+  at = from + Sim.below(to - from)
   before = lane_with(lines, index, "")
   after = lane_with(lines, index, look(way, each("awake", "up"), at))
   expect every minute in seven_pm..six_am {
@@ -894,7 +897,7 @@ test "any other exception leaves the baby without the sleep" {
 expect entries(["7pm-6am all asleep but Cleo up 6:30am"]) is none
 
 // Sleeps for all, each as its start and its length in quarters of an hour.
-const whole_sleeps: [(Int, Int); 6] = [
+const whole_sleeps: [(Int, Int)] = [
   (19 * 60, 44),
   (22 * 60, 40),
   (30, 20),
@@ -926,33 +929,22 @@ const own_entries: [(Str, Bool)] = [
 ]
 
 test "an exception costs a baby the sleep unless she woke or fed within it" (
-  sleep: Sixth,
-  quarter: u8,
-  exception: Sixth,
   first: log.Baby,
   second: log.Baby,
   has_comma: Bool,
   has_half: Bool,
 ) {
-  (from, quarters) = whole_sleeps[sleep]
+  exception = sim.one_of(excepting)
+  (from, quarters) = sim.one_of(whole_sleeps)
   to = from + 15 * quarters
-  for woke in [
-    from - 15,
-    from,
-    from + 1,
-    from + 15 * (Int(quarter) % quarters),
-    to - 1,
-    to,
-    to + 15,
-  ] {
-    (entry, is_waking) = own_entries[(Int(quarter) + woke) % own_entries.size]
+  for woke in [from - 15, from, from + 1, from + 15 * Sim.below(quarters), to - 1, to, to + 15] {
+    (entry, is_waking) = sim.one_of(own_entries)
     excepted = Set.of([first, second]).keys().map(baby => baby_names[baby])
     others = baby_names.filter(name => not excepted.has(name)).join(" and ")
     range = "{clock_time(from, has_half)}-{clock_time(to, true)}"
     own = "{excepted.join(" and ")} "
       + entry.replace("<", clock_time(woke, has_half)).replace(">", clock_time(woke + 10, has_half))
-    found =
-      entries(["all slept {range}{if has_comma { "," } else { "" }} {excepting[exception]} {own}"])
+    found = entries(["all slept {range}{if has_comma { "," } else { "" }} {exception} {own}"])
     expect found is not none
     if is_waking and from < woke < to {
       expect found == entries(["all slept {range}", own])
@@ -1027,7 +1019,7 @@ const denying: [Str] = [
   "refused", "failed",
 ]
 
-const set_off_by: [Str; 6] = [", ?", " - ?", " but ?", " (?)", " ?", " # ?"]
+const set_off_by: [Str] = [", ?", " - ?", " but ?", " (?)", " ?", " # ?"]
 
 type Noted = whole_sleep | falling_asleep | other
 
@@ -1047,16 +1039,11 @@ const before_remarks: [(Str, Noted)] = [
   ("nap 1-2pm, fed 2:30pm", :other),
 ]
 
-test "a line is left out just when a remark denies its sleep" (
-  entry: u8,
-  denial: u8,
-  is_for_all: Bool,
-  says_more: Bool,
-  goes_on: Bool,
-) {
-  (said, noted) = before_remarks[Int(entry) % before_remarks.size]
+test "a line is left out just when a remark denies its sleep" {
+  (is_for_all, says_more, goes_on) = (each(false, true), each(false, true), each(false, true))
+  (said, noted) = each(before_remarks)
   start = "{if is_for_all { "all" } else { "Cleo" }} {said}"
-  remark = denying[Int(denial) % denying.size] + if says_more { " today" } else { "" }
+  remark = each(denying) + if says_more { " today" } else { "" }
   for setting in set_off_by {
     end = if goes_on and not setting.has('#') { ", Ada fed 4pm" } else { "" }
     is_denied =
@@ -1140,18 +1127,19 @@ test "any other name after all is still refused" {
   expect problems(on_monday([line])) == [(3, :all_and_name)]
 }
 
-const feeds_of_all: [Str; 6] = [
+const feeds_of_all: [Str] = [
   "all fed 6pm", "18:00 everyone fed", "all but Ben fed 2am", "all up 2am, fed 2:10",
   "all bottles 6-6:30pm", "triplets fed 2am, 5am",
 ]
 
-// The last two are only amounts in brackets.
 const amounts_written: [Str] = [
   "? #ml", "?: # ml", "? took #.5oz", "? - # oz formula", "? (#ml)", "? (#)", "? and Ada #ml",
-  "? #", "?: #.5",
 ]
 
-const after_amounts: [Str; 6] = [
+// These are only amounts in brackets.
+const amounts_in_brackets: [Str] = ["? #", "?: #.5"]
+
+const after_amounts: [Str] = [
   "",
   ", down 7pm",
   ", Ben down 7pm",
@@ -1160,25 +1148,24 @@ const after_amounts: [Str; 6] = [
   ", all hungry",
 ]
 
-type Servings = List<(log.Baby, u8, u8)> where 1 <= it.size <= 3
+// Each is a baby and her amount.
+type Servings = List<(log.Baby, u8)> where 1 <= it.size <= 3
 
 test "amounts after a feed of all only feed an excepted baby, and any other name is refused" (
-  feed: Sixth,
   servings: Servings,
   setting: Setting,
-  after: Sixth,
 ) {
+  (start, end) = (sim.one_of(feeds_of_all), sim.one_of(after_amounts))
+
   // In "all up 2am, fed 2:10 Ada 90ml", the feed is Ada's own.
-  if setting == :bare and feeds_of_all[feed].has(',') { return }
-  ways = if setting == :brackets { amounts_written.size } else { amounts_written.size - 2 }
-  var remarks = servings.map(((baby, way, number)) => {
-    amounts_written[Int(way) % ways].replace("?", baby_names[baby]).replace("#", "{number}")
+  if setting == :bare and start.has(',') { return }
+  ways = if setting == :brackets { amounts_written + amounts_in_brackets } else { amounts_written }
+  var remarks = servings.map(((baby, number)) => {
+    sim.one_of(ways).replace("?", baby_names[baby]).replace("#", "{number}")
   })
 
-  (start, end) = (feeds_of_all[feed], after_amounts[after])
-
   // The feed that leaves Ben out is his too if he has an amount.
-  is_ben_fed = any i, (baby, _, number) in servings {
+  is_ben_fed = any i, (baby, number) in servings {
     baby == 1 and (number > 0 or remarks[i].contains(".5"))
   }
 
@@ -1327,16 +1314,12 @@ const auxiliaries: [Str] = [
   "would",
 ]
 
-test "no negative before a time makes a sleep, a waking or a feed" (
-  doing: Sixth,
-  is_for_all: Bool,
-) {
-  (verb, time) = doings[doing]
+test "no negative before a time makes a sleep, a waking or a feed" {
+  who = each("all", "Ada")
+  (verb, time) = each(doings)
   negatives = auxiliaries.flat_map(it => ["{it}n't", "{it}n’t", "{it}nt", "{it} not"])
     + ["cannot", "missed", "failed", "fought", "fighting", "refuses", "refusing", "trying to"]
-  for negative in negatives {
-    expect entries(["{if is_for_all { "all" } else { "Ada" }} {negative} {verb} {time}"]) is none
-  }
+  for negative in negatives { expect entries(["{who} {negative} {verb} {time}"]) is none }
 }
 
 test "a baby who's only remarked on doesn't get a sibling's sleep" {
@@ -1349,27 +1332,19 @@ test "a baby who's only remarked on doesn't get a sibling's sleep" {
   expect entries([line]) is none
 }
 
-const joining_names: [Str; 6] = [" and ", ", ", " & ", " + ", " ", ", and baby "]
+const joining_names: [Str] = [" and ", ", ", " & ", " + ", " ", ", and baby "]
 
 const parting_names: [Str] = [
   " fussy, ", " awake, ", " fed, ", " in the car, ", " with Dad, ", " without ", " but ", " fine ",
   ", Bne, ",
 ]
 
-test "two names share an entry just when they're a list" (
-  doing: Sixth,
-  first: log.Baby,
-  is_time_first: Bool,
-  joint: Sixth,
-  remark: u8,
-) {
-  (verb, time) = doings[doing]
+test "two names share an entry just when they're a list" (first: log.Baby, is_time_first: Bool) {
+  joint = sim.one_of(joining_names)
+  (verb, time) = sim.one_of(doings)
   (one, other) = (baby_names[first], baby_names[(first + 1) % 3])
-  if is_time_first and joining_names[joint].has(',') { return }
-  for (between, is_list) in [
-    (joining_names[joint], true),
-    (parting_names[Int(remark) % parting_names.size], false),
-  ] {
+  if is_time_first and joint.has(',') { return }
+  for (between, is_list) in [(joint, true), (sim.one_of(parting_names), false)] {
     who = "{one}{between}{other}"
     found = entries([if is_time_first { "{time} {who} {verb}" } else { "{who} {verb} {time}" }])
     if is_list {
@@ -1396,11 +1371,10 @@ const saying_the_same: [Str] = [
 const saying_otherwise: [Str] = [", ? fussy", ", ? still asleep", ", ? didn't", ", ? out with Dad"]
 
 test "a line is left out just when it says its entry of a sibling with no time" (
-  doing: Sixth,
   first: log.Baby,
   goes_on: Bool,
 ) {
-  (verb, time) = doings[doing]
+  (verb, time) = sim.one_of(doings)
   (entry, sibling) = ("{baby_names[first]} {verb} {time}", baby_names[(first + 1) % 3])
   for remark in saying_the_same {
     // A name by itself goes with the entry after it.
@@ -1417,7 +1391,7 @@ test "a night that's said to have wakings isn't one unbroken sleep" {
   expect entries([each("all 7pm-6am, woke twice", "Ada slept 7pm-6am up 3 times")]) is none
 }
 
-const sleeps_told: [Str; 6] = [
+const sleeps_told: [Str] = [
   "Ada 7pm-6am", "all slept 19:00-06:00", "Ada nap 1pm for 2h", "Ada down 7pm, up 6am",
   "all but Ben 7pm-6am", "Ada and Ben bed 7-6",
 ]
@@ -1436,8 +1410,8 @@ const counting_none: [Str] = [
   "didn't wake once", "no wakings", "woke 0 times", "fed twice", "woke happy",
 ]
 
-test "a line is left out just when it counts wakings that have no time" (sleep: Sixth) {
-  start = sleeps_told[sleep]
+test "a line is left out just when it counts wakings that have no time" {
+  start = each(sleeps_told)
   for setting in [", ?", ", but ?"] {
     for remark in counting_wakings {
       expect entries([start + setting.replace("?", remark)]) is none
@@ -1458,13 +1432,13 @@ test "a nap's number isn't a time" {
 
 type Count = Int where 1 <= it <= 9
 
-test "a number that counts or labels entries is never a time" (count: Count, sleep: Sixth) {
+test "a number that counts or labels entries is never a time" (count: Count) {
   nap = "Ada nap 9:15-10:30"
   for labeled in ["#) Ada nap ?", "#. Ada nap ?", "Ada nap #: ?", "Ada nap # ?", "Nap #: Ada ?"] {
     expect entries([labeled.replace("#", "{count}").replace("?", "9:15-10:30")]) == entries([nap])
   }
 
-  start = sleeps_told[sleep]
+  start = sim.one_of(sleeps_told)
   for counted in ["fed x#", "# feeds", "# bottles", "# naps"] {
     expect entries(["{start}, {counted.replace("#", "{count}")}"]) == entries([start])
   }
@@ -1482,27 +1456,23 @@ test "a waking in brackets breaks the sleep" {
   expect longest_sleeps(on_monday([line])) == ["4 Jan 7h 00m 19:00–02:00"]
 }
 
-const timed_wakings: [Str; 6] = [
+const timed_wakings: [Str] = [
   "up 2-2:30am", "woke 2am, asleep 2:30am", "awake 02:00 for 30 min", "Ada up 2-2:30am",
   "crying 2am-?", "woke twice",
 ]
 
-const not_wakings: [Str; 6] = [
+const not_wakings: [Str] = [
   "woke happy", "up for 20 min", "2 in the car", "fed 2am", "Ben nap 1-2pm", "didn't wake once",
 ]
 
-test "a waking is read the same in a comment, and other comments are skipped" (
-  sleep: Sixth,
-  remark: Sixth,
-) {
-  start = sleeps_told[sleep]
+test "a waking is read the same in a comment, and other comments are skipped" {
+  (start, waking, other) = (each(sleeps_told), each(timed_wakings), each(not_wakings))
   for setting in [" (?)", " # ?", " (?", " :( ?", " :-( ?"] {
-    expect entries([start + setting.replace("?", timed_wakings[remark])])
-      == entries(["{start}, {timed_wakings[remark]}"])
+    expect entries([start + setting.replace("?", waking)]) == entries(["{start}, {waking}"])
   }
 
-  if start.starts_with("all") and not_wakings[remark].contains("Ben") { return }
-  expect entries(["{start} ({not_wakings[remark]})"]) == entries([start])
+  if start.starts_with("all") and other.contains("Ben") { return }
+  expect entries(["{start} ({other})"]) == entries([start])
   expect entries(["{start} :( fed 2am"]) == entries(["{start} fed 2am"])
 }
 
@@ -1516,7 +1486,7 @@ test "a baby who's noted awake again in the same line hasn't slept in between" {
   expect sleeps(lines) == ["4/1 19:00 to 5/1 1:00", "5/1 2:00 to 5/1 6:00"]
 }
 
-type Steps = List<(Fives, log.Baby)> where 1 <= it.size <= 4
+type Steps = List<Fives> where 1 <= it.size <= 4
 
 test "a line that goes on noting a waking has the baby awake from its first note" (
   steps: Steps,
@@ -1524,10 +1494,11 @@ test "a line that goes on noting a waking has the baby awake from its first note
   ends_in_range: Bool,
 ) {
   var line = "{if is_for_all { "all" } else { "Ada" }} woke {wording.time_of_day(late)}", at = late
-  for (step, verb) in steps {
-    if verb == 0 { line.add(", fed {wording.time_of_day(at + 1)}") }
+  for step in steps {
+    verb = sim.one_of(["up", "crying", "awake"])
+    if verb == "up" { line.add(", fed {wording.time_of_day(at + 1)}") }
     at += 2 + 2 * step
-    line.add(", {["up", "crying", "awake"][verb]} {wording.time_of_day(at)}")
+    line.add(", {verb} {wording.time_of_day(at)}")
   }
 
   line.add("{if ends_in_range { "-" } else { ", asleep " }}{wording.time_of_day(at + 30)}")
@@ -1588,11 +1559,11 @@ test "a line is read under the heading that it's written under" {
 
 expect problems(on_monday(["Ada:", "1-2pm", "Bne:", "3-4pm"])) == [(6, :nobody)]
 
-const baby_headings: [Str; 6] = ["?:", "?", "? today:", "?'s day", "Baby ?:", "? (teething):"]
+const baby_headings: [Str] = ["?:", "?", "? today:", "?'s day", "Baby ?:", "? (teething):"]
 
 const verb_headings: [(Str, Str); 3] = [("Sleeps", "slept"), ("Wakings", "up"), ("Feeds", "fed")]
 
-const passing_remarks: [Str; 6] = [
+const passing_remarks: [Str] = [
   "", "Crying again", "Back to sleep", "Ben in the pram", "So tired", "Up at last",
 ]
 
@@ -1600,18 +1571,17 @@ type Nesting = babies_first | verbs_first | together
 
 test "entries under headings read as if each had its baby and its verb, however they nest" (
   nesting: Nesting,
-  style: Sixth,
-  remark: Sixth,
   has_colon: Bool,
-  verb_order: log.Baby,
 ) {
+  (style, remark) = (sim.one_of(baby_headings), sim.one_of(passing_remarks))
+  first_verb = Sim.below(3)
   var lines = List<Text>(), meant = List<Text>()
   colon = if has_colon { ":" } else { "" }
   for outer in 0..3 {
     for inner in 0..3 {
       (baby, verb) = if nesting == :verbs_first { (inner, outer) } else { (outer, inner) }
-      (plural, said) = verb_headings[(verb + verb_order) % 3]
-      (of_baby, of_verb) = (baby_headings[style].replace("?", baby_names[baby]), "{plural}{colon}")
+      (plural, said) = verb_headings[(verb + first_verb) % 3]
+      (of_baby, of_verb) = (style.replace("?", baby_names[baby]), "{plural}{colon}")
       match nesting {
         :babies_first =>
           lines.extend(if inner == 0 { [of_baby, of_verb].list() } else { [of_verb] })
@@ -1620,7 +1590,7 @@ test "entries under headings read as if each had its baby and its verb, however 
       }
 
       range = "{13 + verb}:00-{13 + verb}:30"
-      lines.extend([passing_remarks[remark], range])
+      lines.extend([remark, range])
       meant.push("{baby_names[baby]} {said} {range}")
     }
   }
@@ -1652,24 +1622,19 @@ const date_styles: [Str] = [
   "Day #", "Tusday # Jan",
 ]
 
-const date_labels: [Str; 6] = ["", "Date: ", "Dad's notes ", "Mum: ", "Night of ", "Week 3 - "]
+const date_labels: [Str] = ["", "Date: ", "Dad's notes ", "Mum: ", "Night of ", "Week 3 - "]
 
-const not_dates: [Str; 6] = [
+const not_dates: [Str] = [
   "temp 38.5", "bath 6pm", "gave 1/2 dose", "2nd tooth!", "jabs on Friday", "Ben's jabs 12 Jan",
 ]
 
-test "an entry under any way of writing a date is on that date, or is listed" (
-  day: DayOfMonth,
-  style: u8,
-  label: Sixth,
-  remark: Sixth,
-) {
-  written = date_styles[Int(style) % date_styles.size].replace("#", "{day}")
+test "an entry under any way of writing a date is on that date, or is listed" (day: DayOfMonth) {
+  written = sim.one_of(date_styles).replace("#", "{day}")
   lines = on_monday([
     "Ada fed 9am",
-    not_dates[remark],
+    sim.one_of(not_dates),
     "Ada fed 1pm",
-    date_labels[label] + written,
+    sim.one_of(date_labels) + written,
     "Ada fed 3pm",
   ])
   notes = notes_of(lines)
@@ -1780,17 +1745,20 @@ test "a remark doesn't take a baby's place" {
   expect chart_of(lines).babies.map(baby => baby.name) == ["Ada", "Ben", "Cleo"]
 }
 
-const common_remarks: [Str; 6] = [
+const common_remarks: [Str] = [
   "Ada up 1-2am, hungry", "all 7pm-6am, good night", "Ben woke 2am, teething, asleep 3am",
   "Triplets: very fussy today", "Babies: tired and so cross", "all nap 1-2pm, easy, lovely",
 ]
 
+type RemarkCount = Int where 0 <= it <= 300
+
 test "no remarks change who the babies are, however often they come" (
-  remarks: List<Sixth>,
+  count: RemarkCount,
   is_lower_case: Bool,
 ) {
   names = baby_names.map(name => if is_lower_case { name.lower_ascii() } else { "{name}" })
-  lines = names.map(name => "{name} nap 9-10") + remarks.map(it => "{common_remarks[it]}")
+  lines = names.map(name => "{name} nap 9-10")
+    + List.filled_by(count, _ => "{sim.one_of(common_remarks)}")
   notes = notes_of(lines)
   expect notes.names == names and notes.problems.is_empty()
 }
@@ -1822,7 +1790,7 @@ const costly_entries: [Str] = [
 ]
 
 test "a line of any length is soon read, or listed" {
-  (entry, size) = (costly_entries[each(0..costly_entries.size)], each(3000, 100_000))
+  (entry, size) = (each(costly_entries), each(3000, 100_000))
   notes = notes_of(on_monday([entry.repeat(size / entry.size)]))
   expect notes.problems.size + Int(not notes.facts.is_empty()) == 1
 }
@@ -1861,7 +1829,7 @@ test "two parents' naps end at the first waking, unless both are ranges" {
 }
 
 // Ways to note at "#" that Ada is up. Each goes on from the note before it.
-const later_notes: [Str; 6] = [
+const later_notes: [Str] = [
   "\nAda crying #",
   "\nDad: Ada woke #",
   "\nAda still awake #",
@@ -1872,16 +1840,16 @@ const later_notes: [Str; 6] = [
 
 type Soon = Int where 1 <= it <= 20
 
-type LaterNotes = List<(Soon, Sixth)> where it.size <= 5
+type LaterNotes = List<Soon> where it.size <= 5
 
 test "a baby is awake from a waking through its later notes, however they're written" (
   later: LaterNotes,
   has_range: Bool,
 ) {
   var text = "Ada woke {wording.time_of_day(late)}", at = late
-  for (minutes, way) in later {
+  for minutes in later {
     at += minutes
-    text.add(later_notes[way].replace("#", wording.time_of_day(at)))
+    text.add(sim.one_of(later_notes).replace("#", wording.time_of_day(at)))
   }
 
   night = if has_range { "Ada 19:00-06:00" } else { "Ada down 19:00\nAda up 06:00" }
@@ -2005,14 +1973,14 @@ test "a waking that wasn't read beside its date puts the nights on both sides in
   expect figures_of([dated_log("Cleo")]) == (["7h 00m", "11h 00m", "9h 00m"], "9h 00m", "11h 00m")
 }
 
-// None of these is read. The last two have no word for a waking.
-const unread_lines: [Str; 6] = [
-  "Bne CRYING 2am",
-  "Ada up 25:00",
-  "all 7pm-6am (woke twice)",
-  "Ada was awake",
-  "Ada weighed 5.2",
-  "Cleo nap 1-2pm, didn't sleep",
+// None of these is read. Each says whether it has a word for a waking.
+const unread_lines: [(Str, Bool)] = [
+  ("Bne CRYING 2am", true),
+  ("Ada up 25:00", true),
+  ("all 7pm-6am (woke twice)", true),
+  ("Ada was awake", true),
+  ("Ada weighed 5.2", false),
+  ("Cleo nap 1-2pm, didn't sleep", false),
 ]
 
 // Where a line goes among its date's entries, which are a morning's nap and then the night.
@@ -2020,7 +1988,7 @@ type Spot = first | after_morning | after_night | under_dads_heading
 
 type NightHours = Int where 8 <= it <= 12
 
-type NotedNights = List<(NightHours, (Sixth, Spot)?)> where 1 <= it.size <= 12
+type NotedNights = List<(NightHours, Spot?)> where 1 <= it.size <= 12
 
 test "just the nights that a waking which wasn't read may be in are left out of the figures" (
   noted: NotedNights,
@@ -2033,10 +2001,11 @@ test "just the nights that a waking which wasn't read may be in are left out of 
       "Dad's notes",
     ]
 
-    if unread is some((line, spot)) {
-      lines.insert(Int(spot), unread_lines[line])
-      if line < 4 { doubted.add(number) }
-      if line < 4 and spot != :after_night { doubted.add(number - 1) }
+    if unread is some(spot) {
+      (line, is_waking) = sim.one_of(unread_lines)
+      lines.insert(Int(spot), line)
+      if is_waking { doubted.add(number) }
+      if is_waking and spot != :after_night { doubted.add(number - 1) }
     }
 
     text.add("{dates.date_of(monday + number)}\n{lines.join("\n")}\n")
@@ -2044,18 +2013,19 @@ test "just the nights that a waking which wasn't read may be in are left out of 
 
   study = Study.of(chart_noted([text]))
   all = study.nights_in(study.chart.days)
-  var sure = List<Int>()
+  var counted = List<Int>()
   for number, (hours, _) in noted {
     remark = if doubted.has(number) { " (a waking wasn't read)" } else { "" }
     expect wording.night(all[number]) == "{hours}h 00m{remark}"
-    if not doubted.has(number) { sure.push(60 * hours) }
+    if not doubted.has(number) { counted.push(60 * hours) }
   }
 
-  expect nights.best(all)?.minutes() == sure.max() and nights.typical_minutes(all) == median(sure)
-  half = sure.size / 2
+  expect nights.best(all)?.minutes() == counted.max()
+    and nights.typical_minutes(all) == median(counted)
+  half = counted.size / 2
   trend = study.sleep_trend(study.chart.days)
-  expect trend?.before == if half < 2 { none } else { median(sure[..half]) }
-  expect trend?.after == if half < 2 { none } else { median(sure[sure.size - half..]) }
+  expect trend?.before == if half < 2 { none } else { median(counted[..half]) }
+  expect trend?.after == if half < 2 { none } else { median(counted[counted.size - half..]) }
 }
 
 fn median(lengths: [Int]) -> Int? {
@@ -2124,7 +2094,7 @@ test "an entry under a weekday is on its own date, or is listed if the days go b
 }
 
 // What may be above a line, and whether it has an entry.
-const lines_above: [(Str, Bool); 6] = [
+const lines_above: [(Str, Bool)] = [
   ("", false),
   ("Mon 4 Jan", false),
   ("Ada fed 9am", true),
@@ -2133,10 +2103,8 @@ const lines_above: [(Str, Bool); 6] = [
   ("Yesterday\nall 7pm-6am", true),
 ]
 
-test "yesterday, or today below an entry, holds back its entries down to the next date" (
-  above: Sixth,
-) {
-  (text, has_entry) = lines_above[above]
+test "yesterday, or today below an entry, holds back its entries down to the next date" {
+  (text, has_entry) = each(lines_above)
   for word in ["Yesterday", "today", "TODAY"] {
     for style in ["?", "?:", " ? : ", "-- ? --", "? (teething)"] {
       written = style.replace("?", word)
@@ -2171,7 +2139,7 @@ test "the hours that a baby had slept aren't the length of her waking" {
   expect entries(["Ada down 1pm 45 min nap"]) == ["Ada slept Mon 4 Jan 13:00 to 13:45"]
 }
 
-const wakings_told: [Str; 6] = [
+const wakings_told: [Str] = [
   "Ada woke 6am",
   "all up at 06:00",
   "6am Ada woke",
@@ -2180,16 +2148,13 @@ const wakings_told: [Str; 6] = [
   "Ada down 7pm woke 6",
 ]
 
-const lengths_told: [Str; 6] = ["11h", "45 min", "1h30", "10.5 hours", "1h 20m", "for 2 hrs"]
+const lengths_told: [Str] = ["11h", "45 min", "1h30", "10.5 hours", "1h 20m", "for 2 hrs"]
 
-const words_for_sleep: [Str; 6] = ["sleep", "nap", "of sleep", "asleep", "Slept", "zzz"]
+const words_for_sleep: [Str] = ["sleep", "nap", "of sleep", "asleep", "Slept", "zzz"]
 
-test "a length with a word for a sleep changes nothing after a waking, unlike a sleep" (
-  waking: Sixth,
-  length: Sixth,
-  word: Sixth,
-) {
-  (start, remark) = (wakings_told[waking], "{lengths_told[length]} {words_for_sleep[word]}")
+test "a length with a word for a sleep changes nothing after a waking, unlike a sleep" {
+  (start, own) = (each(wakings_told), each(lengths_told))
+  remark = "{own} {each(words_for_sleep)}"
   for end in ["", ", fed 7am", " fed 7am", " nap 9-10am", " (good)"] {
     // With no comma, a verb that follows its time would go with the next entry's.
     if start is "6am Ada woke" | "Ada 6am awake" and end.starts_with(" ") { continue }
@@ -2197,7 +2162,6 @@ test "a length with a word for a sleep changes nothing after a waking, unlike a 
     expect entries(["{start} {remark}{end}"]) == entries([start + end])
   }
 
-  own = lengths_told[length]
   nap = "Ada nap 9am {own}"
   expect entries(["Ada woke 6am {own}"])?.first()?.contains("was awake") == true
   for joint in [", ", " "] {
@@ -2252,25 +2216,20 @@ test "a baby who's excepted for her amount was fed with the rest" {
     == entries(["Ada and Ben fed 6pm"])
 }
 
-const own_amounts: [Str; 6] = [
-  "#ml", "only # ml", "(#oz)", "who had #ml", "- #ml formula", "only (#)",
-]
+const own_amounts: [Str] = ["#ml", "only # ml", "(#oz)", "who had #ml", "- #ml formula", "only (#)"]
 
-const volumes: [(Str, Bool); 6] = [
+const volumes: [(Str, Bool)] = [
   ("0", false), ("00", false), ("0.0", false), ("0.5", true), ("4", true), ("120", true),
 ]
 
 test "an excepted baby is fed with the rest just when her amount is above zero" (
-  exception: Sixth,
   first: log.Baby,
   second: log.Baby,
-  style: Sixth,
-  volume: Sixth,
 ) {
   excepted = Set.of([first, second]).keys().map(baby => baby_names[baby]).join(" and ")
-  (number, is_fed) = volumes[volume]
+  (number, is_fed) = sim.one_of(volumes)
   (left_out, amount) =
-    ("{excepting[exception]} {excepted}", own_amounts[style].replace("#", number))
+    ("{sim.one_of(excepting)} {excepted}", sim.one_of(own_amounts).replace("#", number))
   for (line, meant) in [
     ("all fed 6pm {left_out} {amount}", "? fed 6pm"),
     ("all fed 6pm 90ml, {left_out} {amount}", "? fed 6pm"),
@@ -2331,9 +2290,10 @@ test "a feed's range moves with its night shift, and doesn't keep the shift from
     ]
 }
 
-const dream_words: [Str; 6] = ["dream feed", "Dream fed", "dreamfeed", "DF", "df", "dream-feed"]
+const dream_words: [Str] = ["dream feed", "Dream fed", "dreamfeed", "DF", "df", "dream-feed"]
 
-test "a dream feed is written in its entry, straight after it or in its heading" (word: Sixth) {
+test "a dream feed is written in its entry, straight after it or in its heading" {
+  word = each(dream_words)
   for written in [
     "Ada ? 10:30pm", "? Ada 10:30pm", "10:30pm Ada ?", "Ada 10:30pm ?", "Dad: Ada ? 10:30pm 120",
     "Ada had a ? at 10:30pm", "Ada fed (?) 10:30pm", "Ada fed 10:30pm ?", "Ada fed 10:30pm, ?",
@@ -2344,7 +2304,7 @@ test "a dream feed is written in its entry, straight after it or in its heading"
     "Ada:\n? 10:30pm", "?:\nAda:\nbottle 10:30pm", "Feeds (?):\nAda 10:30pm",
     "Mon 4 Jan (?) Ada fed 10:30pm",
   ] {
-    expect (written, entries([written.replace("?", dream_words[word])]))
+    expect (written, entries([written.replace("?", word)]))
       == (written, ["Ada had a dream feed Mon 4 Jan 22:30"])
   }
 }
@@ -2370,18 +2330,18 @@ test "a dream feed is only the feed that it's written beside" {
   expect entries([line]) is not none and entries([line]) == entries([meant])
 }
 
-test "any other mention of a dream feed leaves an entry as it was" (word: Sixth) {
+test "any other mention of a dream feed leaves an entry as it was" {
+  word = each(dream_words)
   for remark in [
     " (not a ?)", ", no ?", " not a ?", " instead of ?", ", then ?", ", fussy, ?", " (? 10:30pm)",
     " (Ben ?)",
   ] {
-    expect entries(["Ada fed 2am" + remark.replace("?", dream_words[word])])
-      == entries(["Ada fed 2am"])
+    expect entries(["Ada fed 2am" + remark.replace("?", word)]) == entries(["Ada fed 2am"])
   }
 
   for entry in ["Ada 7pm-6am", "Ada down 7pm", "Ada up 2-3am", "Ada nap 1-2pm, didn't sleep"] {
     for remark in [" (?)", ", ?"] {
-      expect entries([entry + remark.replace("?", dream_words[word])]) == entries([entry])
+      expect entries([entry + remark.replace("?", word)]) == entries([entry])
     }
   }
 }
@@ -2422,16 +2382,16 @@ const leaning_lines: [Str] = [
   "Ada nap 1-2", "Ada up 2-3am", "Ben fed 11pm", "9-10am", "7:30-11", "up 6am",
 ]
 
-type Leaning = List<u8> where it.size <= 12
+type LeaningCount = Int where 0 <= it <= 12
 
-// The entries and the unread lines, with `line` somewhere among lines that lean on each other.
-fn read_among(others: Leaning, spot: u8, line: Str) -> Notes {
-  var lines = others.map(it => leaning_lines[Int(it) % leaning_lines.size])
-  lines.insert(Int(spot) % (lines.size + 1), line)
-  notes_of(after_plain_day(lines + ["2-3am", "Mon", "all nap 1-2"]))
+// The entries and the unread lines, with `line` at `spot` among lines that lean on each other.
+fn read_among(others: [Str], spot: Int, line: Str) -> Notes {
+  notes_of(
+    after_plain_day(others[..spot] + [line] + others[spot..] + ["2-3am", "Mon", "all nap 1-2"])
+  )
 }
 
-const parents: [Str; 6] = ["Mum", "dad", "Grandma", "Mommy", "Nanny", "Papa"]
+const parents: [Str] = ["Mum", "dad", "Grandma", "Mommy", "Nanny", "Papa"]
 
 const about_parents: [Str] = [
   "? visited", "?'s exhausted", "? is back", "? in the car", "? awake", "? napped", "?'s asleep",
@@ -2445,19 +2405,18 @@ const parents_headings: [Str] = [
   "?'s turn", "? and Grandpa's notes", "?'s side of the story:", "? (tired)",
 ]
 
-test "a remark about a parent changes nothing, wherever it is" (
-  others: Leaning,
-  spot: u8,
-  parent: Sixth,
-) {
+test "a remark about a parent changes nothing, wherever it is" (count: LeaningCount) {
+  others = List.filled_by(count, _ => sim.one_of(leaning_lines))
+  (spot, parent) = (Sim.below(count + 1), sim.one_of(parents))
   without = read_among(others, spot, "")
-  for remark in about_parents.map(it => it.replace("?", parents[parent])) {
+  for remark in about_parents.map(it => it.replace("?", parent)) {
     expect (remark, read_among(others, spot, remark)) == (remark, without)
   }
 }
 
-test "a parent's heading starts that parent's notes, however it's worded" (parent: Sixth) {
-  for heading in parents_headings.map(it => it.replace("?", parents[parent])) {
+test "a parent's heading starts that parent's notes, however it's worded" {
+  parent = each(parents)
+  for heading in parents_headings.map(it => it.replace("?", parent)) {
     expect (heading, two_weeks_around(heading).chart.days.count()) == (heading, 7)
   }
 }
@@ -2496,10 +2455,10 @@ test "a baby who drank it all, or was fussy all evening, doesn't wake her siblin
   expect asleep_a_day(after_plain_day([line])) == [asleep, "14h 00m", "14h 00m"]
 }
 
-const parts_of_day: [Str; 6] = ["night", "day", "morning", "afternoon", "evening", "Night"]
+const parts_of_day: [Str] = ["night", "day", "morning", "afternoon", "evening", "Night"]
 
 // Whom a line may be about, as the heading above it and the words that it begins with.
-const subjects: [(Str, Str); 6] = [
+const subjects: [(Str, Str)] = [
   ("", "Ada"), ("Ben:", ""), ("Ada:", "Dad: Ben and Cleo"), ("All but Cleo:", ""),
   ("", "all but Ada"), ("Cleo:", "all"),
 ]
@@ -2525,13 +2484,11 @@ fn without_remark(line: Str) -> Text {
   before + (rest?.cut(']').1 else "")
 }
 
-test "an all that means no baby never changes whose entries they are" (
-  subject: Sixth,
-  part: Sixth,
-) {
-  (heading, who) = subjects[subject]
+test "an all that means no baby never changes whose entries they are" {
+  part = each(parts_of_day)
+  (heading, who) = each(subjects)
   for form in with_idle_all {
-    line = "{who} {form}".replace("?", parts_of_day[part])
+    line = "{who} {form}".replace("?", part)
     written = line.replace("[", "").replace("]", "")
     plain = entries([heading, without_remark(line)])
     expect plain is not none
@@ -2539,7 +2496,8 @@ test "an all that means no baby never changes whose entries they are" (
   }
 }
 
-test "an all that opens an entry is the babies, whatever part of the day follows" (part: Sixth) {
+test "an all that opens an entry is the babies, whatever part of the day follows" {
+  part = each(parts_of_day)
   for start in [
     "",
     "Dad: ",
@@ -2550,7 +2508,7 @@ test "an all that opens an entry is the babies, whatever part of the day follows
     "Ada fed 11pm 90ml and then ",
   ] {
     for entry in ["feed 2am", "nap 1-2pm except Ben"] {
-      found = entries(["Cleo:", "{start}all {parts_of_day[part]} {entry}"])
+      found = entries(["Cleo:", "{start}all {part} {entry}"])
       expect found is not none and found == entries(["Cleo:", "{start}all {entry}"])
     }
   }
@@ -2630,12 +2588,10 @@ fn rough_quantities(low: Int, high: Int, unit: Str) -> List<Text> {
 }
 
 test "an amount never adds a feed or changes one, however roughly it's written" (
-  told: u8,
   low: Quantity,
   high: Quantity,
-  unit: log.Baby,
 ) {
-  (form, volume) = (feeds_told[Int(told) % feeds_told.size], ["oz", "ml", "OZ"][unit])
+  (form, volume) = (sim.one_of(feeds_told), sim.one_of(["oz", "ml", "OZ"]))
   plain = entries([form.replace("#", "")])
   expect plain is not none
   for amount in rough_quantities(low, high, volume) + [" {low}ish {volume}", " {low} fl {volume}"] {
@@ -2668,22 +2624,19 @@ test "a rough amount is one baby's amount after a feed of all" (low: Quantity, h
   }
 }
 
-const sleeps_and_wakings: [Str; 6] = [
+const sleeps_and_wakings: [Str] = [
   "Ada up 11pm#", "Ada nap 1pm#, fed 3pm", "Ada fed 6pm, down 7pm# fed 11pm", "Wakings:\nAda 2am#",
   "Ada 7pm-7am (up 2am#)", "Ada fed and down 7pm#",
 ]
 
 test "a feed's rough length is skipped, and a sleep's or a waking's is listed" (
-  told: u8,
-  other: Sixth,
   low: Quantity,
   high: Quantity,
-  unit: log.Baby,
 ) {
-  form = feeds_told[Int(told) % feeds_told.size]
-  word = ["min", "h", "hours"][unit]
+  (form, other) = (sim.one_of(feeds_told), sim.one_of(sleeps_and_wakings))
+  word = sim.one_of(["min", "h", "hours"])
   for length in rough_quantities(low, high, word) + [" for {low} - {high} {word}"] {
-    for (written, is_feed) in [(form, true), (sleeps_and_wakings[other], false)] {
+    for (written, is_feed) in [(form, true), (other, false)] {
       // After a comma, it's the length of whichever entry follows in its clause.
       if written.contains("# ") and length.has(',') { continue }
       line = written.replace("#", length)
@@ -2753,11 +2706,11 @@ test "three digits are an amount in each feed of a line, and still end a sleep o
 
 expect problems(on_monday(["Ada up 2am - 180"])) == [(3, :bad_time("180"))]
 
-test "a length with a word for a sleep changes nothing after a feed" (length: Sixth, word: Sixth) {
+test "a length with a word for a sleep changes nothing after a feed" {
+  (length, word) = (each(lengths_told), each(words_for_sleep))
   for start in ["Ada fed 2am", "all DF 22:30", "2am Ada fed", "Ada down 7pm fed 2 120ml"] {
-    for slept in [lengths_told[length], "3-4h"] {
-      expect entries(["{start} {slept} {words_for_sleep[word]}, up 7am"])
-        == entries(["{start}, up 7am"])
+    for slept in [length, "3-4h"] {
+      expect entries(["{start} {slept} {word}, up 7am"]) == entries(["{start}, up 7am"])
     }
   }
 }
@@ -2878,8 +2831,8 @@ test "a remark that starts like a date moves no entry, unless it names that day 
   weekday: Weekday,
   share: (Share, Share),
   is_month_first: Bool,
-  remark: u8,
 ) {
+  remark = sim.one_of(running_on)
   (date, name) = (monday + day - 4, dates.weekday_names[weekday])
   (above, next) = if is_month_first {
     ("1/{day}/27", "1/{day + 1}/27")
@@ -2893,7 +2846,7 @@ test "a remark that starts like a date moves no entry, unless it names that day 
     ("{share.0}/{share.1}", if named_month == 1 { named_day - day } else { -1 }),
   ] {
     for below in [next, wording.full_date(date + 1)[..3]] {
-      line = "{start} {running_on[Int(remark) % running_on.size]}"
+      line = "{start} {remark}"
       lines = ["Babies: Ada, Ben, Cleo", "{above}", "Ada fed 1pm", line, "Ada fed 2pm", below]
       notes = notes_of(lines + ["Ada fed 3pm"], is_month_first: is_month_first)
       days = notes.facts.map(fact => fact.event.start() / 1440 - date)
