@@ -11,6 +11,7 @@ import ./note_helpers {
   figures_of, longest_sleeps, monday, nights_noted, notes_of, on_monday, problems, shown, shown_all,
   sleeps, today, with_names,
 }
+import ./note_parts { Fives, Slip, Telling, account, late, picture, seven_pm, shown_gaps, six_am }
 import ./stretches { Span }
 import ./study { Study }
 import ./verdict
@@ -36,72 +37,6 @@ test "a night that's written in three styles gives its shared sleep" {
   expect chart.babies[1].feeds.map(it => shown(it.at)) == ["5/1 1:20"]
 }
 
-test "a sleep over midnight is one stretch, however it's written" {
-  lines: List<Str> = each(
-    ["4 Jan", "Ada 10pm-2am"],
-    ["4 Jan", "Ada asleep 10pm", "Ada woke 2"],
-    ["4 Jan", "Ada asleep 22:00", "5 Jan", "Ada slept until 2am"],
-    ["2027-01-04 Ada 22:00-24:00", "2027-01-05 Ada 00:00-02:00"],
-    ["4/1", "Ada:", "10pm for 4h"],
-  )
-
-  expect sleeps(lines) == ["4/1 22:00 to 5/1 2:00"]
-}
-
-test "both parents' accounts of a date are one account" {
-  lines = [
-    "4 Jan",
-    "Ada 9-10, 1-2:15, 7-6",
-    "Dad's notes",
-    "Ada 9:05-10",
-    "Ada nap 1",
-    "Ada woke 2:20",
-  ]
-  expect sleeps(lines)
-    == ["4/1 9:00 to 4/1 10:00", "4/1 13:00 to 4/1 14:20", "4/1 19:00 to 5/1 6:00"]
-}
-
-test "a nap isn't lost to the other parent's account with an unknown end" {
-  other = each("Dad: Ada 1pm-?", "Dad: Ada 1:05pm-?", "Dad: Ada ?-1:55pm")
-  expect sleeps(["4 Jan", "Ada down 1pm, up 2pm", other]) == ["4/1 13:00 to 4/1 14:00"]
-}
-
-type Slip = Int where -20 <= it <= 20
-
-type NapTelling = as_range | with_length | by_its_ends | on_two_lines | without_end | without_start
-
-// One parent's account of a nap of Ada's, and the ends of it that it gives.
-fn nap_account(telling: NapTelling, from: Int, to: Int) -> (Text, Int?, Int?) {
-  (down, up) = (wording.time_of_day(from), wording.time_of_day(to))
-  match telling {
-    :as_range => ("Ada nap {down}-{up}", from, to)
-    :with_length => ("Ada nap {down} for {to - from} min", from, to)
-    :by_its_ends => ("Ada down {down}, up {up}", from, to)
-    :on_two_lines => ("Ada asleep {down}\nAda woke {up}", from, to)
-    :without_end => ("Ada {down}-?", from, none)
-    :without_start => ("Ada ?-{up}", none, to)
-  }
-}
-
-test "a nap that both parents wrote is one stretch, however each wrote it" (
-  start_slip: Slip,
-  end_slip: Slip,
-  is_dad_first: Bool,
-  dads_way: NapTelling,
-) {
-  (from, to) = (monday * 1440 + 14 * 60, monday * 1440 + 15 * 60)
-  mums_way = each(NapTelling.as_range, :with_length, :by_its_ends, :on_two_lines)
-  mum = nap_account(mums_way, from, to).0
-  (dad, dads_from, dads_to) = nap_account(dads_way, from + start_slip, to + end_slip)
-  (first, second) = if is_dad_first { (dad, mum) } else { (mum, dad) }
-  ada = chart_of(on_monday([first, "Mon 4 Jan 2027", second])).babies[0].lane
-  ends = [(mums_way, to), (dads_way, dads_to else to)]
-  by_itself = ends.filter(it => it.0 is :by_its_ends | :on_two_lines).map(it => it.1)
-  end = by_itself.min() else max(to, dads_to else to)
-  expect pairs(ada.asleep) == [(min(from, dads_from else from), end)]
-  expect ada.gaps.is_empty()
-}
-
 test "a second list under the same date isn't moved into the night" {
   expect sleeps(["4 Jan", "Ada 02:00-05:00, 13:00-14:00", "Dad: Ada 02:05-05:00"])
     == ["4/1 2:00 to 4/1 5:00", "4/1 13:00 to 4/1 14:00"]
@@ -116,11 +51,6 @@ test "a sleep that carries on from the last isn't taken for a repeat" {
 test "the times in one line are near each other" {
   lines = ["4 Jan", "Ben 8:30-9:30", "Ada down 7:30pm, Ben 8", "Ben woke 11"]
   expect sleeps(lines, baby: 0) == ["4/1 8:30 to 4/1 9:30", "4/1 20:00 to 4/1 23:00"]
-}
-
-test "a waking can be noted inside a night" {
-  expect sleeps(["4 Jan", "Ada 7pm-6am", "Ada up 1-1:30"])
-    == ["4/1 19:00 to 5/1 1:00", "5/1 1:30 to 5/1 6:00"]
 }
 
 test "a baby's first time is near the date's first entry" {
@@ -159,11 +89,6 @@ test "a date that could be either way round is read in the browser's order" {
   (is_month_first, expected) = each((false, "4/1 13:00"), (true, "1/4 13:00"))
   notes = notes_of(["4/1/27", "Ada 1-2pm"], is_month_first: is_month_first)
   expect notes.facts.map(fact => shown(fact.event.start())) == [expected]
-}
-
-test "a range may last 14 hours, and no longer" {
-  expect sleeps(["4 Jan", "Ada 18:00-08:00"]) == ["4/1 18:00 to 5/1 8:00"]
-  expect problems(["4 Jan", "Ada 18:00-08:01"]) == [(2, :too_long)]
 }
 
 test "the time after or before a question mark is unknown, and never a sleep" {
@@ -374,6 +299,7 @@ const doings: [(Str, Str)] = [
 type Setting = bare | commas | brackets
 
 type Order = who_verb_time | who_time_verb | time_who_verb
+
 type Part = Int where 0 <= it < 3
 
 // Writes an entry for all, with `extra` after any of its three parts.
@@ -456,31 +382,6 @@ test "with a baby called A, the word a isn't a name beside all" {
   expect notes.facts.map(fact => fact.baby) == [0, 2]
 }
 
-test "two accounts of a waking that touch are one waking" {
-  accounts: List<Str> = each(
-    ["Cleo up 1-1:15am", "Dad: Cleo up 1:15-1:30am"],
-    ["Cleo woke 1am, asleep 1:15am", "Dad: Cleo woke 1:15am, asleep 1:30am"],
-  )
-
-  lines = on_monday(["all 7pm-6am"] + accounts)
-  expect sleeps(lines, baby: 2) == ["4/1 19:00 to 5/1 1:00", "5/1 1:30 to 5/1 6:00"]
-  expect shown_all(chart_of(lines).babies[2].lane.awake) == ["5/1 1:00 to 5/1 1:30"]
-  expect longest_sleeps(lines) == ["4 Jan 6h 00m 19:00–01:00"]
-}
-
-test "two wakings that overlap run from the earlier start to the later end" {
-  lines = on_monday(["all 7pm-6am", "Cleo up 1-1:30am", "Dad: Cleo up 1:05-1:35am"])
-  expect shown_all(chart_of(lines).babies[2].lane.awake) == ["5/1 1:00 to 5/1 1:35"]
-  expect longest_sleeps(lines) == ["4 Jan 6h 00m 19:00–01:00"]
-}
-
-test "a baby is awake between a waking's notes, if each is within 20 minutes of the one before" {
-  (second, since): (Str, Str) = each(("1:15am", "1:00"), ("1:20am", "1:00"), ("1:21am", "1:21"))
-  lines = on_monday(["Ada down 7pm", "Ada woke 1am", "Ada woke {second}", "Ada asleep 1:30am"])
-  expect sleeps(lines) == ["4/1 19:00 to 5/1 1:00"]
-  expect shown_all(chart_of(lines).babies[0].lane.awake) == ["5/1 {since} to 5/1 1:30"]
-}
-
 test "a waking with no am or pm stays in its night" {
   night = on_monday(["Ada nap 1-1:30", "Ada 7pm-6am", "Ada up 1-1:30"])
   expect sleeps(night)
@@ -489,152 +390,9 @@ test "a waking with no am or pm stays in its night" {
     == ["4/1 13:00 to 4/1 13:30", "4/1 19:00 to 5/1 0:55", "5/1 1:30 to 5/1 6:00"]
 }
 
-test "the parts of a sleep still join when both parents noted some of it" {
-  parts: List<Str> = each(
-    ["Ada 10pm-12am", "Ada 12-4am", "Dad: Ada 10:05-11:55pm"],
-    ["Ada 10pm-12am, 12-4am", "Dad: Ada 12:05-4am"],
-    ["Ada 10pm-12am, 12-4am", "Dad: Ada asleep 12:05am, woke 4am"],
-    ["Ada 10pm-12am, 2-4am", "Dad: Ada 12-2am"],
-    ["Ada asleep 10pm, woke 12am", "Dad: Ada asleep 12am, woke 4am"],
-  )
-
-  expect sleeps(on_monday(parts)) == ["4/1 22:00 to 5/1 4:00"]
-}
-
-test "a waking at either end of a sleep isn't sleep" {
-  lines = on_monday(["Ada nap 3-4pm, 7pm-6am", "Ada up 7-7:10pm, 5:50-6am", "Tue", "Ada nap 9-10"])
-  expect sleeps(lines)[1] == "4/1 19:10 to 5/1 5:50"
-  expect chart_of(lines).babies[0].lane.gaps.is_empty()
-}
-
-test "a waking whose ends are on lines of their own isn't lost to the other's account" {
-  waking: List<Str> = ["Ada 7pm-6am", "Ada woke 1am", "Ada asleep 1:15am"]
-  expect sleeps(on_monday(waking + [each("Dad: Ada woke 1:15am", "Dad: Ada asleep 1am")]))
-    == ["4/1 19:00 to 5/1 1:00", "5/1 1:15 to 5/1 6:00"]
-  expect sleeps(on_monday(waking + ["Dad: Ada woke 1:15am", "Dad: Ada asleep 2am"]))
-    == ["4/1 19:00 to 5/1 1:00", "5/1 2:00 to 5/1 6:00"]
-}
-
-test "a waking between two ranges isn't lost to a range that ends just as it does" {
-  expect sleeps(on_monday(["Ada 7pm-1am, 2-6am", each("Dad: Ada 7pm-2am", "Dad: Ada 1-6am")]))
-    == ["4/1 19:00 to 5/1 1:00", "5/1 2:00 to 5/1 6:00"]
-}
-
-test "a line's waking isn't lost among other lines' ends" {
-  others: List<Str> = ["Ada asleep 1am", "Ada woke 1:05am, asleep 1:05am", "Ada up 1:10-1:15am"]
-  expect sleeps(on_monday(["Ada 7pm-6am", "Ada woke 1am, asleep 1:10am"] + others))
-    == ["4/1 19:00 to 5/1 1:00", "5/1 1:15 to 5/1 6:00"]
-}
-
 test "ends that nobody knew aren't taken for a waking where they meet" {
   lines = on_monday(["Ada 1-2pm", "Ada ?-4pm", "Ada 4pm-?", "Ada 7pm-6am"])
   expect chart_of(lines).babies[0].lane.awake.spans.is_empty()
-}
-
-// Times in a night from 19:00 to 06:00, in fives of minutes so that they often meet.
-const seven_pm = monday * 1440 + 19 * 60
-
-const late = seven_pm + 4 * 60 + 40
-
-const six_am = seven_pm + 11 * 60
-
-type Fives = Int where 1 <= it <= 9
-
-type Telling = as_range | with_length | by_its_ends | between_sleeps
-
-// One parent's line for a waking of Ada's in that night.
-fn account(telling: Telling, from: Int, to: Int) -> Text {
-  (woke, settled) = (wording.time_of_day(from), wording.time_of_day(to))
-  match telling {
-    :as_range => "Ada up {woke}-{settled}"
-    :with_length => "Ada awake {woke} for {to - from} min"
-    :by_its_ends => "Ada woke {woke}, asleep {settled}"
-    :between_sleeps => "Ada 19:00-{woke}, {settled}-06:00"
-  }
-}
-
-fn lane_of_night(accounts: [Str]) -> lane.Lane {
-  chart_of(on_monday(["Ada 19:00-06:00"] + accounts)).babies[0].lane
-}
-
-test "a baby is awake for just the minutes of the wakings that have a length" (
-  wakings: List<(Bool, Fives, Fives)>,
-) {
-  var accounts = List<Text>(), awake = Set<Int>()
-  for (is_range, start, length) in wakings {
-    (from, to) = (late + 5 * start, late + 5 * (start + length))
-    accounts.push(account(if is_range { :as_range } else { :with_length }, from, to))
-    for minute in from..to { awake.add(minute) }
-  }
-
-  night = lane_of_night(accounts)
-  expect night.gaps.is_empty()
-  expect every minute in seven_pm..six_am {
-    night.state(minute) == if awake.has(minute) { :awake } else { :asleep }
-  }
-}
-
-type Relay = List<(Telling, Fives)> where 1 <= it.size <= 4
-
-test "accounts that each begin as the last ends are one waking, however they're written" (
-  relay: Relay,
-  is_reversed: Bool,
-) {
-  var accounts = List<Text>(), settled = late
-  for (telling, length) in relay {
-    accounts.push(account(telling, settled, settled + 5 * length))
-    settled += 5 * length
-  }
-
-  if is_reversed { accounts.reverse() }
-  night = lane_of_night(accounts)
-  expect pairs(night.asleep) == [(seven_pm, late), (settled, six_am)]
-  expect pairs(night.awake) == [(late, settled)] and night.gaps.is_empty()
-}
-
-test "every waking breaks the sleep, whatever else was noted" (
-  wakings: List<(Telling, Fives, Fives)>,
-  strays: List<(Bool, Fives)>,
-) {
-  spans = wakings.map(((_, start, length)) => { (late + 5 * start, late + 5 * (start + length)) })
-
-  var accounts = List.filled_by(spans.size, i => account(wakings[i].0, spans[i].0, spans[i].1))
-  for (is_waking, time) in strays {
-    verb = if is_waking { "woke" } else { "asleep" }
-    accounts.push("Ada {verb} {wording.time_of_day(late + 5 * time)}")
-  }
-
-  night = lane_of_night(accounts)
-  for i, (from, to) in spans {
-    // A long gap between two ranges isn't a waking if other lines have the baby asleep for just it.
-    is_filled = (strays.any(it => not it.0 and late + 5 * it.1 == from)
-        or spans.any(other => other.1 == from))
-      and (strays.any(it => it.0 and late + 5 * it.1 == to) or spans.any(other => other.0 == to))
-    if wakings[i].0 == :between_sleeps and to - from > 20 and is_filled { continue }
-    slept = night.asleep.minutes_in(Span { from, to })
-    expect if wakings[i].0 is :as_range | :with_length { slept == 0 } else { slept < to - from }
-  }
-}
-
-fn picture(ada: lane.Lane) -> List<List<(Int, Int)>> {
-  [pairs(ada.asleep), pairs(ada.awake), ada.gaps.map(gap => (gap.span.from, gap.span.to))]
-}
-
-type Tellings = List<(Telling, Fives, Fives)> where it.size <= 10
-
-type RepeatCount = Int where 0 <= it <= 10
-
-test "a night's lines can be repeated or reordered, even where their ends meet" (
-  wakings: Tellings,
-  repeats: RepeatCount,
-) {
-  accounts = wakings.map(((telling, start, length)) => {
-    account(telling, late + 5 * start, late + 5 * (start + length))
-  })
-
-  again =
-    List.filled_by(repeats, _ => Sim.below(accounts.size + 1)).filter_map(it => accounts.get(it))
-  expect picture(lane_of_night(accounts.reversed() + again)) == picture(lane_of_night(accounts))
 }
 
 test "still asleep isn't falling asleep" {
@@ -1188,27 +946,6 @@ test "amounts after a feed of all only feed an excepted baby, and any other name
   }
 }
 
-test "the wakings that README.md gives as limits don't break the sleep" {
-  lines: List<Str> = each(
-    ["Ada 7pm-6am", "Ada woke 1am, asleep 1am"],
-    ["Ada 7pm-1am", "Ada 2-6am", "Dad: Ada 7pm-2am"],
-    ["Ada 7pm-1am", "Ada 2-6am", "Dad: Ada 1-6am"],
-    ["Ada 7pm-1am, 2-6am", "Dad: Ada 1-2am"],
-  )
-
-  expect sleeps(on_monday(lines)) == ["4/1 19:00 to 5/1 6:00"]
-}
-
-test "ranges that join may run to over 14 hours" {
-  expect sleeps(on_monday(["Ada 7pm-6am", "Dad: Ada 11pm-11am"])) == ["4/1 19:00 to 5/1 11:00"]
-}
-
-test "a lone falling asleep between two ranges' starts leaves the time to the second unknown" {
-  lines = on_monday(["Ada 1-3pm", "Dad: Ada 2-3pm", "Ada asleep 1pm"])
-  expect sleeps(lines) == ["4/1 14:00 to 4/1 15:00"]
-  expect chart_of(lines).babies[0].lane.gaps.map(gap => shown(gap.span.from)) == ["4/1 13:00"]
-}
-
 test "a night is unsure if its longest sleep has a half with an unknown end" {
   lines = on_monday(["all 7pm-12am", "all 12am-?", "all 2:30-6am"])
   expect longest_sleeps(lines) == ["4 Jan at least 5h 00m 19:00–00:00"]
@@ -1479,38 +1216,6 @@ test "a waking is read the same in a comment, and other comments are skipped" {
 test "a comment that only sounds like a baby's timed waking is skipped" {
   comment = each("didn't wake till 6", "Dad up at 5", "cried for 10", "woke after 40")
   expect entries(["Ada 7pm-6am ({comment})"]) == entries(["Ada 7pm-6am"])
-}
-
-test "a baby who's noted awake again in the same line hasn't slept in between" {
-  lines = on_monday(["Ada down 7pm", "Ada woke 1am, crying 1:15, awake 1:30, asleep 2, up 6"])
-  expect sleeps(lines) == ["4/1 19:00 to 5/1 1:00", "5/1 2:00 to 5/1 6:00"]
-}
-
-type Steps = List<Fives> where 1 <= it.size <= 4
-
-test "a line that goes on noting a waking has the baby awake from its first note" (
-  steps: Steps,
-  is_for_all: Bool,
-  ends_in_range: Bool,
-) {
-  var line = "{if is_for_all { "all" } else { "Ada" }} woke {wording.time_of_day(late)}", at = late
-  for step in steps {
-    verb = sim.one_of(["up", "crying", "awake"])
-    if verb == "up" { line.add(", fed {wording.time_of_day(at + 1)}") }
-    at += 2 + 2 * step
-    line.add(", {verb} {wording.time_of_day(at)}")
-  }
-
-  line.add("{if ends_in_range { "-" } else { ", asleep " }}{wording.time_of_day(at + 30)}")
-  night = lane_of_night([line])
-  expect pairs(night.asleep) == [(seven_pm, late), (at + 30, six_am)]
-  expect pairs(night.awake) == [(late, at + 30)]
-}
-
-test "a baby only sleeps on after all woke if she's excepted" {
-  (line, end): (Str, Str) =
-    each(("all woke 6am, Ada 6:15", "6:00"), ("all woke 6am except Ada 6:15", "6:15"))
-  expect sleeps(on_monday(["all down 7pm", line])) == ["4/1 19:00 to 5/1 {end}"]
 }
 
 test "a nap isn't guessed to last all night" {
@@ -1798,77 +1503,6 @@ test "a line of any length is soon read, or listed" {
 test "a line may have a whole busy day in it" {
   day = List.filled_by(72, i => "{baby_names[i % 3]} slept {range_text(20 * i, 20 * i + 15)}")
   expect entries([day.join(", ")])?.size == 72
-}
-
-fn shown_gaps(of_baby: lane.Lane) -> List<Text> {
-  of_baby.gaps.map(gap => "{shown(gap.span.from)} to {shown(gap.span.to)}")
-}
-
-test "crying that's noted on several lines isn't sleep" {
-  lines = on_monday([
-    "all down 7pm",
-    "Ada woke 1am",
-    "Ada crying 1:15am",
-    "Ada crying 1:30am",
-    "Ada crying 1:50am",
-    "Ada asleep 2:10am",
-    "all up 6am",
-  ])
-
-  ada = chart_of(lines).babies[0].lane
-  expect shown_all(ada.asleep) == ["4/1 19:00 to 5/1 1:00", "5/1 2:10 to 5/1 6:00"]
-  expect shown_all(ada.awake) == ["5/1 1:00 to 5/1 2:10"] and ada.gaps.is_empty()
-  expect longest_sleeps(lines) == ["4 Jan 6h 00m 19:00–01:00"]
-}
-
-test "two parents' naps end at the first waking, unless both are ranges" {
-  expect sleeps(on_monday(["Ada down 1pm, up 2pm", "Dad: Ada down 1:05pm, up 2:10pm"]))
-    == ["4/1 13:00 to 4/1 14:00"]
-  expect sleeps(on_monday(["Ada nap 1-2pm", "Dad: Ada nap 1:05-2:10pm"]))
-    == ["4/1 13:00 to 4/1 14:10"]
-}
-
-// Ways to note at "#" that Ada is up. Each goes on from the note before it.
-const later_notes: [Str] = [
-  "\nAda crying #",
-  "\nDad: Ada woke #",
-  "\nAda still awake #",
-  ", awake #",
-  "\nAda 19:00-#",
-  "\nAda ?-#",
-]
-
-type Soon = Int where 1 <= it <= 20
-
-type LaterNotes = List<Soon> where it.size <= 5
-
-test "a baby is awake from a waking through its later notes, however they're written" (
-  later: LaterNotes,
-  has_range: Bool,
-) {
-  var text = "Ada woke {wording.time_of_day(late)}", at = late
-  for minutes in later {
-    at += minutes
-    text.add(sim.one_of(later_notes).replace("#", wording.time_of_day(at)))
-  }
-
-  night = if has_range { "Ada 19:00-06:00" } else { "Ada down 19:00\nAda up 06:00" }
-  lines = on_monday([night, text, "Ada asleep {wording.time_of_day(at + 30)}"])
-  expect picture(chart_of(lines).babies[0].lane)
-    == [[(seven_pm, late), (at + 30, six_am)], [(late, at + 30)], []]
-}
-
-test "a range that ends long after a waking's last note leaves the time between unknown" {
-  lines = on_monday(["Ada nap 1-2pm", "Dad: Ada nap 1:05-3pm", "Ada woke 1:55pm"])
-  ada = chart_of(lines).babies[0].lane
-  expect shown_all(ada.asleep) == ["4/1 13:00 to 4/1 13:55"]
-  expect shown_all(ada.awake) == ["4/1 13:55 to 4/1 14:00"]
-  expect shown_gaps(ada) == ["4/1 14:00 to 4/1 15:00"]
-}
-
-test "a sleep runs through the ends of ranges to its first waking that's a time by itself" {
-  lines = on_monday(["Ada nap 1-2pm", "Ada woke 2:10pm", "Dad: Ada nap 1-2:20pm"])
-  expect sleeps(lines) == ["4/1 13:00 to 4/1 14:10"]
 }
 
 test "a sleep that was forgotten at night is unknown, and not awake" {

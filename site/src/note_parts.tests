@@ -1,0 +1,41 @@
+// What tests of several subjects write their notes from, and compare the lanes by.
+import ./helpers { pairs }
+import ./lane
+import ./note_helpers { chart_of, monday, on_monday, shown }
+import ./wording
+
+pub type Slip = Int where -20 <= it <= 20
+
+// Times in a night from 19:00 to 06:00, in fives of minutes so that they often meet.
+pub const seven_pm = monday * 1440 + 19 * 60
+
+pub const late = seven_pm + 4 * 60 + 40
+
+pub const six_am = seven_pm + 11 * 60
+
+pub type Fives = Int where 1 <= it <= 9
+
+pub type Telling = as_range | with_length | by_its_ends | between_sleeps
+
+// One parent's line for a waking of Ada's in that night.
+pub fn account(telling: Telling, from: Int, to: Int) -> Text {
+  (woke, settled) = (wording.time_of_day(from), wording.time_of_day(to))
+  match telling {
+    :as_range => "Ada up {woke}-{settled}"
+    :with_length => "Ada awake {woke} for {to - from} min"
+    :by_its_ends => "Ada woke {woke}, asleep {settled}"
+    :between_sleeps => "Ada 19:00-{woke}, {settled}-06:00"
+  }
+}
+
+pub fn lane_of_night(accounts: [Str]) -> lane.Lane {
+  chart_of(on_monday(["Ada 19:00-06:00"] + accounts)).babies[0].lane
+}
+
+pub fn picture(ada: lane.Lane) -> List<List<(Int, Int)>> {
+  [pairs(ada.asleep), pairs(ada.awake), ada.gaps.map(gap => (gap.span.from, gap.span.to))]
+}
+
+pub fn shown_gaps(of_baby: lane.Lane) -> List<Text> {
+  of_baby.gaps.map(gap => "{shown(gap.span.from)} to {shown(gap.span.to)}")
+}
