@@ -1,10 +1,15 @@
 // What tests of several subjects write their notes from, and compare the lanes by.
+import ./dates
 import ./helpers { pairs }
 import ./lane
 import ./note_helpers { chart_of, monday, on_monday, shown }
 import ./wording
 
 pub type Slip = Int where -20 <= it <= 20
+
+pub fn range_text(from: Int, to: Int) -> Text {
+  "{wording.time_of_day(from)}-{wording.time_of_day(to)}"
+}
 
 // Times in a night from 19:00 to 06:00, in fives of minutes so that they often meet.
 pub const seven_pm = monday * 1440 + 19 * 60
@@ -35,6 +40,20 @@ pub fn lane_of_night(accounts: [Str]) -> lane.Lane {
 pub fn picture(ada: lane.Lane) -> List<List<(Int, Int)>> {
   [pairs(ada.asleep), pairs(ada.awake), ada.gaps.map(gap => (gap.span.from, gap.span.to))]
 }
+
+pub fn dated_line(minute: Int, is_in_words: Bool, entry: Str) -> Text {
+  day = minute / 1440
+  if is_in_words {
+    "{wording.full_date(day)} 2027: {entry}"
+  } else {
+    "{dates.date_of(day)} {entry}"
+  }
+}
+
+pub const sleeps_told: [Str] = [
+  "Ada 7pm-6am", "all slept 19:00-06:00", "Ada nap 1pm for 2h", "Ada down 7pm, up 6am",
+  "all but Ben 7pm-6am", "Ada and Ben bed 7-6",
+]
 
 pub fn shown_gaps(of_baby: lane.Lane) -> List<Text> {
   of_baby.gaps.map(gap => "{shown(gap.span.from)} to {shown(gap.span.to)}")

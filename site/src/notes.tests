@@ -4,18 +4,14 @@ import ./chart { Chart }
 import ./clock { Days }
 import ./guide
 import ./helpers { pairs }
-import ./lane
-import ./nights
 import ./note_helpers {
-  after_plain_day, asleep_a_day, baby_names, chart_noted, chart_of, daytime, entries, feed_times,
-  figures_of, longest_sleeps, monday, nights_noted, notes_of, on_monday, problems, shown, shown_all,
-  sleeps, today, with_names,
+  after_plain_day, asleep_a_day, baby_names, chart_of, daytime, entries, feed_times, figures_of,
+  longest_sleeps, monday, nights_noted, notes_of, on_monday, problems, shown, shown_all, sleeps,
+  today, with_names,
 }
-import ./note_parts { Fives, Slip, Telling, account, late, picture, seven_pm, shown_gaps, six_am }
-import ./stretches { Span }
+import ./note_parts { Fives, dated_line, range_text, sleeps_told }
 import ./study { Study }
 import ./verdict
-import ./wakings
 import ./wording
 
 test "a night that's written in three styles gives its shared sleep" {
@@ -89,19 +85,6 @@ test "a date that could be either way round is read in the browser's order" {
   (is_month_first, expected) = each((false, "4/1 13:00"), (true, "1/4 13:00"))
   notes = notes_of(["4/1/27", "Ada 1-2pm"], is_month_first: is_month_first)
   expect notes.facts.map(fact => shown(fact.event.start())) == [expected]
-}
-
-test "the time after or before a question mark is unknown, and never a sleep" {
-  lines: List<Str> = each(
-    ["Ada nap 1pm-?", "Ada woke 5pm"],
-    ["Ada asleep 1pm", "Ada ?-5pm"],
-    ["Ada nap 1pm-?", "Ada ?-5pm"],
-  )
-
-  ada = chart_of(on_monday(lines)).babies[0].lane
-  expect ada.asleep.spans.is_empty() and ada.awake.spans.is_empty()
-  expect ada.gaps.map(gap => (shown(gap.span.from), shown(gap.span.to)))
-    == [("4/1 13:00", "4/1 17:00")]
 }
 
 test "a feed that has a range is at its start, and breaks a sleep for that long" {
@@ -183,10 +166,6 @@ type Pause = Int where 1 <= it <= 90
 data Drawn { baby: log.Baby, wakes_at: SmallHour, awake_for: Pause, sleeps_on_for: Pause }
 
 type Pasting = one_after_the_other | date_by_date | under_headings
-
-fn range_text(from: Int, to: Int) -> Text {
-  "{wording.time_of_day(from)}-{wording.time_of_day(to)}"
-}
 
 test "nights that two parents shared read back as they were slept, however they're pasted" (
   drawn: List<Drawn>,
@@ -390,126 +369,6 @@ test "a waking with no am or pm stays in its night" {
     == ["4/1 13:00 to 4/1 13:30", "4/1 19:00 to 5/1 0:55", "5/1 1:30 to 5/1 6:00"]
 }
 
-test "ends that nobody knew aren't taken for a waking where they meet" {
-  lines = on_monday(["Ada 1-2pm", "Ada ?-4pm", "Ada 4pm-?", "Ada 7pm-6am"])
-  expect chart_of(lines).babies[0].lane.awake.spans.is_empty()
-}
-
-test "still asleep isn't falling asleep" {
-  lines = on_monday(["all asleep 7pm", "Cleo still asleep 3am", "all up 6am"])
-  expect longest_sleeps(lines) == ["4 Jan 11h 00m 19:00–06:00"]
-  expect chart_of(lines).babies.all(baby => baby.lane.gaps.is_empty())
-}
-
-test "still awake isn't waking" {
-  chart = chart_of(on_monday([
-    "all down 7pm",
-    "Cleo still awake 8pm",
-    "Cleo asleep 8:30pm",
-    "all up 6am",
-  ]))
-  cleo = chart.babies[2].lane
-  expect shown_all(cleo.asleep) == ["4/1 20:30 to 5/1 6:00"]
-  expect shown_all(cleo.awake) == ["4/1 20:00 to 4/1 20:30"]
-  expect cleo.gaps.map(gap => (shown(gap.span.from), shown(gap.span.to)))
-    == [("4/1 19:00", "4/1 20:00")]
-  expect nights.nights_of(chart).map(night => night.shared_minutes) == [9 * 60 + 30]
-}
-
-// Ada's night from 19:00, as lines that each note one end of a sleep, and the times of those ends.
-fn noted_night(lengths: [Fives]) -> (List<Text>, List<Int>) {
-  var times: List<Int> = [seven_pm]
-  for length in lengths[..min(lengths.size, 12)] { times.push(times[times.size - 1] + 5 * length) }
-  lines = List.filled_by(times.size, i => {
-    "Ada {if i % 2 == 0 { "asleep" } else { "woke" }} {wording.time_of_day(times[i])}"
-  })
-
-  (lines, times)
-}
-
-// Ada's lane, with a look in on her after the line at `index`.
-fn lane_with(lines: [Text], index: Int, look: Str) -> lane.Lane {
-  chart_of(on_monday(lines[..index + 1] + ["{look}"] + lines[index + 1..])).babies[0].lane
-}
-
-const ways_to_look: [Str] = [
-  "Ada still ? #",
-  "# Ada still ?",
-  "Ada # still ?",
-  "Dad: Ada was still ? at #",
-  "Ada ? still #",
-  "Ada fed #, still ? #",
-]
-
-fn look(way: Str, state: Str, at: Int) -> Text {
-  way.replace("?", state).replace("#", wording.time_of_day(at))
-}
-
-test "still asleep changes nothing, wherever it's noted" (lengths: List<Fives>) {
-  way = sim.one_of(ways_to_look)
-  (lines, times) = noted_night(lengths)
-  index = Sim.below(times.size)
-  at = times[index] + Sim.below((times.get(index + 1) else (times[index] + 60)) - times[index])
-  state = each("asleep", "sleeping", "fast asleep")
-  feed = if way.contains("fed") { "Ada fed {wording.time_of_day(at)}" } else { "" }
-  expect lane_with(lines, index, look(way, state, at)) == lane_with(lines, index, feed)
-}
-
-test "still awake never adds sleep, and leaves the time since going to sleep unknown" (
-  lengths: List<Fives>,
-) {
-  way = sim.one_of(ways_to_look)
-  (lines, times) = noted_night(lengths)
-  index = Sim.below(times.size)
-  (from, to) = (times[index], times.get(index + 1) else (times[index] + 60))
-  at = from + Sim.below(to - from)
-  before = lane_with(lines, index, "")
-  after = lane_with(lines, index, look(way, each("awake", "up"), at))
-  expect every minute in seven_pm..six_am {
-    after.state(minute)
-      == if not (from <= minute < to) {
-        before.state(minute)
-      } else if index % 2 == 0 {
-        :unknown
-      } else if minute < at {
-        :awake
-      } else {
-        before.state(minute)
-      }
-  }
-}
-
-test "still awake can have a range or an end" {
-  (line, settled): (Str, Str) = each(
-    ("Ada still awake 8-8:30pm", "20:30"),
-    ("Ada still up 8pm for 30 min", "20:30"),
-    ("Ada still awake until 7:15pm", "19:15"),
-  )
-
-  expect sleeps(on_monday(["Ada down 7pm", line, "Ada up 6am"])) == ["4/1 {settled} to 5/1 6:00"]
-}
-
-test "still is only about a state" {
-  expect entries(["Ada still woke 2am", "Ada still went down 7pm", "Ada still hungry fed 8pm"])
-    == entries(["Ada woke 2am", "Ada down 7pm", "Ada fed 8pm"])
-  expect entries(["Still awake!", "Ada 1-2pm"]) == entries(["Ada 1-2pm"])
-}
-
-test "a line that goes on to say still awake isn't a sleep" {
-  expect entries(["Ada in bed 8pm still awake"]) == ["Ada was still awake Mon 4 Jan 20:00"]
-  expect entries([each("Ada down 7pm still awake", "Ada down 7pm, still awake")]) is none
-  expect entries(["Ada down 7pm, Ben still awake"]) == entries(["Ada down 7pm"])
-}
-
-test "still asleep keeps the entries below it in their night" {
-  expect sleeps(on_monday(["Ada down 7pm", "Ada still asleep 7:30am", "Ada up 8am"]))
-    == ["4/1 19:00 to 5/1 8:00"]
-  expect sleeps(on_monday(["Ada down 7pm", "Ada still asleep 7:30", "Ada up 7"]))
-    == ["4/1 19:00 to 5/1 7:00"]
-  expect sleeps(on_monday(["Ada down 7pm", "Dad's notes", "Ada still asleep 3am", "Ada up 7:30am"]))
-    == ["4/1 19:00 to 5/1 7:30"]
-}
-
 test "notes with a date on every line are kept by the calendar" {
   lines: List<Str> = [
     "2027-01-04 19:00 all asleep", "2027-01-05 01:00 Ben woke", "2027-01-05 01:30 Ben asleep",
@@ -559,15 +418,6 @@ data Logged {
   asleep_for: Fives,
   is_range: Bool,
   places: (u8, u8),
-}
-
-fn dated_line(minute: Int, is_in_words: Bool, entry: Str) -> Text {
-  day = minute / 1440
-  if is_in_words {
-    "{wording.full_date(day)} 2027: {entry}"
-  } else {
-    "{dates.date_of(day)} {entry}"
-  }
 }
 
 fn clock_time(minute: Int, has_half: Bool) -> Text {
@@ -946,101 +796,6 @@ test "amounts after a feed of all only feed an excepted baby, and any other name
   }
 }
 
-test "a night is unsure if its longest sleep has a half with an unknown end" {
-  lines = on_monday(["all 7pm-12am", "all 12am-?", "all 2:30-6am"])
-  expect longest_sleeps(lines) == ["4 Jan at least 5h 00m 19:00–00:00"]
-}
-
-test "a half with an unknown end doesn't begin with a waking" {
-  lines = on_monday(["Ada 7pm-12am", "Ada 12am-?", "Ben 7pm-12:10am", "Cleo 7pm-6am"])
-  expect wakings.tally_pair(wakings.wakings_of(chart_of(lines)), 0, 1, 15).chances == 0
-}
-
-test "a waking with an unknown end keeps the sleep before it, and leaves the time after it unknown" {
-  night = each("Ada down 7pm", "Ada 7pm-2am")
-  ada = chart_of(on_monday([night, "Ada up 2am-?", "Ada 6-7am"])).babies[0].lane
-  expect shown_all(ada.asleep) == ["4/1 19:00 to 5/1 2:00", "5/1 6:00 to 5/1 7:00"]
-  expect ada.awake.spans.is_empty()
-  expect ada.gaps.map(gap => (shown(gap.span.from), shown(gap.span.to)))
-    == [("5/1 2:00", "5/1 6:00")]
-}
-
-test "a question mark makes just its own part of a night unknown, unless the other parent knew it" (
-  lengths: (Fives, Fives),
-  is_waking: Bool,
-  is_end_unknown: Bool,
-  has_ranges: Bool,
-  dads_way: Telling?,
-  slip: Slip,
-) {
-  // Ada's night has two wakings, and a sleep between them.
-  woke = late + 30 + 5 * lengths.0
-  (settled, woke_again) = (woke + 45, woke + 90 + 5 * lengths.1)
-  ends = [seven_pm, woke, settled, woke_again, woke_again + 45, six_am]
-  (from, to) = if is_waking { (woke, settled) } else { (settled, woke_again) }
-  known = wording.time_of_day(if is_end_unknown { from } else { to })
-  range = if is_end_unknown { "{known}-?" } else { "?-{known}" }
-  var lines = List<Text>()
-  for i in 1..ends.size {
-    (start, end) = (wording.time_of_day(ends[i - 1]), wording.time_of_day(ends[i]))
-    if ends[i] == to {
-      lines.push("Ada {if is_waking { "up" } else { "slept" }} {range}")
-    } else if i % 2 == 1 and has_ranges {
-      lines.push("Ada {start}-{end}")
-    } else if i % 2 == 1 {
-      if start != known { lines.push("Ada asleep {start}") }
-      if end != known { lines.push("Ada woke {end}") }
-    }
-  }
-
-  is_supplied = is_waking and dads_way is some(:as_range | :with_length | :by_its_ends)
-  if is_supplied and dads_way is some(way) { lines.push(account(way, from + slip, to)) }
-  ada = chart_of(on_monday(lines)).babies[0].lane
-  unknown = ada.known().gaps_in(Span { from: seven_pm, to: six_am })
-  if is_supplied {
-    expect unknown.spans.is_empty() and ada.gaps.is_empty()
-  } else if is_waking {
-    expect pairs(unknown) == [(from, to)] and ada.gaps.map(gap => gap.span) == unknown.spans
-  } else {
-    // The waking on the sleep's unknown side has lost an end too.
-    expect pairs(unknown) == [if is_end_unknown { (from, ends[4]) } else { (woke, to) }]
-  }
-}
-
-test "a sleep whose other half is lost is no more sure, and has no more wakings, than the notes say" (
-  baby: log.Baby,
-  before_midnight: Fives,
-  lost_for: Fives,
-  is_end_lost: Bool,
-  is_one_sleep: Bool,
-) {
-  // One baby's longest sleep has a known half and a lost one, or else a short waking parts them.
-  seam = seven_pm + 6 * 60 - 5 * before_midnight
-  pause = if is_one_sleep { 0 } else { 25 }
-  lost = 25 + 5 * lost_for
-  (first, second) = if is_end_lost {
-    (
-      "19:00-{wording.time_of_day(seam)}, {wording.time_of_day(seam + pause)}-?",
-      "{wording.time_of_day(seam + pause + lost)}-04:00",
-    )
-  } else {
-    (
-      "21:00-{wording.time_of_day(seam - pause - lost)}, ?-{wording.time_of_day(seam - pause)}",
-      "{wording.time_of_day(seam)}-07:00",
-    )
-  }
-
-  others = baby_names.filter(name => name != baby_names[baby]).join(" and ")
-  chart = chart_of(on_monday([
-    "{others} 19:00-07:00",
-    "{baby_names[baby]} slept {first}, slept {second}",
-  ]))
-
-  expect nights.nights_of(chart)[0].is_sure == not is_one_sleep
-  woke = wakings.wakings_of(chart).filter(waking => waking.baby == baby).map(waking => waking.at)
-  expect woke.has(seam) == (is_end_lost and not is_one_sleep)
-}
-
 test "a sleep that's denied before its time isn't counted" {
   line: Str = each("Ada can't sleep 1-2am", "Ada wasn’t asleep 7pm", "Ada missed nap 1-2pm")
   expect problems(on_monday([line])) == [(3, :unclear)]
@@ -1121,42 +876,6 @@ test "a line is left out just when it says its entry of a sibling with no time" 
 
   for remark in saying_otherwise {
     expect entries([entry + remark.replace("?", sibling)]) == entries([entry])
-  }
-}
-
-test "a night that's said to have wakings isn't one unbroken sleep" {
-  expect entries([each("all 7pm-6am, woke twice", "Ada slept 7pm-6am up 3 times")]) is none
-}
-
-const sleeps_told: [Str] = [
-  "Ada 7pm-6am", "all slept 19:00-06:00", "Ada nap 1pm for 2h", "Ada down 7pm, up 6am",
-  "all but Ben 7pm-6am", "Ada and Ben bed 7-6",
-]
-
-const counting_wakings: [Str] = [
-  "woke twice",
-  "only woke once",
-  "up 3 times",
-  "woke 2x",
-  "woke a few times",
-  "several wakings",
-  "woke up twice for a feed",
-]
-
-const counting_none: [Str] = [
-  "didn't wake once", "no wakings", "woke 0 times", "fed twice", "woke happy",
-]
-
-test "a line is left out just when it counts wakings that have no time" {
-  start = each(sleeps_told)
-  for setting in [", ?", ", but ?"] {
-    for remark in counting_wakings {
-      expect entries([start + setting.replace("?", remark)]) is none
-    }
-
-    for remark in counting_none {
-      expect entries([start + setting.replace("?", remark)]) == entries([start])
-    }
   }
 }
 
@@ -1503,179 +1222,6 @@ test "a line of any length is soon read, or listed" {
 test "a line may have a whole busy day in it" {
   day = List.filled_by(72, i => "{baby_names[i % 3]} slept {range_text(20 * i, 20 * i + 15)}")
   expect entries([day.join(", ")])?.size == 72
-}
-
-test "a sleep that was forgotten at night is unknown, and not awake" {
-  lines = on_monday(["all 7-11pm", "all 5-7am"])
-  expect chart_of(lines).babies.all(baby => {
-    baby.lane.awake.spans.is_empty() and shown_gaps(baby.lane) == ["4/1 23:00 to 5/1 5:00"]
-  })
-
-  expect longest_sleeps(lines) == ["4 Jan at least 4h 00m 19:00–23:00"]
-}
-
-test "a night is still sure if its gap is written as a waking, or has only 3 hours" {
-  expect longest_sleeps(on_monday(["all 7-11pm", "all up 11pm-5am", "all 5-7am"]))
-    == ["4 Jan 4h 00m 19:00–23:00"]
-  expect longest_sleeps(on_monday(["all 7-11pm", "all 2-7am"])) == ["4 Jan 5h 00m 02:00–07:00"]
-}
-
-type GapStart = Int where 0 <= it < 24 * 12
-
-type GapLength = Int where 1 <= it <= 6 * 12
-
-test "a gap is awake unless over 3 hours of it are at night and it isn't written as a waking" (
-  start: GapStart,
-  length: GapLength,
-  is_fed: Bool,
-) {
-  from = monday * 1440 + 5 * start
-  to = from + 5 * length
-  (woke, settled) = (wording.time_of_day(from), wording.time_of_day(to))
-  at_night = List.filled_by(to - from, i => (from + i) % 1440 / 60).count(it => it >= 22 or it < 6)
-  (waking, is_whole) = each(
-    ("", false),
-    ("Ada woke {woke}, asleep {settled}", false),
-    ("Ada up {woke}-{settled}", true),
-    ("Ada awake {woke} for {to - from} min", true),
-  )
-
-  ada = chart_of([
-    dated_line(from - 60, false, "Ada {range_text(from - 60, from)}"),
-    dated_line(from, false, waking),
-    dated_line(
-      from + 2,
-      false,
-      if is_fed { "Ada fed {wording.time_of_day(from + 2)}" } else { "" },
-    ),
-    dated_line(to, false, "Ada {range_text(to, to + 60)}"),
-  ]).babies[0].lane
-  slept = [(from - 60, from), (to, to + 60)].list()
-  if at_night > 180 and not is_whole {
-    expect picture(ada) == [slept, [], [(from, to)]]
-  } else {
-    expect picture(ada) == [slept, [(from, to)], []]
-  }
-}
-
-test "each part of a gap at night is judged by itself, if a waking is noted in it" {
-  (noted, gaps): (Str, List<Text>) = each(
-    ("Ada still awake 2am", []),
-    ("Ada still awake 11:30pm", ["4/1 23:30 to 5/1 5:00"]),
-    ("Ada still asleep 2am", ["4/1 23:00 to 5/1 5:00"]),
-    ("Ada woke 11pm, asleep 2am\nDad: Ada woke 2am, asleep 5am", []),
-    ("Ada up 11pm-5am\nAda still awake 11:30pm", []),
-  )
-
-  ada = chart_of(on_monday(["Ada 7-11pm", noted, "Ada 5-7am"])).babies[0].lane
-  expect shown_gaps(ada) == gaps
-  expect ada.known().minutes_in(Span { from: seven_pm, to: seven_pm + 720 })
-    == 720 - ada.gaps.sum(gap => gap.span.length())
-}
-
-fn two_nights_with(line: Str) -> List<Str> {
-  on_monday(["all 7pm-6am", line, "Tue 5 Jan", "all 7pm-3am", "all 3:30-7am"])
-}
-
-test "a night with a waking that wasn't read isn't the best, or a typical one" {
-  expect figures_of(two_nights_with(each("Ada up 2-2:30am and woke Ben", "Ada woke twice")))
-    == (["11h 00m (a waking wasn't read)", "8h 00m"], "8h 00m", "8h 00m")
-}
-
-test "any other line that wasn't read leaves its night alone" {
-  lines = two_nights_with("Ada weighed 5.2")
-  expect problems(lines).size == 1
-  expect figures_of(lines) == (["11h 00m", "8h 00m"], "9h 30m", "11h 00m")
-}
-
-fn dated_log(name: Str) -> Text {
-  """
-    Babies: Ada, Ben, Cleo
-    2027-01-04 19:00 all asleep
-    2027-01-05 02:00 {name} woke
-    2027-01-05 06:00 all woke
-    2027-01-05 19:00 all asleep
-    2027-01-06 06:00 all woke
-    2027-01-06 19:00 all asleep
-    2027-01-07 04:00 all woke
-    """
-}
-
-test "a waking that wasn't read beside its date puts the nights on both sides in doubt" {
-  doubted = "11h 00m (a waking wasn't read)"
-  expect figures_of([dated_log("Clio")]) == ([doubted, doubted, "9h 00m"], "9h 00m", "9h 00m")
-  expect figures_of([dated_log("Cleo")]) == (["7h 00m", "11h 00m", "9h 00m"], "9h 00m", "11h 00m")
-}
-
-// None of these is read. Each says whether it has a word for a waking.
-const unread_lines: [(Str, Bool)] = [
-  ("Bne CRYING 2am", true),
-  ("Ada up 25:00", true),
-  ("all 7pm-6am (woke twice)", true),
-  ("Ada was awake", true),
-  ("Ada weighed 5.2", false),
-  ("Cleo nap 1-2pm, didn't sleep", false),
-]
-
-// Where a line goes among its date's entries, which are a morning's nap and then the night.
-type Spot = first | after_morning | after_night | under_dads_heading
-
-type NightHours = Int where 8 <= it <= 12
-
-type NotedNights = List<(NightHours, Spot?)> where 1 <= it.size <= 12
-
-test "just the nights that a waking which wasn't read may be in are left out of the figures" (
-  noted: NotedNights,
-) {
-  var text = "Babies: Ada, Ben, Cleo\n", doubted = Set<Int>()
-  for number, (hours, unread) in noted {
-    var lines: List<Text> = [
-      "all nap 9-11:59am",
-      "all {range_text(seven_pm, seven_pm + 60 * hours)}",
-      "Dad's notes",
-    ]
-
-    if unread is some(spot) {
-      (line, is_waking) = sim.one_of(unread_lines)
-      lines.insert(Int(spot), line)
-      if is_waking { doubted.add(number) }
-      if is_waking and spot != :after_night { doubted.add(number - 1) }
-    }
-
-    text.add("{dates.date_of(monday + number)}\n{lines.join("\n")}\n")
-  }
-
-  study = Study.of(chart_noted([text]))
-  all = study.nights_in(study.chart.days)
-  var counted = List<Int>()
-  for number, (hours, _) in noted {
-    remark = if doubted.has(number) { " (a waking wasn't read)" } else { "" }
-    expect wording.night(all[number]) == "{hours}h 00m{remark}"
-    if not doubted.has(number) { counted.push(60 * hours) }
-  }
-
-  expect nights.best(all)?.minutes() == counted.max()
-    and nights.typical_minutes(all) == median(counted)
-  half = counted.size / 2
-  trend = study.sleep_trend(study.chart.days)
-  expect trend?.before == if half < 2 { none } else { median(counted[..half]) }
-  expect trend?.after == if half < 2 { none } else { median(counted[counted.size - half..]) }
-}
-
-fn median(lengths: [Int]) -> Int? {
-  sorted = lengths.sorted()
-  (try sorted.get(sorted.size / 2) + sorted[(sorted.size - 1) / 2]) / 2
-}
-
-test "a night in doubt doesn't say at least" {
-  (evening, expected): (Str, Str) = each(("all 7-11pm", "4h 00m"), ("Ada 7-11pm", "unknown"))
-  expect figures_of(on_monday([evening, "Ada woke twice"])).0
-    == ["{expected} (a waking wasn't read)"]
-}
-
-test "a waking whose date can't be read puts no night in doubt" {
-  lines = on_monday(["all 7pm-6am", each("31 Feb Ada woke 2am", "05-01-2027\nAda woke 2am")])
-  expect figures_of(lines) == (["11h 00m"], "11h 00m", "11h 00m")
 }
 
 // The numbers of the lines that have entries, and of those under "Not read".
