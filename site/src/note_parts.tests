@@ -7,6 +7,8 @@ import ./wording
 
 pub type Slip = Int where -20 <= it <= 20
 
+pub type Pasting = one_after_the_other | date_by_date | under_headings
+
 pub fn range_text(from: Int, to: Int) -> Text {
   "{wording.time_of_day(from)}-{wording.time_of_day(to)}"
 }
@@ -54,6 +56,8 @@ pub const sleeps_told: [Str] = [
   "Ada 7pm-6am", "all slept 19:00-06:00", "Ada nap 1pm for 2h", "Ada down 7pm, up 6am",
   "all but Ben 7pm-6am", "Ada and Ben bed 7-6",
 ]
+
+pub type DayOfMonth = Int where 5 <= it <= 28
 
 pub fn shown_gaps(of_baby: lane.Lane) -> List<Text> {
   of_baby.gaps.map(gap => "{shown(gap.span.from)} to {shown(gap.span.to)}")
