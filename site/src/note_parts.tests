@@ -52,6 +52,12 @@ pub fn dated_line(minute: Int, is_in_words: Bool, entry: Str) -> Text {
   }
 }
 
+pub fn clock_time(minute: Int, has_half: Bool) -> Text {
+  if not has_half { return wording.time_of_day(minute) }
+  hour = minute % 1440 / 60
+  "{(hour + 11) % 12 + 1}:{(minute % 60).zero_pad(2)}{if hour < 12 { "am" } else { "pm" }}"
+}
+
 pub const sleeps_told: [Str] = [
   "Ada 7pm-6am", "all slept 19:00-06:00", "Ada nap 1pm for 2h", "Ada down 7pm, up 6am",
   "all but Ben 7pm-6am", "Ada and Ben bed 7-6",
@@ -62,3 +68,5 @@ pub type DayOfMonth = Int where 5 <= it <= 28
 pub fn shown_gaps(of_baby: lane.Lane) -> List<Text> {
   of_baby.gaps.map(gap => "{shown(gap.span.from)} to {shown(gap.span.to)}")
 }
+
+pub type MinuteOfDay = Int where 0 <= it < 1440

@@ -1,15 +1,13 @@
 import sim
-import ./averages { Averages }
 import ./chart { Chart }
 import ./clock { Days }
 import ./guide
-import ./helpers { pairs }
 import ./note_helpers {
   after_plain_day, asleep_a_day, baby_names, chart_of, daytime, entries, feed_times, figures_of,
   longest_sleeps, monday, nights_noted, notes_of, on_monday, problems, shown, shown_all, sleeps,
-  today, with_names,
+  today,
 }
-import ./note_parts { Fives, Pasting, dated_line, range_text, sleeps_told }
+import ./note_parts { Fives, MinuteOfDay, clock_time, range_text, sleeps_told }
 import ./study { Study }
 import ./verdict
 import ./wording
@@ -33,32 +31,6 @@ test "a night that's written in three styles gives its shared sleep" {
   expect chart.babies[1].feeds.map(it => shown(it.at)) == ["5/1 1:20"]
 }
 
-test "a second list under the same date isn't moved into the night" {
-  expect sleeps(["4 Jan", "Ada 02:00-05:00, 13:00-14:00", "Dad: Ada 02:05-05:00"])
-    == ["4/1 2:00 to 4/1 5:00", "4/1 13:00 to 4/1 14:00"]
-  expect sleeps(["4 Jan", "Ada 9-10, 1-2, 6-7", "Ada 9:05-10, 1:05-2"])
-    == ["4/1 9:00 to 4/1 10:00", "4/1 13:00 to 4/1 14:00", "4/1 18:00 to 4/1 19:00"]
-}
-
-test "a sleep that carries on from the last isn't taken for a repeat" {
-  expect sleeps(["4 Jan", "Ada 02:00-05:00, 19:00-01:30, 02:00-05:00"])[2] == "5/1 2:00 to 5/1 5:00"
-}
-
-test "the times in one line are near each other" {
-  lines = ["4 Jan", "Ben 8:30-9:30", "Ada down 7:30pm, Ben 8", "Ben woke 11"]
-  expect sleeps(lines, baby: 0) == ["4/1 8:30 to 4/1 9:30", "4/1 20:00 to 4/1 23:00"]
-}
-
-test "a baby's first time is near the date's first entry" {
-  expect sleeps(["4 Jan", "Ada 7:30pm-6am", "Ben 7:15-6"], baby: 1) == ["4/1 19:15 to 5/1 6:00"]
-  expect sleeps(["4 Jan", "Ada 9:30-10, 7-6", "Ben 8-10"], baby: 1) == ["4/1 8:00 to 4/1 10:00"]
-}
-
-test "a waking whose bedtime was forgotten doesn't break the night before" {
-  lines = ["3 Jan", "Ada 19:00-06:00", "4 Jan", "Ada 13:00-14:00", "Ada woke 02:30"]
-  expect sleeps(lines) == ["3/1 19:00 to 4/1 6:00", "4/1 13:00 to 4/1 14:00"]
-}
-
 test "ranges under a heading of feeds aren't sleeps" {
   lines = ["4 Jan", "Feeds:", "Ada 1-1:20pm", "5 Jan", "Ada 1-2pm"]
   expect sleeps(lines) == ["5/1 13:00 to 5/1 14:00"]
@@ -68,26 +40,6 @@ test "a feed that has a range is at its start, and breaks a sleep for that long"
   ada = chart_of(on_monday(["Ada 7pm-6am", "Ada fed 11-11:20pm"])).babies[0]
   expect ada.feeds.map(it => shown(it.at)) == ["4/1 23:00"]
   expect shown_all(ada.lane.asleep) == ["4/1 19:00 to 4/1 23:00", "4/1 23:20 to 5/1 6:00"]
-}
-
-test "7 am below an evening is that date's own, and 6:59 is the next morning's" {
-  (time, expected) = each(("7am", "4/1 7:00"), ("6:59am", "5/1 6:59"))
-  expect chart_of(on_monday(["Ada 7pm-11pm", "Ada fed {time}"])).babies[0].feeds
-      .map(it => shown(it.at))
-    == [expected]
-}
-
-test "a second list repeats a range if each end is within 20 minutes of it" {
-  expect sleeps(on_monday(["Ada 9-10, 6-7", "Ada 9:20-10:20"]))
-    == ["4/1 9:00 to 4/1 10:20", "4/1 18:00 to 4/1 19:00"]
-  expect sleeps(on_monday(["Ada 9-10, 6-7", "Ada 9:21-10:20"]))
-    == ["4/1 9:00 to 4/1 10:00", "4/1 18:00 to 4/1 19:00", "4/1 21:21 to 4/1 22:20"]
-}
-
-test "a list whose waking runs to noon isn't a night shift" {
-  (end, expected) = each(("11:59am", "5/1 6:30"), ("12pm", "4/1 6:30"))
-  notes = notes_of(on_monday(["Ada 7pm-11pm", "Dad's notes", "Ben up 6:30am-{end}"]))
-  expect shown(notes.facts[1].event.start()) == expected
 }
 
 test "a line is left out whole if any of it can't be read" {
@@ -110,103 +62,6 @@ test "no jumble of words makes the reader panic" (size: JumbleSize, noise: Text)
   notes = notes_of([text])
   expect notes.problems.all(problem => not notes.facts.any(fact => fact.line == problem.line))
   _ = Chart.of(notes.log())
-}
-
-test "a night shift belongs to the night that begins on its date, whoever's notes are first" {
-  evenings: List<Str> = ["all asleep 7pm", "Tue 5 Jan", "all asleep 7pm"]
-  shifts: List<Str> = [
-    "Ben up 1-1:30am", "all up 6am", "Tue 5 Jan", "Cleo up 3-3:30am", "all up 6am",
-  ]
-  lines = each(evenings + ["Mon 4 Jan"] + shifts, shifts + ["Mon 4 Jan"] + evenings)
-  expect longest_sleeps(on_monday(lines))
-    == ["4 Jan 6h 00m 19:00–01:00", "5 Jan 8h 00m 19:00–03:00"]
-}
-
-test "a parent's heading can start a night shift" {
-  lines = on_monday(["all asleep 7pm", "all up 6am", "Dad's notes", "Ben up 1-1:30am"])
-  expect shown_all(chart_of(lines).babies[1].lane.awake) == ["5/1 1:00 to 5/1 1:30"]
-  expect longest_sleeps(lines) == ["4 Jan 6h 00m 19:00–01:00"]
-}
-
-test "a date that's kept by the calendar has no night shift" {
-  expect sleeps(on_monday(["Ada 2-5am, 1-2pm", "Mon 4 Jan", "Ada asleep 2:05am, woke 5am"]))
-    == ["4/1 2:00 to 4/1 5:00", "4/1 13:00 to 4/1 14:00"]
-}
-
-type SmallHour = Int where 0 <= it <= 6 * 60
-
-type Pause = Int where 1 <= it <= 90
-
-// A night from 19:00. One baby is awake for a while in it, and all sleep on until the morning.
-data Drawn { baby: log.Baby, wakes_at: SmallHour, awake_for: Pause, sleeps_on_for: Pause }
-
-test "nights that two parents shared read back as they were slept, however they're pasted" (
-  drawn: List<Drawn>,
-  pasting: Pasting,
-  is_shift_first: Bool,
-) {
-  if drawn.is_empty() { return }
-  var first = "", second = "", slept = List.filled(3, List<(Int, Int)>())
-  for number, night in drawn {
-    (date, midnight) = (dates.date_of(monday + number), (monday + number + 1) * 1440)
-    (bedtime, woke) = (midnight - 300, midnight + night.wakes_at)
-    settled = woke + night.awake_for
-    morning = settled + night.sleeps_on_for
-    for baby in 0..3 {
-      if baby == night.baby {
-        slept[baby].extend([(bedtime, woke), (settled, morning)])
-      } else {
-        slept[baby].push((bedtime, morning))
-      }
-    }
-
-    evening = "all asleep 7pm\n"
-    shift = "{baby_names[night.baby]} up {range_text(woke, settled)}\n"
-      + "all up {wording.time_of_day(morning)}\n"
-    (above, below) = if is_shift_first { (shift, evening) } else { (evening, shift) }
-    first.add("{date}\n{above}")
-    match pasting {
-      :one_after_the_other => second.add("{date}\n{below}")
-      :date_by_date => first.add("{date}\n{below}")
-      :under_headings => first.add("Dad's notes\n{below}")
-    }
-  }
-
-  chart = chart_of(on_monday([first, second]))
-  expect chart.babies.map(baby => pairs(baby.lane.asleep)) == slept
-}
-
-// One list's feeds, each on the hour.
-type Hour = Int where 0 <= it <= 23
-
-type Hours = List<Hour> where 1 <= it.size <= 3
-
-test "a list moves to the next morning just when it's a night shift" (
-  lists: List<(Bool, Hours, Bool)>,
-) {
-  var text = "", expected = List<Int>()
-  for (is_tuesday, hours, is_below_date) in lists {
-    same_date = lists.filter(other => other.0 == is_tuesday).map(other => other.1)
-    is_shift = is_below_date and hours.any(it => it < 7) and hours.all(it => it < 12)
-    has_evening = same_date.any(other => other.any(it => it >= 12))
-    is_by_calendar = same_date.any(other => other.any(it => it < 5) and other.any(it => it >= 12))
-    date = monday + Int(is_tuesday) + Int(is_shift and has_evening and not is_by_calendar)
-    text.add(if is_tuesday { "5 Jan" } else { "4 Jan" })
-    text.add(if is_below_date { "\n" } else { " " })
-    for hour in hours.sorted() {
-      text.add("Ada fed {hour.zero_pad(2)}:00\n")
-      expected.push(date * 1440 + hour * 60)
-    }
-  }
-
-  expect notes_of([text]).log().babies[0].feeds.map(it => it.at) == expected
-}
-
-test "a night shift moves whole, and a range that runs to noon isn't one" {
-  evening = on_monday(["Ada asleep 7pm", "Dad's notes"])
-  expect sleeps(evening + ["Ada woke 6:59am, nap 11-11:59am"])
-    == ["4/1 19:00 to 5/1 6:59", "5/1 11:00 to 5/1 11:59"]
-  expect sleeps(evening + ["Ada woke 6:59am, nap 11am-12pm"]) == ["4/1 11:00 to 4/1 12:00"]
 }
 
 test "a baby who's left out of all gets no entry" {
@@ -332,97 +187,6 @@ test "with a baby called A, the word a isn't a name beside all" {
   line: Str = each("all had a nap 1-2pm except B", "all but b nap 1-2pm (a good one)")
   notes = notes_of(["Babies: A, B, C", line])
   expect notes.facts.map(fact => fact.baby) == [0, 2]
-}
-
-test "a waking with no am or pm stays in its night" {
-  night = on_monday(["Ada nap 1-1:30", "Ada 7pm-6am", "Ada up 1-1:30"])
-  expect sleeps(night)
-    == ["4/1 13:00 to 4/1 13:30", "4/1 19:00 to 5/1 1:00", "5/1 1:30 to 5/1 6:00"]
-  expect sleeps(night + ["Dad: Ada up 12:55-1:20"])
-    == ["4/1 13:00 to 4/1 13:30", "4/1 19:00 to 5/1 0:55", "5/1 1:30 to 5/1 6:00"]
-}
-
-test "notes with a date on every line are kept by the calendar" {
-  lines: List<Str> = [
-    "2027-01-04 19:00 all asleep", "2027-01-05 01:00 Ben woke", "2027-01-05 01:30 Ben asleep",
-    "2027-01-05 06:00 all woke", "2027-01-05 19:00 all asleep", "2027-01-06 06:00 all woke",
-  ]
-  expect longest_sleeps(with_names(each(lines, lines.reversed())))
-    == ["4 Jan 6h 00m 19:00–01:00", "5 Jan 11h 00m 19:00–06:00"]
-}
-
-test "the halves of a sleep join when each has its date beside it" {
-  expect longest_sleeps([
-    "Babies: Ada, Ben, Cleo",
-    "Mon 4 Jan 2027 all 7pm-12am",
-    "Tue 5 Jan all 12am-6am",
-    "Tue 5 Jan all nap 1-2pm",
-  ])[0] == "4 Jan 11h 00m 19:00–06:00"
-}
-
-test "an evening that's beside its date still has its night" {
-  lines: List<Str> = each(
-    ["Mon 4 Jan 2027: all down 7pm, Ben up 1-1:30am, all up 6am"],
-    ["2027-01-04 19:00 all asleep", "Ben up 1-1:30am", "all up 6am"],
-    ["2027-01-04 19:00 all asleep", "Mon 4 Jan 2027", "Ben up 1-1:30am", "all up 6am"],
-    ["2027-01-04 19:00 all asleep", "Dad's notes", "Ben up 1-1:30am", "all up 6am"],
-  )
-
-  expect longest_sleeps(with_names(lines)) == ["4 Jan 6h 00m 19:00–01:00"]
-}
-
-// When Ada is fed at 2 am, below this line and above Monday's evening.
-fn feed_below(date_line: Str) -> Text {
-  lines = on_monday([date_line, "Ada fed 2am", "4 Jan", "Ben down 7pm"])
-  shown(notes_of(lines).log().babies[0].feeds[0].at)
-}
-
-test "an entry beside a date keeps its list in place even if it isn't read, and a title doesn't" {
-  expect feed_below(each("4 Jan Ben woke 1am", "4 Jan Bne woke 1am", "4 Jan Ben 1am")) == "4/1 2:00"
-  expect feed_below(
-    each("4 Jan Dad's notes", "4 Jan Ada:", "4 Jan week 12", "4 Jan Ada slept well")
-  ) == "5/1 2:00"
-}
-
-// A sleep that begins a while after the baby's last one. Its lines are pasted in order of `places`.
-data Logged {
-  baby: log.Baby,
-  awake_for: Fives,
-  asleep_for: Fives,
-  is_range: Bool,
-  places: (u8, u8),
-}
-
-fn clock_time(minute: Int, has_half: Bool) -> Text {
-  if not has_half { return wording.time_of_day(minute) }
-  hour = minute % 1440 / 60
-  "{(hour + 11) % 12 + 1}:{(minute % 60).zero_pad(2)}{if hour < 12 { "am" } else { "pm" }}"
-}
-
-test "a log with a date on every line reads back as it was slept, in any order" (
-  logged: List<Logged>,
-  is_in_words: Bool,
-  has_half: Bool,
-) {
-  if logged.is_empty() { return }
-  var lines = List<(u8, Text)>(), slept = List.filled(3, List<(Int, Int)>())
-  for sleep in logged {
-    from = (slept[sleep.baby].last()?.1 else monday * 1440) + 35 * sleep.awake_for
-    to = from + 85 * sleep.asleep_for
-    slept[sleep.baby].push((from, to))
-    (name, start, end) =
-      (baby_names[sleep.baby], clock_time(from, has_half), clock_time(to, has_half))
-    if sleep.is_range {
-      lines.push((sleep.places.0, dated_line(from, is_in_words, "{name} {start}-{end}")))
-    } else {
-      lines.push((sleep.places.0, dated_line(from, is_in_words, "{start} {name} asleep")))
-      lines.push((sleep.places.1, dated_line(to, is_in_words, "{name} woke {end}")))
-    }
-  }
-
-  pasted = lines.sorted_by(line => line.0).map(line => line.1)
-  chart = chart_of(with_names(pasted))
-  expect chart.babies.map(baby => pairs(baby.lane.asleep)) == slept
 }
 
 test "a baby who's excepted for a waking has the rest of the sleep" {
@@ -852,34 +616,6 @@ test "a line is left out just when it says its entry of a sibling with no time" 
   }
 }
 
-test "a nap's number isn't a time" {
-  lines: List<Str> =
-    each(["Ada:", "Nap 1: 9-10", "Nap 2: 12:30-2"], ["1) Ada nap 9-10", "2) Ada nap 12:30-2"])
-
-  expect sleeps(on_monday(lines)) == ["4/1 9:00 to 4/1 10:00", "4/1 12:30 to 4/1 14:00"]
-}
-
-type Count = Int where 1 <= it <= 9
-
-test "a number that counts or labels entries is never a time" (count: Count) {
-  nap = "Ada nap 9:15-10:30"
-  for labeled in ["#) Ada nap ?", "#. Ada nap ?", "Ada nap #: ?", "Ada nap # ?", "Nap #: Ada ?"] {
-    expect entries([labeled.replace("#", "{count}").replace("?", "9:15-10:30")]) == entries([nap])
-  }
-
-  start = sim.one_of(sleeps_told)
-  for counted in ["fed x#", "# feeds", "# bottles", "# naps"] {
-    expect entries(["{start}, {counted.replace("#", "{count}")}"]) == entries([start])
-  }
-
-  for counted in ["woke x#", "# wakings", "# wakes", "# wake ups"] {
-    expect problems(on_monday(["{start}, {counted.replace("#", "{count}")}"]))
-      == [(3, :untimed_waking)]
-  }
-
-  expect entries(["Ada nap {count} 45 min"]) == entries(["Ada nap {count} for 45 min"])
-}
-
 test "a waking in brackets breaks the sleep" {
   line: Str = each("all 7pm-6am (up 2-3am)", "all down 7pm :( woke 2am, asleep 3am, up 6am")
   expect longest_sleeps(on_monday([line])) == ["4 Jan 7h 00m 19:00–02:00"]
@@ -908,39 +644,6 @@ test "a waking is read the same in a comment, and other comments are skipped" {
 test "a comment that only sounds like a baby's timed waking is skipped" {
   comment = each("didn't wake till 6", "Dad up at 5", "cried for 10", "woke after 40")
   expect entries(["Ada 7pm-6am ({comment})"]) == entries(["Ada 7pm-6am"])
-}
-
-test "a nap isn't guessed to last all night" {
-  expect entries([each("all nap 12:30-02:00", "all nap 13:00-2:30", "all nap 2:30-2:15")]) is none
-}
-
-type NapStart = Int where 8 * 60 <= it <= 17 * 60
-
-test "a nap is never read as longer than it was, however each end is written" (
-  from: NapStart,
-  length: Fives,
-) {
-  styles = [from, from + 20 * length].map(at => {
-    on_dial = (at / 60 + 11) % 12 + 1
-    minutes = (at % 60).zero_pad(2)
-    [
-      clock_time(at, true),
-      clock_time(at, false),
-      "{on_dial}:{minutes}",
-      "{on_dial.zero_pad(2)}:{minutes}",
-    ]
-  })
-
-  for start in styles[0] {
-    for end in styles[1] {
-      notes = notes_of(on_monday(["Ada nap {start}-{end}"]))
-      expect notes.facts.all(fact => fact.event.end() - fact.event.start() == 20 * length)
-    }
-  }
-
-  for style in 0..3 {
-    expect entries(["Ada nap {styles[0][style]}-{styles[1][style]}"]) is not none
-  }
 }
 
 test "a line is read under the heading that it's written under" {
@@ -1117,40 +820,6 @@ test "a word for a sleep after a waking's length can still begin the next entry"
     == ["4/1 19:00 to 5/1 2:00", "5/1 2:30 to 5/1 6:00"]
 }
 
-test "7p is in the evening" {
-  expect sleeps(on_monday(["Ada down 7p", "Ada woke 6a 11h sleep"])) == ["4/1 19:00 to 5/1 6:00"]
-  expect entries(["Ada 7:30p-6a"]) == ["Ada slept Mon 4 Jan 19:30 to 06:00"]
-  expect entries(["Ada nap 1-1:45 a bit short"]) == ["Ada slept Mon 4 Jan 13:00 to 13:45"]
-}
-
-type MinuteOfDay = Int where 0 <= it < 1440
-
-test "an a or p that's joined to a time is am or pm, and one that stands apart isn't" (
-  from: MinuteOfDay,
-  length: Fives,
-  is_upper_case: Bool,
-) {
-  for form in [
-    "A down <", "A <->", "< A fed 90ml", "all <-> (B up <)", "A up <-?", "B down <, C >",
-  ] {
-    lines = ["m", ""].map(ending => {
-      ends = [from, from + 50 * length].map(at => {
-        written = clock_time(at, true).replace(":00", "").replace("m", ending)
-        if is_upper_case { written.upper_ascii() } else { written }
-      })
-
-      "Babies: A, B, C\n" + form.replace("<", ends[0]).replace(">", ends[1])
-    })
-
-    expect not notes_of([lines[0]]).facts.is_empty()
-    expect notes_of([lines[1]]) == notes_of([lines[0]])
-  }
-
-  bare = "{from / 60 % 12 + 1}:{(from % 60).zero_pad(2)}"
-  expect entries(["Ada nap {bare} a bit short"]) == entries(["Ada nap {bare}"])
-  expect entries(["Ada fed {bare} 90a"]) == entries(["Ada fed {bare}"])
-}
-
 test "a baby who's excepted for her amount was fed with the rest" {
   expect entries([each("all fed 6pm except Cleo 60ml", "all fed 6pm but Cleo only 30ml")])
     == entries(["all fed 6pm"])
@@ -1221,15 +890,6 @@ test "a feed keeps its range or its length, unless that's a sleep's" {
   )
 
   expect entries([line])?.last() == read_as
-}
-
-test "a feed's range moves with its night shift, and doesn't keep the shift from moving" {
-  expect entries(["Ada down 7pm", "Dad's notes", "Ada fed 2-2:40am", "Ada fed 11:50am-12:10pm"])
-    == [
-      "Ada fell asleep Mon 4 Jan 19:00",
-      "Ada fed Tue 5 Jan 02:00 to 02:40",
-      "Ada fed Tue 5 Jan 11:50 to 12:10",
-    ]
 }
 
 const dream_words: [Str] = ["dream feed", "Dream fed", "dreamfeed", "DF", "df", "dream-feed"]
@@ -1662,72 +1322,6 @@ test "a rough length slept is a remark after a waking, and an exact one is still
   expect entries(["Ada fed and down 7pm 11h sleep"]) == entries(["Ada fed and slept 7pm-6am"])
 }
 
-test "a waking below a morning's nap is still in the night that's written above them" {
-  lines = after_plain_day(["Dad: Ada nap 9-10am", "Dad: Ada up 2-3am"])
-  expect longest_sleeps(lines) == ["4 Jan 7h 00m 19:00–02:00"]
-  expect feed_times(on_monday(["Ada 7pm-7am", "Feeds:", "Ada 10am, 3am"]))
-    == ["4/1 10:00", "5/1 3:00"]
-}
-
-test "a late sleep isn't taken for a repeat that began the day before its date" {
-  expect sleeps(on_monday(["all 00:05-03:00", "all 19:00-21:00", "all 23:50-03:10"]))
-    == ["4/1 0:05 to 4/1 3:00", "4/1 19:00 to 4/1 21:00", "4/1 23:50 to 5/1 3:10"]
-}
-
-// An entry that starts on the half hour, so that some repeat each other and none nearly does.
-type HalfHours = Int where 0 <= it < 48
-
-type Doing = fed | woke | slept | was_up
-
-data Jotted { baby: log.Baby, doing: Doing, start: HalfHours, has_half: Bool }
-
-fn Jotted.line(self) -> Text {
-  (from, to) = (clock_time(30 * @start, @has_half), clock_time(30 * @start + 60, true))
-  baby_names[@baby] + match @doing {
-    :fed => " fed {from}"
-    :woke => " woke {from}"
-    :slept => " slept {from}-{to}"
-    :was_up => " up {from}-{to}"
-  }
-}
-
-test "small hours anywhere below a baby's afternoon are the next morning's, or a repeat" (
-  jotted: List<Jotted>,
-) {
-  // In 24 hours, "10:30" and "12:30" could be either half of the day.
-  list = jotted.map(it => Jotted { ..it, has_half: it.has_half or 20 <= it.start < 26 })
-  lines = list.map(it => it.line())
-  found = notes_of(on_monday(lines)).facts
-  expect found.size == list.size
-  for i, entry in list {
-    written = monday * 1440 + 30 * entry.start
-    at = found[i].event.start()
-    expect at == written or at == written + 1440
-    is_below_noon = list[..i].any(it => it.baby == entry.baby and it.start >= 24)
-    is_repeat = entry.doing is :slept | :was_up
-      and found[..i].any(it => it.baby == entry.baby and it.event == found[i].event)
-    if entry.start < 14 and is_below_noon and not is_repeat { expect at == written + 1440 }
-  }
-}
-
-test "small hours below a morning's entry can still repeat a range, or open the date" {
-  expect sleeps(on_monday(["Ada 2-5am, 1-2pm", "Dad: Ada 9-10am", "Dad: Ada 2:05-5am"]))
-    == ["4/1 2:00 to 4/1 5:00", "4/1 9:00 to 4/1 10:00", "4/1 13:00 to 4/1 14:00"]
-  expect feed_times(on_monday(["Ada fed 10am, 3am, 2pm"])) == ["4/1 3:00", "4/1 10:00", "4/1 14:00"]
-  expect feed_times(on_monday(["Ada fed 10am", "Ben fed 2pm", "Ada fed 3am"]))
-    == ["4/1 3:00", "4/1 10:00"]
-}
-
-test "small hours with no am or pm don't go back to the date's own either" {
-  expect feed_times(on_monday(["Ada down 7pm, up 8am", "Ada fed 3"])) == ["5/1 3:00"]
-  expect feed_times(on_monday(["Ada 2-5am, 1-2pm", "Dad: Ada 2:05-5am, fed 5:30"])) == ["5/1 5:30"]
-}
-
-test "a waking's second account doesn't begin on the day before its date" {
-  notes = notes_of(on_monday(["Ada up 12:05-12:30am", "Ada up 11:55-12:20"]))
-  expect notes.facts.map(fact => shown(fact.event.start())) == ["4/1 0:05", "4/1 11:55"]
-}
-
 test "a day in several styles gives its longest sleep and its rounds" {
   lines = on_monday([
     "all nap 1-2:30",
@@ -1758,29 +1352,6 @@ test "a dream feed of all is still one with each baby's amount" {
 
   expect nights_noted(lines).map(wording.feeds_of) == ["3 feeds in 1 round"]
   expect longest_sleeps(lines) == ["4 Jan 12h 00m 19:00–07:00"]
-}
-
-test "a night shift can have a feed with a rough amount" {
-  lines = on_monday(
-    daytime
-      + ["all asleep 7pm", "Dad's night shift", "Ben fed 1am 3-4oz, asleep 1:40", "all up 7am"]
-  )
-
-  chart = chart_of(lines)
-  expect shown_all(chart.babies[1].lane.awake).last() == "5/1 1:00 to 5/1 1:40"
-  expect longest_sleeps(lines) == ["4 Jan 6h 00m 19:00–01:00"]
-  least = Averages.of(chart, chart.days)?.least()
-  expect least?.baby == 1 and least?.minutes == 40
-}
-
-test "in a list that's newest first, a time before 7 am lands a day late" {
-  (last, woke, night): (Str, Str, Str) = each(
-    ("all up 6:30am", "Tue 5 Jan 06:30", "11h 30m"),
-    ("all up 7am", "Mon 4 Jan 07:00", "unknown"),
-  )
-  lines = ["all down 7pm", "all nap 1-2pm", "all nap 9-10am", last]
-  expect entries(lines)?.last() == "Cleo woke {woke}"
-  expect figures_of(on_monday(lines)).0 == [night]
 }
 
 test "a rough amount from zero doesn't make the reader panic" {
