@@ -1,15 +1,11 @@
 import sim
 import ./chart { Chart }
-import ./clock { Days }
 import ./guide
 import ./note_helpers {
   after_plain_day, asleep_a_day, baby_names, chart_of, daytime, entries, feed_times, figures_of,
-  longest_sleeps, monday, nights_noted, notes_of, on_monday, problems, shown, shown_all, sleeps,
-  today,
+  longest_sleeps, nights_noted, notes_of, on_monday, problems, shown, shown_all, sleeps, today,
 }
-import ./note_parts { Fives, MinuteOfDay, clock_time, range_text, sleeps_told }
-import ./study { Study }
-import ./verdict
+import ./note_parts { Fives, MinuteOfDay, clock_time, doings, range_text, sleeps_told }
 import ./wording
 
 test "a night that's written in three styles gives its shared sleep" {
@@ -29,11 +25,6 @@ test "a night that's written in three styles gives its shared sleep" {
   expect shown_all(chart.shared)
     == ["4/1 20:00 to 5/1 1:15", "5/1 1:40 to 5/1 2:10", "5/1 2:30 to 5/1 6:00"]
   expect chart.babies[1].feeds.map(it => shown(it.at)) == ["5/1 1:20"]
-}
-
-test "ranges under a heading of feeds aren't sleeps" {
-  lines = ["4 Jan", "Feeds:", "Ada 1-1:20pm", "5 Jan", "Ada 1-2pm"]
-  expect sleeps(lines) == ["5/1 13:00 to 5/1 14:00"]
 }
 
 test "a feed that has a range is at its start, and breaks a sleep for that long" {
@@ -97,11 +88,6 @@ test "a line that has all, and a name with no time, isn't read" {
 const words_for_all: [Str] = ["all", "Everyone", "everybody", "babies", "triplets", "all three"]
 
 const excepting: [Str] = ["but", "except", "except for", "apart from", "not", "but not"]
-
-const doings: [(Str, Str)] = [
-  ("nap", "1-2:30pm"), ("", "19:00-06:00"), ("asleep", "7pm"), ("up", "2-2:30am"), ("woke", "6am"),
-  ("fed", "2am"),
-]
 
 type Setting = bare | commas | brackets
 
@@ -551,71 +537,6 @@ test "no negative before a time makes a sleep, a waking or a feed" {
   for negative in negatives { expect entries(["{who} {negative} {verb} {time}"]) is none }
 }
 
-test "a baby who's only remarked on doesn't get a sibling's sleep" {
-  line: Str = each(
-    "Ada out with Dad, Ben and Cleo nap 1-2pm",
-    "Ben and Cleo except Ada nap 1-2pm",
-    "Ada fine, Ben woke 3am",
-  )
-
-  expect entries([line]) is none
-}
-
-const joining_names: [Str] = [" and ", ", ", " & ", " + ", " ", ", and baby "]
-
-const parting_names: [Str] = [
-  " fussy, ", " awake, ", " fed, ", " in the car, ", " with Dad, ", " without ", " but ", " fine ",
-  ", Bne, ",
-]
-
-test "two names share an entry just when they're a list" (first: log.Baby, is_time_first: Bool) {
-  joint = sim.one_of(joining_names)
-  (verb, time) = sim.one_of(doings)
-  (one, other) = (baby_names[first], baby_names[(first + 1) % 3])
-  if is_time_first and joint.has(',') { return }
-  for (between, is_list) in [(joint, true), (sim.one_of(parting_names), false)] {
-    who = "{one}{between}{other}"
-    found = entries([if is_time_first { "{time} {who} {verb}" } else { "{who} {verb} {time}" }])
-    if is_list {
-      expect found == entries(["{one} {verb} {time}", "{other} {verb} {time}"])
-    } else if not (is_time_first and between.has(',')) {
-      expect found is none
-    }
-  }
-}
-
-expect entries(["Ada with Ben nap 1-2pm"]) == entries(["Ada and Ben nap 1-2pm"])
-
-test "a sibling who's added after the time isn't dropped without a word" {
-  line: Str = each("Ada woke 2am, Ben too", "nap 1-2pm Ada, Ben, Cleo", "2am Ada woke, Ben woke")
-  expect problems(on_monday([line])) == [(3, :untimed_name)]
-}
-
-// In each, "?" is the sibling and "#" is the entry's verb.
-const saying_the_same: [Str] = [
-  ", ?", ", ? too", " and ? too", ", and ? as well", ", so did ?", " with ?", ", ? also", ", ? #",
-  " ? too", ", same for ?", ", ? # too",
-]
-
-const saying_otherwise: [Str] = [", ? fussy", ", ? still asleep", ", ? didn't", ", ? out with Dad"]
-
-test "a line is left out just when it says its entry of a sibling with no time" (
-  first: log.Baby,
-  goes_on: Bool,
-) {
-  (verb, time) = sim.one_of(doings)
-  (entry, sibling) = ("{baby_names[first]} {verb} {time}", baby_names[(first + 1) % 3])
-  for remark in saying_the_same {
-    // A name by itself goes with the entry after it.
-    end = if goes_on and remark.contains("too") { ", fed 6:30am" } else { "" }
-    expect entries([entry + remark.replace("?", sibling).replace("#", verb) + end]) is none
-  }
-
-  for remark in saying_otherwise {
-    expect entries([entry + remark.replace("?", sibling)]) == entries([entry])
-  }
-}
-
 test "a waking in brackets breaks the sleep" {
   line: Str = each("all 7pm-6am (up 2-3am)", "all down 7pm :( woke 2am, asleep 3am, up 6am")
   expect longest_sleeps(on_monday([line])) == ["4 Jan 7h 00m 19:00–02:00"]
@@ -646,107 +567,10 @@ test "a comment that only sounds like a baby's timed waking is skipped" {
   expect entries(["Ada 7pm-6am ({comment})"]) == entries(["Ada 7pm-6am"])
 }
 
-test "a line is read under the heading that it's written under" {
-  (lines, meant): (List<Str>, List<Str>) = each(
-    (["Ada:", "1-2pm", "Ben today:", "3-4pm"], ["Ada 1-2pm", "Ben 3-4pm"]),
-    (["Wakings:", "Ada:", "1-1:30am"], ["Ada up 1-1:30am"]),
-    (["Naps:", "all 1-2", "Night:", "all 7-6"], ["all 1-2pm", "all 7pm-6am"]),
-    (["Crying again", "all 7pm-6am"], ["all 7pm-6am"]),
-  )
-
-  expect entries(lines) == entries(meant)
-}
-
-expect problems(on_monday(["Ada:", "1-2pm", "Bne:", "3-4pm"])) == [(6, :nobody)]
-
-const baby_headings: [Str] = ["?:", "?", "? today:", "?'s day", "Baby ?:", "? (teething):"]
-
-const verb_headings: [(Str, Str); 3] = [("Sleeps", "slept"), ("Wakings", "up"), ("Feeds", "fed")]
-
-const passing_remarks: [Str] = [
-  "", "Crying again", "Back to sleep", "Ben in the pram", "So tired", "Up at last",
-]
-
-type Nesting = babies_first | verbs_first | together
-
-test "entries under headings read as if each had its baby and its verb, however they nest" (
-  nesting: Nesting,
-  has_colon: Bool,
-) {
-  (style, remark) = (sim.one_of(baby_headings), sim.one_of(passing_remarks))
-  first_verb = Sim.below(3)
-  var lines = List<Text>(), meant = List<Text>()
-  colon = if has_colon { ":" } else { "" }
-  for outer in 0..3 {
-    for inner in 0..3 {
-      (baby, verb) = if nesting == :verbs_first { (inner, outer) } else { (outer, inner) }
-      (plural, said) = verb_headings[(verb + first_verb) % 3]
-      (of_baby, of_verb) = (style.replace("?", baby_names[baby]), "{plural}{colon}")
-      match nesting {
-        :babies_first =>
-          lines.extend(if inner == 0 { [of_baby, of_verb].list() } else { [of_verb] })
-        :verbs_first => lines.extend(if inner == 0 { [of_verb, of_baby].list() } else { [of_baby] })
-        :together => lines.push("{baby_names[baby]}'s {of_verb}")
-      }
-
-      range = "{13 + verb}:00-{13 + verb}:30"
-      lines.extend([remark, range])
-      meant.push("{baby_names[baby]} {said} {range}")
-    }
-  }
-
-  expect entries(lines) == entries(meant)
-}
-
-test "a part of the day ends a heading of verbs, unless it comes straight under one" {
-  part = each("Night:", "Daytime:", "Evening", "Afternoon:")
-  expect entries(["Feeds:", "Ada 1-1:20pm", part, "Ada 7-8pm"])
-    == entries(["Ada fed 1-1:20pm", "Ada 7-8pm"])
-  expect entries(["Ada:", "Feeds:", "Morning:", "9-9:20am", part, "7-7:20pm"])
-    == entries(["Ada fed 9-9:20am, 7-7:20pm"])
-  expect entries(["Ada:", "Wakings:", "Ben:", part, "7-8pm"]) == entries(["Ben 7-8pm"])
-}
-
-test "a remark doesn't take a baby's place" {
-  lines: List<Str> = each(
-    ["Ada, Ben and Cleo nap 1-2", "Triplets: very fussy today"],
-    ["Ada up 1-2am, hungry", "Ben up 3-4am, hungry", "Cleo up 4-5am"],
-  )
-
-  expect chart_of(lines).babies.map(baby => baby.name) == ["Ada", "Ben", "Cleo"]
-}
-
-const common_remarks: [Str] = [
-  "Ada up 1-2am, hungry", "all 7pm-6am, good night", "Ben woke 2am, teething, asleep 3am",
-  "Triplets: very fussy today", "Babies: tired and so cross", "all nap 1-2pm, easy, lovely",
-]
-
-type RemarkCount = Int where 0 <= it <= 300
-
-test "no remarks change who the babies are, however often they come" (
-  count: RemarkCount,
-  is_lower_case: Bool,
-) {
-  names = baby_names.map(name => if is_lower_case { name.lower_ascii() } else { "{name}" })
-  lines = names.map(name => "{name} nap 9-10")
-    + List.filled_by(count, _ => "{sim.one_of(common_remarks)}")
-  notes = notes_of(lines)
-  expect notes.names == names and notes.problems.is_empty()
-}
-
-expect notes_of(["babies: cleo, ben, ada", "ada nap 1-2"]).names == ["cleo", "ben", "ada"]
-
 test "the page's example is read as two days in a row, whatever year it is" {
   later = today + 365 * each(0..7)
   chart = Chart.of(notes_of([guide.example], read_on: later).log())
   expect chart?.days.count() == 2
-}
-
-test "a line with a count or an amount isn't a heading" {
-  line = each("6 feeds", "2 wakings", "woke 2x", "fed 90ml")
-  lines = on_monday([line, "Ada 7pm-6am"])
-  expect problems(lines) == [(3, :no_time)]
-  expect notes_of(lines).facts.map(fact => fact.event is :slept(_)) == [true]
 }
 
 test "a page of notes that has lost its line breaks is listed, and doesn't hang the reader" {
@@ -769,13 +593,6 @@ test "a line of any length is soon read, or listed" {
 test "a line may have a whole busy day in it" {
   day = List.filled_by(72, i => "{baby_names[i % 3]} slept {range_text(20 * i, 20 * i + 15)}")
   expect entries([day.join(", ")])?.size == 72
-}
-
-test "yesterday and today aren't babies, and are only dates on a line of their own" {
-  text = "Yesterday:\nAda 7pm-6am\nToday:\nBen nap 1-2pm\nCleo nap 1-2pm"
-  expect notes_of([text]).names == ["Ada", "Ben", "Cleo"]
-  expect entries(["Ada fed 9am", each("Yesterday was better", "So tired today"), "Ada fed 1pm"])
-    == entries(["Ada fed 9am, 1pm"])
 }
 
 test "the hours that a baby had slept aren't the length of her waking" {
@@ -953,181 +770,6 @@ test "a dream feed isn't a baby, and a baby can be called Dream" {
     == ["Ada", "Ben"]
   notes = notes_of(["Dream down 7pm", "Dream fed 10pm", "Dream DF 11pm"])
   expect notes.log().babies[0].feeds.map(feed => feed.is_dream) == [false, true]
-}
-
-// A week of broken nights, this line, and a week of whole ones. Only the first day has a date.
-fn two_weeks_around(line: Str) -> Study {
-  weekdays = ["Mon", "Tue", "Wed", "Thu", "Fri", "Sat", "Sun"]
-  first = weekdays[1..].map(day => "{day}\nall 7pm-1am, 2-7am")
-  second = weekdays.map(day => "{day}\nall 7pm-7am")
-  lines = first + [line] + second
-  Study.of(chart_of(on_monday(["all 7pm-1am, 2-7am"] + lines)))
-}
-
-test "a remark about a parent doesn't draw one week on top of another" {
-  study = two_weeks_around("Grandma visited")
-  expect study.chart.days == Days { first: monday, last: monday + 13 }
-  expect verdict.verdict_on(study).headline == "Yes, it's getting better."
-  expect two_weeks_around(each("Dad's notes", "Dad:")).chart.days.count() == 7
-}
-
-test "a remark about a parent doesn't put a waking in the night before" {
-  lines = after_plain_day(["Mum's exhausted", "Ada up 2-3am", "Ben fed 11pm"])
-  expect shown_all(chart_of(lines).babies[0].lane.awake).last() == "5/1 2:00 to 5/1 3:00"
-  expect longest_sleeps(lines) == ["4 Jan 4h 00m 19:00–23:00"]
-  expect asleep_a_day(lines) == ["13h 00m", "13h 30m", "14h 00m"]
-}
-
-// Lines whose day, baby or verb depends on the lines above them.
-const leaning_lines: [Str] = [
-  "Mon", "Tue", "Wed", "Sun", "Ada:", "Ben:", "Feeds:", "Wakings:", "Dad's notes", "all 7pm-7am",
-  "Ada nap 1-2", "Ada up 2-3am", "Ben fed 11pm", "9-10am", "7:30-11", "up 6am",
-]
-
-type LeaningCount = Int where 0 <= it <= 12
-
-// The entries and the unread lines, with `line` at `spot` among lines that lean on each other.
-fn read_among(others: [Str], spot: Int, line: Str) -> Notes {
-  notes_of(
-    after_plain_day(others[..spot] + [line] + others[spot..] + ["2-3am", "Mon", "all nap 1-2"])
-  )
-}
-
-const parents: [Str] = ["Mum", "dad", "Grandma", "Mommy", "Nanny", "Papa"]
-
-const about_parents: [Str] = [
-  "? visited", "?'s exhausted", "? is back", "? in the car", "? awake", "? napped", "?'s asleep",
-  "? feeding", "? today", "? and Ben", "Ben and ?", "? with Ada", "?: so tired", "? - ill",
-  "? slept 4 hours", "? was only up 3 times", "? did 2 feeds", "?'s night off", "? lost the notes",
-  "The ? napped", "? at night",
-]
-
-const parents_headings: [Str] = [
-  "?", "?:", "?'s notes", "?’s Night", "?'s night shift", "? - day shift", "?: notes", "?'s log",
-  "?'s turn", "? and Grandpa's notes", "?'s side of the story:", "? (tired)",
-]
-
-test "a remark about a parent changes nothing, wherever it is" (count: LeaningCount) {
-  others = List.filled_by(count, _ => sim.one_of(leaning_lines))
-  (spot, parent) = (Sim.below(count + 1), sim.one_of(parents))
-  without = read_among(others, spot, "")
-  for remark in about_parents.map(it => it.replace("?", parent)) {
-    expect (remark, read_among(others, spot, remark)) == (remark, without)
-  }
-}
-
-test "a parent's heading starts that parent's notes, however it's worded" {
-  parent = each(parents)
-  for heading in parents_headings.map(it => it.replace("?", parent)) {
-    expect (heading, two_weeks_around(heading).chart.days.count()) == (heading, 7)
-  }
-}
-
-test "a parent can still head a list of feeds, or of a baby's entries" {
-  (lines, meant): (List<Str>, Str) = each(
-    (["Dad's feeds", "Ada 2-2:20pm"], "Ada fed 2-2:20pm"),
-    (["Dad's dream feeds", "Ada 10pm"], "Ada DF 10pm"),
-    (["Dad fed:", "Ada 2pm"], "Ada fed 2pm"),
-    (["Dad: Wakings", "Ada 2-3pm"], "Ada up 2-3pm"),
-    (["Dad's notes for Ada and Ben", "2-3pm"], "Ada and Ben 2-3pm"),
-  )
-
-  expect entries(lines) == entries([meant])
-}
-
-test "all night, said of one baby, isn't a night for all three" {
-  said: List<Str> = each(["Ada:", "slept all night 7pm-7am"], ["Ada slept all night 7pm-7am"])
-  lines = on_monday(daytime + said)
-  expect chart_of(lines).babies.map(baby => shown_all(baby.lane.asleep).last())
-    == ["4/1 19:00 to 5/1 7:00", "4/1 12:00 to 4/1 14:00", "4/1 12:00 to 4/1 14:00"]
-  expect figures_of(lines).0 == ["unknown"]
-}
-
-test "all night can still open an entry for all three" {
-  line = each("all slept all night 7pm-7am", "all night 7pm-7am")
-  expect longest_sleeps(on_monday(daytime + [line])) == ["4 Jan 12h 00m 19:00–07:00"]
-}
-
-test "a baby who drank it all, or was fussy all evening, doesn't wake her siblings" {
-  (line, asleep): (Str, Str) = each(
-    ("Ada fed 11pm, drank it all, up 2-3am", "12h 30m"),
-    ("Ada fed 6pm, fussy all evening, awake 8-11pm", "11h 00m"),
-  )
-
-  expect asleep_a_day(after_plain_day([line])) == [asleep, "14h 00m", "14h 00m"]
-}
-
-const parts_of_day: [Str] = ["night", "day", "morning", "afternoon", "evening", "Night"]
-
-// Whom a line may be about, as the heading above it and the words that it begins with.
-const subjects: [(Str, Str)] = [
-  ("", "Ada"), ("Ben:", ""), ("Ada:", "Dad: Ben and Cleo"), ("All but Cleo:", ""),
-  ("", "all but Ada"), ("Cleo:", "all"),
-]
-
-// Each has a remark in square brackets, where "?" is a part of the day.
-const with_idle_all: [Str] = [
-  "slept[ all ?] 7pm-7am",
-  "awake[ ALL ?] 8-11pm",
-  "awake[ all-night] 8-11pm",
-  "slept 7pm-7am[ all ?], fed 7:10am",
-  "fed 6pm[, fussy all ?], awake 8-11pm",
-  "fed 6pm[, all ? fussy], awake 8-11pm",
-  "fed 6pm[, all ? crying], asleep 11pm",
-  "fed 11pm[, drank it all], up 2-3am",
-  "fed 11pm[, had it all but spat], up 2-3am",
-  "fed 11pm 90ml[ drank it all], up 2-3am",
-  "slept 7pm-7am (up[ all ?] 1-4am)",
-  "nap 1-2pm[, cross all ?] (Cleo down 3pm)",
-]
-
-fn without_remark(line: Str) -> Text {
-  (before, rest) = line.cut('[')
-  before + (rest?.cut(']').1 else "")
-}
-
-test "an all that means no baby never changes whose entries they are" {
-  part = each(parts_of_day)
-  (heading, who) = each(subjects)
-  for form in with_idle_all {
-    line = "{who} {form}".replace("?", part)
-    written = line.replace("[", "").replace("]", "")
-    plain = entries([heading, without_remark(line)])
-    expect plain is not none
-    expect (written, entries([heading, written])) == (written, plain)
-  }
-}
-
-test "an all that opens an entry is the babies, whatever part of the day follows" {
-  part = each(parts_of_day)
-  for start in [
-    "",
-    "Dad: ",
-    "Dad - ",
-    "Mon ",
-    "- ",
-    "Ada fed 11pm, ",
-    "Ada fed 11pm 90ml and then ",
-  ] {
-    for entry in ["feed 2am", "nap 1-2pm except Ben"] {
-      found = entries(["Cleo:", "{start}all {part} {entry}"])
-      expect found is not none and found == entries(["Cleo:", "{start}all {entry}"])
-    }
-  }
-}
-
-test "all night in a line with no time makes no heading, unless it opens one of verbs" {
-  expect problems(on_monday([each("Up all night", "Crying all evening"), "all 7pm-7am"]))
-    == [(3, :no_time)]
-  remark = each("All night:", "All day", "Ben all night", "Mum up all night", "Ben fussy all day")
-  expect entries(["Ada:", remark, "7pm-7am"]) == entries(["Ada 7pm-7am"])
-  expect entries(["Ada:", "All night feeds:", "2am"]) == entries(["all fed 2am"])
-}
-
-test "all night isn't all after a time that opens its entry, or among the amounts of a feed" {
-  expect entries(["Ada:", "7pm-7am all night 7:10am fed"]) == entries(["Ada 7pm-7am, fed 7:10am"])
-  expect entries(["all but Ben fed 6pm, Ada 90ml drank it all, down 7pm"])
-    == entries(["all but Ben fed 6pm, down 7pm"])
 }
 
 test "a rough amount or length doesn't make up a feed" {
