@@ -13,10 +13,14 @@ pub fn range_text(from: Int, to: Int) -> Text {
   "{wording.time_of_day(from)}-{wording.time_of_day(to)}"
 }
 
+pub const excepting: [Str] = ["but", "except", "except for", "apart from", "not", "but not"]
+
 pub const doings: [(Str, Str)] = [
   ("nap", "1-2:30pm"), ("", "19:00-06:00"), ("asleep", "7pm"), ("up", "2-2:30am"), ("woke", "6am"),
   ("fed", "2am"),
 ]
+
+pub type Setting = bare | commas | brackets
 
 // Times in a night from 19:00 to 06:00, in fives of minutes so that they often meet.
 pub const seven_pm = monday * 1440 + 19 * 60

@@ -2,10 +2,10 @@ import sim
 import ./chart { Chart }
 import ./guide
 import ./note_helpers {
-  after_plain_day, asleep_a_day, baby_names, chart_of, daytime, entries, feed_times, figures_of,
+  after_plain_day, asleep_a_day, baby_names, chart_of, entries, feed_times, figures_of,
   longest_sleeps, nights_noted, notes_of, on_monday, problems, shown, shown_all, sleeps, today,
 }
-import ./note_parts { Fives, MinuteOfDay, clock_time, doings, range_text, sleeps_told }
+import ./note_parts { Fives, MinuteOfDay, Setting, clock_time, excepting, range_text }
 import ./wording
 
 test "a night that's written in three styles gives its shared sleep" {
@@ -53,336 +53,6 @@ test "no jumble of words makes the reader panic" (size: JumbleSize, noise: Text)
   notes = notes_of([text])
   expect notes.problems.all(problem => not notes.facts.any(fact => fact.line == problem.line))
   _ = Chart.of(notes.log())
-}
-
-test "a baby who's left out of all gets no entry" {
-  line: Str = each(
-    "all but Cleo nap 1-2:30pm",
-    "everyone except Cleo nap 1-2:30pm",
-    "all napped apart from Cleo 1-2:30pm",
-    "all nap 1-2:30pm except Cleo",
-    "all nap 1-2:30pm, not Cleo",
-    "1-2:30pm all three, but Cleo, asleep",
-  )
-
-  chart = chart_of(on_monday([line]))
-  expect chart.babies.map(baby => shown_all(baby.lane.asleep))
-    == [["4/1 13:00 to 4/1 14:30"], ["4/1 13:00 to 4/1 14:30"], []]
-  expect chart.shared.spans.is_empty()
-  expect notes_of(on_monday([line])).facts.map(fact => fact.baby) == [0, 1]
-}
-
-test "a baby who's left out of a waking sleeps on" {
-  lines = on_monday(["all 7pm-6am", "all but Ben up 2-2:30am"])
-  expect sleeps(lines, baby: 1) == ["4/1 19:00 to 5/1 6:00"]
-  expect chart_of(lines).babies.map(baby => shown_all(baby.lane.awake))
-    == [["5/1 2:00 to 5/1 2:30"], [], ["5/1 2:00 to 5/1 2:30"]]
-  expect longest_sleeps(lines) == ["4 Jan 7h 00m 19:00–02:00"]
-}
-
-test "a line that has all, and a name with no time, isn't read" {
-  notes = notes_of(on_monday(["all nap 1-2:30pm (Cleo awake)"]))
-  expect notes.facts.is_empty() and notes.problems.map(problem => problem.line) == [3]
-}
-
-const words_for_all: [Str] = ["all", "Everyone", "everybody", "babies", "triplets", "all three"]
-
-const excepting: [Str] = ["but", "except", "except for", "apart from", "not", "but not"]
-
-type Setting = bare | commas | brackets
-
-type Order = who_verb_time | who_time_verb | time_who_verb
-
-type Part = Int where 0 <= it < 3
-
-// Writes an entry for all, with `extra` after any of its three parts.
-data Layout { order: Order, extra_after: Part, setting: Setting }
-
-fn Layout.line(self, doing: (Str, Str), who: Str, extra: Str) -> Text {
-  (verb, time) = doing
-  var parts: List<Text> = match @order {
-    :who_verb_time => [who, verb, time]
-    :who_time_verb => [who, time, verb]
-    :time_who_verb => [time, who, verb]
-  }
-
-  if not extra.is_empty() {
-    parts[max(@extra_after, if @order == :time_who_verb { 1 } else { 0 })] += match @setting {
-      :bare => " {extra}"
-      :commas => ", {extra},"
-      :brackets => " ({extra})"
-    }
-  }
-
-  parts.join(" ")
-}
-
-test "leaving babies out of all is the same as naming the others" (
-  layout: Layout,
-  first: log.Baby,
-  second: log.Baby,
-) {
-  // In "all 2-2:30am but Ben up" the verb could be Ben's, and after a comma it's an aside.
-  if layout.order == :who_time_verb and layout.extra_after == 1 and layout.setting != :brackets {
-    return
-  }
-
-  left_out = Set.of([first, second]).keys().map(baby => baby_names[baby])
-  others = baby_names.filter(name => not left_out.has(name))
-  doing = sim.one_of(doings)
-  line = layout.line(
-    doing,
-    sim.one_of(words_for_all),
-    "{sim.one_of(excepting)} {left_out.join(" and ")}",
-  )
-  expect entries([line]) is not none
-  expect entries([line]) == entries([layout.line(doing, others.join(" and "), "")])
-}
-
-const mentions: [Str] = ["", "awake", "still up", "didn't", "was out with Dad", "skipped it"]
-
-test "all with a name in any other way is listed as not read" (layout: Layout, baby: log.Baby) {
-  mention = "{baby_names[baby]} {sim.one_of(mentions)}"
-  line = layout.line(sim.one_of(doings), sim.one_of(words_for_all), mention)
-  expect entries([line]) is none
-}
-
-test "a comment that names a baby is only read beside all, or if it's a waking" {
-  expect entries(["all nap 1-2pm # not Cleo"]) == entries(["Ada and Ben nap 1-2pm"])
-  expect entries(["all down 7pm (Cleo 7:30), up 6am"])
-    == entries(["all down 7pm, Cleo 7:30, all up 6am"])
-  expect entries(["all down 7pm (not Cleo) up 6am"]) == entries(["Ada and Ben down 7pm, up 6am"])
-  expect entries(["all nap 1-2pm (not long, 2 in the car)"]) == entries(["all nap 1-2pm"])
-  expect entries(["Ada nap 1-2pm (Ben down 3pm)"]) == entries(["Ada nap 1-2pm"])
-  expect entries(["Ada nap 1-2pm (Ben woke 3pm)"]) == entries(["Ada nap 1-2pm", "Ben woke 3pm"])
-  expect entries([each("all nap 1-2pm # Cleo awake", "all down 7pm (Cleo) up 6am")]) is none
-}
-
-test "a heading can be the all, and can leave a baby out" {
-  lines: List<Str> = each(
-    ["All but Cleo:", "nap 1-2pm"],
-    ["All:", "nap 1-2pm except Cleo"],
-    ["All:", "1-2pm (not Cleo)"],
-  )
-
-  expect entries(lines) == entries(["Ada and Ben nap 1-2pm"])
-  expect entries(["All:", each("nap 1-2pm (Cleo awake)", "Naps except Cleo:")]) is none
-}
-
-test "with a baby called A, the word a isn't a name beside all" {
-  line: Str = each("all had a nap 1-2pm except B", "all but b nap 1-2pm (a good one)")
-  notes = notes_of(["Babies: A, B, C", line])
-  expect notes.facts.map(fact => fact.baby) == [0, 2]
-}
-
-test "a baby who's excepted for a waking has the rest of the sleep" {
-  lines = on_monday([
-    each(
-      "all 7pm-6am but Cleo up 2-2:30am",
-      "all slept 7pm-6am except Cleo woke 2am, asleep 2:30am",
-      "all slept 7pm-6am, except Cleo who woke 2-2:30am",
-      "all slept 7pm-6am except Cleo, who woke 2-2:30am",
-      "all slept 7pm-6am except Cleo, Cleo up 2-2:30am",
-      "all 7pm for 11h (but Cleo up 2 for 30 min)",
-      "19:00-06:00 all asleep but Cleo up 02:00-02:30",
-    ),
-  ])
-
-  expect sleeps(lines, baby: 2) == ["4/1 19:00 to 5/1 2:00", "5/1 2:30 to 5/1 6:00"]
-  expect longest_sleeps(lines) == ["4 Jan 7h 00m 19:00–02:00"]
-}
-
-expect sleeps(on_monday(["all nap 1-2:30pm except Cleo woke 1:45pm"]), baby: 2)
-  == ["4/1 13:00 to 4/1 13:45"]
-
-test "each exception to a sleep is judged by itself" {
-  expect entries(["all 7pm-6am but Ben up 1-1:30am, not Cleo"])
-    == entries(["Ada and Ben 7pm-6am", "Ben up 1-1:30am"])
-  expect entries(["all 7pm-6am except Ben and Cleo, Ben up 1-1:30am, Cleo up 6:30am"])
-    == entries(["Ada and Ben 7pm-6am, Ben up 1-1:30am, Cleo up 6:30am"])
-  expect entries(["all nap 1-2pm but Ben woke 1:30, all 7pm-6am but Cleo up 2-2:30"])
-    == entries(["all nap 1-2pm", "Ben woke 1:30", "all 7pm-6am", "Cleo up 2-2:30"])
-}
-
-test "any other exception leaves the baby without the sleep" {
-  line: Str = each(
-    "all nap 1-2:30pm except Cleo awake 1-2:30pm",
-    "all 7pm-6am but Cleo still awake 8pm",
-    "all but Cleo 7pm-6am, Cleo up 2-2:30am",
-    "all but Cleo 7pm-6am, but Cleo up 2-2:30am",
-    "all 7pm-6am but Cleo up until 8pm",
-    "all 7pm-6am but Cleo fed 7pm, up 2-2:30am",
-    "all 7pm-6am but Cleo fed until 8pm",
-    "all 7pm-6am but Cleo fed and down 8pm",
-    "all down 7pm but Cleo fed 2am",
-    "all down 7pm but Cleo up 2-2:30am",
-    "all nap 1-2pm but Cleo refused, Cleo crying 1:30pm",
-    "all nap 1-2pm, but Cleo refused, Cleo crying 1:30pm",
-    "all nap 1-2pm except Cleo, woke 1:30pm",
-    "all nap 1-2pm except Cleo, all up 1:30pm",
-  )
-
-  expect sleeps(on_monday([line]), baby: 2).is_empty()
-}
-
-expect entries(["7pm-6am all asleep but Cleo up 6:30am"]) is none
-
-// Sleeps for all, each as its start and its length in quarters of an hour.
-const whole_sleeps: [(Int, Int)] = [
-  (19 * 60, 44),
-  (22 * 60, 40),
-  (30, 20),
-  (9 * 60, 3),
-  (13 * 60, 6),
-  (17 * 60, 2),
-]
-
-// What an excepted baby's own entry may say, and whether it begins with a waking or a feed.
-const own_entries: [(Str, Bool)] = [
-  ("up <->", true),
-  ("who woke <, asleep >", true),
-  ("awake < for 10 min", true),
-  ("woke <", true),
-  ("crying <-?", true),
-  ("woke and fed <", true),
-  ("still awake <", false),
-  ("still up <->", false),
-  ("up until <", false),
-  ("up ?-<", false),
-  ("fed <, up >", true),
-  ("asleep <", false),
-  ("slept <->", false),
-  ("fed <", true),
-  ("who fed <->", true),
-  ("dream feed <", true),
-  ("fed and down <", false),
-  ("fed until <", false),
-]
-
-test "an exception costs a baby the sleep unless she woke or fed within it" (
-  first: log.Baby,
-  second: log.Baby,
-  has_comma: Bool,
-  has_half: Bool,
-) {
-  exception = sim.one_of(excepting)
-  (from, quarters) = sim.one_of(whole_sleeps)
-  to = from + 15 * quarters
-  for woke in [from - 15, from, from + 1, from + 15 * Sim.below(quarters), to - 1, to, to + 15] {
-    (entry, is_waking) = sim.one_of(own_entries)
-    excepted = Set.of([first, second]).keys().map(baby => baby_names[baby])
-    others = baby_names.filter(name => not excepted.has(name)).join(" and ")
-    range = "{clock_time(from, has_half)}-{clock_time(to, true)}"
-    own = "{excepted.join(" and ")} "
-      + entry.replace("<", clock_time(woke, has_half)).replace(">", clock_time(woke + 10, has_half))
-    found = entries(["all slept {range}{if has_comma { "," } else { "" }} {exception} {own}"])
-    expect found is not none
-    if is_waking and from < woke < to {
-      expect found == entries(["all slept {range}", own])
-    } else {
-      expect found == entries(["{others} slept {range}, {own}"])
-    }
-  }
-}
-
-test "a nap that didn't happen isn't counted" {
-  line: Str = each(
-    "Cleo nap 1-2pm, didn't sleep",
-    "Cleo nap 1-2pm (no sleep)",
-    "Cleo nap 1-2pm - refused",
-    "Cleo down 1pm but wouldn't settle",
-  )
-
-  notes = notes_of(on_monday(["Ada and Ben nap 1-2pm", line]))
-  expect notes.problems.map(problem => problem.line) == [4]
-  expect notes.facts.map(fact => fact.baby) == [0, 1]
-  expect Chart.of(notes.log())?.shared.spans == []
-}
-
-test "a remark that doesn't deny the sleep leaves its line alone" {
-  lines = on_monday([
-    "Ada nap 1-2pm, refused bottle",
-    "Ada 7pm-6am, didn't wake",
-    "Ben 7pm-6am, didn't sleep well",
-    "Cleo down 7pm, woke 2am, wouldn't settle, asleep 3:30am, woke 6am",
-  ])
-
-  expect sleeps(lines)[0] == "4/1 13:00 to 4/1 14:00"
-  expect longest_sleeps(lines) == ["4 Jan 7h 00m 19:00–02:00"]
-}
-
-test "a denial is heard among other remarks and entries" {
-  line: Str = each(
-    "Cleo nap 1-2pm in the cot, Didn’t sleep!",
-    "Cleo nap 1-2pm (cot), didnt sleep - teething",
-    "Cleo nap 1-2pm (no sleep, teething)",
-    "Cleo nap 1-2pm, no nap, fed 2:30pm",
-    "Ada nap 1-2pm (failed) Ben nap 2-3pm",
-    "Cleo woke 2am (wouldn't settle) down 3am (refused)",
-    "all nap 1-2pm, nobody slept but Cleo",
-    "all nap 1-2pm (Cleo 1:30-2pm) # failed",
-    "4 Jan 13:00 Cleo down failed",
-    "Cleo down noon (wouldn't settle, 3 tries)",
-  )
-
-  expect entries([line]) is none
-}
-
-test "a denial of something else isn't one of the sleep" {
-  line: Str = each(
-    "Ada nap 1-2pm bottle refused",
-    "Ada nap 1-2pm bottle, refused",
-    "Ada nap 1-2pm, bottle - refused",
-    "Ada nap 1-2pm, Ben didn't sleep",
-    "Ada nap 1-2pm Ben didn't sleep",
-    "Ada nap 1-2pm (Ben nap 1-2pm, refused)",
-    "Ada nap 1-2pm then wouldn't settle",
-    "all nap 1-2pm except Ben and Cleo - refused",
-    "all nap 1-2pm (not Ben or Cleo) (no sleep)",
-  )
-
-  expect entries([line]) == entries(["Ada nap 1-2pm"])
-}
-
-const denying: [Str] = [
-  "didn't sleep", "did not sleep", "didn't nap", "did not nap", "wouldn't sleep", "would not sleep",
-  "wouldn't settle", "would not settle", "never slept", "nobody slept", "no sleep", "no nap",
-  "refused", "failed",
-]
-
-const set_off_by: [Str] = [", ?", " - ?", " but ?", " (?)", " ?", " # ?"]
-
-type Noted = whole_sleep | falling_asleep | other
-
-const before_remarks: [(Str, Noted)] = [
-  ("nap 1-2pm", :whole_sleep),
-  ("slept 19:00-06:00", :whole_sleep),
-  ("nap 1pm for 45 min", :whole_sleep),
-  ("down 1pm", :falling_asleep),
-  ("bed 7", :falling_asleep),
-  ("nap 1pm-?", :falling_asleep),
-  ("woke 2am, asleep 3am", :falling_asleep),
-  ("down 7pm, woke 2am", :other),
-  ("up 2-3am", :other),
-  ("up until 9pm", :other),
-  ("slept until 2am", :other),
-  ("still asleep 3am", :other),
-  ("nap 1-2pm, fed 2:30pm", :other),
-]
-
-test "a line is left out just when a remark denies its sleep" {
-  (is_for_all, says_more, goes_on) = (each(false, true), each(false, true), each(false, true))
-  (said, noted) = each(before_remarks)
-  start = "{if is_for_all { "all" } else { "Cleo" }} {said}"
-  remark = each(denying) + if says_more { " today" } else { "" }
-  for setting in set_off_by {
-    end = if goes_on and not setting.has('#') { ", Ada fed 4pm" } else { "" }
-    is_denied =
-      not says_more and (noted == :whole_sleep or (noted == :falling_asleep and end.is_empty()))
-    found = entries([start + setting.replace("?", remark) + end])
-    expect (found is none) == is_denied
-    expect is_denied or found == entries([start + end])
-  }
 }
 
 test "a feed of all can give each baby's amount" {
@@ -517,54 +187,6 @@ test "amounts after a feed of all only feed an excepted baby, and any other name
       expect entries([start + listed + end]) == if is_ben_fed { with_ben + rest } else { plain }
     }
   }
-}
-
-test "a sleep that's denied before its time isn't counted" {
-  line: Str = each("Ada can't sleep 1-2am", "Ada wasn’t asleep 7pm", "Ada missed nap 1-2pm")
-  expect problems(on_monday([line])) == [(3, :unclear)]
-}
-
-const auxiliaries: [Str] = [
-  "is", "was", "are", "were", "do", "does", "did", "has", "have", "had", "ca", "could", "wo",
-  "would",
-]
-
-test "no negative before a time makes a sleep, a waking or a feed" {
-  who = each("all", "Ada")
-  (verb, time) = each(doings)
-  negatives = auxiliaries.flat_map(it => ["{it}n't", "{it}n’t", "{it}nt", "{it} not"])
-    + ["cannot", "missed", "failed", "fought", "fighting", "refuses", "refusing", "trying to"]
-  for negative in negatives { expect entries(["{who} {negative} {verb} {time}"]) is none }
-}
-
-test "a waking in brackets breaks the sleep" {
-  line: Str = each("all 7pm-6am (up 2-3am)", "all down 7pm :( woke 2am, asleep 3am, up 6am")
-  expect longest_sleeps(on_monday([line])) == ["4 Jan 7h 00m 19:00–02:00"]
-}
-
-const timed_wakings: [Str] = [
-  "up 2-2:30am", "woke 2am, asleep 2:30am", "awake 02:00 for 30 min", "Ada up 2-2:30am",
-  "crying 2am-?", "woke twice",
-]
-
-const not_wakings: [Str] = [
-  "woke happy", "up for 20 min", "2 in the car", "fed 2am", "Ben nap 1-2pm", "didn't wake once",
-]
-
-test "a waking is read the same in a comment, and other comments are skipped" {
-  (start, waking, other) = (each(sleeps_told), each(timed_wakings), each(not_wakings))
-  for setting in [" (?)", " # ?", " (?", " :( ?", " :-( ?"] {
-    expect entries([start + setting.replace("?", waking)]) == entries(["{start}, {waking}"])
-  }
-
-  if start.starts_with("all") and other.contains("Ben") { return }
-  expect entries(["{start} ({other})"]) == entries([start])
-  expect entries(["{start} :( fed 2am"]) == entries(["{start} fed 2am"])
-}
-
-test "a comment that only sounds like a baby's timed waking is skipped" {
-  comment = each("didn't wake till 6", "Dad up at 5", "cried for 10", "woke after 40")
-  expect entries(["Ada 7pm-6am ({comment})"]) == entries(["Ada 7pm-6am"])
 }
 
 test "the page's example is read as two days in a row, whatever year it is" {
@@ -978,13 +600,6 @@ test "a day in several styles gives its longest sleep and its rounds" {
 
   expect longest_sleeps(lines).last() == "4 Jan 4h 05m 19:45–23:50"
   expect nights_noted(lines).map(wording.feeds_of) == ["3 feeds in 3 rounds"]
-}
-
-test "a baby who's excepted for a feed with an amount has the rest of the sleep" {
-  lines = on_monday(daytime + ["all 7pm-7am but Cleo fed 2am {each("3-4oz", "- 120")}"])
-  expect nights_noted(lines).map(wording.feeds_of) == ["1 feed in 1 round"]
-  expect longest_sleeps(lines) == ["4 Jan 7h 00m 19:00–02:00"]
-  expect asleep_a_day(lines) == ["14h 00m", "14h 00m", "13h 30m"]
 }
 
 test "a dream feed of all is still one with each baby's amount" {
