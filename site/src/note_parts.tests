@@ -79,3 +79,26 @@ pub fn shown_gaps(of_baby: lane.Lane) -> List<Text> {
 }
 
 pub type MinuteOfDay = Int where 0 <= it < 1440
+
+// Lines with a feed, where "#" may have its amount or its length.
+pub const feeds_told: [Str] = [
+  "Ada fed 11pm#", "Ada fed 23:00#, up 2-3am", "Ada fed 11# up 2-3am", "all fed 11pm#, 3am#",
+  "Ada woke 2am, fed 2:05#, asleep 2:30", "Feeds:\nAda 11pm#", "Ada DF 10:30pm#, Ben 10:45#",
+  "11pm# Ada fed", "Ada fed 11-11:20pm#",
+]
+
+// The first two only stand for one quantity straight after a time.
+pub const quantities: [Str] = [
+  "< - >", "< + >", "<-># ", "<–> #", "<.5->#", "< to > #", "< or >#", "< 1/2 #", "< and 3/4#",
+  "< 1/2->#", "<-> 1/2 #",
+]
+
+pub type Quantity = Int where 1 <= it <= 250
+
+// Each way to write a rough quantity, with what comes between it and the time before it.
+pub fn rough_quantities(low: Int, high: Int, unit: Str) -> List<Text> {
+  (
+    quantities[..2].map(it => " {it}#")
+      + quantities[2..].flat_map(it => [" {it}", ", {it}", " - {it}"])
+  ).map(it => it.replace("<", "{low}").replace(">", "{high}").replace("#", unit))
+}
