@@ -1,5 +1,7 @@
 import test_tabs { BrowserTab, css }
-import ./helpers { brush_nights, five_nights, open_with }
+import ./helpers { brush_nights, five_nights, open_with, open_with_lines }
+import ./note_helpers { on_monday }
+import ./note_parts { three_feeds }
 
 with test_tabs
 
@@ -81,22 +83,12 @@ test "notes with one baby's feed and nothing else claim nothing" {
   expect tab.texts(css("dd.figure")) == ["Unknown", "–", "–", "Unknown"]
 }
 
-const three_feeds = """
-  Babies: Ada, Ben, Cleo
-  Mon 4 Jan 2027
-  all down 7pm
-  Ada fed 11pm
-  Ben fed 11:10-11:50pm
-  Cleo fed 3am for 20 min
-  all up 6am
-  """
-
 // The table's longest shared sleep, when that was, and how much there was in all.
 fn only_night(tab: BrowserTab) -> List<Text> { tab.texts(css("#night-table tbody td"))[1..4] }
 
 test "how long a feed wakes them can be chosen, and is kept over a reload" {
   set_time_limit(120s)
-  tab = open_with(three_feeds)
+  tab = open_with_lines(on_monday(three_feeds))
   choice = "A feed wakes them for"
   expect tab.value(choice) == "half_hour"
   expect only_night(tab) == ["4h 00m", "19:00–23:00", "9h 50m"]

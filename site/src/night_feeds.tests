@@ -4,6 +4,7 @@ import ./lane { Change, Source, State }
 import ./log { Log }
 import ./nights
 import ./note_helpers { chart_of, on_monday }
+import ./note_parts { three_feeds }
 import ./wakings
 import ./wording
 
@@ -16,14 +17,6 @@ fn night(chart: Chart) -> (Text, Text) {
   first = nights.nights_of(chart)[0]
   (wording.night(first), wording.length(first.shared_minutes))
 }
-
-const three_feeds: [Str] = [
-  "all down 7pm",
-  "Ada fed 11pm",
-  "Ben fed 11:10-11:50pm",
-  "Cleo fed 3am for 20 min",
-  "all up 6am",
-]
 
 test "a feed in a sleep is a waking, for its own length or else for the one that's chosen" {
   (choice, ada, in_all): (FeedWaking, Str, Str) = each(
