@@ -1,5 +1,7 @@
 import test_tabs { css, open_tab }
-import ./helpers { five_nights, open_with }
+import ./helpers { five_nights, open_with, open_with_lines }
+import ./note_helpers { on_monday }
+import ./note_parts { readme_example }
 
 with test_tabs
 
@@ -16,6 +18,18 @@ test "the first sample's figures" {
   expect tab.texts(css("aside dd.figure")) == ["2h 39m", "8h 22m", "42%", "2.9 rounds a night"]
   expect tab.has_text(css("#followed"), ": 622 of 1,647.")
   expect tab.is_visible("Forgotten entries (18)")
+}
+
+test "README.md's example gives the lanes and the figures that it says" {
+  tab = open_with_lines(on_monday(readme_example))
+  expect tab.texts(css(".lane .name")) == ["Ada", "Ben", "Cleo", "All three"]
+  expect tab.texts(css("h1")) == ["It's too early to tell."] and tab.count(css("#unread")) == 0
+  night = tab.texts(css("#night-table tbody td"))
+  expect night[1..3] == ["4h 05m", "19:45–23:50"] and night.last() == "3 feeds in 3 rounds"
+  expect tab.texts(css("#in-step .figure")) == ["84%"]
+    and tab.has_text(css("#followed"), ": 1 of 3.")
+  expect tab.texts(css("#pairs small")).last() == "1 of 1"
+  expect tab.has_text(css("#day-table tbody"), "Unknown")
 }
 
 test "the page fits a phone" {

@@ -57,6 +57,17 @@ pub const sleeps_told: [Str] = [
   "all but Ben 7pm-6am", "Ada and Ben bed 7-6",
 ]
 
+pub const readme_example: [Str] = [
+  "all nap 1-2:30",
+  "Dad: Ben nap 1:05-2:30",
+  "Ada down 7pm, Ben 7:20, Cleo 7:45",
+  "Ada dream feed 10:30pm",
+  "Cleo woke 11:50, fed 11:55 120ml, asleep 12:20",
+  "Ben up 12-12:40am",
+  "Ada fed 2am",
+  "all up 6:30",
+]
+
 // A night with a feed of each kind: with no length, with a range and with a length.
 pub const three_feeds: [Str] = [
   "all down 7pm",

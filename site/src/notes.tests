@@ -6,7 +6,7 @@ import ./note_helpers {
   baby_names, chart_of, entries, longest_sleeps, nights_noted, notes_of, on_monday, problems, shown,
   shown_all, today,
 }
-import ./note_parts { range_text }
+import ./note_parts { range_text, readme_example }
 import ./wording
 
 test "a night that's written in three styles gives its shared sleep" {
@@ -29,17 +29,7 @@ test "a night that's written in three styles gives its shared sleep" {
 }
 
 test "a day in several styles gives its longest sleep and its rounds" {
-  lines = on_monday([
-    "all nap 1-2:30",
-    "Dad: Ben nap 1:05-2:30",
-    "Ada down 7pm, Ben 7:20, Cleo 7:45",
-    "Ada dream feed 10:30pm",
-    "Cleo woke 11:50, fed 11:55 120ml, asleep 12:20",
-    "Ben up 12-12:40am",
-    "Ada fed 2am",
-    "all up 6:30",
-  ])
-
+  lines = on_monday(readme_example)
   expect longest_sleeps(lines).last() == "4 Jan 4h 05m 19:45–23:50"
   expect nights_noted(lines).map(wording.feeds_of) == ["3 feeds in 3 rounds"]
 }
