@@ -8,7 +8,8 @@ pub type Piece =
   | word(Text)
   | number(Text)
   // The numbers of a rough quantity, such as "3-4oz" or "3 1/2 oz". Its unit is the next piece.
-  | rough(numbers: List<Text>)
+  // They're frozen so that a piece is still quick to copy.
+  | rough(numbers: Frozen<List<Text>>)
   | dash
   | comma
   | colon
@@ -176,6 +177,6 @@ expect pieces_of("Zoë: 7.30p.m.–? (in the car), didn't # oops")
 expect pieces_keeping("up (a) (2) # 3", comment => comment is [:number(_)])
   == [:word("up"), :bracket, :number("2"), :bracket, :hash, :number("3"), :hash]
 
-expect pieces_of("3-4 1/2 oz") == [:rough(["3", "4", "1/2"]), :word("oz")]
+expect pieces_of("3-4 1/2 oz") == [:rough(Frozen.of(["3", "4", "1/2"])), :word("oz")]
 expect pieces_of("12. Anne-Marie") == [:word("Anne-Marie")]
 expect pieces_of("## 4/1/27.") == [:number("4/1/27")]

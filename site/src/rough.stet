@@ -10,7 +10,7 @@ pub fn join_quantities(pieces: [Piece], tight: Set<Int>) -> List<Piece> {
     if unit_of(pieces, at, tight) is some(unit) {
       // The "4ish" of "4ish oz" is just its number.
       numbers = pieces[at..unit].filter_map(piece => piece.digits())
-      joined.push(if numbers is [only] { :number(only) } else { :rough(numbers) })
+      joined.push(if numbers is [only] { :number(only) } else { :rough(Frozen.of(numbers)) })
       at = unit
     } else {
       joined.push(pieces[at])
